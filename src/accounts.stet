@@ -1,0 +1,40 @@
+// An admin adds accounts, and hands out their tokens.
+import json { Json }
+import sql { Row }
+import server/auth
+import server/db { Tx }
+import server/http { Created }
+import server/row
+import server/verbs { Verbs }
+import ./access { Role, Volunteer }
+
+pub fn add_routes(edit router: http.Router<Text>) {
+  router.change("POST /accounts", add_account)
+
+  // A token is never stored, so a retry can't be sent the same one. It gets a new one.
+  router.change("POST /accounts/:id/token", replace_token, key: :ignored)
+}
+
+type Name = Text where 1 <= it.char_count() <= 100
+
+data NewAccount is Json { name: Name, role: Role }
+data Added is Json, Row { id: Int }
+
+fn add_account(caller: Volunteer, edit tx: Tx, new: NewAccount) -> Created<Added> {
+  accounts = access.accounts_for_admin(caller)
+  Created(
+    row.required(
+      tx.execute_one<Added>(
+        "insert into {accounts} (name, role) values ({new.name}, {new.role}) returning *"
+      )
+    )
+  )
+}
+
+// The account's last token stops working.
+fn replace_token(caller: Volunteer, edit tx: Tx, id: Int) -> http.Response {
+  accounts = access.accounts_for_admin(caller)
+  token = auth.new_token()
+  tx.must_change("update {accounts} set token_hash = {token.hash} where id = {id}")
+  http.json_with_token(201, "token", token)
+}

@@ -8,6 +8,7 @@ import sql { Row }
 import server/auth
 import server/http { SignedIn, Staff }
 import server/tables
+import ./districts { Listed }
 
 // In order of rank, since the library knows a role by its number.
 pub type Role = rider | volunteer | admin
@@ -52,4 +53,17 @@ Accounts is tables.OfMember {
 pub fn accounts_for_admin(caller: Volunteer) -> sql.Writable<Accounts, sql.Everyone> {
   if caller.role < Int(Role.admin) { fail error.forbidden() }
   Accounts.whole().for_staff(caller)
+}
+
+pub type Districts {}
+
+Districts is tables.Unowned {
+  name = "district"
+  Public = Listed
+}
+
+pub fn districts() -> sql.Rows<Listed> { Districts.readable() }
+
+pub fn districts_for_volunteer(caller: Volunteer) -> sql.Writable<Districts, sql.Everyone> {
+  Districts.whole().for_staff(caller)
 }

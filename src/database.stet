@@ -21,5 +21,11 @@ pub Migrations is db.Schema {
         insert into account (name, role) values ('admin', 'admin')
         """,
     ),
+    db.step(
+      "create_district",
+      """
+        create table district (name text primary key)
+        """,
+    ),
   ]
 }

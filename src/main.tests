@@ -42,3 +42,18 @@ test "only an admin hands out tokens, and a new token ends the last one" {
     expect ani.post("/accounts/2/token", "").status() == 401
   })
 }
+
+// ## Districts
+
+test "volunteers list the districts, each in one spelling" {
+  with_server(() => {
+    (ani, vera) = (add_account("ani"), add_account("vera", "volunteer"))
+    expect ani.post("/districts", `{"name":"tebet"}`).status() == 403
+    for _ in 0..2 {
+      expect vera.post("/districts", `{"name":"tebet"}`).status() == 204
+    }
+
+    expect vera.post("/districts", `{"name":"Tebet"}`).status() == 400
+    expect ani.get("/districts").json_at("items") == `[{"name":"tebet"}]`
+  })
+}

@@ -1,0 +1,27 @@
+// Volunteers list the districts, so that a misspelled one is refused and can't lose a rider a
+// bonus.
+import json { Json }
+import sql { Row }
+import server/db { Page, Tx }
+import server/http
+import server/owned
+import server/verbs { Verbs }
+import ./access { Rider, Volunteer }
+import ./pay/records { District }
+
+pub fn add_routes(edit router: http.Router<Text>) {
+  router.read("GET /districts", list_districts)
+  router.change("POST /districts", add_district)
+}
+
+pub data Listed is Json, Row { name: District }
+
+fn list_districts(_: Rider, paging: owned.Wanted<500>) -> Page<Listed> {
+  db.page<Listed>(access.districts(), "name", paging.page())
+}
+
+// Adding one that's already listed changes nothing.
+fn add_district(caller: Volunteer, edit tx: Tx, new: Listed) {
+  districts = access.districts_for_volunteer(caller)
+  tx.execute("insert into {districts} (name) values ({new.name}) on conflict (name) do nothing")
+}

@@ -9,6 +9,7 @@ import server/auth
 import server/http { SignedIn, Staff }
 import server/tables
 import ./districts { Listed }
+import ./offer_routes
 
 // In order of rank, since the library knows a role by its number.
 pub type Role = rider | volunteer | admin
@@ -66,4 +67,17 @@ pub fn districts() -> sql.Rows<Listed> { Districts.readable() }
 
 pub fn districts_for_volunteer(caller: Volunteer) -> sql.Writable<Districts, sql.Everyone> {
   Districts.whole().for_staff(caller)
+}
+
+pub type Offers {}
+
+Offers is tables.Unowned {
+  name = "offer"
+  Public = offer_routes.Stored
+}
+
+pub fn offers() -> sql.Rows<offer_routes.Stored> { Offers.readable() }
+
+pub fn offers_for_volunteer(caller: Volunteer) -> sql.Writable<Offers, sql.Everyone> {
+  Offers.whole().for_staff(caller)
 }

@@ -1,12 +1,12 @@
 // An admin adds accounts, and hands out their tokens.
 import json { Json }
-import sql { Row }
 import server/auth
 import server/db { Tx }
 import server/http { Created }
 import server/row
 import server/verbs { Verbs }
 import ./access { Role, Volunteer }
+import ./api { Added }
 
 pub fn add_routes(edit router: http.Router<Text>) {
   router.change("POST /accounts", add_account)
@@ -18,7 +18,6 @@ pub fn add_routes(edit router: http.Router<Text>) {
 type Name = Text where 1 <= it.char_count() <= 100
 
 data NewAccount is Json { name: Name, role: Role }
-data Added is Json, Row { id: Int }
 
 fn add_account(caller: Volunteer, edit tx: Tx, new: NewAccount) -> Created<Added> {
   accounts = access.accounts_for_admin(caller)

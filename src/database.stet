@@ -27,5 +27,21 @@ pub Migrations is db.Schema {
         create table district (name text primary key)
         """,
     ),
+    db.step(
+      "create_offer",
+      """
+        create table offer (
+          id bigserial primary key,
+          name text not null,
+          districts text[] not null,
+          exclusive_group text,
+          starts_at timestamptz not null,
+          ends_at timestamptz not null,
+          terms jsonb not null,
+          check (starts_at < ends_at and ends_at - starts_at <= interval '168 hours'));
+        create index offer_by_start on offer (starts_at, id);
+        create index offer_by_group on offer (exclusive_group)
+        """,
+    ),
   ]
 }

@@ -1,5 +1,6 @@
 // Volunteers list the districts, so that a misspelled one is refused and can't lose a rider a
 // bonus.
+import error
 import json { Json }
 import sql { Row }
 import server/db { Page, Tx }
@@ -24,4 +25,12 @@ fn list_districts(_: Rider, paging: owned.Wanted<500>) -> Page<Listed> {
 fn add_district(caller: Volunteer, edit tx: Tx, new: Listed) {
   districts = access.districts_for_volunteer(caller)
   tx.execute("insert into {districts} (name) values ({new.name}) on conflict (name) do nothing")
+}
+
+// No district is ever removed, so this stays true.
+pub fn check_listed(edit tx: Tx, names: [District]) {
+  listed = tx.all<District>("select name from {access.districts()} where name = any({names})")
+  if not Set.of(listed).has_all(Set.of(names)) {
+    fail error.bad_request("That district isn't listed. See /districts.", code: "unknown_district")
+  }
 }

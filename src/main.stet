@@ -12,10 +12,12 @@ import ./access { Role }
 import ./accounts
 import ./database
 import ./districts
+import ./offer_routes
 
 fn add_routes(edit router: http.Router<Text>) {
   accounts.add_routes(edit router)
   districts.add_routes(edit router)
+  offer_routes.add_routes(edit router)
   router.health("/healthz", () => true)
 }
 

@@ -1,6 +1,7 @@
 // These tests run the real server beside an empty database, on a simulated network and clock.
 import json
 import keys { FakeKeys }
+import tasks
 import server/db { Schema }
 import server/scenarios { Reply, TestClient, anonymous, as_user }
 import server/test_db
@@ -26,6 +27,37 @@ fn add_account(name: Str, role: Str = "rider") -> TestClient {
   id = admin().post("/accounts", body).int_at("id")
   with_token(name, admin().post("/accounts/{id}/token", "").text_at("token"))
 }
+
+// The scene starts with two districts and a rider.
+fn with_rider(scene: fn(TestClient)) {
+  with_server(() => {
+    for name in ["tebet", "menteng"] {
+      expect admin().post("/districts", json.object().put("name", name).finish()).status() == 204
+    }
+
+    scene(add_account("ani"))
+  })
+}
+
+// Writes out each time such as @11:30 on Monday 2027-01-04, or @5T01:00 on another day of January.
+fn dated(body: Str) -> Text {
+  parts = body.split('@').list()
+  var text = Text(parts[0])
+  for piece in parts[1..] {
+    (time, rest) = piece.cut('"')
+    on_day = if time.has('T') { time.pad_start(8, '0') } else { "04T{time}" }
+    text.add("2027-01-{on_day}:00+07:00\"{rest else ""}")
+  }
+
+  text
+}
+
+fn add_offer(body: Str) -> Int { admin().post("/offers", dated(body)).int_at("id") }
+
+const lunch: Str = """
+  \{"name":"Lunch","districts":["tebet"],"ends_at":"@13:00",
+   "terms":\{"per_order":[\{"from":"@11:00","amount":3000}]}}
+  """
 
 // ## Accounts
 
@@ -55,5 +87,75 @@ test "volunteers list the districts, each in one spelling" {
 
     expect vera.post("/districts", `{"name":"Tebet"}`).status() == 400
     expect ani.get("/districts").json_at("items") == `[{"name":"tebet"}]`
+  })
+}
+
+// ## Offers
+
+test "volunteers record, correct and remove offers, and riders only read them" {
+  with_rider(ani => {
+    vera = add_account("vera", "volunteer")
+    path = "/offers/{vera.post("/offers", dated(lunch)).int_at("id")}"
+    corrected = dated(lunch.replace("3000", "3500"))
+    expect ani.post("/offers", corrected).status() == 403
+    expect ani.put(path, corrected).status() == 403 and ani.delete(path).status() == 403
+
+    expect vera.put(path, corrected).status() == 204
+    expect ani.get(path).int_at("terms.per_order.0.amount") == 3500
+    expect ani.get(path).text_at("starts_at") == "2027-01-04T11:00:00+07:00"
+    expect ani.get("/offers?from=2027-01-04&district=tebet").int_at("items.size") == 1
+    expect ani.get("/offers?from=2027-01-04&district=menteng").int_at("items.size") == 0
+    expect ani.get("/offers?from=2027-01-05").int_at("items.size") == 0
+
+    expect vera.delete(path).status() == 204 and ani.get(path).status() == 404
+  })
+}
+
+test "a change of terms comes after the earlier ones, and keeps them" {
+  with_rider(ani => {
+    path = "/offers/{add_offer(lunch)}"
+    change = dated(`{"terms":{"per_order":[{"from":"@12:00","amount":5000}]}}`)
+    expect ani.post("{path}/terms", change).status() == 403
+    expect admin().post("{path}/terms", change).status() == 204
+    expect admin().post("{path}/terms", change).status() == 400
+    streak = dated(`{"terms":{"streak":[{"from":"@12:30","amount":5000,"deliveries":3}]}}`)
+    expect admin().post("{path}/terms", streak).status() == 400
+
+    expect ani.get(path).int_at("terms.per_order.0.amount") == 3000
+    expect ani.get(path).int_at("terms.per_order.1.amount") == 5000
+  })
+}
+
+test "an offer with a fraction of a rupiah, an unknown district or no time is refused" {
+  with_rider(_ => {
+    for (good, bad) in [("3000", "3000.5"), ("3000", "0"), ("tebet", "tebbet"), ("13:", "11:")] {
+      expect admin().post("/offers", dated(lunch.replace(good, bad))).status() == 400
+    }
+  })
+}
+
+test "when two volunteers record one offer at once, it's kept once" {
+  with_rider(_ => {
+    volunteers = [add_account("vera", "volunteer"), add_account("wati", "volunteer")]
+    statuses = tasks.map_index(2, i => volunteers[i].post("/offers", dated(lunch)).status())
+    expect statuses.sorted() == [201, 409]
+
+    citywide = lunch.replace(`["tebet"]`, "[]").replace("Lunch", "LUNCH")
+    expect admin().post("/offers", dated(citywide)).text_at("code") == "already_entered"
+    expect admin().post("/offers", dated(lunch.replace("tebet", "menteng"))).status() == 201
+  })
+}
+
+fn in_group(offer: Str) -> Text {
+  offer.replace(`"ends_at"`, `"exclusive_group":"peak","ends_at"`)
+}
+
+test "a group's offers fall within a week" {
+  with_rider(_ => {
+    _ = add_offer(in_group(lunch))
+    on_sunday = dated(in_group(lunch).replace("@", "@10T"))
+    expect admin().post("/offers", on_sunday).status() == 201
+    next_monday = dated(in_group(lunch).replace("@", "@11T"))
+    expect admin().post("/offers", next_monday).text_at("code") == "group_too_long"
   })
 }

@@ -1,4 +1,5 @@
 // A published offer, and which of its terms are in force when.
+import error
 import json { Json }
 import ./records { District, Label, Rupiah }
 import ./times { Minute, Span, day, hour }
@@ -84,7 +85,7 @@ pub fn Offer.covers(self, district: District) -> Bool {
 }
 
 // Says why these terms can't be those of an offer that ends at `ends_at`.
-pub fn schedule_fault(terms: Terms, ends_at: Minute) -> Literal? {
+pub fn schedule_fault(terms: Terms, ends_at: Minute) -> error.Sentence? {
   starts = terms.starts()
   if not (1 <= starts.size <= 500) { return "An offer needs 1 to 500 versions of its terms." }
 

@@ -1,0 +1,23 @@
+// What several routes read or reply with.
+import error
+import json { Json }
+import sql { Row }
+import time { Date }
+import server/http
+import server/owned
+import ./pay/times { Span }
+
+pub data Added is Json, Row { id: Int }
+
+pub type Paging = owned.Wanted<200>
+
+// Reads ?from=2027-01-04&to=2027-01-10, which has both of those days. Without `to`, it's one day.
+pub data Dates is http.Query { from: Date, to: Date? = none }
+
+pub fn Dates.last(self) -> Date { @to else @from }
+
+pub fn Dates.span(self) -> Span {
+  error.check(@from.year >= 2000 and @last().year < 2100, "Dates must be from 2000 to 2099.")
+  error.check(not @last().is_before(@from), "`to` can't be before `from`.")
+  Span { start: times.midnight(@from), end: Span.of_day(@last()).end }
+}

@@ -1,0 +1,149 @@
+// Volunteers record the published offers, and every rider may read them.
+import error
+import json { Json }
+import sql { Row }
+import server/db { Page, Tx }
+import server/http { Created }
+import server/row
+import server/verbs { Verbs }
+import ./access { Rider, Volunteer }
+import ./api { Added, Dates, Paging }
+import ./districts
+import ./pay/offers { Offer, Terms }
+import ./pay/records { District, Label }
+import ./pay/times { Minute, Span }
+
+pub fn add_routes(edit router: http.Router<Text>) {
+  router.read("GET /offers", list_offers)
+  router.query("GET /offers/:id", show_offer)
+  router.change("POST /offers", add_offer)
+  router.change("POST /offers/:id/terms", change_terms)
+  router.change("PUT /offers/:id", correct_offer)
+  router.change("DELETE /offers/:id", remove_offer)
+}
+
+pub data Stored is Json, Row {
+  id: Int,
+  name: Label,
+  districts: List<District>,
+  exclusive_group: Label?,
+  starts_at: Minute,
+  ends_at: Minute,
+  terms: json.AsText<Terms>,
+}
+
+fn overlapping(span: Span) -> sql.Rows<Stored> {
+  // The first test follows from the second, and lets the index skip old offers.
+  earliest = span.start - offers.max_days * times.day
+  access.offers()
+    .where("starts_at > {earliest} and ends_at > {span.start} and starts_at < {span.end}")
+}
+
+data Filter is http.Query { district: District? = none }
+
+fn list_offers(_: Rider, dates: Dates, filter: Filter, paging: Paging) -> Page<Stored> {
+  var rows = overlapping(dates.span())
+  if filter.district is some(district) {
+    rows = rows.where("cardinality(districts) = 0 or {district} = any(districts)")
+  }
+
+  db.page<Stored>(rows, "starts_at, id", paging.page())
+}
+
+fn show_offer(_: Rider, edit tx: Tx, id: Int) -> Stored {
+  error.found(tx.find<Stored>(access.offers(), id))
+}
+
+data Draft is Json {
+  name: Label,
+  districts: List<District>,
+  exclusive_group: Label? = none,
+  ends_at: Minute,
+  terms: Terms,
+}
+
+fn add_offer(caller: Volunteer, edit tx: Tx, draft: Draft) -> Created<Added> {
+  starts_at = check_draft(edit tx, draft, replacing: none)
+  Created(row.required(tx.execute_one<Added>("""
+    insert into {access.offers_for_volunteer(caller)}
+      (name, districts, exclusive_group, starts_at, ends_at, terms)
+    values ({draft.name}, {draft.districts}::text[], {draft.exclusive_group}, {starts_at},
+      {draft.ends_at}, {json.AsText(draft.terms)})
+    returning id
+    """)))
+}
+
+// Adds later versions, and leaves the earlier ones as they were.
+fn change_terms(caller: Volunteer, edit tx: Tx, id: Int, change: TermsChange) {
+  stored = error.found(tx.find<Stored>(access.offers(), id))
+  terms = stored.terms.value.followed_by(change.terms)
+    else fail error.bad_request("An offer's kind can't change.")
+  _ = check_schedule(terms, stored.ends_at)
+  tx.must_change(
+    "update {access.offers_for_volunteer(caller)} set terms = {json.AsText(terms)} where id = {id}"
+  )
+}
+
+data TermsChange is Json { terms: Terms }
+
+fn correct_offer(caller: Volunteer, edit tx: Tx, id: Int, draft: Draft) {
+  _ = error.found(tx.find<Stored>(access.offers(), id))
+  starts_at = check_draft(edit tx, draft, replacing: id)
+  tx.must_change("""
+    update {access.offers_for_volunteer(caller)}
+    set name = {draft.name}, districts = {draft.districts}::text[],
+      exclusive_group = {draft.exclusive_group}, starts_at = {starts_at}, ends_at = {draft.ends_at},
+      terms = {json.AsText(draft.terms)}
+    where id = {id}
+    """)
+}
+
+fn remove_offer(caller: Volunteer, edit tx: Tx, id: Int) {
+  tx.must_change("delete from {access.offers_for_volunteer(caller)} where id = {id}")
+}
+
+// Returns when the offer starts.
+fn check_schedule(terms: Terms, ends_at: Minute) -> Minute {
+  if offers.schedule_fault(terms, ends_at) is some(fault) { fail error.bad_request(fault) }
+  terms.starts()[0]
+}
+
+// Returns when the offer starts.
+fn check_draft(edit tx: Tx, draft: Draft, replacing: Int?) -> Minute {
+  window = Span { start: check_schedule(draft.terms, draft.ends_at), end: draft.ends_at }
+  districts.check_listed(edit tx, draft.districts)
+
+  // If two volunteers record one offer, or a change is entered as a new offer, it would pay twice.
+  twin = tx.one<Int>("""
+    select id from {overlapping(window)}
+    where id is distinct from {replacing} and lower(name) = lower({draft.name})
+      and (districts && {draft.districts}::text[]
+        or cardinality(districts) = 0 or {draft.districts.is_empty()})
+    limit 1
+    """)
+
+  if twin is some(id) {
+    fail error.conflict(
+      "Offer {id} has that name, at that time and place.",
+      code: "already_entered",
+    )
+  }
+
+  // A statement loads the whole of each group that it touches, so a group can't go on for ever.
+  longest = Minute(offers.max_days * times.day)
+  distant = tx.one<Int>("""
+    select id from {access.offers()}
+    where id is distinct from {replacing} and exclusive_group = {draft.exclusive_group}
+      and (starts_at < {window.end - longest} or ends_at > {window.start + longest})
+    limit 1
+    """)
+
+  if distant is not none {
+    fail error.conflict(
+      "A group's offers must fall within 7 days. Give this one's group a new name.",
+      code: "group_too_long",
+    )
+  }
+
+  window.start
+}

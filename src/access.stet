@@ -81,3 +81,23 @@ pub fn offers() -> sql.Rows<offer_routes.Stored> { Offers.readable() }
 pub fn offers_for_volunteer(caller: Volunteer) -> sql.Writable<Offers, sql.Everyone> {
   Offers.whole().for_staff(caller)
 }
+
+pub type Orders {}
+
+Orders is tables.OfMember {
+  name = "delivery_order"
+  member_column = "rider_id"
+}
+
+pub fn orders(rider: Rider) -> sql.Writable<Orders> { Orders.writable(rider.owner()) }
+
+pub type OnlinePeriods {}
+
+OnlinePeriods is tables.OfMember {
+  name = "online_period"
+  member_column = "rider_id"
+}
+
+pub fn online_periods(rider: Rider) -> sql.Writable<OnlinePeriods> {
+  OnlinePeriods.writable(rider.owner())
+}

@@ -21,3 +21,10 @@ pub fn Dates.span(self) -> Span {
   error.check(not @last().is_before(@from), "`to` can't be before `from`.")
   Span { start: times.midnight(@from), end: Span.of_day(@last()).end }
 }
+
+// Fails unless a rider who has so many records of one kind for a day may add another.
+pub fn check_daily_quota(count: Int) {
+  if count >= 200 {
+    fail error.conflict("That day already has 200 of those.", code: "day_full")
+  }
+}

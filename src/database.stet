@@ -43,5 +43,30 @@ pub Migrations is db.Schema {
         create index offer_by_group on offer (exclusive_group)
         """,
     ),
+    db.step(
+      "create_orders_and_online_periods",
+      """
+        create table delivery_order (
+          id bigserial primary key,
+          rider_id bigint not null references account,
+          reference text not null,
+          district text not null references district,
+          accepted_at timestamptz not null,
+          ended_at timestamptz not null,
+          outcome text not null,
+          fare bigint not null check (fare >= 0),
+          check (ended_at - accepted_at between interval '0 hours' and interval '24 hours'),
+          unique (rider_id, reference));
+        create index order_by_acceptance on delivery_order (rider_id, accepted_at, id);
+        create table online_period (
+          id bigserial primary key,
+          rider_id bigint not null references account,
+          district text not null references district,
+          starts_at timestamptz not null,
+          ends_at timestamptz not null,
+          check (starts_at < ends_at and ends_at - starts_at <= interval '24 hours'));
+        create index period_by_start on online_period (rider_id, starts_at, id)
+        """,
+    ),
   ]
 }

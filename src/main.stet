@@ -13,11 +13,13 @@ import ./accounts
 import ./database
 import ./districts
 import ./offer_routes
+import ./work_routes
 
 fn add_routes(edit router: http.Router<Text>) {
   accounts.add_routes(edit router)
   districts.add_routes(edit router)
   offer_routes.add_routes(edit router)
+  work_routes.add_routes(edit router)
   router.health("/healthz", () => true)
 }
 

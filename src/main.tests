@@ -159,3 +159,78 @@ test "a group's offers fall within a week" {
     expect admin().post("/offers", next_monday).text_at("code") == "group_too_long"
   })
 }
+
+// ## Orders and online periods
+
+// The times are written as for `dated`, without the @.
+fn enter_order(
+  rider: TestClient,
+  reference: Str,
+  from: Str,
+  to: Str,
+  district: Str = "tebet",
+) -> Reply {
+  body = json.object()
+    .put("reference", reference)
+    .put("district", district)
+    .put("accepted_at", "@{from}")
+    .put("ended_at", "@{to}")
+    .put("fare", 10_000)
+  rider.post("/orders", dated(body.finish()))
+}
+
+fn go_online(rider: TestClient, from: Str, to: Str, district: Str = "tebet") -> Reply {
+  body = json.object().put("district", district).put("starts_at", "@{from}").put("ends_at", "@{to}")
+  rider.post("/online-periods", dated(body.finish()))
+}
+
+test "an order is listed under the day it was accepted, for its rider alone" {
+  with_rider(ani => {
+    id = enter_order(ani, "A", "23:50", "5T00:20").int_at("id")
+    expect ani.get("/orders?from=2027-01-04").text_at("items.0.outcome") == "delivered"
+    expect ani.get("/orders?from=2027-01-05").int_at("items.size") == 0
+    expect admin().get("/orders?from=2027-01-04").int_at("items.size") == 0
+    expect admin().delete("/orders/{id}").status() == 404
+    expect ani.delete("/orders/{id}").status() == 204
+    expect ani.get("/orders?from=2027-01-04").int_at("items.size") == 0
+  })
+}
+
+test "an order that's entered twice at once is kept once" {
+  with_rider(ani => {
+    statuses = tasks.map_index(2, _ => enter_order(ani, "A", "11:00", "11:20").status())
+    expect statuses.sorted() == [201, 409]
+    expect enter_order(add_account("budi"), "A", "11:00", "11:20").status() == 201
+  })
+}
+
+test "impossible times and unknown districts are refused" {
+  with_rider(ani => {
+    for (from, to, district) in [
+      ("11:00", "10:59", "tebet"),
+      ("11:00", "5T11:01", "tebet"),
+      ("11:00", "11:20", "tebbet"),
+    ] {
+      expect enter_order(ani, "A", from, to, district).status() == 400
+      expect go_online(ani, from, to, district).status() == 400
+    }
+
+    expect go_online(ani, "11:00", "11:00").status() == 400
+    expect ani.get("/orders?from=2027-01-05&to=2027-01-04").status() == 400
+    expect ani.get("/orders?from=0000-01-01&to=9999-12-31").status() == 400
+  })
+}
+
+test "a rider isn't online in two districts at once" {
+  with_rider(ani => {
+    names = ["tebet", "menteng"]
+    statuses = tasks.map_index(2, i => go_online(ani, "11:00", "12:00", names[i]).status())
+    expect statuses.sorted() == [201, 409]
+
+    kept = ani.get("/online-periods?from=2027-01-04")
+    expect go_online(ani, "11:30", "12:00", kept.text_at("items.0.district")).status() == 201
+    expect ani.delete("/online-periods/{kept.int_at("items.0.id")}").status() == 204
+    expect go_online(ani, "11:00", "11:30", "tebet").status() == 201
+    expect go_online(ani, "12:00", "13:00", "menteng").status() == 201
+  })
+}

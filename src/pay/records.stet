@@ -1,4 +1,7 @@
 // What riders and volunteers enter.
+import json { Json }
+import sql { Row }
+import ./times { Minute, Span }
 
 // It has one spelling, since offers and orders are matched by it.
 pub type District = Text
@@ -11,3 +14,27 @@ pub type Rupiah = Int where 0 <= it <= 1_000_000_000
 pub type Label = Text
   where 1 <= it.char_count() <= 100 and it == it.trim(),
     "must be 1 to 100 characters, with no space at either end"
+
+pub type Outcome = delivered | cancelled_by_rider | cancelled_by_customer
+pub Outcome is Json, Row
+
+pub data Order is Json, Row {
+  id: Int,
+  reference: Label,  // The platform's own number for it.
+  district: District,
+  accepted_at: Minute,
+  ended_at: Minute,
+  outcome: Outcome,
+  fare: Rupiah,  // Before any bonus. For a cancelled order, the fee that's due, if any.
+}
+
+pub fn Order.span(self) -> Span { Span { start: @accepted_at, end: @ended_at } }
+
+pub data OnlinePeriod is Json, Row {
+  id: Int,
+  district: District,
+  starts_at: Minute,
+  ends_at: Minute,
+}
+
+pub fn OnlinePeriod.span(self) -> Span { Span { start: @starts_at, end: @ends_at } }

@@ -14,12 +14,14 @@ import ./database
 import ./districts
 import ./offer_routes
 import ./work_routes
+import ./statement_routes
 
 fn add_routes(edit router: http.Router<Text>) {
   accounts.add_routes(edit router)
   districts.add_routes(edit router)
   offer_routes.add_routes(edit router)
   work_routes.add_routes(edit router)
+  statement_routes.add_routes(edit router)
   router.health("/healthz", () => true)
 }
 

@@ -234,3 +234,23 @@ test "a rider isn't online in two districts at once" {
     expect go_online(ani, "12:00", "13:00", "menteng").status() == 201
   })
 }
+
+// ## Statements
+
+const monday: Str = "/statement?from=2027-01-04"
+
+test "a statement has the rider's own fares and time, including what began the day before" {
+  with_rider(ani => {
+    _ = enter_order(ani, "A", "3T23:50", "00:20")
+    _ = enter_order(ani, "B", "00:10", "00:30")
+    _ = go_online(ani, "3T20:00", "01:00")
+    _ = enter_order(add_account("budi"), "C", "11:00", "11:20")
+
+    reply = ani.get(monday)
+    expect reply.int_at("days.0.working_minutes") == 30
+    expect reply.int_at("days.0.online_minutes") == 60
+    expect reply.int_at("expected") == 10_000
+    expect ani.get("/statement?from=2027-01-01&to=2027-01-31").int_at("expected") == 20_000
+    expect ani.get("/statement?from=2027-01-01&to=2027-02-01").status() == 400
+  })
+}

@@ -12,6 +12,7 @@ import ./api { Added, Dates, Paging }
 import ./districts
 import ./pay/records { District, Label, OnlinePeriod, Order, Outcome, Rupiah }
 import ./pay/times { Minute, Span }
+import ./pay/work { Work }
 
 pub fn add_routes(edit router: http.Router<Text>) {
   router.read("GET /orders", list_orders)
@@ -22,10 +23,18 @@ pub fn add_routes(edit router: http.Router<Text>) {
   router.change("DELETE /online-periods/:id", remove_period)
 }
 
+// Loads at least every order and period that has a minute in `span`.
+pub fn load(edit tx: Tx, rider: Rider, span: Span) -> Work {
+  orders = tx.all<Order>("select * from {accepted_in(rider, work.with_day_before(span))}")
+  Work(orders, tx.all<OnlinePeriod>("select * from {periods_during(rider, span)}"))
+}
+
 fn list_orders(rider: Rider, dates: Dates, paging: Paging) -> Page<Order> {
-  span = dates.span()
-  rows = access.orders(rider).where("accepted_at >= {span.start} and accepted_at < {span.end}")
-  db.page<Order>(rows, "accepted_at, id", paging.page())
+  db.page<Order>(accepted_in(rider, dates.span()), "accepted_at, id", paging.page())
+}
+
+fn accepted_in(rider: Rider, span: Span) -> sql.Rows<access.Orders> {
+  access.orders(rider).where("accepted_at >= {span.start} and accepted_at < {span.end}").read_only()
 }
 
 data NewOrder is Json {
@@ -45,14 +54,8 @@ fn add_order(rider: Rider, edit tx: Tx, new: NewOrder) -> Created<Added> {
   districts.check_listed(edit tx, [new.district])
 
   orders = access.orders(rider)
-  day = Span.of_day(new.accepted_at.date())
-  api.check_daily_quota(
-    row.required(
-      tx.one<Int>(
-        "select count(*) from {orders} where accepted_at >= {day.start} and accepted_at < {day.end}"
-      )
-    )
-  )
+  same_day = accepted_in(rider, Span.of_day(new.accepted_at.date()))
+  api.check_daily_quota(row.required(tx.one<Int>("select count(*) from {same_day}")))
 
   Created(
     tx.execute_one<Added>("""
@@ -73,7 +76,7 @@ fn list_periods(rider: Rider, dates: Dates, paging: Paging) -> Page<OnlinePeriod
   db.page<OnlinePeriod>(periods_during(rider, dates.span()), "starts_at, id", paging.page())
 }
 
-pub fn periods_during(rider: Rider, span: Span) -> sql.Rows<access.OnlinePeriods> {
+fn periods_during(rider: Rider, span: Span) -> sql.Rows<access.OnlinePeriods> {
   // The first test follows from the second, and lets the index skip old periods.
   earliest = span.start - times.day
   access.online_periods(rider)

@@ -80,9 +80,7 @@ pub data Offer {
 
 pub fn Offer.window(self) -> Span { Span { start: @starts_at, end: @ends_at } }
 
-pub fn Offer.covers(self, district: District) -> Bool {
-  @districts.is_empty() or @districts.has(district)
-}
+pub fn Offer.covers(self, district: District) -> Bool { records.is_among(district, @districts) }
 
 // Says why these terms can't be those of an offer that ends at `ends_at`.
 pub fn schedule_fault(terms: Terms, ends_at: Minute) -> error.Sentence? {

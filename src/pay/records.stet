@@ -8,6 +8,11 @@ pub type District = Text
   where 1 <= it.size <= 60 and it.bytes.all(byte => byte is 'a'..='z' | '0'..='9' | '-'),
     "must be 1 to 60 lower-case letters, digits and hyphens, such as tanah-abang"
 
+// An offer for the whole city lists no districts.
+pub fn is_among(district: District, districts: [District]) -> Bool {
+  districts.is_empty() or districts.has(district)
+}
+
 pub type Rupiah = Int where 0 <= it <= 1_000_000_000
 
 // A name that people give to something, such as an offer.

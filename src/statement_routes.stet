@@ -1,0 +1,20 @@
+// A statement is worked out afresh for each request, so it follows any correction to the records.
+import error
+import server/db { Tx }
+import server/http
+import server/verbs { Verbs }
+import ./access { Rider }
+import ./api { Dates }
+import ./work_routes
+import ./pay/statement { Statement }
+import ./pay/times { Span }
+
+pub fn add_routes(edit router: http.Router<Text>) { router.read("GET /statement", show_statement) }
+
+fn show_statement(rider: Rider, request: http.Request, dates: Dates) -> Statement {
+  span = dates.span()
+  error.check(span.size() <= 31 * times.day, "A statement covers at most 31 days.")
+
+  rider_work = db.snapshot(tx => work_routes.load(edit tx, rider, span))
+  request.compute(() => statement.draw_up(dates.from.through(dates.last()), rider_work))
+}

@@ -254,3 +254,17 @@ test "a statement has the rider's own fares and time, including what began the d
     expect ani.get("/statement?from=2027-01-01&to=2027-02-01").status() == 400
   })
 }
+
+test "a cut that's recorded during a delivery doesn't reach that order" {
+  with_rider(ani => {
+    id = add_offer(lunch)
+    _ = enter_order(ani, "A", "11:50", "12:20")
+    _ = enter_order(ani, "B", "12:00", "12:20")
+    expect ani.get(monday).int_at("expected") == 26_000
+
+    cut = dated(`{"terms":{"per_order":[{"from":"@12:00","amount":1000}]}}`)
+    expect admin().post("/offers/{id}/terms", cut).status() == 204
+    reply = ani.get(monday)
+    expect reply.int_at("days.0.bonuses.0.amount") == 3000 and reply.int_at("expected") == 24_000
+  })
+}

@@ -32,6 +32,22 @@ pub data Stored is Json, Row {
   terms: json.AsText<Terms>,
 }
 
+fn Stored.offer(self) -> Offer {
+  Offer {
+    id: @id,
+    name: @name,
+    districts: @districts,
+    exclusive_group: @exclusive_group,
+    starts_at: @starts_at,
+    ends_at: @ends_at,
+    terms: @terms.value,
+  }
+}
+
+pub fn load(edit tx: Tx, span: Span) -> List<Offer> {
+  tx.all<Stored>("select * from {overlapping(span)} order by id").map(stored => stored.offer())
+}
+
 fn overlapping(span: Span) -> sql.Rows<Stored> {
   // The first test follows from the second, and lets the index skip old offers.
   earliest = span.start - offers.max_days * times.day

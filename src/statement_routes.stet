@@ -5,6 +5,7 @@ import server/http
 import server/verbs { Verbs }
 import ./access { Rider }
 import ./api { Dates }
+import ./offer_routes
 import ./work_routes
 import ./pay/statement { Statement }
 import ./pay/times { Span }
@@ -15,6 +16,9 @@ fn show_statement(rider: Rider, request: http.Request, dates: Dates) -> Statemen
   span = dates.span()
   error.check(span.size() <= 31 * times.day, "A statement covers at most 31 days.")
 
-  rider_work = db.snapshot(tx => work_routes.load(edit tx, rider, span))
-  request.compute(() => statement.draw_up(dates.from.through(dates.last()), rider_work))
+  (published, rider_work) = db.snapshot(tx => {
+    (offer_routes.load(edit tx, span), work_routes.load(edit tx, rider, span))
+  })
+
+  request.compute(() => statement.draw_up(dates.from.through(dates.last()), published, rider_work))
 }

@@ -1,5 +1,6 @@
 // Short ways to write the calculations' inputs.
 import time { Date }
+import ./offers { Offer, Terms }
 import ./records { District, OnlinePeriod, Order, Outcome, Rupiah }
 import ./times { Minute }
 
@@ -20,7 +21,7 @@ pub fn order(
 ) -> Order {
   Order {
     id: Int(accepted_at),
-    reference: "{accepted_at}"[11..16],
+    reference: accepted_at.clock(),
     district,
     accepted_at,
     ended_at: accepted_at + Minute(minutes),
@@ -31,4 +32,17 @@ pub fn order(
 
 pub fn online(starts_at: Minute, ends_at: Minute, district: District = "tebet") -> OnlinePeriod {
   OnlinePeriod { id: Int(starts_at), district, starts_at, ends_at }
+}
+
+// An offer for Tebet.
+pub fn offer(id: Int, terms: Terms, ends_at: Minute, group: records.Label? = none) -> Offer {
+  Offer {
+    id,
+    name: "Offer {id}",
+    districts: ["tebet"],
+    exclusive_group: group,
+    starts_at: terms.starts()[0],
+    ends_at,
+    terms,
+  }
 }

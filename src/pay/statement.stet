@@ -1,6 +1,9 @@
 // What a rider should have been paid, day by day. An order belongs to the day it was accepted.
 import json { Json }
 import time { Date }
+import ./awards { Award }
+import ./offers { Offer }
+import ./per_order
 import ./times { Span }
 import ./work { Work }
 
@@ -12,24 +15,53 @@ pub data Day is Json {
   working_minutes: Int,
   deliveries: Int,
   fares: Int,
+  bonuses: List<Bonus>,
   expected: Int,
 }
 
-pub fn draw_up(dates: [Date], work: Work) -> Statement {
-  days = dates.map(date => draw_up_day(date, work))
+pub data Bonus is Json {
+  offer_id: Int,
+  offer: Text,
+  amount: Int,
+  orders: List<Text>,  // Their references.
+  explanation: Text,
+}
+
+pub fn draw_up(dates: [Date], published: [Offer], work: Work) -> Statement {
+  earned = published.flat_map(offer => find_awards(offer, work))
+  days = dates.map(date => draw_up_day(date, earned, work))
   Statement { expected: days.sum(day => day.expected), days }
 }
 
-fn draw_up_day(date: Date, work: Work) -> Day {
+fn find_awards(offer: Offer, work: Work) -> List<Award> {
+  match offer.terms {
+    :per_order(versions) => per_order.find_awards(offer, versions, work)
+    :guarantee(_) | :streak(_) => []
+  }
+}
+
+fn draw_up_day(date: Date, earned: [Award], work: Work) -> Day {
   span = Span.of_day(date)
   orders = work.accepted_in(span)
   fares = orders.sum(order => Int(order.fare))
+  applied = earned.filter(award => span.has(award.earned_at)).sorted_by(award => award.earned_at)
   Day {
     date,
     online_minutes: work.online_minutes(span),
     working_minutes: work.working_minutes(span),
     deliveries: orders.count(order => order.outcome is :delivered),
     fares,
-    expected: fares,
+    bonuses: applied.map(award => describe(award, work)),
+    expected: fares + applied.sum(award => Int(award.amount)),
+  }
+}
+
+fn describe(award: Award, work: Work) -> Bonus {
+  Bonus {
+    offer_id: award.offer.id,
+    offer: award.offer.name,
+    amount: award.amount,
+    orders: work.orders[award.stretch.first..award.stretch.end].map(order => Text(order.reference)),
+    explanation: award.explanation,
   }
 }

@@ -29,6 +29,12 @@ pub fn Minute.moment(self) -> Moment { Moment.from_seconds((Int(self) - jakarta_
 
 pub fn Minute.date(self) -> Date { Date.from_day_number(Int(self).floor_div(day)) }
 
+// The time of day, such as 09:30.
+pub fn Minute.clock(self) -> Text {
+  since_midnight = Int(self).floor_mod(day)
+  "{(since_midnight / hour).zero_pad(2)}:{(since_midnight % hour).zero_pad(2)}"
+}
+
 pub fn midnight(date: Date) -> Minute { Minute(date.day_number() * day) }
 
 // The minutes from `start` up to `end`, without `end` itself.

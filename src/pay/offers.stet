@@ -9,6 +9,7 @@ pub const max_days = 7
 
 pub type Amount = Rupiah where it >= 1
 pub type MinutesOfHour = Int where 0 <= it <= hour
+pub type SomeMinutesOfHour = MinutesOfHour where it >= 1
 
 // Pays `amount` for each delivered order.
 pub data PerOrder is Json { from: Minute, amount: Amount }
@@ -17,7 +18,7 @@ pub data PerOrder is Json { from: Minute, amount: Amount }
 pub data Guarantee is Json {
   from: Minute,
   amount: Amount,
-  min_online_minutes: MinutesOfHour,
+  min_online_minutes: SomeMinutesOfHour,
   min_working_minutes: MinutesOfHour = 0,
   min_deliveries: u8 = 0,
 }

@@ -2,6 +2,7 @@
 import json { Json }
 import time { Date }
 import ./awards { Award }
+import ./guarantees
 import ./offers { Offer }
 import ./per_order
 import ./times { Span }
@@ -36,7 +37,8 @@ pub fn draw_up(dates: [Date], published: [Offer], work: Work) -> Statement {
 fn find_awards(offer: Offer, work: Work) -> List<Award> {
   match offer.terms {
     :per_order(versions) => per_order.find_awards(offer, versions, work)
-    :guarantee(_) | :streak(_) => []
+    :guarantee(versions) => guarantees.find_awards(offer, versions, work)
+    :streak(_) => []
   }
 }
 

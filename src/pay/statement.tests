@@ -1,4 +1,4 @@
-import ./offers { PerOrder }
+import ./offers { Guarantee, PerOrder }
 import ./records { OnlinePeriod, Order }
 import ./samples { at, monday, offer, online, order }
 
@@ -47,4 +47,47 @@ test "only a delivery in the offer's districts earns its bonus" {
   ]
   expect on_monday(orders, published: [lunch()]).amounts() == []
   expect on_monday(orders, published: [Offer { ..lunch(), districts: [] }]).amounts() == [5000]
+}
+
+// ## Hourly guarantees
+
+fn hourly(from: times.Minute, amount: offers.Amount = 40_000) -> Guarantee {
+  Guarantee { from, amount, min_online_minutes: 50, min_working_minutes: 30, min_deliveries: 2 }
+}
+
+fn guaranteed(orders: [Order], periods: [OnlinePeriod] = [online(at(11), at(12))]) -> Day {
+  on_monday(orders, periods, [offer(1, :guarantee([hourly(at(11))]), at(12))])
+}
+
+test "a guarantee tops up an hour that just meets each condition" {
+  day = guaranteed([order(at(11), 15), order(at(11, 30), 15)], [online(at(11), at(11, 50))])
+  expect day.amounts() == [20_000] and day.expected == 40_000
+  expect day.bonuses[0].explanation
+    == "The hour from 11:00 was guaranteed Rp 40,000, and its fares came to Rp 20,000."
+}
+
+test "a guarantee needs each of its conditions, in its own districts" {
+  (first, second) = (order(at(11), 15), order(at(11, 30), 15))
+  expect guaranteed([first, second], [online(at(11), at(11, 49))]).amounts() == []
+  expect guaranteed([first, second], [online(at(11), at(12), "menteng")]).amounts() == []
+  expect guaranteed([first, order(at(11, 30), 14)]).amounts() == []
+  expect guaranteed([first, Order { ..second, outcome: :cancelled_by_customer }]).amounts() == []
+  expect guaranteed([first, Order { ..second, district: "menteng" }]).amounts() == []
+}
+
+test "two orders carried together don't make up the working minutes" {
+  expect guaranteed([order(at(11), 20), order(at(11, 5), 20)]).amounts() == []
+}
+
+test "every fare of the hour counts against its guarantee" {
+  for (fare, amounts) in [(19_999, List.filled(1, 1)), (20_000, []), (90_000, [])] {
+    elsewhere = order(at(11, 50), district: "menteng", fare: fare)
+    expect guaranteed([order(at(11), 15), order(at(11, 30), 15), elsewhere]).amounts() == amounts
+  }
+}
+
+test "each hour stands alone, under its own terms" {
+  orders = [order(at(11), 20), order(at(11, 50), 25), order(at(12, 20)), order(at(12, 40), 5)]
+  changing = offer(1, :guarantee([hourly(at(11)), hourly(at(12), 25_000)]), at(14))
+  expect on_monday(orders, [online(at(11), at(14))], [changing]).amounts() == [20_000, 5000]
 }

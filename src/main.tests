@@ -268,3 +268,17 @@ test "a cut that's recorded during a delivery doesn't reach that order" {
     expect reply.int_at("days.0.bonuses.0.amount") == 3000 and reply.int_at("expected") == 24_000
   })
 }
+
+test "a streak that runs over days is paid on the day that it's completed" {
+  with_rider(ani => {
+    _ = add_offer("""
+      \{"name":"Weekend","districts":[],"ends_at":"@02:00",
+       "terms":\{"streak":[\{"from":"@1T18:00","amount":9000,"deliveries":3}]}}
+      """)
+    _ = enter_order(ani, "A", "1T19:00", "1T19:20")
+    _ = enter_order(ani, "B", "3T23:50", "00:10")
+    _ = enter_order(ani, "C", "00:15", "00:30")
+    expect ani.get(monday).json_at("days.0.bonuses.0.orders") == `["A","B","C"]`
+    expect ani.get("/statement?from=2027-01-03").int_at("days.0.bonuses.size") == 0
+  })
+}

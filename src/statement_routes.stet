@@ -17,7 +17,9 @@ fn show_statement(rider: Rider, request: http.Request, dates: Dates) -> Statemen
   error.check(span.size() <= 31 * times.day, "A statement covers at most 31 days.")
 
   (published, rider_work) = db.snapshot(tx => {
-    (offer_routes.load(edit tx, span), work_routes.load(edit tx, rider, span))
+    found = offer_routes.load(edit tx, span)
+    needed = statement.work_needed(span, found)
+    (found, work_routes.load(edit tx, rider, needed))
   })
 
   request.compute(() => statement.draw_up(dates.from.through(dates.last()), published, rider_work))

@@ -5,6 +5,7 @@ import ./awards { Award }
 import ./guarantees
 import ./offers { Offer }
 import ./per_order
+import ./streaks
 import ./times { Span }
 import ./work { Work }
 
@@ -28,6 +29,16 @@ pub data Bonus is Json {
   explanation: Text,
 }
 
+// A bonus in `span` can depend on work outside it, as when a streak runs past midnight.
+pub fn work_needed(span: Span, published: [Offer]) -> Span {
+  var needed = span
+  for offer in published {
+    needed = Span { start: min(needed.start, offer.starts_at), end: max(needed.end, offer.ends_at) }
+  }
+
+  needed
+}
+
 pub fn draw_up(dates: [Date], published: [Offer], work: Work) -> Statement {
   earned = published.flat_map(offer => find_awards(offer, work))
   days = dates.map(date => draw_up_day(date, earned, work))
@@ -38,7 +49,7 @@ fn find_awards(offer: Offer, work: Work) -> List<Award> {
   match offer.terms {
     :per_order(versions) => per_order.find_awards(offer, versions, work)
     :guarantee(versions) => guarantees.find_awards(offer, versions, work)
-    :streak(_) => []
+    :streak(versions) => streaks.find_awards(offer, versions, work)
   }
 }
 

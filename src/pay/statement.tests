@@ -1,4 +1,4 @@
-import ./offers { Guarantee, PerOrder }
+import ./offers { Guarantee, PerOrder, Streak }
 import ./records { OnlinePeriod, Order }
 import ./samples { at, monday, offer, online, order }
 
@@ -90,4 +90,62 @@ test "each hour stands alone, under its own terms" {
   orders = [order(at(11), 20), order(at(11, 50), 25), order(at(12, 20)), order(at(12, 40), 5)]
   changing = offer(1, :guarantee([hourly(at(11)), hourly(at(12), 25_000)]), at(14))
   expect on_monday(orders, [online(at(11), at(14))], [changing]).amounts() == [20_000, 5000]
+}
+
+// ## Streaks
+
+fn three_in_a_row() -> Streak {
+  Streak { from: at(11), amount: 9000, deliveries: 3, max_gap_minutes: 15 }
+}
+
+// An order for each letter, ten minutes apart from 11:00. It's delivered (d), delivered elsewhere
+// (e), or cancelled by the rider (r) or by the customer (c). A dot is ten minutes without one.
+fn orders_from(letters: Str) -> List<Order> {
+  var orders = List<Order>()
+  for i, letter in letters.bytes {
+    delivery = order(at(11, 10 * i))
+    match letter {
+      'd' => orders.push(delivery)
+      'e' => orders.push(Order { ..delivery, district: "menteng" })
+      'r' => orders.push(Order { ..delivery, outcome: :cancelled_by_rider })
+      'c' => orders.push(Order { ..delivery, outcome: :cancelled_by_customer })
+      else => {}
+    }
+  }
+
+  orders
+}
+
+fn with_streak(orders: [Order], versions: List<Streak> = [three_in_a_row()]) -> Day {
+  on_monday(orders, published: [offer(1, :streak(versions), at(13))])
+}
+
+fn count_streaks(letters: Str) -> Int { with_streak(orders_from(letters)).bonuses.size }
+
+test count_streaks {
+  "dd"            => 0
+  "ddd"           => 1
+  "ddddd"         => 1
+  "dddddd"        => 2
+  "ddrd"          => 0
+  "ddrddd"        => 1
+  "dded"          => 0
+  "ddc"           => 0
+  "ddccd"         => 1
+  "dd.d"          => 1
+  "dd..d"         => 0
+  "..........ddd" => 0
+}
+
+test "a wait is counted from when the rider last had any order" {
+  (first, second) = (order(at(11), 40), order(at(11, 5), 5))
+  expect with_streak([first, second, order(at(11, 55))]).amounts() == [9000]
+  expect with_streak([first, second, order(at(11, 56))]).amounts() == []
+}
+
+test "a streak goes on through a change of terms, and is paid by its last order's" {
+  later = Streak { from: at(11, 21), amount: 20_000, deliveries: 4 }
+  expect with_streak(orders_from("ddd"), [three_in_a_row(), later]).amounts() == [9000]
+  expect with_streak(orders_from(".ddd"), [three_in_a_row(), later]).amounts() == []
+  expect with_streak(orders_from(".dd...dd"), [three_in_a_row(), later]).amounts() == [20_000]
 }

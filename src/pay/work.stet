@@ -2,14 +2,29 @@
 import ./records { District, OnlinePeriod, Order, is_among }
 import ./times { Minute, Span }
 
-// Orders that were accepted in the same minute are in the order that they were entered.
-pub type Work { pub readonly orders: List<Order>, periods: List<OnlinePeriod> }
+pub type Work {
+  pub readonly orders: List<Order>,  // By acceptance, and within a minute as they were entered.
+  pub readonly waits: List<Int>,     // For each order, how long the rider had been without any.
+  periods: List<OnlinePeriod>,
+}
 
 pub fn Work.new(orders: [Order], periods: [OnlinePeriod]) -> Work {
+  sorted = orders.sorted_by(order => (order.accepted_at, order.id))
   Work {
-    orders: orders.sorted_by(order => (order.accepted_at, order.id)),
+    waits: find_waits(sorted),
+    orders: sorted,
     periods: periods.sorted_by(period => period.starts_at),
   }
+}
+
+fn find_waits(orders: [Order]) -> List<Int> {
+  var waits = List<Int>(), busy_until = (orders.first() else return []).accepted_at
+  for order in orders {
+    waits.push(max(Int(order.accepted_at - busy_until), 0))
+    busy_until = max(busy_until, order.ended_at)
+  }
+
+  waits
 }
 
 pub fn Work.count_accepted_before(self, minute: Minute) -> Int {

@@ -282,3 +282,38 @@ test "a streak that runs over days is paid on the day that it's completed" {
     expect ani.get("/statement?from=2027-01-03").int_at("days.0.bonuses.size") == 0
   })
 }
+
+test "a day's choice between exclusive offers takes in the days around it" {
+  with_rider(ani => {
+    // The first streak is A and B, and the second is B and C. Saturday's bonus for A tips the
+    // choice.
+    for (name, ends_at, terms) in [
+      ("Saturday", "2T20:00", `{"per_order":[{"from":"@2T18:00","amount":4000}]}`),
+      ("First", "02:00", `{"streak":[{"from":"@2T18:00","amount":9000,"deliveries":2}]}`),
+      ("Second", "5T02:00", `{"streak":[{"from":"@3T18:00","amount":7000,"deliveries":2}]}`),
+    ] {
+      _ = add_offer(
+        in_group(
+          `{"name":"`
+            + name
+            + `","districts":[],"ends_at":"@`
+            + ends_at
+            + `","terms":`
+            + terms
+            + `}`
+        )
+      )
+    }
+
+    _ = enter_order(ani, "A", "2T19:00", "2T19:20")
+    _ = enter_order(ani, "B", "3T23:50", "00:10")
+    _ = enter_order(ani, "C", "5T00:15", "5T00:30")
+
+    whole = ani.get("/statement?from=2027-01-02&to=2027-01-05")
+    expect whole.int_at("expected") == 41_000
+    for i in 0..4 {
+      alone = ani.get("/statement?from=2027-01-0{i + 2}")
+      expect alone.json_at("days.0") == whole.json_at("days.{i}")
+    }
+  })
+}

@@ -44,8 +44,28 @@ fn Stored.offer(self) -> Offer {
   }
 }
 
-pub fn load(edit tx: Tx, span: Span) -> List<Offer> {
-  tx.all<Stored>("select * from {overlapping(span)} order by id").map(stored => stored.offer())
+// A bonus in `span` can depend on work outside it, as when a streak runs past midnight. So this
+// widens it to hold the whole of each offer that it touches, and of that offer's group.
+pub fn reach(edit tx: Tx, span: Span) -> Span {
+  row.required(tx.one<Span>("""
+    select least(min(starts_at), {span.start}) as start, greatest(max(ends_at), {span.end}) as end
+    from (
+      select starts_at, ends_at from {overlapping(span)}
+      union all
+      select starts_at, ends_at from {access.offers()}
+      where exclusive_group in (select exclusive_group from {overlapping(span)})
+    ) related
+    """))
+}
+
+// Loads the offers that run during `span` in any of these districts, oldest first.
+pub fn load(edit tx: Tx, span: Span, names: [District]) -> List<Offer> {
+  rows = in_districts(overlapping(span), names)
+  tx.all<Stored>("select * from {rows} order by id").map(stored => stored.offer())
+}
+
+fn in_districts(rows: sql.Rows<Stored>, names: [District]) -> sql.Rows<Stored> {
+  rows.where("cardinality(districts) = 0 or districts && {names}::text[]")
 }
 
 fn overlapping(span: Span) -> sql.Rows<Stored> {
@@ -59,9 +79,7 @@ data Filter is http.Query { district: District? = none }
 
 fn list_offers(_: Rider, dates: Dates, filter: Filter, paging: Paging) -> Page<Stored> {
   var rows = overlapping(dates.span())
-  if filter.district is some(district) {
-    rows = rows.where("cardinality(districts) = 0 or {district} = any(districts)")
-  }
+  if filter.district is some(district) { rows = in_districts(rows, [district]) }
 
   db.page<Stored>(rows, "starts_at, id", paging.page())
 }

@@ -17,9 +17,9 @@ fn show_statement(rider: Rider, request: http.Request, dates: Dates) -> Statemen
   error.check(span.size() <= 31 * times.day, "A statement covers at most 31 days.")
 
   (published, rider_work) = db.snapshot(tx => {
-    found = offer_routes.load(edit tx, span)
-    needed = statement.work_needed(span, found)
-    (found, work_routes.load(edit tx, rider, needed))
+    reach = offer_routes.reach(edit tx, span)
+    done = work_routes.load(edit tx, rider, reach)
+    (offer_routes.load(edit tx, reach, done.districts()), done)
   })
 
   request.compute(() => statement.draw_up(dates.from.through(dates.last()), published, rider_work))

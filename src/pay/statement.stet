@@ -2,6 +2,7 @@
 import json { Json }
 import time { Date }
 import ./awards { Award }
+import ./exclusive { Ruling }
 import ./guarantees
 import ./offers { Offer }
 import ./per_order
@@ -18,6 +19,7 @@ pub data Day is Json {
   deliveries: Int,
   fares: Int,
   bonuses: List<Bonus>,
+  set_aside: List<Bonus>,  // Those that were earned, but give way to better ones.
   expected: Int,
 }
 
@@ -29,19 +31,10 @@ pub data Bonus is Json {
   explanation: Text,
 }
 
-// A bonus in `span` can depend on work outside it, as when a streak runs past midnight.
-pub fn work_needed(span: Span, published: [Offer]) -> Span {
-  var needed = span
-  for offer in published {
-    needed = Span { start: min(needed.start, offer.starts_at), end: max(needed.end, offer.ends_at) }
-  }
-
-  needed
-}
-
 pub fn draw_up(dates: [Date], published: [Offer], work: Work) -> Statement {
   earned = published.flat_map(offer => find_awards(offer, work))
-  days = dates.map(date => draw_up_day(date, earned, work))
+  rulings = exclusive.settle(earned)
+  days = dates.map(date => draw_up_day(date, rulings, work))
   Statement { expected: days.sum(day => day.expected), days }
 }
 
@@ -53,28 +46,39 @@ fn find_awards(offer: Offer, work: Work) -> List<Award> {
   }
 }
 
-fn draw_up_day(date: Date, earned: [Award], work: Work) -> Day {
+fn draw_up_day(date: Date, rulings: [Ruling], work: Work) -> Day {
   span = Span.of_day(date)
   orders = work.accepted_in(span)
   fares = orders.sum(order => Int(order.fare))
-  applied = earned.filter(award => span.has(award.earned_at)).sorted_by(award => award.earned_at)
+  earned = rulings
+    .filter(ruling => span.has(ruling.award.earned_at))
+    .sorted_by(ruling => ruling.award.earned_at)
+  bonuses = earned.filter(ruling => ruling.applies()).map(ruling => describe(ruling, work))
   Day {
     date,
     online_minutes: work.online_minutes(span),
     working_minutes: work.working_minutes(span),
     deliveries: orders.count(order => order.outcome is :delivered),
     fares,
-    bonuses: applied.map(award => describe(award, work)),
-    expected: fares + applied.sum(award => Int(award.amount)),
+    expected: fares + bonuses.sum(bonus => bonus.amount),
+    bonuses,
+    set_aside: earned.filter(ruling => not ruling.applies()).map(ruling => describe(ruling, work)),
   }
 }
 
-fn describe(award: Award, work: Work) -> Bonus {
+fn describe(ruling: Ruling, work: Work) -> Bonus {
+  award = ruling.award
+  var explanation = copy award.explanation
+  if not ruling.applies() {
+    rivals = ruling.beaten_by.join(" or ")
+    explanation.add(" It can't be combined with {rivals}, and choosing it wouldn't pay more.")
+  }
+
   Bonus {
     offer_id: award.offer.id,
     offer: award.offer.name,
     amount: award.amount,
     orders: work.orders[award.stretch.first..award.stretch.end].map(order => Text(order.reference)),
-    explanation: award.explanation,
+    explanation,
   }
 }

@@ -149,3 +149,58 @@ test "a streak goes on through a change of terms, and is paid by its last order'
   expect with_streak(orders_from(".ddd"), [three_in_a_row(), later]).amounts() == []
   expect with_streak(orders_from(".dd...dd"), [three_in_a_row(), later]).amounts() == [20_000]
 }
+
+// ## Mutually exclusive offers
+
+fn each_order(id: Int, amount: offers.Amount, from: times.Minute = at(11)) -> Offer {
+  offer(id, :per_order([PerOrder { from, amount }]), at(13))
+}
+
+fn any_hour(id: Int, amount: offers.Amount) -> Offer {
+  offer(id, :guarantee([Guarantee { from: at(11), amount, min_online_minutes: 10 }]), at(12))
+}
+
+fn Offer.grouped(self, group: records.Label = "peak") -> Offer {
+  Offer { ..self, exclusive_group: group }
+}
+
+test "each order gets the best of a group, and offers outside it are added" {
+  orders = [order(at(11)), order(at(12)), order(at(12))]
+  day = on_monday(orders, published: [
+    each_order(1, 3000).grouped(),
+    each_order(2, 5000, at(12)).grouped(),
+    each_order(3, 100),
+    each_order(4, 10).grouped("rain"),
+  ])
+  expect day.amounts() == [3000, 100, 10, 5000, 5000, 100, 100, 10, 10]
+  expect day.set_aside.map(bonus => bonus.offer_id) == [1, 1]
+  expect day.set_aside[0].explanation.ends_with(
+    "It can't be combined with Offer 2, and choosing it wouldn't pay more."
+  )
+}
+
+test "a streak is weighed against all that its orders would earn otherwise" {
+  streak = offer(1, :streak([three_in_a_row()]), at(13)).grouped()
+  orders = orders_from("dddd")
+  expect on_monday(orders, [], [streak, each_order(2, 2999).grouped()]).amounts() == [9000, 2999]
+  expect on_monday(orders, [], [streak, each_order(2, 3001).grouped()]).amounts() == [3001; 4]
+}
+
+test "a guarantee only excludes the bonuses of its own hour" {
+  orders = [order(at(11)), order(at(11, 59)), order(at(12))]
+  published = [any_hour(1, 40_000).grouped(), each_order(2, 3000).grouped()]
+  expect on_monday(orders, [], published).amounts() == [20_000, 3000]
+}
+
+test "an hour is topped up once, whatever the groups" {
+  (low, high) = (any_hour(1, 40_000), any_hour(2, 50_000))
+  low_offer = each(low, low.grouped(), low.grouped("other"))
+  day = on_monday([], [online(at(11), at(12))], [low_offer, each(high, high.grouped())])
+  expect day.amounts() == [50_000] and day.set_aside.size == 1
+}
+
+test "a group's guarantee is only worth what it adds to one outside the group" {
+  published = [any_hour(1, 40_000), any_hour(2, 45_000).grouped(), each_order(3, 3000).grouped()]
+  expect on_monday(orders_from("d"), [], published).amounts() == [35_000]
+  expect on_monday(orders_from("dd"), [], published).amounts() == [20_000, 3000, 3000]
+}

@@ -27,6 +27,10 @@ fn find_waits(orders: [Order]) -> List<Int> {
   waits
 }
 
+pub fn Work.districts(self) -> List<District> {
+  Set.of(@orders.map(order => order.district) + @periods.map(period => period.district)).keys()
+}
+
 pub fn Work.count_accepted_before(self, minute: Minute) -> Int {
   @orders.partition_point(order => order.accepted_at < minute)
 }

@@ -101,3 +101,12 @@ OnlinePeriods is tables.OfMember {
 pub fn online_periods(rider: Rider) -> sql.Writable<OnlinePeriods> {
   OnlinePeriods.writable(rider.owner())
 }
+
+pub type Payouts {}
+
+Payouts is tables.OfMember {
+  name = "payout"
+  member_column = "rider_id"
+}
+
+pub fn payouts(rider: Rider) -> sql.Writable<Payouts> { Payouts.writable(rider.owner()) }

@@ -24,7 +24,7 @@ pub fn Dates.span(self) -> Span {
 
 // Fails unless a rider who has so many records of one kind for a day may add another.
 pub fn check_daily_quota(count: Int) {
-  if count >= 200 {
-    fail error.conflict("That day already has 200 of those.", code: "day_full")
+  if count >= 500 {
+    fail error.conflict("That day already has 500 of those.", code: "day_full")
   }
 }

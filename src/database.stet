@@ -68,5 +68,23 @@ pub Migrations is db.Schema {
         create index period_by_start on online_period (rider_id, starts_at, id)
         """,
     ),
+    db.step(
+      "create_payout",
+      """
+        alter table delivery_order add unique (rider_id, id);
+        create table payout (
+          id bigserial primary key,
+          rider_id bigint not null references account,
+          day date not null,
+          amount bigint not null check (amount > 0),
+          order_id bigint,
+          offer_id bigint references offer on delete set null,
+          foreign key (rider_id, order_id) references delivery_order (rider_id, id),
+          check (order_id is null or offer_id is null));
+        create index payout_by_day on payout (rider_id, day, id);
+        create index payout_by_order on payout (rider_id, order_id);
+        create index payout_by_offer on payout (offer_id)
+        """,
+    ),
   ]
 }

@@ -15,6 +15,7 @@ import ./districts
 import ./offer_routes
 import ./work_routes
 import ./statement_routes
+import ./payout_routes
 
 fn add_routes(edit router: http.Router<Text>) {
   accounts.add_routes(edit router)
@@ -22,6 +23,7 @@ fn add_routes(edit router: http.Router<Text>) {
   offer_routes.add_routes(edit router)
   work_routes.add_routes(edit router)
   statement_routes.add_routes(edit router)
+  payout_routes.add_routes(edit router)
   router.health("/healthz", () => true)
 }
 

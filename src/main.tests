@@ -235,6 +235,58 @@ test "a rider isn't online in two districts at once" {
   })
 }
 
+// ## Payouts
+
+fn enter_payout(
+  rider: TestClient,
+  amount: Int,
+  order_id: Int? = none,
+  offer_id: Int? = none,
+) -> Reply {
+  var body = json.object().put("day", "2027-01-04").put("amount", amount)
+  if order_id is some(id) { body = body.put("order_id", id) }
+  if offer_id is some(id) { body = body.put("offer_id", id) }
+  rider.post("/payouts", body.finish())
+}
+
+test "a payout may name one of that day's own orders, or an offer" {
+  with_rider(ani => {
+    (own, offer) = (enter_order(ani, "A", "11:00", "11:20").int_at("id"), add_offer(lunch))
+    tuesdays = enter_order(ani, "B", "5T00:00", "5T00:20").int_at("id")
+    anothers = enter_order(add_account("budi"), "C", "11:00", "11:20").int_at("id")
+    expect enter_payout(ani, 0).status() == 400
+    expect enter_payout(ani, 500, own, offer).status() == 400
+    expect enter_payout(ani, 500, tuesdays).status() == 400
+    expect enter_payout(ani, 500, anothers).status() == 404
+    expect enter_payout(ani, 500, offer_id: offer + 1).status() == 404
+
+    id = enter_payout(ani, 500, own).int_at("id")
+    expect ani.get("/payouts?from=2027-01-04").int_at("items.0.order_id") == own
+    expect ani.delete("/payouts/{id}").status() == 204
+    expect ani.get("/payouts?from=2027-01-04").int_at("items.size") == 0
+  })
+}
+
+test "a payout outlasts the order or the offer that it names" {
+  with_rider(ani => {
+    (order, offer) = (enter_order(ani, "A", "11:00", "11:20").int_at("id"), add_offer(lunch))
+    _ = enter_payout(ani, 10_000, order)
+    _ = enter_payout(ani, 3000, offer_id: offer)
+    expect ani.delete("/orders/{order}").status() == 204
+    expect admin().delete("/offers/{offer}").status() == 204
+    expect ani.get("/payouts?from=2027-01-04").int_at("items.size") == 2
+  })
+}
+
+test "a retry doesn't enter a payout twice, even if a reply is lost" {
+  with_rider(ani => {
+    retrying = ani.with_header("idempotency-key", "k")
+    _ = simulate(only: [:lost_reply], () => enter_payout(retrying, 500))
+    expect enter_payout(retrying, 500).status() == 201
+    expect ani.get("/payouts?from=2027-01-04").int_at("items.size") == 1
+  })
+}
+
 // ## Statements
 
 const monday: Str = "/statement?from=2027-01-04"

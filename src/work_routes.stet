@@ -68,7 +68,9 @@ fn add_order(rider: Rider, edit tx: Tx, new: NewOrder) -> Created<Added> {
   )
 }
 
+// What was paid for it still counts toward its day.
 fn remove_order(rider: Rider, edit tx: Tx, id: Int) {
+  tx.execute("update {access.payouts(rider)} set order_id = null where order_id = {id}")
   tx.must_change("delete from {access.orders(rider)} where id = {id}")
 }
 

@@ -1,6 +1,7 @@
 // What riders and volunteers enter.
 import json { Json }
 import sql { Row }
+import time { Date }
 import ./times { Minute, Span }
 
 // It has one spelling, since offers and orders are matched by it.
@@ -43,3 +44,6 @@ pub data OnlinePeriod is Json, Row {
 }
 
 pub fn OnlinePeriod.span(self) -> Span { Span { start: @starts_at, end: @ends_at } }
+
+// If the rider knows what it was for, it names an order, for its fare, or an offer, for its bonus.
+pub data Payout is Json, Row { id: Int, day: Date, amount: Rupiah, order_id: Int?, offer_id: Int? }

@@ -369,3 +369,27 @@ test "a day's choice between exclusive offers takes in the days around it" {
     }
   })
 }
+
+test "a statement says what's likely missing, until it's paid" {
+  with_rider(ani => {
+    offer = add_offer(lunch)
+    _ = enter_order(ani, "A", "11:00", "11:20")
+    second = enter_order(ani, "B", "11:30", "11:50").int_at("id")
+    _ = enter_payout(ani, 8000, second)
+    _ = enter_payout(ani, 10_000)
+    _ = enter_payout(ani, 3000, offer_id: offer)
+    _ = ani.post("/payouts", `{"day":"2027-01-05","amount":700}`)
+
+    reply = ani.get("{monday}&to=2027-01-05")
+    totals = ["expected", "paid", "missing", "overpaid"].map(name => reply.int_at(name))
+    expect totals == [26_000, 21_700, 5000, 700]
+    expect reply.json_at("days.0.missing_payments")
+      == `[{"orders":["B"],"expected":10000,"missing":2000,`
+        + `"explanation":"The fare for order B was Rp 10,000."},`
+        + `{"offer_id":1,"orders":["B"],"expected":3000,"missing":3000,`
+        + `"explanation":"Lunch: Accepted at 11:30, when it paid Rp 3,000 an order."}]`
+
+    _ = enter_payout(ani, 5000)
+    expect ani.get(monday).int_at("days.0.missing_payments.size") == 0
+  })
+}

@@ -23,6 +23,10 @@ fn during(rider: Rider, span: Span) -> sql.Rows<access.Payouts> {
   access.payouts(rider).where("day >= {span.start.date()} and day < {span.end.date()}").read_only()
 }
 
+pub fn load(edit tx: Tx, rider: Rider, span: Span) -> List<Payout> {
+  tx.all<Payout>("select * from {during(rider, span)} order by id")
+}
+
 fn list_payouts(rider: Rider, dates: Dates, paging: Paging) -> Page<Payout> {
   db.page<Payout>(during(rider, dates.span()), "day, id", paging.page())
 }

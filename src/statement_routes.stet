@@ -6,6 +6,7 @@ import server/verbs { Verbs }
 import ./access { Rider }
 import ./api { Dates }
 import ./offer_routes
+import ./payout_routes
 import ./work_routes
 import ./pay/statement { Statement }
 import ./pay/times { Span }
@@ -16,11 +17,17 @@ fn show_statement(rider: Rider, request: http.Request, dates: Dates) -> Statemen
   span = dates.span()
   error.check(span.size() <= 31 * times.day, "A statement covers at most 31 days.")
 
-  (published, rider_work) = db.snapshot(tx => {
+  (published, rider_work, payouts) = db.snapshot(tx => {
     reach = offer_routes.reach(edit tx, span)
     done = work_routes.load(edit tx, rider, reach)
-    (offer_routes.load(edit tx, reach, done.districts()), done)
+    (
+      offer_routes.load(edit tx, reach, done.districts()),
+      done,
+      payout_routes.load(edit tx, rider, span),
+    )
   })
 
-  request.compute(() => statement.draw_up(dates.from.through(dates.last()), published, rider_work))
+  request.compute(
+    () => statement.draw_up(dates.from.through(dates.last()), published, rider_work, payouts)
+  )
 }

@@ -1,16 +1,25 @@
 // What a rider should have been paid, day by day. An order belongs to the day it was accepted.
 import json { Json }
 import time { Date }
-import ./awards { Award }
+import ./awards { Award, rupiah }
 import ./exclusive { Ruling }
 import ./guarantees
 import ./offers { Offer }
 import ./per_order
+import ./records { Order, Payout, Rupiah }
+import ./shortfall { Due, Payment, Purpose }
 import ./streaks
 import ./times { Span }
 import ./work { Work }
 
-pub data Statement is Json { expected: Int, days: List<Day> }
+// One day's surplus doesn't hide another's missing payments, so both totals may be above zero.
+pub data Statement is Json {
+  expected: Int,
+  paid: Int,
+  missing: Int,
+  overpaid: Int,
+  days: List<Day>,
+}
 
 pub data Day is Json {
   date: Date,
@@ -18,24 +27,46 @@ pub data Day is Json {
   working_minutes: Int,
   deliveries: Int,
   fares: Int,
+  expected: Int,
+  paid: Int,
+  missing: Int,
+  overpaid: Int,
   bonuses: List<Bonus>,
   set_aside: List<Bonus>,  // Those that were earned, but give way to better ones.
-  expected: Int,
+  missing_payments: List<MissingPayment>,
 }
 
 pub data Bonus is Json {
   offer_id: Int,
   offer: Text,
-  amount: Int,
+  amount: Rupiah,
   orders: List<Text>,  // Their references.
   explanation: Text,
 }
 
-pub fn draw_up(dates: [Date], published: [Offer], work: Work) -> Statement {
+// It's for a bonus if it has an `offer_id`, and otherwise for a fare.
+pub data MissingPayment is Json {
+  offer_id: Int?,
+  orders: List<Text>,
+  expected: Int,
+  missing: Int,
+  explanation: Text,
+}
+
+pub fn draw_up(dates: [Date], published: [Offer], work: Work, payouts: [Payout] = []) -> Statement {
   earned = published.flat_map(offer => find_awards(offer, work))
   rulings = exclusive.settle(earned)
-  days = dates.map(date => draw_up_day(date, rulings, work))
-  Statement { expected: days.sum(day => day.expected), days }
+  days = dates.map(date => {
+    draw_up_day(date, rulings, work, payouts.filter(payout => payout.day == date))
+  })
+
+  Statement {
+    expected: days.sum(day => day.expected),
+    paid: days.sum(day => day.paid),
+    missing: days.sum(day => day.missing),
+    overpaid: days.sum(day => day.overpaid),
+    days,
+  }
 }
 
 fn find_awards(offer: Offer, work: Work) -> List<Award> {
@@ -46,23 +77,92 @@ fn find_awards(offer: Offer, work: Work) -> List<Award> {
   }
 }
 
-fn draw_up_day(date: Date, rulings: [Ruling], work: Work) -> Day {
+fn draw_up_day(date: Date, rulings: [Ruling], work: Work, payouts: [Payout]) -> Day {
+  claim result.expected == result.fares + result.bonuses.sum(bonus => bonus.amount)
+  claim result.paid == payouts.sum(payout => payout.amount)
+  claim result.missing == max(result.expected - result.paid, 0)
+  claim result.missing_payments.sum(payment => payment.missing) == result.missing
+
   span = Span.of_day(date)
   orders = work.accepted_in(span)
-  fares = orders.sum(order => Int(order.fare))
   earned = rulings
     .filter(ruling => span.has(ruling.award.earned_at))
     .sorted_by(ruling => ruling.award.earned_at)
   bonuses = earned.filter(ruling => ruling.applies()).map(ruling => describe(ruling, work))
+  missing_payments = find_missing(orders, bonuses, payouts)
+
+  fares = orders.sum(order => Int(order.fare))
+  expected = fares + bonuses.sum(bonus => Int(bonus.amount))
+  paid = payouts.sum(payout => Int(payout.amount))
   Day {
     date,
     online_minutes: work.online_minutes(span),
     working_minutes: work.working_minutes(span),
     deliveries: orders.count(order => order.outcome is :delivered),
     fares,
-    expected: fares + bonuses.sum(bonus => bonus.amount),
+    expected,
+    paid,
+    missing: max(expected - paid, 0),
+    overpaid: max(paid - expected, 0),
     bonuses,
     set_aside: earned.filter(ruling => not ruling.applies()).map(ruling => describe(ruling, work)),
+    missing_payments,
+  }
+}
+
+fn find_missing(orders: [Order], bonuses: [Bonus], payouts: [Payout]) -> List<MissingPayment> {
+  claim result.sum(payment => payment.missing) == max(
+    orders.sum(order => order.fare)
+      + bonuses.sum(bonus => bonus.amount)
+      - payouts.sum(payout => payout.amount),
+    0,
+  )
+  claim every payment in result { 0 < payment.missing <= payment.expected }
+
+  // Fares come first, since a platform is likelier to have paid those.
+  dues = orders.map(order => Due { purpose: :fare(order.id), amount: order.fare })
+    + bonuses.map(bonus => Due { purpose: :bonus(bonus.offer_id), amount: bonus.amount })
+  payments = payouts.map(payout => Payment { purpose: purpose_of(payout), amount: payout.amount })
+  unpaid = shortfall.unpaid(dues, payments)
+
+  var found = List<MissingPayment>()
+  for i, missing in unpaid {
+    invariant found.sum(payment => payment.missing) == unpaid[..i].sum()
+    invariant every payment in found { 0 < payment.missing <= payment.expected }
+
+    if missing == 0 { continue }
+    if i < orders.size {
+      found.push(missing_fare(orders[i], missing))
+    } else {
+      found.push(missing_bonus(bonuses[i - orders.size], missing))
+    }
+  }
+
+  found
+}
+
+fn purpose_of(payout: Payout) -> Purpose? {
+  if payout.order_id is some(id) { return Purpose.fare(id) }
+  Purpose.bonus(try payout.offer_id)
+}
+
+fn missing_fare(order: Order, missing: Int) -> MissingPayment {
+  MissingPayment {
+    offer_id: none,
+    orders: [order.reference],
+    expected: order.fare,
+    missing,
+    explanation: "The fare for order {order.reference} was {rupiah(order.fare)}.",
+  }
+}
+
+fn missing_bonus(bonus: Bonus, missing: Int) -> MissingPayment {
+  MissingPayment {
+    offer_id: bonus.offer_id,
+    orders: bonus.orders,
+    expected: bonus.amount,
+    missing,
+    explanation: "{bonus.offer}: {bonus.explanation}",
   }
 }
 

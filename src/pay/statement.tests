@@ -1,5 +1,5 @@
 import ./offers { Guarantee, PerOrder, Streak }
-import ./records { OnlinePeriod, Order }
+import ./records { OnlinePeriod }
 import ./samples { at, monday, offer, online, order }
 
 fn on_monday(orders: [Order], periods: [OnlinePeriod] = [], published: [Offer] = []) -> Day {

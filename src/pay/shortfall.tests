@@ -1,0 +1,35 @@
+// Three fares, two bonuses from offer 1, and one from offer 2.
+const dues: List<Due> = [
+  Due { purpose: :fare(1), amount: 12 },
+  Due { purpose: :fare(2), amount: 15 },
+  Due { purpose: :fare(3), amount: 9 },
+  Due { purpose: :bonus(1), amount: 5 },
+  Due { purpose: :bonus(1), amount: 2 },
+  Due { purpose: :bonus(2), amount: 30 },
+]
+
+fn after_unnamed(amounts: [Rupiah]) -> List<Int> {
+  unpaid(dues, amounts.map(amount => Payment { purpose: none, amount }))
+}
+
+test after_unnamed {
+  []         => [12, 15, 9, 5, 2, 30]
+  [73]       => [0, 0, 0, 0, 0, 0]
+  [99]       => [0, 0, 0, 0, 0, 0]
+  [36]       => [0, 0, 0, 5, 2, 30]
+  [58]       => [0, 15, 0, 0, 0, 0]
+  [60]       => [0, 0, 0, 0, 0, 13]
+  [9, 12, 2] => [0, 15, 0, 5, 0, 30]
+}
+
+fn after_named(purpose: Purpose, amount: Rupiah) -> List<Int> {
+  unpaid(dues, [Payment { purpose, amount }])
+}
+
+test after_named {
+  :fare(2), 12  => [12, 3, 9, 5, 2, 30]
+  :bonus(1), 2  => [12, 15, 9, 5, 0, 30]
+  :bonus(1), 6  => [12, 15, 9, 0, 1, 30]
+  :bonus(2), 31 => [11, 15, 9, 5, 2, 0]
+  :bonus(7), 4  => [8, 15, 9, 5, 2, 30]
+}

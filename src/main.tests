@@ -393,3 +393,11 @@ test "a statement says what's likely missing, until it's paid" {
     expect ani.get(monday).int_at("days.0.missing_payments.size") == 0
   })
 }
+
+test "an order can narrowly miss an offer of the next day" {
+  with_rider(ani => {
+    _ = add_offer(lunch.replace("@11:00", "@5T00:05").replace("@13:00", "@5T02:00"))
+    _ = enter_order(ani, "A", "23:55", "5T00:20")
+    expect ani.get(monday).text_at("days.0.near_misses.0.reason") == "too_early"
+  })
+}

@@ -8,6 +8,7 @@ import ./api { Dates }
 import ./offer_routes
 import ./payout_routes
 import ./work_routes
+import ./pay/awards
 import ./pay/statement { Statement }
 import ./pay/times { Span }
 
@@ -18,7 +19,7 @@ fn show_statement(rider: Rider, request: http.Request, dates: Dates) -> Statemen
   error.check(span.size() <= 31 * times.day, "A statement covers at most 31 days.")
 
   (published, rider_work, payouts) = db.snapshot(tx => {
-    reach = offer_routes.reach(edit tx, span)
+    reach = offer_routes.reach(edit tx, awards.with_narrow_margin(span))
     done = work_routes.load(edit tx, rider, reach)
     (
       offer_routes.load(edit tx, reach, done.districts()),

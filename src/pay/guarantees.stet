@@ -1,5 +1,5 @@
 // Offers that guarantee what an hour will pay.
-import ./awards { Award, Stretch, rupiah }
+import ./awards { Award, Miss, Stretch, narrow_minutes, rupiah }
 import ./offers { Amount, Guarantee, Offer }
 import ./times { Minute, Span, hour }
 import ./work { Work }
@@ -47,6 +47,15 @@ fn hours(offer: Offer, versions: [Guarantee]) -> List<(Span, Guarantee)> {
   found
 }
 
+fn stretch_of(window: Span, work: Work) -> Stretch {
+  Stretch {
+    from: window.start,
+    to: window.end,
+    first: work.count_accepted_before(window.start),
+    end: work.count_accepted_before(window.end),
+  }
+}
+
 pub fn find_awards(offer: Offer, versions: [Guarantee], work: Work) -> List<Award> {
   var found = List<Award>()
   for (window, terms) in hours(offer, versions) {
@@ -55,15 +64,62 @@ pub fn find_awards(offer: Offer, versions: [Guarantee], work: Work) -> List<Awar
     found.push(Award {
       offer,
       amount,
-      stretch: Stretch {
-        from: window.start,
-        to: window.end,
-        first: work.count_accepted_before(window.start),
-        end: work.count_accepted_before(window.end),
-      },
+      stretch: stretch_of(window, work),
       earned_at: window.start,
       explanation: "The hour from {window.start.clock()} was guaranteed {rupiah(terms.amount)}, "
         + "and its fares came to {rupiah(done.fares)}.",
+    })
+  }
+
+  found
+}
+
+data Condition { name: Text, done: Int, needed: Int, margin: Int }
+
+fn unmet_conditions(terms: Guarantee, done: Tally) -> List<Condition> {
+  [
+    Condition {
+      name: "minutes online",
+      done: done.online_minutes,
+      needed: terms.min_online_minutes,
+      margin: narrow_minutes,
+    },
+    Condition {
+      name: "working minutes",
+      done: done.working_minutes,
+      needed: terms.min_working_minutes,
+      margin: narrow_minutes,
+    },
+    Condition {
+      name: "deliveries",
+      done: done.deliveries,
+      needed: terms.min_deliveries,
+      margin: 1,
+    },
+  ].filter(condition => condition.done < condition.needed)
+}
+
+// Finds the hours in which the rider was online, and came close on each condition that they missed.
+pub fn find_misses(offer: Offer, versions: [Guarantee], work: Work) -> List<Miss> {
+  var found = List<Miss>()
+  for (window, terms) in hours(offer, versions) {
+    done = tally(offer, window, work)
+    if done.online_minutes == 0 { continue }
+
+    unmet = unmet_conditions(terms, done)
+    is_narrow = unmet.all(condition => condition.needed - condition.done <= condition.margin)
+    if unmet.is_empty() or not is_narrow { continue }
+
+    amount = Amount.of(terms.amount - done.fares) else continue
+    gaps = unmet.map(condition => "{condition.done} of the {condition.needed} {condition.name}")
+    found.push(Miss {
+      offer,
+      amount,
+      stretch: stretch_of(window, work),
+      missed_at: window.start,
+      reason: :hour_fell_short,
+      explanation: "The hour from {window.start.clock()} had {gaps.join(" and ")} needed for a "
+        + "guarantee of {rupiah(terms.amount)}.",
     })
   }
 

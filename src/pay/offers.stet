@@ -116,3 +116,19 @@ pub fn in_force<T: Dated + Copy>(versions: [T], ends_at: Minute, at: Minute) -> 
   if at >= ends_at { return none }
   versions[try versions.find_last_where(version => version.start() <= at)]
 }
+
+// When version `i` is in force.
+pub fn period_of<T: Dated>(versions: [T], i: Int, ends_at: Minute) -> Span {
+  Span { start: versions[i].start(), end: versions.get(i + 1)?.start() else ends_at }
+}
+
+// The positions of the versions that are in force at some time within `minutes` of `at`.
+pub fn nearby<T: Dated>(versions: [T], ends_at: Minute, at: Minute, minutes: Minute) -> List<Int> {
+  var found = List<Int>()
+  for i in 0..versions.size {
+    period = period_of(versions, i, ends_at)
+    if period.start - minutes <= at < period.end + minutes { found.push(i) }
+  }
+
+  found
+}

@@ -1,7 +1,7 @@
 // What a rider should have been paid, day by day. An order belongs to the day it was accepted.
 import json { Json }
 import time { Date }
-import ./awards { Award, rupiah }
+import ./awards { Award, Miss, Reason, Stretch, rupiah }
 import ./exclusive { Ruling }
 import ./guarantees
 import ./offers { Offer }
@@ -34,6 +34,7 @@ pub data Day is Json {
   bonuses: List<Bonus>,
   set_aside: List<Bonus>,  // Those that were earned, but give way to better ones.
   missing_payments: List<MissingPayment>,
+  near_misses: List<NearMiss>,
 }
 
 pub data Bonus is Json {
@@ -53,11 +54,21 @@ pub data MissingPayment is Json {
   explanation: Text,
 }
 
+pub data NearMiss is Json {
+  offer_id: Int,
+  offer: Text,
+  amount: Rupiah,
+  orders: List<Text>,
+  reason: Reason,
+  explanation: Text,
+}
+
 pub fn draw_up(dates: [Date], published: [Offer], work: Work, payouts: [Payout] = []) -> Statement {
   earned = published.flat_map(offer => find_awards(offer, work))
   rulings = exclusive.settle(earned)
+  misses = published.flat_map(offer => find_misses(offer, work))
   days = dates.map(date => {
-    draw_up_day(date, rulings, work, payouts.filter(payout => payout.day == date))
+    draw_up_day(date, rulings, misses, work, payouts.filter(payout => payout.day == date))
   })
 
   Statement {
@@ -77,7 +88,21 @@ fn find_awards(offer: Offer, work: Work) -> List<Award> {
   }
 }
 
-fn draw_up_day(date: Date, rulings: [Ruling], work: Work, payouts: [Payout]) -> Day {
+fn find_misses(offer: Offer, work: Work) -> List<Miss> {
+  match offer.terms {
+    :per_order(versions) => per_order.find_misses(offer, versions, work)
+    :guarantee(versions) => guarantees.find_misses(offer, versions, work)
+    :streak(_) => []
+  }
+}
+
+fn draw_up_day(
+  date: Date,
+  rulings: [Ruling],
+  misses: [Miss],
+  work: Work,
+  payouts: [Payout],
+) -> Day {
   claim result.expected == result.fares + result.bonuses.sum(bonus => bonus.amount)
   claim result.paid == payouts.sum(payout => payout.amount)
   claim result.missing == max(result.expected - result.paid, 0)
@@ -107,6 +132,10 @@ fn draw_up_day(date: Date, rulings: [Ruling], work: Work, payouts: [Payout]) -> 
     bonuses,
     set_aside: earned.filter(ruling => not ruling.applies()).map(ruling => describe(ruling, work)),
     missing_payments,
+    near_misses: misses
+      .filter(miss => span.has(miss.missed_at))
+      .sorted_by(miss => miss.missed_at)
+      .map(miss => describe_miss(miss, work)),
   }
 }
 
@@ -178,7 +207,22 @@ fn describe(ruling: Ruling, work: Work) -> Bonus {
     offer_id: award.offer.id,
     offer: award.offer.name,
     amount: award.amount,
-    orders: work.orders[award.stretch.first..award.stretch.end].map(order => Text(order.reference)),
+    orders: references(award.stretch, work),
     explanation,
   }
+}
+
+fn describe_miss(miss: Miss, work: Work) -> NearMiss {
+  NearMiss {
+    offer_id: miss.offer.id,
+    offer: miss.offer.name,
+    amount: miss.amount,
+    orders: references(miss.stretch, work),
+    reason: miss.reason,
+    explanation: miss.explanation,
+  }
+}
+
+fn references(stretch: Stretch, work: Work) -> List<Text> {
+  work.orders[stretch.first..stretch.end].map(order => Text(order.reference))
 }

@@ -204,3 +204,50 @@ test "a group's guarantee is only worth what it adds to one outside the group" {
   expect on_monday(orders_from("d"), [], published).amounts() == [35_000]
   expect on_monday(orders_from("dd"), [], published).amounts() == [20_000, 3000, 3000]
 }
+
+// ## Near misses
+
+fn Day.misses(self) -> List<Text> {
+  @near_misses.map(miss => "{miss.amount}: {miss.explanation}")
+}
+
+fn lunch_misses(accepted_at: times.Minute) -> List<Text> {
+  on_monday([order(accepted_at)], published: [lunch()]).misses()
+}
+
+test "an order narrowly misses a bonus, or a higher one, by up to ten minutes" {
+  for time in [at(10, 49), at(11), at(11, 59), at(12, 10), at(12, 59), at(13, 10)] {
+    expect lunch_misses(time) == []
+  }
+
+  expect lunch_misses(at(10, 50)) == [
+    "5000: Accepted at 10:50, 10 minutes too early for Rp 5,000 an order, which began at 11:00.",
+  ]
+  expect lunch_misses(at(12))
+    == ["3000: Accepted at 12:00, 1 minute too late for Rp 5,000 an order, which ended at 12:00."]
+  expect lunch_misses(at(13, 9))
+    == ["2000: Accepted at 13:09, 10 minutes too late for Rp 2,000 an order, which ended at 13:00."]
+
+  ineligible = [order(at(10, 55), district: "menteng"), order(at(13), outcome: :cancelled_by_rider)]
+  expect on_monday(ineligible, published: [lunch()]).misses() == []
+}
+
+test "an hour narrowly misses a guarantee if each condition is close" {
+  orders = [order(at(11), 15), order(at(11, 20), 15)]
+  expect guaranteed(orders).misses() == []
+  expect guaranteed(orders, [online(at(11), at(11, 40))]).misses() == [
+    "20000: The hour from 11:00 had 40 of the 50 minutes online needed for a guarantee of Rp 40,000.",
+  ]
+  expect guaranteed(orders, [online(at(11), at(11, 39))]).misses() == []
+  expect guaranteed([order(at(11), 20)]).misses() == [
+    "30000: The hour from 11:00 had 20 of the 30 working minutes and 1 of the 2 deliveries needed "
+      + "for a guarantee of Rp 40,000.",
+  ]
+  expect guaranteed([order(at(11), 19)]).misses() == []
+  expect guaranteed([order(at(11), 30, :cancelled_by_customer)]).misses() == []
+}
+
+test "an hour that paid enough, or that the rider sat out, is no near miss" {
+  expect guaranteed([order(at(11), 30, fare: 40_000)]).misses() == []
+  expect on_monday([], [], [any_hour(1, 40_000)]).misses() == []
+}

@@ -20,7 +20,7 @@ fn show_statement(rider: Rider, request: http.Request, dates: Dates) -> Statemen
 
   (published, rider_work, payouts) = db.snapshot(tx => {
     reach = offer_routes.reach(edit tx, awards.with_narrow_margin(span))
-    done = work_routes.load(edit tx, rider, reach)
+    done = work_routes.load(edit tx, rider, awards.with_narrow_margin(reach))
     (
       offer_routes.load(edit tx, reach, done.districts()),
       done,

@@ -28,7 +28,7 @@ pub fn with_narrow_margin(span: Span) -> Span {
   Span { start: span.start - narrow_minutes, end: span.end + narrow_minutes }
 }
 
-pub type Reason = too_early | too_late | hour_fell_short
+pub type Reason = too_early | too_late | hour_fell_short | one_delivery_short | streak_broken
 pub Reason is Json
 
 // A bonus that the rider narrowly missed. Its amount takes no account of exclusive offers.

@@ -8,6 +8,7 @@ import ./offers { Offer }
 import ./per_order
 import ./records { Order, Payout, Rupiah }
 import ./shortfall { Due, Payment, Purpose }
+import ./streak_misses
 import ./streaks
 import ./times { Span }
 import ./work { Work }
@@ -92,7 +93,7 @@ fn find_misses(offer: Offer, work: Work) -> List<Miss> {
   match offer.terms {
     :per_order(versions) => per_order.find_misses(offer, versions, work)
     :guarantee(versions) => guarantees.find_misses(offer, versions, work)
-    :streak(_) => []
+    :streak(versions) => streak_misses.find(offer, versions, work)
   }
 }
 

@@ -251,3 +251,65 @@ test "an hour that paid enough, or that the rider sat out, is no near miss" {
   expect guaranteed([order(at(11), 30, fare: 40_000)]).misses() == []
   expect on_monday([], [], [any_hour(1, 40_000)]).misses() == []
 }
+
+fn streak_reasons(letters: Str) -> List<Reason> {
+  five = Streak { ..three_in_a_row(), deliveries: 5 }
+  with_streak(orders_from(letters), [five]).near_misses.map(miss => miss.reason)
+}
+
+test streak_reasons {
+  "ddd"         => []
+  "dddd"        => [:one_delivery_short]
+  "ddddd"       => []
+  "ddddrdddd"   => [:one_delivery_short, :one_delivery_short]
+  "drdddd"      => [:one_delivery_short]
+  "ddrddd"      => [:streak_broken]
+  "ddeddd"      => [:streak_broken]
+  "dd..ddd"     => [:streak_broken]
+  "ddrdddddddd" => [:streak_broken]
+  "ddrddddd"    => []
+  "ddrdd"       => []
+  "ddrrddd"     => []
+  "dd...ddd"    => []
+  "dd..rddd"    => []
+}
+
+test "a missed streak says what ended it" {
+  for (letters, ending) in [
+    ("ddr", "you cancelled order 11:20"),
+    ("dde", "order 11:20 was outside the offer's districts"),
+    ("dd...d", "you went 30 minutes without an order, where 15 were allowed"),
+    ("dd", "you delivered no other order that was accepted before the offer ended at 13:00"),
+  ] {
+    expect with_streak(orders_from(letters)).misses()
+      == ["9000: You had 2 of the 3 deliveries in a row, and then {ending}."]
+  }
+
+  four = Streak { ..three_in_a_row(), deliveries: 4 }
+  expect with_streak(orders_from("ddrdd"), [four]).misses() == [
+    "9000: You had 2 of the 4 deliveries in a row, and then you cancelled order 11:20. "
+      + "Without that one break, you'd have completed another streak.",
+  ]
+}
+
+test "a streak is narrowly missed if its orders fall just outside the offer" {
+  early = [order(at(10, 50)), order(at(10, 59)), order(at(11))]
+  expect with_streak(early).misses() == [
+    "9000: You had 1 of the 3 deliveries in a row, and accepted 2 more in the 10 minutes before the "
+      + "offer began at 11:00.",
+  ]
+  expect with_streak([order(at(10, 49)), early[1], early[2]]).misses() == []
+
+  late = [order(at(12, 55)), order(at(13)), order(at(13, 9))]
+  expect with_streak(late).near_misses.map(miss => miss.reason) == [:too_late]
+  expect with_streak([late[0], late[1], order(at(13, 10))]).misses() == []
+  expect with_streak([order(at(12, 30)), late[1], late[2]]).misses() == []
+}
+
+test "a streak is narrowly missed if its terms had only just got harder" {
+  harder = Streak { from: at(11, 11), amount: 20_000, deliveries: 6 }
+  expect with_streak(orders_from("ddd"), [three_in_a_row(), harder]).misses() == [
+    "9000: Order 11:20 made 3 deliveries in a row, but the terms that asked for only 3 ended at 11:11.",
+  ]
+  expect with_streak(orders_from(".ddd"), [three_in_a_row(), harder]).misses() == []
+}

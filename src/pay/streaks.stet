@@ -6,10 +6,10 @@ import ./records { Label, Order }
 import ./work { Work }
 
 // A try at a streak. Its deliveries are positions in the rider's orders, and there may be none.
-data Run { deliveries: List<Int>, ending: Ending }
+pub data Run { deliveries: List<Int>, ending: Ending }
 
 // A Label is the reference of the order that broke the run.
-type Ending =
+pub type Ending =
   | completed
   | cancelled(Label)
   | left_districts(Label)
@@ -22,7 +22,7 @@ fn terms_for(order: Order, offer: Offer, versions: [Streak]) -> Streak {
 }
 
 // Splits the orders that were accepted during the offer into runs. The last is never completed.
-fn find_runs(offer: Offer, versions: [Streak], work: Work) -> List<Run> {
+pub fn find_runs(offer: Offer, versions: [Streak], work: Work) -> List<Run> {
   var runs = List<Run>(), deliveries = List<Int>()
   for i in work.count_accepted_before(offer.starts_at)..work.count_accepted_before(offer.ends_at) {
     order = work.orders[i]
@@ -53,7 +53,7 @@ fn end_run(edit runs: List<Run>, edit deliveries: List<Int>, take ending: Ending
 }
 
 // The run must have a delivery.
-fn Run.stretch(self, work: Work) -> Stretch {
+pub fn Run.stretch(self, work: Work) -> Stretch {
   (first, last) = (@deliveries[0], @deliveries[@deliveries.size - 1])
   Stretch {
     from: work.orders[first].accepted_at,
@@ -63,12 +63,17 @@ fn Run.stretch(self, work: Work) -> Stretch {
   }
 }
 
+// The run must have a delivery.
+pub fn Run.terms(self, offer: Offer, versions: [Streak], work: Work) -> Streak {
+  terms_for(work.orders[@deliveries[@deliveries.size - 1]], offer, versions)
+}
+
 pub fn find_awards(offer: Offer, versions: [Streak], work: Work) -> List<Award> {
   var found = List<Award>()
   for run in find_runs(offer, versions, work) {
     if run.ending is not :completed { continue }
     stretch = run.stretch(work)
-    terms = terms_for(work.orders[stretch.end - 1], offer, versions)
+    terms = run.terms(offer, versions, work)
     found.push(Award {
       offer,
       amount: terms.amount,

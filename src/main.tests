@@ -2,6 +2,7 @@
 import json
 import keys { FakeKeys }
 import tasks
+import server/access_test { Customer }
 import server/db { Schema }
 import server/scenarios { Reply, TestClient, anonymous, as_user }
 import server/test_db
@@ -400,4 +401,57 @@ test "an order can narrowly miss an offer of the next day" {
     _ = enter_order(ani, "A", "23:55", "5T00:20")
     expect ani.get(monday).text_at("days.0.near_misses.0.reason") == "too_early"
   })
+}
+
+// ## Limits and access
+
+test "two orders at once can't take a day past its quota" {
+  with_rider(ani => {
+    with db.Pool = db.new_pool(), db.Db = test_db.of_scene() {
+      db.transaction(tx => tx.execute("""
+        insert into delivery_order (rider_id, reference, district, accepted_at, ended_at, outcome, fare)
+        select 2, n::text, 'tebet', '2027-01-04T08:00+07', '2027-01-04T08:10+07', 'delivered', 1
+        from generate_series(1, 499) n
+        """))
+    }
+
+    statuses = tasks.map_index(2, i => enter_order(ani, "A{i}", "23:59", "23:59").status())
+    expect statuses.sorted() == [201, 409]
+    expect enter_order(ani, "B", "5T00:00", "5T00:10").status() == 201
+  })
+}
+
+fn with_lunch_offer(scene: fn()) {
+  with_rider(_ => {
+    _ = add_offer(lunch)
+    scene()
+  })
+}
+
+fn set_up_rider(name: Str) -> Customer {
+  rider = add_account(name)
+  offer = rider.get("/offers?from=2027-01-04").int_at("items.0.id")
+  order = enter_order(rider, "{name} first", "11:00", "11:20").int_at("id")
+  _ = enter_order(rider, "{name} second", "11:30", "11:50")
+  for (from, to) in [("10:00", "11:00"), ("11:00", "12:00")] { _ = go_online(rider, from, to) }
+  _ = enter_payout(rider, 9000, order)
+  _ = enter_payout(rider, 3000, offer_id: offer)
+  for path in ["/orders", "/online-periods", "/payouts"] {
+    list = "{path}?from=2027-01-04"
+    _ = rider.get("{list}&after={rider.get("{list}&limit=1").text_at("next")}")
+  }
+
+  _ = rider.get(monday)
+  Customer { people: [rider] }
+}
+
+// This finds each route by itself, including any that's added later.
+test "each route keeps riders apart" {
+  set_time_limit(5m)
+  access_test.run(with_lunch_offer, set_up_rider, [
+    :shared("/districts"),
+    :shared("/offers/*"),
+    :shared_input("POST /payouts", "offer_id"),
+    :untested("/accounts/*"),  // Only an admin can call these, as the first test checks.
+  ])
 }

@@ -1,3 +1,5 @@
+import random { Rng }
+import ./model
 import ./offers { Guarantee, PerOrder, Streak }
 import ./records { OnlinePeriod }
 import ./samples { at, monday, offer, online, order }
@@ -312,4 +314,69 @@ test "a streak is narrowly missed if its terms had only just got harder" {
     "9000: Order 11:20 made 3 deliveries in a row, but the terms that asked for only 3 ended at 11:11.",
   ]
   expect with_streak(orders_from(".ddd"), [three_in_a_row(), harder]).misses() == []
+}
+
+// ## Against the plain version
+// These nights are short and busy, and run past midnight, so that the rules meet each other often.
+
+fn some_district(edit rng: Rng) -> records.District {
+  if rng.below(6) == 0 { "menteng" } else { "tebet" }
+}
+
+fn some_order(edit rng: Rng, id: Int) -> Order {
+  outcome: records.Outcome = match rng.below(10) {
+    0 => :cancelled_by_rider
+    1 => :cancelled_by_customer
+    else => :delivered
+  }
+
+  accepted_at = at(22, 50 + 5 * rng.below(28) - rng.below(2))
+  Order { ..order(accepted_at, rng.below(40), outcome, some_district(edit rng), rng.below(9)), id }
+}
+
+fn some_offer(edit rng: Rng, id: Int) -> Offer {
+  first_hour = 22 + rng.below(2)
+  hours = [at(first_hour), at(first_hour + 1)]
+  starts = [at(23, rng.below(30)), at(23, 30 + rng.below(40))]
+  terms: offers.Terms = match rng.below(3) {
+    0 => :per_order(starts.map(from => PerOrder { from, amount: 1 + rng.below(9) }))
+    1 => :streak(starts.map(from => Streak {
+      from,
+      amount: 1 + rng.below(25),
+      deliveries: 2 + rng.below(2),
+      max_gap_minutes: if rng.below(2) == 0 { none } else { u16(rng.below(15)) },
+    }))
+    else => :guarantee(hours.map(from => Guarantee {
+      from,
+      amount: 1 + rng.below(50),
+      min_online_minutes: 1 + rng.below(60),
+      min_working_minutes: rng.below(40),
+      min_deliveries: u8(rng.below(3)),
+    }))
+  }
+
+  ends_at = if terms is :guarantee(_) { at(25) } else { at(24, 10 + rng.below(50)) }
+  var made = offer(id, terms, ends_at)
+  if rng.below(3) == 0 { made.districts = [] }
+  if rng.below(4) > 0 { made.grouped() } else { made }
+}
+
+test "a statement agrees with the plain version, and adds up" (seed: u32) {
+  var rng = random.new(seed)
+  for _ in 0..10 {
+    orders = List.filled_by(rng.below(9), id => some_order(edit rng, id))
+    published = List.filled_by(1 + rng.below(4), id => some_offer(edit rng, id))
+    periods = List.filled_by(rng.below(3), _ => {
+      online(at(23, rng.below(60)), at(24, rng.below(60)), some_district(edit rng))
+    })
+
+    payouts = List.filled_by(rng.below(4), id => {
+      Payout { id, day: monday, amount: rng.below(20), order_id: none, offer_id: rng.below(4) }
+    })
+
+    drawn = draw_up([monday, at(24).date()], published, Work(orders, periods), payouts)
+    expect drawn.expected == model.expected_total(published, orders, periods)
+    expect drawn.expected - drawn.paid == drawn.missing - drawn.overpaid
+    expect drawn.days.sum(day => day.missing_payments.sum(due => due.missing)) == drawn.missing
+  }
 }

@@ -441,7 +441,7 @@ fn set_up_rider(name: Str) -> Customer {
     _ = rider.get("{list}&after={rider.get("{list}&limit=1").text_at("next")}")
   }
 
-  _ = rider.get(monday)
+  _ = rider.get("{monday}&to=2027-01-05")
   Customer { people: [rider] }
 }
 

@@ -405,6 +405,14 @@ test "an order can narrowly miss an offer of the next day" {
 
 // ## Limits and access
 
+test "the first and the last day that are allowed have statements" {
+  with_rider(ani => {
+    for date in ["2000-01-01", "2099-12-31"] {
+      expect ani.get("/statement?from={date}").int_at("expected") == 0
+    }
+  })
+}
+
 test "two orders at once can't take a day past its quota" {
   with_rider(ani => {
     with db.Pool = db.new_pool(), db.Db = test_db.of_scene() {

@@ -47,8 +47,8 @@ fn Stored.offer(self) -> Offer {
 // A bonus in `span` can depend on work outside it, as when a streak runs past midnight. So this
 // widens it to hold the whole of each offer that it touches, and of that offer's group.
 pub fn reach(edit tx: Tx, span: Span) -> Span {
-  row.required(tx.one<Span>("""
-    select least(min(starts_at), {span.start}) as start, greatest(max(ends_at), {span.end}) as end
+  extent = row.required(tx.one<Extent>("""
+    select min(starts_at) as earliest, max(ends_at) as latest
     from (
       select starts_at, ends_at from {overlapping(span)}
       union all
@@ -56,7 +56,14 @@ pub fn reach(edit tx: Tx, span: Span) -> Span {
       where exclusive_group in (select exclusive_group from {overlapping(span)})
     ) related
     """))
+
+  Span {
+    start: min(span.start, extent.earliest else span.start),
+    end: max(span.end, extent.latest else span.end),
+  }
 }
+
+data Extent is Row { earliest: Minute?, latest: Minute? }
 
 // Loads the offers that run during `span` in any of these districts, oldest first.
 pub fn load(edit tx: Tx, span: Span, names: [District]) -> List<Offer> {

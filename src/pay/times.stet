@@ -1,5 +1,4 @@
 // Times are whole minutes, and days are Jakarta's, which is seven hours ahead of UTC all year.
-import sql { Row }
 import time { Date, Timestamp }
 
 pub const hour = 60
@@ -39,7 +38,7 @@ pub fn Minute.clock(self) -> Text {
 pub fn midnight(date: Date) -> Minute { Minute(date.day_number() * day) }
 
 // The minutes from `start` up to `end`, without `end` itself.
-pub data Span is Row { start: Minute, end: Minute }
+pub data Span { start: Minute, end: Minute }
 
 pub fn Span.of_day(date: Date) -> Span { Span { start: midnight(date), end: midnight(date) + day } }
 

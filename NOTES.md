@@ -4,17 +4,67 @@
 - **How far does "mutually exclusive" reach?** It's taken to mean that the offers of one group never
   pay for the same work. So a rider can still earn a lunch offer and a dinner offer of one group.
   If a platform allows only one offer of a group in all, the expected total is too high.
+- **Can two guarantees top up one hour?** It's taken that they can't, whatever their groups. If they
+  are in two different groups, each group is settled by itself and then the higher top-up is kept.
+  A bonus that gave way to the lower one stays set aside, so the total may then be a little low.
 - **Which terms does a streak use, if they change partway?** Each order is judged by the terms in
   force when it was accepted, so the order that completes the streak sets its length and its pay.
 - **What counts as "narrowly" missed?** It's taken to be 10 minutes, or one order.
 - **Is there more than one platform?** The spec names none, so all offers and orders are one
   platform's.
-- **May volunteers see a rider's records?** The spec doesn't say so, and they can't.
+- **Do payouts ever cover several days?** Each is entered under one day's work, so a weekly sum has
+  to be split. If it isn't, it shows as overpaid on one day and as missing on the others.
+- **May volunteers see a rider's records?** The spec doesn't say so, and they can't. An admin
+  could, by replacing the rider's token.
 
 ## Rules that must always hold
 1. My order is paid by the terms in force when I accepted it, whatever changes before I deliver it.
 2. A minute that I worked counts once, however many orders I was carrying.
-3. Mutually exclusive offers never pay me twice for the same work, and I get the best-paying choice.
+3. The offers of an exclusive group never pay me twice for the same work, and I get its best choice.
 4. My missing payments add up to exactly what I'm short, in whole rupiah.
 5. A day's figures are the same whichever dates I ask about.
 6. Nobody else sees or changes my records, and only volunteers change the offers.
+
+## Other rules
+Time
+- A span has its first minute and not its last, so an order accepted at 13:00 misses an offer that
+  ends at 13:00. A time with seconds is refused, and not rounded.
+- An order belongs to the day and the hour in which it was accepted. Its minutes count where they
+  fall. Orders that were accepted in one minute are taken in the order that they were entered.
+- A minute is a working minute if the rider has an order, even one that's later cancelled. It's then
+  also a minute online, in that order's district.
+- Online periods may overlap in one district, but not in two.
+
+Offers
+- A guarantee starts, changes and ends on the hour, and each hour stands alone. Only minutes and
+  deliveries in its districts meet its conditions. Every fare of the hour counts against it, from
+  any district, and bonuses don't.
+- A streak is broken by the rider's cancellation, an order outside its districts, or more than
+  `max_gap_minutes` without any order. A customer's cancellation neither counts nor breaks it.
+- Each streak offer counts from the rider's first delivery, and starts again after each completed
+  streak or break, even if that streak is set aside. It's paid on its last order's day.
+- In a group, a streak excludes the bonuses of its orders and the guarantees of the hours that it
+  spans. A guarantee excludes the bonuses of the orders accepted in its hour. In a tie, the bonus
+  whose work ends first applies, and then the offer that was recorded first.
+- An offer is refused if one with its name overlaps it in time and place.
+
+Payouts
+- A payout that names a fare or an offer goes to that first. For the rest, if the day is short by
+  exactly one payment, it's that one. Otherwise equal amounts are matched, and what's left goes to
+  fares before bonuses, earliest first. Tips shouldn't be entered.
+- Each day is settled by itself, so one day's surplus never hides another's shortfall.
+- If an order or an offer is removed, its payouts stay, and no longer name it.
+
+Near misses, whose amounts take no account of exclusive offers
+- A delivery was accepted within 10 minutes of an offer, or of a higher rate in it.
+- An hour with some time online missed each of its unmet conditions by at most 10 minutes or one
+  delivery, and would have been topped up.
+- A streak was one delivery short. Or it would have been completed but for one cancellation, one
+  order elsewhere, or one wait of up to 10 minutes too long. Or it would have been with the orders,
+  or under the terms, of the 10 minutes before or after.
+
+Limits
+- Dates are from 2000 to 2099, an amount is at most Rp 1,000,000,000, and a statement has at most
+  31 days. A rider may enter 500 each of orders, periods and payouts for a day.
+- An order or a period lasts at most 24 hours. An offer has at most 500 versions, and runs for at
+  most 7 days. So does a whole group, so give each week's groups new names.

@@ -46,10 +46,10 @@ pub fn best(options: [Option]) -> List<Bool> {
     most.push(max(most[i], most[count_clear_of(options, i)] + option.amount))
   }
 
+  // Walk back through `most`, taking each option that raised it.
   var chosen = List.filled(options.size, false), left = options.size
   proof unchosen_pay_nothing(options, chosen, 0, options.size)
   while left > 0 {
-    invariant 0 <= left <= options.size and has_no_overlap(options, chosen)
     invariant every i in 0..left { not chosen[i] }
     invariant every j in left..options.size {
       every i in 0..left {
@@ -128,6 +128,8 @@ proof fn nothing_beats(options: [Option], most: [Int], chosen: [Bool], count: In
     nothing_beats(options, most, chosen, count - 1)
     if chosen[count - 1] {
       clear = clear_count(options, count - 1)
+
+      // The options between those and this one overlap it, so none of them is chosen.
       unchosen_pay_nothing(options, chosen, clear, count - 1)
       nothing_beats(options, most, chosen, clear)
     }

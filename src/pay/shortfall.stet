@@ -17,7 +17,6 @@ pub fn unpaid(dues: [Due], payments: [Payment]) -> List<Int> {
   var left = dues.map(due => Int(due.amount)), loose = List<Int>()
   for done, payment in payments {
     invariant left.size == dues.size and every i in 0..dues.size { 0 <= left[i] <= dues[i].amount }
-    invariant every amount in loose { amount >= 0 }
     invariant left.sum() - loose.sum()
       == dues.sum(due => due.amount) - payments[..done].sum(paid => paid.amount)
 

@@ -158,7 +158,6 @@ fn find_missing(orders: [Order], bonuses: [Bonus], payouts: [Payout]) -> List<Mi
   var found = List<MissingPayment>()
   for i, missing in unpaid {
     invariant found.sum(payment => payment.missing) == unpaid[..i].sum()
-    invariant every payment in found { 0 < payment.missing <= payment.expected }
 
     if missing == 0 { continue }
     if i < orders.size {

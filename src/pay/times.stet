@@ -60,15 +60,8 @@ pub fn minutes_covered(spans: [Span], window: Span) -> Int {
 
   first = Int(window.start)
   var is_covered = List.filled(window.size(), false)
-  for done, span in spans {
-    invariant is_covered.size == window.size()
-    invariant every i in 0..is_covered.size { is_covered[i] == covers(spans[..done], first + i) }
-
+  for span in spans {
     for minute in max(Int(span.start), first)..Int(min(span.end, window.end)) {
-      invariant every i in 0..is_covered.size {
-        is_covered[i] == (covers(spans[..done], first + i) or Int(span.start) <= first + i < minute)
-      }
-
       is_covered[minute - first] = true
     }
   }

@@ -1,21 +1,7 @@
 # Notes
 
 ## Open questions
-- **How far does "mutually exclusive" reach?** It's taken to mean that the offers of one group never
-  pay for the same work. So a rider can still earn a lunch offer and a dinner offer of one group.
-  If a platform allows only one offer of a group in all, the expected total is too high.
-- **Can two guarantees top up one hour?** It's taken that they can't, whatever their groups. If they
-  are in two different groups, each group is settled by itself and then the higher top-up is kept.
-  A bonus that gave way to the lower one stays set aside, so the total may then be a little low.
-- **Which terms does a streak use, if they change partway?** Each order is judged by the terms in
-  force when it was accepted, so the order that completes the streak sets its length and its pay.
-- **What counts as "narrowly" missed?** It's taken to be 10 minutes, or one order.
-- **Is there more than one platform?** The spec names none, so all offers and orders are one
-  platform's.
-- **Do payouts ever cover several days?** Each is entered under one day's work, so a weekly sum has
-  to be split. If it isn't, it shows as overpaid on one day and as missing on the others.
-- **May volunteers see a rider's records?** The spec doesn't say so, and they can't. An admin
-  could, by replacing the rider's token.
+None.
 
 ## Rules that must always hold
 1. My order is paid by the terms in force when I accepted it, whatever changes before I deliver it.
@@ -26,6 +12,10 @@
 6. Nobody else sees or changes my records, and only volunteers change the offers.
 
 ## Other rules
+Accounts
+- All offers and orders are one platform's.
+- Volunteers don't see a rider's records. An admin could, by replacing the rider's token.
+
 Time
 - A span has its first minute and not its last, so an order accepted at 13:00 misses an offer that
   ends at 13:00. A time with seconds is refused, and not rounded.
@@ -39,16 +29,24 @@ Offers
 - A guarantee starts, changes and ends on the hour, and each hour stands alone. Only minutes and
   deliveries in its districts meet its conditions. Every fare of the hour counts against it, from
   any district, and bonuses don't.
+- An hour is topped up once, whatever the guarantees' groups. If they are in two different groups,
+  each group is settled by itself and then the higher top-up is kept. A bonus that gave way to the
+  lower one stays set aside.
+- A streak is paid by its last order's terms, which set both its length and its pay.
 - A streak is broken by the rider's cancellation, an order outside its districts, or more than
   `max_gap_minutes` without any order. A customer's cancellation neither counts nor breaks it.
 - Each streak offer counts from the rider's first delivery, and starts again after each completed
   streak or break, even if that streak is set aside. It's paid on its last order's day.
+- Exclusive offers never pay for the same work, so a rider can still earn a lunch offer and a dinner
+  offer of one group.
 - In a group, a streak excludes the bonuses of its orders and the guarantees of the hours that it
   spans. A guarantee excludes the bonuses of the orders accepted in its hour. In a tie, the bonus
   whose work ends first applies, and then the offer that was recorded first.
 - An offer is refused if one with its name overlaps it in time and place.
 
 Payouts
+- A payout is for one day's work, so a weekly sum has to be split. If it isn't, it shows as overpaid
+  on one day and as missing on the others.
 - A payout that names a fare or an offer goes to that first. For the rest, if the day is short by
   exactly one payment, it's that one. Otherwise equal amounts are matched, and what's left goes to
   fares before bonuses, earliest first. Tips shouldn't be entered.
@@ -56,6 +54,7 @@ Payouts
 - If an order or an offer is removed, its payouts stay, and no longer name it.
 
 Near misses, whose amounts take no account of exclusive offers
+- "Narrowly" is 10 minutes, or one order.
 - A delivery was accepted within 10 minutes of an offer, or of a higher rate in it.
 - An hour with some time online missed each of its unmet conditions by at most 10 minutes or one
   delivery, and would have been topped up.

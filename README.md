@@ -76,7 +76,7 @@ Offers with the same `exclusive_group` are mutually exclusive. Others add up.
 A statement has `expected`, `paid`, `missing` and `overpaid`, in all and for each of its `days`. A
 day also has its minutes and fares, and four lists whose items each have an `explanation`:
 `bonuses`, `set_aside` (earned, but beaten by an exclusive offer), `missing_payments` and
-`near_misses`. [NOTES.md](NOTES.md) has the finer rules, and the open questions.
+`near_misses`. [NOTES.md](NOTES.md) has the finer rules.
 
 ## What's proved, and what's only tested
 

@@ -112,6 +112,8 @@ with server():
         assert shown["expected"] == count * 10000 + count // 5 * 9000
         assert [due["missing"] for due in shown["missing_payments"]] == [9000] * (count // 5)
         assert len(shown["set_aside"]) == count
+        # Each hour pays the same as the next.
+        assert shown["near_misses"] == []
 
     def alone(day):
         return call(rider, "GET", f"/statement?from={date(day)}")["days"][0]

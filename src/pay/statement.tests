@@ -234,6 +234,38 @@ test "an order narrowly misses a bonus, or a higher one, by up to ten minutes" {
   expect on_monday(ineligible, published: [lunch()]).misses() == []
 }
 
+// It pays per order, in the whole city.
+fn flat(
+  id: Int,
+  name: records.Label,
+  amount: offers.Amount,
+  from: times.Minute,
+  to: times.Minute,
+) -> Offer {
+  Offer { ..offer(id, :per_order([PerOrder { from, amount }]), to), name, districts: [] }
+}
+
+// The offer, the reason and the amount of each near miss of one delivery.
+fn missed(published: [Offer], accepted_at: times.Minute) -> List<(Int, Reason, Int)> {
+  on_monday([order(accepted_at)], [], published).near_misses
+    .map(miss => (miss.offer_id, miss.reason, Int(miss.amount)))
+}
+
+fn back_to_back(second: offers.Amount) -> List<Offer> {
+  [flat(1, "Hourly", 3000, at(11), at(12)), flat(2, "Hourly", second, at(12), at(13))]
+}
+
+test "an order doesn't miss a neighboring offer that pays the same" {
+  day = on_monday([order(at(11, 55)), order(at(12, 5))], [], back_to_back(3000))
+  expect day.amounts() == [3000, 3000]
+  expect day.misses() == []
+}
+
+test "an order only misses what a neighboring offer would have added" {
+  expect missed(back_to_back(4000), at(11, 55)) == [(2, :too_early, 1000)]
+  expect missed(back_to_back(4000), at(12, 5)) == []
+}
+
 test "an hour narrowly misses a guarantee if each condition is close" {
   orders = [order(at(11), 15), order(at(11, 20), 15)]
   expect guaranteed(orders).misses() == []

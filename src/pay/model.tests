@@ -148,3 +148,61 @@ fn streaks(offer: Offer, orders: [Order]) -> List<Earned> {
 
   earned
 }
+
+// A delivery's near miss of per-order offers. `names` has those that would have paid more at
+// `minute`.
+pub data Missed {
+  offer_id: Int,
+  names: List<Text>,
+  minute: Minute,
+  rate_then: Int,
+  rate_at_acceptance: Int,
+}
+
+// What an offer lists for this order if it's accepted at `at`, whether or not another beats it.
+fn listed(offer: Offer, order: Order, at: Minute) -> Int {
+  per_order(offer, [Order { ..order, accepted_at: at }]).sum(earned => earned.amount)
+}
+
+fn pays(offer: Offer, published: [Offer], order: Order, at: Minute) -> Int {
+  own = listed(offer, order, at)
+  is_beaten = published.any(other => {
+    offer.exclusive_group is not none
+      and other.exclusive_group == offer.exclusive_group
+      and (listed(other, order, at), -other.id) > (own, -offer.id)
+  })
+
+  if is_beaten { 0 } else { own }
+}
+
+pub fn near_misses(published: [Offer], order: Order) -> List<Missed> {
+  rate_at_acceptance = published.sum(offer => pays(offer, published, order, order.accepted_at))
+  var found = List<Missed>()
+  for direction in [-1, 1] {
+    var minute = order.accepted_at, rate_then = rate_at_acceptance
+    for distance in 1..=10 {
+      at = order.accepted_at + Minute(direction * distance)
+      rate = published.sum(offer => pays(offer, published, order, at))
+      if rate > rate_then {
+        minute = at
+        rate_then = rate
+      }
+    }
+
+    if rate_then == rate_at_acceptance { continue }
+
+    var names = List<Text>(), offer_id = 0, most = 0
+    for offer in published.sorted_by(each => each.id) {
+      rise = pays(offer, published, order, minute) - pays(offer, published, order, order.accepted_at)
+      if rise > 0 { names.push(offer.name) }
+      if rise > most {
+        offer_id = offer.id
+        most = rise
+      }
+    }
+
+    found.push(Missed { offer_id, names, minute, rate_then, rate_at_acceptance })
+  }
+
+  found
+}

@@ -412,3 +412,51 @@ test "a statement agrees with the plain version, and adds up" (seed: u32) {
     expect drawn.days.sum(day => day.missing_payments.sum(due => due.missing)) == drawn.missing
   }
 }
+
+// These change often, and have few amounts, so that rates often tie. Together they may come to more
+// than any one amount can.
+fn some_per_order_offer(edit rng: Rng, id: Int) -> Offer {
+  var versions = List<PerOrder>(), from = at(23, 30 + rng.below(45))
+  for _ in 0..=rng.below(4) {
+    versions.push(PerOrder { from, amount: (1 + rng.below(4)) * 250_000_000 })
+    from += times.Minute(1 + rng.below(15))
+  }
+
+  var made = offer(id, :per_order(versions), from)
+  made.districts = if rng.below(3) == 0 { [] } else { [some_district(edit rng)] }
+  match rng.below(4) {
+    0 => made
+    1 => made.grouped("rain")
+    else => made.grouped()
+  }
+}
+
+test "a delivery's near misses agree with the plain version" (seed: u32) {
+  var rng = random.new(seed)
+  published = List.filled_by(1 + rng.below(9), id => {
+    if rng.below(5) == 0 { some_offer(edit rng, id) } else { some_per_order_offer(edit rng, id) }
+  })
+
+  orders = List.filled_by(20, id => Order { ..some_order(edit rng, id), reference: "R{id}" })
+  shown = draw_up([monday, at(24).date()], published, Work(orders, [])).days
+    .flat_map(day => day.near_misses)
+    .filter(miss => published[miss.offer_id].terms is :per_order(_))
+
+  for placed in orders {
+    told = shown.filter(miss => miss.orders == [placed.reference])
+    wanted = model.near_misses(published, placed).sorted_by(miss => miss.offer_id)
+    expect told.map(miss => (miss.offer_id, miss.reason, Int(miss.amount))) == wanted.map(miss => {
+      reason = if miss.minute > placed.accepted_at { Reason.too_early } else { :too_late }
+      (miss.offer_id, reason, miss.rate_then - miss.rate_at_acceptance)
+    })
+
+    for i, miss in wanted {
+      explanation = told[i].explanation
+      expect explanation.contains(miss.minute.clock())
+      expect explanation.contains(" {Int(miss.minute - placed.accepted_at).abs()} minute")
+      expect explanation.contains(rupiah(miss.rate_then))
+      expect explanation.contains(rupiah(miss.rate_at_acceptance))
+      expect published.all(each => explanation.contains(each.name) == miss.names.has(each.name))
+    }
+  }
+}

@@ -8,8 +8,11 @@ None.
 2. A minute that I worked counts once, however many orders I was carrying.
 3. The offers of an exclusive group never pay me twice for the same work, and I get its best choice.
 4. My missing payments add up to exactly what I'm short, in whole rupiah.
-5. A day's figures are the same whichever dates I ask about.
+5. A day's figures, near misses and explanations are the same whichever dates I ask about.
 6. Nobody else sees or changes my records, and only volunteers change the offers.
+7. If I'm told that an order narrowly missed a per-order bonus, then accepting it at that other
+   minute would have raised its rate by exactly the amount shown.
+8. If some minute within 10 of my acceptance had a higher rate, I'm told.
 
 ## Other rules
 Accounts
@@ -53,9 +56,17 @@ Payouts
 - Each day is settled by itself, so one day's surplus never hides another's shortfall.
 - If an order or an offer is removed, its payouts stay, and no longer name it.
 
-Near misses, whose amounts take no account of exclusive offers
+Near misses
 - "Narrowly" is 10 minutes, or one order.
-- A delivery was accepted within 10 minutes of an offer, or of a higher rate in it.
+- A delivery's rate at a minute is what the per-order offers of its district would pay if it were
+  accepted then: the best of each group (the first recorded, in a tie), plus all those in no group.
+  Guarantees and streaks play no part.
+- The 10 minutes after its acceptance (`too_early`) and the 10 before (`too_late`) each give one near
+  miss, if their highest rate is above its own. It's for the difference, at the nearest such minute.
+- Its explanation gives that minute, how far away it is and both rates, and names each offer that
+  would have paid more. Its `offer` is the one whose pay rises most, or the first recorded in a tie.
+  An offer that's beaten in its group pays nothing, so one that takes the lead rises by all its pay.
+- A guarantee's or a streak's near miss takes no account of exclusive offers.
 - An hour with some time online missed each of its unmet conditions by at most 10 minutes or one
   delivery, and would have been topped up.
 - A streak was one delivery short. Or it would have been completed but for one cancellation, one
@@ -63,7 +74,7 @@ Near misses, whose amounts take no account of exclusive offers
   or under the terms, of the 10 minutes before or after.
 
 Limits
-- Dates are from 2000 to 2099, an amount is at most Rp 1,000,000,000, and a statement has at most
-  31 days. A rider may enter 500 each of orders, periods and payouts for a day.
+- Dates are from 2000 to 2099, an entered amount is at most Rp 1,000,000,000, and a statement has at
+  most 31 days. A rider may enter 500 each of orders, periods and payouts for a day.
 - An order or a period lasts at most 24 hours. An offer has at most 500 versions, and runs for at
   most 7 days. So does a whole group, so give each week's groups new names.

@@ -34,7 +34,8 @@ Ani delivers two orders together, and is paid only their fares:
     api $ANI '/statement?from=2027-01-04'
 
 Her statement shows 40 working minutes, Rp 24,000 expected and A1's Rp 3,000 bonus missing. Of A2
-it says "Accepted at 13:02, 3 minutes too late for Rp 3,000 an order, which ended at 13:00."
+it says "Accepted at 13:02, 3 minutes too late. At 12:59 the rate was Rp 3,000 an order instead of
+Rp 0, with more from Lunch."
 
 ## The API
 

@@ -31,10 +31,11 @@ pub fn with_narrow_margin(span: Span) -> Span {
 pub type Reason = too_early | too_late | hour_fell_short | one_delivery_short | streak_broken
 pub Reason is Json
 
-// A bonus that the rider narrowly missed. Its amount takes no account of exclusive offers.
+// A bonus that the rider narrowly missed. A guarantee's or a streak's amount takes no account of
+// exclusive offers.
 pub data Miss {
   offer: read Offer,
-  amount: Amount,
+  amount: Int,  // Several per-order offers together may come to more than an Amount can.
   stretch: Stretch,
   missed_at: Minute,  // This decides which day it belongs to.
   reason: Reason,

@@ -193,7 +193,8 @@ pub fn near_misses(published: [Offer], order: Order) -> List<Missed> {
 
     var names = List<Text>(), offer_id = 0, most = 0
     for offer in published.sorted_by(each => each.id) {
-      rise = pays(offer, published, order, minute) - pays(offer, published, order, order.accepted_at)
+      rise =
+        pays(offer, published, order, minute) - pays(offer, published, order, order.accepted_at)
       if rise > 0 { names.push(offer.name) }
       if rise > most {
         offer_id = offer.id

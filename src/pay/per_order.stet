@@ -1,6 +1,7 @@
 // Offers that pay a bonus for each delivery.
 import ./awards { Award, Miss, Reason, Stretch, rupiah }
 import ./offers { Amount, Offer, PerOrder }
+import ./rates { Gain, Side, Tariff }
 import ./records { Order }
 import ./times { Minute, Span }
 import ./work { Work }
@@ -56,49 +57,59 @@ pub fn find_awards(offer: Offer, versions: [PerOrder], work: Work) -> List<Award
   found
 }
 
-// Finds the deliveries that would have earned more if they'd been accepted a little sooner or
+// Finds the deliveries whose rate would have been higher if they'd been accepted a little sooner or
 // later.
-pub fn find_misses(offer: Offer, versions: [PerOrder], work: Work) -> List<Miss> {
-  near = awards.with_narrow_margin(offer.window())
+pub fn find_misses(published: [Offer], work: Work) -> List<Miss> {
   var found = List<Miss>()
-  for i in work.count_accepted_before(near.start)..work.count_accepted_before(near.end) {
+  for i, tariffs in nearby_tariffs(published, work) {
     order = work.orders[i]
-    if order.outcome is not :delivered or not offer.covers(order.district) { continue }
+    for side in Side.all {
+      gain = rates.best_gain(tariffs, order.accepted_at, side) else continue
+      rises = rates.rises(tariffs, order.accepted_at, gain.minute)
+      most = rises.find_max_by(rise => rise) else panic("some offer pays the higher rate")
+      var names = List<Text>()
+      for position, rise in rises {
+        if rise > 0 { names.push(tariffs[position].offer.name) }
+      }
 
-    (better, period) = best_nearby(versions, offer.ends_at, order.accepted_at)
-    earned: Int = terms_for(order, offer, versions)?.amount else 0
-    amount = Amount.of(better - earned) else continue
-    (reason, timing) = if order.accepted_at < period.start {
-      minutes = Int(period.start - order.accepted_at).with_noun("minute", "minutes")
-      (
-        Reason.too_early,
-        "{minutes} too early for {rupiah(better)} an order, which began at {period.start.clock()}",
-      )
-    } else {
-      minutes = (Int(order.accepted_at - period.end) + 1).with_noun("minute", "minutes")
-      (
-        Reason.too_late,
-        "{minutes} too late for {rupiah(better)} an order, which ended at {period.end.clock()}",
-      )
+      found.push(Miss {
+        offer: tariffs[most].offer,
+        amount: gain.amount,
+        stretch: Stretch.of_order(order, i),
+        missed_at: order.accepted_at,
+        reason: side.reason,
+        explanation: explain_miss(order.accepted_at, side, gain, names),
+      })
     }
-
-    found.push(Miss {
-      offer,
-      amount,
-      stretch: Stretch.of_order(order, i),
-      missed_at: order.accepted_at,
-      reason,
-      explanation: "Accepted at {order.accepted_at.clock()}, {timing}.",
-    })
   }
 
   found
 }
 
-// The highest bonus that's in force within a narrow margin of `at`, and when that is.
-fn best_nearby(versions: [PerOrder], ends_at: Minute, at: Minute) -> (Amount, Span) {
-  offers.nearby(versions, ends_at, at, awards.narrow_minutes)
-      .map(i => (versions[i].amount, offers.period_of(versions, i, ends_at)))
-      .max_by(((amount, _)) => amount)
-    else panic("`at` is within a narrow margin of the offer")
+// For each order, the offers that could pay for it within a narrow margin of its acceptance.
+fn nearby_tariffs(published: [Offer], work: Work) -> List<List<Tariff>> {
+  var found = List.filled(work.orders.size, List<Tariff>())
+  for offer in published {
+    :per_order(versions) = offer.terms else continue
+    near = awards.with_narrow_margin(offer.window())
+    for i in work.count_accepted_before(near.start)..work.count_accepted_before(near.end) {
+      order = work.orders[i]
+      if order.outcome is not :delivered or not offer.covers(order.district) { continue }
+
+      positions = offers.nearby(versions, offer.ends_at, order.accepted_at, awards.narrow_minutes)
+      found[i].push(Tariff {
+        offer,
+        versions: versions[positions[0]..positions[0] + positions.size],
+      })
+    }
+  }
+
+  found
+}
+
+fn explain_miss(accepted_at: Minute, side: Side, gain: Gain, names: [Text]) -> Text {
+  distance = Int(gain.minute - accepted_at).abs().with_noun("minute", "minutes")
+  "Accepted at {accepted_at.clock()}, {distance} too {side.name}. "
+    + "At {gain.minute.clock()} the rate was {rupiah(gain.actual + gain.amount)} an order "
+    + "instead of {rupiah(gain.actual)}, with more from {names.join(" and ")}."
 }

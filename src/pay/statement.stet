@@ -58,7 +58,7 @@ pub data MissingPayment is Json {
 pub data NearMiss is Json {
   offer_id: Int,
   offer: Text,
-  amount: Rupiah,
+  amount: Int,
   orders: List<Text>,
   reason: Reason,
   explanation: Text,
@@ -67,7 +67,7 @@ pub data NearMiss is Json {
 pub fn draw_up(dates: [Date], published: [Offer], work: Work, payouts: [Payout] = []) -> Statement {
   earned = published.flat_map(offer => find_awards(offer, work))
   rulings = exclusive.settle(earned)
-  misses = published.flat_map(offer => find_misses(offer, work))
+  misses = find_misses(published, work)
   days = dates.map(date => {
     draw_up_day(date, rulings, misses, work, payouts.filter(payout => payout.day == date))
   })
@@ -89,12 +89,12 @@ fn find_awards(offer: Offer, work: Work) -> List<Award> {
   }
 }
 
-fn find_misses(offer: Offer, work: Work) -> List<Miss> {
-  match offer.terms {
-    :per_order(versions) => per_order.find_misses(offer, versions, work)
+fn find_misses(published: [Offer], work: Work) -> List<Miss> {
+  per_order.find_misses(published, work) + published.flat_map(offer => match offer.terms {
+    :per_order(_) => List<Miss>()  // These are weighed together, and not one by one.
     :guarantee(versions) => guarantees.find_misses(offer, versions, work)
     :streak(versions) => streak_misses.find(offer, versions, work)
-  }
+  })
 }
 
 fn draw_up_day(
@@ -135,7 +135,7 @@ fn draw_up_day(
     missing_payments,
     near_misses: misses
       .filter(miss => span.has(miss.missed_at))
-      .sorted_by(miss => miss.missed_at)
+      .sorted_by(miss => (miss.missed_at, miss.offer.id))
       .map(miss => describe_miss(miss, work)),
   }
 }

@@ -223,12 +223,17 @@ test "an order narrowly misses a bonus, or a higher one, by up to ten minutes" {
   }
 
   expect lunch_misses(at(10, 50)) == [
-    "5000: Accepted at 10:50, 10 minutes too early for Rp 5,000 an order, which began at 11:00.",
+    "5000: Accepted at 10:50, 10 minutes too early. At 11:00 the rate was Rp 5,000 an order "
+      + "instead of Rp 0, with more from Offer 1.",
   ]
-  expect lunch_misses(at(12))
-    == ["3000: Accepted at 12:00, 1 minute too late for Rp 5,000 an order, which ended at 12:00."]
-  expect lunch_misses(at(13, 9))
-    == ["2000: Accepted at 13:09, 10 minutes too late for Rp 2,000 an order, which ended at 13:00."]
+  expect lunch_misses(at(12)) == [
+    "3000: Accepted at 12:00, 1 minute too late. At 11:59 the rate was Rp 5,000 an order "
+      + "instead of Rp 2,000, with more from Offer 1.",
+  ]
+  expect lunch_misses(at(13, 9)) == [
+    "2000: Accepted at 13:09, 10 minutes too late. At 12:59 the rate was Rp 2,000 an order "
+      + "instead of Rp 0, with more from Offer 1.",
+  ]
 
   ineligible = [order(at(10, 55), district: "menteng"), order(at(13), outcome: :cancelled_by_rider)]
   expect on_monday(ineligible, published: [lunch()]).misses() == []
@@ -248,7 +253,7 @@ fn flat(
 // The offer, the reason and the amount of each near miss of one delivery.
 fn missed(published: [Offer], accepted_at: times.Minute) -> List<(Int, Reason, Int)> {
   on_monday([order(accepted_at)], [], published).near_misses
-    .map(miss => (miss.offer_id, miss.reason, Int(miss.amount)))
+    .map(miss => (miss.offer_id, miss.reason, miss.amount))
 }
 
 fn back_to_back(second: offers.Amount) -> List<Offer> {
@@ -264,6 +269,57 @@ test "an order doesn't miss a neighboring offer that pays the same" {
 test "an order only misses what a neighboring offer would have added" {
   expect missed(back_to_back(4000), at(11, 55)) == [(2, :too_early, 1000)]
   expect missed(back_to_back(4000), at(12, 5)) == []
+}
+
+test "an order misses an offer that would be added to its own, but not one that its own beats" {
+  published = [flat(1, "Lunch", 3000, at(11), at(13)), flat(2, "Rain", 2000, at(12), at(13))]
+  expect missed(published, at(11, 50)) == [(2, :too_early, 2000)]
+  expect missed(published, at(11, 49)) == []
+  expect missed(published.map(made => made.grouped()), at(11, each(49, 50))) == []
+}
+
+fn morning() -> Offer { flat(1, "Morning", 3000, at(11), at(12)) }
+
+test "offers that only pay more together make one near miss" {
+  published = [
+    morning(),
+    flat(2, "Lunch", 2500, at(12), at(13)),
+    flat(3, "Rain", 1500, at(12), at(13)),
+  ]
+  expect missed(published, at(11, 55)) == [(2, :too_early, 1000)]
+  expect on_monday([order(at(11, 55))], [], published).misses() == [
+    "1000: Accepted at 11:55, 5 minutes too early. At 12:00 the rate was Rp 4,000 an order "
+      + "instead of Rp 3,000, with more from Lunch and Rain.",
+  ]
+}
+
+test "an order misses the few minutes in which two offers overlap" {
+  published = [morning(), flat(2, "Rain", 2000, at(11, 57), at(13))]
+  expect missed(published, at(11, 55)) == [(2, :too_early, 2000)]
+  expect missed(published, at(12, 9)) == [(1, :too_late, 3000)]
+  expect on_monday([order(at(11, 55)), order(at(12, 9)), order(at(12, 10))], [], published).misses()
+    == [
+      "2000: Accepted at 11:55, 2 minutes too early. At 11:57 the rate was Rp 5,000 an order "
+        + "instead of Rp 3,000, with more from Rain.",
+      "3000: Accepted at 12:09, 10 minutes too late. At 11:59 the rate was Rp 5,000 an order "
+        + "instead of Rp 2,000, with more from Morning.",
+    ]
+}
+
+test "an order can miss an offer on each side, but none of another district" {
+  elsewhere = Offer { ..flat(3, "Menteng", 9000, at(11), at(13)), districts: ["menteng"] }
+  published = [morning(), flat(2, "Lunch", 4000, at(12, 10), at(13)), elsewhere]
+  expect missed(published, at(12, 4)) == [(1, :too_late, 3000), (2, :too_early, 4000)]
+
+  day = on_monday([order(at(12, 4))], [], published)
+  expect day.amounts() == []
+  expect day.misses()[0].contains("5 minutes too late")
+  expect day.misses()[1].contains("6 minutes too early")
+}
+
+test "a near miss can be for more than any one offer may pay" {
+  published = [1, 2].map(id => flat(id, "Jackpot {id}", 1_000_000_000, at(12), at(13)))
+  expect missed(published, at(11, 55)) == [(1, :too_early, 2_000_000_000)]
 }
 
 test "an hour narrowly misses a guarantee if each condition is close" {
@@ -445,7 +501,7 @@ test "a delivery's near misses agree with the plain version" (seed: u32) {
   for placed in orders {
     told = shown.filter(miss => miss.orders == [placed.reference])
     wanted = model.near_misses(published, placed).sorted_by(miss => miss.offer_id)
-    expect told.map(miss => (miss.offer_id, miss.reason, Int(miss.amount))) == wanted.map(miss => {
+    expect told.map(miss => (miss.offer_id, miss.reason, miss.amount)) == wanted.map(miss => {
       reason = if miss.minute > placed.accepted_at { Reason.too_early } else { :too_late }
       (miss.offer_id, reason, miss.rate_then - miss.rate_at_acceptance)
     })

@@ -1,0 +1,65 @@
+// A delivery's rate at a minute is what the per-order offers of its district would pay if it were
+// accepted then. Each function here takes those offers in the order that they were recorded.
+import ./awards { Reason, narrow_minutes }
+import ./offers { Offer, PerOrder }
+import ./records { Rupiah }
+import ./times { Minute }
+
+// A per-order offer, with at least the versions that are in force in the minutes asked about.
+pub data Tariff { offer: read Offer, versions: [PerOrder] }
+
+fn Tariff.amount_at(self, at: Minute) -> Rupiah {
+  offers.in_force(@versions, @offer.ends_at, at)?.amount else 0
+}
+
+// What each offer would pay. In an exclusive group only the best pays, or the first in a tie.
+fn shares(tariffs: [Tariff], at: Minute) -> List<Int> {
+  var paid = List<Int>(), leaders = Map<Text, Int>()
+  for i, tariff in tariffs {
+    paid.push(tariff.amount_at(at))
+    group = tariff.offer.exclusive_group else continue
+    if leaders.get(group) is some(leader) {
+      if paid[leader] >= paid[i] {
+        paid[i] = 0
+        continue
+      }
+
+      paid[leader] = 0
+    }
+
+    leaders[group] = i
+  }
+
+  paid
+}
+
+fn rate(tariffs: [Tariff], at: Minute) -> Int { shares(tariffs, at).sum() }
+
+// An order was late for the minutes before its acceptance, and early for those after.
+pub table Side | direction: Int | reason: Reason {
+  late         | -1             | :too_late
+  early        | 1              | :too_early
+}
+
+// At `minute` the rate is `amount` more than `actual`, the rate at acceptance.
+pub data Gain { minute: Minute, actual: Int, amount: Int }
+
+// Finds the minute with the highest rate on one side, or the nearest in a tie. Returns none unless
+// that's above the rate at acceptance.
+pub fn best_gain(tariffs: [Tariff], accepted_at: Minute, side: Side) -> Gain? {
+  actual = rate(tariffs, accepted_at)
+  var best = Gain { minute: accepted_at, actual, amount: 0 }
+  for distance in 1..narrow_minutes + 1 {
+    minute = accepted_at + Minute(side.direction * distance)
+    amount = rate(tariffs, minute) - actual
+    if amount > best.amount { best = Gain { minute, actual, amount } }
+  }
+
+  if best.amount > 0 { best } else { none }
+}
+
+// How much more each offer would pay at `to` than at `from`.
+pub fn rises(tariffs: [Tariff], from: Minute, to: Minute) -> List<Int> {
+  (before, after) = (shares(tariffs, from), shares(tariffs, to))
+  List.filled_by(tariffs.size, i => after[i] - before[i])
+}

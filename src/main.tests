@@ -362,12 +362,8 @@ test "a day's choice between exclusive offers takes in the days around it" {
     _ = enter_order(ani, "B", "3T23:50", "00:10")
     _ = enter_order(ani, "C", "5T00:15", "5T00:30")
 
-    whole = ani.get("/statement?from=2027-01-02&to=2027-01-05")
-    expect whole.int_at("expected") == 41_000
-    for i in 0..4 {
-      alone = ani.get("/statement?from=2027-01-0{i + 2}")
-      expect alone.json_at("days.0") == whole.json_at("days.{i}")
-    }
+    expect ani.get("/statement?from=2027-01-02&to=2027-01-05").int_at("expected") == 41_000
+    expect_same_alone(ani, 2, 5)
   })
 }
 
@@ -400,6 +396,59 @@ test "an order can narrowly miss an offer of the next day" {
     _ = add_offer(lunch.replace("@11:00", "@5T00:05").replace("@13:00", "@5T02:00"))
     _ = enter_order(ani, "A", "23:55", "5T00:20")
     expect ani.get(monday).text_at("days.0.near_misses.0.reason") == "too_early"
+  })
+}
+
+// The days are of January.
+fn expect_same_alone(rider: TestClient, first: Int, last: Int) {
+  whole = rider.get("/statement?from=2027-01-{first.zero_pad(2)}&to=2027-01-{last.zero_pad(2)}")
+  for day in first..=last {
+    alone = rider.get("/statement?from=2027-01-{day.zero_pad(2)}")
+    expect alone.json_at("days.0") == whole.json_at("days.{day - first}")
+  }
+}
+
+test "a better rate at midnight is explained with the next day's date" {
+  with_rider(ani => {
+    night = lunch.replace("Lunch", "Night").replace(`["tebet"]`, "[]")
+    _ = add_offer(night.replace("@11:00", "@23:00").replace("@13:00", "@5T00:00"))
+    second = add_offer(
+      night.replace("@11:00", "@5T00:00").replace("@13:00", "@5T01:00").replace("3000", "4000")
+    )
+    _ = enter_order(ani, "A", "23:55", "5T00:20")
+    _ = enter_order(ani, "B", "5T00:05", "5T00:30")
+
+    reply = ani.get("{monday}&to=2027-01-05")
+    expect [0, 1].map(i => reply.int_at("days.{i}.near_misses.size")) == [1, 0]
+    expect reply.int_at("days.0.near_misses.0.offer_id") == second
+    expect reply.text_at("days.0.near_misses.0.reason") == "too_early"
+    expect reply.int_at("days.0.near_misses.0.amount") == 1000
+    expect reply.text_at("days.0.near_misses.0.explanation")
+      == "Accepted at 23:55, 5 minutes too early. At 00:00 on 2027-01-05 the rate was Rp 4,000 an "
+        + "order instead of Rp 3,000, with more from Night."
+    expect_same_alone(ani, 4, 5)
+  })
+}
+
+test "a streak that runs for a week is explained with the dates of other days" {
+  with_rider(ani => {
+    _ = add_offer("""
+      \{"name":"Week","districts":[],"ends_at":"@11T00:00",
+       "terms":\{"streak":[\{"from":"@00:00","amount":50000,"deliveries":3}]}}
+      """)
+    for time in ["4T15:00", "5T13:20", "6T11:40", "7T10:00", "8T08:20"] {
+      _ = enter_order(ani, time, time, time)
+    }
+
+    reply = ani.get("/statement?from=2027-01-06&to=2027-01-08")
+    earned = "3 deliveries in a row, accepted from 15:00 on 2027-01-04 to 11:40, earned Rp 50,000."
+    expect reply.text_at("days.0.bonuses.0.explanation") == earned
+    expect reply.text_at("days.0.missing_payments.0.explanation") == "Week: {earned}"
+    expect reply.text_at("days.2.near_misses.0.reason") == "one_delivery_short"
+    expect reply.int_at("days.2.near_misses.0.amount") == 50_000
+    expect reply.text_at("days.2.near_misses.0.explanation")
+      .ends_with("the offer ended at 00:00 on 2027-01-11.")
+    expect_same_alone(ani, 4, 11)
   })
 }
 

@@ -516,3 +516,62 @@ test "a delivery's near misses agree with the plain version" (seed: u32) {
     }
   }
 }
+
+// ## Times in explanations
+
+fn Order.moved(self, minutes: times.Minute) -> Order {
+  Order { ..self, accepted_at: @accepted_at + minutes, ended_at: @ended_at + minutes }
+}
+
+fn Offer.moved(self, minutes: times.Minute) -> Offer {
+  var terms = copy @terms
+  match edit terms {
+    :per_order(versions) => for edit version in versions { version.from += minutes }
+    :guarantee(versions) => for edit version in versions { version.from += minutes }
+    :streak(versions) => for edit version in versions { version.from += minutes }
+  }
+
+  Offer { ..self, starts_at: @starts_at + minutes, ends_at: @ends_at + minutes, terms }
+}
+
+// Reads the times as a rider would, so one with no date is on the day that it's listed under.
+fn read_times(explanation: Str, listed_on: Date) -> List<times.Minute> {
+  words = explanation.words().map(word => Text(word.trim_suffix(",").trim_suffix(".")))
+  var found = List<times.Minute>()
+  for i, word in words {
+    if word.find(':') != 2 or word.size != 5 { continue }
+    has_date = i + 2 < words.size and words[i + 1] == "on"
+    date = if has_date { words[i + 2] } else { "{listed_on}" }
+    expect has_date == (date != "{listed_on}")
+    found.push(times.Minute.read("{date}T{word}:00+07:00") else panic("it isn't a time"))
+  }
+
+  found
+}
+
+fn times_told(published: [Offer], orders: [Order]) -> List<times.Minute> {
+  days = draw_up([monday, at(24).date()], published, Work(orders, [])).days
+  days.flat_map(day => day.bonuses.flat_map(item => read_times(item.explanation, day.date)))
+    + days.flat_map(day => day.set_aside.flat_map(item => read_times(item.explanation, day.date)))
+    + days.flat_map(
+      day => day.missing_payments.flat_map(item => read_times(item.explanation, day.date))
+    )
+    + days.flat_map(day => day.near_misses.flat_map(item => read_times(item.explanation, day.date)))
+}
+
+// A night is first moved to midday, where every time is on one day and can't be misread.
+test "explanations tell the same times wherever midnight falls" (seed: u32) {
+  var rng = random.new(seed)
+  for _ in 0..10 {
+    published = List.filled_by(6, id => some_offer(edit rng, id).moved(-12 * times.hour))
+    orders = List.filled_by(rng.below(20), id => {
+      Order { ..some_order(edit rng, id), reference: "R{id}" }.moved(-12 * times.hour)
+    })
+
+    delay = times.Minute(11 * times.hour + rng.below(2 * times.hour + 10))
+    expect times_told(
+      published.map(made => made.moved(delay)),
+      orders.map(made => made.moved(delay)),
+    ) == times_told(published, orders).map(time => time + delay)
+  }
+}

@@ -27,6 +27,8 @@ Time
 - A minute is a working minute if the rider has an order, even one that's later cancelled. It's then
   also a minute online, in that order's district.
 - Online periods may overlap in one district, but not in two.
+- In an explanation, a time that isn't on the day under which it's listed has its Jakarta date, as in
+  "15:00 on 2027-01-04". The midnight that ends a day is on the next day.
 
 Offers
 - A guarantee starts, changes and ends on the hour, and each hour stands alone. Only minutes and

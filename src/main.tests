@@ -443,7 +443,7 @@ test "a streak that runs for a week is explained with the dates of other days" {
     reply = ani.get("/statement?from=2027-01-06&to=2027-01-08")
     earned = "3 deliveries in a row, accepted from 15:00 on 2027-01-04 to 11:40, earned Rp 50,000."
     expect reply.text_at("days.0.bonuses.0.explanation") == earned
-    expect reply.text_at("days.0.missing_payments.0.explanation") == "Week: {earned}"
+    expect reply.text_at("days.0.missing_payments.1.explanation") == "Week: {earned}"
     expect reply.text_at("days.2.near_misses.0.reason") == "one_delivery_short"
     expect reply.int_at("days.2.near_misses.0.amount") == 50_000
     expect reply.text_at("days.2.near_misses.0.explanation")

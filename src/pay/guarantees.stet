@@ -66,8 +66,8 @@ pub fn find_awards(offer: Offer, versions: [Guarantee], work: Work) -> List<Awar
       amount,
       stretch: stretch_of(window, work),
       earned_at: window.start,
-      explanation: "The hour from {window.start.clock()} was guaranteed {rupiah(terms.amount)}, "
-        + "and its fares came to {rupiah(done.fares)}.",
+      explanation: "The hour from {window.start.clock(window.start.date())} was guaranteed "
+        + "{rupiah(terms.amount)}, and its fares came to {rupiah(done.fares)}.",
     })
   }
 
@@ -118,8 +118,8 @@ pub fn find_misses(offer: Offer, versions: [Guarantee], work: Work) -> List<Miss
       stretch: stretch_of(window, work),
       missed_at: window.start,
       reason: :hour_fell_short,
-      explanation: "The hour from {window.start.clock()} had {gaps.join(" and ")} needed for a "
-        + "guarantee of {rupiah(terms.amount)}.",
+      explanation: "The hour from {window.start.clock(window.start.date())} had "
+        + "{gaps.join(" and ")} needed for a guarantee of {rupiah(terms.amount)}.",
     })
   }
 

@@ -50,7 +50,8 @@ pub fn find_awards(offer: Offer, versions: [PerOrder], work: Work) -> List<Award
       amount: terms.amount,
       stretch: Stretch.of_order(order, i),
       earned_at: order.accepted_at,
-      explanation: "Accepted at {order.accepted_at.clock()}, when it paid {rupiah(terms.amount)} an order.",
+      explanation: "Accepted at {order.accepted_at.clock(order.accepted_at.date())}, "
+        + "when it paid {rupiah(terms.amount)} an order.",
     })
   }
 
@@ -108,8 +109,9 @@ fn nearby_tariffs(published: [Offer], work: Work) -> List<List<Tariff>> {
 }
 
 fn explain_miss(accepted_at: Minute, side: Side, gain: Gain, names: [Text]) -> Text {
+  date = accepted_at.date()
   distance = Int(gain.minute - accepted_at).abs().with_noun("minute", "minutes")
-  "Accepted at {accepted_at.clock()}, {distance} too {side.name}. "
-    + "At {gain.minute.clock()} the rate was {rupiah(gain.actual + gain.amount)} an order "
+  "Accepted at {accepted_at.clock(date)}, {distance} too {side.name}. "
+    + "At {gain.minute.clock(date)} the rate was {rupiah(gain.actual + gain.amount)} an order "
     + "instead of {rupiah(gain.actual)}, with more from {names.join(" and ")}."
 }

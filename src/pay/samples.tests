@@ -21,7 +21,7 @@ pub fn order(
 ) -> Order {
   Order {
     id: Int(accepted_at),
-    reference: accepted_at.clock(),
+    reference: accepted_at.clock(accepted_at.date()),
     district,
     accepted_at,
     ended_at: accepted_at + Minute(minutes),

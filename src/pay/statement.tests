@@ -508,7 +508,7 @@ test "a delivery's near misses agree with the plain version" (seed: u32) {
 
     for i, miss in wanted {
       explanation = told[i].explanation
-      expect explanation.contains(miss.minute.clock())
+      expect explanation.contains(miss.minute.clock(placed.accepted_at.date()))
       expect explanation.contains(" {Int(miss.minute - placed.accepted_at).abs()} minute")
       expect explanation.contains(rupiah(miss.rate_then))
       expect explanation.contains(rupiah(miss.rate_at_acceptance))
@@ -518,6 +518,18 @@ test "a delivery's near misses agree with the plain version" (seed: u32) {
 }
 
 // ## Times in explanations
+
+test "a streak's terms that change on the other side of midnight have their date" {
+  (easy, hard) = (three_in_a_row(), Streak { ..three_in_a_row(), deliveries: 6 })
+  for (first, second, last_order, ending) in [
+    (hard, Streak { ..easy, from: at(24) }, at(23, 55), "began at 00:00 on 2027-01-05."),
+    (easy, Streak { ..hard, from: at(23, 55) }, at(24), "ended at 23:55 on 2027-01-04."),
+  ] {
+    done = Work([order(at(23, 35)), order(at(23, 45)), order(last_order)], [])
+    drawn = draw_up([last_order.date()], [offer(1, :streak([first, second]), at(26))], done)
+    expect drawn.days[0].misses()[0].ends_with(ending)
+  }
+}
 
 fn Order.moved(self, minutes: times.Minute) -> Order {
   Order { ..self, accepted_at: @accepted_at + minutes, ended_at: @ended_at + minutes }

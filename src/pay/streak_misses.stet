@@ -1,4 +1,5 @@
 // Explains the streaks that a rider nearly completed.
+import time { Date }
 import ./awards { Miss, Reason, narrow_minutes }
 import ./offers { Amount, Offer, Streak }
 import ./records { Order }
@@ -11,6 +12,7 @@ data Attempt {
   work: read Work,
   run: read Run,
   terms: Streak,  // Those of its last delivery.
+  listed_on: Date,
 }
 
 data Cause { amount: Amount, reason: Reason, explanation: Text }
@@ -22,7 +24,9 @@ pub fn find(offer: Offer, versions: [Streak], work: Work) -> List<Miss> {
   for i, run in unfinished {
     if run.deliveries.is_empty() { continue }
 
-    attempt = Attempt { offer, work, run, terms: run.terms(offer, versions, work) }
+    stretch = run.stretch(work)
+    terms = run.terms(offer, versions, work)
+    attempt = Attempt { offer, work, run, terms, listed_on: stretch.to.date() }
     cause = attempt.one_short()
       else attempt.one_break(unfinished.get(i + 1), versions)
       else attempt.other_terms(versions)
@@ -30,7 +34,6 @@ pub fn find(offer: Offer, versions: [Streak], work: Work) -> List<Miss> {
       else attempt.ended_late()
       else continue
 
-    stretch = run.stretch(work)
     found.push(Miss {
       offer,
       amount: cause.amount,
@@ -60,7 +63,7 @@ fn Attempt.ending(self) -> Text {
       "then you went {wait} without an order, where {allowed} were allowed"
     }
     :no_more_orders => {
-      end = @offer.ends_at.clock()
+      end = @offer.ends_at.clock(@listed_on)
       "then you delivered no other order that was accepted before the offer ended at {end}"
     }
     :completed => panic("an attempt is unfinished")
@@ -95,9 +98,9 @@ fn Attempt.other_terms(self, versions: [Streak]) -> Cause? {
 
       period = offers.period_of(versions, i, @offer.ends_at)
       (reason, timing) = if order.accepted_at < period.start {
-        (Reason.too_early, "began at {period.start.clock()}")
+        (Reason.too_early, "began at {period.start.clock(@listed_on)}")
       } else {
-        (Reason.too_late, "ended at {period.end.clock()}")
+        (Reason.too_late, "ended at {period.end.clock(@listed_on)}")
       }
 
       explanation = "Order {order.reference} made {before + 1} deliveries in a row, "
@@ -119,7 +122,7 @@ fn Attempt.began_early(self) -> Cause? {
   }
 
   if count < @still_needed() { return none }
-  timing = "{narrow_minutes} minutes before the offer began at {@offer.starts_at.clock()}"
+  timing = "{narrow_minutes} minutes before the offer began at {@offer.starts_at.clock(@listed_on)}"
   @cause(:too_early, "accepted {count} more in the {timing}")
 }
 
@@ -134,7 +137,7 @@ fn Attempt.ended_late(self) -> Cause? {
   }
 
   if count < @still_needed() { return none }
-  timing = "{narrow_minutes} minutes after the offer ended at {@offer.ends_at.clock()}"
+  timing = "{narrow_minutes} minutes after the offer ended at {@offer.ends_at.clock(@listed_on)}"
   @cause(:too_late, "accepted {count} more in the {timing}")
 }
 

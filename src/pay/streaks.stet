@@ -73,14 +73,15 @@ pub fn find_awards(offer: Offer, versions: [Streak], work: Work) -> List<Award> 
   for run in find_runs(offer, versions, work) {
     if run.ending is not :completed { continue }
     stretch = run.stretch(work)
+    date = stretch.to.date()
     terms = run.terms(offer, versions, work)
     found.push(Award {
       offer,
       amount: terms.amount,
       stretch,
       earned_at: stretch.to,
-      explanation: "{run.deliveries.size} deliveries in a row, accepted from {stretch.from.clock()} "
-        + "to {stretch.to.clock()}, earned {rupiah(terms.amount)}.",
+      explanation: "{run.deliveries.size} deliveries in a row, accepted from "
+        + "{stretch.from.clock(date)} to {stretch.to.clock(date)}, earned {rupiah(terms.amount)}.",
     })
   }
 

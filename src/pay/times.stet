@@ -29,10 +29,12 @@ pub fn Minute.moment(self) -> Moment { Moment.from_seconds((Int(self) - jakarta_
 
 pub fn Minute.date(self) -> Date { Date.from_day_number(Int(self).floor_div(day)) }
 
-// The time of day, such as 09:30.
-pub fn Minute.clock(self) -> Text {
+// The time for an explanation that's listed under the day `listed_on`. It's like "09:30" if it's on
+// that day, and otherwise like "09:30 on 2027-01-04".
+pub fn Minute.clock(self, listed_on: Date) -> Text {
   since_midnight = Int(self).floor_mod(day)
-  "{(since_midnight / hour).zero_pad(2)}:{(since_midnight % hour).zero_pad(2)}"
+  time_of_day = "{(since_midnight / hour).zero_pad(2)}:{(since_midnight % hour).zero_pad(2)}"
+  if @date() == listed_on { time_of_day } else { "{time_of_day} on {@date()}" }
 }
 
 pub fn midnight(date: Date) -> Minute { Minute(date.day_number() * day) }

@@ -20,6 +20,18 @@ test "a day begins at midnight in Jakarta" {
   expect Span.of_day(monday).end.date() != monday
 }
 
+fn told_on_monday(since_midnight: Minute) -> Text {
+  monday = Date { year: 2027, month: 1, day: 4 }
+  (midnight(monday) + since_midnight).clock(monday)
+}
+
+test told_on_monday {
+  -1      => "23:59 on 2027-01-03"
+  0       => "00:00"
+  day - 1 => "23:59"
+  day     => "00:00 on 2027-01-05"
+}
+
 fn covered_in_first_hour(spans: [(Int, Int)]) -> Int {
   minutes_covered(
     spans.map(((start, end)) => Span { start: Minute(start), end: Minute(end) }),

@@ -92,12 +92,19 @@ Proved for every input:
   pays more. Working out what overlaps, and topping up an hour only once, are only tested.
 - A day's expected total is its fares plus its listed bonuses. Its missing payments add up to exactly
   what its payouts leave short of that. Which payments they are is a guess, and is only tested.
+- Given what each per-order offer lists for a minute, it pays that unless its exclusive group has a
+  better one, or an equal one that comes first. Then it pays nothing.
+- Given a delivery's rate at each minute, the search of the 10 minutes on one side of its acceptance
+  finds a gain just when one of them has a higher rate. The gain is exactly the difference, at the
+  nearest minute with the highest rate. Finding the offers and what they list, adding them up to a
+  rate, and turning a gain into a near miss with its offer, are only tested.
 
 Only tested:
 - Streaks, and the expected total as a whole. That's compared with a slow, plain version on random
   nights, which have one exclusive group.
-- Near misses, and the wording of explanations.
-- That a day's figures don't depend on the dates asked for.
+- Near misses as they're listed. Those of per-order offers are compared with a slow, plain version.
+- The wording of explanations, and that a time on another day has its date.
+- That a day's figures, near misses and explanations don't depend on the dates asked for.
 - That riders are kept apart, who may do what, and writes that race or are retried.
 
 Checked as it runs: the ranges of all inputs, and that no sum overflows. The database refuses an

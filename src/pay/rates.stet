@@ -12,10 +12,39 @@ fn Tariff.amount_at(self, at: Minute) -> Rupiah {
   offers.in_force(@versions, @offer.ends_at, at)?.amount else 0
 }
 
+// Whether offer `j` keeps offer `i` from paying.
+spec fn beats(tariffs: [Tariff], at: Minute, j: Int, i: Int) -> Bool {
+  0 <= i < tariffs.size
+    and 0 <= j < tariffs.size
+    and tariffs[i].offer.exclusive_group is not none
+    and tariffs[j].offer.exclusive_group == tariffs[i].offer.exclusive_group
+    and (tariffs[j].amount_at(at) > tariffs[i].amount_at(at)
+      or (tariffs[j].amount_at(at) == tariffs[i].amount_at(at) and j < i))
+}
+
 // What each offer would pay. In an exclusive group only the best pays, or the first in a tie.
 fn shares(tariffs: [Tariff], at: Minute) -> List<Int> {
+  claim result.size == tariffs.size
+  claim every i in 0..tariffs.size {
+    is_beaten = any j in 0..tariffs.size { beats(tariffs, at, j, i) }
+    result[i] == if is_beaten { 0 } else { tariffs[i].amount_at(at) }
+  }
+
   var paid = List<Int>(), leaders = Map<Text, Int>()
   for i, tariff in tariffs {
+    invariant paid.size == i
+    invariant every group, leader in leaders {
+      0 <= leader < i and tariffs[leader].offer.exclusive_group is some(own) and own == group
+    }
+
+    invariant every k in 0..i {
+      if tariffs[k].offer.exclusive_group is some(group) and leaders.get(group) != k {
+        paid[k] == 0 and leaders.get(group) is some(leader) and beats(tariffs, at, leader, k)
+      } else {
+        paid[k] == tariffs[k].amount_at(at)
+      }
+    }
+
     paid.push(tariff.amount_at(at))
     group = tariff.offer.exclusive_group else continue
     if leaders.get(group) is some(leader) {
@@ -47,6 +76,28 @@ pub data Gain { minute: Minute, actual: Int, amount: Int }
 // Finds the minute with the highest rate on one side, or the nearest in a tie. Returns none unless
 // that's above the rate at acceptance.
 pub fn best_gain(tariffs: [Tariff], accepted_at: Minute, side: Side) -> Gain? {
+  spec direction = if side is :early { 1 } else { -1 }
+
+  // What the rider is told is true.
+  claim if result is some(gain) {
+    1 <= direction * (Int(gain.minute) - Int(accepted_at)) <= 10
+      and gain.amount > 0
+      and rate(tariffs, accepted_at) == gain.actual
+      and rate(tariffs, gain.minute) == gain.actual + gain.amount
+  }
+
+  // No higher rate is kept from the rider, and no nearer minute is as good.
+  claim every distance in 1..=10 {
+    other = rate(tariffs, accepted_at + Minute(direction * distance))
+    if result is some(gain) {
+      other < gain.actual + gain.amount
+        or (other == gain.actual + gain.amount
+          and distance >= direction * (Int(gain.minute) - Int(accepted_at)))
+    } else {
+      other <= rate(tariffs, accepted_at)
+    }
+  }
+
   actual = rate(tariffs, accepted_at)
   var best = Gain { minute: accepted_at, actual, amount: 0 }
   for distance in 1..narrow_minutes + 1 {

@@ -27,8 +27,8 @@ Time
 - A minute is a working minute if the rider has an order, even one that's later cancelled. It's then
   also a minute online, in that order's district.
 - Online periods may overlap in one district, but not in two.
-- In an explanation, a time that isn't on the day under which it's listed has its Jakarta date, as in
-  "15:00 on 2027-01-04". The midnight that ends a day is on the next day.
+- In an explanation, a time that isn't on the day under which it's listed has its Jakarta date, as
+  in "15:00 on 2027-01-04". The midnight that ends a day is on the next day.
 
 Offers
 - A guarantee starts, changes and ends on the hour, and each hour stands alone. Only minutes and
@@ -63,17 +63,18 @@ Near misses
 - A delivery's rate at a minute is what the per-order offers of its district would pay if it were
   accepted then: the best of each group (the first recorded, in a tie), plus all those in no group.
   Guarantees and streaks play no part.
-- The 10 minutes after its acceptance (`too_early`) and the 10 before (`too_late`) each give one near
-  miss, if their highest rate is above its own. It's for the difference, at the nearest such minute.
+- The 10 minutes after its acceptance (`too_early`) and the 10 before (`too_late`) each give one
+  near miss, if their highest rate is above the rate at acceptance. It's for the difference, at the
+  nearest minute with that rate.
 - Its explanation gives that minute, how far away it is and both rates, and names each offer that
   would have paid more. Its `offer` is the one whose pay rises most, or the first recorded in a tie.
   An offer that's beaten in its group pays nothing, so one that takes the lead rises by all its pay.
 - A guarantee's or a streak's near miss takes no account of exclusive offers.
-- An hour with some time online missed each of its unmet conditions by at most 10 minutes or one
-  delivery, and would have been topped up.
-- A streak was one delivery short. Or it would have been completed but for one cancellation, one
-  order elsewhere, or one wait of up to 10 minutes too long. Or it would have been with the orders,
-  or under the terms, of the 10 minutes before or after.
+- An hour with some time online is a near miss if it missed each of its unmet conditions by at most
+  10 minutes or one delivery, and would have been topped up.
+- A streak is one if it was one delivery short. Or it would have been completed but for one
+  cancellation, one order elsewhere, or one wait of up to 10 minutes too long. Or it would have been
+  with the orders, or under the terms, of the 10 minutes before or after.
 
 Limits
 - Dates are from 2000 to 2099, an entered amount is at most Rp 1,000,000,000, and a statement has at

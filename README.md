@@ -110,5 +110,5 @@ Only tested:
 Checked as it runs: the ranges of all inputs, and that no sum overflows. The database refuses an
 order's reference twice for one rider, and a payout that names another rider's order.
 
-The largest statement, of 31 days with 500 orders each and hourly offers in 44 districts, took 0.4 s
+The largest statement, of 31 days with 500 orders each and hourly offers in 44 districts, took 0.3 s
 (slow/largest.sh).

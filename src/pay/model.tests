@@ -1,11 +1,13 @@
 // A slow, plain version of the pay rules, which shares no calculation with the real one. It looks
 // at each minute in turn, and tries every combination of bonuses.
+import time { Date }
 import ./offers { Offer }
 import ./records { OnlinePeriod, Order }
 import ./times { Minute }
 
 // `orders` has the ids of those that it's for, and `from` and `to` are its first and last minutes.
-data Earned {
+pub data Earned {
+  offer_id: Int,
   group: Text?,
   amount: Int,
   orders: List<Int>,
@@ -14,14 +16,116 @@ data Earned {
   is_hour: Bool,
 }
 
-pub fn expected_total(published: [Offer], orders: [Order], periods: [OnlinePeriod]) -> Int {
-  in_turn = orders.sorted_by(order => (order.accepted_at, order.id))
-  earned = published.flat_map(offer => {
-    per_order(offer, in_turn) + guarantees(offer, in_turn, periods) + streaks(offer, in_turn)
-  })
-
-  orders.sum(order => Int(order.fare)) + most_from(earned)
+fn in_turn(orders: [Order]) -> List<Order> {
+  orders.sorted_by(order => (order.accepted_at, order.id))
 }
+
+fn all_earned(published: [Offer], orders: [Order], periods: [OnlinePeriod]) -> List<Earned> {
+  sorted = in_turn(orders)
+  published.flat_map(offer => {
+    per_order(offer, sorted) + guarantees(offer, sorted, periods) + streaks(offer, sorted)
+  })
+}
+
+// The most that any combination pays. That's the rider's total if there's only one group.
+pub fn expected_total(published: [Offer], orders: [Order], periods: [OnlinePeriod]) -> Int {
+  orders.sum(order => Int(order.fare)) + most_from(all_earned(published, orders, periods))
+}
+
+pub data Figures {
+  online_minutes: Int = 0,
+  working_minutes: Int = 0,
+  deliveries: Int = 0,
+  fares: Int = 0,
+  orders: List<Int> = [],
+}
+
+// Only the minutes and the deliveries are limited to `districts`.
+fn figures(
+  orders: [Order],
+  periods: [OnlinePeriod],
+  from: Minute,
+  to: Minute,
+  districts: [records.District] = [],
+) -> Figures {
+  var done = Figures {}
+  for minute in from..to {
+    is_working = orders.any(order => {
+      order.accepted_at <= minute < order.ended_at and is_in(districts, order.district)
+    })
+
+    is_online = periods.any(period => {
+      period.starts_at <= minute < period.ends_at and is_in(districts, period.district)
+    })
+
+    if is_working { done.working_minutes += 1 }
+    if is_working or is_online { done.online_minutes += 1 }
+    for order in orders {
+      if order.accepted_at != minute { continue }
+      done.orders.push(order.id)
+      done.fares += order.fare
+      if order.outcome == :delivered and is_in(districts, order.district) { done.deliveries += 1 }
+    }
+  }
+
+  done
+}
+
+pub data PlainDay { done: Figures, bonuses: List<Earned>, set_aside: List<Earned> }
+
+pub fn day(date: Date, published: [Offer], orders: [Order], periods: [OnlinePeriod]) -> PlainDay {
+  earned = all_earned(published, orders, periods)
+  paid = settled(earned)
+  from = Minute(date.day_number() * 1440)
+  listed_here = earned
+    .filter(bonus => from <= bonus.to < from + 1440)
+    .sorted_by(bonus => if bonus.is_hour { bonus.from } else { bonus.to })
+
+  PlainDay {
+    done: figures(orders, periods, from, from + 1440),
+    bonuses: listed_here.filter(bonus => paid.has(bonus)),
+    set_aside: listed_here.filter(bonus => not paid.has(bonus)),
+  }
+}
+
+// Each group is settled by itself, and then each hour keeps its highest top-up.
+fn settled(earned: [Earned]) -> List<Earned> {
+  assured = earned.filter(bonus => bonus.group is none)
+  var kept = copy assured
+  for group in Set.of(earned.filter_map(bonus => bonus.group)) {
+    members = earned
+      .filter(bonus => bonus.group == group)
+      .sorted_by(bonus => {
+        (bonus.to, bonus.is_hour, bonus.orders.last() else 0, bonus.offer_id)
+      })
+    kept += best_of(members, assured)
+  }
+
+  kept.filter(bonus => not kept.any(other => {
+    is_same_hour(bonus, other) and (other.amount, -other.offer_id) > (bonus.amount, -bonus.offer_id)
+  }))
+}
+
+// The last is only chosen if that pays more, so a tie goes to those before it.
+fn best_of(members: [Earned], assured: [Earned]) -> List<Earned> {
+  last = members.last() else return []
+  rest = members[..members.size - 1]
+  compatible = rest.filter(other => not clash(last, other))
+  others = best_of(compatible, assured)
+  without_it = if compatible.size == rest.size { copy others } else { best_of(rest, assured) }
+  with_it = others + [last]
+  if added(with_it, assured) > added(without_it, assured) { with_it } else { without_it }
+}
+
+// A top-up takes the place of any that's assured for its hour.
+fn added(chosen: [Earned], assured: [Earned]) -> Int {
+  chosen.sum(bonus => {
+    replaced = assured.filter(other => is_same_hour(bonus, other)).map(other => other.amount)
+    bonus.amount - (replaced.max() else 0)
+  })
+}
+
+fn is_same_hour(a: Earned, b: Earned) -> Bool { a.is_hour and b.is_hour and a.from == b.from }
 
 fn most_from(earned: [Earned]) -> Int {
   first = earned.first() else return 0
@@ -38,8 +142,8 @@ fn clash(a: Earned, b: Earned) -> Bool {
     and (share_an_hour or a.orders.any(id => b.orders.has(id)))
 }
 
-fn is_in(offer: Offer, district: Str) -> Bool {
-  offer.districts.size == 0 or offer.districts.any(name => name == district)
+fn is_in(districts: [records.District], district: Str) -> Bool {
+  districts.size == 0 or districts.any(name => name == district)
 }
 
 fn group_of(offer: Offer) -> Text? { offer.exclusive_group.map(name => Text(name)) }
@@ -51,8 +155,9 @@ fn per_order(offer: Offer, orders: [Order]) -> List<Earned> {
     at = order.accepted_at
     terms =
       versions.filter(version => version.from <= at).max_by(version => version.from) else continue
-    if at < offer.ends_at and order.outcome == :delivered and is_in(offer, order.district) {
+    if at < offer.ends_at and order.outcome == :delivered and is_in(offer.districts, order.district) {
       earned.push(Earned {
+        offer_id: offer.id,
         group: group_of(offer),
         amount: terms.amount,
         orders: [order.id],
@@ -72,33 +177,16 @@ fn guarantees(offer: Offer, orders: [Order], periods: [OnlinePeriod]) -> List<Ea
   while from < offer.ends_at {
     terms = versions.filter(version => version.from <= from).max_by(version => version.from)
       else panic("no terms")
-    var online = 0, working = 0, deliveries = 0, fares = 0
-    for minute in from..from + 60 {
-      is_working = orders.any(order => {
-        order.accepted_at <= minute < order.ended_at and is_in(offer, order.district)
-      })
-
-      is_online = periods.any(period => {
-        period.starts_at <= minute < period.ends_at and is_in(offer, period.district)
-      })
-
-      if is_working { working += 1 }
-      if is_working or is_online { online += 1 }
-      for order in orders {
-        if order.accepted_at != minute { continue }
-        fares += order.fare
-        if order.outcome == :delivered and is_in(offer, order.district) { deliveries += 1 }
-      }
-    }
-
-    if online >= terms.min_online_minutes
-        and working >= terms.min_working_minutes
-        and deliveries >= terms.min_deliveries
-        and fares < terms.amount {
+    done = figures(orders, periods, from, from + 60, offer.districts)
+    if done.online_minutes >= terms.min_online_minutes
+        and done.working_minutes >= terms.min_working_minutes
+        and done.deliveries >= terms.min_deliveries
+        and done.fares < terms.amount {
       earned.push(Earned {
+        offer_id: offer.id,
         group: group_of(offer),
-        amount: terms.amount - fares,
-        orders: [],
+        amount: terms.amount - done.fares,
+        orders: done.orders,
         from,
         to: from + 59,
         is_hour: true,
@@ -120,23 +208,24 @@ fn idle_minutes(earlier: [Order], at: Minute) -> Int {
 
 fn streaks(offer: Offer, orders: [Order]) -> List<Earned> {
   :streak(versions) = offer.terms else return []
-  var earned = List<Earned>(), run = List<Order>()
+  var earned = List<Earned>(), run = List<Int>()
   for i, order in orders {
     at = order.accepted_at
     terms =
       versions.filter(version => version.from <= at).max_by(version => version.from) else continue
     if at >= offer.ends_at { break }
     if terms.max_gap_minutes is some(most) and idle_minutes(orders[..i], at) > most { run.clear() }
-    if order.outcome == :cancelled_by_rider or not is_in(offer, order.district) {
+    if order.outcome == :cancelled_by_rider or not is_in(offer.districts, order.district) {
       run.clear()
     } else if order.outcome == :delivered {
-      run.push(order)
+      run.push(i)
       if run.size >= terms.deliveries {
         earned.push(Earned {
+          offer_id: offer.id,
           group: group_of(offer),
           amount: terms.amount,
-          orders: run.map(each => each.id),
-          from: run[0].accepted_at,
+          orders: orders[run[0]..i + 1].map(each => each.id),
+          from: orders[run[0]].accepted_at,
           to: at,
           is_hour: false,
         })

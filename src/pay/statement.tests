@@ -469,6 +469,57 @@ test "a statement agrees with the plain version, and adds up" (seed: u32) {
   }
 }
 
+data Night { published: List<Offer>, orders: List<Order>, periods: List<OnlinePeriod> }
+
+// It has two groups, and an offer may copy another's terms, so that they tie.
+fn some_night(edit rng: Rng) -> Night {
+  var published = List<Offer>()
+  for id in 0..=rng.below(7) {
+    is_copy = id > 0 and rng.below(4) == 0
+    like = if is_copy { copy published[rng.below(id)] } else { some_offer(edit rng, id) }
+    made = Offer { ..like, id, name: "Offer {id}", exclusive_group: none }
+    published.push(match rng.below(4) {
+      0 => made
+      1 => made.grouped("rain")
+      else => made.grouped()
+    })
+  }
+
+  Night {
+    published,
+    orders: List.filled_by(rng.below(13), id => {
+      Order { ..some_order(edit rng, id), reference: "R{id}" }
+    }),
+    periods: List.filled_by(rng.below(3), _ => {
+      online(at(22, rng.below(120)), at(24, rng.below(70)), some_district(edit rng))
+    }),
+  }
+}
+
+fn Night.days(self) -> List<Day> {
+  draw_up([monday, at(24).date()], @published, Work(@orders, @periods)).days
+}
+
+fn expect_same_bonuses(shown: [Bonus], wanted: [model.Earned]) {
+  expect shown.map(bonus => (bonus.offer_id, Int(bonus.amount), bonus.orders))
+    == wanted.map(bonus => (bonus.offer_id, bonus.amount, bonus.orders.map(id => "R{id}")))
+}
+
+test "each day's figures and bonuses agree with the plain version" (seed: u32) {
+  var rng = random.new(seed)
+  for _ in 0..5 {
+    night = some_night(edit rng)
+    for day in night.days() {
+      wanted = model.day(day.date, night.published, night.orders, night.periods)
+      expect day.online_minutes == wanted.done.online_minutes
+      expect day.working_minutes == wanted.done.working_minutes
+      expect day.deliveries == wanted.done.deliveries and day.fares == wanted.done.fares
+      expect_same_bonuses(day.bonuses, wanted.bonuses)
+      expect_same_bonuses(day.set_aside, wanted.set_aside)
+    }
+  }
+}
+
 // These change often, and have few amounts, so that rates often tie. Together they may come to more
 // than any one amount can.
 fn some_per_order_offer(edit rng: Rng, id: Int) -> Offer {

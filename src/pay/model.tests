@@ -1,7 +1,8 @@
 // A slow, plain version of the pay rules, which shares no calculation with the real one. It looks
 // at each minute in turn, and tries every combination of bonuses.
 import time { Date }
-import ./offers { Offer }
+import ./awards { Reason }
+import ./offers { Guarantee, Offer }
 import ./records { OnlinePeriod, Order }
 import ./times { Minute }
 
@@ -295,4 +296,27 @@ pub fn near_misses(published: [Offer], order: Order) -> List<Missed> {
   }
 
   found
+}
+
+// A near miss of a guarantee or a streak. `at` decides its day.
+pub data Narrow { reason: Reason, amount: Int, orders: List<Int>, at: Minute }
+
+pub fn missed_hours(offer: Offer, orders: [Order], periods: [OnlinePeriod]) -> List<Narrow> {
+  :guarantee(versions) = offer.terms else return []
+  easier = versions.map(terms => Guarantee {
+    ..terms,
+    min_online_minutes: max(terms.min_online_minutes - 10, 1),
+    min_working_minutes: max(terms.min_working_minutes - 10, 0),
+    min_deliveries: terms.min_deliveries.saturating_sub(1),
+  })
+
+  earned = all_earned([offer], orders, periods)
+  all_earned([Offer { ..offer, terms: :guarantee(easier) }], orders, periods)
+    .filter(hour => not earned.has(hour))
+    .map(hour => Narrow {
+      reason: :hour_fell_short,
+      amount: hour.amount,
+      orders: hour.orders,
+      at: hour.from,
+    })
 }

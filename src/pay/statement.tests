@@ -520,6 +520,29 @@ test "each day's figures and bonuses agree with the plain version" (seed: u32) {
   }
 }
 
+fn expect_same_misses(days: [Day], of: Offer, wanted: [model.Narrow]) {
+  shown = days.flat_map(day => {
+    day.near_misses
+      .filter(miss => miss.offer_id == of.id)
+      .map(miss => (day.date, miss.reason, miss.amount, miss.orders))
+  })
+
+  expect shown == wanted.map(
+    miss => (miss.at.date(), miss.reason, miss.amount, miss.orders.map(id => "R{id}"))
+  )
+}
+
+test "an hour is narrowly missed just if slightly easier terms would top it up" (seed: u32) {
+  var rng = random.new(seed)
+  for _ in 0..5 {
+    night = some_night(edit rng)
+    days = night.days()
+    for made in night.published.filter(each => each.terms is :guarantee(_)) {
+      expect_same_misses(days, made, model.missed_hours(made, night.orders, night.periods))
+    }
+  }
+}
+
 // These change often, and have few amounts, so that rates often tie. Together they may come to more
 // than any one amount can.
 fn some_per_order_offer(edit rng: Rng, id: Int) -> Offer {

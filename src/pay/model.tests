@@ -2,7 +2,7 @@
 // at each minute in turn, and tries every combination of bonuses.
 import time { Date }
 import ./awards { Reason }
-import ./offers { Guarantee, Offer }
+import ./offers { Guarantee, Offer, Streak }
 import ./records { OnlinePeriod, Order }
 import ./times { Minute }
 
@@ -319,4 +319,111 @@ pub fn missed_hours(offer: Offer, orders: [Order], periods: [OnlinePeriod]) -> L
       orders: hour.orders,
       at: hour.from,
     })
+}
+
+// What happens to a streak, in turn. A `slip` is a break that's slight enough for a near miss.
+type Event = delivery(position: Int, terms: Streak) | slip | long_wait
+
+// The events of the orders that were accepted from `from` up to `to`. One before the offer has its
+// first terms, and one after it has its last.
+fn events(offer: Offer, orders: [Order], from: Minute, to: Minute) -> List<Event> {
+  :streak(versions) = offer.terms else return []
+  var found = List<Event>()
+  for i, order in orders {
+    at = order.accepted_at
+    if not (from <= at < to) { continue }
+    terms = versions.last_where(version => version.from <= at) else versions[0]
+    if terms.max_gap_minutes is some(most) {
+      excess = idle_minutes(orders[..i], at) - Int(most)
+      if excess > 0 { found.push(if excess <= 10 { :slip } else { :long_wait }) }
+    }
+
+    if order.outcome == :cancelled_by_rider or not is_in(offer.districts, order.district) {
+      found.push(:slip)
+    } else if order.outcome == :delivered {
+      found.push(:delivery(position: i, terms: terms))
+    }
+  }
+
+  found
+}
+
+// Returns what each streak pays, and the deliveries that are left over at the end.
+fn play(history: [Event]) -> (List<Int>, List<(Int, Streak)>) {
+  var paid = List<Int>(), run = List<(Int, Streak)>()
+  for event in history {
+    if event is :delivery(position, terms) {
+      run.push((position, terms))
+      if run.size < terms.deliveries { continue }
+      paid.push(terms.amount)
+    }
+
+    run.clear()
+  }
+
+  (paid, run)
+}
+
+// What the last streak pays, if `imagined` has more of them than `actual`.
+fn one_more(imagined: [Event], actual: [Event]) -> Int? {
+  paid = play(imagined).0
+  if paid.size > play(actual).0.size { paid.last() } else { none }
+}
+
+// Wherever a run ends unfinished, this plays the night again with one thing changed.
+pub fn missed_streaks(offer: Offer, entered: [Order]) -> List<Narrow> {
+  :streak(versions) = offer.terms else return []
+  orders = in_turn(entered)
+  before = events(offer, orders, offer.starts_at - 10, offer.starts_at)
+  during = events(offer, orders, offer.starts_at, offer.ends_at)
+  after = events(offer, orders, offer.ends_at, offer.ends_at + 10)
+
+  var found = List<Narrow>()
+  for end in 0..=during.size {
+    if during.get(end) is some(:delivery(_, _)) { continue }
+    so_far = during[..end]
+    run = play(so_far).1
+    (last, terms) = run.last() else continue
+
+    var causes = List<(Reason, Int)>()
+    if run.size + 1 == terms.deliveries { causes.push((:one_delivery_short, terms.amount)) }
+    if during.get(end) is some(:slip) {
+      resumed = unbroken(during[end + 1..])
+      actual = so_far + [Event.slip] + resumed
+      left = play(actual).1
+      is_told_later = left.last() is some(latest) and left.size + 1 == latest.1.deliveries
+      if not is_told_later and one_more(so_far + resumed, actual) is some(amount) {
+        causes.push((:streak_broken, amount))
+      }
+    }
+
+    for count, delivered in run {
+      accepted_at = orders[delivered.0].accepted_at
+      for at in accepted_at - 10..min(accepted_at + 11, offer.ends_at) {
+        other = versions.last_where(version => version.from <= at) else continue
+        if count + 1 < other.deliveries { continue }
+        causes.push((if at > accepted_at { :too_early } else { :too_late }, other.amount))
+      }
+    }
+
+    lead_in = unbroken(before.reversed())
+    if unbroken(so_far).size == end and one_more(lead_in + so_far, so_far) is some(amount) {
+      causes.push((:too_early, amount))
+    }
+
+    if end == during.size and one_more(so_far + unbroken(after), so_far) is some(amount) {
+      causes.push((:too_late, amount))
+    }
+
+    (reason, amount) = causes.first() else continue
+    spanned = orders[run[0].0..last + 1].map(order => order.id)
+    found.push(Narrow { reason, amount, orders: spanned, at: orders[last].accepted_at })
+  }
+
+  found
+}
+
+// The deliveries before the first break.
+fn unbroken(history: [Event]) -> List<Event> {
+  copy history[..history.find_where(event => event is not :delivery(_, _)) else history.size]
 }

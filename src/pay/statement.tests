@@ -404,6 +404,45 @@ test "a streak is narrowly missed if its terms had only just got harder" {
   expect with_streak(orders_from(".ddd"), [three_in_a_row(), harder]).misses() == []
 }
 
+// It asks for `first` deliveries from 11:00, and for `second` from `change`.
+fn changing(
+  first: offers.StreakLength,
+  change: times.Minute,
+  second: offers.StreakLength,
+) -> List<Streak> {
+  [
+    Streak { from: at(11), amount: 9000, deliveries: first },
+    Streak { from: change, amount: 20_000, deliveries: second },
+  ]
+}
+
+test "a break only costs a streak that the later orders' own terms would have paid" {
+  expect with_streak(orders_from("ddcdd"), changing(4, at(11, 25), 6)).amounts() == []
+  expect with_streak(orders_from("ddrdd"), changing(4, at(11, 25), 6)).misses() == []
+
+  expect with_streak(orders_from("ddcdd"), changing(6, at(11, 25), 4)).amounts() == [20_000]
+  expect with_streak(orders_from("ddrdd"), changing(6, at(11, 25), 4)).misses() == [
+    "20000: You had 2 of the 6 deliveries in a row, and then you cancelled order 11:20. "
+      + "Without that one break, you'd have completed another streak. "
+      + "The terms had changed, so it would have needed 4.",
+  ]
+}
+
+test "orders just after a streak's offer are judged by its last terms" {
+  late = [order(at(12)), order(at(13)), order(at(13, 9))]
+  expect with_streak(late, changing(3, at(12, 30), 6)).misses() == []
+  expect with_streak(late, changing(6, at(12, 30), 3)).near_misses.map(miss => miss.amount)
+    == [20_000]
+}
+
+test "orders just before a streak's offer are only a near miss if they'd add a streak" {
+  // With the two early orders the first streak would end at 11:00, and the next never would.
+  orders = [order(at(10, 52)), order(at(10, 56))] + orders_from("dd....dd")
+  versions = changing(3, at(11, 5), 2) + [Streak { from: at(11, 11), amount: 5000, deliveries: 4 }]
+  day = with_streak(orders, versions)
+  expect day.amounts() == [20_000] and day.misses() == []
+}
+
 // ## Against the plain version
 // These nights are short and busy, and run past midnight, so that the rules meet each other often.
 
@@ -540,6 +579,42 @@ test "an hour is narrowly missed just if slightly easier terms would top it up" 
     for made in night.published.filter(each => each.terms is :guarantee(_)) {
       expect_same_misses(days, made, model.missed_hours(made, night.orders, night.periods))
     }
+  }
+}
+
+// It runs for about an hour, with orders on both sides, and its terms may change twice.
+fn some_streak_offer(edit rng: Rng) -> Offer {
+  var versions = List<Streak>(), from = at(23, rng.below(50))
+  count = 1 + rng.below(3)
+  for _ in 0..count {
+    versions.push(Streak {
+      from,
+      amount: 1 + rng.below(25),
+      deliveries: 2 + rng.below(5),
+      max_gap_minutes: if rng.below(2) == 0 { none } else { u16(rng.below(6)) },
+    })
+
+    from += times.Minute(1 + rng.below(90 / count))
+  }
+
+  offer(1, :streak(versions), from)
+}
+
+test "a streak is narrowly missed just if one small change would complete it" (seed: u32) {
+  var rng = random.new(seed)
+  for _ in 0..10 {
+    made = some_streak_offer(edit rng)
+    orders = List.filled_by(rng.below(45), id => {
+      placed = some_order(edit rng, id)
+      Order {
+        ..placed,
+        reference: "R{id}",
+        ended_at: placed.accepted_at + times.Minute(rng.below(8)),
+      }
+    })
+
+    days = Night { published: [made], orders, periods: [] }.days()
+    expect_same_misses(days, made, model.missed_streaks(made, orders))
   }
 }
 

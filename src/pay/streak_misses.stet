@@ -6,11 +6,29 @@ import ./records { Order }
 import ./streaks { Run }
 import ./work { Work }
 
+// The deliveries between one break and the next, as positions in the rider's orders. `run` has
+// those that were left over after any completed streaks.
+data Stint { deliveries: List<Int>, run: Run }
+
+fn find_stints(offer: Offer, versions: [Streak], work: Work) -> List<Stint> {
+  var stints = List<Stint>(), deliveries = List<Int>()
+  for run in streaks.find_runs(offer, versions, work) {
+    deliveries.extend(run.deliveries)
+    if run.ending is not :completed {
+      stints.push(Stint { deliveries: replace(edit deliveries, []), run })
+    }
+  }
+
+  stints
+}
+
 // An unfinished run that has a delivery, and what's needed to explain it.
 data Attempt {
   offer: read Offer,
+  versions: [Streak],
   work: read Work,
   run: read Run,
+  since_break: [Int],  // The deliveries of its stint.
   terms: Streak,  // Those of its last delivery.
   listed_on: Date,
 }
@@ -19,17 +37,26 @@ data Cause { amount: Amount, reason: Reason, explanation: Text }
 
 // Each unfinished run gets the first explanation that fits, if any does.
 pub fn find(offer: Offer, versions: [Streak], work: Work) -> List<Miss> {
-  unfinished = streaks.find_runs(offer, versions, work).filter(run => run.ending is not :completed)
+  stints = find_stints(offer, versions, work)
   var found = List<Miss>()
-  for i, run in unfinished {
+  for i, stint in stints {
+    run = stint.run
     if run.deliveries.is_empty() { continue }
 
     stretch = run.stretch(work)
-    terms = run.terms(offer, versions, work)
-    attempt = Attempt { offer, work, run, terms, listed_on: stretch.to.date() }
+    attempt = Attempt {
+      offer,
+      versions,
+      work,
+      run,
+      since_break: stint.deliveries,
+      terms: run.terms(offer, versions, work),
+      listed_on: stretch.to.date(),
+    }
+
     cause = attempt.one_short()
-      else attempt.one_break(unfinished.get(i + 1), versions)
-      else attempt.other_terms(versions)
+      else attempt.one_break(stints.get(i + 1))
+      else attempt.other_terms()
       else (if i == 0 { attempt.began_early() } else { none })
       else attempt.ended_late()
       else continue
@@ -47,11 +74,44 @@ pub fn find(offer: Offer, versions: [Streak], work: Work) -> List<Miss> {
   found
 }
 
-fn Attempt.still_needed(self) -> Int { @terms.deliveries - @run.deliveries.size }
-
-fn Attempt.cause(self, reason: Reason, sequel: Str) -> Cause {
+// `missed` has the terms that would have paid the streak.
+fn Attempt.cause(self, reason: Reason, missed: Streak, sequel: Str) -> Cause {
   progress = "You had {@run.deliveries.size} of the {@terms.deliveries} deliveries in a row"
-  Cause { amount: @terms.amount, reason, explanation: "{progress}, and {sequel}." }
+  var explanation = "{progress}, and {sequel}."
+  if missed.deliveries != @terms.deliveries {
+    explanation.add(" The terms had changed, so it would have needed {missed.deliveries}.")
+  }
+
+  Cause { amount: missed.amount, reason, explanation }
+}
+
+// An order from before the offer is judged by its first terms, and one from after it by its last.
+fn Attempt.terms_for(self, position: Int) -> Streak {
+  at = min(@work.orders[position].accepted_at, @offer.ends_at - 1)
+  offers.in_force(@versions, @offer.ends_at, at) else @versions[0]
+}
+
+// The terms of each streak that these deliveries would complete, if nothing came between them.
+fn Attempt.completed_by(self, deliveries: [Int]) -> List<Streak> {
+  var completed = List<Streak>(), count = 0
+  for position in deliveries {
+    terms = @terms_for(position)
+    count += 1
+    if count >= terms.deliveries {
+      completed.push(terms)
+      count = 0
+    }
+  }
+
+  completed
+}
+
+// The terms of the last streak, if these deliveries around the stint would have added one to it.
+// `paid` is how many streaks they completed by themselves.
+fn Attempt.added_by(self, before: [Int] = [], after: [Int] = [], paid: Int = 0) -> Streak? {
+  if before.is_empty() and after.is_empty() { return none }
+  joined = @completed_by(before + @since_break + after)
+  if joined.size > @completed_by(@since_break).size + paid { joined.last() } else { none }
 }
 
 fn Attempt.ending(self) -> Text {
@@ -71,12 +131,13 @@ fn Attempt.ending(self) -> Text {
 }
 
 fn Attempt.one_short(self) -> Cause? {
-  if @still_needed() == 1 { @cause(:one_delivery_short, @ending()) } else { none }
+  if @run.deliveries.size != @terms.deliveries - 1 { return none }
+  @cause(:one_delivery_short, @terms, @ending())
 }
 
-// `following` has the deliveries that were left over between this break and the next. If those are
-// one short by themselves, they get the explanation, so that one streak isn't reported twice.
-fn Attempt.one_break(self, following: Run?, versions: [Streak]) -> Cause? {
+// If the following stint ends one short by itself, it gets the explanation, so that one streak
+// isn't reported twice.
+fn Attempt.one_break(self, following: Stint?) -> Cause? {
   next = try following
   is_slight = match @run.ending {
     :cancelled(_) | :left_districts(_) => true
@@ -84,19 +145,25 @@ fn Attempt.one_break(self, following: Run?, versions: [Streak]) -> Cause? {
     :no_more_orders | :completed => false
   }
 
-  if not is_slight or next.deliveries.size < @still_needed() { return none }
-  if next.deliveries.size == next.terms(@offer, versions, @work).deliveries - 1 { return none }
-  @cause(:streak_broken, "{@ending()}. Without that one break, you'd have completed another streak")
+  if not is_slight or next.deliveries.is_empty() { return none }
+  left_over = next.run.deliveries.size
+  if left_over > 0 and left_over == next.run.terms(@offer, @versions, @work).deliveries - 1 {
+    return none
+  }
+
+  missed = try @added_by(after: next.deliveries, paid: @completed_by(next.deliveries).size)
+  sequel = "{@ending()}. Without that one break, you'd have completed another streak"
+  @cause(:streak_broken, missed, sequel)
 }
 
 // A delivery would have completed the run under terms that had just ended, or were about to begin.
-fn Attempt.other_terms(self, versions: [Streak]) -> Cause? {
+fn Attempt.other_terms(self) -> Cause? {
   for before, position in @run.deliveries {
     order = @work.orders[position]
-    for i in offers.nearby(versions, @offer.ends_at, order.accepted_at, narrow_minutes) {
-      if versions[i].deliveries > before + 1 { continue }
+    for i in offers.nearby(@versions, @offer.ends_at, order.accepted_at, narrow_minutes) {
+      if @versions[i].deliveries > before + 1 { continue }
 
-      period = offers.period_of(versions, i, @offer.ends_at)
+      period = offers.period_of(@versions, i, @offer.ends_at)
       (reason, timing) = if order.accepted_at < period.start {
         (Reason.too_early, "began at {period.start.clock(@listed_on)}")
       } else {
@@ -104,8 +171,8 @@ fn Attempt.other_terms(self, versions: [Streak]) -> Cause? {
       }
 
       explanation = "Order {order.reference} made {before + 1} deliveries in a row, "
-        + "but the terms that asked for only {versions[i].deliveries} {timing}."
-      return Cause { amount: versions[i].amount, reason, explanation }
+        + "but the terms that asked for only {@versions[i].deliveries} {timing}."
+      return Cause { amount: @versions[i].amount, reason, explanation }
     }
   }
 
@@ -115,34 +182,34 @@ fn Attempt.other_terms(self, versions: [Streak]) -> Cause? {
 // This is for the run that has what was left over before the offer's first break.
 fn Attempt.began_early(self) -> Cause? {
   first = @work.count_accepted_before(@offer.starts_at - narrow_minutes)
-  var count = 0
+  var early = List<Int>()
   for i in reverse first..@work.count_accepted_before(@offer.starts_at) {
-    if @is_too_long(@work.waits[i + 1]) or @is_break(@work.orders[i]) { break }
-    if @work.orders[i].outcome is :delivered { count += 1 }
+    if @waited_too_long(i + 1) or @is_break(@work.orders[i]) { break }
+    if @work.orders[i].outcome is :delivered { early.push(i) }
   }
 
-  if count < @still_needed() { return none }
+  missed = try @added_by(before: early.reversed())
   timing = "{narrow_minutes} minutes before the offer began at {@offer.starts_at.clock(@listed_on)}"
-  @cause(:too_early, "accepted {count} more in the {timing}")
+  @cause(:too_early, missed, "accepted {early.size} more in the {timing}")
 }
 
 fn Attempt.ended_late(self) -> Cause? {
   if @run.ending is not :no_more_orders { return none }
 
   end = @work.count_accepted_before(@offer.ends_at + narrow_minutes)
-  var count = 0
+  var late = List<Int>()
   for i in @work.count_accepted_before(@offer.ends_at)..end {
-    if @is_too_long(@work.waits[i]) or @is_break(@work.orders[i]) { break }
-    if @work.orders[i].outcome is :delivered { count += 1 }
+    if @waited_too_long(i) or @is_break(@work.orders[i]) { break }
+    if @work.orders[i].outcome is :delivered { late.push(i) }
   }
 
-  if count < @still_needed() { return none }
+  missed = try @added_by(after: late)
   timing = "{narrow_minutes} minutes after the offer ended at {@offer.ends_at.clock(@listed_on)}"
-  @cause(:too_late, "accepted {count} more in the {timing}")
+  @cause(:too_late, missed, "accepted {late.size} more in the {timing}")
 }
 
-fn Attempt.is_too_long(self, wait: Int) -> Bool {
-  @terms.max_gap_minutes is some(allowed) and wait > allowed
+fn Attempt.waited_too_long(self, position: Int) -> Bool {
+  @terms_for(position).max_gap_minutes is some(allowed) and @work.waits[position] > allowed
 }
 
 fn Attempt.is_break(self, order: Order) -> Bool {

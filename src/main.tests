@@ -1,11 +1,15 @@
 // These tests run the real server beside an empty database, on a simulated network and clock.
 import json
 import keys { FakeKeys }
+import random { Rng }
 import tasks
 import server/access_test { Customer }
 import server/db { Schema }
 import server/scenarios { Reply, TestClient, anonymous, as_user }
 import server/test_db
+import ./pay/statement
+import ./pay/weeks
+import ./pay/work { Work }
 
 with scenarios
 
@@ -449,6 +453,72 @@ test "a streak that runs for a week is explained with the dates of other days" {
     expect reply.text_at("days.2.near_misses.0.explanation")
       .ends_with("the offer ended at 00:00 on 2027-01-11.")
     expect_same_alone(ani, 4, 11)
+  })
+}
+
+test "a streak's near miss takes in the orders just after an offer that ends on a later day" {
+  with_rider(ani => {
+    _ = add_offer("""
+      \{"name":"Three days","districts":[],"ends_at":"@6T12:00",
+       "terms":\{"streak":[\{"from":"@00:00","amount":9000,"deliveries":3}]}}
+      """)
+    for time in ["4T15:00", "6T12:00", "6T12:09"] { _ = enter_order(ani, time, time, time) }
+
+    expect ani.get(monday).text_at("days.0.near_misses.0.reason") == "too_late"
+  })
+}
+
+// Enters the week's records, which then have the ids that they were drawn with.
+fn enter_week(rider: TestClient, week: weeks.Week) {
+  for name in weeks.districts {
+    expect admin().post("/districts", json.object().put("name", name).finish()).status() == 204
+  }
+
+  for offer in week.published {
+    var body = json.object()
+      .put("name", offer.name)
+      .put("districts", offer.districts)
+      .put("ends_at", offer.ends_at)
+      .put("terms", offer.terms)
+    if offer.exclusive_group is some(group) { body = body.put("exclusive_group", group) }
+    expect admin().post("/offers", body.finish()).int_at("id") == offer.id
+  }
+
+  for order in week.orders { enter_record(rider, "/orders", order.id, json.encode(order)) }
+  for period in week.periods {
+    enter_record(rider, "/online-periods", period.id, json.encode(period))
+  }
+
+  for payout in week.payouts {
+    enter_record(rider, "/payouts", payout.id, json.encode(payout))
+  }
+}
+
+fn enter_record(rider: TestClient, path: Str, id: Int, record: Str) {
+  expect rider.post(path, record.replace("\"id\":{id},", "")).int_at("id") == id
+}
+
+// The route loads only the records that can affect the dates asked for. This compares it with a
+// statement that's drawn up from them all.
+test "a day is the same whichever dates are asked for" (seed: u32) {
+  set_time_limit(5m)
+  var rng = random.new(seed)
+  week = weeks.some_week(edit rng)
+  dates = weeks.dates()
+  days =
+    statement.draw_up(dates, week.published, Work(week.orders, week.periods), week.payouts).days
+  ranges = List.filled_by(dates.size, i => (i, i))
+    + [(0, dates.size - 1), (rng.below(5), 4 + rng.below(5))]
+
+  with_rider(ani => {
+    enter_week(ani, week)
+    for (first, last) in ranges {
+      reply = ani.get("/statement?from={dates[first]}&to={dates[last]}")
+      expect reply.int_at("days.size") == last - first + 1
+      for i in first..=last {
+        expect reply.json_at("days.{i - first}") == json.encode(days[i])
+      }
+    }
   })
 }
 

@@ -94,11 +94,10 @@ fn settled(earned: [Earned]) -> List<Earned> {
   assured = earned.filter(bonus => bonus.group is none)
   var kept = copy assured
   for group in Set.of(earned.filter_map(bonus => bonus.group)) {
-    members = earned
-      .filter(bonus => bonus.group == group)
-      .sorted_by(bonus => {
-        (bonus.to, bonus.is_hour, bonus.orders.last() else 0, bonus.offer_id)
-      })
+    members = earned.filter(bonus => bonus.group == group).sorted_by(bonus => {
+      (bonus.to, bonus.is_hour, bonus.orders.last() else 0, bonus.offer_id)
+    })
+
     kept += best_of(members, assured)
   }
 
@@ -156,7 +155,9 @@ fn per_order(offer: Offer, orders: [Order]) -> List<Earned> {
     at = order.accepted_at
     terms =
       versions.filter(version => version.from <= at).max_by(version => version.from) else continue
-    if at < offer.ends_at and order.outcome == :delivered and is_in(offer.districts, order.district) {
+    if at < offer.ends_at
+        and order.outcome == :delivered
+        and is_in(offer.districts, order.district) {
       earned.push(Earned {
         offer_id: offer.id,
         group: group_of(offer),
@@ -335,7 +336,9 @@ fn events(offer: Offer, orders: [Order], from: Minute, to: Minute) -> List<Event
     terms = versions.last_where(version => version.from <= at) else versions[0]
     if terms.max_gap_minutes is some(most) {
       excess = idle_minutes(orders[..i], at) - Int(most)
-      if excess > 0 { found.push(if excess <= 10 { :slip } else { :long_wait }) }
+      if excess > 0 {
+        found.push(if excess <= 10 { :slip } else { :long_wait })
+      }
     }
 
     if order.outcome == :cancelled_by_rider or not is_in(offer.districts, order.district) {

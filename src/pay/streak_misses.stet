@@ -29,7 +29,7 @@ data Attempt {
   work: read Work,
   run: read Run,
   since_break: [Int],  // The deliveries of its stint.
-  terms: Streak,  // Those of its last delivery.
+  terms: Streak,       // Those of its last delivery.
   listed_on: Date,
 }
 

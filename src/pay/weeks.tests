@@ -1,0 +1,98 @@
+// Draws a week of records in which one day's pay often depends on another day's. Offers tend to
+// start and end near midnight or noon, and orders to fall near an offer's start or end.
+import random { Rng }
+import time { Date }
+import ./offers { Guarantee, Offer, PerOrder, Streak }
+import ./records { District, OnlinePeriod, Order, Payout }
+import ./samples { at, online, order }
+import ./times { Minute }
+
+pub data Week {
+  published: List<Offer>,
+  orders: List<Order>,
+  periods: List<OnlinePeriod>,
+  payouts: List<Payout>,
+}
+
+// The rider is sometimes online in the last, but never has an order there.
+pub const districts: List<District> = ["tebet", "menteng", "senen"]
+
+// The week, and a day on each side.
+pub fn dates() -> List<Date> { at(-24).date().through(at(7 * 24).date()) }
+
+pub fn some_week(edit rng: Rng) -> Week {
+  published = List.filled_by(5 + rng.below(8), i => some_offer(edit rng, i + 1))
+  var orders = List<Order>()
+  for offer in published {
+    for edge in [offer.starts_at, offer.ends_at] {
+      for _ in 0..rng.below(4) { orders.push(some_order(edit rng, orders.size + 1, edge)) }
+    }
+  }
+
+  periods = List.filled_by(5, i => {
+    starts_at = at(34 * i, rng.below(600))
+    period = online(starts_at, starts_at + Minute(some_length(edit rng)), districts[rng.below(3)])
+    OnlinePeriod { ..period, id: i + 1 }
+  })
+
+  payouts = List.filled_by(4, i => {
+    day = at(24 * rng.below(8)).date()
+    Payout { id: i + 1, day, amount: 1 + rng.below(90), order_id: none, offer_id: none }
+  })
+
+  Week { published, orders, periods, payouts }
+}
+
+// Some orders and periods are as long as they may be.
+fn some_length(edit rng: Rng) -> Int {
+  if rng.below(3) == 0 { 1440 - rng.below(20) } else { 1 + rng.below(90) }
+}
+
+fn some_order(edit rng: Rng, id: Int, near: Minute) -> Order {
+  outcome: records.Outcome = if rng.below(12) == 0 { :cancelled_by_rider } else { :delivered }
+  district = districts[if rng.below(10) == 0 { 1 } else { 0 }]
+  accepted_at = near + Minute(rng.below(23) - 11)
+  placed = order(accepted_at, some_length(edit rng), outcome, district, rng.below(9))
+  Order { ..placed, id, reference: "R{id}" }
+}
+
+fn some_offer(edit rng: Rng, id: Int) -> Offer {
+  kind = rng.below(6)
+  half_days = if rng.below(10) == 0 { 14 } else if kind < 3 { 1 } else { 2 + rng.below(4) }
+  var from = at(12 * rng.below(10))
+  var ends_at = min(from + Minute(half_days * 720), at(7 * 24))
+  if kind > 0 {
+    from += Minute(rng.below(2) * rng.below(12))
+    ends_at -= Minute(rng.below(2) * rng.below(12))
+  }
+
+  terms: offers.Terms = match kind {
+    0 => :guarantee([Guarantee { from, amount: 1 + rng.below(9), min_online_minutes: 50 }])
+    1 | 2 => :per_order([PerOrder { from, amount: 1 + rng.below(40) }])
+    else => :streak([
+      Streak {
+        from,
+        amount: 1 + rng.below(60),
+        deliveries: 2 + rng.below(4),
+        max_gap_minutes: if rng.below(3) == 0 { u16(rng.below(30)) } else { none },
+      },
+    ])
+  }
+
+  var made = samples.offer(id, terms, ends_at)
+  made.exclusive_group = match rng.below(8) {
+    0 | 1 => none
+    2 => "rain"
+    else => "peak"
+  }
+
+  made.districts = if kind == 0 {
+    [districts[rng.below(3)]]
+  } else if rng.below(2) == 0 {
+    []
+  } else {
+    ["tebet"]
+  }
+
+  made
+}

@@ -1,7 +1,9 @@
 # Notes
 
 ## Open questions
-None.
+- May a rider learn how many records the others have entered? The ids of orders, of periods and of
+  payouts each come from one counter, so the gaps between her own ids tell her that. They don't tell
+  her whose they are, or what's in them. It's allowed for now, since hiding it takes new ids.
 
 ## Rules that must always hold
 1. My order is paid by the terms in force when I accepted it, whatever changes before I deliver it.

@@ -52,6 +52,9 @@ Accounts is tables.OfMember {
 
 // Whoever can issue a rider's token can read that rider's records, so volunteers can't.
 pub fn accounts_for_admin(caller: Volunteer) -> sql.Writable<Accounts, sql.Everyone> {
+  claim if caller.role == Int(Role.rider) or caller.role == Int(Role.volunteer) { fails }
+  claim if caller.role == Int(Role.admin) { succeeds }
+
   if caller.role < Int(Role.admin) { fail error.forbidden() }
   Accounts.whole().for_staff(caller)
 }

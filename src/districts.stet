@@ -11,6 +11,8 @@ import ./access { Rider, Volunteer }
 import ./pay/records { District }
 
 pub fn add_routes(edit router: http.Router<Text>) {
+  claim before http.Router.adds(_, route, _) { route.entry is :staff or not route.writes }
+
   router.read("GET /districts", list_districts)
   router.change("POST /districts", add_district)
 }

@@ -8,6 +8,8 @@ import system
 import server/config
 import server/db { Db }
 import server/http
+import server/owned
+import server/tables
 import ./access { Role }
 import ./accounts
 import ./database
@@ -17,14 +19,34 @@ import ./work_routes
 import ./statement_routes
 import ./payout_routes
 
+// Only these two reach past the caller's own rows, and they reach the accounts. So no route has
+// another rider's orders, periods or payouts, even if its caller is an admin.
+claim never uses tables.OfMember.whole except [access.sign_in, access.accounts_for_admin]
+
+// Nothing else can write a table that isn't the caller's, and each of these takes a Volunteer.
+claim never uses owned.Whole.for_staff except [
+  access.accounts_for_admin,
+  access.districts_for_volunteer,
+  access.offers_for_volunteer,
+]
+
+// A rider never counts as a Volunteer.
+claim before http.serve(config: chosen) { chosen.staff_role > Int(Role.rider) }
+
 fn add_routes(edit router: http.Router<Text>) {
+  add_signed_in_routes(edit router)
+  router.health("/healthz", () => true)
+}
+
+fn add_signed_in_routes(edit router: http.Router<Text>) {
+  claim before http.Router.adds(_, route, _) { route.entry is :credential | :staff }
+
   accounts.add_routes(edit router)
   districts.add_routes(edit router)
   offer_routes.add_routes(edit router)
   work_routes.add_routes(edit router)
   statement_routes.add_routes(edit router)
   payout_routes.add_routes(edit router)
-  router.health("/healthz", () => true)
 }
 
 // HOSTS lists the names that the server answers to, and DATABASE_URL names the database.

@@ -7,6 +7,7 @@ import server/access_test { Customer }
 import server/db { Schema }
 import server/scenarios { Reply, TestClient, anonymous, as_user }
 import server/test_db
+import server/two_worlds
 import ./pay/statement
 import ./pay/weeks
 import ./pay/work { Work }
@@ -581,4 +582,37 @@ test "each route keeps riders apart" {
     :shared_input("POST /payouts", "offer_id"),
     :untested("/accounts/*"),  // Only an admin can call these, as the first test checks.
   ])
+}
+
+// `day` is one of January's.
+fn enter_shift(rider: TestClient, day: Int, reference: Str, district: Str) -> Reply {
+  (from, to) = ("{day}T11:00", "{day}T11:20")
+  expect go_online(rider, from, to, district).status() == 201
+  payout = json.object().put("day", "2027-01-{day.zero_pad(2)}").put("amount", 1000 * day)
+  expect rider.post("/payouts", payout.put("offer_id", 1).finish()).status() == 201
+  enter_order(rider, reference, from, to, district)
+}
+
+// Dewi enters as many records in each world, since all riders' ids come from one counter. Budi's
+// shift clashes with her first in every way that it could.
+test "neither another rider nor an admin can tell what a rider has entered" {
+  set_time_limit(10m)
+  two_worlds.run(with_lunch_offer, worlds => {
+    (dewi, budi) = (add_account("dewi"), add_account("budi"))
+    _ = worlds.secretly_either(
+      owner: dewi,
+      outsiders: [budi, admin()],
+      () => enter_shift(dewi, 4, "A", "menteng"),
+      () => enter_shift(dewi, 20, "B", "tebet"),
+    )
+
+    _ = enter_shift(budi, 4, "A", "tebet")
+    _ = enter_payout(budi, 500, order_id: 1)
+    change = dated(`{"terms":{"per_order":[{"from":"@11:10","amount":5000}]}}`)
+    expect [budi, admin()].map(caller => caller.post("/offers/1/terms", change).status())
+      == [403, 204]
+
+    lists = ["/orders", "/online-periods", "/payouts", "/offers", "/statement"]
+    worlds.also_get(lists.map(path => "{path}?from=2027-01-04"))
+  })
 }

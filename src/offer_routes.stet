@@ -14,6 +14,8 @@ import ./pay/records { District, Label }
 import ./pay/times { Minute, Span }
 
 pub fn add_routes(edit router: http.Router<Text>) {
+  claim before http.Router.adds(_, route, _) { route.entry is :staff or not route.writes }
+
   router.read("GET /offers", list_offers)
   router.query("GET /offers/:id", show_offer)
   router.change("POST /offers", add_offer)

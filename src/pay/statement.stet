@@ -64,7 +64,41 @@ pub data NearMiss is Json {
   explanation: Text,
 }
 
+// Each minute is counted once, however many orders or periods it's in.
+spec fn Day.has_figures_of(self, work: Work) -> Bool {
+  span = Span.of_day(@date)
+  orders = work.orders.filter(order => span.has(order.accepted_at))
+  @working_minutes == work.count_working(span, [])
+    and @online_minutes == work.count_online(span, [])
+    and @deliveries == orders.count(order => order.outcome is :delivered)
+    and @fares == orders.sum(order => order.fare)
+}
+
+spec fn Day.adds_up(self) -> Bool {
+  @expected == @fares + @bonuses.sum(bonus => bonus.amount)
+    and @missing == max(@expected - @paid, 0)
+    and @overpaid == max(@paid - @expected, 0)
+    and @missing_payments.sum(payment => payment.missing) == @missing
+    and every payment in @missing_payments { 0 < payment.missing <= payment.expected }
+}
+
 pub fn draw_up(dates: [Date], published: [Offer], work: Work, payouts: [Payout] = []) -> Statement {
+  claim result.days.map(day => day.date) == dates
+  claim every day in result.days { day.has_figures_of(work) }
+  claim every day in result.days {
+    day.adds_up()
+      and day.paid == payouts.filter(payout => payout.day == day.date).sum(payout => payout.amount)
+  }
+
+  claim result.expected == result.days.sum(day => day.expected)
+  claim result.paid == result.days.sum(day => day.paid)
+  claim result.missing == result.days.sum(day => day.missing)
+  claim result.overpaid == result.days.sum(day => day.overpaid)
+
+  // No rupiah is lost or made up, and one day's surplus never hides another's shortfall.
+  claim result.expected - result.paid == result.missing - result.overpaid
+  claim every day in result.days { day.expected - day.paid <= result.missing }
+
   earned = published.flat_map(offer => find_awards(offer, work))
   rulings = exclusive.settle(earned)
   misses = find_misses(published, work)
@@ -104,10 +138,8 @@ fn draw_up_day(
   work: Work,
   payouts: [Payout],
 ) -> Day {
-  claim result.expected == result.fares + result.bonuses.sum(bonus => bonus.amount)
+  claim result.date == date and result.has_figures_of(work) and result.adds_up()
   claim result.paid == payouts.sum(payout => payout.amount)
-  claim result.missing == max(result.expected - result.paid, 0)
-  claim result.missing_payments.sum(payment => payment.missing) == result.missing
 
   span = Span.of_day(date)
   orders = work.accepted_in(span)

@@ -48,7 +48,7 @@ pub fn Span.size(self) -> Int { Int(@end) - Int(@start) }
 
 pub fn Span.has(self, minute: Minute) -> Bool { @start <= minute < @end }
 
-spec fn covers(spans: [Span], minute: Int) -> Bool {
+pub spec fn covers(spans: [Span], minute: Int) -> Bool {
   any span in spans { Int(span.start) <= minute < Int(span.end) }
 }
 

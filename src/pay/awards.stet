@@ -3,6 +3,7 @@ import json { Json }
 import ./offers { Amount, Offer }
 import ./records { Order }
 import ./times { Minute, Span }
+import ./work { Work }
 
 // A bonus whose conditions the rider met.
 pub data Award {
@@ -19,6 +20,41 @@ pub data Stretch { from: Minute, to: Minute, first: Int, end: Int }
 
 pub fn Stretch.of_order(order: Order, position: Int) -> Stretch {
   Stretch { from: order.accepted_at, to: order.accepted_at, first: position, end: position + 1 }
+}
+
+// It's the hour from `from`, with just the orders that were accepted in it.
+pub spec fn Stretch.is_hour_of(self, work: Work) -> Bool {
+  Int(@to) == Int(@from) + 60
+    and 0 <= @first <= @end <= work.orders.size
+    and every i in 0..work.orders.size {
+      (i < @first) == (work.orders[i].accepted_at < @from)
+        and (i < @end) == (work.orders[i].accepted_at < @to)
+    }
+}
+
+pub proof fn later_hours_have_later_orders(a: Stretch, b: Stretch, work: Work) {
+  require a.is_hour_of(work), b.is_hour_of(work), a.to <= b.from
+  claim a.end <= b.first
+
+  prove b.first == work.orders.size or work.orders[b.first].accepted_at >= b.from
+}
+
+// It runs from the acceptance of its first order to that of its last.
+pub spec fn Stretch.is_run_of(self, work: Work) -> Bool {
+  0 <= @first < @end <= work.orders.size
+    and @from == work.orders[@first].accepted_at
+    and @to == work.orders[@end - 1].accepted_at
+}
+
+// Each one's work is over before the next one's begins, so no two have an order or an hour in
+// common.
+pub spec fn are_in_turn(found: [Award]) -> Bool {
+  every j in 0..found.size {
+    every i in 0..j {
+      found[i].stretch.end <= found[j].stretch.first
+        and found[i].stretch.to <= found[j].stretch.from
+    }
+  }
 }
 
 // A bonus is narrowly missed if it's by no more than so many minutes, or by one order.

@@ -8,7 +8,22 @@ import ./work { Work }
 // and the rest is from the offer's districts alone.
 data Tally { online_minutes: Int, working_minutes: Int, deliveries: Int, fares: Size }
 
+spec fn count_deliveries(offer: Offer, window: Span, work: Work) -> Int {
+  work.orders
+    .filter(order => window.has(order.accepted_at))
+    .count(order => order.outcome is :delivered and offer.covers(order.district))
+}
+
+spec fn total_fares(window: Span, work: Work) -> Int {
+  work.orders.filter(order => window.has(order.accepted_at)).sum(order => order.fare)
+}
+
 fn tally(offer: Offer, window: Span, work: Work) -> Tally {
+  claim result.online_minutes == work.count_online(window, offer.districts)
+  claim result.working_minutes == work.count_working(window, offer.districts)
+  claim result.deliveries == count_deliveries(offer, window, work)
+  claim result.fares == total_fares(window, work)
+
   orders = work.accepted_in(window)
   Tally {
     online_minutes: work.online_minutes(window, offer.districts),
@@ -35,10 +50,32 @@ fn top_up(terms: Guarantee, done: Tally) -> Amount? {
   if is_met { Amount.of(terms.amount - done.fares) } else { none }
 }
 
+pub spec fn is_hour_of(offer: Offer, window: Span) -> Bool {
+  offer.starts_at <= window.start < offer.ends_at
+    and (Int(window.start) - Int(offer.starts_at)) % 60 == 0
+    and Int(window.end) == Int(window.start) + 60
+}
+
 // Each hour of the offer, with the terms that are in force throughout it.
 fn hours(offer: Offer, versions: [Guarantee]) -> List<(Span, Guarantee)> {
+  claim Int(offer.starts_at) + 60 * result.size >= Int(offer.ends_at)
+  claim every i in 0..result.size {
+    (window, terms) = result[i]
+    Int(window.start) == Int(offer.starts_at) + 60 * i
+      and is_hour_of(offer, window)
+      and offers.in_force(versions, offer.ends_at, window.start) == terms
+  }
+
   var found = List<(Span, Guarantee)>()
   for start in Int(offer.starts_at)..Int(offer.ends_at) by hour {
+    invariant start == Int(offer.starts_at) + 60 * found.size
+    invariant every i in 0..found.size {
+      (window, terms) = found[i]
+      Int(window.start) == Int(offer.starts_at) + 60 * i
+        and is_hour_of(offer, window)
+        and offers.in_force(versions, offer.ends_at, window.start) == terms
+    }
+
     terms = offers.in_force(versions, offer.ends_at, Minute(start))
       else panic("an offer starts when its first terms do")
     found.push((Span { start: Minute(start), end: Minute(start + hour) }, terms))
@@ -48,6 +85,9 @@ fn hours(offer: Offer, versions: [Guarantee]) -> List<(Span, Guarantee)> {
 }
 
 fn stretch_of(window: Span, work: Work) -> Stretch {
+  claim result.from == window.start and result.to == window.end
+  claim if Int(window.end) == Int(window.start) + 60 { result.is_hour_of(work) }
+
   Stretch {
     from: window.start,
     to: window.end,
@@ -56,15 +96,68 @@ fn stretch_of(window: Span, work: Work) -> Stretch {
   }
 }
 
+// What the offer owes for this hour, which may be nothing.
+pub spec fn owed(offer: Offer, versions: [Guarantee], window: Span, work: Work) -> Int {
+  terms = offers.in_force(versions, offer.ends_at, window.start) else return 0
+  is_met = work.count_online(window, offer.districts) >= terms.min_online_minutes
+    and work.count_working(window, offer.districts) >= terms.min_working_minutes
+    and count_deliveries(offer, window, work) >= terms.min_deliveries
+  if is_met { max(terms.amount - total_fares(window, work), 0) } else { 0 }
+}
+
+pub spec fn is_earned(award: Award, versions: [Guarantee], work: Work) -> Bool {
+  window = Span { start: award.stretch.from, end: award.stretch.to }
+  award.stretch.is_hour_of(work)
+    and is_hour_of(award.offer, window)
+    and award.earned_at == window.start
+    and award.amount == owed(award.offer, versions, window, work)
+}
+
 pub fn find_awards(offer: Offer, versions: [Guarantee], work: Work) -> List<Award> {
+  claim every award in result {
+    identical(award.offer, offer) and is_earned(award, versions, work)
+  }
+
+  // No hour is left out, or paid twice.
+  claim every window: Span {
+    if is_hour_of(offer, window) and owed(offer, versions, window, work) > 0 {
+      any award in result { award.stretch.from == window.start }
+    }
+  }
+
+  claim awards.are_in_turn(result)
+
   var found = List<Award>()
-  for (window, terms) in hours(offer, versions) {
+  for i, (window, terms) in hours(offer, versions) {
+    spec next = Int(offer.starts_at) + 60 * i
+
+    invariant every award in found {
+      identical(award.offer, offer)
+        and is_earned(award, versions, work)
+        and Int(award.stretch.to) <= next
+    }
+
+    invariant every past: Span {
+      if Int(past.start) < next
+          and is_hour_of(offer, past)
+          and owed(offer, versions, past, work) > 0 {
+        any award in found { award.stretch.from == past.start }
+      }
+    }
+
+    invariant awards.are_in_turn(found)
+
     done = tally(offer, window, work)
     amount = top_up(terms, done) else continue
+    stretch = stretch_of(window, work)
+    prove every award in found { award.stretch.end <= stretch.first } by {
+      awards.later_hours_have_later_orders(award.stretch, stretch, work)
+    }
+
     found.push(Award {
       offer,
       amount,
-      stretch: stretch_of(window, work),
+      stretch,
       earned_at: window.start,
       explanation: "The hour from {window.start.clock(window.start.date())} was guaranteed "
         + "{rupiah(terms.amount)}, and its fares came to {rupiah(done.fares)}.",

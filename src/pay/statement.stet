@@ -2,6 +2,7 @@
 import json { Json }
 import time { Date }
 import ./awards { Award, Miss, Reason, Stretch, rupiah }
+import ./earnings
 import ./exclusive { Ruling }
 import ./guarantees
 import ./offers { Offer }
@@ -99,7 +100,7 @@ pub fn draw_up(dates: [Date], published: [Offer], work: Work, payouts: [Payout] 
   claim result.expected - result.paid == result.missing - result.overpaid
   claim every day in result.days { day.expected - day.paid <= result.missing }
 
-  earned = published.flat_map(offer => find_awards(offer, work))
+  earned = earnings.find(published, work)
   rulings = exclusive.settle(earned)
   misses = find_misses(published, work)
   days = dates.map(date => {
@@ -112,14 +113,6 @@ pub fn draw_up(dates: [Date], published: [Offer], work: Work, payouts: [Payout] 
     missing: days.sum(day => day.missing),
     overpaid: days.sum(day => day.overpaid),
     days,
-  }
-}
-
-fn find_awards(offer: Offer, work: Work) -> List<Award> {
-  match offer.terms {
-    :per_order(versions) => per_order.find_awards(offer, versions, work)
-    :guarantee(versions) => guarantees.find_awards(offer, versions, work)
-    :streak(versions) => streaks.find_awards(offer, versions, work)
   }
 }
 

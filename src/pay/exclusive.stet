@@ -22,13 +22,7 @@ pub fn settle(earned: [Award]) -> List<Ruling> {
   proved require are_lined_up(earned)
 
   claim are_rulings_on(result, earned)
-  claim pays_nothing_twice(earned, applied(result))
-  claim keeps_the_ungrouped(earned, applied(result))
-  claim every group: Text {
-    if not shares_an_hour_with_another_group(earned, group) {
-      is_best_choice(earned, group, applied(result))
-    }
-  }
+  claim is_fair(earned, applied(result))
 
   var rulings = List<Ruling>()
   for i, award in earned {

@@ -54,7 +54,7 @@ spec fn tops_up_no_hour_twice(earned: [Award], chosen: [Bool]) -> Bool {
   }
 }
 
-pub spec fn pays_nothing_twice(earned: [Award], chosen: [Bool]) -> Bool {
+spec fn pays_nothing_twice(earned: [Award], chosen: [Bool]) -> Bool {
   tops_up_no_hour_twice(earned, chosen) and every group: Text { is_allowed(earned, group, chosen) }
 }
 
@@ -66,7 +66,7 @@ spec fn is_made_good(earned: [Award], chosen: [Bool], i: Int) -> Bool {
     })
 }
 
-pub spec fn keeps_the_ungrouped(earned: [Award], chosen: [Bool]) -> Bool {
+spec fn keeps_the_ungrouped(earned: [Award], chosen: [Bool]) -> Bool {
   every i in 0..earned.size {
     if earned[i].offer.exclusive_group is none { is_made_good(earned, chosen, i) }
   }
@@ -100,7 +100,7 @@ spec fn group_pay(earned: [Award], group: Text, chosen: [Bool]) -> Int {
 }
 
 // It's allowed, each of its bonuses adds something, and no other that's allowed pays more.
-pub spec fn is_best_choice(earned: [Award], group: Text, chosen: [Bool]) -> Bool {
+spec fn is_best_choice(earned: [Award], group: Text, chosen: [Bool]) -> Bool {
   opaque
 
   is_allowed(earned, group, chosen)
@@ -115,12 +115,18 @@ pub spec fn is_best_choice(earned: [Award], group: Text, chosen: [Bool]) -> Bool
 }
 
 // Then the other group's top-up may displace this one's, after each has made its choice.
-pub spec fn shares_an_hour_with_another_group(earned: [Award], group: Text) -> Bool {
+spec fn shares_an_hour_with_another_group(earned: [Award], group: Text) -> Bool {
   any own in earned {
     is_in(own, group) and any other in earned {
       are_for_one_hour(own, other)
         and other.offer.exclusive_group is not none
         and not is_in(other, group)
     }
+  }
+}
+
+pub spec fn is_fair(earned: [Award], chosen: [Bool]) -> Bool {
+  pays_nothing_twice(earned, chosen) and keeps_the_ungrouped(earned, chosen) and every group: Text {
+    is_best_choice(earned, group, chosen) or shares_an_hour_with_another_group(earned, group)
   }
 }

@@ -1,4 +1,6 @@
 // What a rider should have been paid, day by day. An order belongs to the day it was accepted.
+part statement_rules
+
 import json { Json }
 import time { Date }
 import ./awards { Award, Miss, Reason, Stretch, rupiah }
@@ -65,26 +67,19 @@ pub data NearMiss is Json {
   explanation: Text,
 }
 
-// Each minute is counted once, however many orders or periods it's in.
-spec fn Day.has_figures_of(self, work: Work) -> Bool {
-  span = Span.of_day(@date)
-  orders = work.orders.filter(order => span.has(order.accepted_at))
-  @working_minutes == work.count_working(span, [])
-    and @online_minutes == work.count_online(span, [])
-    and @deliveries == orders.count(order => order.outcome is :delivered)
-    and @fares == orders.sum(order => order.fare)
-}
-
-spec fn Day.adds_up(self) -> Bool {
-  @expected == @fares + @bonuses.sum(bonus => bonus.amount)
-    and @missing == max(@expected - @paid, 0)
-    and @overpaid == max(@paid - @expected, 0)
-    and @missing_payments.sum(payment => payment.missing) == @missing
-    and every payment in @missing_payments { 0 < payment.missing <= payment.expected }
-}
-
 pub fn draw_up(dates: [Date], published: [Offer], work: Work, payouts: [Payout] = []) -> Statement {
+  spec owed = earnings.find(published, work)
+  spec outcome = exclusive.settle(owed)
+
   claim result.days.map(day => day.date) == dates
+
+  // Each bonus that the offers owe is listed once, under its own day, and no other is.
+  claim earnings.are_owed(owed, published, work) and exclusive.are_rulings_on(outcome, owed)
+  claim every day in result.days { day.lists(outcome, work) }
+
+  // Those that apply never pay twice for the same work, and are each group's best choice.
+  claim exclusive.is_fair(owed, exclusive.applied(outcome))
+
   claim every day in result.days { day.has_figures_of(work) }
   claim every day in result.days {
     day.adds_up()
@@ -132,14 +127,13 @@ fn draw_up_day(
   payouts: [Payout],
 ) -> Day {
   claim result.date == date and result.has_figures_of(work) and result.adds_up()
+  claim result.lists(rulings, work)
   claim result.paid == payouts.sum(payout => payout.amount)
 
   span = Span.of_day(date)
   orders = work.accepted_in(span)
-  earned = rulings
-    .filter(ruling => span.has(ruling.award.earned_at))
-    .sorted_by(ruling => ruling.award.earned_at)
-  bonuses = earned.filter(ruling => ruling.applies()).map(ruling => describe(ruling, work))
+  earned = rulings.filter(ruling => span.has(ruling.award.earned_at))
+  bonuses = list_bonuses(earned, work, applies: true)
   missing_payments = find_missing(orders, bonuses, payouts)
 
   fares = orders.sum(order => Int(order.fare))
@@ -156,13 +150,25 @@ fn draw_up_day(
     missing: max(expected - paid, 0),
     overpaid: max(paid - expected, 0),
     bonuses,
-    set_aside: earned.filter(ruling => not ruling.applies()).map(ruling => describe(ruling, work)),
+    set_aside: list_bonuses(earned, work, applies: false),
     missing_payments,
     near_misses: misses
       .filter(miss => span.has(miss.missed_at))
       .sorted_by(miss => (miss.missed_at, miss.offer.id))
       .map(miss => describe_miss(miss, work)),
   }
+}
+
+fn list_bonuses(rulings: [Ruling], work: Work, applies: Bool) -> List<Bonus> {
+  claim is_permutation(result.map(bonus => bonus.gist()), gists_of(rulings, work, applies))
+
+  var listed = rulings.filter(ruling => ruling.applies() == applies)
+  spec unsorted = listed
+  listed.sort_by(ruling => ruling.award.earned_at)
+  proof permutation_map(listed, unsorted, ruling => gist_of(ruling.award, work))
+  bonuses = listed.map(ruling => describe(ruling, work))
+  prove bonuses.map(bonus => bonus.gist()) == listed.map(ruling => gist_of(ruling.award, work))
+  bonuses
 }
 
 fn find_missing(orders: [Order], bonuses: [Bonus], payouts: [Payout]) -> List<MissingPayment> {
@@ -221,6 +227,8 @@ fn missing_bonus(bonus: Bonus, missing: Int) -> MissingPayment {
 }
 
 fn describe(ruling: Ruling, work: Work) -> Bonus {
+  claim result.gist() == gist_of(ruling.award, work)
+
   award = ruling.award
   var explanation = copy award.explanation
   if not ruling.applies() {

@@ -1,0 +1,101 @@
+// The terms in which `draw_up` claims that a statement is right, and what follows for a rider.
+part of statement
+
+// Each minute is counted once, however many orders or periods it's in.
+spec fn Day.has_figures_of(self, work: Work) -> Bool {
+  span = Span.of_day(@date)
+  orders = work.orders.filter(order => span.has(order.accepted_at))
+  @working_minutes == work.count_working(span, [])
+    and @online_minutes == work.count_online(span, [])
+    and @deliveries == orders.count(order => order.outcome is :delivered)
+    and @fares == orders.sum(order => order.fare)
+}
+
+spec fn Day.adds_up(self) -> Bool {
+  @expected == @fares + @bonuses.sum(bonus => bonus.amount)
+    and @missing == max(@expected - @paid, 0)
+    and @overpaid == max(@paid - @expected, 0)
+    and @missing_payments.sum(payment => payment.missing) == @missing
+    and every payment in @missing_payments { 0 < payment.missing <= payment.expected }
+}
+
+// A bonus without its wording.
+spec data Gist { offer_id: Int, amount: Int, orders: List<Text> }
+
+spec fn Bonus.gist(self) -> Gist {
+  Gist { offer_id: @offer_id, amount: @amount, orders: @orders }
+}
+
+spec fn gist_of(award: Award, work: Work) -> Gist {
+  (first, end) = (award.stretch.first, award.stretch.end)
+  orders = if 0 <= first <= end <= work.orders.size { work.orders[first..end] } else { [] }
+  Gist {
+    offer_id: award.offer.id,
+    amount: award.amount,
+    orders: orders.map(order => Text(order.reference)),
+  }
+}
+
+spec fn gists_of(rulings: [Ruling], work: Work, applies: Bool) -> [Gist] {
+  rulings.filter(ruling => ruling.applies() == applies).map(ruling => gist_of(ruling.award, work))
+}
+
+spec fn Day.lists(self, rulings: [Ruling], work: Work) -> Bool {
+  span = Span.of_day(@date)
+  own = rulings.filter(ruling => span.has(ruling.award.earned_at))
+  is_permutation(@bonuses.map(bonus => bonus.gist()), gists_of(own, work, true))
+    and is_permutation(@set_aside.map(bonus => bonus.gist()), gists_of(own, work, false))
+}
+
+// From the rider's side: whatever else is on offer, and whatever changes before she delivers, her
+// statement has the bonus that was in force when she accepted. Only its group can set it aside.
+pub proof fn a_promised_bonus_is_on_the_statement(
+  dates: [Date],
+  published: [Offer],
+  work: Work,
+  payouts: [Payout],
+  day: Day,
+  offer: Offer,
+  versions: List<offers.PerOrder>,
+  promised: offers.PerOrder,
+  i: Int,
+) {
+  require draw_up(dates, published, work, payouts).days.has(day)
+  require published.has(offer), offer.terms == :per_order(versions), 0 <= i < work.orders.size
+
+  spec order = work.orders[i]
+
+  require order.outcome is :delivered, offer.covers(order.district)
+  require offer.window().has(order.accepted_at), Span.of_day(day.date).has(order.accepted_at)
+  require offers.in_force(versions, offer.ends_at, order.accepted_at) == promised
+
+  spec gist = Gist { offer_id: offer.id, amount: promised.amount, orders: [Text(order.reference)] }
+  claim day.bonuses.any(bonus => bonus.gist() == gist)
+    or (offer.exclusive_group is not none and day.set_aside.any(bonus => bonus.gist() == gist))
+
+  owed = earnings.find(published, work)
+  rulings = exclusive.settle(owed)
+  prove earnings.has_all_from(offer, owed, work) and per_order.is_due(order, offer, versions)
+  found = owed.find_where(award => identical(award.offer, offer) and award.stretch.first == i)
+  prove found is not none
+  if found is some(at) {
+    prove earnings.is_earned(owed[at], work)
+    prove gist_of(rulings[at].award, work) == gist
+    prove offer.exclusive_group is not none or rulings[at].applies()
+    each_ruling_is_listed(day, rulings, work, at)
+  }
+}
+
+proof fn each_ruling_is_listed(day: Day, rulings: [Ruling], work: Work, at: Int) {
+  require day.lists(rulings, work), 0 <= at < rulings.size
+  require Span.of_day(day.date).has(rulings[at].award.earned_at)
+
+  spec list = if rulings[at].applies() { day.bonuses } else { day.set_aside }
+  spec gist = gist_of(rulings[at].award, work)
+  claim list.any(bonus => bonus.gist() == gist)
+
+  span = Span.of_day(day.date)
+  own = rulings.filter(ruling => span.has(ruling.award.earned_at))
+  prove gists_of(own, work, rulings[at].applies()).has(gist)
+  prove list.map(bonus => bonus.gist()).has(gist)
+}

@@ -2,14 +2,73 @@
 // accepted then. Each function here takes those offers in the order that they were recorded.
 import ./awards { Reason, narrow_minutes }
 import ./offers { Offer, PerOrder }
-import ./records { Rupiah }
+import ./records { Label, Rupiah }
 import ./times { Minute }
 
 // A per-order offer, with at least the versions that are in force in the minutes asked about.
 pub data Tariff { offer: read Offer, versions: [PerOrder] }
 
-fn Tariff.amount_at(self, at: Minute) -> Rupiah {
+pub fn Tariff.amount_at(self, at: Minute) -> Rupiah {
+  if at < @offer.starts_at { return 0 }
   offers.in_force(@versions, @offer.ends_at, at)?.amount else 0
+}
+
+// What one offer lists for a delivery.
+pub spec data Listing { group: Label?, amount: Int }
+
+spec fn best_in(listings: [Listing], group: Label) -> Int {
+  claim result >= 0
+
+  last = listings.last() else return 0
+  max(
+    best_in(listings[..listings.size - 1], group),
+    if last.group == group { last.amount } else { 0 },
+  )
+}
+
+// The best of each group, plus all those in no group.
+pub spec fn combined(listings: [Listing]) -> Int {
+  last = listings.last() else return 0
+  others = listings[..listings.size - 1]
+  replaced = if last.group is some(group) { best_in(others, group) } else { 0 }
+  combined(others) + max(last.amount - replaced, 0)
+}
+
+pub spec fn with_listing(listings: [Listing], offer: Offer, amount: Int) -> [Listing] {
+  if amount > 0 {
+    listings + [Listing { group: offer.exclusive_group, amount }]
+  } else {
+    listings
+  }
+}
+
+pub spec fn listings_of(tariffs: [Tariff], at: Minute) -> [Listing] {
+  last = tariffs.last() else return []
+  with_listing(listings_of(tariffs[..tariffs.size - 1], at), last.offer, last.amount_at(at))
+}
+
+pub spec fn true_rate(tariffs: [Tariff], at: Minute) -> Int {
+  opaque
+
+  combined(listings_of(tariffs, at))
+}
+
+proof fn one_more_listing(listings: [Listing], offer: Offer, amount: Int) {
+  require amount >= 0
+
+  spec longer = with_listing(listings, offer, amount)
+  claim every group: Label {
+    best_in(longer, group)
+      == max(best_in(listings, group), if offer.exclusive_group == group { amount } else { 0 })
+  }
+
+  claim combined(longer)
+    == combined(listings)
+      + if offer.exclusive_group is some(group) {
+        max(amount - best_in(listings, group), 0)
+      } else {
+        amount
+      }
 }
 
 // Whether offer `j` keeps offer `i` from paying.
@@ -24,7 +83,7 @@ spec fn beats(tariffs: [Tariff], at: Minute, j: Int, i: Int) -> Bool {
 
 // What each offer would pay. In an exclusive group only the best pays, or the first in a tie.
 fn shares(tariffs: [Tariff], at: Minute) -> List<Int> {
-  claim result.size == tariffs.size
+  claim result.size == tariffs.size and result.sum() == true_rate(tariffs, at)
   claim every i in 0..tariffs.size {
     is_beaten = any j in 0..tariffs.size { beats(tariffs, at, j, i) }
     result[i] == if is_beaten { 0 } else { tariffs[i].amount_at(at) }
@@ -32,7 +91,9 @@ fn shares(tariffs: [Tariff], at: Minute) -> List<Int> {
 
   var paid = List<Int>(), leaders = Map<Text, Int>()
   for i, tariff in tariffs {
-    invariant paid.size == i
+    spec seen = listings_of(tariffs[..i], at)
+
+    invariant paid.size == i and paid.sum() == combined(seen)
     invariant every group, leader in leaders {
       0 <= leader < i and tariffs[leader].offer.exclusive_group is some(own) and own == group
     }
@@ -45,6 +106,13 @@ fn shares(tariffs: [Tariff], at: Minute) -> List<Int> {
       }
     }
 
+    invariant every group: Label {
+      best_in(seen, group) == if leaders.get(group) is some(leader) { paid[leader] } else { 0 }
+    }
+
+    proof one_more_listing(seen, tariff.offer, tariff.amount_at(at))
+    prove listings_of(tariffs[..i + 1], at)
+      == with_listing(seen, tariff.offer, tariff.amount_at(at))
     paid.push(tariff.amount_at(at))
     group = tariff.offer.exclusive_group else continue
     if leaders.get(group) is some(leader) {
@@ -62,7 +130,11 @@ fn shares(tariffs: [Tariff], at: Minute) -> List<Int> {
   paid
 }
 
-fn rate(tariffs: [Tariff], at: Minute) -> Int { shares(tariffs, at).sum() }
+fn rate(tariffs: [Tariff], at: Minute) -> Int {
+  claim result == true_rate(tariffs, at)
+
+  shares(tariffs, at).sum()
+}
 
 // An order was late for the minutes before its acceptance, and early for those after.
 pub table Side | direction: Int | reason: Reason {
@@ -82,19 +154,19 @@ pub fn best_gain(tariffs: [Tariff], accepted_at: Minute, side: Side) -> Gain? {
   claim if result is some(gain) {
     1 <= direction * (Int(gain.minute) - Int(accepted_at)) <= 10
       and gain.amount > 0
-      and rate(tariffs, accepted_at) == gain.actual
-      and rate(tariffs, gain.minute) == gain.actual + gain.amount
+      and true_rate(tariffs, accepted_at) == gain.actual
+      and true_rate(tariffs, gain.minute) == gain.actual + gain.amount
   }
 
   // No higher rate is kept from the rider, and no nearer minute is as good.
   claim every distance in 1..=10 {
-    other = rate(tariffs, accepted_at + Minute(direction * distance))
+    other = true_rate(tariffs, accepted_at + Minute(direction * distance))
     if result is some(gain) {
       other < gain.actual + gain.amount
         or (other == gain.actual + gain.amount
           and distance >= direction * (Int(gain.minute) - Int(accepted_at)))
     } else {
-      other <= rate(tariffs, accepted_at)
+      other <= true_rate(tariffs, accepted_at)
     }
   }
 

@@ -117,6 +117,20 @@ pub fn in_force<T: Dated + Copy>(versions: [T], ends_at: Minute, at: Minute) -> 
   versions[try versions.find_last_where(version => version.start() <= at)]
 }
 
+// A part of `versions` that gives the same terms as the whole, for each minute from `from` to `to`.
+pub fn in_force_between<T: Dated + Copy>(versions: [T], from: Minute, to: Minute) -> [T] {
+  require from <= to
+  claim every at in from..=to {
+    every ends_at: Minute {
+      identical(in_force(result, ends_at, at), in_force(versions, ends_at, at))
+    }
+  }
+
+  last = versions.find_last_where(version => version.start() <= to) else return versions[..0]
+  first = versions[..last + 1].find_last_where(version => version.start() <= from) else 0
+  versions[first..last + 1]
+}
+
 // When version `i` is in force.
 pub fn period_of<T: Dated>(versions: [T], i: Int, ends_at: Minute) -> Span {
   Span { start: versions[i].start(), end: versions.get(i + 1)?.start() else ends_at }

@@ -1,9 +1,8 @@
 // Offers that pay a bonus for each delivery.
-import ./awards { Award, Miss, Reason, Stretch, rupiah }
-import ./offers { Amount, Offer, PerOrder }
-import ./rates { Gain, Side, Tariff }
+import ./awards { Award, Stretch, rupiah }
+import ./offers { Offer, PerOrder }
 import ./records { Order }
-import ./times { Minute, Span }
+import ./times { Minute }
 import ./work { Work }
 
 // Returns the terms that pay for this order, if any do.
@@ -100,62 +99,4 @@ pub fn find_awards(offer: Offer, versions: [PerOrder], work: Work) -> List<Award
   }
 
   found
-}
-
-// Finds the deliveries whose rate would have been higher if they'd been accepted a little sooner or
-// later.
-pub fn find_misses(published: [Offer], work: Work) -> List<Miss> {
-  var found = List<Miss>()
-  for i, tariffs in nearby_tariffs(published, work) {
-    order = work.orders[i]
-    for side in Side.all {
-      gain = rates.best_gain(tariffs, order.accepted_at, side) else continue
-      rises = rates.rises(tariffs, order.accepted_at, gain.minute)
-      most = rises.find_max_by(rise => rise) else panic("some offer pays the higher rate")
-      var names = List<Text>()
-      for position, rise in rises {
-        if rise > 0 { names.push(tariffs[position].offer.name) }
-      }
-
-      found.push(Miss {
-        offer: tariffs[most].offer,
-        amount: gain.amount,
-        stretch: Stretch.of_order(order, i),
-        missed_at: order.accepted_at,
-        reason: side.reason,
-        explanation: explain_miss(order.accepted_at, side, gain, names),
-      })
-    }
-  }
-
-  found
-}
-
-// For each order, the offers that could pay for it within a narrow margin of its acceptance.
-fn nearby_tariffs(published: [Offer], work: Work) -> List<List<Tariff>> {
-  var found = List.filled(work.orders.size, List<Tariff>())
-  for offer in published {
-    :per_order(versions) = offer.terms else continue
-    near = awards.with_narrow_margin(offer.window())
-    for i in work.count_accepted_before(near.start)..work.count_accepted_before(near.end) {
-      order = work.orders[i]
-      if order.outcome is not :delivered or not offer.covers(order.district) { continue }
-
-      positions = offers.nearby(versions, offer.ends_at, order.accepted_at, awards.narrow_minutes)
-      found[i].push(Tariff {
-        offer,
-        versions: versions[positions[0]..positions[0] + positions.size],
-      })
-    }
-  }
-
-  found
-}
-
-fn explain_miss(accepted_at: Minute, side: Side, gain: Gain, names: [Text]) -> Text {
-  date = accepted_at.date()
-  distance = Int(gain.minute - accepted_at).abs().with_noun("minute", "minutes")
-  "Accepted at {accepted_at.clock(date)}, {distance} too {side.name}. "
-    + "At {gain.minute.clock(date)} the rate was {rupiah(gain.actual + gain.amount)} an order "
-    + "instead of {rupiah(gain.actual)}, with more from {names.join(" and ")}."
 }

@@ -8,6 +8,7 @@ import ./earnings
 import ./exclusive { Ruling }
 import ./guarantees
 import ./offers { Offer }
+import ./order_misses
 import ./per_order
 import ./records { Order, Payout, Rupiah }
 import ./shortfall { Due, Payment, Purpose }
@@ -112,7 +113,7 @@ pub fn draw_up(dates: [Date], published: [Offer], work: Work, payouts: [Payout] 
 }
 
 fn find_misses(published: [Offer], work: Work) -> List<Miss> {
-  per_order.find_misses(published, work) + published.flat_map(offer => match offer.terms {
+  order_misses.find(published, work) + published.flat_map(offer => match offer.terms {
     :per_order(_) => List<Miss>()  // These are weighed together, and not one by one.
     :guarantee(versions) => guarantees.find_misses(offer, versions, work)
     :streak(versions) => streak_misses.find(offer, versions, work)

@@ -192,10 +192,49 @@ fn unmet_conditions(terms: Guarantee, done: Tally) -> List<Condition> {
   ].filter(condition => condition.done < condition.needed)
 }
 
+// What the hour would have been topped up by, if it narrowly missed that, and otherwise 0.
+pub spec fn narrowly_missed(offer: Offer, versions: [Guarantee], window: Span, work: Work) -> Int {
+  terms = offers.in_force(versions, offer.ends_at, window.start) else return 0
+  if owed(offer, versions, window, work) > 0 { return 0 }
+  is_close = work.count_online(window, offer.districts) >= max(terms.min_online_minutes - 10, 1)
+    and work.count_working(window, offer.districts) >= terms.min_working_minutes - 10
+    and count_deliveries(offer, window, work) >= Int(terms.min_deliveries) - 1
+  if is_close { max(terms.amount - total_fares(window, work), 0) } else { 0 }
+}
+
+spec fn is_true(miss: Miss, versions: [Guarantee], work: Work) -> Bool {
+  window = Span { start: miss.stretch.from, end: miss.stretch.to }
+  is_hour_of(miss.offer, window)
+    and miss.missed_at == window.start
+    and 0 < miss.amount == narrowly_missed(miss.offer, versions, window, work)
+}
+
 // Finds the hours in which the rider was online, and came close on each condition that they missed.
 pub fn find_misses(offer: Offer, versions: [Guarantee], work: Work) -> List<Miss> {
+  claim every miss in result {
+    identical(miss.offer, offer) and is_true(miss, versions, work)
+  }
+
+  claim every window: Span {
+    if is_hour_of(offer, window) and narrowly_missed(offer, versions, window, work) > 0 {
+      any miss in result { miss.missed_at == window.start }
+    }
+  }
+
   var found = List<Miss>()
-  for (window, terms) in hours(offer, versions) {
+  for i, (window, terms) in hours(offer, versions) {
+    invariant every miss in found {
+      identical(miss.offer, offer) and is_true(miss, versions, work)
+    }
+
+    invariant every past: Span {
+      if Int(past.start) < Int(offer.starts_at) + 60 * i
+          and is_hour_of(offer, past)
+          and narrowly_missed(offer, versions, past, work) > 0 {
+        any miss in found { miss.missed_at == past.start }
+      }
+    }
+
     done = tally(offer, window, work)
     if done.online_minutes == 0 { continue }
 

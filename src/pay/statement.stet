@@ -71,6 +71,7 @@ pub data NearMiss is Json {
 pub fn draw_up(dates: [Date], published: [Offer], work: Work, payouts: [Payout] = []) -> Statement {
   spec owed = earnings.find(published, work)
   spec outcome = exclusive.settle(owed)
+  spec missed = find_misses(published, work)
 
   claim result.days.map(day => day.date) == dates
 
@@ -80,6 +81,10 @@ pub fn draw_up(dates: [Date], published: [Offer], work: Work, payouts: [Payout] 
 
   // Those that apply never pay twice for the same work, and are each group's best choice.
   claim exclusive.is_fair(owed, exclusive.applied(outcome))
+
+  // A delivery's near misses are true, and no higher rate is left out.
+  claim explains_the_rates(missed, published, work)
+  claim every day in result.days { day.lists_misses(missed, work) }
 
   claim every day in result.days { day.has_figures_of(work) }
   claim every day in result.days {
@@ -113,6 +118,8 @@ pub fn draw_up(dates: [Date], published: [Offer], work: Work, payouts: [Payout] 
 }
 
 fn find_misses(published: [Offer], work: Work) -> List<Miss> {
+  claim explains_the_rates(result, published, work)
+
   order_misses.find(published, work) + published.flat_map(offer => match offer.terms {
     :per_order(_) => List<Miss>()  // These are weighed together, and not one by one.
     :guarantee(versions) => guarantees.find_misses(offer, versions, work)
@@ -128,7 +135,7 @@ fn draw_up_day(
   payouts: [Payout],
 ) -> Day {
   claim result.date == date and result.has_figures_of(work) and result.adds_up()
-  claim result.lists(rulings, work)
+  claim result.lists(rulings, work) and result.lists_misses(misses, work)
   claim result.paid == payouts.sum(payout => payout.amount)
 
   span = Span.of_day(date)
@@ -153,10 +160,7 @@ fn draw_up_day(
     bonuses,
     set_aside: list_bonuses(earned, work, applies: false),
     missing_payments,
-    near_misses: misses
-      .filter(miss => span.has(miss.missed_at))
-      .sorted_by(miss => (miss.missed_at, miss.offer.id))
-      .map(miss => describe_miss(miss, work)),
+    near_misses: list_misses(misses.filter(miss => span.has(miss.missed_at)), work),
   }
 }
 
@@ -170,6 +174,20 @@ fn list_bonuses(rulings: [Ruling], work: Work, applies: Bool) -> List<Bonus> {
   bonuses = listed.map(ruling => describe(ruling, work))
   prove bonuses.map(bonus => bonus.gist()) == listed.map(ruling => gist_of(ruling.award, work))
   bonuses
+}
+
+fn list_misses(misses: [Miss], work: Work) -> List<NearMiss> {
+  claim is_permutation(
+    result.map(told => (told.gist(), told.reason)),
+    misses.map(miss => (gist_of_miss(miss, work), miss.reason)),
+  )
+
+  listed = misses.sorted_by(miss => (miss.missed_at, miss.offer.id))
+  proof permutation_map(listed, misses, miss => (gist_of_miss(miss, work), miss.reason))
+  near_misses = listed.map(miss => describe_miss(miss, work))
+  prove near_misses.map(told => (told.gist(), told.reason))
+    == listed.map(miss => (gist_of_miss(miss, work), miss.reason))
+  near_misses
 }
 
 fn find_missing(orders: [Order], bonuses: [Bonus], payouts: [Payout]) -> List<MissingPayment> {
@@ -247,6 +265,8 @@ fn describe(ruling: Ruling, work: Work) -> Bonus {
 }
 
 fn describe_miss(miss: Miss, work: Work) -> NearMiss {
+  claim result.gist() == gist_of_miss(miss, work) and result.reason == miss.reason
+
   NearMiss {
     offer_id: miss.offer.id,
     offer: miss.offer.name,

@@ -19,21 +19,32 @@ spec fn Day.adds_up(self) -> Bool {
     and every payment in @missing_payments { 0 < payment.missing <= payment.expected }
 }
 
-// A bonus without its wording.
+// A bonus or a near miss, without its wording.
 spec data Gist { offer_id: Int, amount: Int, orders: List<Text> }
 
 spec fn Bonus.gist(self) -> Gist {
   Gist { offer_id: @offer_id, amount: @amount, orders: @orders }
 }
 
+spec fn NearMiss.gist(self) -> Gist {
+  Gist { offer_id: @offer_id, amount: @amount, orders: @orders }
+}
+
+spec fn references_in(stretch: Stretch, work: Work) -> [Text] {
+  if not (0 <= stretch.first <= stretch.end <= work.orders.size) { return [] }
+  work.orders[stretch.first..stretch.end].map(order => Text(order.reference))
+}
+
 spec fn gist_of(award: Award, work: Work) -> Gist {
-  (first, end) = (award.stretch.first, award.stretch.end)
-  orders = if 0 <= first <= end <= work.orders.size { work.orders[first..end] } else { [] }
   Gist {
     offer_id: award.offer.id,
     amount: award.amount,
-    orders: orders.map(order => Text(order.reference)),
+    orders: references_in(award.stretch, work),
   }
+}
+
+spec fn gist_of_miss(miss: Miss, work: Work) -> Gist {
+  Gist { offer_id: miss.offer.id, amount: miss.amount, orders: references_in(miss.stretch, work) }
 }
 
 spec fn gists_of(rulings: [Ruling], work: Work, applies: Bool) -> [Gist] {
@@ -45,6 +56,22 @@ spec fn Day.lists(self, rulings: [Ruling], work: Work) -> Bool {
   own = rulings.filter(ruling => span.has(ruling.award.earned_at))
   is_permutation(@bonuses.map(bonus => bonus.gist()), gists_of(own, work, true))
     and is_permutation(@set_aside.map(bonus => bonus.gist()), gists_of(own, work, false))
+}
+
+spec fn Day.lists_misses(self, misses: [Miss], work: Work) -> Bool {
+  span = Span.of_day(@date)
+  is_permutation(
+    @near_misses.map(told => (told.gist(), told.reason)),
+    misses
+      .filter(miss => span.has(miss.missed_at))
+      .map(miss => (gist_of_miss(miss, work), miss.reason)),
+  )
+}
+
+spec fn explains_the_rates(misses: [Miss], published: [Offer], work: Work) -> Bool {
+  order_misses.tells_all(misses, published, work, work.orders.size) and every miss in misses {
+    if miss.offer.terms is :per_order(_) { order_misses.is_true(miss, published, work) }
+  }
 }
 
 // From the rider's side: whatever else is on offer, and whatever changes before she delivers, her

@@ -37,6 +37,8 @@ data Cause { amount: Amount, reason: Reason, explanation: Text }
 
 // Each unfinished run gets the first explanation that fits, if any does.
 pub fn find(offer: Offer, versions: [Streak], work: Work) -> List<Miss> {
+  claim every miss in result { identical(miss.offer, offer) }
+
   stints = find_stints(offer, versions, work)
   var found = List<Miss>()
   for i, stint in stints {

@@ -61,6 +61,19 @@ pub fn Terms.starts(self) -> List<Minute> {
 
 // Returns none if `later` is for another kind of offer.
 pub fn Terms.followed_by(self, later: Terms) -> Terms? {
+  // A change never drops or alters a version that an order may have been accepted under.
+  claim if self is :per_order(earlier) and later is :per_order(added) {
+    result is some(:per_order(all)) and all == earlier + added
+  }
+
+  claim if self is :guarantee(earlier) and later is :guarantee(added) {
+    result is some(:guarantee(all)) and all == earlier + added
+  }
+
+  claim if self is :streak(earlier) and later is :streak(added) {
+    result is some(:streak(all)) and all == earlier + added
+  }
+
   match (self, later) {
     (:per_order(first), :per_order(second)) => Terms.per_order(first + second)
     (:guarantee(first), :guarantee(second)) => Terms.guarantee(first + second)
@@ -81,10 +94,26 @@ pub data Offer {
 
 pub fn Offer.window(self) -> Span { Span { start: @starts_at, end: @ends_at } }
 
-pub fn Offer.covers(self, district: District) -> Bool { records.is_among(district, @districts) }
+pub fn Offer.covers(self, district: District) -> Bool {
+  claim result == (@districts.size == 0 or any listed in @districts { listed == district })
+
+  records.is_among(district, @districts)
+}
+
+// The versions are in order of time, so the last that has started is also the latest.
+spec fn is_schedule(terms: Terms, ends_at: Minute) -> Bool {
+  starts = terms.starts()
+  limits = starts + [ends_at]
+  1 <= starts.size <= 500
+    and (every i in 1..limits.size { limits[i - 1] < limits[i] })
+    and Int(ends_at) - Int(starts[0]) <= 7 * 24 * 60
+    and (terms is not :guarantee(_) or every limit in limits { Int(limit) % 60 == 0 })
+}
 
 // Says why these terms can't be those of an offer that ends at `ends_at`.
 pub fn schedule_fault(terms: Terms, ends_at: Minute) -> error.Sentence? {
+  claim (result is none) == is_schedule(terms, ends_at)
+
   starts = terms.starts()
   if not (1 <= starts.size <= 500) { return "An offer needs 1 to 500 versions of its terms." }
 

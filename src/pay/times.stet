@@ -44,6 +44,11 @@ pub data Span { start: Minute, end: Minute }
 
 pub fn Span.of_day(date: Date) -> Span { Span { start: midnight(date), end: midnight(date) + day } }
 
+// Each minute is in just one day, so no work is lost or counted twice at midnight.
+pub proof fn a_minute_has_one_day(minute: Minute, date: Date) {
+  claim Span.of_day(date).has(minute) == (Int(minute).floor_div(24 * 60) == date.day_number())
+}
+
 pub fn Span.size(self) -> Int { Int(@end) - Int(@start) }
 
 pub fn Span.has(self, minute: Minute) -> Bool { @start <= minute < @end }

@@ -2,6 +2,7 @@
 import json
 import keys { FakeKeys }
 import random { Rng }
+import sql
 import tasks
 import server/access_test { Customer }
 import server/db { Schema }
@@ -546,6 +547,56 @@ test "two orders at once can't take a day past its quota" {
     statuses = tasks.map_index(2, i => enter_order(ani, "A{i}", "23:59", "23:59").status())
     expect statuses.sorted() == [201, 409]
     expect enter_order(ani, "B", "5T00:00", "5T00:10").status() == 201
+  })
+}
+
+test "periods and payouts have a quota too, for each rider" {
+  with_rider(ani => {
+    with db.Pool = db.new_pool(), db.Db = test_db.of_scene() {
+      db.transaction(tx => {
+        tx.execute("""
+          insert into online_period (rider_id, district, starts_at, ends_at)
+          select 2, 'tebet', '2027-01-04T00:00+07', '2027-01-04T00:10+07' from generate_series(1, 499)
+          """)
+        tx.execute("""
+          insert into payout (rider_id, day, amount)
+          select 2, '2027-01-04', 1 from generate_series(1, 499)
+          """)
+      })
+    }
+
+    for (rider, status) in [(ani, 201), (ani, 409), (add_account("budi"), 201)] {
+      expect go_online(rider, "23:59", "5T00:10").status() == status
+      expect enter_payout(rider, 500).status() == status
+    }
+  })
+}
+
+fn is_saved(write: sql.Statement) -> Bool {
+  with db.Pool = db.new_pool(), db.Db = test_db.of_scene() {
+    db.transaction(tx => tx.execute(write)) catch _ { return false }
+  }
+
+  true
+}
+
+// The proofs of a rider's minutes rely on the limit of a day. Each pair differs only in its fault.
+test "the database refuses work of over a day, and a payout for another rider's order" {
+  with_rider(ani => {
+    id = enter_order(ani, "A", "11:00", "11:20").int_at("id")
+    for (length, rider_id, is_valid) in [(24h + 1m, 1, false), (24h, 2, true)] {
+      expect is_valid == is_saved("""
+        insert into delivery_order (rider_id, reference, district, accepted_at, ended_at, outcome, fare)
+        values (2, 'B', 'tebet', now(), now() + {length}, 'delivered', 1)
+        """)
+      expect is_valid == is_saved("""
+        insert into online_period (rider_id, district, starts_at, ends_at)
+        values (2, 'tebet', now(), now() + {length})
+        """)
+      expect is_valid == is_saved("""
+        insert into payout (rider_id, day, amount, order_id) values ({rider_id}, '2027-01-04', 1, {id})
+        """)
+    }
   })
 }
 

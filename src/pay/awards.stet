@@ -35,8 +35,6 @@ pub spec fn Stretch.is_hour_of(self, work: Work) -> Bool {
 pub proof fn later_hours_have_later_orders(a: Stretch, b: Stretch, work: Work) {
   require a.is_hour_of(work), b.is_hour_of(work), a.to <= b.from
   claim a.end <= b.first
-
-  prove b.first == work.orders.size or work.orders[b.first].accepted_at >= b.from
 }
 
 // It runs from the acceptance of its first order to that of its last.

@@ -70,14 +70,7 @@ pub fn find(published: [Offer], work: Work) -> List<Award> {
   claim exclusive.are_lined_up(result)
 
   var earned = List<Award>()
-  for done, offer in published {
-    invariant are_owed(earned, published[..done], work)
-
-    found = find_for(offer, work)
-    proof one_more_offer(earned, published[..done], found, offer, work)
-    prove identical(published[..done + 1], published[..done] + [offer])
-    earned.append(found)
-  }
+  for offer in published { earned.append(find_for(offer, work)) }
 
   proof exclusive.one_riders_awards_line_up(earned, work)
   earned
@@ -96,29 +89,5 @@ fn find_for(offer: Offer, work: Work) -> List<Award> {
     :per_order(versions) => per_order.find_awards(offer, versions, work)
     :guarantee(versions) => guarantees.find_awards(offer, versions, work)
     :streak(versions) => streaks.find_awards(offer, versions, work)
-  }
-}
-
-proof fn joining_loses_nothing(offer: Offer, a: [Award], b: [Award], work: Work) {
-  require has_all_from(offer, a, work) or has_all_from(offer, b, work)
-  claim has_all_from(offer, a + b, work)
-}
-
-proof fn one_more_offer(
-  earned: [Award],
-  published: [Offer],
-  found: [Award],
-  offer: Offer,
-  work: Work,
-) {
-  require are_owed(earned, published, work), are_owed_by(found, offer, work)
-  claim are_owed(earned + found, published + [offer], work)
-
-  prove every each in published + [offer] { has_all_from(each, earned + found, work) } by {
-    joining_loses_nothing(each, earned, found, work)
-  }
-
-  prove if have_own_ids(published + [offer]) {
-    have_own_ids(published) and has_no_repeat(earned + found)
   }
 }

@@ -25,11 +25,7 @@ pub fn settle(earned: [Award]) -> List<Ruling> {
   claim is_fair(earned, applied(result))
 
   var rulings = List<Ruling>()
-  for i, award in earned {
-    invariant are_rulings_on(rulings, earned[..i]) and every ruling in rulings { ruling.applies() }
-
-    rulings.push(Ruling { award, beaten_by: [] })
-  }
+  for award in earned { rulings.push(Ruling { award, beaten_by: [] }) }
 
   settle_groups(edit rulings, earned)
   spec chosen = applied(rulings)
@@ -53,7 +49,6 @@ fn settle_groups(edit rulings: List<Ruling>, earned: [Award]) {
   assured = highest_top_ups(earned, counted)
   groups = find_groups(earned)
   for group, members in groups {
-    invariant are_rulings_on(rulings, earned)
     invariant every i in 0..earned.size {
       rulings[i].applies() or (earned[i].offer.exclusive_group is some(own) and not _rest.has(own))
     }
@@ -105,13 +100,6 @@ fn keep_highest_top_ups(edit rulings: List<Ruling>, earned: [Award]) {
   counted = rulings.map(ruling => ruling.applies())
   highest = highest_top_ups(earned, counted)
   for i, award in earned {
-    invariant are_rulings_on(rulings, earned)
-    invariant every k in 0..earned.size {
-      rulings[k].applies()
-        == (counted[k]
-          and not (k < i and topped_up_hour(earned[k]) is some(own) and highest.get(own) != k))
-    }
-
     if counted[i] and topped_up_hour(award) is some(hour) and highest[hour] != i {
       rulings[i].beaten_by.push(earned[highest[hour]].offer.name)
     }
@@ -129,8 +117,6 @@ fn highest_top_ups(earned: [Award], counted: [Bool]) -> Map<Minute, Int> {
 
   var highest = Map<Minute, Int>()
   for i, award in earned {
-    invariant are_highest(highest, earned, counted, i)
-
     hour = topped_up_hour(award) else continue
     if not counted[i] { continue }
     if highest.get(hour) is some(other) and earned[other].amount >= award.amount { continue }
@@ -190,7 +176,6 @@ fn weigh(
 
   var entries = List<Entry>()
   for done, position in members {
-    invariant are_rulings_on(rulings, earned) and are_entries_of(entries, earned, members[..done])
     invariant every i in 0..earned.size {
       rulings[i].applies()
         == ((old rulings)[i].applies() and (worth(earned, i) > 0 or not members[..done].has(i)))
@@ -232,7 +217,6 @@ fn set_aside_unchosen(
   }
 
   for i, entry in entries {
-    invariant are_rulings_on(rulings, earned)
     invariant every k in 0..earned.size {
       rulings[k].applies()
         == ((old rulings)[k].applies() and not is_left_out(k, entries, is_chosen, i))

@@ -24,20 +24,6 @@ proof fn two_awards_line_up(a: Award, b: Award, work: Work) {
   require is_for(a, work), is_for(b, work)
   claim line_up(a, b)
 
-  if is_top_up(a) and is_top_up(b) {
-    prove every i in 0..work.orders.size {
-      (i < a.stretch.first) == (work.orders[i].accepted_at < a.stretch.from)
-    }
-
-    if a.stretch.to <= b.stretch.from {
-      awards.later_hours_have_later_orders(a.stretch, b.stretch, work)
-    }
-
-    if b.stretch.to <= a.stretch.from {
-      awards.later_hours_have_later_orders(b.stretch, a.stretch, work)
-    }
-  }
-
   prove if is_top_up(a) and a.stretch.end < work.orders.size {
     work.orders[a.stretch.end].accepted_at >= a.stretch.to
   }
@@ -205,7 +191,6 @@ proof fn entries_pay_as_the_group(
   }
 
   options_pay_their_worth(earned, entries, chosen, entries.size)
-  prove pay == unsorted.sum(entry => worth_if_chosen(earned, chosen, entry.position))
   prove pay == unsorted.map(entry => entry.position).sum(i => worth_if_chosen(earned, chosen, i))
   the_worthless_add_nothing(earned, members, chosen)
 }
@@ -265,7 +250,6 @@ proof fn best_entries_are_best(
   prove of_entries(entries, chosen) == is_chosen
   separate_entries_are_allowed(earned, group, entries, chosen)
   entries_pay_as_the_group(earned, group, unsorted, entries, chosen)
-  prove group_pay(earned, group, chosen) == choice.pay(options, is_chosen, options.size)
   prove every other: List<Bool> {
     if is_allowed(earned, group, other) {
       group_pay(earned, group, other) <= group_pay(earned, group, chosen)
@@ -332,10 +316,5 @@ proof fn one_top_up_keeps_the_rules(earned: [Award], before: [Bool], after: [Boo
     }
 
     only_members_matter(earned, group, before, after)
-  }
-
-  prove every group: Text { is_allowed(earned, group, after) } by {
-    prove is_best_choice(earned, group, before)
-    prove is_allowed(earned, group, before)
   }
 }

@@ -68,14 +68,6 @@ fn hours(offer: Offer, versions: [Guarantee]) -> List<(Span, Guarantee)> {
 
   var found = List<(Span, Guarantee)>()
   for start in Int(offer.starts_at)..Int(offer.ends_at) by hour {
-    invariant start == Int(offer.starts_at) + 60 * found.size
-    invariant every i in 0..found.size {
-      (window, terms) = found[i]
-      Int(window.start) == Int(offer.starts_at) + 60 * i
-        and is_hour_of(offer, window)
-        and offers.in_force(versions, offer.ends_at, window.start) == terms
-    }
-
     terms = offers.in_force(versions, offer.ends_at, Minute(start))
       else panic("an offer starts when its first terms do")
     found.push((Span { start: Minute(start), end: Minute(start + hour) }, terms))
@@ -144,8 +136,6 @@ pub fn find_awards(offer: Offer, versions: [Guarantee], work: Work) -> List<Awar
         any award in found { award.stretch.from == past.start }
       }
     }
-
-    invariant awards.are_in_turn(found)
 
     done = tally(offer, window, work)
     amount = top_up(terms, done) else continue

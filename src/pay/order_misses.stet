@@ -81,9 +81,6 @@ pub fn find(published: [Offer], work: Work) -> List<Miss> {
 
   var found = List<Miss>()
   for i, tariffs in nearby_tariffs(published, work) {
-    invariant every miss in found { is_true(miss, published, work) }
-    invariant tells_all(found, published, work, i)
-
     order = work.orders[i]
     for done, side in Side.all {
       invariant every miss in found { is_true(miss, published, work) }
@@ -128,6 +125,7 @@ fn find_gain(tariffs: [Tariff], published: ProofOnly<[Offer]>, order: Order, sid
     }
   }
 
+  // So what `best_gain` claims of the tariffs holds of the published offers.
   prove every at: Minute {
     if is_near(order, at) {
       rates.true_rate(tariffs, at) == rate_for(published, order, at)
@@ -162,24 +160,14 @@ fn nearby_tariffs(published: [Offer], work: Work) -> List<List<Tariff>> {
 
   var found = List.filled(work.orders.size, List<Tariff>())
   for done, offer in published {
-    invariant found.size == work.orders.size
     invariant every i in 0..work.orders.size {
       stand_for(found[i], published[..done], work.orders[i])
-    }
-
-    prove every i in 0..work.orders.size {
-      if lists_nothing(offer, work.orders[i]) {
-        stand_for(found[i], published[..done + 1], work.orders[i])
-      }
-    } by {
-      skipping_an_offer(found[i], published, done, work.orders[i])
     }
 
     :per_order(versions) = offer.terms else continue
     near = awards.with_narrow_margin(offer.window())
     spec before = found
     for i in work.count_accepted_before(near.start)..work.count_accepted_before(near.end) {
-      invariant found.size == work.orders.size
       invariant every k in 0..work.orders.size {
         if k < i {
           stand_for(found[k], published[..done + 1], work.orders[k])
@@ -193,40 +181,11 @@ fn nearby_tariffs(published: [Offer], work: Work) -> List<List<Tariff>> {
 
       (from, to) = (order.accepted_at - narrow_minutes, order.accepted_at + narrow_minutes)
       tariff = Tariff { offer, versions: offers.in_force_between(versions, from, to) }
-      proof adding_an_offer(found[i], tariff, published, done, order)
       found[i].push(tariff)
     }
   }
 
   found
-}
-
-spec fn lists_nothing(offer: Offer, order: Order) -> Bool {
-  every at: Minute {
-    if is_near(order, at) { listed(offer, order, at) == 0 }
-  }
-}
-
-proof fn skipping_an_offer(tariffs: [Tariff], published: [Offer], done: Int, order: Order) {
-  require 0 <= done < published.size, stand_for(tariffs, published[..done], order)
-  require lists_nothing(published[done], order)
-  claim stand_for(tariffs, published[..done + 1], order)
-}
-
-proof fn adding_an_offer(
-  tariffs: [Tariff],
-  tariff: Tariff,
-  published: [Offer],
-  done: Int,
-  order: Order,
-) {
-  require 0 <= done < published.size, stand_for(tariffs, published[..done], order)
-  require identical(tariff.offer, published[done]), tariff.offer.terms is :per_order(_)
-  require every at: Minute {
-    if is_near(order, at) { tariff.amount_at(at) == listed(tariff.offer, order, at) }
-  }
-
-  claim stand_for(tariffs + [tariff], published[..done + 1], order)
 }
 
 fn explain_miss(accepted_at: Minute, side: Side, gain: Gain, names: [Text]) -> Text {

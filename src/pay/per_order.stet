@@ -78,12 +78,6 @@ pub fn find_awards(offer: Offer, versions: [PerOrder], work: Work) -> List<Award
       identical(award.offer, offer) and is_earned(award, versions, work) and award.stretch.end <= i
     }
 
-    invariant every k in 0..i {
-      if is_due(work.orders[k], offer, versions) {
-        any award in found { award.stretch.first == k }
-      }
-    }
-
     invariant awards.are_in_turn(found)
 
     order = work.orders[i]

@@ -183,7 +183,6 @@ fn list_misses(misses: [Miss], work: Work) -> List<NearMiss> {
   )
 
   listed = misses.sorted_by(miss => (miss.missed_at, miss.offer.id))
-  proof permutation_map(listed, misses, miss => (gist_of_miss(miss, work), miss.reason))
   near_misses = listed.map(miss => describe_miss(miss, work))
   prove near_misses.map(told => (told.gist(), told.reason))
     == listed.map(miss => (gist_of_miss(miss, work), miss.reason))

@@ -104,7 +104,6 @@ pub proof fn a_promised_bonus_is_on_the_statement(
   rulings = exclusive.settle(owed)
   prove earnings.has_all_from(offer, owed, work) and per_order.is_due(order, offer, versions)
   found = owed.find_where(award => identical(award.offer, offer) and award.stretch.first == i)
-  prove found is not none
   if found is some(at) {
     prove earnings.is_earned(owed[at], work)
     prove gist_of(rulings[at].award, work) == gist

@@ -73,7 +73,6 @@ fn find_waits(orders: [Order]) -> List<Int> {
 
   var waits = List<Int>(), busy_until = (orders.first() else return []).accepted_at
   for done, order in orders {
-    invariant are_waits(orders[..done], waits)
     invariant every k in 0..done { orders[k].ended_at <= busy_until }
     invariant if done == 0 {
       busy_until == orders[0].accepted_at

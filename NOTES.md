@@ -77,9 +77,9 @@ Near misses
 - A streak is one if it was one delivery short. Or it would have been completed but for one
   cancellation, one order elsewhere, or one wait of up to 10 minutes too long. Or it would have been
   with the orders, or under the terms, of the 10 minutes before or after.
-- "Would have been" means that the offer would have had one more streak, with each order under its own
-  terms, and the amount is the last streak's. An order before the offer has its first terms, and one
-  after it has its last.
+- "Would have been" means that the offer would have had one more streak, with each order under its
+  own terms, and the amount is the last streak's. An order before the offer has its first terms, and
+  one after it has its last. If that streak's length isn't the run's, the explanation gives both.
 - An unfinished run needs a delivery during the offer, and gets one near miss at most. A break isn't
   blamed if the deliveries after it end one short, since that's reported.
 

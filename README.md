@@ -81,34 +81,53 @@ day also has its minutes and fares, and four lists whose items each have an `exp
 
 ## What's proved, and what's only tested
 
-Proved for every input:
-- An order's own bonus is given by the terms in force when it was accepted. Neither a later change
-  nor a slow delivery alters it. Finding an offer's orders is only tested.
-- Among the spans of time that are counted, each minute counts exactly once. Finding the orders and
-  periods to count is only tested.
-- Given an hour's minutes, deliveries and fares, it's topped up just when it meets each condition
-  and is below the guarantee, and then to exactly that amount.
-- The choice within an exclusive group has no two bonuses that overlap, and no other such choice
-  pays more. Working out what overlaps, and topping up an hour only once, are only tested.
-- A day's expected total is its fares plus its listed bonuses. Its missing payments add up to exactly
-  what its payouts leave short of that. Which payments they are is a guess, and is only tested.
-- Given what each per-order offer lists for a minute, it pays that unless its exclusive group has a
-  better one, or an equal one that comes first. Then it pays nothing.
-- Given a delivery's rate at each minute, the search of the 10 minutes on one side of its acceptance
-  finds a gain just when one of them has a higher rate. The gain is exactly the difference, at the
-  nearest minute with the highest rate. Finding the offers and what they list, adding them up to a
-  rate, and turning a gain into a near miss with its offer, are only tested.
+Proved of every statement, given the offers and the records that were loaded for it. The claims start
+at `draw_up`, in src/pay/statement.stet:
+- A day's working minutes are those in which the rider had an order, each counted once. Its minutes
+  online also take in her periods. Its fares and deliveries are those of the orders accepted that day.
+- Each bonus that an offer owes for a day is listed once, as paid or as set aside, and no other is:
+  - A delivery is owed what the terms paid when it was accepted. Neither a later change nor a slow
+    delivery alters that.
+  - An hour is owed a top-up just when it meets each condition and is below the guarantee, and then
+    to exactly that amount.
+  - A streak is owed for each unbroken run that's long enough by its last order's terms, and pays
+    what those do. No order counts toward two streaks of one offer.
+- A group never pays two bonuses for the same work, and no hour is topped up twice. A bonus in no
+  group is paid, unless it's a top-up and its hour gets another that's at least as high.
+- No other choice within a group pays more, where a top-up counts for what it adds to any that's in
+  no group. This leaves out a group that owes a top-up for the same hour as another group.
+- A day's expected total is its fares plus its bonuses. `missing` and `overpaid` are exactly what its
+  payouts leave short or over, and its missing payments add up to `missing`. The statement's four
+  totals are the sums of its days'.
+- A delivery's near miss is true: at some minute within 10 on that side, its rate was higher by
+  exactly that amount. If a side had a higher rate, it has a near miss for the highest.
+
+Proved of one part alone:
+- Which of a guarantee's hours are narrowly missed, and by how much. That they reach the statement is
+  only tested.
+- The check of an offer's schedule passes just those that are in order and within the limits, and
+  adding versions keeps the earlier ones. That the routes save what was checked is only tested.
+- Every route but `/healthz` needs an account. Only a volunteer or an admin can write the offers or
+  the districts, and only an admin the accounts. Apart from sign-in and the admin's list of accounts,
+  no code asks for rows that belong to someone other than its caller. This trusts the server library
+  to limit each query to those rows. That a token finds the right account and role is only tested.
 
 Only tested:
-- Streaks, and the expected total as a whole. That's compared with a slow, plain version on random
-  nights, which have one exclusive group.
-- Near misses as they're listed. Those of per-order offers are compared with a slow, plain version.
-- The wording of explanations, and that a time on another day has its date.
-- That a day's figures, near misses and explanations don't depend on the dates asked for.
-- That riders are kept apart, who may do what, and writes that race or are retried.
+- That all the records a day depends on are loaded, so that it's the same whichever dates are asked
+  for. Random weeks go through the server, and are compared with a statement made from every record.
+- Against a slow, plain version, on random nights: hours that two groups would top up, which bonus
+  wins a tie, the order of orders accepted in one minute, and the streaks that are narrowly missed.
+  So are the offer and the minute that a delivery's near miss names, and that a side has only one.
+- Which payments are said to be missing, which is a guess.
+- The wording of explanations, the order of lists, and that a time on another day has its date.
+- That no reply to another rider or an admin depends on what's in a rider's records. Their ids do
+  show how many records there are in all (see NOTES.md).
+- That valid requests are accepted, the quotas, and writes that race or are retried.
 
-Checked as it runs: the ranges of all inputs, and that no sum overflows. The database refuses an
-order's reference twice for one rider, and a payout that names another rider's order.
+Checked as it runs: the ranges of all inputs, that no sum overflows, and that no order or period
+lasts over a day, which the proofs of the minutes rely on. The proofs don't cover a statement that
+fails such a check. The database also refuses work of over a day, an order's reference twice for one
+rider, and a payout that names another rider's order.
 
-The largest statement, of 31 days with 500 orders each and hourly offers in 44 districts, took 0.3 s
+The largest statement, of 31 days with 500 orders each and hourly offers in 44 districts, took 0.2 s
 (slow/largest.sh).

@@ -207,6 +207,20 @@ test "a group's guarantee is only worth what it adds to one outside the group" {
   expect on_monday(orders_from("dd"), [], published).amounts() == [20_000, 3000, 3000]
 }
 
+test "a bonus doesn't give way to a top-up that another group's then displaces" {
+  (hour, bonus) = (any_hour(1, 40_000).grouped(), each_order(2, 24_000).grouped())
+  day = on_monday(orders_from("d"), [], [hour, bonus, any_hour(3, 41_000).grouped("rain")])
+  expect day.amounts() == [24_000, 31_000] and day.expected == 65_000
+  expect day.set_aside.map(aside => aside.offer_id) == [1]
+  expect day.set_aside[0].explanation.contains("It can't be combined with Offer 2 or Offer 3,")
+}
+
+test "an hour gets the lower top-up, if that frees the other group to pay more" {
+  (hour, bonus) = (any_hour(1, 41_000).grouped(), each_order(2, 24_000).grouped())
+  day = on_monday(orders_from("d"), [], [hour, bonus, any_hour(3, 40_000).grouped("rain")])
+  expect day.amounts() == [24_000, 30_000]
+}
+
 // ## Near misses
 
 fn Day.misses(self) -> List<Text> {

@@ -125,8 +125,28 @@ spec fn shares_an_hour_with_another_group(earned: [Award], group: Text) -> Bool 
   }
 }
 
-pub spec fn is_fair(earned: [Award], chosen: [Bool]) -> Bool {
-  pays_nothing_twice(earned, chosen) and keeps_the_ungrouped(earned, chosen) and every group: Text {
-    is_best_choice(earned, group, chosen) or shares_an_hour_with_another_group(earned, group)
+spec fn amount_if_chosen(earned: [Award], chosen: [Bool], i: Int) -> Int {
+  if 0 <= i < earned.size == chosen.size and chosen[i] { Int(earned[i].amount) } else { 0 }
+}
+
+spec fn pay(earned: [Award], chosen: [Bool]) -> Int {
+  range_list(0, earned.size).sum(i => amount_if_chosen(earned, chosen, i))
+}
+
+// No other choice that the rules allow gives the rider more in all.
+spec fn pays_the_most(earned: [Award], chosen: [Bool]) -> Bool {
+  opaque
+
+  every other: List<Bool> {
+    if pays_nothing_twice(earned, other) { pay(earned, other) <= pay(earned, chosen) }
   }
+}
+
+pub spec fn is_fair(earned: [Award], chosen: [Bool]) -> Bool {
+  pays_nothing_twice(earned, chosen)
+    and keeps_the_ungrouped(earned, chosen)
+    and pays_the_most(earned, chosen)
+    and every group: Text {
+      is_best_choice(earned, group, chosen) or shares_an_hour_with_another_group(earned, group)
+    }
 }

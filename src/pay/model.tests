@@ -28,7 +28,7 @@ fn all_earned(published: [Offer], orders: [Order], periods: [OnlinePeriod]) -> L
   })
 }
 
-// The most that any combination pays. That's the rider's total if there's only one group.
+// The most that any combination pays.
 pub fn expected_total(published: [Offer], orders: [Order], periods: [OnlinePeriod]) -> Int {
   orders.sum(order => Int(order.fare)) + most_from(all_earned(published, orders, periods))
 }
@@ -89,43 +89,34 @@ pub fn day(date: Date, published: [Offer], orders: [Order], periods: [OnlinePeri
   }
 }
 
-// Each group is settled by itself, and then each hour keeps its highest top-up.
 fn settled(earned: [Earned]) -> List<Earned> {
-  assured = earned.filter(bonus => bonus.group is none)
-  var kept = copy assured
-  for group in Set.of(earned.filter_map(bonus => bonus.group)) {
-    members = earned.filter(bonus => bonus.group == group).sorted_by(bonus => {
-      (bonus.to, bonus.is_hour, bonus.orders.last() else 0, bonus.offer_id)
-    })
-
-    kept += best_of(members, assured)
-  }
-
-  kept.filter(bonus => not kept.any(other => {
-    is_same_hour(bonus, other) and (other.amount, -other.offer_id) > (bonus.amount, -bonus.offer_id)
+  best_of(earned.sorted_by(bonus => {
+    (bonus.to, bonus.is_hour, bonus.orders.last() else 0, bonus.group is not none, bonus.offer_id)
   }))
 }
 
 // The last is only chosen if that pays more, so a tie goes to those before it.
-fn best_of(members: [Earned], assured: [Earned]) -> List<Earned> {
-  last = members.last() else return []
-  rest = members[..members.size - 1]
-  compatible = rest.filter(other => not clash(last, other))
-  others = best_of(compatible, assured)
-  without_it = if compatible.size == rest.size { copy others } else { best_of(rest, assured) }
-  with_it = others + [last]
-  if added(with_it, assured) > added(without_it, assured) { with_it } else { without_it }
+fn best_of(earned: [Earned]) -> List<Earned> {
+  last = earned.last() else return []
+  linked = linked_to(last, earned)
+  rest = earned[..earned.size - 1].filter(other => linked.has(other))
+  with_it = best_of(rest.filter(other => not clash(last, other))) + [last]
+  without_it = best_of(rest)
+  is_better = with_it.sum(bonus => bonus.amount) > without_it.sum(bonus => bonus.amount)
+  best_of(earned.filter(other => not linked.has(other)))
+    + if is_better { with_it } else { without_it }
 }
 
-// A top-up takes the place of any that's assured for its hour.
-fn added(chosen: [Earned], assured: [Earned]) -> Int {
-  chosen.sum(bonus => {
-    replaced = assured.filter(other => is_same_hour(bonus, other)).map(other => other.amount)
-    bonus.amount - (replaced.max() else 0)
-  })
-}
+// Those that clash with `first`, or with one that does, and so on.
+fn linked_to(first: Earned, earned: [Earned]) -> List<Earned> {
+  var linked: List<Earned> = [first], done = 0
+  while done < linked.size {
+    linked += earned.filter(other => clash(linked[done], other) and not linked.has(other))
+    done += 1
+  }
 
-fn is_same_hour(a: Earned, b: Earned) -> Bool { a.is_hour and b.is_hour and a.from == b.from }
+  linked
+}
 
 fn most_from(earned: [Earned]) -> Int {
   first = earned.first() else return 0
@@ -134,7 +125,7 @@ fn most_from(earned: [Earned]) -> Int {
   if compatible.size == earned.size - 1 { with_it } else { max(with_it, most_from(earned[1..])) }
 }
 
-fn clash(a: Earned, b: Earned) -> Bool {
+pub fn clash(a: Earned, b: Earned) -> Bool {
   share_an_hour = (a.is_hour or b.is_hour) and a.from <= b.to and b.from <= a.to
   if a.is_hour and b.is_hour { return share_an_hour }
   a.group is not none

@@ -558,18 +558,65 @@ fn expect_same_bonuses(shown: [Bonus], wanted: [model.Earned]) {
     == wanted.map(bonus => (bonus.offer_id, bonus.amount, bonus.orders.map(id => "R{id}")))
 }
 
+// The rider is online throughout, and up to three groups would top up each hour.
+fn some_contested_night(edit rng: Rng) -> Night {
+  var night = some_night(edit rng)
+  night.periods = [online(at(22), at(25))]
+  groups: List<records.Label> = ["peak", "rain", "late"]
+  for group in groups {
+    id = night.published.size
+    terms = Guarantee {
+      from: at(22 + rng.below(3)),
+      amount: 10 + rng.below(40),
+      min_online_minutes: 1,
+    }
+
+    night.published.push(offer(id, :guarantee([terms]), at(25), group))
+    night.published.push(some_offer(edit rng, id + 1).grouped(group))
+  }
+
+  night
+}
+
+fn expect_plain_days(night: Night) {
+  days = night.days()
+  plain = days.map(day => model.day(day.date, night.published, night.orders, night.periods))
+  paid = plain.flat_map(day => day.bonuses)
+  for i, day in days {
+    wanted = plain[i]
+    expect day.online_minutes == wanted.done.online_minutes
+    expect day.working_minutes == wanted.done.working_minutes
+    expect day.deliveries == wanted.done.deliveries and day.fares == wanted.done.fares
+    expect_same_bonuses(day.bonuses, wanted.bonuses)
+    expect_same_bonuses(day.set_aside, wanted.set_aside)
+
+    // A bonus is only said to give way to those that she does get.
+    for k, loser in wanted.set_aside {
+      for other in night.published {
+        expect day.set_aside[k].explanation.replace(",", " ").contains("{other.name} ")
+          == paid.any(bonus => bonus.offer_id == other.id and model.clash(bonus, loser))
+      }
+    }
+  }
+}
+
 test "each day's figures and bonuses agree with the plain version" (seed: u32) {
   var rng = random.new(seed)
-  for _ in 0..5 {
-    night = some_night(edit rng)
-    for day in night.days() {
-      wanted = model.day(day.date, night.published, night.orders, night.periods)
-      expect day.online_minutes == wanted.done.online_minutes
-      expect day.working_minutes == wanted.done.working_minutes
-      expect day.deliveries == wanted.done.deliveries and day.fares == wanted.done.fares
-      expect_same_bonuses(day.bonuses, wanted.bonuses)
-      expect_same_bonuses(day.set_aside, wanted.set_aside)
-    }
+  for _ in 0..5 { expect_plain_days(some_night(edit rng)) }
+}
+
+test "hours that several groups would top up agree with the plain version" (seed: u32) {
+  var rng = random.new(seed)
+  expect_plain_days(some_contested_night(edit rng))
+}
+
+test "recording one more offer never lowers a rider's total" (seed: u32) {
+  var rng = random.new(seed)
+  night = some_contested_night(edit rng)
+  total = night.days().sum(day => day.expected)
+  for extra in night.published {
+    before = Night { ..night, published: night.published.filter(made => made.id != extra.id) }
+    expect before.days().sum(day => day.expected) <= total
   }
 }
 

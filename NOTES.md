@@ -8,7 +8,8 @@
 ## Rules that must always hold
 1. My order is paid by the terms in force when I accepted it, whatever changes before I deliver it.
 2. A minute that I worked counts once, however many orders I was carrying.
-3. The offers of an exclusive group never pay me twice for the same work, and I get its best choice.
+3. The offers of an exclusive group never pay me twice for the same work, and I get the choice that
+   pays the most in all.
 4. My missing payments add up to exactly what I'm short, in whole rupiah.
 5. A day's figures, near misses and explanations are the same whichever dates I ask about.
 6. Nobody else sees or changes my records, and only volunteers change the offers.
@@ -36,9 +37,8 @@ Offers
 - A guarantee starts, changes and ends on the hour, and each hour stands alone. Only minutes and
   deliveries in its districts meet its conditions. Every fare of the hour counts against it, from
   any district, and bonuses don't.
-- An hour is topped up once, whatever the guarantees' groups. If they are in two different groups,
-  each group is settled by itself and then the higher top-up is kept. A bonus that gave way to the
-  lower one stays set aside.
+- An hour is topped up once, whatever the guarantees' groups. The bonuses that apply are those that
+  pay the most in all, so an hour may get the lower top-up if that frees a group to pay more.
 - A streak is paid by its last order's terms, which set both its length and its pay.
 - A streak is broken by the rider's cancellation, an order outside its districts, or more than
   `max_gap_minutes` without any order. A customer's cancellation neither counts nor breaks it.
@@ -48,7 +48,8 @@ Offers
   offer of one group.
 - In a group, a streak excludes the bonuses of its orders and the guarantees of the hours that it
   spans. A guarantee excludes the bonuses of the orders accepted in its hour. In a tie, the bonus
-  whose work ends first applies, and then the offer that was recorded first.
+  whose work ends first applies, then one in no group, and then the offer that was recorded first.
+- A bonus that's set aside names the offers of the paid bonuses that exclude it.
 - An offer is refused if one with its name overlaps it in time and place.
 
 Payouts

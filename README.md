@@ -94,8 +94,7 @@ at `draw_up`, in src/pay/statement.stet:
     what those do. No order counts toward two streaks of one offer.
 - A group never pays two bonuses for the same work, and no hour is topped up twice. A bonus in no
   group is paid, unless it's a top-up and its hour gets another that's at least as high.
-- No other choice within a group pays more, where a top-up counts for what it adds to any that's in
-  no group. This leaves out a group that owes a top-up for the same hour as another group.
+- No other choice of those bonuses that keeps to that pays more in all.
 - A day's expected total is its fares plus its bonuses. `missing` and `overpaid` are exactly what its
   payouts leave short or over, and its missing payments add up to `missing`. The statement's four
   totals are the sums of its days'.
@@ -115,9 +114,10 @@ Proved of one part alone:
 Only tested:
 - That all the records a day depends on are loaded, so that it's the same whichever dates are asked
   for. Random weeks go through the server, and are compared with a statement made from every record.
-- Against a slow, plain version, on random nights: hours that two groups would top up, which bonus
-  wins a tie, the order of orders accepted in one minute, and the streaks that are narrowly missed.
-  So are the offer and the minute that a delivery's near miss names, and that a side has only one.
+- Against a slow, plain version, on random nights: which bonus wins a tie, the offers that one is
+  said to give way to, the order of orders accepted in one minute, and the streaks that are narrowly
+  missed. So are the offer and the minute that a delivery's near miss names, and that a side has
+  only one.
 - Which payments are said to be missing, which is a guess.
 - The wording of explanations, the order of lists, and that a time on another day has its date.
 - That no reply to another rider or an admin depends on what's in a rider's records. Their ids do

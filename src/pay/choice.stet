@@ -1,22 +1,35 @@
-// Chooses the best-paying set of options of which no two overlap.
+// Chooses the best-paying set of options of which no two clash.
 import ./offers { Amount }
+import ./times { Minute }
 
-// It takes up the places from `start` up to `end`, without `end` itself.
-pub data Option { start: Int, end: Int, amount: Amount } where start < end
+// Options only compete within a lane, which has an exclusive group's bonuses or an hour's top-ups.
+pub type Lane = group(Text) | hour(Minute)
 
+// In each of its lanes, it takes up the places from `start` up to `end`, without `end` itself.
+pub data Option { lanes: List<Lane>, start: Int, end: Int, amount: Amount } where start < end
+
+pub fn Option.shares_a_lane(self, other: Option) -> Bool {
+  @lanes.any(lane => other.lanes.has(lane))
+}
+
+pub fn Option.clashes(self, other: Option) -> Bool {
+  @start < other.end and other.start < @end and @shares_a_lane(other)
+}
+
+// The options of each lane are in order of their ends.
 pub spec fn is_by_end(options: [Option]) -> Bool {
   every j in 0..options.size {
-    every i in 0..j { options[i].end <= options[j].end }
+    every i in 0..j {
+      if options[i].shares_a_lane(options[j]) { options[i].end <= options[j].end }
+    }
   }
 }
 
 // `chosen` has a Bool for each option.
-pub spec fn has_no_overlap(options: [Option], chosen: [Bool]) -> Bool {
+pub spec fn has_no_clash(options: [Option], chosen: [Bool]) -> Bool {
   chosen.size == options.size and every j in 0..options.size {
     every i in 0..j {
-      if chosen[i] and chosen[j] {
-        options[i].end <= options[j].start or options[j].end <= options[i].start
-      }
+      not (chosen[i] and chosen[j] and options[i].clashes(options[j]))
     }
   }
 }
@@ -29,77 +42,242 @@ pub spec fn pay(options: [Option], chosen: [Bool], count: Int) -> Int {
 
 // Says whether each option is chosen. If two choices pay the same, the earlier option wins.
 pub fn best(options: [Option]) -> List<Bool> {
-  require options.map(option => option.end).is_sorted()
+  proved require is_by_end(options)
 
-  claim has_no_overlap(options, result)
+  claim has_no_clash(options, result)
   claim every other: List<Bool> {
-    if has_no_overlap(options, other) {
+    if has_no_clash(options, other) {
       pay(options, other, options.size) <= pay(options, result, options.size)
     }
   }
 
-  // most[n] is the most that the first n options can pay.
-  var most: List<Int> = [0]
-  for i, option in options {
-    invariant most.size == i + 1 and is_table(options, most)
+  search = Search { options, first_rivals: find_first_rivals(options) }
+  var stage = Stage { left: options.size, taken: [] }
+  worths = search.weigh_from(stage)
 
-    most.push(max(most[i], most[count_clear_of(options, i)] + option.amount))
-  }
-
-  // Walk back through `most`, taking each option that raised it.
-  var chosen = List.filled(options.size, false), left = options.size
-  proof unchosen_pay_nothing(options, chosen, 0, options.size)
-  while left > 0 {
-    invariant every i in 0..left { not chosen[i] }
-    invariant every j in left..options.size {
-      every i in 0..left {
-        if chosen[j] { options[i].end <= options[j].start }
+  // Walk back from the last option, taking each one that pays more than leaving it would.
+  var chosen = List.filled(options.size, false)
+  proof unchosen_pay_nothing(options, chosen, options.size)
+  while stage.left > 0 {
+    invariant chosen.size == options.size
+      and stage.is_ready(options)
+      and has_no_clash(options, chosen)
+    invariant every i in 0..stage.left { not chosen[i] }
+    invariant every j in 0..options.size {
+      every i in 0..stage.left {
+        if chosen[j] and options[i].clashes(options[j]) { is_blocked(options, i, stage.taken) }
       }
     }
 
-    invariant pay(options, chosen, options.size) + most[left] == most[options.size]
+    invariant pay(options, chosen, options.size) + stage.worth(options)
+      == most(options, options.size, [])
 
-    if most[left] == most[left - 1] {
-      left -= 1
+    (without, with_it) = search.stages_after(stage)
+    if worths[without] == worths[stage] {
+      stage = without
     } else {
-      proof choosing_adds(options, chosen, left - 1, options.size)
-      chosen[left - 1] = true
-      left = count_clear_of(options, left - 1)
+      proof choosing_adds(options, chosen, stage.left - 1, options.size)
+      chosen[stage.left - 1] = true
+      stage = with_it
     }
   }
 
   prove every other: List<Bool> {
-    if has_no_overlap(options, other) { pay(options, other, options.size) <= most[options.size] }
+    if has_no_clash(options, other) {
+      pay(options, other, options.size) <= most(options, options.size, [])
+    }
   } by {
-    if has_no_overlap(options, other) { nothing_beats(options, most, other, options.size) }
+    if has_no_clash(options, other) { nothing_beats(options, other, options.size, []) }
   }
 
   chosen
 }
 
-// Counts the options that end before option `i` starts, which are the first in the list.
-fn count_clear_of(options: [Option], i: Int) -> Int {
-  proved require 0 <= i < options.size and is_by_end(options)
-  claim is_clear_count(options, i, result) and result == clear_count(options, i)
+// For each option that `best` left out, the positions of the chosen ones that clash with it.
+pub fn rivals(options: [Option], chosen: [Bool]) -> List<List<Int>> {
+  var found = List.filled(options.size, List<Int>())
+  for _, members in find_lanes(options) {
+    winners = members.filter(i => chosen[i])
+    for i in members.filter(member => not chosen[member]) {
+      first = winners.partition_point(winner => options[winner].end <= options[i].start)
+      end = winners.partition_point(winner => options[winner].start < options[i].end)
+      found[i].extend(winners[first..end])
+    }
+  }
 
-  options.partition_point(option => option.end <= options[i].start)
+  found
 }
 
-spec fn clear_count(options: [Option], i: Int) -> Int {
-  if not (0 <= i < options.size) { return 0 }
-  options.find_where(option => option.end > options[i].start) else options.size
+// They're the positions of the lane's options, in order.
+spec fn are_members(members: [Int], lane: Lane, options: [Option]) -> Bool {
+  members.is_sorted()
+    and (every i in members { 0 <= i < options.size and options[i].lanes.has(lane) })
+    and every i in 0..options.size { members.has(i) or not options[i].lanes.has(lane) }
 }
 
-spec fn is_clear_count(options: [Option], i: Int, count: Int) -> Bool {
-  0 <= count <= i < options.size
-    and every j in 0..options.size { (j < count) == (options[j].end <= options[i].start) }
+fn find_lanes(options: [Option]) -> Map<Lane, List<Int>> {
+  claim every lane: Lane { are_members(result.get(lane) else [], lane, options) }
+
+  var lanes = Map<Lane, List<Int>>()
+  for i, option in options {
+    invariant every lane: Lane { are_members(lanes.get(lane) else [], lane, options[..i]) }
+
+    for done, own in option.lanes {
+      invariant every lane: Lane {
+        count = if option.lanes[..done].has(lane) { i + 1 } else { i }
+        are_members(lanes.get(lane) else [], lane, options[..count])
+      }
+
+      lanes.get_or_insert(own, []).push(i)
+    }
+  }
+
+  lanes
 }
 
-spec fn is_table(options: [Option], most: [Int]) -> Bool {
-  1 <= most.size <= options.size + 1 and most[0] == 0 and every i in 0..most.size - 1 {
-    clear = clear_count(options, i)
-    is_clear_count(options, i, clear)
-      and most[i + 1] == max(most[i], most[clear] + options[i].amount)
+// No option clashes with one that comes before its first rival.
+spec fn are_first_rivals(first_rivals: [Int], options: [Option]) -> Bool {
+  first_rivals.size == options.size and every j in 0..options.size {
+    every i in 0..options.size { i >= first_rivals[j] or not options[i].clashes(options[j]) }
+  }
+}
+
+fn find_first_rivals(options: [Option]) -> List<Int> {
+  proved require is_by_end(options)
+  claim are_first_rivals(result, options)
+
+  lanes = find_lanes(options)
+  var found = List<Int>()
+  for j, option in options {
+    invariant found.size == j and every k in 0..j {
+      every i in 0..options.size { i >= found[k] or not options[i].clashes(options[k]) }
+    }
+
+    var first = j
+    for done, lane in option.lanes {
+      invariant every i in 0..options.size {
+        every own in option.lanes[..done] {
+          if i < first and options[i].lanes.has(own) { options[i].end <= option.start }
+        }
+      }
+
+      first = min(first, first_to_end_after(option.start, lanes[lane], proof_only(lane), options))
+    }
+
+    found.push(first)
+  }
+
+  found
+}
+
+fn first_to_end_after(place: Int, members: [Int], lane: ProofOnly<Lane>, options: [Option]) -> Int {
+  proved require is_by_end(options) and are_members(members, lane, options)
+  claim every i in 0..options.size {
+    if i < result and options[i].lanes.has(lane) { options[i].end <= place }
+  }
+
+  members[members.partition_point(i => options[i].end <= place)]
+}
+
+// The options are decided from the last to the first, and the first `left` are still to come.
+// `taken` has the positions of those that were chosen, and may clash with one of these.
+data Stage { left: Int, taken: List<Int> }
+
+spec fn is_blocked(options: [Option], i: Int, taken: [Int]) -> Bool {
+  0 <= i < options.size
+    and any j in taken { 0 <= j < options.size and options[i].clashes(options[j]) }
+}
+
+// The most that the first `left` options can add to those that are taken.
+spec fn most(options: [Option], left: Int, taken: [Int]) -> Int {
+  if not (0 < left <= options.size) { return 0 }
+  without = most(options, left - 1, taken)
+  if is_blocked(options, left - 1, taken) { return without }
+  max(without, options[left - 1].amount + most(options, left - 1, taken + [left - 1]))
+}
+
+spec fn Stage.worth(self, options: [Option]) -> Int { most(options, @left, @taken) }
+
+// Its next option, if it has one, may be chosen.
+spec fn Stage.is_ready(self, options: [Option]) -> Bool {
+  0 <= @left <= options.size and not is_blocked(options, @left - 1, @taken)
+}
+
+type Search { options: [Option], first_rivals: List<Int> }
+  claim are_first_rivals(@first_rivals, @options)
+
+// Works out the worth of each stage that can follow `start`.
+fn Search.weigh_from(self, start: Stage) -> Map<Stage, Int> {
+  proved require start.is_ready(@options)
+  claim every stage, worth in result { worth == stage.worth(@options) }
+
+  var worths = Map<Stage, Int>(), pending: List<Stage> = [start]
+  while pending.last() is some(stage) {
+    invariant every known, worth in worths { worth == known.worth(@options) }
+    invariant every waiting in pending { waiting.is_ready(@options) }
+
+    if stage.left == 0 {
+      worths[stage] = 0
+    } else {
+      (without, with_it) = @stages_after(stage)
+      if_left = worths.get(without) else {
+        pending.push(without)
+        continue
+      }
+
+      if_taken = worths.get(with_it) else {
+        pending.push(with_it)
+        continue
+      }
+
+      worths[stage] = max(if_left, @options[stage.left - 1].amount + if_taken)
+    }
+
+    _ = pending.pop()
+  }
+
+  worths
+}
+
+// Where leaving its next option leads, and where taking it does.
+fn Search.stages_after(self, stage: Stage) -> (Stage, Stage) {
+  next = stage.left - 1
+  (@stage_at(next, stage.taken), @stage_at(next, stage.taken + [next]))
+}
+
+// Skips the options that are blocked, and forgets those taken that can block no more. So choices
+// that differed long ago reach the same stage, which is what keeps the search small.
+fn Search.stage_at(self, left: Int, taken: [Int]) -> Stage {
+  require 0 <= left <= @options.size
+
+  claim result.left <= left and result.is_ready(@options)
+  claim result.worth(@options) == most(@options, left, taken)
+  claim block_the_same(@options, result.left, result.taken, taken)
+
+  var count = left
+  while count > 0 and taken.any(j => @options[count - 1].clashes(@options[j])) {
+    invariant 0 <= count <= left and most(@options, count, taken) == most(@options, left, taken)
+
+    count -= 1
+  }
+
+  kept = taken.filter(j => @first_rivals[j] < count)
+  proof only_blocks_matter(@options, count, kept, taken)
+  Stage { left: count, taken: kept }
+}
+
+spec fn block_the_same(options: [Option], left: Int, a: [Int], b: [Int]) -> Bool {
+  every i in 0..left { is_blocked(options, i, a) == is_blocked(options, i, b) }
+}
+
+proof fn only_blocks_matter(options: [Option], left: Int, a: [Int], b: [Int]) {
+  require 0 <= left <= options.size, block_the_same(options, left, a, b)
+  claim most(options, left, a) == most(options, left, b)
+  decreases left
+
+  if left > 0 {
+    only_blocks_matter(options, left - 1, a, b)
+    only_blocks_matter(options, left - 1, a + [left - 1], b + [left - 1])
   }
 }
 
@@ -111,27 +289,21 @@ proof fn choosing_adds(options: [Option], chosen: [Bool], i: Int, count: Int) {
   if count > 0 { choosing_adds(options, chosen, i, count - 1) }
 }
 
-proof fn unchosen_pay_nothing(options: [Option], chosen: [Bool], from: Int, to: Int) {
-  require 0 <= from <= to <= options.size == chosen.size, every i in from..to { not chosen[i] }
-  claim pay(options, chosen, to) == pay(options, chosen, from)
+proof fn unchosen_pay_nothing(options: [Option], chosen: [Bool], count: Int) {
+  require 0 <= count <= options.size == chosen.size, every i in 0..count { not chosen[i] }
+  claim pay(options, chosen, count) == 0
 
-  if from < to { unchosen_pay_nothing(options, chosen, from, to - 1) }
+  if count > 0 { unchosen_pay_nothing(options, chosen, count - 1) }
 }
 
-proof fn nothing_beats(options: [Option], most: [Int], chosen: [Bool], count: Int) {
-  require is_by_end(options), is_table(options, most), has_no_overlap(options, chosen)
-  require 0 <= count < most.size
-  claim pay(options, chosen, count) <= most[count]
-  decreases count
+proof fn nothing_beats(options: [Option], chosen: [Bool], left: Int, taken: [Int]) {
+  require has_no_clash(options, chosen), 0 <= left <= options.size
+  require every j in taken { left <= j < options.size and chosen[j] }
+  claim pay(options, chosen, left) <= most(options, left, taken)
+  decreases left
 
-  if count > 0 {
-    nothing_beats(options, most, chosen, count - 1)
-    if chosen[count - 1] {
-      clear = clear_count(options, count - 1)
-
-      // The options between those and this one overlap it, so none of them is chosen.
-      unchosen_pay_nothing(options, chosen, clear, count - 1)
-      nothing_beats(options, most, chosen, clear)
-    }
+  if left > 0 {
+    nothing_beats(options, chosen, left - 1, taken)
+    if chosen[left - 1] { nothing_beats(options, chosen, left - 1, taken + [left - 1]) }
   }
 }

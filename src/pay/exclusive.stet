@@ -2,10 +2,8 @@
 // same work, and no hour is topped up twice.
 part exclusive_rules, exclusive_lemmas
 
-import ./awards { Award, Stretch }
-import ./choice { Option }
-import ./offers { Amount }
-import ./times { Minute }
+import ./awards { Award }
+import ./choice { Lane, Option }
 import ./work { Work }
 
 pub data Ruling {
@@ -16,233 +14,102 @@ pub data Ruling {
 
 pub fn Ruling.applies(self) -> Bool { @beaten_by.is_empty() }
 
-// Returns a ruling for each award, in the same order. A tie goes to the one that ends first, and
-// then to the earlier in the list.
+// Returns a ruling for each award, in the same order. A tie goes to the one that ends first, then
+// to one in no group, and then to the earlier in the list.
 pub fn settle(earned: [Award]) -> List<Ruling> {
   proved require are_lined_up(earned)
 
   claim are_rulings_on(result, earned)
   claim is_fair(earned, applied(result))
 
-  var rulings = List<Ruling>()
-  for award in earned { rulings.push(Ruling { award, beaten_by: [] }) }
+  order = search_order(earned)
+  options = order.map(position => as_option(earned[position]))
+  proof the_order_suits_the_search(earned, order, options)
+  is_chosen = choice.best(options)
 
-  settle_groups(edit rulings, earned)
-  spec chosen = applied(rulings)
-  keep_highest_top_ups(edit rulings, earned)
-  proof one_top_up_keeps_the_rules(earned, chosen, applied(rulings))
+  rulings = rule_on(earned, order, is_chosen, choice.rivals(options, is_chosen))
+  proof the_best_options_are_fair(earned, order, options, is_chosen, applied(rulings))
   rulings
 }
 
-fn settle_groups(edit rulings: List<Ruling>, earned: [Award]) {
-  proved require are_lined_up(earned) and are_rulings_on(rulings, earned)
-  proved require every ruling in rulings { ruling.applies() }
+// `is_chosen` and `rivals` are about the awards as `order` lists them.
+fn rule_on(earned: [Award], order: [Int], is_chosen: [Bool], rivals: [List<Int>]) -> List<Ruling> {
+  proved require is_order_of(order, earned) and is_chosen.size == order.size
 
-  claim are_rulings_on(rulings, earned)
-  claim every i in 0..earned.size {
-    if earned[i].offer.exclusive_group is none { rulings[i].applies() }
+  claim are_rulings_on(result, earned) and in_order(applied(result), order) == is_chosen
+
+  var rulings = List<Ruling>()
+  for award in earned { rulings.push(Ruling { award, beaten_by: [] }) }
+
+  proof an_order_has_each_once(order, earned)
+  for i, position in order {
+    invariant are_rulings_on(rulings, earned)
+    invariant every k in 0..order.size { rulings[order[k]].applies() == (k >= i or is_chosen[k]) }
+
+    if is_chosen[i] { continue }
+    rulings[position].beaten_by = name_offers(earned, rivals[i].map(rival => order[rival]))
   }
 
-  claim every group: Text { is_best_choice(earned, group, applied(rulings)) }
-
-  counted = earned.map(award => award.offer.exclusive_group is none)
-  assured = highest_top_ups(earned, counted)
-  groups = find_groups(earned)
-  for group, members in groups {
-    invariant every i in 0..earned.size {
-      rulings[i].applies() or (earned[i].offer.exclusive_group is some(own) and not _rest.has(own))
-    }
-
-    invariant every done: Text {
-      if groups.has(done) and not _rest.has(done) { is_best_choice(earned, done, applied(rulings)) }
-    }
-
-    spec before = applied(rulings)
-    settle_group(edit rulings, earned, proof_only(group), members, assured)
-    prove every other: Text {
-      if other != group and is_best_choice(earned, other, before) {
-        is_best_choice(earned, other, applied(rulings))
-      }
-    } by {
-      only_members_matter(earned, other, before, applied(rulings))
-    }
-  }
-
-  prove every group: Text {
-    if not groups.has(group) { is_best_choice(earned, group, applied(rulings)) }
-  } by {
-    an_empty_group_is_settled(earned, group, applied(rulings))
-  }
+  rulings
 }
 
-// The positions of each group's awards.
-fn find_groups(earned: [Award]) -> Map<Text, List<Int>> {
-  claim every group: Text {
-    (result.get(group) else []) == members_of(earned, group, earned.size)
-  }
-
-  var groups = Map<Text, List<Int>>()
-  for i, award in earned {
-    invariant every group: Text { (groups.get(group) else []) == members_of(earned, group, i) }
-
-    if award.offer.exclusive_group is some(group) { groups.get_or_insert(group, []).push(i) }
-  }
-
-  groups
-}
-
-fn keep_highest_top_ups(edit rulings: List<Ruling>, earned: [Award]) {
-  proved require are_rulings_on(rulings, earned)
-
-  claim are_rulings_on(rulings, earned)
-  claim keeps_one_top_up(earned, applied(old rulings), applied(rulings))
-
-  counted = rulings.map(ruling => ruling.applies())
-  highest = highest_top_ups(earned, counted)
-  for i, award in earned {
-    if counted[i] and topped_up_hour(award) is some(hour) and highest[hour] != i {
-      rulings[i].beaten_by.push(earned[highest[hour]].offer.name)
-    }
-  }
-}
-
-fn topped_up_hour(award: Award) -> Minute? {
-  if award.offer.terms is :guarantee(_) { award.stretch.from } else { none }
-}
-
-// For each hour, the position of its highest top-up among the awards that are counted.
-fn highest_top_ups(earned: [Award], counted: [Bool]) -> Map<Minute, Int> {
-  require counted.size == earned.size
-  claim are_highest(result, earned, counted, earned.size)
-
-  var highest = Map<Minute, Int>()
-  for i, award in earned {
-    hour = topped_up_hour(award) else continue
-    if not counted[i] { continue }
-    if highest.get(hour) is some(other) and earned[other].amount >= award.amount { continue }
-    highest[hour] = i
-  }
-
-  highest
-}
-
-data Entry { position: Int, option: Option }
-
-// `assured` has the top-ups that are in no group. The rider gets those whatever is chosen here, so
-// another top-up for such an hour is only worth what it adds.
-fn settle_group(
-  edit rulings: List<Ruling>,
-  earned: [Award],
-  group: ProofOnly<Text>,
-  members: [Int],
-  assured: Map<Minute, Int>,
-) {
-  proved require are_lined_up(earned)
-    and are_rulings_on(rulings, earned)
-    and are_assured(assured, earned)
-  proved require members == members_of(earned, group, earned.size)
-  proved require every i in 0..earned.size {
-    if is_in(earned[i], group) { rulings[i].applies() }
-  }
-
-  claim are_rulings_on(rulings, earned) and is_best_choice(earned, group, applied(rulings))
-  claim every i in 0..earned.size {
-    is_in(earned[i], group) or rulings[i].applies() == (old rulings)[i].applies()
-  }
-
-  var entries = weigh(edit rulings, earned, members, assured)
-  spec unsorted = entries
-  entries.sort_by(entry => entry.option.end)
-  proof sorting_keeps_the_entries(earned, group, unsorted, entries)
-  is_chosen = choice.best(entries.map(entry => entry.option))
-  set_aside_unchosen(edit rulings, earned, entries, is_chosen)
-  proof best_entries_are_best(earned, group, unsorted, entries, is_chosen, applied(rulings))
-}
-
-// Returns the members that are worth something, and sets the others aside.
-fn weigh(
-  edit rulings: List<Ruling>,
-  earned: [Award],
-  members: [Int],
-  assured: Map<Minute, Int>,
-) -> List<Entry> {
-  proved require are_rulings_on(rulings, earned) and are_assured(assured, earned)
-
-  claim are_rulings_on(rulings, earned) and are_entries_of(result, earned, members)
-  claim every i in 0..earned.size {
-    rulings[i].applies()
-      == ((old rulings)[i].applies() and (worth(earned, i) > 0 or not members.has(i)))
-  }
-
-  var entries = List<Entry>()
-  for done, position in members {
-    invariant every i in 0..earned.size {
-      rulings[i].applies()
-        == ((old rulings)[i].applies() and (worth(earned, i) > 0 or not members[..done].has(i)))
-    }
-
-    award = earned[position]
-    proof worth_by_lookup(earned, assured, position)
-    var gain = award.amount
-    if topped_up_hour(award) is some(hour) and assured.get(hour) is some(other) {
-      gain = Amount.of(award.amount - earned[other].amount) else {
-        rulings[position].beaten_by.push(earned[other].offer.name)
-        continue
-      }
-    }
-
-    entries.push(Entry { position, option: as_option(award.stretch, gain) })
-  }
-
-  entries
-}
-
-fn set_aside_unchosen(
-  edit rulings: List<Ruling>,
-  earned: [Award],
-  entries: [Entry],
-  is_chosen: [Bool],
-) {
-  proved require are_rulings_on(rulings, earned) and is_chosen.size == entries.size
-
-  claim are_rulings_on(rulings, earned)
-  claim every k in 0..earned.size {
-    rulings[k].applies()
-      == ((old rulings)[k].applies() and not is_left_out(k, entries, is_chosen, entries.size))
-  }
-
-  var winners = List<Entry>()
-  for i, entry in entries {
-    if is_chosen[i] { winners.push(entry) }
-  }
-
-  for i, entry in entries {
-    invariant every k in 0..earned.size {
-      rulings[k].applies()
-        == ((old rulings)[k].applies() and not is_left_out(k, entries, is_chosen, i))
-    }
-
-    if not is_chosen[i] {
-      rulings[entry.position].beaten_by = name_rivals(entry, winners, earned)
-    }
-  }
-}
-
-fn name_rivals(loser: Entry, winners: [Entry], earned: [Award]) -> List<Text> {
+fn name_offers(earned: [Award], positions: [Int]) -> List<Text> {
   claim not result.is_empty()
 
-  first = winners.partition_point(winner => winner.option.end <= loser.option.start)
-  end = winners.partition_point(winner => winner.option.start < loser.option.end)
-  if first >= end { panic("the best choice only leaves out what overlaps it") }
-
   var names = List<Text>()
-  for winner in winners[first..end] { names.push_unique(earned[winner.position].offer.name) }
+  for position in positions { names.push_unique(earned[position].offer.name) }
+  if names.is_empty() {
+    panic("the best choice only leaves out what clashes with it")
+  }
+
   names
 }
+
+// The positions of the awards, in an order that suits `choice.best`. Its work multiplies with each
+// group whose awards are mixed in among another's, and only the groups with a top-up have to be.
+fn search_order(earned: [Award]) -> List<Int> {
+  proved require are_lined_up(earned)
+  claim is_order_of(result, earned) and keeps_lanes_by_end(result, earned)
+
+  var mixed = Set<Text>()
+  for award in earned {
+    if award.offer.terms is :guarantee(_) { mixed.add(group_of(award)) }
+  }
+
+  turns = earned.map(award => {
+    group = group_of(award)
+    Turn {
+      batch: if mixed.has(group) { "" } else { group },
+      end: Int(award.stretch.to) + award.stretch.end,
+      has_group: group != "",
+      group: if award.offer.terms is :guarantee(_) { "" } else { group },
+    }
+  })
+
+  List.filled_by(earned.size, i => i).sorted_by(i => turns[i])
+}
+
+// A top-up's `group` is left empty, so that it never decides a tie.
+data Turn { batch: Str, end: Int, has_group: Bool, group: Str }
+Turn is Ordered
+
+fn group_of(award: Award) -> Str { award.offer.exclusive_group else "" }
 
 // Lays the rider's work along a line that has a place for each minute and for each order. Stretches
 // overlap on it if they share an order, or if one reaches into the other's guaranteed hour. Two
 // orders that were accepted in the same minute stay apart.
-fn as_option(stretch: Stretch, amount: Amount) -> Option {
-  Option { start: Int(stretch.from) + stretch.first, end: Int(stretch.to) + stretch.end, amount }
+fn as_option(award: Award) -> Option {
+  claim stands_for(result, award)
+
+  var lanes = List<Lane>()
+  if award.offer.exclusive_group is some(group) { lanes.push(:group(group)) }
+  if award.offer.terms is :guarantee(_) { lanes.push(:hour(award.stretch.from)) }
+
+  stretch = award.stretch
+  Option {
+    lanes,
+    start: Int(stretch.from) + stretch.first,
+    end: Int(stretch.to) + stretch.end,
+    amount: award.amount,
+  }
 }

@@ -1,4 +1,4 @@
-// Why choosing among options on a line gives each group its best choice of bonuses.
+// Why choosing among options on a line gives a rider her best choice of bonuses.
 part of exclusive
 
 spec fn line_start(award: Award) -> Int { Int(award.stretch.from) + award.stretch.first }
@@ -7,6 +7,7 @@ spec fn line_end(award: Award) -> Int { Int(award.stretch.to) + award.stretch.en
 
 spec fn line_up(a: Award, b: Award) -> Bool {
   share_work(a, b) == (line_start(a) < line_end(b) and line_start(b) < line_end(a))
+    and (line_end(a) == line_end(b) or not are_for_one_hour(a, b))
 }
 
 // Any two overlap on the line of `as_option` just if they're for the same work.
@@ -44,277 +45,188 @@ pub proof fn one_riders_awards_line_up(earned: [Award], work: Work) {
   }
 }
 
-// `highest` has each hour's highest top-up, of those that are counted among the first `count`.
-spec fn are_highest(
-  highest: Map<Minute, Int>,
+spec fn is_in_lane(award: Award, lane: Lane) -> Bool {
+  match lane {
+    :group(name) => award.offer.exclusive_group is some(own) and own == name
+    :hour(from) => is_top_up(award) and award.stretch.from == from
+  }
+}
+
+spec fn stands_for(option: Option, award: Award) -> Bool {
+  option.start == line_start(award)
+    and option.end == line_end(award)
+    and option.amount == award.amount
+    and every lane: Lane { option.lanes.has(lane) == is_in_lane(award, lane) }
+}
+
+spec fn share_a_lane(a: Award, b: Award) -> Bool {
+  are_in_one_group(a, b) or are_for_one_hour(a, b)
+}
+
+proof fn options_clash_as_awards_do(a: Award, b: Award, for_a: Option, for_b: Option) {
+  require stands_for(for_a, a), stands_for(for_b, b), line_up(a, b)
+  require Int(a.stretch.from) <= last_minute(a), Int(b.stretch.from) <= last_minute(b)
+  claim for_a.shares_a_lane(for_b) == share_a_lane(a, b)
+  claim for_a.clashes(for_b) == exclude_each_other(a, b)
+
+  if is_top_up(a) {
+    prove for_a.lanes.has(:hour(a.stretch.from))
+    prove for_b.lanes.has(:hour(a.stretch.from)) == are_for_one_hour(a, b)
+  }
+
+  if a.offer.exclusive_group is some(name) {
+    prove for_a.lanes.has(:group(name)) and for_b.lanes.has(:group(name)) == are_in_one_group(a, b)
+  }
+}
+
+spec fn is_order_of(order: [Int], earned: [Award]) -> Bool {
+  is_permutation(order, range_list(0, earned.size))
+}
+
+proof fn an_order_has_each_once(order: [Int], earned: [Award]) {
+  require is_order_of(order, earned)
+  claim order.size == earned.size and every position in order { 0 <= position < earned.size }
+  claim every position in 0..earned.size { order.has(position) }
+  claim every j in 0..order.size {
+    every i in 0..j { order[i] != order[j] }
+  }
+
+  permutation_distinct(order, range_list(0, earned.size), i => i)
+  prove every position in 0..earned.size { range_list(0, earned.size)[position] == position }
+}
+
+spec fn keeps_lanes_by_end(order: [Int], earned: [Award]) -> Bool {
+  every j in 0..order.size {
+    every i in 0..j {
+      if earned.get(order[i]) is some(a)
+          and earned.get(order[j]) is some(b)
+          and share_a_lane(a, b) {
+        line_end(a) <= line_end(b)
+      }
+    }
+  }
+}
+
+spec fn stand_for(options: [Option], order: [Int], earned: [Award]) -> Bool {
+  options.size == order.size and every i in 0..order.size {
+    0 <= order[i] < earned.size and stands_for(options[i], earned[order[i]])
+  }
+}
+
+proof fn the_order_suits_the_search(earned: [Award], order: [Int], options: [Option]) {
+  require are_lined_up(earned), stand_for(options, order, earned), keeps_lanes_by_end(order, earned)
+  claim choice.is_by_end(options)
+
+  prove every j in 0..options.size {
+    every i in 0..j {
+      options[i].shares_a_lane(options[j]) == share_a_lane(earned[order[i]], earned[order[j]])
+    }
+  } by {
+    options_clash_as_awards_do(earned[order[i]], earned[order[j]], options[i], options[j])
+  }
+}
+
+// A choice of awards, as a choice of options.
+spec fn in_order(chosen: [Bool], order: [Int]) -> [Bool] {
+  order.map(position => 0 <= position < chosen.size and chosen[position])
+}
+
+proof fn options_allow_what_awards_do(
   earned: [Award],
-  counted: [Bool],
+  order: [Int],
+  options: [Option],
+  chosen: [Bool],
+) {
+  require are_lined_up(earned), is_order_of(order, earned), stand_for(options, order, earned)
+  require chosen.size == earned.size
+  claim choice.has_no_clash(options, in_order(chosen, order)) == pays_nothing_twice(earned, chosen)
+
+  an_order_has_each_once(order, earned)
+  prove every j in 0..options.size {
+    every i in 0..options.size {
+      options[i].clashes(options[j]) == exclude_each_other(earned[order[i]], earned[order[j]])
+    }
+  } by {
+    options_clash_as_awards_do(earned[order[i]], earned[order[j]], options[i], options[j])
+  }
+}
+
+proof fn options_pay_as_awards_do(
+  earned: [Award],
+  order: [Int],
+  options: [Option],
+  chosen: [Bool],
   count: Int,
-) -> Bool {
-  0 <= count <= earned.size == counted.size
-    and every hour, i in highest {
-      0 <= i < count and counted[i] and topped_up_hour(earned[i]) == hour
-    }
-    and every i in 0..count {
-      if counted[i] and topped_up_hour(earned[i]) is some(hour) {
-        highest.get(hour) is some(top)
-          and 0 <= top < count
-          and earned[top].amount >= earned[i].amount
-      }
-    }
-}
-
-spec fn are_assured(assured: Map<Minute, Int>, earned: [Award]) -> Bool {
-  are_highest(
-    assured,
-    earned,
-    earned.map(award => award.offer.exclusive_group is none),
-    earned.size,
-  )
-}
-
-proof fn assured_pay_is_the_highest(earned: [Award], award: Award, count: Int) {
-  require 0 <= count <= earned.size
-
-  spec pay = assured_pay(earned, award, count)
-  claim every i in 0..count {
-    if earned[i].offer.exclusive_group is none and are_for_one_hour(award, earned[i]) {
-      earned[i].amount <= pay
-    }
-  }
-
-  claim pay == 0 or any i in 0..count {
-    earned[i].offer.exclusive_group is none
-      and are_for_one_hour(award, earned[i])
-      and earned[i].amount == pay
-  }
-
-  if count > 0 { assured_pay_is_the_highest(earned, award, count - 1) }
-}
-
-proof fn worth_by_lookup(earned: [Award], assured: Map<Minute, Int>, i: Int) {
-  require are_assured(assured, earned), 0 <= i < earned.size
-  claim if topped_up_hour(earned[i]) is some(hour) and assured.get(hour) is some(other) {
-    0 <= other < earned.size and worth(earned, i) == earned[i].amount - earned[other].amount
-  } else {
-    worth(earned, i) == earned[i].amount
-  }
-
-  assured_pay_is_the_highest(earned, earned[i], earned.size)
-}
-
-spec fn Entry.is_of(self, earned: [Award]) -> Bool {
-  0 <= @position < earned.size
-    and @option.start == line_start(earned[@position])
-    and @option.end == line_end(earned[@position])
-    and @option.amount == worth(earned, @position)
-}
-
-spec fn are_entries_of(entries: [Entry], earned: [Award], members: [Int]) -> Bool {
-  entries.map(entry => entry.position) == members.filter(i => worth(earned, i) > 0)
-    and every entry in entries { entry.is_of(earned) }
-}
-
-// There's one for each of the group's awards that's worth something, in any order.
-spec fn stand_for(entries: [Entry], earned: [Award], group: Text) -> Bool {
-  (every entry in entries { entry.is_of(earned) and is_in(earned[entry.position], group) })
-    and every j in 0..entries.size {
-      every i in 0..j { entries[i].position != entries[j].position }
-    }
-    and every i in 0..earned.size {
-      if is_in(earned[i], group) and worth(earned, i) > 0 {
-        any entry in entries { entry.position == i }
-      }
-    }
-}
-
-proof fn sorting_keeps_the_entries(
-  earned: [Award],
-  group: Text,
-  unsorted: [Entry],
-  entries: [Entry],
 ) {
-  require are_entries_of(unsorted, earned, members_of(earned, group, earned.size))
-  require is_permutation(entries, unsorted)
-  claim stand_for(entries, earned, group)
+  require stand_for(options, order, earned), chosen.size == earned.size, 0 <= count <= order.size
+  claim choice.pay(options, in_order(chosen, order), count)
+    == order[..count].sum(i => amount_if_chosen(earned, chosen, i))
 
-  prove stand_for(unsorted, earned, group)
-}
-
-// One of the first `count` entries is for award `position`, and isn't chosen.
-spec fn is_left_out(position: Int, entries: [Entry], is_chosen: [Bool], count: Int) -> Bool {
-  count <= entries.size == is_chosen.size
-    and any i in 0..count { entries[i].position == position and not is_chosen[i] }
-}
-
-// A choice of awards, as a choice of entries.
-spec fn of_entries(entries: [Entry], chosen: [Bool]) -> [Bool] {
-  entries.map(entry => 0 <= entry.position < chosen.size and chosen[entry.position])
-}
-
-proof fn options_pay_their_worth(earned: [Award], entries: [Entry], chosen: [Bool], count: Int) {
-  require 0 <= count <= entries.size, every entry in entries { entry.is_of(earned) }
-  claim choice.pay(entries.map(entry => entry.option), of_entries(entries, chosen), count)
-    == entries[..count].sum(entry => worth_if_chosen(earned, chosen, entry.position))
-
-  if count > 0 { options_pay_their_worth(earned, entries, chosen, count - 1) }
-}
-
-proof fn the_worthless_add_nothing(earned: [Award], members: [Int], chosen: [Bool]) {
-  spec all = members.sum(i => worth_if_chosen(earned, chosen, i))
-  spec worthy =
-    members.filter(i => worth(earned, i) > 0).sum(i => worth_if_chosen(earned, chosen, i))
-  claim all <= worthy
-  claim if every i in members { worth_if_chosen(earned, chosen, i) >= 0 } { all == worthy }
-
-  if members.size > 0 {
-    the_worthless_add_nothing(earned, members[..members.size - 1], chosen)
+  if count > 0 {
+    options_pay_as_awards_do(earned, order, options, chosen, count - 1)
   }
 }
 
-proof fn entries_pay_as_the_group(
+proof fn the_best_options_are_fair(
   earned: [Award],
-  group: Text,
-  unsorted: [Entry],
-  entries: [Entry],
-  chosen: [Bool],
-) {
-  spec members = members_of(earned, group, earned.size)
-
-  require are_entries_of(unsorted, earned, members), is_permutation(entries, unsorted)
-
-  spec pay =
-    choice.pay(entries.map(entry => entry.option), of_entries(entries, chosen), entries.size)
-  claim group_pay(earned, group, chosen) <= pay
-  claim if every i in members { worth_if_chosen(earned, chosen, i) >= 0 } {
-    group_pay(earned, group, chosen) == pay
-  }
-
-  options_pay_their_worth(earned, entries, chosen, entries.size)
-  prove pay == unsorted.map(entry => entry.position).sum(i => worth_if_chosen(earned, chosen, i))
-  the_worthless_add_nothing(earned, members, chosen)
-}
-
-proof fn allowed_entries_dont_overlap(
-  earned: [Award],
-  group: Text,
-  entries: [Entry],
-  chosen: [Bool],
-) {
-  require are_lined_up(earned), stand_for(entries, earned, group), is_allowed(earned, group, chosen)
-  claim choice.has_no_overlap(entries.map(entry => entry.option), of_entries(entries, chosen))
-}
-
-proof fn separate_entries_are_allowed(
-  earned: [Award],
-  group: Text,
-  entries: [Entry],
-  chosen: [Bool],
-) {
-  require are_lined_up(earned), stand_for(entries, earned, group), chosen.size == earned.size
-  require choice.has_no_overlap(entries.map(entry => entry.option), of_entries(entries, chosen))
-  require every i in 0..earned.size {
-    if chosen[i] and is_in(earned[i], group) { worth(earned, i) > 0 }
-  }
-
-  claim is_allowed(earned, group, chosen)
-}
-
-proof fn best_entries_are_best(
-  earned: [Award],
-  group: Text,
-  unsorted: [Entry],
-  entries: [Entry],
+  order: [Int],
+  options: [Option],
   is_chosen: [Bool],
   chosen: [Bool],
 ) {
-  spec options = entries.map(entry => entry.option)
-
-  require are_lined_up(earned), stand_for(entries, earned, group), entries.size <= 1 << 48
-  require are_entries_of(unsorted, earned, members_of(earned, group, earned.size))
-  require is_permutation(entries, unsorted), choice.has_no_overlap(options, is_chosen)
+  require are_lined_up(earned), is_order_of(order, earned), stand_for(options, order, earned)
+  require chosen.size == earned.size <= 1 << 48, in_order(chosen, order) == is_chosen
+  require choice.has_no_clash(options, is_chosen)
   require every other: List<Bool> {
-    if choice.has_no_overlap(options, other) {
+    if choice.has_no_clash(options, other) {
       choice.pay(options, other, options.size) <= choice.pay(options, is_chosen, options.size)
     }
   }
 
-  require chosen.size == earned.size and every i in 0..earned.size {
-    if is_in(earned[i], group) {
-      chosen[i] == (worth(earned, i) > 0 and not is_left_out(i, entries, is_chosen, entries.size))
-    }
-  }
+  claim is_fair(earned, chosen)
 
-  claim is_best_choice(earned, group, chosen)
-
-  prove of_entries(entries, chosen) == is_chosen
-  separate_entries_are_allowed(earned, group, entries, chosen)
-  entries_pay_as_the_group(earned, group, unsorted, entries, chosen)
+  options_allow_what_awards_do(earned, order, options, chosen)
+  options_pay_as_awards_do(earned, order, options, chosen, order.size)
   prove every other: List<Bool> {
-    if is_allowed(earned, group, other) {
-      group_pay(earned, group, other) <= group_pay(earned, group, chosen)
-    }
+    if pays_nothing_twice(earned, other) { pay(earned, other) <= pay(earned, chosen) }
   } by {
-    allowed_entries_dont_overlap(earned, group, entries, other)
-    entries_pay_as_the_group(earned, group, unsorted, entries, other)
+    options_allow_what_awards_do(earned, order, options, other)
+    options_pay_as_awards_do(earned, order, options, other, order.size)
+  }
+
+  prove every i in 0..earned.size {
+    if earned[i].offer.exclusive_group is none { is_made_good(earned, chosen, i) }
+  } by {
+    the_best_choice_makes_good(earned, chosen, i)
   }
 }
 
-proof fn only_members_matter(earned: [Award], group: Text, before: [Bool], after: [Bool]) {
-  require is_best_choice(earned, group, before), before.size == after.size == earned.size
-  require every i in 0..earned.size {
-    if is_in(earned[i], group) { after[i] == before[i] }
-  }
+proof fn changing_one(earned: [Award], chosen: [Bool], i: Int, is_chosen: Bool, count: Int) {
+  require 0 <= i < earned.size == chosen.size, 0 <= count <= earned.size
 
-  claim is_best_choice(earned, group, after)
+  spec changed = chosen.with_item_at(i, is_chosen)
+  spec rise = amount_if_chosen(earned, changed, i) - amount_if_chosen(earned, chosen, i)
+  claim range_list(0, count).sum(k => amount_if_chosen(earned, changed, k))
+    == range_list(0, count).sum(k => amount_if_chosen(earned, chosen, k))
+      + if i < count { rise } else { 0 }
 
-  prove group_pay(earned, group, after) == group_pay(earned, group, before)
+  if count > 0 { changing_one(earned, chosen, i, is_chosen, count - 1) }
 }
 
-proof fn an_empty_group_is_settled(earned: [Award], group: Text, chosen: [Bool]) {
-  require members_of(earned, group, earned.size).is_empty(), chosen.size == earned.size
-  claim is_best_choice(earned, group, chosen)
-}
+// Otherwise it would pay more with award `i`, in place of any top-up for the same hour.
+proof fn the_best_choice_makes_good(earned: [Award], chosen: [Bool], i: Int) {
+  require pays_nothing_twice(earned, chosen), pays_the_most(earned, chosen)
+  require 0 <= i < earned.size <= 1 << 48, earned[i].offer.exclusive_group is none
+  claim is_made_good(earned, chosen, i)
 
-// `after` is `before`, less the top-ups that give way to another for the same hour.
-spec fn keeps_one_top_up(earned: [Award], before: [Bool], after: [Bool]) -> Bool {
-  before.size == earned.size
-    and tops_up_no_hour_twice(earned, after)
-    and every i in 0..earned.size {
-      if before[i] { is_made_good(earned, after, i) } else { not after[i] }
-    }
-}
-
-proof fn a_lone_group_keeps_its_top_ups(
-  earned: [Award],
-  group: Text,
-  before: [Bool],
-  after: [Bool],
-  i: Int,
-) {
-  require are_lined_up(earned),
-    is_best_choice(earned, group, before),
-    keeps_one_top_up(earned, before, after)
-  require not shares_an_hour_with_another_group(earned, group)
-  require 0 <= i < earned.size, is_in(earned[i], group)
-  claim after[i] == before[i]
-
-  assured_pay_is_the_highest(earned, earned[i], earned.size)
-}
-
-proof fn one_top_up_keeps_the_rules(earned: [Award], before: [Bool], after: [Bool]) {
-  require are_lined_up(earned), keeps_one_top_up(earned, before, after)
-  require every group: Text { is_best_choice(earned, group, before) }
-  claim pays_nothing_twice(earned, after)
-  claim every group: Text {
-    if not shares_an_hour_with_another_group(earned, group) { is_best_choice(earned, group, after) }
-  } by {
-    prove every i in 0..earned.size {
-      if is_in(earned[i], group) { after[i] == before[i] }
-    } by {
-      a_lone_group_keeps_its_top_ups(earned, group, before, after, i)
-    }
-
-    only_members_matter(earned, group, before, after)
+  if not chosen[i] {
+    found = range_list(0, earned.size).find_where(
+      j => 0 <= j < earned.size and chosen[j] and are_for_one_hour(earned[i], earned[j])
+    )
+    rival = found else i
+    without = chosen.with_item_at(rival, false)
+    changing_one(earned, chosen, rival, false, earned.size)
+    changing_one(earned, without, i, true, earned.size)
+    prove pays_nothing_twice(earned, without.with_item_at(i, true))
   }
 }

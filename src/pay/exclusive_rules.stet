@@ -10,8 +10,8 @@ pub spec fn are_rulings_on(rulings: [Ruling], earned: [Award]) -> Bool {
 
 spec fn is_top_up(award: Award) -> Bool { award.offer.terms is :guarantee(_) }
 
-spec fn is_in(award: Award, group: Text) -> Bool {
-  award.offer.exclusive_group is some(own) and own == group
+spec fn are_in_one_group(a: Award, b: Award) -> Bool {
+  a.offer.exclusive_group is not none and a.offer.exclusive_group == b.offer.exclusive_group
 }
 
 spec fn are_for_one_hour(a: Award, b: Award) -> Bool {
@@ -31,31 +31,16 @@ spec fn share_work(a: Award, b: Award) -> Bool {
   }
 }
 
-// It has no two bonuses of this group for the same work.
-spec fn is_allowed(earned: [Award], group: Text, chosen: [Bool]) -> Bool {
-  chosen.size == earned.size and every i in 0..earned.size {
-    every j in 0..earned.size {
-      if i != j
-          and chosen[i]
-          and chosen[j]
-          and is_in(earned[i], group)
-          and is_in(earned[j], group) {
-        not share_work(earned[i], earned[j])
-      }
-    }
-  }
-}
-
-spec fn tops_up_no_hour_twice(earned: [Award], chosen: [Bool]) -> Bool {
-  chosen.size == earned.size and every j in 0..earned.size {
-    every i in 0..j {
-      not (chosen[i] and chosen[j] and are_for_one_hour(earned[i], earned[j]))
-    }
-  }
+spec fn exclude_each_other(a: Award, b: Award) -> Bool {
+  are_for_one_hour(a, b) or (are_in_one_group(a, b) and share_work(a, b))
 }
 
 spec fn pays_nothing_twice(earned: [Award], chosen: [Bool]) -> Bool {
-  tops_up_no_hour_twice(earned, chosen) and every group: Text { is_allowed(earned, group, chosen) }
+  chosen.size == earned.size and every i in 0..earned.size {
+    every j in 0..earned.size {
+      if i != j and chosen[i] and chosen[j] { not exclude_each_other(earned[i], earned[j]) }
+    }
+  }
 }
 
 // Award `i` is chosen, or else a top-up for the same hour that's at least as high.
@@ -69,59 +54,6 @@ spec fn is_made_good(earned: [Award], chosen: [Bool], i: Int) -> Bool {
 spec fn keeps_the_ungrouped(earned: [Award], chosen: [Bool]) -> Bool {
   every i in 0..earned.size {
     if earned[i].offer.exclusive_group is none { is_made_good(earned, chosen, i) }
-  }
-}
-
-// The highest top-up for this award's hour that's in no group, among the first `count`.
-spec fn assured_pay(earned: [Award], award: Award, count: Int) -> Int {
-  if not (0 < count <= earned.size) { return 0 }
-  other = earned[count - 1]
-  is_assured = other.offer.exclusive_group is none and are_for_one_hour(award, other)
-  max(assured_pay(earned, award, count - 1), if is_assured { Int(other.amount) } else { 0 })
-}
-
-// What choosing award `i` adds to the rider's pay.
-spec fn worth(earned: [Award], i: Int) -> Int {
-  award = earned.get(i) else return 0
-  award.amount - assured_pay(earned, award, earned.size)
-}
-
-// The positions of the group's awards, among the first `count`.
-spec fn members_of(earned: [Award], group: Text, count: Int) -> [Int] {
-  range_list(0, count).filter(i => 0 <= i < earned.size and is_in(earned[i], group))
-}
-
-spec fn worth_if_chosen(earned: [Award], chosen: [Bool], i: Int) -> Int {
-  if 0 <= i < chosen.size and chosen[i] { worth(earned, i) } else { 0 }
-}
-
-spec fn group_pay(earned: [Award], group: Text, chosen: [Bool]) -> Int {
-  members_of(earned, group, earned.size).sum(i => worth_if_chosen(earned, chosen, i))
-}
-
-// It's allowed, each of its bonuses adds something, and no other that's allowed pays more.
-spec fn is_best_choice(earned: [Award], group: Text, chosen: [Bool]) -> Bool {
-  opaque
-
-  is_allowed(earned, group, chosen)
-    and every i in 0..earned.size {
-      if chosen[i] and is_in(earned[i], group) { worth(earned, i) > 0 }
-    }
-    and every other: List<Bool> {
-      if is_allowed(earned, group, other) {
-        group_pay(earned, group, other) <= group_pay(earned, group, chosen)
-      }
-    }
-}
-
-// Then the other group's top-up may displace this one's, after each has made its choice.
-spec fn shares_an_hour_with_another_group(earned: [Award], group: Text) -> Bool {
-  any own in earned {
-    is_in(own, group) and any other in earned {
-      are_for_one_hour(own, other)
-        and other.offer.exclusive_group is not none
-        and not is_in(other, group)
-    }
   }
 }
 
@@ -146,7 +78,4 @@ pub spec fn is_fair(earned: [Award], chosen: [Bool]) -> Bool {
   pays_nothing_twice(earned, chosen)
     and keeps_the_ungrouped(earned, chosen)
     and pays_the_most(earned, chosen)
-    and every group: Text {
-      is_best_choice(earned, group, chosen) or shares_an_hour_with_another_group(earned, group)
-    }
 }

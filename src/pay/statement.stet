@@ -79,7 +79,7 @@ pub fn draw_up(dates: [Date], published: [Offer], work: Work, payouts: [Payout] 
   claim earnings.are_owed(owed, published, work) and exclusive.are_rulings_on(outcome, owed)
   claim every day in result.days { day.lists(outcome, work) }
 
-  // Those that apply never pay twice for the same work, and are each group's best choice.
+  // Those that apply never pay twice for the same work, and no other such choice pays more.
   claim exclusive.is_fair(owed, exclusive.applied(outcome))
 
   // A delivery's near misses are true, and no higher rate is left out.

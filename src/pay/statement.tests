@@ -221,6 +221,16 @@ test "an hour gets the lower top-up, if that frees the other group to pay more" 
   expect day.amounts() == [24_000, 30_000]
 }
 
+test "many groups with no top-up are settled at once, though their streaks overlap" {
+  var published = List<Offer>()
+  for i in 0..40 {
+    streak = offer(2 * i, :streak([three_in_a_row()]), at(13))
+    published += [streak, each_order(2 * i + 1, 1000)].map(made => made.grouped("group {i}"))
+  }
+
+  expect on_monday(orders_from("ddd"), [], published).amounts() == [9000; 40]
+}
+
 // ## Near misses
 
 fn Day.misses(self) -> List<Text> {

@@ -502,10 +502,7 @@ fn enter_record(rider: TestClient, path: Str, id: Int, record: Str) {
 
 // The route loads only the records that can affect the dates asked for. This compares it with a
 // statement that's drawn up from them all.
-test "a day is the same whichever dates are asked for" (seed: u32) {
-  set_time_limit(5m)
-  var rng = random.new(seed)
-  week = weeks.some_week(edit rng)
+fn expect_same_for_any_dates(week: weeks.Week, edit rng: Rng) {
   dates = weeks.dates()
   days =
     statement.draw_up(dates, week.published, Work(week.orders, week.periods), week.payouts).days
@@ -522,6 +519,20 @@ test "a day is the same whichever dates are asked for" (seed: u32) {
       }
     }
   })
+}
+
+test "a day is the same whichever dates are asked for" (seed: u32) {
+  set_time_limit(5m)
+  var rng = random.new(seed)
+  week = weeks.some_week(edit rng)
+  expect_same_for_any_dates(week, edit rng)
+}
+
+test "a day is the same even if groups link it to the whole week" (seed: u32) {
+  set_time_limit(5m)
+  var rng = random.new(seed)
+  week = weeks.some_linked_week(edit rng)
+  expect_same_for_any_dates(week, edit rng)
 }
 
 // ## Limits and access

@@ -9,8 +9,11 @@ import ./offer_routes
 import ./payout_routes
 import ./work_routes
 import ./pay/awards
+import ./pay/links
+import ./pay/offers { Offer }
 import ./pay/statement { Statement }
-import ./pay/times { Span }
+import ./pay/times { Minute, Span }
+import ./pay/work { Work }
 
 pub fn add_routes(edit router: http.Router<Text>) { router.read("GET /statement", show_statement) }
 
@@ -19,16 +22,29 @@ fn show_statement(rider: Rider, request: http.Request, dates: Dates) -> Statemen
   error.check(span.size() <= 31 * times.day, "A statement covers at most 31 days.")
 
   (published, rider_work, payouts) = db.snapshot(tx => {
-    reach = offer_routes.reach(edit tx, awards.with_narrow_margin(span))
-    done = work_routes.load(edit tx, rider, awards.with_narrow_margin(reach))
-    (
-      offer_routes.load(edit tx, reach, done.districts()),
-      done,
-      payout_routes.load(edit tx, rider, span),
-    )
+    (loaded, done) = load_for(edit tx, rider, span)
+    (loaded, done, payout_routes.load(edit tx, rider, span))
   })
 
   request.compute(
     () => statement.draw_up(dates.from.through(dates.last()), published, rider_work, payouts)
   )
+}
+
+// Loads all the offers and the work that the days of `span` depend on. How far those go only shows
+// once some are loaded, so it may try again. `spare` doubles, so that a long chain takes few tries.
+fn load_for(edit tx: Tx, rider: Rider, span: Span) -> (List<Offer>, Work) {
+  var reach = offer_routes.reach(edit tx, awards.with_narrow_margin(span))
+  var spare = Minute(times.day)
+  loop {
+    done = work_routes.load(edit tx, rider, awards.with_narrow_margin(reach))
+    published = offer_routes.load(edit tx, reach, done.districts())
+    linked = links.widen(span, published, done)
+    needed = if linked == span { reach } else { offer_routes.reach(edit tx, linked) }
+    if reach.start <= needed.start and needed.end <= reach.end { return (published, done) }
+
+    if needed.start < reach.start { reach.start = needed.start - spare }
+    if needed.end > reach.end { reach.end = needed.end + spare }
+    spare += spare
+  }
 }

@@ -29,6 +29,8 @@ pub fn Minute.moment(self) -> Moment { Moment.from_seconds((Int(self) - jakarta_
 
 pub fn Minute.date(self) -> Date { Date.from_day_number(Int(self).floor_div(day)) }
 
+pub fn Minute.start_of_hour(self) -> Minute { Minute(Int(self).floor_div(hour) * hour) }
+
 // The time for an explanation that's listed under the day `listed_on`. It's like "09:30" if it's on
 // that day, and otherwise like "09:30 on 2027-01-04".
 pub fn Minute.clock(self, listed_on: Date) -> Text {

@@ -43,6 +43,28 @@ pub fn some_week(edit rng: Rng) -> Week {
   Week { published, orders, periods, payouts }
 }
 
+// Each day begins a group, whose streak and guarantee run into the next day's. Two groups would top
+// up each day's hour of work, so the first day's best choice can depend on the last day's.
+pub fn some_linked_week(edit rng: Rng) -> Week {
+  var published = List<Offer>(), orders = List<Order>()
+  hour = [0, 12, 23][rng.below(3)]
+  for day in 0..7 {
+    (from, ends_at) = (at(24 * day + hour), at(24 * day + hour + 25))
+    kinds: List<offers.Terms> = [
+      :streak([Streak { from, amount: 10 + rng.below(20), deliveries: 2 }]),
+      :guarantee([Guarantee { from, amount: 30 + rng.below(9), min_online_minutes: 10 }]),
+    ]
+    for terms in kinds {
+      published.push(samples.offer(published.size + 1, terms, ends_at, "day {day}"))
+    }
+
+    placed = order(from + Minute(rng.below(2) * 50), fare: 1)
+    orders.push(Order { ..placed, id: day + 1, reference: "R{day}" })
+  }
+
+  Week { published, orders, periods: [], payouts: [] }
+}
+
 // Some orders and periods are as long as they may be.
 fn some_length(edit rng: Rng) -> Int {
   if rng.below(3) == 0 { 1440 - rng.below(20) } else { 1 + rng.below(90) }

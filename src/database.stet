@@ -86,5 +86,12 @@ pub Migrations is db.Schema {
         create index payout_by_offer on payout (offer_id)
         """,
     ),
+    db.step(
+      "store_no_token_for_the_first_admin",
+      """
+        update account set token_hash = null where id = 1;
+        alter table account add check (id <> 1 or token_hash is null)
+        """,
+    ),
   ]
 }

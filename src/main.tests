@@ -618,6 +618,15 @@ test "the database refuses work of over a day, and a payout for another rider's 
   })
 }
 
+// An account has one column for a token, and the first admin's is a setting.
+test "the database lets no account have a second token" {
+  with_rider(_ => {
+    for id in [1, 2] {
+      expect is_saved("update account set token_hash = 'hash' where id = {id}") == (id == 2)
+    }
+  })
+}
+
 fn with_lunch_offer(scene: fn()) {
   with_rider(_ => {
     _ = add_offer(lunch)

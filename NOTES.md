@@ -21,6 +21,7 @@
 Accounts
 - All offers and orders are one platform's.
 - Volunteers don't see a rider's records. An admin could, by replacing the rider's token.
+- An account has one token at most. Account 1's is `ADMIN_TOKEN`, so no route can replace it.
 
 Time
 - A span has its first minute and not its last, so an order accepted at 13:00 misses an offer that

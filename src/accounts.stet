@@ -1,4 +1,5 @@
 // An admin adds accounts, and hands out their tokens.
+import error
 import json { Json }
 import server/auth
 import server/db { Tx }
@@ -35,6 +36,13 @@ fn add_account(caller: Volunteer, edit tx: Tx, new: NewAccount) -> Created<Added
 // The account's last token stops working.
 fn replace_token(caller: Volunteer, edit tx: Tx, id: Int) -> http.Response {
   accounts = access.accounts_for_admin(caller)
+  if id == access.first_admin_id {
+    fail error.conflict(
+      "To replace this account's token, change ADMIN_TOKEN.",
+      code: "token_is_a_setting",
+    )
+  }
+
   token = auth.new_token()
   tx.must_change("update {accounts} set token_hash = {token.hash} where id = {id}")
   http.json_with_token(201, "token", token)

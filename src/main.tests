@@ -218,6 +218,27 @@ test "an order that's entered twice at once is kept once" {
   })
 }
 
+test "no kind of space at either end makes a second order, offer or group" {
+  with_rider(ani => {
+    _ = enter_order(ani, "A", "11:00", "11:20")
+    _ = add_offer(in_group(lunch))
+    rival = in_group(lunch).replace("Lunch", "Rain")
+    for space in [" ", "\u{a0}", "\u{202f}", "\u{3000}"] {
+      for (before, after) in [(space, ""), ("", space)] {
+        expect enter_order(ani, "{before}A{after}", "11:00", "11:20").status() == 400
+        for body in [
+          lunch.replace("Lunch", "{before}Lunch{after}"),
+          rival.replace("peak", "{before}peak{after}"),
+        ] {
+          expect admin().post("/offers", dated(body)).status() == 400
+        }
+      }
+    }
+
+    expect ani.get(monday).int_at("expected") == 13_000
+  })
+}
+
 test "impossible times and unknown districts are refused" {
   with_rider(ani => {
     for (from, to, district) in [

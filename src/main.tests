@@ -648,6 +648,14 @@ test "the database lets no account have a second token" {
   })
 }
 
+test "an order that was saved with a no-break space can still be read" {
+  with_rider(ani => {
+    _ = enter_order(ani, "A", "11:00", "11:20")
+    expect is_saved("update delivery_order set reference = reference || chr(160) where id = 1")
+    expect ani.get(monday).int_at("expected") == 10_000
+  })
+}
+
 fn with_lunch_offer(scene: fn()) {
   with_rider(_ => {
     _ = add_offer(lunch)

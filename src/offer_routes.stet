@@ -10,7 +10,7 @@ import ./access { Rider, Volunteer }
 import ./api { Added, Dates, Paging }
 import ./districts
 import ./pay/offers { Offer, Terms }
-import ./pay/records { District, Label }
+import ./pay/records { District, Label, NewLabel }
 import ./pay/times { Minute, Span }
 
 pub fn add_routes(edit router: http.Router<Text>) {
@@ -98,9 +98,9 @@ fn show_offer(_: Rider, edit tx: Tx, id: Int) -> Stored {
 }
 
 data Draft is Json {
-  name: Label,
+  name: NewLabel,
   districts: List<District>,
-  exclusive_group: Label? = none,
+  exclusive_group: NewLabel? = none,
   ends_at: Minute,
   terms: Terms,
 }

@@ -10,7 +10,7 @@ import server/verbs { Verbs }
 import ./access { Rider }
 import ./api { Added, Dates, Paging }
 import ./districts
-import ./pay/records { District, Label, OnlinePeriod, Order, Outcome, Rupiah }
+import ./pay/records { District, NewLabel, OnlinePeriod, Order, Outcome, Rupiah }
 import ./pay/times { Minute, Span }
 import ./pay/work { Work }
 
@@ -38,7 +38,7 @@ fn accepted_in(rider: Rider, span: Span) -> sql.Rows<access.Orders> {
 }
 
 data NewOrder is Json {
-  reference: Label,
+  reference: NewLabel,
   district: District,
   accepted_at: Minute,
   ended_at: Minute,

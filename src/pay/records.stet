@@ -2,6 +2,7 @@
 import json { Json }
 import sql { Row }
 import time { Date }
+import unicode
 import ./times { Minute, Span }
 
 // It has one spelling, since offers and orders are matched by it.
@@ -20,6 +21,10 @@ pub type Rupiah = Int where 0 <= it <= 1_000_000_000
 pub type Label = Text
   where 1 <= it.char_count() <= 100 and it == it.trim(),
     "must be 1 to 100 characters, with no space at either end"
+
+// What a request may give. A saved Label may already end in a space that isn't ASCII, and still has
+// to be read.
+pub type NewLabel = Label where it == unicode.trim(it), "must have no space at either end"
 
 pub type Outcome = delivered | cancelled_by_rider | cancelled_by_customer
 pub Outcome is Json, Row

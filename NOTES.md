@@ -1,6 +1,20 @@
 # Notes
 
 ## Open questions
+- Where two groups would top up one hour, should a rider get the choice that pays the most in all?
+  She does, as SPEC.md has the best-paying offer apply. If the platform settles each group by itself
+  and then drops the lower top-up, her expected total is too high.
+- Should a guarantee's or a streak's near miss allow for what the rider got instead? It doesn't, so
+  an hour that was topped up by Rp 40,000 can also be said to have missed another guarantee's
+  Rp 30,000, which would have added nothing. It could show just the gain, as a delivery's does.
+- Should names that differ only in case be the same? An offer's are. But the groups "Peak" and "peak"
+  are two, so their offers add up, and the references "A1" and "a1" are two orders.
+- Should there be a limit on the groups that have both a guarantee and a streak? There's none, and a
+  statement's cost multiplies with each whose streaks run over the same orders. With three streak
+  offers each, a week of 210 orders took 0.04 s for four such groups and 1.6 s for six. For eight it
+  was refused with 507. A limit would refuse the volunteer's offer instead.
+- Should work be refused if it's in the future, or years ago? It isn't, so a mistyped year goes
+  unnoticed, and the daily quotas still let one rider store about 55 million records.
 - May a rider learn how many records the others have entered? The ids of orders, of periods and of
   payouts each come from one counter, so the gaps between her own ids tell her that. They don't tell
   her whose they are, or what's in them. It's allowed for now, since hiding it takes new ids.
@@ -42,7 +56,8 @@ Offers
   pay the most in all, so an hour may get the lower top-up if that frees a group to pay more.
 - A streak is paid by its last order's terms, which set both its length and its pay.
 - A streak is broken by the rider's cancellation, an order outside its districts, or more than
-  `max_gap_minutes` without any order. A customer's cancellation neither counts nor breaks it.
+  `max_gap_minutes` without any order. In its districts, a customer's cancellation neither counts
+  nor breaks it.
 - Each streak offer counts from the rider's first delivery, and starts again after each completed
   streak or break, even if that streak is set aside. It's paid on its last order's day.
 - Exclusive offers never pay for the same work, so a rider can still earn a lunch offer and a dinner

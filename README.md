@@ -46,7 +46,7 @@ To retry a write safely, send it with an `Idempotency-Key` header.
 | Route | Who | Body |
 |-|-|-|
 | `POST /accounts` | An admin | `name`, `role` (`rider`, `volunteer` or `admin`) |
-| `POST /accounts/:id/token` | An admin | None. It replies with a token, and ends the last one |
+| `POST /accounts/:id/token` | An admin | None. It replies with a token, and ends the last one. Account 1's is always `ADMIN_TOKEN` |
 | `POST /districts` | A volunteer | `name`, such as `tanah-abang`. The reply is empty |
 | `POST /offers`, `PUT /offers/:id` | A volunteer | `name`, `districts` (`[]` for the whole city), `exclusive_group?`, `ends_at`, `terms` |
 | `POST /offers/:id/terms` | A volunteer | `terms`, with versions that follow those it has |
@@ -107,7 +107,7 @@ Proved of one part alone:
 - The check of an offer's schedule passes just those that are in order and within the limits, and
   adding versions keeps the earlier ones. That the routes save what was checked is only tested.
 - Every route but `/healthz` needs an account. Only a volunteer or an admin can write the offers or
-  the districts, and only an admin the accounts. Apart from sign-in and the admin's list of accounts,
+  the districts, and only an admin the accounts. Apart from sign-in and the admin's two routes,
   no code asks for rows that belong to someone other than its caller. This trusts the server library
   to limit each query to those rows. That a token finds the right account and role is only tested.
 
@@ -118,16 +118,18 @@ Only tested:
   said to give way to, the order of orders accepted in one minute, and the streaks that are narrowly
   missed. So are the offer and the minute that a delivery's near miss names, and that a side has
   only one.
+- That a time in a request is read as the right minute and day in Jakarta.
 - Which payments are said to be missing, which is a guess.
 - The wording of explanations, the order of lists, and that a time on another day has its date.
 - That no reply to another rider or an admin depends on what's in a rider's records. Their ids do
   show how many records there are in all (see NOTES.md).
 - That valid requests are accepted, the quotas, and writes that race or are retried.
 
-Checked as it runs: the ranges of all inputs, that no sum overflows, and that no order or period
-lasts over a day, which the proofs of the minutes rely on. The proofs don't cover a statement that
-fails such a check. The database also refuses work of over a day, an order's reference twice for one
-rider, and a payout that names another rider's order.
+Checked as it runs: the ranges of all inputs, that no sum overflows, that a bonus is only set aside
+for one that's paid, and that no order or period lasts over a day, which the proofs of the minutes
+rely on. The proofs don't cover a statement that fails such a check, or runs out of time or memory
+(see NOTES.md). The database also refuses work of over a day, an order's reference twice for one
+rider, a payout that names another rider's order, and a second token for the first admin.
 
 The largest statement, of 31 days with 500 orders each and hourly offers in 44 districts, took 0.2 s
 (slow/largest.sh).

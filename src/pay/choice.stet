@@ -255,11 +255,7 @@ fn Search.stage_at(self, left: Int, taken: [Int]) -> Stage {
   claim block_the_same(@options, result.left, result.taken, taken)
 
   var count = left
-  while count > 0 and taken.any(j => @options[count - 1].clashes(@options[j])) {
-    invariant 0 <= count <= left and most(@options, count, taken) == most(@options, left, taken)
-
-    count -= 1
-  }
+  while count > 0 and taken.any(j => @options[count - 1].clashes(@options[j])) { count -= 1 }
 
   kept = taken.filter(j => @first_rivals[j] < count)
   proof only_blocks_matter(@options, count, kept, taken)

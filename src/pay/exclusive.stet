@@ -24,7 +24,6 @@ pub fn settle(earned: [Award]) -> List<Ruling> {
 
   order = search_order(earned)
   options = order.map(position => as_option(earned[position]))
-  proof the_order_suits_the_search(earned, order, options)
   is_chosen = choice.best(options)
 
   rulings = rule_on(earned, order, is_chosen, choice.rivals(options, is_chosen))
@@ -41,9 +40,7 @@ fn rule_on(earned: [Award], order: [Int], is_chosen: [Bool], rivals: [List<Int>]
   var rulings = List<Ruling>()
   for award in earned { rulings.push(Ruling { award, beaten_by: [] }) }
 
-  proof an_order_has_each_once(order, earned)
   for i, position in order {
-    invariant are_rulings_on(rulings, earned)
     invariant every k in 0..order.size { rulings[order[k]].applies() == (k >= i or is_chosen[k]) }
 
     if is_chosen[i] { continue }

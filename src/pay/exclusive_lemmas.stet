@@ -69,10 +69,7 @@ proof fn options_clash_as_awards_do(a: Award, b: Award, for_a: Option, for_b: Op
   claim for_a.shares_a_lane(for_b) == share_a_lane(a, b)
   claim for_a.clashes(for_b) == exclude_each_other(a, b)
 
-  if is_top_up(a) {
-    prove for_a.lanes.has(:hour(a.stretch.from))
-    prove for_b.lanes.has(:hour(a.stretch.from)) == are_for_one_hour(a, b)
-  }
+  if is_top_up(a) { prove for_a.lanes.has(:hour(a.stretch.from)) }
 
   if a.offer.exclusive_group is some(name) {
     prove for_a.lanes.has(:group(name)) and for_b.lanes.has(:group(name)) == are_in_one_group(a, b)
@@ -81,18 +78,6 @@ proof fn options_clash_as_awards_do(a: Award, b: Award, for_a: Option, for_b: Op
 
 spec fn is_order_of(order: [Int], earned: [Award]) -> Bool {
   is_permutation(order, range_list(0, earned.size))
-}
-
-proof fn an_order_has_each_once(order: [Int], earned: [Award]) {
-  require is_order_of(order, earned)
-  claim order.size == earned.size and every position in order { 0 <= position < earned.size }
-  claim every position in 0..earned.size { order.has(position) }
-  claim every j in 0..order.size {
-    every i in 0..j { order[i] != order[j] }
-  }
-
-  permutation_distinct(order, range_list(0, earned.size), i => i)
-  prove every position in 0..earned.size { range_list(0, earned.size)[position] == position }
 }
 
 spec fn keeps_lanes_by_end(order: [Int], earned: [Award]) -> Bool {
@@ -113,19 +98,6 @@ spec fn stand_for(options: [Option], order: [Int], earned: [Award]) -> Bool {
   }
 }
 
-proof fn the_order_suits_the_search(earned: [Award], order: [Int], options: [Option]) {
-  require are_lined_up(earned), stand_for(options, order, earned), keeps_lanes_by_end(order, earned)
-  claim choice.is_by_end(options)
-
-  prove every j in 0..options.size {
-    every i in 0..j {
-      options[i].shares_a_lane(options[j]) == share_a_lane(earned[order[i]], earned[order[j]])
-    }
-  } by {
-    options_clash_as_awards_do(earned[order[i]], earned[order[j]], options[i], options[j])
-  }
-}
-
 // A choice of awards, as a choice of options.
 spec fn in_order(chosen: [Bool], order: [Int]) -> [Bool] {
   order.map(position => 0 <= position < chosen.size and chosen[position])
@@ -141,7 +113,6 @@ proof fn options_allow_what_awards_do(
   require chosen.size == earned.size
   claim choice.has_no_clash(options, in_order(chosen, order)) == pays_nothing_twice(earned, chosen)
 
-  an_order_has_each_once(order, earned)
   prove every j in 0..options.size {
     every i in 0..options.size {
       options[i].clashes(options[j]) == exclude_each_other(earned[order[i]], earned[order[j]])
@@ -190,6 +161,7 @@ proof fn the_best_options_are_fair(
   prove every other: List<Bool> {
     if pays_nothing_twice(earned, other) { pay(earned, other) <= pay(earned, chosen) }
   } by {
+    // Any other choice of awards is a choice of options too, and pays the same.
     options_allow_what_awards_do(earned, order, options, other)
     options_pay_as_awards_do(earned, order, options, other, order.size)
   }

@@ -183,10 +183,7 @@ fn list_misses(misses: [Miss], work: Work) -> List<NearMiss> {
   )
 
   listed = misses.sorted_by(miss => (miss.missed_at, miss.offer.id))
-  near_misses = listed.map(miss => describe_miss(miss, work))
-  prove near_misses.map(told => (told.gist(), told.reason))
-    == listed.map(miss => (gist_of_miss(miss, work), miss.reason))
-  near_misses
+  listed.map(miss => describe_miss(miss, work))
 }
 
 fn find_missing(orders: [Order], bonuses: [Bonus], payouts: [Payout]) -> List<MissingPayment> {

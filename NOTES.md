@@ -9,10 +9,10 @@
   Rp 30,000, which would have added nothing. It could show just the gain, as a delivery's does.
 - Should names that differ only in case be the same? An offer's are. But the groups "Peak" and "peak"
   are two, so their offers add up, and the references "A1" and "a1" are two orders.
-- Should there be a limit on the groups that have both a guarantee and a streak? There's none, and a
-  statement's cost multiplies with each whose streaks run over the same orders. With three streak
-  offers each, a week of 210 orders took 0.04 s for four such groups and 1.6 s for six. For eight it
-  was refused with 507. A limit would refuse the volunteer's offer instead.
+- Should there be a limit on how many groups with a guarantee run at once? There's none, and a
+  statement's cost multiplies with each that offers several bonuses for the same orders. With seven
+  offers in each, a week of 210 orders took 0.24 s for four such groups, and for five it was refused
+  with 507. A limit would refuse the volunteer's offer instead.
 - Should work be refused if it's in the future, or years ago? It isn't, so a mistyped year goes
   unnoticed, and the daily quotas still let one rider store about 55 million records.
 - May a rider learn how many records the others have entered? The ids of orders, of periods and of

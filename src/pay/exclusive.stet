@@ -79,15 +79,13 @@ fn search_order(earned: [Award]) -> List<Int> {
       batch: if mixed.has(group) { "" } else { group },
       end: Int(award.stretch.to) + award.stretch.end,
       has_group: group != "",
-      group: if award.offer.terms is :guarantee(_) { "" } else { group },
     }
   })
 
   List.filled_by(earned.size, i => i).sorted_by(i => turns[i])
 }
 
-// A top-up's `group` is left empty, so that it never decides a tie.
-data Turn { batch: Str, end: Int, has_group: Bool, group: Str }
+data Turn { batch: Str, end: Int, has_group: Bool }
 Turn is Ordered
 
 fn group_of(award: Award) -> Str { award.offer.exclusive_group else "" }

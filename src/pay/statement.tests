@@ -221,6 +221,18 @@ test "an hour gets the lower top-up, if that frees the other group to pay more" 
   expect day.amounts() == [24_000, 30_000]
 }
 
+test "a tie between two groups' streaks goes to the first recorded, whatever their names" {
+  var published = List<Offer>()
+  groups: List<records.Label> = ["peak", "rain"]
+  for i, group in each(groups, groups.reversed()) {
+    streak = offer(2 * i, :streak([three_in_a_row()]), at(13))
+    published += [streak, any_hour(2 * i + 1, 40_000)].map(made => made.grouped(group))
+  }
+
+  day = on_monday(orders_from("....ddd"), [], published)
+  expect day.bonuses.map(bonus => bonus.offer_id) == [3, 0]
+}
+
 test "many groups with no top-up are settled at once, though their streaks overlap" {
   var published = List<Offer>()
   for i in 0..40 {
@@ -612,6 +624,11 @@ fn expect_plain_days(night: Night) {
 
 test "each day's figures and bonuses agree with the plain version" (seed: u32) {
   var rng = random.new(seed)
+  for _ in 0..5 { expect_plain_days(some_night(edit rng)) }
+}
+
+test "a drawn night on which two groups tie agrees with the plain version" {
+  var rng = random.new(2_097_203)
   for _ in 0..5 { expect_plain_days(some_night(edit rng)) }
 }
 

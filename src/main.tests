@@ -498,6 +498,22 @@ test "a streak's near miss takes in the orders just after an offer that ends on 
   })
 }
 
+test "a streak's near miss allows for another day's bonus, whichever dates are asked for" {
+  with_rider(ani => {
+    _ = add_offer(in_group("""
+      \{"name":"Three","districts":[],"ends_at":"@6T00:00",
+       "terms":\{"streak":[\{"from":"@00:00","amount":10000,"deliveries":3}]}}
+      """))
+    extra =
+      lunch.replace("Lunch", "Extra").replace("@11:00", "@00:00").replace("@13:00", "@6T00:00")
+    _ = add_offer(in_group(extra))
+    for time in ["4T12:00", "5T12:00"] { _ = enter_order(ani, time, time, time) }
+
+    expect ani.get("/statement?from=2027-01-05").int_at("days.0.near_misses.0.amount") == 4000
+    expect_same_alone(ani, 4, 5)
+  })
+}
+
 // Enters the week's records, which then have the ids that they were drawn with.
 fn enter_week(rider: TestClient, week: weeks.Week) {
   for name in weeks.districts {

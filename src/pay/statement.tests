@@ -479,6 +479,68 @@ test "orders just before a streak's offer are only a near miss if they'd add a s
   expect day.amounts() == [20_000] and day.misses() == []
 }
 
+// ## Near misses that a paid bonus would exclude
+
+// A guarantee from 12:00 to 13:00, in the whole city.
+fn at_noon(
+  id: Int,
+  name: records.Label,
+  amount: offers.Amount,
+  min_online_minutes: offers.SomeMinutesOfHour,
+) -> Offer {
+  terms = Guarantee { from: at(12), amount, min_online_minutes }
+  Offer { ..offer(id, :guarantee([terms]), at(13)), name, districts: [] }
+}
+
+fn with_noon_order(published: [Offer]) -> Day { on_monday([order(at(12, 5), 40)], [], published) }
+
+test "an hour only misses what a guarantee would have added to its top-up" {
+  rain = at_noon(1, "Rain", 50_000, 30)
+  day = with_noon_order([rain, at_noon(2, "Peak", each(40_000, 50_000), 45)])
+  expect day.expected == 50_000 and day.misses() == []
+
+  expect with_noon_order([rain, at_noon(2, "Peak", 56_000, 45)]).misses() == [
+    "6000: The hour from 12:00 had 40 of the 45 minutes online needed for a guarantee of Rp 56,000. "
+      + "It would have added Rp 46,000, less the Rp 40,000 from Rain that it can't be combined with.",
+  ]
+}
+
+test "an hour's near miss allows for its own group's bonuses, and no others" {
+  peak = at_noon(1, "Peak", 40_000, 45).grouped()
+  each_lunch = flat(2, "Lunch", 4000, at(12), at(13))
+  told = "The hour from 12:00 had 40 of the 45 minutes online needed for a guarantee of Rp 40,000."
+  day = with_noon_order([peak, each_lunch.grouped()])
+  expect day.expected == 14_000
+  expect day.misses() == [
+    "26000: {told} It would have added Rp 30,000, less the Rp 4,000 from Lunch that it can't be "
+      + "combined with.",
+  ]
+
+  apart = each(each_lunch, each_lunch.grouped("other"))
+  expect with_noon_order([peak, apart]).misses() == ["30000: {told}"]
+}
+
+test "a top-up of the same group is taken off once, and one that's set aside isn't" {
+  published = [
+    at_noon(1, "Peak", 56_000, 45),
+    at_noon(2, "Rain", 50_000, 30),
+    at_noon(3, "Drizzle", 20_000, 30),
+  ]
+  day = with_noon_order(published.map(made => made.grouped()))
+  expect day.near_misses.map(miss => miss.amount) == [6000]
+  expect day.misses()[0].contains("Rp 40,000 from Rain that")
+}
+
+test "a streak's near miss allows for what its orders were paid on another day" {
+  three = offer(1, :streak([Streak { from: at(0), amount: 10_000, deliveries: 3 }]), at(48))
+  done = Work([order(at(12)), order(at(36))], [])
+  for (amount, left) in [(3000, List.filled(1, 4000)), (5000, [])] {
+    published = [three.grouped(), flat(2, "Extra", amount, at(0), at(48)).grouped()]
+    expect draw_up([at(24).date()], published, done).days[0].near_misses.map(miss => miss.amount)
+      == left
+  }
+}
+
 // ## Against the plain version
 // These nights are short and busy, and run past midnight, so that the rules meet each other often.
 

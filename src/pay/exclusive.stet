@@ -2,8 +2,9 @@
 // same work, and no hour is topped up twice.
 part exclusive_rules, exclusive_lemmas
 
-import ./awards { Award }
+import ./awards { Award, Miss }
 import ./choice { Lane, Option }
+import ./offers { Amount }
 import ./work { Work }
 
 pub data Ruling {

@@ -79,3 +79,23 @@ pub spec fn is_fair(earned: [Award], chosen: [Bool]) -> Bool {
     and keeps_the_ungrouped(earned, chosen)
     and pays_the_most(earned, chosen)
 }
+
+// The bonus that the rider would have had, if it paid `amount`.
+spec fn if_earned(miss: Miss, amount: Amount) -> Award {
+  Award {
+    offer: miss.offer,
+    amount,
+    stretch: miss.stretch,
+    earned_at: miss.missed_at,
+    explanation: "",
+  }
+}
+
+// If she had also earned the bonus of `miss`, for `full`, then some choice that the rules allow
+// would pay her more than `chosen` by at least the amount that `miss` shows.
+pub spec fn would_have_added(earned: [Award], chosen: [Bool], miss: Miss, full: Amount) -> Bool {
+  more = earned + [if_earned(miss, full)]
+  any other: List<Bool> {
+    pays_nothing_twice(more, other) and pay(more, other) >= pay(earned, chosen) + miss.amount
+  }
+}

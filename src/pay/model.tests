@@ -290,10 +290,44 @@ pub fn near_misses(published: [Offer], order: Order) -> List<Missed> {
   found
 }
 
-// A near miss of a guarantee or a streak. `at` decides its day.
-pub data Narrow { reason: Reason, amount: Int, orders: List<Int>, at: Minute }
+// A near miss of a guarantee or a streak. `at` decides its day, and `from` and `to` are as for an
+// Earned. `rivals` are the paid bonuses that have been taken off its amount.
+pub data Narrow {
+  reason: Reason,
+  amount: Int,
+  orders: List<Int>,
+  at: Minute,
+  from: Minute,
+  to: Minute,
+  rivals: List<Earned> = [],
+}
 
-pub fn missed_hours(offer: Offer, orders: [Order], periods: [OnlinePeriod]) -> List<Narrow> {
+// The near misses of a guarantee or a streak, given every bonus that the rider is paid.
+pub fn missed(
+  offer: Offer,
+  paid: [Earned],
+  orders: [Order],
+  periods: [OnlinePeriod],
+) -> List<Narrow> {
+  (missed_hours(offer, orders, periods) + missed_streaks(offer, orders))
+    .map(miss => {
+      imagined = Earned {
+        offer_id: offer.id,
+        group: group_of(offer),
+        amount: miss.amount,
+        orders: miss.orders,
+        from: miss.from,
+        to: miss.to,
+        is_hour: miss.reason == :hour_fell_short,
+      }
+
+      rivals = paid.filter(bonus => clash(bonus, imagined))
+      Narrow { ..miss, amount: miss.amount - rivals.sum(bonus => bonus.amount), rivals }
+    })
+    .filter(miss => miss.amount > 0)
+}
+
+fn missed_hours(offer: Offer, orders: [Order], periods: [OnlinePeriod]) -> List<Narrow> {
   :guarantee(versions) = offer.terms else return []
   easier = versions.map(terms => Guarantee {
     ..terms,
@@ -310,6 +344,8 @@ pub fn missed_hours(offer: Offer, orders: [Order], periods: [OnlinePeriod]) -> L
       amount: hour.amount,
       orders: hour.orders,
       at: hour.from,
+      from: hour.from,
+      to: hour.to,
     })
 }
 
@@ -365,7 +401,7 @@ fn one_more(imagined: [Event], actual: [Event]) -> Int? {
 }
 
 // Wherever a run ends unfinished, this plays the night again with one thing changed.
-pub fn missed_streaks(offer: Offer, entered: [Order]) -> List<Narrow> {
+fn missed_streaks(offer: Offer, entered: [Order]) -> List<Narrow> {
   :streak(versions) = offer.terms else return []
   orders = in_turn(entered)
   before = events(offer, orders, offer.starts_at - 10, offer.starts_at)
@@ -411,7 +447,8 @@ pub fn missed_streaks(offer: Offer, entered: [Order]) -> List<Narrow> {
 
     (reason, amount) = causes.first() else continue
     spanned = orders[run[0].0..last + 1].map(order => order.id)
-    found.push(Narrow { reason, amount, orders: spanned, at: orders[last].accepted_at })
+    (from, to) = (orders[run[0].0].accepted_at, orders[last].accepted_at)
+    found.push(Narrow { reason, amount, orders: spanned, at: to, from, to })
   }
 
   found

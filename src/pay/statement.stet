@@ -82,8 +82,9 @@ pub fn draw_up(dates: [Date], published: [Offer], work: Work, payouts: [Payout] 
   // Those that apply never pay twice for the same work, and no other such choice pays more.
   claim exclusive.is_fair(owed, exclusive.applied(outcome))
 
-  // A delivery's near misses are true, and no higher rate is left out.
+  // A delivery's near misses are true, and no higher rate is left out. An hour's are real gains.
   claim explains_the_rates(missed, published, work)
+  claim promises_no_more_than_the_gain(missed, owed, exclusive.applied(outcome), work)
   claim every day in result.days { day.lists_misses(missed, work) }
 
   claim every day in result.days { day.has_figures_of(work) }

@@ -709,27 +709,47 @@ test "recording one more offer never lowers a rider's total" (seed: u32) {
   }
 }
 
-fn expect_same_misses(days: [Day], of: Offer, wanted: [model.Narrow]) {
-  shown = days.flat_map(day => {
-    day.near_misses
-      .filter(miss => miss.offer_id == of.id)
-      .map(miss => (day.date, miss.reason, miss.amount, miss.orders))
-  })
+// This is for the guarantees and the streaks.
+fn expect_plain_misses(night: Night) {
+  days = night.days()
+  paid =
+    days.flat_map(day => model.day(day.date, night.published, night.orders, night.periods).bonuses)
 
-  expect shown == wanted.map(
-    miss => (miss.at.date(), miss.reason, miss.amount, miss.orders.map(id => "R{id}"))
-  )
-}
+  for made in night.published.filter(each => each.terms is not :per_order(_)) {
+    wanted = model.missed(made, paid, night.orders, night.periods)
+    shown = days.flat_map(day => {
+      day.near_misses.filter(miss => miss.offer_id == made.id).map(miss => (day.date, miss))
+    })
 
-test "an hour is narrowly missed just if slightly easier terms would top it up" (seed: u32) {
-  var rng = random.new(seed)
-  for _ in 0..5 {
-    night = some_night(edit rng)
-    days = night.days()
-    for made in night.published.filter(each => each.terms is :guarantee(_)) {
-      expect_same_misses(days, made, model.missed_hours(made, night.orders, night.periods))
+    expect shown.map(((date, miss)) => (date, miss.reason, miss.amount, miss.orders)) == wanted.map(
+      miss => (miss.at.date(), miss.reason, miss.amount, miss.orders.map(id => "R{id}"))
+    )
+
+    for i, miss in wanted {
+      explanation = shown[i].1.explanation
+      taken = miss.rivals.sum(bonus => bonus.amount)
+      expect explanation.contains("{rupiah(miss.amount + taken)}, less the {rupiah(taken)} ")
+        == (taken > 0)
+      for other in night.published {
+        expect explanation.contains("{other.name} ")
+          == miss.rivals.any(bonus => bonus.offer_id == other.id)
+      }
     }
   }
+}
+
+test "an hour is narrowly missed just if slightly easier terms would add to its pay" (seed: u32) {
+  var rng = random.new(seed)
+  for _ in 0..5 { expect_plain_misses(some_night(edit rng)) }
+}
+
+test "near misses among groups that would top up one hour agree with the plain version" (
+  seed: u32,
+) {
+  var rng = random.new(seed)
+  night = some_contested_night(edit rng)
+  periods = [online(at(22, rng.below(30)), at(24, 30 + rng.below(30)))]
+  expect_plain_misses(Night { ..night, periods })
 }
 
 // It runs for about an hour, with orders on both sides, and its terms may change twice.
@@ -763,8 +783,7 @@ test "a streak is narrowly missed just if one small change would complete it" (s
       }
     })
 
-    days = Night { published: [made], orders, periods: [] }.days()
-    expect_same_misses(days, made, model.missed_streaks(made, orders))
+    expect_plain_misses(Night { published: [made], orders, periods: [] })
   }
 }
 

@@ -74,6 +74,25 @@ spec fn explains_the_rates(misses: [Miss], published: [Offer], work: Work) -> Bo
   }
 }
 
+// If she's told that an hour narrowly missed a guarantee, then earning that top-up too would have
+// raised her bonuses in all by at least the amount shown.
+spec fn promises_no_more_than_the_gain(
+  misses: [Miss],
+  earned: [Award],
+  chosen: [Bool],
+  work: Work,
+) -> Bool {
+  every miss in misses {
+    if miss.offer.terms is :guarantee(versions) {
+      hour = Span { start: miss.stretch.from, end: miss.stretch.to }
+      miss.amount > 0
+        and offers.Amount.of(guarantees.narrowly_missed(miss.offer, versions, hour, work))
+          is some(top_up)
+        and exclusive.would_have_added(earned, chosen, miss, top_up)
+    }
+  }
+}
+
 // From the rider's side: whatever else is on offer, and whatever changes before she delivers, her
 // statement has the bonus that was in force when she accepted. Only its group can set it aside.
 pub proof fn a_promised_bonus_is_on_the_statement(

@@ -4,9 +4,6 @@
 - Where two groups would top up one hour, should a rider get the choice that pays the most in all?
   She does, as SPEC.md has the best-paying offer apply. If the platform settles each group by itself
   and then drops the lower top-up, her expected total is too high.
-- Should a guarantee's or a streak's near miss allow for what the rider got instead? It doesn't, so
-  an hour that was topped up by Rp 40,000 can also be said to have missed another guarantee's
-  Rp 30,000, which would have added nothing. It could show just the gain, as a delivery's does.
 - Should names that differ only in case be the same? An offer's are. But the groups "Peak" and "peak"
   are two, so their offers add up, and the references "A1" and "a1" are two orders.
 - Should there be a limit on how many groups with a guarantee run at once? There's none, and a
@@ -30,6 +27,8 @@
 7. If I'm told that an order narrowly missed a per-order bonus, then accepting it at that other
    minute would have raised its rate by exactly the amount shown.
 8. If some minute within 10 of my acceptance had a higher rate, I'm told.
+9. If I'm told that an hour narrowly missed a guarantee, then earning that top-up too would have
+   raised my bonuses in all by at least the amount shown.
 
 ## Other rules
 Accounts
@@ -88,7 +87,9 @@ Near misses
 - Its explanation gives that minute, how far away it is and both rates, and names each offer that
   would have paid more. Its `offer` is the one whose pay rises most, or the first recorded in a tie.
   An offer that's beaten in its group pays nothing, so one that takes the lead rises by all its pay.
-- A guarantee's or a streak's near miss takes no account of exclusive offers.
+- A guarantee's or a streak's near miss has every paid bonus that would exclude it taken off, whole
+  and once, even one that's paid on another day. A guarantee is judged by its hour, and a streak by
+  the orders that its near miss lists. If nothing is left, it isn't a near miss.
 - An hour with some time online is a near miss if it missed each of its unmet conditions by at most
   10 minutes or one delivery, and would have been topped up.
 - A streak is one if it was one delivery short. Or it would have been completed but for one

@@ -79,6 +79,10 @@ day also has its minutes and fares, and four lists whose items each have an `exp
 `bonuses`, `set_aside` (earned, but beaten by an exclusive offer), `missing_payments` and
 `near_misses`. [NOTES.md](NOTES.md) has the finer rules.
 
+A guarantee's or a streak's near miss is for what it would have paid, less the paid bonuses that it
+can't be combined with. Its explanation then gives both amounts, and names those offers. The other
+bonuses aren't chosen afresh, so the amount can differ from the full gain.
+
 ## What's proved, and what's only tested
 
 Proved of every statement, given the offers and the records that were loaded for it. The claims start
@@ -100,10 +104,13 @@ at `draw_up`, in src/pay/statement.stet:
   totals are the sums of its days'.
 - A delivery's near miss is true: at some minute within 10 on that side, its rate was higher by
   exactly that amount. If a side had a higher rate, it has a near miss for the highest.
+- If an hour is said to have narrowly missed a guarantee, then with that top-up earned too, and the
+  same fares, some allowed choice of bonuses would pay more in all by at least the amount shown.
 
 Proved of one part alone:
-- Which of a guarantee's hours are narrowly missed, and by how much. That they reach the statement is
-  only tested.
+- Which of a guarantee's hours are narrowly missed, and by how much. Also that a guarantee's or a
+  streak's near miss loses exactly the paid bonuses that would exclude it, and is dropped just if
+  nothing is left. That the rest all reach the statement is only tested.
 - The check of an offer's schedule passes just those that are in order and within the limits, and
   adding versions keeps the earlier ones. That the routes save what was checked is only tested.
 - Every route but `/healthz` needs an account. Only a volunteer or an admin can write the offers or
@@ -116,8 +123,8 @@ Only tested:
   for. Random weeks go through the server, and are compared with a statement made from every record.
 - Against a slow, plain version, on random nights: which bonus wins a tie, the offers that one is
   said to give way to, the order of orders accepted in one minute, and the streaks that are narrowly
-  missed. So are the offer and the minute that a delivery's near miss names, and that a side has
-  only one.
+  missed. So are the offers that a near miss names, the minute that a delivery's names, and that a
+  side has only one.
 - That a time in a request is read as the right minute and day in Jakarta.
 - Which payments are said to be missing, which is a guess.
 - The wording of explanations, the order of lists, and that a time on another day has its date.

@@ -22,6 +22,11 @@ pub fn Stretch.of_order(order: Order, position: Int) -> Stretch {
   Stretch { from: order.accepted_at, to: order.accepted_at, first: position, end: position + 1 }
 }
 
+// Its place on a line that has a place for each minute and for each order.
+pub fn Stretch.line_start(self) -> Int { Int(@from) + @first }
+
+pub fn Stretch.line_end(self) -> Int { Int(@to) + @end }
+
 // It's the hour from `from`, with just the orders that were accepted in it.
 pub spec fn Stretch.is_hour_of(self, work: Work) -> Bool {
   Int(@to) == Int(@from) + 60
@@ -65,8 +70,7 @@ pub fn with_narrow_margin(span: Span) -> Span {
 pub type Reason = too_early | too_late | hour_fell_short | one_delivery_short | streak_broken
 pub Reason is Json
 
-// A bonus that the rider narrowly missed. A guarantee's or a streak's amount takes no account of
-// exclusive offers.
+// A bonus that the rider narrowly missed.
 pub data Miss {
   offer: read Offer,
   amount: Int,  // Several per-order offers together may come to more than an Amount can.

@@ -1,10 +1,10 @@
 // Decides which bonuses apply, when some exclude others. The offers of one group never pay for the
 // same work, and no hour is topped up twice.
-part exclusive_rules, exclusive_lemmas
+part exclusive_misses, exclusive_rules, exclusive_lemmas
 
-import ./awards { Award, Miss }
-import ./choice { Lane, Option }
-import ./offers { Amount }
+import ./awards { Award, Miss, Stretch, rupiah }
+import ./choice { Chosen, Lane, Option }
+import ./offers { Amount, Offer }
 import ./work { Work }
 
 pub data Ruling {
@@ -78,7 +78,7 @@ fn search_order(earned: [Award]) -> List<Int> {
     group = group_of(award)
     Turn {
       batch: if mixed.has(group) { "" } else { group },
-      end: Int(award.stretch.to) + award.stretch.end,
+      end: award.stretch.line_end(),
       has_group: group != "",
     }
   })
@@ -97,15 +97,18 @@ fn group_of(award: Award) -> Str { award.offer.exclusive_group else "" }
 fn as_option(award: Award) -> Option {
   claim stands_for(result, award)
 
-  var lanes = List<Lane>()
-  if award.offer.exclusive_group is some(group) { lanes.push(:group(group)) }
-  if award.offer.terms is :guarantee(_) { lanes.push(:hour(award.stretch.from)) }
-
-  stretch = award.stretch
   Option {
-    lanes,
-    start: Int(stretch.from) + stretch.first,
-    end: Int(stretch.to) + stretch.end,
+    lanes: lanes_of(award.offer, award.stretch),
+    start: award.stretch.line_start(),
+    end: award.stretch.line_end(),
     amount: award.amount,
   }
+}
+
+fn lanes_of(offer: Offer, stretch: Stretch) -> List<Lane> {
+  var lanes = List<Lane>()
+  if offer.exclusive_group is some(group) { lanes.push(:group(group)) }
+  if offer.terms is :guarantee(_) { lanes.push(:hour(stretch.from)) }
+
+  lanes
 }

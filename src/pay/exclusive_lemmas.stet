@@ -202,3 +202,39 @@ proof fn the_best_choice_makes_good(earned: [Award], chosen: [Bool], i: Int) {
     prove pays_nothing_twice(earned, without.with_item_at(i, true))
   }
 }
+
+// ## Why a near miss's amount is a real gain
+
+// She gives up the paid bonuses that are in the way of the missed one, and takes that instead.
+spec fn swapped(rulings: [Ruling], miss: Miss) -> [Bool] {
+  range_list(0, rulings.size).map(i => {
+    0 <= i < rulings.size and rulings[i].applies() and not stands_in_the_way(rulings, i, miss)
+  }) + [true]
+}
+
+proof fn swapping_costs_what_is_forgone(rulings: [Ruling], miss: Miss, full: Amount, count: Int) {
+  require 0 <= count <= rulings.size
+
+  spec more = ruled_on(rulings) + [if_earned(miss, full)]
+  claim range_list(0, count).sum(i => amount_if_chosen(more, swapped(rulings, miss), i))
+    == range_list(0, count).sum(i => amount_if_chosen(ruled_on(rulings), applied(rulings), i))
+      - range_list(0, count)
+        .filter(i => stands_in_the_way(rulings, i, miss))
+        .sum(i => if 0 <= i < rulings.size { Int(rulings[i].award.amount) } else { 0 })
+
+  if count > 0 {
+    swapping_costs_what_is_forgone(rulings, miss, full, count - 1)
+  }
+}
+
+proof fn what_is_left_is_a_gain(kept: Miss, miss: Miss, rulings: [Ruling], full: Amount) {
+  require pays_nothing_twice(ruled_on(rulings), applied(rulings))
+  require is_left_of(kept, miss, rulings), full == miss.amount
+  claim would_have_added(rulings, kept, full)
+
+  more = ruled_on(rulings) + [if_earned(kept, full)]
+  swapping_costs_what_is_forgone(rulings, miss, full, rulings.size)
+  other = Choice { chosen: swapped(rulings, miss) }
+  prove pays_nothing_twice(more, other.chosen)
+  prove pay(more, other.chosen) == pay(ruled_on(rulings), applied(rulings)) + kept.amount
+}

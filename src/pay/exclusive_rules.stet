@@ -91,11 +91,52 @@ spec fn if_earned(miss: Miss, amount: Amount) -> Award {
   }
 }
 
+spec fn ruled_on(rulings: [Ruling]) -> [Award] { rulings.map(ruling => ruling.award) }
+
+// They're for this rider's work, and pay nothing twice.
+pub spec fn are_allowed(rulings: [Ruling], work: Work) -> Bool {
+  (every ruling in rulings { is_for(ruling.award, work) })
+    and pays_nothing_twice(ruled_on(rulings), applied(rulings))
+}
+
+// Ruling `i` is for a bonus that's paid, and that would exclude the missed one, whatever that paid.
+spec fn stands_in_the_way(rulings: [Ruling], i: Int, miss: Miss) -> Bool {
+  0 <= i < rulings.size
+    and rulings[i].applies()
+    and exclude_each_other(rulings[i].award, if_earned(miss, 1))
+}
+
+// What those bonuses pay, each whole and once.
+spec fn forgone(rulings: [Ruling], miss: Miss) -> Int {
+  range_list(0, rulings.size)
+    .filter(i => stands_in_the_way(rulings, i, miss))
+    .sum(i => if 0 <= i < rulings.size { Int(rulings[i].award.amount) } else { 0 })
+}
+
+spec fn is_left_of(kept: Miss, miss: Miss, rulings: [Ruling]) -> Bool {
+  identical(kept.offer, miss.offer)
+    and (kept.stretch, kept.missed_at, kept.reason) == (miss.stretch, miss.missed_at, miss.reason)
+    and kept.amount == miss.amount - forgone(rulings, miss)
+}
+
 // If she had also earned the bonus of `miss`, for `full`, then some choice that the rules allow
-// would pay her more than `chosen` by at least the amount that `miss` shows.
-pub spec fn would_have_added(earned: [Award], chosen: [Bool], miss: Miss, full: Amount) -> Bool {
-  more = earned + [if_earned(miss, full)]
-  any other: List<Bool> {
-    pays_nothing_twice(more, other) and pay(more, other) >= pay(earned, chosen) + miss.amount
+// would pay her more than `rulings` do, by at least the amount that `miss` shows.
+pub spec fn would_have_added(rulings: [Ruling], miss: Miss, full: Amount) -> Bool {
+  opaque
+
+  more = ruled_on(rulings) + [if_earned(miss, full)]
+  any other: Choice {
+    pays_nothing_twice(more, other.chosen)
+      and pay(more, other.chosen) >= pay(ruled_on(rulings), applied(rulings)) + miss.amount
   }
 }
+
+// It's what's left of `miss`, and she really would have gained that.
+spec fn is_gain_from(kept: Miss, miss: Miss, rulings: [Ruling]) -> Bool {
+  kept.amount > 0
+    and is_left_of(kept, miss, rulings)
+    and if Amount.of(miss.amount) is some(full) { would_have_added(rulings, kept, full) }
+}
+
+// Unlike a bare List, it may be of any length.
+spec data Choice { chosen: List<Bool> }

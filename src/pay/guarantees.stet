@@ -192,9 +192,10 @@ pub spec fn narrowly_missed(offer: Offer, versions: [Guarantee], window: Span, w
   if is_close { max(terms.amount - total_fares(window, work), 0) } else { 0 }
 }
 
-spec fn is_true(miss: Miss, versions: [Guarantee], work: Work) -> Bool {
+pub spec fn is_true(miss: Miss, versions: [Guarantee], work: Work) -> Bool {
   window = Span { start: miss.stretch.from, end: miss.stretch.to }
-  is_hour_of(miss.offer, window)
+  miss.stretch.is_hour_of(work)
+    and is_hour_of(miss.offer, window)
     and miss.missed_at == window.start
     and 0 < miss.amount == narrowly_missed(miss.offer, versions, window, work)
 }

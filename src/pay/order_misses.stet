@@ -76,14 +76,20 @@ pub spec fn tells_all(misses: [Miss], published: [Offer], work: Work, count: Int
 // Finds the deliveries whose rate would have been higher if they'd been accepted a little sooner or
 // later.
 pub fn find(published: [Offer], work: Work) -> List<Miss> {
-  claim every miss in result { is_true(miss, published, work) }
+  claim every miss in result {
+    miss.offer.terms is :per_order(_) and is_true(miss, published, work)
+  }
+
   claim tells_all(result, published, work, work.orders.size)
 
   var found = List<Miss>()
   for i, tariffs in nearby_tariffs(published, work) {
     order = work.orders[i]
     for done, side in Side.all {
-      invariant every miss in found { is_true(miss, published, work) }
+      invariant every miss in found {
+        miss.offer.terms is :per_order(_) and is_true(miss, published, work)
+      }
+
       invariant tells_all(found, published, work, i)
       invariant every at: Minute {
         if (done > 0 and is_on_side(order, at, :too_late))

@@ -71,7 +71,7 @@ pub data NearMiss is Json {
 pub fn draw_up(dates: [Date], published: [Offer], work: Work, payouts: [Payout] = []) -> Statement {
   spec owed = earnings.find(published, work)
   spec outcome = exclusive.settle(owed)
-  spec missed = find_misses(published, work)
+  spec missed = find_misses(published, work, outcome)
 
   claim result.days.map(day => day.date) == dates
 
@@ -84,7 +84,7 @@ pub fn draw_up(dates: [Date], published: [Offer], work: Work, payouts: [Payout] 
 
   // A delivery's near misses are true, and no higher rate is left out. An hour's are real gains.
   claim explains_the_rates(missed, published, work)
-  claim promises_no_more_than_the_gain(missed, owed, exclusive.applied(outcome), work)
+  claim promises_no_more_than_the_gain(missed, outcome, work)
   claim every day in result.days { day.lists_misses(missed, work) }
 
   claim every day in result.days { day.has_figures_of(work) }
@@ -104,7 +104,7 @@ pub fn draw_up(dates: [Date], published: [Offer], work: Work, payouts: [Payout] 
 
   earned = earnings.find(published, work)
   rulings = exclusive.settle(earned)
-  misses = find_misses(published, work)
+  misses = find_misses(published, work, rulings)
   days = dates.map(date => {
     draw_up_day(date, rulings, misses, work, payouts.filter(payout => payout.day == date))
   })
@@ -118,14 +118,23 @@ pub fn draw_up(dates: [Date], published: [Offer], work: Work, payouts: [Payout] 
   }
 }
 
-fn find_misses(published: [Offer], work: Work) -> List<Miss> {
-  claim explains_the_rates(result, published, work)
+fn find_misses(published: [Offer], work: Work, rulings: [Ruling]) -> List<Miss> {
+  proved require exclusive.are_allowed(rulings, work)
 
-  order_misses.find(published, work) + published.flat_map(offer => match offer.terms {
+  claim explains_the_rates(result, published, work)
+  claim promises_no_more_than_the_gain(result, rulings, work)
+
+  in_full = published.flat_map(offer => match offer.terms {
     :per_order(_) => List<Miss>()  // These are weighed together, and not one by one.
     :guarantee(versions) => guarantees.find_misses(offer, versions, work)
     :streak(versions) => streak_misses.find(offer, versions, work)
   })
+
+  prove every miss in in_full {
+    if miss.offer.terms is :guarantee(versions) { guarantees.is_true(miss, versions, work) }
+  }
+
+  order_misses.find(published, work) + exclusive.deduct_paid(in_full, rulings, proof_only(work))
 }
 
 fn draw_up_day(

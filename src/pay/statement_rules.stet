@@ -76,19 +76,14 @@ spec fn explains_the_rates(misses: [Miss], published: [Offer], work: Work) -> Bo
 
 // If she's told that an hour narrowly missed a guarantee, then earning that top-up too would have
 // raised her bonuses in all by at least the amount shown.
-spec fn promises_no_more_than_the_gain(
-  misses: [Miss],
-  earned: [Award],
-  chosen: [Bool],
-  work: Work,
-) -> Bool {
+spec fn promises_no_more_than_the_gain(misses: [Miss], rulings: [Ruling], work: Work) -> Bool {
   every miss in misses {
     if miss.offer.terms is :guarantee(versions) {
       hour = Span { start: miss.stretch.from, end: miss.stretch.to }
       miss.amount > 0
         and offers.Amount.of(guarantees.narrowly_missed(miss.offer, versions, hour, work))
           is some(top_up)
-        and exclusive.would_have_added(earned, chosen, miss, top_up)
+        and exclusive.would_have_added(rulings, miss, top_up)
     }
   }
 }

@@ -37,7 +37,9 @@ data Cause { amount: Amount, reason: Reason, explanation: Text }
 
 // Each unfinished run gets the first explanation that fits, if any does.
 pub fn find(offer: Offer, versions: [Streak], work: Work) -> List<Miss> {
-  claim every miss in result { identical(miss.offer, offer) }
+  claim every miss in result {
+    identical(miss.offer, offer) and miss.stretch.is_run_of(work)
+  }
 
   stints = find_stints(offer, versions, work)
   var found = List<Miss>()

@@ -154,8 +154,9 @@ fn end_run(edit runs: List<Run>, edit deliveries: List<Int>, take ending: Ending
   runs.push(Run { deliveries: replace(edit deliveries, []), ending })
 }
 
-// The run must have a delivery.
 pub fn Run.stretch(self, work: Work) -> Stretch {
+  require not @deliveries.is_empty() and @deliveries[0] <= @deliveries[@deliveries.size - 1]
+
   (first, last) = (@deliveries[0], @deliveries[@deliveries.size - 1])
   Stretch {
     from: work.orders[first].accepted_at,

@@ -579,6 +579,13 @@ test "a day is the same even if groups link it to the whole week" (seed: u32) {
   expect_same_for_any_dates(week, edit rng)
 }
 
+test "a near miss is the same even if groups link its earlier orders to the week" (seed: u32) {
+  set_time_limit(5m)
+  var rng = random.new(seed)
+  week = weeks.some_week_linked_by_a_miss(edit rng)
+  expect_same_for_any_dates(week, edit rng)
+}
+
 // ## Limits and access
 
 test "the first and the last day that are allowed have statements" {

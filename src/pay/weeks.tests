@@ -65,6 +65,14 @@ pub fn some_linked_week(edit rng: Rng) -> Week {
   Week { published, orders, periods: [], payouts: [] }
 }
 
+// One of a linked week's streaks falls a delivery short, so only its near miss links its two days.
+pub fn some_week_linked_by_a_miss(edit rng: Rng) -> Week {
+  var week = some_linked_week(edit rng)
+  edit missed = week.published[2 * (2 + rng.below(4))]
+  missed.terms = :streak([Streak { from: missed.starts_at, amount: 100, deliveries: 3 }])
+  week
+}
+
 // Some orders and periods are as long as they may be.
 fn some_length(edit rng: Rng) -> Int {
   if rng.below(3) == 0 { 1440 - rng.below(20) } else { 1 + rng.below(90) }

@@ -479,6 +479,49 @@ test "orders just before a streak's offer are only a near miss if they'd add a s
   expect day.amounts() == [20_000] and day.misses() == []
 }
 
+// It pays `first` for 2 from 11:00, 18,000 for 2 from 11:30, and 19,000 for 4 from 11:40.
+fn rising_streak(first: offers.Amount = 4000) -> Offer {
+  versions = [
+    Streak { from: at(11), amount: first, deliveries: 2 },
+    Streak { from: at(11, 30), amount: 18_000, deliveries: 2 },
+    Streak { from: at(11, 40), amount: 19_000, deliveries: 4 },
+  ]
+  offer(1, :streak(versions), at(13))
+}
+
+test "a streak's near miss leaves out a streak that the rider earned anyway" {
+  orders = [at(10, 54), at(10, 55), at(11), at(11, 30), at(11, 45)].map(time => order(time))
+  day = on_monday(orders, [], [rising_streak()])
+  expect day.amounts() == [18_000]
+  expect day.near_misses.map(miss => (miss.reason, miss.amount)) == [(:too_early, 4000)]
+
+  // The streak that she earned counts though it's set aside, and then 11:45's bonus comes off.
+  published = [
+    rising_streak(),
+    flat(2, "High", 20_000, at(11), at(11, 1)),
+    flat(3, "Low", 500, at(11, 45), at(12)),
+  ]
+  beaten = on_monday(orders, [], published.map(made => made.grouped()))
+  expect beaten.set_aside.map(aside => Int(aside.amount)) == [18_000]
+  expect beaten.near_misses.filter(miss => miss.offer_id == 1).map(miss => miss.amount) == [3500]
+}
+
+test "a streak's near miss has every streak that it would have added" {
+  late = [at(12, 55), at(13), at(13, 1), at(13, 2), at(13, 3), at(13, 4)].map(time => order(time))
+  jackpot = Streak { ..three_in_a_row(), amount: 1_000_000_000 }
+  expect with_streak(late, [jackpot]).near_misses.map(miss => miss.amount) == [2_000_000_000]
+}
+
+test "one more streak is no near miss if the streaks would have come to less" {
+  // With the early orders, streaks would end at 10:54 and 11:00, and 11:30 would begin another.
+  orders =
+    [at(10, 53), at(10, 54), at(10, 55), at(11), at(11, 30), at(11, 45)].map(time => order(time))
+  for (first, amounts) in [(4000, List<Int>()), (9000, []), (9001, [2])] {
+    expect on_monday(orders, [], [rising_streak(first)]).near_misses.map(miss => miss.amount)
+      == amounts
+  }
+}
+
 // ## Near misses that a paid bonus would exclude
 
 // A guarantee from 12:00 to 13:00, in the whole city.

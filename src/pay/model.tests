@@ -394,13 +394,8 @@ fn play(history: [Event]) -> (List<Int>, List<(Int, Streak)>) {
   (paid, run)
 }
 
-// What the last streak pays, if `imagined` has more of them than `actual`.
-fn one_more(imagined: [Event], actual: [Event]) -> Int? {
-  paid = play(imagined).0
-  if paid.size > play(actual).0.size { paid.last() } else { none }
-}
-
-// Wherever a run ends unfinished, this plays the night again with one thing changed.
+// Wherever a run ends unfinished, this plays the whole night again with one thing changed. If that
+// has more streaks, the amount is what they come to, less what the real night's did.
 fn missed_streaks(offer: Offer, entered: [Order]) -> List<Narrow> {
   :streak(versions) = offer.terms else return []
   orders = in_turn(entered)
@@ -415,37 +410,37 @@ fn missed_streaks(offer: Offer, entered: [Order]) -> List<Narrow> {
     run = play(so_far).1
     (last, terms) = run.last() else continue
 
-    var causes = List<(Reason, Int)>()
-    if run.size + 1 == terms.deliveries { causes.push((:one_delivery_short, terms.amount)) }
+    var changes = List<(Reason, List<Event>)>()
+    changes.push(
+      (:one_delivery_short, so_far + [Event.delivery(position: last, terms: terms)] + during[end..])
+    )
     if during.get(end) is some(:slip) {
-      resumed = unbroken(during[end + 1..])
-      actual = so_far + [Event.slip] + resumed
-      left = play(actual).1
+      left = play(so_far + [Event.slip] + unbroken(during[end + 1..])).1
       is_told_later = left.last() is some(latest) and left.size + 1 == latest.1.deliveries
-      if not is_told_later and one_more(so_far + resumed, actual) is some(amount) {
-        causes.push((:streak_broken, amount))
-      }
+      if not is_told_later { changes.push((:streak_broken, so_far + during[end + 1..])) }
     }
 
-    for count, delivered in run {
-      accepted_at = orders[delivered.0].accepted_at
+    for i in end - run.size..end {
+      position = run[i - end + run.size].0
+      accepted_at = orders[position].accepted_at
       for at in accepted_at - 10..min(accepted_at + 11, offer.ends_at) {
         other = versions.last_where(version => version.from <= at) else continue
-        if count + 1 < other.deliveries { continue }
-        causes.push((if at > accepted_at { :too_early } else { :too_late }, other.amount))
+        var changed = copy during
+        changed[i] = :delivery(position: position, terms: other)
+        changes.push((if at > accepted_at { :too_early } else { :too_late }, changed))
       }
     }
 
-    lead_in = unbroken(before.reversed())
-    if unbroken(so_far).size == end and one_more(lead_in + so_far, so_far) is some(amount) {
-      causes.push((:too_early, amount))
+    if unbroken(so_far).size == end {
+      changes.push((:too_early, unbroken(before.reversed()) + during))
     }
 
-    if end == during.size and one_more(so_far + unbroken(after), so_far) is some(amount) {
-      causes.push((:too_late, amount))
-    }
+    if end == during.size { changes.push((:too_late, during + unbroken(after))) }
 
-    (reason, amount) = causes.first() else continue
+    paid = play(during).0
+    (reason, imagined) =
+      changes.first_where(change => play(change.1).0.size > paid.size) else continue
+    amount = play(imagined).0.sum() - paid.sum()
     spanned = orders[run[0].0..last + 1].map(order => order.id)
     (from, to) = (orders[run[0].0].accepted_at, orders[last].accepted_at)
     found.push(Narrow { reason, amount, orders: spanned, at: to, from, to })

@@ -830,6 +830,27 @@ test "a streak is narrowly missed just if one small change would complete it" (s
   }
 }
 
+// The orders are close together and the terms change often, so one change moves the later streaks.
+test "a streak's near miss is for what the offer's streaks would have gained in all" (seed: u32) {
+  var rng = random.new(seed)
+  for _ in 0..30 {
+    versions = List.filled_by(4, i => {
+      Streak { from: at(23, 45 + 8 * i), amount: 1 + rng.below(25), deliveries: 2 + rng.below(4) }
+    })
+
+    orders = List.filled_by(rng.below(25), id => {
+      outcome: records.Outcome = if rng.below(15) == 0 { :cancelled_by_rider } else { :delivered }
+      Order { ..order(at(23, 33 + rng.below(56)), outcome: outcome), id, reference: "R{id}" }
+    })
+
+    expect_plain_misses(Night {
+      published: [offer(1, :streak(versions), at(24, 17))],
+      orders,
+      periods: [],
+    })
+  }
+}
+
 // These change often, and have few amounts, so that rates often tie. Together they may come to more
 // than any one amount can.
 fn some_per_order_offer(edit rng: Rng, id: Int) -> Offer {

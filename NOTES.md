@@ -1,6 +1,9 @@
 # Notes
 
 ## Open questions
+- If the first cause that fits an unfinished streak leaves nothing to gain, should a later cause be
+  tried? It isn't, so that run has no near miss. A run that was one short of a Rp 5,000 streak, with
+  Rp 6,000 to take off, says nothing of a break that cost it a Rp 20,000 one.
 - Where two groups would top up one hour, should a rider get the choice that pays the most in all?
   She does, as SPEC.md has the best-paying offer apply. If the platform settles each group by itself
   and then drops the lower top-up, her expected total is too high.
@@ -95,11 +98,14 @@ Near misses
 - A streak is one if it was one delivery short. Or it would have been completed but for one
   cancellation, one order elsewhere, or one wait of up to 10 minutes too long. Or it would have been
   with the orders, or under the terms, of the 10 minutes before or after.
-- "Would have been" means that the offer would have had one more streak, with each order under its
-  own terms, and the amount is the last streak's. An order before the offer has its first terms, and
-  one after it has its last. If that streak's length isn't the run's, the explanation gives both.
-- An unfinished run needs a delivery during the offer, and gets one near miss at most. A break isn't
-  blamed if the deliveries after it end one short, since that's reported.
+- "Would have been" means that the offer would have had at least one more streak, with each order
+  under its own terms. An order before the offer has its first terms, and one after it has its last.
+  If the last streak's length isn't the run's, the explanation gives both.
+- A streak's amount, before anything is taken off, is what the offer's streaks would then have come
+  to in all, less what they did come to, counting any that are set aside.
+- An unfinished run needs a delivery during the offer, and is judged by the first cause that fits:
+  one short, a break, other terms, early orders, late orders. A break isn't blamed if the deliveries
+  after it end one short.
 
 Limits
 - Dates are from 2000 to 2099, an entered amount is at most Rp 1,000,000,000, and a statement has at

@@ -123,7 +123,7 @@ Only tested:
   for. Random weeks go through the server, and are compared with a statement made from every record.
 - Against a slow, plain version, on random nights: which bonus wins a tie, the offers that one is
   said to give way to, the order of orders accepted in one minute, and the streaks that are narrowly
-  missed. So are the offers that a near miss names, the minute that a delivery's names, and that a
+  missed and what they'd have added. So are the offers that a near miss names, the minute that a delivery's names, and that a
   side has only one.
 - That a time in a request is read as the right minute and day in Jakarta.
 - Which payments are said to be missing, which is a guess.

@@ -73,7 +73,7 @@ pub Reason is Json
 // A bonus that the rider narrowly missed.
 pub data Miss {
   offer: read Offer,
-  amount: Int,  // Several per-order offers together may come to more than an Amount can.
+  amount: Int,  // Several bonuses together may come to more than an Amount can.
   stretch: Stretch,
   missed_at: Minute,  // This decides which day it belongs to.
   reason: Reason,

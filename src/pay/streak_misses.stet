@@ -1,7 +1,7 @@
 // Explains the streaks that a rider nearly completed.
 import time { Date }
 import ./awards { Miss, Reason, narrow_minutes }
-import ./offers { Amount, Offer, Streak }
+import ./offers { Offer, Streak }
 import ./records { Order }
 import ./streaks { Run }
 import ./work { Work }
@@ -33,9 +33,10 @@ data Attempt {
   listed_on: Date,
 }
 
-data Cause { amount: Amount, reason: Reason, explanation: Text }
+// `amount` is what the offer's streaks would have gained in all, which may be nothing, or a loss.
+data Cause { amount: Int, reason: Reason, explanation: Text }
 
-// Each unfinished run gets the first explanation that fits, if any does.
+// Each unfinished run gets the first explanation that fits, if any does and it would have paid.
 pub fn find(offer: Offer, versions: [Streak], work: Work) -> List<Miss> {
   claim every miss in result {
     identical(miss.offer, offer) and miss.stretch.is_run_of(work)
@@ -64,6 +65,7 @@ pub fn find(offer: Offer, versions: [Streak], work: Work) -> List<Miss> {
       else (if i == 0 { attempt.began_early() } else { none })
       else attempt.ended_late()
       else continue
+    if cause.amount <= 0 { continue }
 
     found.push(Miss {
       offer,
@@ -78,8 +80,10 @@ pub fn find(offer: Offer, versions: [Streak], work: Work) -> List<Miss> {
   found
 }
 
-// `missed` has the terms that would have paid the streak.
-fn Attempt.cause(self, reason: Reason, missed: Streak, sequel: Str) -> Cause {
+// What one change would have added to the offer's streaks, and the length of the last of them.
+data Added { amount: Int, deliveries: Int }
+
+fn Attempt.cause(self, reason: Reason, missed: Added, sequel: Str) -> Cause {
   progress = "You had {@run.deliveries.size} of the {@terms.deliveries} deliveries in a row"
   var explanation = "{progress}, and {sequel}."
   if missed.deliveries != @terms.deliveries {
@@ -110,12 +114,18 @@ fn Attempt.completed_by(self, deliveries: [Int]) -> List<Streak> {
   completed
 }
 
-// The terms of the last streak, if these deliveries around the stint would have added one to it.
-// `paid` is how many streaks they completed by themselves.
-fn Attempt.added_by(self, before: [Int] = [], after: [Int] = [], paid: Int = 0) -> Streak? {
+// It's none unless these deliveries around the stint would have added a streak to it. `own` has the
+// streaks that they completed by themselves.
+fn Attempt.added_by(self, before: [Int] = [], after: [Int] = [], own: [Streak] = []) -> Added? {
   if before.is_empty() and after.is_empty() { return none }
   joined = @completed_by(before + @since_break + after)
-  if joined.size > @completed_by(@since_break).size + paid { joined.last() } else { none }
+  earned = @completed_by(@since_break) + own
+  if joined.size <= earned.size { return none }
+
+  Added {
+    amount: joined.sum(terms => Int(terms.amount)) - earned.sum(terms => Int(terms.amount)),
+    deliveries: joined[joined.size - 1].deliveries,
+  }
 }
 
 fn Attempt.ending(self) -> Text {
@@ -136,7 +146,11 @@ fn Attempt.ending(self) -> Text {
 
 fn Attempt.one_short(self) -> Cause? {
   if @run.deliveries.size != @terms.deliveries - 1 { return none }
-  @cause(:one_delivery_short, @terms, @ending())
+  @cause(
+    :one_delivery_short,
+    Added { amount: @terms.amount, deliveries: @terms.deliveries },
+    @ending(),
+  )
 }
 
 // If the following stint ends one short by itself, it gets the explanation, so that one streak
@@ -155,12 +169,14 @@ fn Attempt.one_break(self, following: Stint?) -> Cause? {
     return none
   }
 
-  missed = try @added_by(after: next.deliveries, paid: @completed_by(next.deliveries).size)
+  missed = try @added_by(after: next.deliveries, own: @completed_by(next.deliveries))
   sequel = "{@ending()}. Without that one break, you'd have completed another streak"
   @cause(:streak_broken, missed, sequel)
 }
 
 // A delivery would have completed the run under terms that had just ended, or were about to begin.
+// The rest of the run couldn't then have made a second streak, since it made none with a head
+// start.
 fn Attempt.other_terms(self) -> Cause? {
   for before, position in @run.deliveries {
     order = @work.orders[position]

@@ -160,8 +160,8 @@ test "when two volunteers record one offer at once, it's kept once" {
   })
 }
 
-fn in_group(offer: Str) -> Text {
-  offer.replace(`"ends_at"`, `"exclusive_group":"peak","ends_at"`)
+fn in_group(offer: Str, group: Str = "peak") -> Text {
+  offer.replace(`"ends_at"`, `"exclusive_group":` + json.quote(group) + `,"ends_at"`)
 }
 
 test "a group's offers fall within a week" {
@@ -171,6 +171,22 @@ test "a group's offers fall within a week" {
     expect admin().post("/offers", on_sunday).status() == 201
     next_monday = dated(in_group(lunch).replace("@", "@11T"))
     expect admin().post("/offers", next_monday).text_at("code") == "group_too_long"
+  })
+}
+
+test "a group isn't given a second spelling in another case" {
+  with_rider(ani => {
+    first = add_offer(in_group(lunch, "Peak"))
+    rain = lunch.replace("Lunch", "Rain")
+    refused = admin().post("/offers", dated(in_group(rain, "peak")))
+    expect refused.status() == 409 and refused.text_at("code") == "group_in_another_case"
+    expect refused.text_at("error").contains("Peak")
+
+    second = add_offer(in_group(rain, "Peak"))
+    expect admin().put("/offers/{second}", dated(in_group(rain, "PEAK"))).status() == 409
+    expect admin().delete("/offers/{second}").status() == 204
+    expect admin().put("/offers/{first}", dated(in_group(lunch, "PEAK"))).status() == 204
+    expect ani.get("/offers/{first}").text_at("exclusive_group") == "PEAK"
   })
 }
 
@@ -215,6 +231,18 @@ test "an order that's entered twice at once is kept once" {
     statuses = tasks.map_index(2, _ => enter_order(ani, "A", "11:00", "11:20").status())
     expect statuses.sorted() == [201, 409]
     expect enter_order(add_account("budi"), "A", "11:00", "11:20").status() == 201
+  })
+}
+
+test "an order isn't entered again in another case" {
+  with_rider(ani => {
+    _ = enter_order(ani, "A1", "11:00", "11:20")
+    refused = enter_order(ani, "a1", "11:00", "11:20")
+    expect refused.status() == 409 and refused.text_at("code") == "already_entered"
+
+    listed = ani.get("/orders?from=2027-01-04")
+    expect listed.int_at("items.size") == 1 and listed.text_at("items.0.reference") == "A1"
+    expect enter_order(add_account("budi"), "a1", "11:00", "11:20").status() == 201
   })
 }
 

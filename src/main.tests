@@ -370,6 +370,34 @@ test "a statement has the rider's own fares and time, including what began the d
   })
 }
 
+fn some_casing(edit rng: Rng, name: Str) -> Text {
+  name.chars.map(c => if rng.below(2) == 0 { "{c}" } else { "{c}".upper_ascii() }).join("")
+}
+
+// Several people enter the same records at once. A volunteer whose group is refused tries again
+// with the spelling that's saved.
+test "however names are capitalized, the same work is paid once" (seed: u32) {
+  var rng = random.new(seed)
+  references = List.filled_by(3, _ => some_casing(edit rng, "ab-1"))
+  drafts = List.filled_by(4, i => {
+    (name, amount) = [("lunch", "3000"), ("rain", "4000")][i % 2]
+    offer = lunch.replace("Lunch", some_casing(edit rng, name)).replace("3000", amount)
+    (offer, some_casing(edit rng, "peak"))
+  })
+
+  with_rider(ani => {
+    _ = tasks.map(references, reference => enter_order(ani, reference, "11:00", "11:20").status())
+    _ = tasks.map(drafts, ((offer, group)) => {
+      admin().post("/offers", dated(in_group(offer, group))).status()
+    })
+
+    saved = ani.get("/offers?from=2027-01-04").text_at("items.0.exclusive_group")
+    for (offer, _) in drafts { _ = admin().post("/offers", dated(in_group(offer, saved))) }
+
+    expect ani.get(monday).int_at("expected") == 14_000
+  })
+}
+
 test "a cut that's recorded during a delivery doesn't reach that order" {
   with_rider(ani => {
     id = add_offer(lunch)

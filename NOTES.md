@@ -7,8 +7,6 @@
 - Where two groups would top up one hour, should a rider get the choice that pays the most in all?
   She does, as SPEC.md has the best-paying offer apply. If the platform settles each group by itself
   and then drops the lower top-up, her expected total is too high.
-- Should names that differ only in case be the same? An offer's are. But the groups "Peak" and "peak"
-  are two, so their offers add up, and the references "A1" and "a1" are two orders.
 - Should there be a limit on how many groups with a guarantee run at once? There's none, and a
   statement's cost multiplies with each that offers several bonuses for the same orders. With seven
   offers in each, a week of 210 orders took 0.24 s for four such groups, and for five it was refused
@@ -69,6 +67,11 @@ Offers
   whose work ends first applies, then one in no group, and then the offer that was recorded first.
 - A bonus that's set aside names the offers of the paid bonuses that exclude it.
 - An offer is refused if one with its name overlaps it in time and place.
+- Case is ignored when an offer's name or an order's reference is compared, as by the database's
+  `lower`. Each is kept as it was entered.
+- An offer is refused if its group differs only in case from any other offer's, of whatever date.
+  Groups and orders that were already saved in two cases still count as two. While both spellings
+  of a group remain, its offers can't be added to or corrected, except by giving them another group.
 
 Payouts
 - A payout is for one day's work, so a weekly sum has to be split. If it isn't, it shows as overpaid

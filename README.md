@@ -72,7 +72,8 @@ next one's, or until `ends_at`. `PUT` is for correcting a mistake, or for ending
 | `guarantee` | `min_online_minutes`, `min_working_minutes?`, `min_deliveries?` | What brings an hour's fares up to `amount` |
 | `streak` | `deliveries`, `max_gap_minutes?` | `amount` for each unbroken run of that many |
 
-Offers with the same `exclusive_group` are mutually exclusive. Others add up.
+Offers with the same `exclusive_group` are mutually exclusive. Others add up. A group has one
+spelling, so one that differs only in case gets 409 `group_in_another_case`, with the saved name.
 
 A statement has `expected`, `paid`, `missing` and `overpaid`, in all and for each of its `days`. A
 day also has its minutes and fares, and four lists whose items each have an `explanation`:
@@ -130,13 +131,14 @@ Only tested:
 - The wording of explanations, the order of lists, and that a time on another day has its date.
 - That no reply to another rider or an admin depends on what's in a rider's records. Their ids do
   show how many records there are in all (see NOTES.md).
+- That a group or an order's reference is refused in a second case.
 - That valid requests are accepted, the quotas, and writes that race or are retried.
 
 Checked as it runs: the ranges of all inputs, that no sum overflows, that a bonus is only set aside
 for one that's paid, and that no order or period lasts over a day, which the proofs of the minutes
 rely on. The proofs don't cover a statement that fails such a check, or runs out of time or memory
-(see NOTES.md). The database also refuses work of over a day, an order's reference twice for one
-rider, a payout that names another rider's order, and a second token for the first admin.
+(see NOTES.md). The database also refuses work of over a day, the very same reference twice for
+one rider, a payout that names another rider's order, and a second token for the first admin.
 
 The largest statement, of 31 days with 500 orders each and hourly offers in 44 districts, took 0.2 s
 (slow/largest.sh).

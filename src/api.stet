@@ -28,3 +28,21 @@ pub fn check_daily_quota(count: Int) {
     fail error.conflict("That day already has 500 of those.", code: "day_full")
   }
 }
+
+// An error's own message is logged, so it can't hold a name that someone entered. This adds `names`
+// for the reply alone, which `show_error` fills in.
+pub fn naming(take refusal: error.Error, sentence: Literal, names: [Text]) -> error.Error {
+  error.with_sentence(refusal, sentence, [("names", names.map(name => "\"{name}\"").join(", "))])
+}
+
+pub fn show_error(request: http.Request, refusal: error.Error) -> http.Response {
+  if refusal.sentence() is some((sentence, [("names", names)])) {
+    message = sentence.replace(`{names}`, names)
+    return http.json(
+      refusal.status,
+      json.object().put("error", message).put("code", refusal.client_code()).finish(),
+    )
+  }
+
+  http.json_errors(request, refusal)
+}

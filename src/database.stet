@@ -93,5 +93,21 @@ pub Migrations is db.Schema {
         alter table account add check (id <> 1 or token_hash is null)
         """,
     ),
+
+    // These two aren't unique, since rows that were saved before them may differ only in case.
+    db.step(
+      "index_offer_by_lower_group",
+      """
+        create index concurrently if not exists offer_by_lower_group
+          on offer (lower(exclusive_group))
+        """,
+    ),
+    db.step(
+      "index_order_by_lower_reference",
+      """
+        create index concurrently if not exists order_by_lower_reference
+          on delivery_order (rider_id, lower(reference))
+        """,
+    ),
   ]
 }

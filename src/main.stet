@@ -12,6 +12,7 @@ import server/owned
 import server/tables
 import ./access { Role }
 import ./accounts
+import ./api
 import ./database
 import ./districts
 import ./offer_routes
@@ -76,7 +77,7 @@ fn main() {
         port,
         http_config,
         request => access.sign_in(request, admin_token),
-        http.json_errors,
+        api.show_error,
         add_routes,
       )
     }

@@ -735,6 +735,29 @@ test "an order that was saved with a no-break space can still be read" {
   })
 }
 
+// The server runs the later migrations on these rows when it starts.
+test "names that were saved in two cases give the same total, and can be removed" {
+  rows: List<Sql> = [
+    """
+      insert into district values ('tebet');
+      insert into offer (name, districts, exclusive_group, starts_at, ends_at, terms)
+      select name, '\{}', name, '2027-01-04T11:00+07', '2027-01-04T13:00+07',
+        '\{"per_order":[\{"from":"2027-01-04T11:00:00+07:00","amount":3000}]}'
+      from unnest(array['Peak', 'peak']) name;
+      insert into delivery_order (rider_id, reference, district, accepted_at, ended_at, outcome, fare)
+      select 1, reference, 'tebet', '2027-01-04T11:00+07', '2027-01-04T11:20+07', 'delivered', 10000
+      from unnest(array['A1', 'a1']) reference
+      """,
+  ]
+
+  test_db.run(main, database.Migrations.steps[..8], inserts: rows, () => {
+    expect admin().get(monday).int_at("expected") == 32_000
+    expect admin().delete("/orders/2").status() == 204
+      and admin().delete("/offers/2").status() == 204
+    expect admin().get(monday).int_at("expected") == 13_000
+  })
+}
+
 fn with_lunch_offer(scene: fn()) {
   with_rider(_ => {
     _ = add_offer(lunch)

@@ -188,5 +188,24 @@ fn check_draft(edit tx: Tx, draft: Draft, replacing: Int?) -> Minute {
     )
   }
 
+  if draft.exclusive_group is some(group) { check_spelling(edit tx, group, replacing) }
+
   window.start
+}
+
+// Groups are matched by their exact names, so the offers of "Peak" and "peak" would add up.
+fn check_spelling(edit tx: Tx, group: Label, replacing: Int?) {
+  saved = tx.one<Text>("""
+    select exclusive_group from {access.offers()}
+    where id is distinct from {replacing}
+      and lower(exclusive_group) = lower({group}) and exclusive_group <> {group}
+    limit 1
+    """)
+    else return
+
+  fail api.naming(
+    error.conflict(code: "group_in_another_case"),
+    `That group is saved as {names}. Spell it that way, or give this one another name.`,
+    [saved],
+  )
 }

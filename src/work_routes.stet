@@ -57,6 +57,10 @@ fn add_order(rider: Rider, edit tx: Tx, new: NewOrder) -> Created<Added> {
   same_day = accepted_in(rider, Span.of_day(new.accepted_at.date()))
   api.check_daily_quota(row.required(tx.one<Int>("select count(*) from {same_day}")))
 
+  twin =
+    tx.one<Int>("select id from {orders} where lower(reference) = lower({new.reference}) limit 1")
+  if twin is not none { fail already_entered() }
+
   Created(
     tx.execute_one<Added>("""
       insert into {orders} (reference, district, accepted_at, ended_at, outcome, fare)
@@ -64,8 +68,12 @@ fn add_order(rider: Rider, edit tx: Tx, new: NewOrder) -> Created<Added> {
         {new.fare})
       on conflict (rider_id, reference) do nothing returning id
       """)
-      else fail error.conflict("You've already entered that order.", code: "already_entered")
+      else fail already_entered()
   )
+}
+
+fn already_entered() -> error.Error {
+  error.conflict("You've already entered that order.", code: "already_entered")
 }
 
 // What was paid for it still counts toward its day.

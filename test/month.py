@@ -4,54 +4,14 @@
 The first FULL_DAYS days have as many orders, periods and payouts as a day may. Every day has an
 offer for each hour in each of DISTRICTS districts. The server is restarted before it's asked.
 """
-import http.client
-import json
 import os
-import subprocess
 import time
 from concurrent.futures import ThreadPoolExecutor
-from contextlib import contextmanager
-from datetime import datetime, timedelta, timezone
+
+from service import ADMIN, at, call, date, server
 
 FULL_DAYS = int(os.environ.get("FULL_DAYS", 1))
 DISTRICTS = int(os.environ.get("DISTRICTS", 2))
-ADMIN = "the-admin-token-for-this-script"
-FIRST_DAY = datetime(2026, 12, 1, tzinfo=timezone(timedelta(hours=7)))
-
-
-def call(token, method, path, body=None):
-    connection = http.client.HTTPConnection("127.0.0.1", int(os.environ["PORT"]), timeout=60)
-    headers = {"Authorization": f"Bearer {token}", "Content-Type": "application/json"}
-    connection.request(method, path, body and json.dumps(body), headers)
-    reply = connection.getresponse()
-    text = reply.read()
-    connection.close()
-    assert reply.status < 300, (method, path, reply.status, text)
-    return json.loads(text) if text else None
-
-
-@contextmanager
-def server():
-    process = subprocess.Popen([os.environ["PROGRAM"]], env={**os.environ, "ADMIN_TOKEN": ADMIN})
-    try:
-        for _ in range(300):
-            try:
-                call(ADMIN, "GET", "/districts")
-                break
-            except ConnectionError:
-                time.sleep(0.1)
-        yield
-    finally:
-        process.terminate()
-        process.wait()
-
-
-def at(day, minute):
-    return (FIRST_DAY + timedelta(days=day, minutes=minute)).isoformat()
-
-
-def date(day):
-    return at(day, 0)[:10]
 
 
 def order_count(day):

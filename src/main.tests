@@ -190,6 +190,59 @@ test "a group isn't given a second spelling in another case" {
   })
 }
 
+// The times are written as for `dated`, without the @. `districts` is JSON.
+fn guarantee(name: Str, from: Str = "12:00", to: Str = "13:00", districts: Str = "[]") -> Text {
+  dated("""
+    \{"name":"{name}","districts":{districts},"ends_at":"@{to}",
+     "terms":\{"guarantee":[\{"from":"@{from}","amount":40000,"min_online_minutes":30}]}}
+    """)
+}
+
+fn per_order(name: Str, from: Str, to: Str) -> Text {
+  dated("""
+    \{"name":"{name}","districts":[],"ends_at":"@{to}",
+     "terms":\{"per_order":[\{"from":"@{from}","amount":3000}]}}
+    """)
+}
+
+fn add_four_groups(districts: Str = "[]") {
+  for group in ["G1", "G2", "G3", "G4"] {
+    _ = add_offer(in_group(guarantee(group, districts: districts), group))
+  }
+}
+
+fn expect_too_many(reply: Reply, groups: [Str]) {
+  expect reply.status() == 409 and reply.text_at("code") == "too_many_groups"
+  expect groups.all(group => reply.text_at("error").contains(group))
+}
+
+test "a fifth group with a guarantee can't have an offer at the same time and place" {
+  with_rider(_ => {
+    add_four_groups()
+    refused = admin().post("/offers", in_group(guarantee("A", districts: `["tebet"]`), "G5"))
+    expect_too_many(refused, ["G1", "G2", "G3", "G4", "G5"])
+    _ = add_offer(guarantee("B"))
+    _ = add_offer(in_group(guarantee("C", "13:00", "14:00"), "G5"))
+    expect_too_many(admin().post("/offers", in_group(per_order("D", "12:59", "13:30"), "G5")), [
+      "G5",
+    ])
+
+    _ = add_offer(in_group(per_order("E", "12:00", "13:00"), "G6"))
+    expect_too_many(admin().post("/offers", in_group(guarantee("F", "18:00", "19:00"), "G6")), [
+      "G6",
+    ])
+  })
+}
+
+test "a correction can't bring a fifth group into a district" {
+  with_rider(ani => {
+    add_four_groups(`["tebet"]`)
+    path = "/offers/{add_offer(in_group(guarantee("A", districts: `["menteng"]`), "G5"))}"
+    expect_too_many(admin().put(path, in_group(guarantee("A"), "G5")), ["G1", "G5"])
+    expect ani.get(path).json_at("districts") == `["menteng"]`
+  })
+}
+
 // ## Orders and online periods
 
 // The times are written as for `dated`, without the @.

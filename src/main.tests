@@ -9,6 +9,9 @@ import server/db { Schema }
 import server/scenarios { Reply, TestClient, anonymous, as_user }
 import server/test_db
 import server/two_worlds
+import ./pay/model
+import ./pay/offers { Guarantee, Offer, PerOrder, Streak }
+import ./pay/samples { at }
 import ./pay/statement
 import ./pay/weeks
 import ./pay/work { Work }
@@ -240,6 +243,103 @@ test "a correction can't bring a fifth group into a district" {
     path = "/offers/{add_offer(in_group(guarantee("A", districts: `["menteng"]`), "G5"))}"
     expect_too_many(admin().put(path, in_group(guarantee("A"), "G5")), ["G1", "G5"])
     expect ani.get(path).json_at("districts") == `["menteng"]`
+  })
+}
+
+test "two volunteers at once can't both add the fourth group" {
+  with_rider(_ => {
+    add_four_groups()
+    expect admin().delete("/offers/4").status() == 204
+    _ = add_offer(in_group(per_order("A", "12:00", "13:00"), "G6"))
+    drafts = [in_group(guarantee("B"), "G5"), in_group(guarantee("C", "18:00", "19:00"), "G6")]
+    expect tasks.map(drafts, draft => admin().post("/offers", draft).status()).sorted()
+      == [201, 409]
+  })
+}
+
+fn draft_of(offer: Offer) -> Text {
+  var body = json.object()
+    .put("name", offer.name)
+    .put("districts", offer.districts)
+    .put("ends_at", offer.ends_at)
+    .put("terms", offer.terms)
+  if offer.exclusive_group is some(group) { body = body.put("exclusive_group", group) }
+  body.finish()
+}
+
+const crowd_names: List<Text> = ["G1", "G2", "G3", "G4", "G5", "G6", "G7"]
+
+// It runs between 11:59 and 15:01. Some overlap others by just a minute.
+fn some_crowding_offer(edit rng: Rng, id: Int) -> Offer {
+  hour = 12 + rng.below(3)
+  (start, end) = (at(hour), at(hour + 1 + rng.below(15 - hour)))
+  (from, to) = (at(hour, rng.below(3) - 1), at(hour + 1, rng.below(3) - 1))
+  made = match rng.below(4) {
+    0 => samples.offer(id, :per_order([PerOrder { from, amount: 1 }]), to)
+    1 => samples.offer(id, :streak([Streak { from, amount: 1, deliveries: 2 }]), to)
+    else => samples.offer(
+      id,
+      :guarantee([Guarantee { from: start, amount: 1, min_online_minutes: 1 }]),
+      end,
+    )
+  }
+
+  Offer {
+    ..made,
+    districts: weeks.districts[..2].filter(_ => rng.below(2) == 0),
+    exclusive_group: if rng.below(10) == 0 { none } else { crowd_names[rng.below(7)] },
+  }
+}
+
+// The first offers are saved as they might have been before there was a limit. Senen isn't listed,
+// but may be one day.
+test "an offer is refused just if it brings a group to where there are then over four" (seed: u32) {
+  set_time_limit(5m)
+  var rng = random.new(seed)
+  var saved = List.filled_by(6 + rng.below(10), i => some_crowding_offer(edit rng, i + 1))
+  with_rider(_ => {
+    for offer in saved {
+      _ = add_offer(draft_of(Offer { ..offer, exclusive_group: none }))
+      expect is_saved(
+        "update offer set exclusive_group = {offer.exclusive_group} where id = {offer.id}"
+      )
+    }
+
+    for step in 0..25 {
+      var drafted = some_crowding_offer(edit rng, 100 + step)
+      picked = copy saved.get(rng.below(2 * saved.size + 1))
+      others = saved.filter(offer => offer.id != picked?.id)
+      if picked is some(old_offer) and rng.below(4) == 0 {
+        expect admin().delete("/offers/{old_offer.id}").status() == 204
+        saved = others
+        continue
+      }
+
+      if picked is some(old_offer) and rng.below(2) == 0 {
+        drafted.exclusive_group = old_offer.exclusive_group
+      }
+
+      reply = if picked is some(old_offer) {
+        admin().put("/offers/{old_offer.id}", draft_of(drafted))
+      } else {
+        admin().post("/offers", draft_of(drafted))
+      }
+
+      crowds = model.crowds(
+        saved,
+        others + [drafted],
+        ["tebet", "menteng", "senen"],
+        at(11, 59),
+        at(15, 1),
+      )
+      if crowds.is_empty() {
+        expect reply.status() == if picked is none { 201 } else { 204 }
+        saved = others + [Offer { ..drafted, id: picked?.id else reply.int_at("id") }]
+      } else {
+        expect_too_many(reply, [])
+        expect crowds.has(Set.of(crowd_names.filter(name => reply.text_at("error").contains(name))))
+      }
+    }
   })
 }
 
@@ -630,13 +730,7 @@ fn enter_week(rider: TestClient, week: weeks.Week) {
   }
 
   for offer in week.published {
-    var body = json.object()
-      .put("name", offer.name)
-      .put("districts", offer.districts)
-      .put("ends_at", offer.ends_at)
-      .put("terms", offer.terms)
-    if offer.exclusive_group is some(group) { body = body.put("exclusive_group", group) }
-    expect admin().post("/offers", body.finish()).int_at("id") == offer.id
+    expect admin().post("/offers", draft_of(offer)).int_at("id") == offer.id
   }
 
   for order in week.orders { enter_record(rider, "/orders", order.id, json.encode(order)) }

@@ -453,3 +453,38 @@ fn missed_streaks(offer: Offer, entered: [Order]) -> List<Narrow> {
 fn unbroken(history: [Event]) -> List<Event> {
   copy history[..history.find_where(event => event is not :delivery(_, _)) else history.size]
 }
+
+// The groups with a guarantee that have an offer in this district at this minute.
+fn groups_at(published: [Offer], district: Str, minute: Minute) -> Set<Text> {
+  Set.of(
+    published
+      .filter(
+        offer => offer.starts_at <= minute < offer.ends_at and is_in(offer.districts, district)
+      )
+      .filter_map(offer => group_of(offer))
+      .filter(
+        group => published.any(offer => group_of(offer) == group and offer.terms is :guarantee(_))
+      )
+  )
+}
+
+// The groups of each time and place that has over four, and that a change brought one to.
+pub fn crowds(
+  before: [Offer],
+  after: [Offer],
+  districts: [Str],
+  from: Minute,
+  to: Minute,
+) -> List<Set<Text>> {
+  var found = List<Set<Text>>()
+  for district in districts {
+    for minute in from..to {
+      groups = groups_at(after, district, minute)
+      if groups.size > 4 and not groups_at(before, district, minute).has_all(groups) {
+        found.push_unique(groups)
+      }
+    }
+  }
+
+  found
+}

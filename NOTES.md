@@ -7,10 +7,6 @@
 - Where two groups would top up one hour, should a rider get the choice that pays the most in all?
   She does, as SPEC.md has the best-paying offer apply. If the platform settles each group by itself
   and then drops the lower top-up, her expected total is too high.
-- Should there be a limit on how many groups with a guarantee run at once? There's none, and a
-  statement's cost multiplies with each that offers several bonuses for the same orders. With seven
-  offers in each, a week of 210 orders took 0.24 s for four such groups, and for five it was refused
-  with 507. A limit would refuse the volunteer's offer instead.
 - Should work be refused if it's in the future, or years ago? It isn't, so a mistyped year goes
   unnoticed, and the daily quotas still let one rider store about 55 million records.
 - May a rider learn how many records the others have entered? The ids of orders, of periods and of
@@ -115,3 +111,7 @@ Limits
   most 31 days. A rider may enter 500 each of orders, periods and payouts for a day.
 - An order or a period lasts at most 24 hours. An offer has at most 500 versions, and runs for at
   most 7 days. So does a whole group, so give each week's groups new names.
+- A group has a guarantee if any of its offers is one, at whatever time or place. A city-wide offer
+  is also in the districts that are yet to be listed.
+- Where more than four such groups were already saved, a statement can still get 507. Their offers
+  can be added to or corrected, so long as that brings no group to where there are then over four.

@@ -75,6 +75,10 @@ next one's, or until `ends_at`. `PUT` is for correcting a mistake, or for ending
 Offers with the same `exclusive_group` are mutually exclusive. Others add up. A group has one
 spelling, so one that differs only in case gets 409 `group_in_another_case`, with the saved name.
 
+At most four groups that have a guarantee may have an offer, of any kind, running in one district at
+one minute. Adding or correcting an offer so that it makes a fifth gets 409 `too_many_groups`, with
+their names. Groups with no guarantee, and offers in no group, don't count.
+
 A statement has `expected`, `paid`, `missing` and `overpaid`, in all and for each of its `days`. A
 day also has its minutes and fares, and four lists whose items each have an `explanation`:
 `bonuses`, `set_aside` (earned, but beaten by an exclusive offer), `missing_payments` and
@@ -132,13 +136,29 @@ Only tested:
 - That no reply to another rider or an admin depends on what's in a rider's records. Their ids do
   show how many records there are in all (see NOTES.md).
 - That a group or an order's reference is refused in a second case.
+- The limit of four groups. Random changes go through the server, and are compared with a plain
+  version that looks at every minute of every district.
 - That valid requests are accepted, the quotas, and writes that race or are retried.
 
 Checked as it runs: the ranges of all inputs, that no sum overflows, that a bonus is only set aside
 for one that's paid, and that no order or period lasts over a day, which the proofs of the minutes
 rely on. The proofs don't cover a statement that fails such a check, or runs out of time or memory
-(see NOTES.md). The database also refuses work of over a day, the very same reference twice for
+(see below). The database also refuses work of over a day, the very same reference twice for
 one rider, a payout that names another rider's order, and a second token for the first admin.
 
 The largest statement, of 31 days with 500 orders each and hourly offers in 44 districts, took 0.2 s
 (slow/largest.sh).
+
+Within the limit of four groups, enough offers for the same orders still get a statement refused,
+with 507 for lack of memory. These were measured with test/crowded.py. Four city-wide groups run all
+week, and each has a guarantee, a per-order offer, and streaks of different lengths for the rest.
+
+| Statement | Orders a day | Answered, with this many offers in each group | Refused |
+|-|-|-|-|
+| 7 days | 30 | 12, in 1.8 s | 13, or 52 in all |
+| 31 days | 30 | 8, in 1.3 s | 9, or 36 at once |
+| 7 days | 500 | 5, in 1.0 s | 6, or 24 in all |
+| 31 days | 500 | 3, in 0.8 s | 4, or 16 at once |
+
+If the next week has as many offers and orders, a 7-day statement is refused sooner: at 11 offers in
+each group with 30 orders a day, and at 5 with 500.

@@ -109,5 +109,12 @@ pub Migrations is db.Schema {
           on delivery_order (rider_id, lower(reference))
         """,
     ),
+    db.step(
+      "index_guarantee_by_group",
+      """
+        create index concurrently if not exists guarantee_by_group
+          on offer (exclusive_group) where terms ? 'guarantee'
+        """,
+    ),
   ]
 }

@@ -9,6 +9,7 @@ import server/verbs { Verbs }
 import ./access { Rider, Volunteer }
 import ./api { Added, Dates, Paging }
 import ./districts
+import ./pay/crowding { Slot }
 import ./pay/offers { Offer, Terms }
 import ./pay/records { District, Label, NewLabel }
 import ./pay/times { Minute, Span }
@@ -188,7 +189,17 @@ fn check_draft(edit tx: Tx, draft: Draft, replacing: Int?) -> Minute {
     )
   }
 
-  if draft.exclusive_group is some(group) { check_spelling(edit tx, group, replacing) }
+  if draft.exclusive_group is some(group) {
+    check_spelling(edit tx, group, replacing)
+    slot = Slot {
+      exclusive_group: group,
+      districts: draft.districts,
+      starts_at: window.start,
+      ends_at: window.end,
+    }
+
+    check_room(edit tx, slot, is_guarantee: draft.terms is :guarantee(_), replacing: replacing)
+  }
 
   window.start
 }
@@ -207,5 +218,41 @@ fn check_spelling(edit tx: Tx, group: Label, replacing: Int?) {
     error.conflict(code: "group_in_another_case"),
     `That group is saved as {names}. Spell it that way, or give this one another name.`,
     [saved],
+  )
+}
+
+// Only the draft's own group can come to count where it didn't before.
+fn check_room(edit tx: Tx, drafted: Slot, is_guarantee: Bool, replacing: Int?) {
+  group = drafted.exclusive_group
+  guarantees = access.offers().where("terms ? 'guarantee'")
+  own_guarantees = tx.all<Int>("select id from {guarantees} where exclusive_group = {group}")
+  if not is_guarantee and own_guarantees.all(id => id == replacing) { return }
+
+  // A group's first guarantee makes all of its offers count.
+  var added: List<Slot> = [drafted]
+  if own_guarantees.is_empty() {
+    added += tx.all<Slot>("""
+      select exclusive_group, districts, starts_at, ends_at from {access.offers()}
+      where exclusive_group = {group} and id is distinct from {replacing}
+      """)
+  }
+
+  var span = Span { start: drafted.starts_at, end: drafted.ends_at }
+  for slot in added {
+    span = Span { start: min(span.start, slot.starts_at), end: max(span.end, slot.ends_at) }
+  }
+
+  // This is the draft's group as it was, and the other groups as they will be.
+  stands: sql.Fragment<Slot> = "(exclusive_group = {group} or id is distinct from {replacing})"
+  standing = tx.all<Slot>("""
+    select exclusive_group, districts, starts_at, ends_at from {overlapping(span)}
+    where {stands} and exclusive_group in (select exclusive_group from {guarantees} where {stands})
+    """)
+
+  crowd = crowding.find_crowd(group, added, standing) else return
+  fail api.naming(
+    error.conflict(code: "too_many_groups"),
+    `At most four groups with a guarantee may run at one time and place. This would make it {names}.`,
+    crowd,
   )
 }

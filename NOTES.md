@@ -4,14 +4,6 @@
 - If the first cause that fits an unfinished streak leaves nothing to gain, should a later cause be
   tried? It isn't, so that run has no near miss. A run that was one short of a Rp 5,000 streak, with
   Rp 6,000 to take off, says nothing of a break that cost it a Rp 20,000 one.
-- Where two groups would top up one hour, should a rider get the choice that pays the most in all?
-  She does, as SPEC.md has the best-paying offer apply. If the platform settles each group by itself
-  and then drops the lower top-up, her expected total is too high.
-- Should work be refused if it's in the future, or years ago? It isn't, so a mistyped year goes
-  unnoticed, and the daily quotas still let one rider store about 55 million records.
-- May a rider learn how many records the others have entered? The ids of orders, of periods and of
-  payouts each come from one counter, so the gaps between her own ids tell her that. They don't tell
-  her whose they are, or what's in them. It's allowed for now, since hiding it takes new ids.
 
 ## Rules that must always hold
 1. My order is paid by the terms in force when I accepted it, whatever changes before I deliver it.
@@ -32,6 +24,7 @@ Accounts
 - All offers and orders are one platform's.
 - Volunteers don't see a rider's records. An admin could, by replacing the rider's token.
 - An account has one token at most. Account 1's is `ADMIN_TOKEN`, so no route can replace it.
+- Ids may show how many records there are in all, but not whose they are or what's in them.
 
 Time
 - A span has its first minute and not its last, so an order accepted at 13:00 misses an offer that
@@ -107,6 +100,7 @@ Near misses
   after it end one short.
 
 Limits
+- Work may be dated in the future, or years ago.
 - Dates are from 2000 to 2099, an entered amount is at most Rp 1,000,000,000, and a statement has at
   most 31 days. A rider may enter 500 each of orders, periods and payouts for a day.
 - An order or a period lasts at most 24 hours. An offer has at most 500 versions, and runs for at

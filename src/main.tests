@@ -246,6 +246,33 @@ test "a correction can't bring a fifth group into a district" {
   })
 }
 
+test "a group stops counting when a correction takes away its only guarantee" {
+  with_rider(_ => {
+    add_four_groups()
+    evening = "/offers/{add_offer(in_group(guarantee("A", "18:00", "19:00"), "G5"))}"
+    expect admin().put(evening, in_group(per_order("A", "12:00", "13:00"), "G5")).status() == 204
+
+    // G4 keeps an offer at that hour, but its guarantee moves to G6.
+    _ = add_offer(in_group(per_order("B", "12:00", "13:00"), "G4"))
+    expect admin().put("/offers/4", in_group(guarantee("G4"), "G6")).status() == 204
+  })
+}
+
+test "groups that were saved over the limit can be corrected and removed, but not joined" {
+  with_rider(ani => {
+    add_four_groups()
+    id = add_offer(guarantee("A"))
+    expect is_saved("update offer set exclusive_group = 'G5' where id = {id}")
+    _ = enter_order(ani, "A", "12:00", "12:40")
+    expect ani.get(monday).int_at("expected") == 40_000
+
+    raised = in_group(guarantee("A"), "G5").replace("40000", "45000")
+    expect admin().put("/offers/{id}", raised).status() == 204
+    expect_too_many(admin().post("/offers", in_group(guarantee("B"), "G6")), ["G5", "G6"])
+    expect admin().delete("/offers/{id}").status() == 204
+  })
+}
+
 test "two volunteers at once can't both add the fourth group" {
   with_rider(_ => {
     add_four_groups()

@@ -118,10 +118,12 @@ fn Paid.find_rivals(self, miss: Miss, work: ProofOnly<Work>) -> List<Int> {
     options_clash_as_awards_do(@rulings[@winners[k]].award, if_earned(miss, 1), option, wanted)
   }
 
-  prove every i in found { stands_in_the_way(@rulings, i, miss) }
   prove every i in 0..@rulings.size { found.has(i) or not stands_in_the_way(@rulings, i, miss) }
+
+  // A top-up of the miss's own group is in both lanes.
   found.sort()
   found.dedup()
+
   spec in_the_way = range_list(0, @rulings.size).filter(i => stands_in_the_way(@rulings, i, miss))
   prove every i in found { stands_in_the_way(@rulings, i, miss) }
   prove every i in 0..@rulings.size { in_the_way.has(i) == stands_in_the_way(@rulings, i, miss) }

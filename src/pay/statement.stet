@@ -85,7 +85,7 @@ pub fn draw_up(dates: [Date], published: [Offer], work: Work, payouts: [Payout] 
   // A delivery's near misses are true, and no higher rate is left out. An hour's are real gains.
   claim explains_the_rates(missed, published, work)
   claim promises_no_more_than_the_gain(missed, outcome, work)
-  claim every day in result.days { day.lists_misses(missed, work) }
+    and every day in result.days { day.lists_misses(missed, work) }
 
   claim every day in result.days { day.has_figures_of(work) }
   claim every day in result.days {

@@ -128,8 +128,8 @@ Only tested:
   for. Random weeks go through the server, and are compared with a statement made from every record.
 - Against a slow, plain version, on random nights: which bonus wins a tie, the offers that one is
   said to give way to, the order of orders accepted in one minute, and the streaks that are narrowly
-  missed and what they'd have added. So are the offers that a near miss names, the minute that a delivery's names, and that a
-  side has only one.
+  missed and what they'd have added. So are the offers that a near miss names, the minute that a
+  delivery's names, and that a side has only one.
 - That a time in a request is read as the right minute and day in Jakarta.
 - Which payments are said to be missing, which is a guess.
 - The wording of explanations, the order of lists, and that a time on another day has its date.
@@ -141,10 +141,11 @@ Only tested:
 - That valid requests are accepted, the quotas, and writes that race or are retried.
 
 Checked as it runs: the ranges of all inputs, that no sum overflows, that a bonus is only set aside
-for one that's paid, and that no order or period lasts over a day, which the proofs of the minutes
-rely on. The proofs don't cover a statement that fails such a check, or runs out of time or memory
-(see below). The database also refuses work of over a day, the very same reference twice for
-one rider, a payout that names another rider's order, and a second token for the first admin.
+for one that's paid, that a run of deliveries doesn't end before it starts, and that no order or
+period lasts over a day, which the proofs of the minutes rely on. The proofs don't cover a statement
+that fails such a check, or runs out of time or memory (see below). The database also refuses work
+of over a day, the very same reference twice for one rider, a payout that names another rider's
+order, and a second token for the first admin.
 
 The largest statement, of 31 days with 500 orders each and hourly offers in 44 districts, took 0.2 s
 (slow/largest.sh).

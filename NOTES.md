@@ -1,9 +1,8 @@
 # Notes
 
 ## Open questions
-- If the first cause that fits an unfinished streak leaves nothing to gain, should a later cause be
-  tried? It isn't, so that run has no near miss. A run that was one short of a Rp 5,000 streak, with
-  Rp 6,000 to take off, says nothing of a break that cost it a Rp 20,000 one.
+- May a payout whose `last_day` is its `day` name an order? It may, like any one-day payout. Only a
+  pay period's can't.
 
 ## Rules that must always hold
 1. My order is paid by the terms in force when I accepted it, whatever changes before I deliver it.
@@ -11,13 +10,16 @@
 3. The offers of an exclusive group never pay me twice for the same work, and I get the choice that
    pays the most in all.
 4. My missing payments add up to exactly what I'm short, in whole rupiah.
-5. A day's figures, near misses and explanations are the same whichever dates I ask about.
+5. A day's figures, near misses and explanations are the same whichever dates I ask about. So are a
+   pay period's figures and lines.
 6. Nobody else sees or changes my records, and only volunteers change the offers.
 7. If I'm told that an order narrowly missed a per-order bonus, then accepting it at that other
    minute would have raised its rate by exactly the amount shown.
 8. If some minute within 10 of my acceptance had a higher rate, I'm told.
 9. If I'm told that an hour narrowly missed a guarantee, then earning that top-up too would have
    raised my bonuses in all by at least the amount shown.
+10. Every rupiah of my payouts counts exactly once, on a day that its payout covers.
+11. A pay period's payouts leave nothing over while any of its days is short.
 
 ## Other rules
 Accounts
@@ -63,13 +65,19 @@ Offers
   of a group remain, its offers can't be added to or corrected, except by giving them another group.
 
 Payouts
-- A payout is for one day's work, so a weekly sum has to be split. If it isn't, it shows as overpaid
-  on one day and as missing on the others.
-- A payout that names a fare or an offer goes to that first. For the rest, if the day is short by
-  exactly one payment, it's that one. Otherwise equal amounts are matched, and what's left goes to
-  fares before bonuses, earliest first. Tips shouldn't be entered.
-- Each day is settled by itself, so one day's surplus never hides another's shortfall.
-- If an order or an offer is removed, its payouts stay, and no longer name it.
+- A payout is for one day's work, or for a pay period of 2 to 16 days. A rider's different periods
+  share no day. If a new one overlaps several, the error has the earliest. Tips shouldn't be entered.
+- Each day is first settled by its one-day payouts. Their surplus stays on that day, so it never
+  hides another's shortfall, even within a period.
+- A payout that names an order or an offer goes to that first. Payouts for fares are then matched
+  among the fares alone, as unnamed ones are, and what they leave over is one unnamed payout.
+- For the rest, if the day is short by exactly one payment, it's the last such. Otherwise equal
+  amounts are matched, and what's left goes to fares before bonuses, earliest first.
+- A period's payouts are then matched in the same way to what's still missing, as if its days were
+  one, with all their fares before all their bonuses. What they leave over is paid on its last day.
+- If an order or an offer is removed, its payouts stay, and no longer name it. They then count in no
+  line's `named`. Nor does a payout for an offer that paid no bonus in the period.
+- A listed payout always has `fares`, and has `last_day` if it was entered with one.
 
 Near misses
 - "Narrowly" is 10 minutes, or one order.
@@ -97,14 +105,16 @@ Near misses
   to in all, less what they did come to, counting any that are set aside.
 - An unfinished run needs a delivery during the offer, and is judged by the first cause that fits:
   one short, a break, other terms, early orders, late orders. A break isn't blamed if the deliveries
-  after it end one short.
+  after it end one short. If that cause leaves nothing to gain, a later one isn't tried.
 
 Limits
 - Work may be dated in the future, or years ago.
 - Dates are from 2000 to 2099, an entered amount is at most Rp 1,000,000,000, and a statement has at
-  most 31 days. A rider may enter 500 each of orders, periods and payouts for a day.
-- An order or a period lasts at most 24 hours. An offer has at most 500 versions, and runs for at
-  most 7 days. So does a whole group, so give each week's groups new names.
+  most 31 days. A rider may enter 500 each of orders, online periods and payouts for a day.
+- A pay period's payout counts toward the quota of its `day` alone. If that's full, it gets
+  `day_full` even if it also overlaps another period.
+- An order or an online period lasts at most 24 hours. An offer has at most 500 versions, and runs
+  for at most 7 days. So does a whole group, so give each week's groups new names.
 - A group has a guarantee if any of its offers is one, at whatever time or place. A city-wide offer
   is also in the districts that are yet to be listed.
 - Where more than four such groups were already saved, a statement can still get 507. Their offers

@@ -116,5 +116,13 @@ pub Migrations is db.Schema {
           on offer (exclusive_group) where terms ? 'guarantee'
         """,
     ),
+    db.step(
+      "add_payout_fares",
+      """
+        alter table payout
+          add column fares boolean not null default false,
+          add check (not fares or (order_id is null and offer_id is null))
+        """,
+    ),
   ]
 }

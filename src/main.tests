@@ -510,6 +510,22 @@ test "a payout may name one of that day's own orders, or an offer" {
   })
 }
 
+test "a payout for fares goes to the fares, and names no order or offer" {
+  with_rider(ani => {
+    _ = add_offer(lunch)
+    _ = enter_order(ani, "A", "11:00", "11:20")
+    body = json.object().put("day", "2027-01-04").put("amount", 3000).put("fares", true)
+    for name in ["order_id", "offer_id"] {
+      expect ani.post("/payouts", body.put(name, 1).finish()).status() == 400
+    }
+
+    expect ani.post("/payouts", body.finish()).status() == 201
+    expect ani.get("/payouts?from=2027-01-04").json_at("items.0.fares") == "true"
+    reply = ani.get(monday)
+    expect [0, 1].map(i => reply.int_at("days.0.missing_payments.{i}.missing")) == [7000, 3000]
+  })
+}
+
 test "a payout outlasts the order or the offer that it names" {
   with_rider(ani => {
     (order, offer) = (enter_order(ani, "A", "11:00", "11:20").int_at("id"), add_offer(lunch))
@@ -947,6 +963,7 @@ fn set_up_rider(name: Str) -> Customer {
   for (from, to) in [("10:00", "11:00"), ("11:00", "12:00")] { _ = go_online(rider, from, to) }
   _ = enter_payout(rider, 9000, order)
   _ = enter_payout(rider, 3000, offer_id: offer)
+  _ = rider.post("/payouts", `{"day":"2027-01-04","amount":500,"fares":true}`)
   for path in ["/orders", "/online-periods", "/payouts"] {
     list = "{path}?from=2027-01-04"
     _ = rider.get("{list}&after={rider.get("{list}&limit=1").text_at("next")}")

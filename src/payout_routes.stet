@@ -31,13 +31,23 @@ fn list_payouts(rider: Rider, dates: Dates, paging: Paging) -> Page<Payout> {
   db.page<Payout>(during(rider, dates.span()), "day, id", paging.page())
 }
 
-data NewPayout is Json { day: Date, amount: Amount, order_id: Int? = none, offer_id: Int? = none }
+data NewPayout is Json {
+  day: Date,
+  amount: Amount,
+  order_id: Int? = none,
+  offer_id: Int? = none,
+  fares: Bool = false,
+}
 
 fn add_payout(rider: Rider, edit tx: Tx, new: NewPayout) -> Created<Added> {
   day = Dates { from: new.day }.span()
   error.check(
     new.order_id is none or new.offer_id is none,
     "A payout is for an order's fare or for an offer's bonus, and not both.",
+  )
+  error.check(
+    not new.fares or (new.order_id is none and new.offer_id is none),
+    "A payout for `fares` names no order or offer.",
   )
 
   if new.order_id is some(id) {
@@ -51,8 +61,8 @@ fn add_payout(rider: Rider, edit tx: Tx, new: NewPayout) -> Created<Added> {
 
   api.check_daily_quota(row.required(tx.one<Int>("select count(*) from {during(rider, day)}")))
   Created(row.required(tx.execute_one<Added>("""
-    insert into {access.payouts(rider)} (day, amount, order_id, offer_id)
-    values ({new.day}, {new.amount}, {new.order_id}, {new.offer_id}) returning id
+    insert into {access.payouts(rider)} (day, amount, order_id, offer_id, fares)
+    values ({new.day}, {new.amount}, {new.order_id}, {new.offer_id}, {new.fares}) returning id
     """)))
 }
 

@@ -51,4 +51,12 @@ pub data OnlinePeriod is Json, Row {
 pub fn OnlinePeriod.span(self) -> Span { Span { start: @starts_at, end: @ends_at } }
 
 // If the rider knows what it was for, it names an order, for its fare, or an offer, for its bonus.
-pub data Payout is Json, Row { id: Int, day: Date, amount: Rupiah, order_id: Int?, offer_id: Int? }
+// Or it says that it's for `fares`, without saying which.
+pub data Payout is Json, Row {
+  id: Int,
+  day: Date,
+  amount: Rupiah,
+  order_id: Int? = none,
+  offer_id: Int? = none,
+  fares: Bool = false,
+}

@@ -2,7 +2,8 @@
 // made of is a guess wherever the payouts don't say what they were for.
 import ./records { Rupiah }
 
-pub type Purpose = fare(order_id: Int) | bonus(offer_id: Int)
+// `fares` doesn't say of which orders.
+pub type Purpose = fare(order_id: Int) | fares | bonus(offer_id: Int)
 
 pub data Due { purpose: Purpose, amount: Rupiah }
 pub data Payment { purpose: Purpose?, amount: Rupiah }
@@ -14,20 +15,45 @@ pub fn unpaid(dues: [Due], payments: [Payment]) -> List<Int> {
   claim result.sum() == max(dues.sum(due => due.amount) - payments.sum(paid => paid.amount), 0)
   claim every i in 0..dues.size { 0 <= result[i] <= dues[i].amount }
 
-  var left = dues.map(due => Int(due.amount)), loose = List<Int>()
+  var left = dues.map(due => Int(due.amount)), for_fares = List<Int>(), loose = List<Int>()
   for done, payment in payments {
     invariant left.size == dues.size and every i in 0..dues.size { 0 <= left[i] <= dues[i].amount }
-    invariant left.sum() - loose.sum()
+    invariant left.sum() - for_fares.sum() - loose.sum()
       == dues.sum(due => due.amount) - payments[..done].sum(paid => paid.amount)
 
-    if payment.purpose is some(purpose) {
-      loose.push(pay_off(edit left, payment.amount, dues.map(due => due.purpose == purpose)))
-    } else {
-      loose.push(payment.amount)
+    match payment.purpose {
+      some(:fares) => for_fares.push(payment.amount)
+      some(purpose) => {
+        loose.push(pay_off(edit left, payment.amount, dues.map(due => due.purpose == purpose)))
+      }
+      none => loose.push(payment.amount)
     }
   }
 
+  loose.push(spread_among(edit left, for_fares, dues.map(due => due.purpose is not :bonus(_))))
   spread(left, loose)
+}
+
+// Spreads the payments over just the debts that they may be for, and returns what they leave over.
+fn spread_among(edit debts: List<Int>, payments: [Int], may_be_for: [Bool]) -> Int {
+  proved require may_be_for.size == debts.size
+  proved require every debt in debts { debt >= 0 }
+  proved require every amount in payments { amount >= 0 }
+
+  claim debts.size == (old debts).size
+    and every i in 0..debts.size { 0 <= debts[i] <= (old debts)[i] }
+  claim result >= 0 and debts.sum() - result == (old debts).sum() - payments.sum()
+
+  // The other debts get none of it, and nothing is left over until these are all paid.
+  claim every i in 0..debts.size {
+    if may_be_for[i] { result == 0 or debts[i] == 0 } else { debts[i] == (old debts)[i] }
+  }
+
+  owed = List.filled_by(debts.size, i => if may_be_for[i] { debts[i] } else { 0 })
+  left = spread(owed, payments)
+  for i in 0..debts.size { debts[i] -= owed[i] - left[i] }
+
+  max(payments.sum() - owed.sum(), 0)
 }
 
 // Returns what's left of each debt, after payments that could have been for any of them.

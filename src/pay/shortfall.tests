@@ -33,3 +33,26 @@ test after_named {
   :bonus(2), 31 => [11, 15, 9, 5, 2, 0]
   :bonus(7), 4  => [8, 15, 9, 5, 2, 30]
 }
+
+fn after_fares(amounts: [Rupiah]) -> List<Int> {
+  unpaid(dues, amounts.map(amount => Payment { purpose: :fares, amount }))
+}
+
+test after_fares {
+  [36]       => [0, 0, 0, 5, 2, 30]
+  [21]       => [0, 15, 0, 5, 2, 30]
+  [30]       => [0, 0, 6, 5, 2, 30]
+  [9, 5]     => [7, 15, 0, 5, 2, 30]
+  [38]       => [0, 0, 0, 5, 0, 30]
+  [36, 2, 1] => [0, 0, 0, 2, 2, 30]
+}
+
+test "payments for fares come after the named ones and before the rest, however they're listed" {
+  payments = [
+    Payment { purpose: none, amount: 9 },
+    Payment { purpose: :fares, amount: 9 },
+    Payment { purpose: :fare(1), amount: 3 },
+  ]
+  expect unpaid(dues, payments[..2]) == [3, 15, 0, 5, 2, 30]
+  expect unpaid(dues, payments[1..]) == [0, 15, 9, 5, 2, 30]
+}

@@ -227,6 +227,7 @@ fn find_missing(orders: [Order], bonuses: [Bonus], payouts: [Payout]) -> List<Mi
 }
 
 fn purpose_of(payout: Payout) -> Purpose? {
+  if payout.fares { return Purpose.fares }
   if payout.order_id is some(id) { return Purpose.fare(id) }
   Purpose.bonus(try payout.offer_id)
 }

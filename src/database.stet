@@ -124,5 +124,14 @@ pub Migrations is db.Schema {
           add check (not fares or (order_id is null and offer_id is null))
         """,
     ),
+    db.step(
+      "add_payout_last_day",
+      """
+        alter table payout
+          add column last_day date,
+          add check (last_day - day between 0 and 15),
+          add check (last_day is null or last_day = day or order_id is null)
+        """,
+    ),
   ]
 }

@@ -55,8 +55,24 @@ pub fn OnlinePeriod.span(self) -> Span { Span { start: @starts_at, end: @ends_at
 pub data Payout is Json, Row {
   id: Int,
   day: Date,
+  last_day: Date? = none,
   amount: Rupiah,
   order_id: Int? = none,
   offer_id: Int? = none,
   fares: Bool = false,
 }
+
+// Several days that are paid together. It has both `day` and `last_day`.
+pub data PayPeriod { day: Date, last_day: Date }
+
+// It's none for a one-day payout.
+pub fn Payout.period(self) -> PayPeriod? {
+  last_day = try @last_day
+  if @day.is_before(last_day) { PayPeriod { day: @day, last_day } } else { none }
+}
+
+pub fn PayPeriod.has(self, date: Date) -> Bool {
+  not date.is_before(@day) and not @last_day.is_before(date)
+}
+
+pub fn PayPeriod.dates(self) -> List<Date> { @day.through(@last_day) }

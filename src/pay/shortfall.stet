@@ -1,4 +1,4 @@
-// Matches a day's payouts to what was due. The amount that's short is exact. Which payments it's
+// Matches payouts to what was due. The amount that's short is exact. Which payments it's
 // made of is a guess wherever the payouts don't say what they were for.
 import ./records { Rupiah }
 

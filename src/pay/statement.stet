@@ -1,5 +1,5 @@
 // What a rider should have been paid, day by day. An order belongs to the day it was accepted.
-part statement_rules
+part statement_periods, statement_rules
 
 import json { Json }
 import time { Date }
@@ -10,7 +10,7 @@ import ./guarantees
 import ./offers { Offer }
 import ./order_misses
 import ./per_order
-import ./records { Order, Payout, Rupiah }
+import ./records { Order, PayPeriod, Payout, Rupiah }
 import ./shortfall { Due, Payment, Purpose }
 import ./streak_misses
 import ./streaks
@@ -90,7 +90,7 @@ pub fn draw_up(dates: [Date], published: [Offer], work: Work, payouts: [Payout] 
   claim every day in result.days { day.has_figures_of(work) }
   claim every day in result.days {
     day.adds_up()
-      and day.paid == payouts.filter(payout => payout.day == day.date).sum(payout => payout.amount)
+      and (is_in_a_period(day.date, payouts) or day.paid == paid_alone(day.date, payouts))
   }
 
   claim result.expected == result.days.sum(day => day.expected)
@@ -105,8 +105,12 @@ pub fn draw_up(dates: [Date], published: [Offer], work: Work, payouts: [Payout] 
   earned = earnings.find(published, work)
   rulings = exclusive.settle(earned)
   misses = find_misses(published, work, rulings)
-  days = dates.map(date => {
-    draw_up_day(date, rulings, misses, work, payouts.filter(payout => payout.day == date))
+  settled = find_periods(payouts, dates)
+    .map(period => { draw_up_period(period, rulings, misses, work, payouts) })
+
+  days = dates.map(date => match settled.first_where(each => each.period.has(date)) {
+    some(found) => found.day_on(date)
+    none => draw_up_day(date, rulings, misses, work, payouts)
   })
 
   Statement {
@@ -137,6 +141,7 @@ fn find_misses(published: [Offer], work: Work, rulings: [Ruling]) -> List<Miss> 
   order_misses.find(published, work) + exclusive.deduct_paid(in_full, rulings, proof_only(work))
 }
 
+// Settles the day by its one-day payouts alone.
 fn draw_up_day(
   date: Date,
   rulings: [Ruling],
@@ -146,17 +151,18 @@ fn draw_up_day(
 ) -> Day {
   claim result.date == date and result.has_figures_of(work) and result.adds_up()
   claim result.lists(rulings, work) and result.lists_misses(misses, work)
-  claim result.paid == payouts.sum(payout => payout.amount)
+  claim result.paid == paid_alone(date, payouts)
 
   span = Span.of_day(date)
   orders = work.accepted_in(span)
   earned = rulings.filter(ruling => span.has(ruling.award.earned_at))
   bonuses = list_bonuses(earned, work, applies: true)
-  missing_payments = find_missing(orders, bonuses, payouts)
+  own_payouts = payouts.filter(payout => payout.day == date and payout.period() is none)
+  missing_payments = find_missing(orders, bonuses, own_payouts)
 
   fares = orders.sum(order => Int(order.fare))
   expected = fares + bonuses.sum(bonus => Int(bonus.amount))
-  paid = payouts.sum(payout => Int(payout.amount))
+  paid = own_payouts.sum(payout => Int(payout.amount))
   Day {
     date,
     online_minutes: work.online_minutes(span),
@@ -208,8 +214,7 @@ fn find_missing(orders: [Order], bonuses: [Bonus], payouts: [Payout]) -> List<Mi
   // Fares come first, since a platform is likelier to have paid those.
   dues = orders.map(order => Due { purpose: :fare(order.id), amount: order.fare })
     + bonuses.map(bonus => Due { purpose: :bonus(bonus.offer_id), amount: bonus.amount })
-  payments = payouts.map(payout => Payment { purpose: purpose_of(payout), amount: payout.amount })
-  unpaid = shortfall.unpaid(dues, payments)
+  unpaid = shortfall.unpaid(dues, payments_of(payouts))
 
   var found = List<MissingPayment>()
   for i, missing in unpaid {
@@ -224,6 +229,10 @@ fn find_missing(orders: [Order], bonuses: [Bonus], payouts: [Payout]) -> List<Mi
   }
 
   found
+}
+
+fn payments_of(payouts: [Payout]) -> List<Payment> {
+  payouts.map(payout => Payment { purpose: purpose_of(payout), amount: payout.amount })
 }
 
 fn purpose_of(payout: Payout) -> Purpose? {

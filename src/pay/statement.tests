@@ -969,3 +969,87 @@ test "explanations tell the same times wherever midnight falls" (seed: u32) {
     ) == times_told(published, orders).map(time => time + delay)
   }
 }
+
+// ## Pay periods
+
+fn january(day: Int) -> Date { Date { year: 2027, month: 1, day } }
+
+const extra_id = 1
+const rain_id = 2
+
+// Extra pays 3,000 an order from the 4th to the 6th, and Rain 2,000 on the 5th. The orders A, B and
+// C bring those days to 13,000, 17,000 and 14,000.
+fn three_orders(payouts: [Payout], from: Int = 4, to: Int = 6) -> Statement {
+  published = [
+    offer(extra_id, :per_order([PerOrder { from: at(0), amount: 3000 }]), at(72)),
+    offer(rain_id, :per_order([PerOrder { from: at(24), amount: 2000 }]), at(48)),
+  ]
+  orders = [
+    Order { ..order(at(12), 20, fare: 10_000), id: 1, reference: "A" },
+    Order { ..order(at(36), 20, fare: 12_000), id: 2, reference: "B" },
+    Order { ..order(at(60), 20, fare: 11_000), id: 3, reference: "C" },
+  ]
+  draw_up(january(from).through(january(to)), published, Work(orders, []), payouts)
+}
+
+fn for_the_week(amount: Rupiah, fares: Bool = false, offer_id: Int? = none) -> Payout {
+  Payout { id: 1, day: january(4), last_day: january(10), amount, offer_id, fares }
+}
+
+fn Statement.paid_by_day(self) -> List<Int> { @days.map(day => day.paid) }
+
+fn Statement.unpaid(self) -> Text {
+  @days
+    .flat_map(day => day.missing_payments)
+    .map(due => {
+      "{due.orders[0]}'s {["fare", "Extra", "Rain"][due.offer_id else 0]} {due.missing}"
+    })
+    .join(", ")
+}
+
+test "a week's sum is shared among its days, and what's left over is paid on the last" {
+  expect three_orders([for_the_week(44_000)]).paid_by_day() == [13_000, 17_000, 14_000]
+  expect three_orders([for_the_week(44_000)], 5, 5).paid == 17_000
+  for from in [4, 10] {
+    last = three_orders([for_the_week(50_000)], from, 10).days[10 - from]
+    expect last.paid == 6000 and last.overpaid == 6000
+  }
+}
+
+test "a week that's short by one payment lacks the last that fits, and otherwise its last bonuses" {
+  expect three_orders([for_the_week(42_000)]).unpaid() == "B's Rain 2000"
+  expect three_orders([for_the_week(41_000)]).unpaid() == "C's Extra 3000"
+  expect three_orders([for_the_week(33_000)]).unpaid() == "C's fare 11000"
+
+  drawn = three_orders([for_the_week(37_000)])
+  expect drawn.paid_by_day() == [13_000, 13_000, 11_000]
+  expect drawn.unpaid() == "B's Extra 2000, B's Rain 2000, C's Extra 3000"
+}
+
+test "a week's fares are matched among the fares alone" {
+  drawn = three_orders([for_the_week(33_000, fares: true)])
+  expect drawn.paid_by_day() == [10_000, 12_000, 11_000]
+  expect drawn.unpaid() == "A's Extra 3000, B's Extra 3000, B's Rain 2000, C's Extra 3000"
+  expect three_orders([for_the_week(21_000, fares: true)]).unpaid()
+    == "A's Extra 3000, B's fare 12000, B's Extra 3000, B's Rain 2000, C's Extra 3000"
+}
+
+test "a week's payout for an offer goes to that offer's bonuses" {
+  drawn = three_orders([for_the_week(33_000, fares: true), for_the_week(6000, offer_id: extra_id)])
+  expect drawn.unpaid() == "B's Rain 2000, C's Extra 3000"
+}
+
+test "one-day payouts are matched first, and their surplus stays on their day" {
+  drawn = three_orders([
+    for_the_week(16_000),
+    Payout { id: 2, day: january(4), amount: 20_000 },
+    Payout { id: 3, day: january(5), amount: 12_000, order_id: 2 },
+  ])
+  expect drawn.paid_by_day() == [20_000, 17_000, 11_000] and drawn.unpaid() == "C's Extra 3000"
+}
+
+test "a payout that ends on its first day is a one-day payout" {
+  payout = Payout { id: 1, day: january(5), last_day: january(5), amount: 15_000, fares: true }
+  drawn = three_orders([payout], 5, 5)
+  expect drawn.paid == 15_000 and drawn.unpaid() == "B's Rain 2000"
+}

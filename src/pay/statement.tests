@@ -1,8 +1,10 @@
 import random { Rng }
 import ./model
 import ./offers { Guarantee, PerOrder, Streak }
+import ./payout_model
 import ./records { OnlinePeriod }
 import ./samples { at, monday, offer, online, order }
+import ./weeks { Week }
 
 fn on_monday(orders: [Order], periods: [OnlinePeriod] = [], published: [Offer] = []) -> Day {
   draw_up([monday], published, Work(orders, periods)).days[0]
@@ -1052,4 +1054,44 @@ test "a payout that ends on its first day is a one-day payout" {
   payout = Payout { id: 1, day: january(5), last_day: january(5), amount: 15_000, fares: true }
   drawn = three_orders([payout], 5, 5)
   expect drawn.paid == 15_000 and drawn.unpaid() == "B's Rain 2000"
+}
+
+fn some_paid_week(edit rng: Rng) -> Week {
+  var week = weeks.some_week(edit rng)
+  week.add_payslips(edit rng)
+  rng.shuffle(edit week.payouts)
+  week
+}
+
+fn Week.drawn_up(self, payouts: [Payout]) -> Statement {
+  draw_up(weeks.dates(), @published, Work(@orders, @periods), payouts)
+}
+
+test "payouts are matched as the plain version matches them" (seed: u32) {
+  var rng = random.new(seed)
+  for _ in 0..5 {
+    week = some_paid_week(edit rng)
+    days = payout_model.settle(week.drawn_up([]).days, week.orders, week.payouts)
+    expect week.drawn_up(week.payouts).days == days
+  }
+}
+
+test "every rupiah counts once, on a day that its payout covers" (seed: u32) {
+  var rng = random.new(seed)
+  week = some_paid_week(edit rng)
+  days = week.drawn_up(week.payouts).days
+
+  // Any run of days has all of the payouts that lie within it, and at most those that touch it.
+  for from in 0..days.size {
+    for to in from..days.size {
+      (first, last) = (days[from].date, days[to].date)
+      within =
+        week.payouts.filter(each => first <= each.day and (each.last_day else each.day) <= last)
+      touching =
+        week.payouts.filter(each => each.day <= last and first <= (each.last_day else each.day))
+      expect within.sum(each => Int(each.amount))
+        <= days[from..to + 1].sum(day => day.paid)
+        <= touching.sum(each => Int(each.amount))
+    }
+  }
 }

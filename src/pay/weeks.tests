@@ -73,6 +73,38 @@ pub fn some_week_linked_by_a_miss(edit rng: Rng) -> Week {
   week
 }
 
+// Cuts `dates()` into pay periods, some of which have no payout, and adds one-day payouts too. Many
+// amounts are those of fares, or of several, so that they match.
+pub fn Week.add_payslips(edit self, edit rng: Rng) {
+  all = dates()
+  var first = 0
+  while first < all.size {
+    last = first + rng.below(all.size - first)
+    for _ in 0..rng.below(5) { @add_payout(edit rng, all[first], all[last]) }
+    first = last + 1
+  }
+
+  for _ in 0..rng.below(8) {
+    day = all[rng.below(all.size)]
+    @add_payout(edit rng, day, day)
+  }
+}
+
+fn Week.add_payout(edit self, edit rng: Rng, day: Date, last_day: Date) {
+  covered = @orders.filter(each => day <= each.accepted_at.date() <= last_day)
+  some_fares = covered.filter(_ => rng.below(5) > 0).sum(each => Int(each.fare))
+  amount = [1 + rng.below(9), 1 + rng.below(150), max(some_fares, 1)][rng.below(3)]
+  var payout = Payout { id: @payouts.size + 1, day, last_day, amount }
+  match rng.below(4) {
+    0 => payout.fares = true
+    1 => payout.offer_id = rng.choice(@published)?.id
+    2 if day == last_day => payout.order_id = rng.choice(covered)?.id
+    else => {}
+  }
+
+  @payouts.push(payout)
+}
+
 // Some orders and periods are as long as they may be.
 fn some_length(edit rng: Rng) -> Int {
   if rng.below(3) == 0 { 1440 - rng.below(20) } else { 1 + rng.below(90) }

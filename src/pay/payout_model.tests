@@ -1,8 +1,9 @@
 // A plain version of how payouts are matched, which shares no calculation with the real one. It
 // keeps one ledger of every payment that's due, and ticks them off.
 import time { Date }
+import ./offers { Offer }
 import ./records { Order, Payout }
-import ./statement { Day, MissingPayment }
+import ./statement { Day, Line, MissingPayment, Payslip }
 
 data Entry { date: Date, order_id: Int?, due: MissingPayment }
 
@@ -89,4 +90,48 @@ fn in_turn(edit ledger: List<Entry>, among: [Int], amount: Int) -> Int {
   }
 
   rest
+}
+
+// `days` are settled, and have each day that a payout covers.
+pub fn payslips(days: [Day], published: [Offer], payouts: [Payout]) -> List<Payslip> {
+  days.filter_map(first => {
+    opening = try payouts.first_where(each => each.day == first.date and last_of(each) > each.day)
+    last_day = last_of(opening)
+    own = days.filter(day => first.date <= day.date <= last_day)
+    paid = payouts.filter(each => first.date <= each.day and last_of(each) <= last_day)
+    missing = own.flat_map(day => day.missing_payments)
+    var lines: List<Line> = [
+      Line {
+        offer_id: none,
+        offer: none,
+        expected: own.sum(day => day.fares),
+        named: paid
+          .filter(each => each.fares or each.order_id is not none)
+          .sum(each => Int(each.amount)),
+        missing: missing.filter(due => due.offer_id is none).sum(due => due.missing),
+      },
+    ]
+
+    for offer in published.sorted_by(each => each.id) {
+      bonuses = own.flat_map(day => day.bonuses).filter(bonus => bonus.offer_id == offer.id)
+      if bonuses.is_empty() { continue }
+      lines.push(Line {
+        offer_id: offer.id,
+        offer: offer.name,
+        expected: bonuses.sum(bonus => Int(bonus.amount)),
+        named: paid.filter(each => each.offer_id == offer.id).sum(each => Int(each.amount)),
+        missing: missing.filter(due => due.offer_id == offer.id).sum(due => due.missing),
+      })
+    }
+
+    Payslip {
+      day: first.date,
+      last_day,
+      expected: lines.sum(line => line.expected),
+      paid: paid.sum(each => Int(each.amount)),
+      missing: lines.sum(line => line.missing),
+      overpaid: own.sum(day => day.overpaid),
+      lines,
+    }
+  })
 }

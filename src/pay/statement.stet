@@ -24,6 +24,7 @@ pub data Statement is Json {
   missing: Int,
   overpaid: Int,
   days: List<Day>,
+  pay_periods: List<Payslip>,
 }
 
 pub data Day is Json {
@@ -66,6 +67,26 @@ pub data NearMiss is Json {
   orders: List<Text>,
   reason: Reason,
   explanation: Text,
+}
+
+// What a pay period's payslip should show. Its figures are for all of its days.
+pub data Payslip is Json {
+  day: Date,
+  last_day: Date,
+  expected: Int,
+  paid: Int,
+  missing: Int,
+  overpaid: Int,
+  lines: List<Line>,
+}
+
+// It's for an offer's bonuses if it has an `offer_id`, and otherwise for the fares.
+pub data Line is Json {
+  offer_id: Int?,
+  offer: Text?,
+  expected: Int,
+  named: Int,  // The whole of the payouts that say they're for it, wherever the money was put.
+  missing: Int,
 }
 
 pub fn draw_up(dates: [Date], published: [Offer], work: Work, payouts: [Payout] = []) -> Statement {
@@ -119,6 +140,7 @@ pub fn draw_up(dates: [Date], published: [Offer], work: Work, payouts: [Payout] 
     missing: days.sum(day => day.missing),
     overpaid: days.sum(day => day.overpaid),
     days,
+    pay_periods: settled.map(each => each.payslip(payouts)),
   }
 }
 

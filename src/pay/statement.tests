@@ -1018,6 +1018,15 @@ test "a week's sum is shared among its days, and what's left over is paid on the
   }
 }
 
+fn Payslip.totals(self) -> List<Int> { [@expected, @paid, @missing, @overpaid] }
+
+test "a period is shown whole if any of its days is asked for" {
+  expect three_orders([for_the_week(44_000)], 5, 5).pay_periods
+      .map(slip => (slip.day, slip.last_day, slip.totals()))
+    == [(january(4), january(10), [44_000, 44_000, 0, 0])]
+  expect three_orders([for_the_week(44_000)], 11, 11).pay_periods.is_empty()
+}
+
 test "a week that's short by one payment lacks the last that fits, and otherwise its last bonuses" {
   expect three_orders([for_the_week(42_000)]).unpaid() == "B's Rain 2000"
   expect three_orders([for_the_week(41_000)]).unpaid() == "C's Extra 3000"
@@ -1039,6 +1048,8 @@ test "a week's fares are matched among the fares alone" {
 test "a week's payout for an offer goes to that offer's bonuses" {
   drawn = three_orders([for_the_week(33_000, fares: true), for_the_week(6000, offer_id: extra_id)])
   expect drawn.unpaid() == "B's Rain 2000, C's Extra 3000"
+  expect drawn.pay_periods[0].lines.map(line => (line.expected, line.named, line.missing))
+    == [(33_000, 33_000, 0), (9000, 6000, 3000), (2000, 0, 2000)]
 }
 
 test "one-day payouts are matched first, and their surplus stays on their day" {
@@ -1048,12 +1059,14 @@ test "one-day payouts are matched first, and their surplus stays on their day" {
     Payout { id: 3, day: january(5), amount: 12_000, order_id: 2 },
   ])
   expect drawn.paid_by_day() == [20_000, 17_000, 11_000] and drawn.unpaid() == "C's Extra 3000"
+  expect drawn.pay_periods[0].totals() == [44_000, 48_000, 3000, 7000]
+  expect drawn.pay_periods[0].lines[0].named == 12_000
 }
 
 test "a payout that ends on its first day is a one-day payout" {
   payout = Payout { id: 1, day: january(5), last_day: january(5), amount: 15_000, fares: true }
   drawn = three_orders([payout], 5, 5)
-  expect drawn.paid == 15_000 and drawn.unpaid() == "B's Rain 2000"
+  expect drawn.paid == 15_000 and drawn.unpaid() == "B's Rain 2000" and drawn.pay_periods.is_empty()
 }
 
 fn some_paid_week(edit rng: Rng) -> Week {
@@ -1072,7 +1085,9 @@ test "payouts are matched as the plain version matches them" (seed: u32) {
   for _ in 0..5 {
     week = some_paid_week(edit rng)
     days = payout_model.settle(week.drawn_up([]).days, week.orders, week.payouts)
-    expect week.drawn_up(week.payouts).days == days
+    drawn = week.drawn_up(week.payouts)
+    expect drawn.days == days
+    expect drawn.pay_periods == payout_model.payslips(days, week.published, week.payouts)
   }
 }
 

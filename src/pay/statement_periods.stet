@@ -77,3 +77,46 @@ fn Day.settle(edit self, take still_missing: List<MissingPayment>, surplus: Int)
   @missing = missing
   @missing_payments = still_missing
 }
+
+fn Settled.payslip(self, payouts: [Payout]) -> Payslip {
+  Payslip {
+    day: @period.day,
+    last_day: @period.last_day,
+    expected: @days.sum(day => day.expected),
+    paid: @days.sum(day => day.paid),
+    missing: @days.sum(day => day.missing),
+    overpaid: @days.sum(day => day.overpaid),
+    lines: list_lines(@days, payouts.filter(payout => @period.has(payout.day))),
+  }
+}
+
+// A period may have thousands of offers, so the lists are grouped once, and not searched for each.
+fn list_lines(days: [Day], payouts: [Payout]) -> List<Line> {
+  bonuses = days.flat_map(day => day.bonuses).group_by(bonus => bonus.offer_id)
+  missing = days.flat_map(day => day.missing_payments).group_by(payment => payment.offer_id)
+  named =
+    payouts.filter(payout => purpose_of(payout) is not none).group_by(payout => payout.offer_id)
+
+  var lines: List<Line> = [
+    Line {
+      offer_id: none,
+      offer: none,
+      expected: days.sum(day => day.fares),
+      named: 0,
+      missing: 0,
+    },
+  ]
+  for id in bonuses.keys().sorted() {
+    expected = bonuses[id].sum(bonus => Int(bonus.amount))
+    lines.push(Line { offer_id: id, offer: bonuses[id][0].offer, expected, named: 0, missing: 0 })
+  }
+
+  for edit line in lines {
+    if named.get(line.offer_id) is some(own) { line.named = own.sum(payout => Int(payout.amount)) }
+    if missing.get(line.offer_id) is some(own) {
+      line.missing = own.sum(payment => payment.missing)
+    }
+  }
+
+  lines
+}

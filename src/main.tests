@@ -379,13 +379,14 @@ fn enter_order(
   from: Str,
   to: Str,
   district: Str = "tebet",
+  fare: Int = 10_000,
 ) -> Reply {
   body = json.object()
     .put("reference", reference)
     .put("district", district)
     .put("accepted_at", "@{from}")
     .put("ended_at", "@{to}")
-    .put("fare", 10_000)
+    .put("fare", fare)
   rider.post("/orders", dated(body.finish()))
 }
 
@@ -794,8 +795,7 @@ fn enter_record(rider: TestClient, path: Str, id: Int, record: Str) {
 // statement that's drawn up from them all.
 fn expect_same_for_any_dates(week: weeks.Week, edit rng: Rng) {
   dates = weeks.dates()
-  days =
-    statement.draw_up(dates, week.published, Work(week.orders, week.periods), week.payouts).days
+  whole = statement.draw_up(dates, week.published, Work(week.orders, week.periods), week.payouts)
   ranges = List.filled_by(dates.size, i => (i, i))
     + [(0, dates.size - 1), (rng.below(5), 4 + rng.below(5))]
 
@@ -805,8 +805,12 @@ fn expect_same_for_any_dates(week: weeks.Week, edit rng: Rng) {
       reply = ani.get("/statement?from={dates[first]}&to={dates[last]}")
       expect reply.int_at("days.size") == last - first + 1
       for i in first..=last {
-        expect reply.json_at("days.{i - first}") == json.encode(days[i])
+        expect reply.json_at("days.{i - first}") == json.encode(whole.days[i])
       }
+
+      slips =
+        whole.pay_periods.filter(slip => slip.day <= dates[last] and dates[first] <= slip.last_day)
+      expect reply.json_at("pay_periods") == json.encode(slips)
     }
   })
 }
@@ -830,6 +834,145 @@ test "a near miss is the same even if groups link its earlier orders to the week
   var rng = random.new(seed)
   week = weeks.some_week_linked_by_a_miss(edit rng)
   expect_same_for_any_dates(week, edit rng)
+}
+
+// ## Pay periods
+
+test "a period and its days are the same whichever dates are asked for" (seed: u32) {
+  set_time_limit(5m)
+  var rng = random.new(seed)
+  var week = if rng.below(3) == 0 {
+    weeks.some_linked_week(edit rng)
+  } else {
+    weeks.some_week(edit rng)
+  }
+
+  week.add_payslips(edit rng)
+  expect_same_for_any_dates(week, edit rng)
+}
+
+// The days are of January. `more` has any other fields, each after a comma.
+fn enter_for_days(
+  rider: TestClient,
+  day: Int,
+  last_day: Int,
+  amount: Int = 500,
+  more: Str = "",
+) -> Reply {
+  rider.post(
+    "/payouts",
+    """
+      \{"day":"2027-01-{day.zero_pad(2)}","last_day":"2027-01-{last_day.zero_pad(2)}",
+       "amount":{amount}{more}}
+      """,
+  )
+}
+
+test "a payslip's lines are checked, and follow a correction to the offers" {
+  with_rider(ani => {
+    extra = add_offer(per_order("Extra", "00:00", "7T00:00"))
+    _ = add_offer(per_order("Rain", "5T00:00", "6T00:00").replace("3000", "2000"))
+    for (reference, day, fare) in [("A", 4, 10_000), ("B", 5, 12_000), ("C", 6, 11_000)] {
+      _ = enter_order(ani, reference, "{day}T12:00", "{day}T12:20", fare: fare)
+    }
+
+    _ = enter_for_days(ani, 4, 10, 33_000, `,"fares":true`)
+    _ = enter_for_days(ani, 4, 10, 6000, ",\"offer_id\":{extra}")
+    expect ani.get(monday).json_at("pay_periods")
+      == `[{"day":"2027-01-04","last_day":"2027-01-10",`
+        + `"expected":44000,"paid":39000,"missing":5000,"overpaid":0,`
+        + `"lines":[{"expected":33000,"named":33000,"missing":0},`
+        + `{"offer_id":1,"offer":"Extra","expected":9000,"named":6000,"missing":3000},`
+        + `{"offer_id":2,"offer":"Rain","expected":2000,"named":0,"missing":2000}]}]`
+
+    expect admin().delete("/offers/{extra}").status() == 204
+    expect ani.get(monday).json_at("pay_periods")
+      == `[{"day":"2027-01-04","last_day":"2027-01-10",`
+        + `"expected":35000,"paid":39000,"missing":0,"overpaid":4000,`
+        + `"lines":[{"expected":33000,"named":33000,"missing":0},`
+        + `{"offer_id":2,"offer":"Rain","expected":2000,"named":0,"missing":0}]}]`
+  })
+}
+
+test "a period has at most 16 days, and its payouts name no order" {
+  with_rider(ani => {
+    _ = enter_order(ani, "A", "12:00", "12:20")
+    _ = add_offer(lunch)
+    for more in [`,"order_id":1`, `,"fares":true,"order_id":1`, `,"fares":true,"offer_id":1`] {
+      expect enter_for_days(ani, 4, 10, more: more).status() == 400
+    }
+
+    expect [3, 20, 19].map(last_day => enter_for_days(ani, 4, last_day).status()) == [400, 400, 201]
+    expect enter_for_days(ani, 4, 4, more: `,"order_id":1`).status() == 201
+    too_late = `{"day":"2099-12-31","last_day":"2100-01-01","amount":500}`
+    expect ani.post("/payouts", too_late).status() == 400
+
+    // The longest period is still found from its last day.
+    expect ani.get("/statement?from=2027-01-19").int_at("pay_periods.0.expected") == 13_000
+    expect ani.get("/payouts?from=2027-01-19").text_at("items.0.last_day") == "2027-01-19"
+    expect [19, 20].map(day => enter_for_days(ani, day, 21).status()) == [409, 201]
+  })
+}
+
+fn listed_payouts(rider: TestClient, dates: Str) -> List<Int> {
+  reply = rider.get("/payouts?{dates}")
+  List.filled_by(reply.int_at("items.size"), i => reply.int_at("items.{i}.id"))
+}
+
+test "a rider's different periods share no day, and each payout is listed once" {
+  with_rider(ani => {
+    week = List.filled_by(2, _ => enter_for_days(ani, 4, 10).int_at("id"))
+    for (day, last_day) in [(10, 16), (5, 6), (4, 9), (1, 4), (3, 11)] {
+      refused = enter_for_days(ani, day, last_day)
+      expect refused.status() == 409 and refused.text_at("code") == "pay_periods_overlap"
+      expect refused.text_at("error").contains("2027-01-04 to 2027-01-10")
+      expect enter_for_days(add_account("budi{day}"), day, last_day).status() == 201
+    }
+
+    next = enter_for_days(ani, 11, 17).int_at("id")
+    expect listed_payouts(ani, "from=2027-01-07") == week
+    expect listed_payouts(ani, "from=2027-01-09&to=2027-01-12") == week + [next]
+
+    for id in week {
+      expect enter_for_days(ani, 5, 6).status() == 409
+      expect ani.delete("/payouts/{id}").status() == 204
+    }
+
+    expect enter_for_days(ani, 5, 6).status() == 201
+  })
+}
+
+test "of two overlapping periods that are entered at once, just one is kept" {
+  with_rider(ani => {
+    statuses = tasks.map([4, 10, 4, 10], day => enter_for_days(ani, day, day + 6).status())
+    expect statuses == [201, 409, 201, 409] or statuses == [409, 201, 409, 201]
+  })
+}
+
+test "a period's payout counts toward the quota of its first day alone" {
+  with_rider(ani => {
+    expect is_saved("""
+      insert into payout (rider_id, day, last_day, amount)
+      select 2, '2027-01-04', '2027-01-10', 1 from generate_series(1, 499)
+      """)
+    expect enter_for_days(ani, 5, 5).status() == 201
+    expect enter_for_days(ani, 4, 10).status() == 201
+    for last_day in [4, 9, 10] {
+      expect enter_for_days(ani, 4, last_day).text_at("code") == "day_full"
+    }
+
+    expect enter_for_days(ani, 5, 5).status() == 201
+  })
+}
+
+test "a payout that was saved before there were periods is for its one day" {
+  rows: List<Sql> = ["insert into payout (rider_id, day, amount) values (1, '2027-01-04', 700)"]
+  test_db.run(main, database.Migrations.steps[..11], inserts: rows, () => {
+    reply = admin().get(monday)
+    expect reply.int_at("overpaid") == 700 and reply.json_at("pay_periods") == "[]"
+    expect admin().get("/payouts?from=2027-01-04").json_at("items")
+      == `[{"id":1,"day":"2027-01-04","amount":700,"fares":false}]`
+  })
 }
 
 // ## Limits and access
@@ -963,7 +1106,7 @@ fn set_up_rider(name: Str) -> Customer {
   for (from, to) in [("10:00", "11:00"), ("11:00", "12:00")] { _ = go_online(rider, from, to) }
   _ = enter_payout(rider, 9000, order)
   _ = enter_payout(rider, 3000, offer_id: offer)
-  _ = rider.post("/payouts", `{"day":"2027-01-04","amount":500,"fares":true}`)
+  _ = enter_for_days(rider, 4, 10, more: `,"fares":true`)
   for path in ["/orders", "/online-periods", "/payouts"] {
     list = "{path}?from=2027-01-04"
     _ = rider.get("{list}&after={rider.get("{list}&limit=1").text_at("next")}")
@@ -984,12 +1127,19 @@ test "each route keeps riders apart" {
   ])
 }
 
-// `day` is one of January's.
-fn enter_shift(rider: TestClient, day: Int, reference: Str, district: Str) -> Reply {
+// `day` and `paid_until` are of January, and make a pay period.
+fn enter_shift(
+  rider: TestClient,
+  day: Int,
+  paid_until: Int,
+  reference: Str,
+  district: Str,
+) -> Reply {
   (from, to) = ("{day}T11:00", "{day}T11:20")
   expect go_online(rider, from, to, district).status() == 201
   payout = json.object().put("day", "2027-01-{day.zero_pad(2)}").put("amount", 1000 * day)
   expect rider.post("/payouts", payout.put("offer_id", 1).finish()).status() == 201
+  expect enter_for_days(rider, day, paid_until).status() == 201
   enter_order(rider, reference, from, to, district)
 }
 
@@ -1002,11 +1152,11 @@ test "neither another rider nor an admin can tell what a rider has entered" {
     _ = worlds.secretly_either(
       owner: dewi,
       outsiders: [budi, admin()],
-      () => enter_shift(dewi, 4, "A", "menteng"),
-      () => enter_shift(dewi, 20, "B", "tebet"),
+      () => enter_shift(dewi, 4, 10, "A", "menteng"),
+      () => enter_shift(dewi, 20, 26, "B", "tebet"),
     )
 
-    _ = enter_shift(budi, 4, "A", "tebet")
+    _ = enter_shift(budi, 4, 6, "A", "tebet")
     _ = enter_payout(budi, 500, order_id: 1)
     change = dated(`{"terms":{"per_order":[{"from":"@11:10","amount":5000}]}}`)
     expect [budi, admin()].map(caller => caller.post("/offers/1/terms", change).status())

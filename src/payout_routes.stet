@@ -1,4 +1,4 @@
-// A rider enters what they were paid, under the day of the work that it was for.
+// A rider enters what they were paid, under the day or the pay period of the work that it was for.
 import error
 import json { Json }
 import sql
@@ -10,7 +10,7 @@ import server/verbs { Verbs }
 import ./access { Rider }
 import ./api { Added, Dates, Paging }
 import ./pay/offers { Amount }
-import ./pay/records { Order, Payout }
+import ./pay/records { Order, PayPeriod, Payout }
 import ./pay/times { Span }
 
 pub fn add_routes(edit router: http.Router<Text>) {
@@ -19,8 +19,34 @@ pub fn add_routes(edit router: http.Router<Text>) {
   router.change("DELETE /payouts/:id", remove_payout)
 }
 
+const max_period_days = 16
+
+// The payouts that cover any day of `span`.
 fn during(rider: Rider, span: Span) -> sql.Rows<access.Payouts> {
-  access.payouts(rider).where("day >= {span.start.date()} and day < {span.end.date()}").read_only()
+  // The first test follows from the second, and lets the index skip old payouts.
+  earliest = (span.start - max_period_days * times.day).date()
+  (start, end) = (span.start.date(), span.end.date())
+  access.payouts(rider)
+    .where("day > {earliest} and coalesce(last_day, day) >= {start} and day < {end}")
+    .read_only()
+}
+
+// What a day is paid depends on the other days of its pay period. So this widens `span` to hold the
+// whole of each period that it touches. That reaches no further period, since they share no day.
+pub fn reach(edit tx: Tx, rider: Rider, span: Span) -> Span {
+  var whole = span
+  for period in periods_during(edit tx, rider, span) {
+    whole.start = min(whole.start, times.midnight(period.day))
+    whole.end = max(whole.end, Span.of_day(period.last_day).end)
+  }
+
+  whole
+}
+
+fn periods_during(edit tx: Tx, rider: Rider, span: Span) -> List<PayPeriod> {
+  tx.all<PayPeriod>(
+    "select distinct day, last_day from {during(rider, span)} where last_day > day order by day"
+  )
 }
 
 pub fn load(edit tx: Tx, rider: Rider, span: Span) -> List<Payout> {
@@ -33,6 +59,7 @@ fn list_payouts(rider: Rider, dates: Dates, paging: Paging) -> Page<Payout> {
 
 data NewPayout is Json {
   day: Date,
+  last_day: Date? = none,
   amount: Amount,
   order_id: Int? = none,
   offer_id: Int? = none,
@@ -41,6 +68,7 @@ data NewPayout is Json {
 
 fn add_payout(rider: Rider, edit tx: Tx, new: NewPayout) -> Created<Added> {
   day = Dates { from: new.day }.span()
+  period = check_period(new)
   error.check(
     new.order_id is none or new.offer_id is none,
     "A payout is for an order's fare or for an offer's bonus, and not both.",
@@ -59,11 +87,42 @@ fn add_payout(rider: Rider, edit tx: Tx, new: NewPayout) -> Created<Added> {
     _ = error.found(tx.one<Int>("select id from {access.offers()} where id = {id}"))
   }
 
-  api.check_daily_quota(row.required(tx.one<Int>("select count(*) from {during(rider, day)}")))
+  payouts = access.payouts(rider)
+  api.check_daily_quota(
+    row.required(tx.one<Int>("select count(*) from {payouts} where day = {new.day}"))
+  )
+  if period is some(wanted) { check_no_overlap(edit tx, rider, wanted) }
+
   Created(row.required(tx.execute_one<Added>("""
-    insert into {access.payouts(rider)} (day, amount, order_id, offer_id, fares)
-    values ({new.day}, {new.amount}, {new.order_id}, {new.offer_id}, {new.fares}) returning id
+    insert into {payouts} (day, last_day, amount, order_id, offer_id, fares)
+    values ({new.day}, {new.last_day}, {new.amount}, {new.order_id}, {new.offer_id}, {new.fares})
+    returning id
     """)))
+}
+
+// Returns the payout's period, or none if it's for one day.
+fn check_period(new: NewPayout) -> PayPeriod? {
+  last_day = try new.last_day
+  if last_day == new.day { return none }
+
+  days = Int(last_day.day_number()) - new.day.day_number() + 1
+  error.check(days > 0, "`last_day` can't be before `day`.")
+  error.check(days <= max_period_days, "A payout covers at most {max_period_days} days.")
+  error.check(last_day.year < 2100, "Dates must be from 2000 to 2099.")
+  error.check(new.order_id is none, "A pay period's payout names no order.")
+  PayPeriod { day: new.day, last_day }
+}
+
+fn check_no_overlap(edit tx: Tx, rider: Rider, period: PayPeriod) {
+  span = Dates { from: period.day, to: period.last_day }.span()
+  for saved in periods_during(edit tx, rider, span) {
+    if saved == period { continue }
+    fail api.naming(
+      error.conflict("It shares a day with another pay period.", code: "pay_periods_overlap"),
+      `That shares a day with your pay period {names}.`,
+      ["{saved.day} to {saved.last_day}"],
+    )
+  }
 }
 
 fn remove_payout(rider: Rider, edit tx: Tx, id: Int) {

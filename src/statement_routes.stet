@@ -22,8 +22,9 @@ fn show_statement(rider: Rider, request: http.Request, dates: Dates) -> Statemen
   error.check(span.size() <= 31 * times.day, "A statement covers at most 31 days.")
 
   (published, rider_work, payouts) = db.snapshot(tx => {
-    (loaded, done) = load_for(edit tx, rider, span)
-    (loaded, done, payout_routes.load(edit tx, rider, span))
+    whole = payout_routes.reach(edit tx, rider, span)
+    (loaded, done) = load_for(edit tx, rider, whole)
+    (loaded, done, payout_routes.load(edit tx, rider, whole))
   })
 
   request.compute(

@@ -63,7 +63,7 @@ pub data Payout is Json, Row {
 }
 
 // Several days that are paid together. It has both `day` and `last_day`.
-pub data PayPeriod { day: Date, last_day: Date }
+pub data PayPeriod is Row { day: Date, last_day: Date }
 
 // It's none for a one-day payout.
 pub fn Payout.period(self) -> PayPeriod? {

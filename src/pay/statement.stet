@@ -1,5 +1,5 @@
 // What a rider should have been paid, day by day. An order belongs to the day it was accepted.
-part statement_periods, statement_rules
+part statement_period_rules, statement_periods, statement_rules
 
 import json { Json }
 import time { Date }
@@ -93,6 +93,7 @@ pub fn draw_up(dates: [Date], published: [Offer], work: Work, payouts: [Payout] 
   spec owed = earnings.find(published, work)
   spec outcome = exclusive.settle(owed)
   spec missed = find_misses(published, work, outcome)
+  spec periods = settle_periods(dates, outcome, missed, work, payouts)
 
   claim result.days.map(day => day.date) == dates
 
@@ -109,10 +110,20 @@ pub fn draw_up(dates: [Date], published: [Offer], work: Work, payouts: [Payout] 
     and every day in result.days { day.lists_misses(missed, work) }
 
   claim every day in result.days { day.has_figures_of(work) }
+  claim every day in result.days { day.adds_up() }
+
+  // A period and its days are shown as `settle_periods` has them, whose claims account for each
+  // rupiah. Any other day is paid just its own payouts.
   claim every day in result.days {
-    day.adds_up()
-      and (is_in_a_period(day.date, payouts) or day.paid == paid_alone(day.date, payouts))
+    if is_in_a_period(day.date, payouts) {
+      any each in periods { each.days.has(day) }
+    } else {
+      day.paid == paid_alone(day.date, payouts)
+    }
   }
+
+  claim result.pay_periods.size == periods.size
+    and every i in 0..periods.size { result.pay_periods[i].sums_up(periods[i]) }
 
   claim result.expected == result.days.sum(day => day.expected)
   claim result.paid == result.days.sum(day => day.paid)
@@ -126,14 +137,17 @@ pub fn draw_up(dates: [Date], published: [Offer], work: Work, payouts: [Payout] 
   earned = earnings.find(published, work)
   rulings = exclusive.settle(earned)
   misses = find_misses(published, work, rulings)
-  settled = find_periods(payouts, dates)
-    .map(period => { draw_up_period(period, rulings, misses, work, payouts) })
+  settled = settle_periods(dates, rulings, misses, work, payouts)
+  days = dates.map(
+    date => find_day(settled, date) else draw_up_day(date, rulings, misses, work, payouts)
+  )
+  prove every date in dates {
+    is_in_a_period(date, payouts) == any each in settled { each.period.has(date) }
+  } by {
+    each_period_is_found(date, dates, payouts, settled)
+  }
 
-  days = dates.map(date => match settled.first_where(each => each.period.has(date)) {
-    some(found) => found.day_on(date)
-    none => draw_up_day(date, rulings, misses, work, payouts)
-  })
-
+  proof no_shortfall_is_hidden(days)
   Statement {
     expected: days.sum(day => day.expected),
     paid: days.sum(day => day.paid),

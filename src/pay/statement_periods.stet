@@ -4,12 +4,37 @@ part of statement
 // It has all of the period's days, including any that weren't asked for.
 data Settled { period: PayPeriod, days: List<Day> }
 
-fn Settled.day_on(self, date: Date) -> read Day {
-  @days[Int(date.day_number()) - @period.day.day_number()]
+fn find_day(settled: [Settled], date: Date) -> Day? {
+  proved require every each in settled { each.has_its_dates() }
+
+  claim (result is none) == every each in settled { not each.period.has(date) }
+  claim if result is some(day) {
+    day.date == date and any each in settled { each.days.has(day) }
+  }
+
+  found = try settled.first_where(each => each.period.has(date))
+  found.days[Int(date.day_number()) - found.period.day.day_number()]
+}
+
+fn settle_periods(
+  dates: [Date],
+  rulings: [Ruling],
+  misses: [Miss],
+  work: Work,
+  payouts: [Payout],
+) -> List<Settled> {
+  claim are_periods_of(result.map(each => each.period), dates, payouts)
+  claim every each in result {
+    each.has_its_days(rulings, misses, work) and each.accounts_for(payouts)
+  }
+
+  find_periods(payouts, dates).map(period => draw_up_period(period, rulings, misses, work, payouts))
 }
 
 // The periods that have any of these dates, earliest first.
 fn find_periods(payouts: [Payout], dates: [Date]) -> List<PayPeriod> {
+  claim are_periods_of(result, dates, payouts)
+
   var found = List<PayPeriod>()
   for payout in payouts {
     period = payout.period() else continue
@@ -26,6 +51,11 @@ fn draw_up_period(
   work: Work,
   payouts: [Payout],
 ) -> Settled {
+  proved require period.day.is_before(period.last_day)
+
+  claim result.period == period and result.has_its_days(rulings, misses, work)
+  claim result.accounts_for(payouts)
+
   var days = period.dates().map(date => draw_up_day(date, rulings, misses, work, payouts))
   share_out(edit days, payouts.filter(payout => payout.period() == period))
   Settled { period, days }
@@ -33,9 +63,35 @@ fn draw_up_period(
 
 // Puts the payouts toward the days' missing payments, and pays what's left over on the last day.
 fn share_out(edit days: List<Day>, payouts: [Payout]) {
+  proved require not days.is_empty() and every day in days { day.adds_up() }
+
+  claim days.size == (old days).size and every i, day in days {
+    day.follows((old days)[i])
+      and (day.overpaid == (old days)[i].overpaid
+        or (i == days.size - 1 and every other in days { other.missing == 0 }))
+  }
+
+  claim days.sum(day => day.paid)
+    == (old days).sum(day => day.paid) + payouts.sum(payout => payout.amount)
+
   left_over = max(payouts.sum(payout => Int(payout.amount)) - days.sum(day => day.missing), 0)
   debts = still_owed(list_debts(days), payouts)
   for i in 0..days.size {
+    invariant days.size == (old days).size
+    invariant every k in i..days.size { identical(days[k], (old days)[k]) }
+    invariant every k in 0..i {
+      days[k].follows((old days)[k])
+        and days[k].missing == owed_on(debts, k)
+        and days[k].overpaid
+          == (old days)[k].overpaid + if k == days.size - 1 { left_over } else { 0 }
+    }
+
+    invariant days.sum(day => day.paid) - (old days).sum(day => day.paid)
+      == (old days)[..i].sum(day => day.missing)
+        - owed_before(debts, i)
+        + if i == days.size { left_over } else { 0 }
+
+    proof one_more_day(debts, i)
     still_missing = debts.filter(debt => debt.day_index == i).map(debt => debt.payment)
     days[i].settle(still_missing, surplus: if i == days.size - 1 { left_over } else { 0 })
   }
@@ -45,18 +101,44 @@ data Debt { day_index: Int, payment: MissingPayment }
 
 // All fares come before all bonuses, each by day and then as the day lists them.
 fn list_debts(days: [Day]) -> List<Debt> {
+  proved require every day in days { day.adds_up() }
+
+  claim are_open(result, days.size) and total_of(result) == days.sum(day => day.missing)
+  claim every i, day in days { owed_on(result, i) == day.missing }
+
   var debts = List<Debt>()
   for day_index, day in days {
-    debts.append(day.missing_payments.map(payment => Debt { day_index, payment }))
+    invariant every i in 0..days.size {
+      owed_on(debts, i) == if i < day_index { days[i].missing } else { 0 }
+    }
+
+    own = day.missing_payments.map(payment => Debt { day_index, payment })
+    prove every i in 0..days.size {
+      owed_on(debts + own, i) == owed_on(debts, i) + if i == day_index { total_of(own) } else { 0 }
+    } by {
+      adds_to_one_day(debts, own, day_index, i)
+    }
+
+    debts.append(own)
   }
 
   debts.sorted_by(debt => debt.payment.offer_id is not none)
 }
 
 fn still_owed(debts: [Debt], payouts: [Payout]) -> List<Debt> {
+  claim every count: Int {
+    if are_open(debts, count) { are_open(result, count) }
+  }
+
+  claim total_of(result) == max(total_of(debts) - payouts.sum(payout => payout.amount), 0)
+  claim every day_index: Int { owed_on(result, day_index) <= owed_on(debts, day_index) }
+
   unpaid = shortfall.unpaid(debts.map(debt => debt.payment.due()), payments_of(payouts))
   var found = List<Debt>()
   for i, missing in unpaid {
+    invariant total_of(found) == unpaid[..i].sum()
+    invariant every day_index: Int { owed_on(found, day_index) <= owed_on(debts[..i], day_index) }
+
     if missing == 0 { continue }
     found.push(Debt { ..debts[i], payment: MissingPayment { ..debts[i].payment, missing } })
   }
@@ -71,6 +153,13 @@ fn MissingPayment.due(self) -> Due {
 
 // Pays all that the day was missing apart from `still_missing`, and `surplus` on top.
 fn Day.settle(edit self, take still_missing: List<MissingPayment>, surplus: Int) {
+  proved require @adds_up() and still_missing.sum(payment => payment.missing) <= @missing
+  proved require every payment in still_missing { 0 < payment.missing <= payment.expected }
+  proved require surplus == 0 or (surplus > 0 and still_missing.is_empty())
+
+  claim @follows(old self) and @overpaid == old @overpaid + surplus
+  claim @missing == (old still_missing).sum(payment => payment.missing)
+
   missing = still_missing.sum(payment => payment.missing)
   @paid += @missing - missing + surplus
   @overpaid += surplus

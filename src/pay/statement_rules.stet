@@ -19,15 +19,9 @@ spec fn Day.adds_up(self) -> Bool {
     and every payment in @missing_payments { 0 < payment.missing <= payment.expected }
 }
 
-// What the day's one-day payouts come to.
-spec fn paid_alone(date: Date, payouts: [Payout]) -> Int {
-  payouts
-    .filter(payout => payout.day == date and payout.period() is none)
-    .sum(payout => payout.amount)
-}
-
-spec fn is_in_a_period(date: Date, payouts: [Payout]) -> Bool {
-  any payout in payouts { payout.period() is some(period) and period.has(date) }
+proof fn no_shortfall_is_hidden(days: [Day]) {
+  require every day in days { day.adds_up() }
+  claim every day in days { day.expected - day.paid <= days.sum(each => each.missing) }
 }
 
 // A bonus or a near miss, without its wording.

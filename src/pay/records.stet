@@ -67,11 +67,16 @@ pub data PayPeriod is Row { day: Date, last_day: Date }
 
 // It's none for a one-day payout.
 pub fn Payout.period(self) -> PayPeriod? {
+  claim (result is not none) == (@last_day is some(last) and last.day_number() > @day.day_number())
+  claim if result is some(period) { period.day == @day and period.last_day == @last_day }
+
   last_day = try @last_day
   if @day.is_before(last_day) { PayPeriod { day: @day, last_day } } else { none }
 }
 
 pub fn PayPeriod.has(self, date: Date) -> Bool {
+  claim result == (@day.day_number() <= date.day_number() <= @last_day.day_number())
+
   not date.is_before(@day) and not @last_day.is_before(date)
 }
 

@@ -37,6 +37,33 @@ Her statement shows 40 working minutes, Rp 24,000 expected and A1's Rp 3,000 bon
 it says "Accepted at 13:02, 3 minutes too late. At 12:59 the rate was Rp 3,000 an order instead of
 Rp 0, with more from Lunch."
 
+### Checking a payslip
+
+The next week she has an order on Monday and one on Wednesday, and an offer pays Rp 2,000 for each.
+Her payslip has Rp 25,000 of fares and Rp 2,000 from that offer, so she enters those two lines:
+
+    api $ADMIN_TOKEN /offers '{"name": "Extra", "districts": [],
+      "ends_at": "2027-01-18T00:00:00+07:00",
+      "terms": {"per_order": [{"from": "2027-01-11T00:00:00+07:00", "amount": 2000}]}}'
+    api $ANI /orders '{"reference": "B1", "district": "tebet", "fare": 14000,
+      "accepted_at": "2027-01-11T12:00:00+07:00", "ended_at": "2027-01-11T12:20:00+07:00"}'
+    api $ANI /orders '{"reference": "B2", "district": "tebet", "fare": 11000,
+      "accepted_at": "2027-01-13T12:00:00+07:00", "ended_at": "2027-01-13T12:20:00+07:00"}'
+    api $ANI /payouts '{"day": "2027-01-11", "last_day": "2027-01-17", "amount": 25000, "fares": true}'
+    api $ANI /payouts '{"day": "2027-01-11", "last_day": "2027-01-17", "amount": 2000, "offer_id": 2}'
+    api $ANI '/statement?from=2027-01-11'
+
+A statement for any of those days has the whole week, and shows that Extra is Rp 2,000 short:
+
+    "pay_periods": [{"day": "2027-01-11", "last_day": "2027-01-17",
+      "expected": 29000, "paid": 27000, "missing": 2000, "overpaid": 0,
+      "lines": [
+        {"expected": 25000, "named": 25000, "missing": 0},
+        {"offer_id": 2, "offer": "Extra", "expected": 4000, "named": 2000, "missing": 2000}]}]
+
+A payslip with one sum is one payout that names nothing. **A period's shortfall is exact, but which
+days and payments it falls on is a guess.** Here the guess is B2's bonus, and it could be B1's.
+
 ## The API
 
 Bodies are JSON, and amounts are whole rupiah. Times are RFC 3339, on a whole minute, and days are
@@ -54,7 +81,7 @@ To retry a write safely, send it with an `Idempotency-Key` header.
 | `GET /districts`, `/offers`, `/offers/:id` | Any account | |
 | `POST /online-periods` | The rider | `district`, `starts_at`, `ends_at` |
 | `POST /orders` | The rider | `reference`, `district`, `accepted_at`, `ended_at`, `fare`, `outcome?` (`delivered`, `cancelled_by_rider` or `cancelled_by_customer`) |
-| `POST /payouts` | The rider | `day` (of the work), `amount`, and if it's known, the `order_id?` of its fare or the `offer_id?` of its bonus |
+| `POST /payouts` | The rider | `day` and `last_day?` (of the work), `amount`, and if it's known, the `order_id?` of its fare, the `offer_id?` of its bonus, or `fares?` (`true`) |
 | `GET /online-periods`, `/orders`, `/payouts` | The rider | |
 | `DELETE /online-periods/:id`, `/orders/:id`, `/payouts/:id` | The rider | |
 | `GET /statement` | The rider | |
@@ -84,6 +111,17 @@ day also has its minutes and fares, and four lists whose items each have an `exp
 `bonuses`, `set_aside` (earned, but beaten by an exclusive offer), `missing_payments` and
 `near_misses`. [NOTES.md](NOTES.md) has the finer rules.
 
+A payout whose `last_day` is after its `day` makes those days a *pay period*, of at most 16. It may
+name an offer, but no order. Several payouts may share a period, but one that shares a day with a
+different period of the rider's gets 409 `pay_periods_overlap`, with the saved one's dates. One-day
+payouts may fall anywhere. `GET /payouts` lists each payout that covers any date asked for.
+
+A day is paid its one-day payouts first. A period's go toward what's still missing, and what they
+leave over is paid on its last day. A statement's `pay_periods` has each period with a day that was
+asked for, and its four totals over all of its days. Its `lines` are for the fares, and then for each
+offer that paid a bonus, by id. A line has `expected`, `missing` and `named`, which is the whole of
+the payouts for those days that say they're for it. One that names an order is for the fares.
+
 A guarantee's or a streak's near miss is for what it would have paid, less the paid bonuses that it
 can't be combined with. Its explanation then gives both amounts, and names those offers. The other
 bonuses aren't chosen afresh, so the amount can differ from the full gain.
@@ -105,8 +143,13 @@ at `draw_up`, in src/pay/statement.stet:
   group is paid, unless it's a top-up and its hour gets another that's at least as high.
 - No other choice of those bonuses that keeps to that pays more in all.
 - A day's expected total is its fares plus its bonuses. `missing` and `overpaid` are exactly what its
-  payouts leave short or over, and its missing payments add up to `missing`. The statement's four
+  `paid` leaves short or over, and its missing payments add up to `missing`. The statement's four
   totals are the sums of its days'.
+- A day in no pay period is paid just its one-day payouts. A period's days are each paid at least
+  theirs, and together exactly those plus the period's. The period's payouts overpay no day but its
+  last, and that only if none of its days is short.
+- The periods shown are just those with a day that was asked for, and a period's four totals are the
+  sums of all its days'.
 - A delivery's near miss is true: at some minute within 10 on that side, its rate was higher by
   exactly that amount. If a side had a higher rate, it has a near miss for the highest.
 - If an hour is said to have narrowly missed a guarantee, then with that top-up earned too, and the
@@ -124,14 +167,18 @@ Proved of one part alone:
   to limit each query to those rows. That a token finds the right account and role is only tested.
 
 Only tested:
-- That all the records a day depends on are loaded, so that it's the same whichever dates are asked
-  for. Random weeks go through the server, and are compared with a statement made from every record.
+- That all the records that a day or a pay period depends on are loaded, so that it's the same
+  whichever dates are asked for. Random weeks go through the server, and are compared with a
+  statement made from every record.
+- That a rider's different pay periods share no day, even if they're entered at once. Without that,
+  some of a payout might not count in the statement's days.
 - Against a slow, plain version, on random nights: which bonus wins a tie, the offers that one is
   said to give way to, the order of orders accepted in one minute, and the streaks that are narrowly
   missed and what they'd have added. So are the offers that a near miss names, the minute that a
   delivery's names, and that a side has only one.
 - That a time in a request is read as the right minute and day in Jakarta.
-- Which payments are said to be missing, which is a guess.
+- Against a plain version, on random weeks: which days and payments are said to be short, which is a
+  guess, and a pay period's lines.
 - The wording of explanations, the order of lists, and that a time on another day has its date.
 - That no reply to another rider or an admin depends on what's in a rider's records. Their ids do
   show how many records there are in all (see NOTES.md).
@@ -142,13 +189,13 @@ Only tested:
 
 Checked as it runs: the ranges of all inputs, that no sum overflows, that a bonus is only set aside
 for one that's paid, that a run of deliveries doesn't end before it starts, and that no order or
-period lasts over a day, which the proofs of the minutes rely on. The proofs don't cover a statement
-that fails such a check, or runs out of time or memory (see below). The database also refuses work
-of over a day, the very same reference twice for one rider, a payout that names another rider's
-order, and a second token for the first admin.
+online period lasts over a day, which the proofs of the minutes rely on. The proofs don't cover a
+statement that fails such a check, or runs out of time or memory (see below). The database also
+refuses work of over a day, the very same reference twice for one rider, a payout that names another
+rider's order or covers over 16 days, and a second token for the first admin.
 
 The largest statement, of 31 days with 500 orders each and hourly offers in 44 districts, took 0.2 s
-(slow/largest.sh).
+(slow/largest.sh). With equally busy pay periods that reach 15 days past each end, it took 0.3 s.
 
 Within the limit of four groups, enough offers for the same orders still get a statement refused,
 with 507 for lack of memory. These were measured with test/crowded.py. Four city-wide groups run all
@@ -163,3 +210,5 @@ week, and each has a guarantee, a per-order offer, and streaks of different leng
 
 If the next week has as many offers and orders, a 7-day statement is refused sooner: at 11 offers in
 each group with 30 orders a day, and at 5 with 500.
+
+A statement works out the whole of each pay period that it touches, so count those days too.

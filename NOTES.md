@@ -72,7 +72,8 @@ Payouts
 - A payout that names an order or an offer goes to that first. Payouts for fares are then matched
   among the fares alone, as unnamed ones are, and what they leave over is one unnamed payout.
 - For the rest, if the day is short by exactly one payment, it's the last such. Otherwise equal
-  amounts are matched, and what's left goes to fares before bonuses, earliest first.
+  amounts are matched. What's left in all goes to a payment of just that size if there's one, and
+  otherwise to fares before bonuses, earliest first.
 - A period's payouts are then matched in the same way to what's still missing, as if its days were
   one, with all their fares before all their bonuses. What they leave over is paid on its last day.
 - If an order or an offer is removed, its payouts stay, and no longer name it. They then count in no

@@ -77,7 +77,7 @@ fn guess(edit ledger: List<Entry>, among: [Int], amounts: [Int]) -> Int {
     rest += in_turn(edit ledger, equal, amount)
   }
 
-  in_turn(edit ledger, among, rest)
+  in_turn(edit ledger, among.filter(i => ledger[i].due.missing == rest) + among, rest)
 }
 
 fn in_turn(edit ledger: List<Entry>, among: [Int], amount: Int) -> Int {

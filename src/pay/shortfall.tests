@@ -20,6 +20,7 @@ test after_unnamed {
   [58]       => [0, 15, 0, 0, 0, 0]
   [60]       => [0, 0, 0, 0, 0, 13]
   [9, 12, 2] => [0, 15, 0, 5, 0, 30]
+  [7, 23]    => [12, 15, 9, 5, 2, 0]
 }
 
 fn after_named(purpose: Purpose, amount: Rupiah) -> List<Int> {

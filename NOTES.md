@@ -1,12 +1,14 @@
 # Notes
 
 ## Open questions
-- May a payout whose `last_day` is its `day` name an order? It may, like any one-day payout. Only a
-  pay period's can't.
+- Which district gets a minute in which the rider carried orders of several? By rule 2 only one
+  can, so it goes to the order that was accepted first. An order that's carried wholly during
+  another district's then adds its fare to its own district, but no minutes.
 
 ## Rules that must always hold
 1. My order is paid by the terms in force when I accepted it, whatever changes before I deliver it.
-2. A minute that I worked counts once, however many orders I was carrying.
+2. A minute that I worked counts once, however many orders I was carrying. So a day's districts
+   have exactly its working minutes between them.
 3. The offers of an exclusive group never pay me twice for the same work, and I get the choice that
    pays the most in all.
 4. My missing payments add up to exactly what I'm short, in whole rupiah.
@@ -20,6 +22,7 @@
    raised my bonuses in all by at least the amount shown.
 10. Every rupiah of my payouts counts exactly once, on a day that its payout covers.
 11. A pay period's payouts leave nothing over while any of its days is short.
+12. Each order's fare is shown under its own district, on the day that I accepted it.
 
 ## Other rules
 Accounts
@@ -35,6 +38,9 @@ Time
   fall. Orders that were accepted in one minute are taken in the order that they were entered.
 - A minute is a working minute if the rider has an order, even one that's later cancelled. It's then
   also a minute online, in that order's district.
+- A district keeps its item in a day's `districts` even if all its minutes went to earlier orders
+  elsewhere. A guarantee's conditions count every minute with an order in its districts, whichever
+  district that list gives it to.
 - Online periods may overlap in one district, but not in two.
 - In an explanation, a time that isn't on the day under which it's listed has its Jakarta date, as
   in "15:00 on 2027-01-04". The midnight that ends a day is on the next day.
@@ -67,6 +73,7 @@ Offers
 Payouts
 - A payout is for one day's work, or for a pay period of 2 to 16 days. A rider's different periods
   share no day. If a new one overlaps several, the error has the earliest. Tips shouldn't be entered.
+- A payout whose `last_day` is its `day` is a one-day payout, so it may name an order.
 - Each day is first settled by its one-day payouts. Their surplus stays on that day, so it never
   hides another's shortfall, even within a period.
 - A payout that names an order or an offer goes to that first. Payouts for fares are then matched

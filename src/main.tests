@@ -380,13 +380,15 @@ fn enter_order(
   to: Str,
   district: Str = "tebet",
   fare: Int = 10_000,
+  outcome: Str? = none,
 ) -> Reply {
-  body = json.object()
+  var body = json.object()
     .put("reference", reference)
     .put("district", district)
     .put("accepted_at", "@{from}")
     .put("ended_at", "@{to}")
     .put("fare", fare)
+  if outcome is some(name) { body = body.put("outcome", name) }
   rider.post("/orders", dated(body.finish()))
 }
 
@@ -834,6 +836,95 @@ test "a near miss is the same even if groups link its earlier orders to the week
   var rng = random.new(seed)
   week = weeks.some_week_linked_by_a_miss(edit rng)
   expect_same_for_any_dates(week, edit rng)
+}
+
+// ## A day's districts
+
+// Each item's name, deliveries, fares and working minutes, for one of a statement's days.
+fn districts_in(reply: Reply, day_index: Int = 0) -> List<Text> {
+  path = "days.{day_index}.districts"
+  List.filled_by(reply.int_at("{path}.size"), i => {
+    figures =
+      ["deliveries", "fares", "working_minutes"].map(name => reply.json_at("{path}.{i}.{name}"))
+    "{reply.text_at("{path}.{i}.district")} {figures.join(" ")}"
+  })
+}
+
+fn enter_three_orders(rider: TestClient) {
+  _ = enter_order(rider, "A", "12:00", "12:20", "tebet", 10_000)
+  _ = enter_order(rider, "B", "12:30", "13:00", "menteng", 15_000)
+  _ = enter_order(rider, "C", "13:00", "13:25", "tebet", 11_000)
+}
+
+test "a day's districts are in order of name, and follow a correction to the orders" {
+  with_rider(ani => {
+    enter_three_orders(ani)
+    reply = ani.get("{monday}&to=2027-01-05")
+    expect districts_in(reply) == ["menteng 1 15000 30", "tebet 2 21000 45"]
+    expect reply.json_at("days.1.districts") == "[]"
+
+    expect ani.delete("/orders/2").status() == 204
+    expect ani.get(monday).json_at("days.0.districts")
+      == `[{"district":"tebet","deliveries":2,"fares":21000,"working_minutes":45}]`
+  })
+}
+
+test "a cancelled order gives its district a fare and minutes, but no delivery" {
+  with_rider(ani => {
+    _ = enter_order(ani, "A", "09:00", "09:05", "tebet", 0, "cancelled_by_rider")
+    _ = enter_order(ani, "B", "10:00", "10:12", "menteng", 4000, "cancelled_by_customer")
+    expect districts_in(ani.get(monday)) == ["menteng 0 4000 12", "tebet 0 0 5"]
+  })
+}
+
+test "a district is listed on the next day just if its order runs past midnight" {
+  with_rider(ani => {
+    _ = enter_order(ani, "A", "23:50", "5T00:15", fare: 12_000)
+    past = ani.get("{monday}&to=2027-01-05")
+    expect districts_in(past) == ["tebet 1 12000 10"] and districts_in(past, 1) == ["tebet 0 0 15"]
+    expect_same_alone(ani, 4, 5)
+
+    expect ani.delete("/orders/1").status() == 204
+    _ = enter_order(ani, "A", "23:50", "5T00:00", fare: 12_000)
+    until = ani.get("{monday}&to=2027-01-05")
+    expect districts_in(until) == ["tebet 1 12000 10"] and districts_in(until, 1) == []
+  })
+}
+
+test "a district is listed for an order of no length, but not for time online" {
+  with_rider(ani => {
+    expect admin().post("/districts", `{"name":"cilandak"}`).status() == 204
+    _ = go_online(ani, "08:00", "10:00", "cilandak")
+    reply = ani.get(monday)
+    expect reply.int_at("days.0.online_minutes") == 120 and districts_in(reply) == []
+
+    _ = enter_order(ani, "A", "11:00", "11:00", fare: 8000)
+    expect districts_in(ani.get(monday)) == ["tebet 1 8000 0"]
+  })
+}
+
+test "bonuses, payouts and pay periods aren't split by district" {
+  with_rider(ani => {
+    enter_three_orders(ani)
+    _ = add_offer(lunch.replace("@11:00", "@00:00").replace("@13:00", "@5T00:00"))
+    _ = enter_for_days(ani, 4, 10, 36_000)
+
+    reply = ani.get(monday)
+    expect ["fares", "working_minutes", "expected", "missing"].map(
+      name => reply.int_at("days.0.{name}")
+    ) == [36_000, 75, 42_000, 6000]
+    expect districts_in(reply) == ["menteng 1 15000 30", "tebet 2 21000 45"]
+    expect reply.int_at("pay_periods.size") == 1 and reply.body.count(`"districts"`) == 1
+  })
+}
+
+test "a minute with orders of two districts goes to the one that was accepted first" {
+  with_rider(ani => {
+    _ = enter_order(ani, "B", "12:10", "12:40", "menteng", 15_000)
+    _ = enter_order(ani, "A", "12:00", "12:20", "tebet")
+    expect districts_in(ani.get(monday)) == ["menteng 1 15000 20", "tebet 1 10000 20"]
+    expect ani.get(monday).int_at("days.0.working_minutes") == 40
+  })
 }
 
 // ## Pay periods

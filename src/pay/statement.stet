@@ -4,6 +4,7 @@ part statement_period_rules, statement_periods, statement_rules
 import json { Json }
 import time { Date }
 import ./awards { Award, Miss, Reason, Stretch, rupiah }
+import ./by_district { Share }
 import ./earnings
 import ./exclusive { Ruling }
 import ./guarantees
@@ -41,6 +42,7 @@ pub data Day is Json {
   set_aside: List<Bonus>,  // Those that were earned, but give way to better ones.
   missing_payments: List<MissingPayment>,
   near_misses: List<NearMiss>,
+  districts: List<Share>,
 }
 
 pub data Bonus is Json {
@@ -213,6 +215,7 @@ fn draw_up_day(
     set_aside: list_bonuses(earned, work, applies: false),
     missing_payments,
     near_misses: list_misses(misses.filter(miss => span.has(miss.missed_at)), work),
+    districts: by_district.split(work, span),
   }
 }
 

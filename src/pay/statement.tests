@@ -586,6 +586,40 @@ test "a streak's near miss allows for what its orders were paid on another day" 
   }
 }
 
+// ## Districts
+
+fn Day.minutes_by_district(self) -> List<Text> {
+  @districts.map(share => "{share.district} {share.working_minutes}")
+}
+
+test "of two orders accepted in one minute, the first entered gets the minutes they share" {
+  first = Order { ..order(at(12), 10), id: 1 }
+  second = Order { ..order(at(12), 25, district: "menteng"), id: 2 }
+  expect on_monday([second, first]).minutes_by_district() == ["menteng 15", "tebet 10"]
+}
+
+test "a district is listed even if all its minutes went to an earlier order" {
+  day = on_monday([
+    order(at(0, -20), 60),
+    order(at(0, -10), 20, district: "menteng"),
+    order(at(0, 15), 20, district: "senen", fare: 7000),
+  ])
+  expect day.minutes_by_district() == ["menteng 0", "senen 0", "tebet 40"]
+  expect day.districts.map(share => share.fares) == [0, 7000, 0]
+}
+
+test "districts are sorted by character code" {
+  names: List<records.District> = ["ab", "a2", "a10", "a-c", "a"]
+  day = on_monday(names.map(name => order(at(12), district: name)))
+  expect day.districts.map(share => share.district) == names.reversed()
+}
+
+test "a guarantee counts the minutes that are listed under another district" {
+  elsewhere = order(at(10, 50), 70, district: "menteng")
+  day = guaranteed([elsewhere, order(at(11), 15), order(at(11, 30), 15)])
+  expect day.minutes_by_district() == ["menteng 70", "tebet 0"] and day.amounts() == [20_000]
+}
+
 // ## Against the plain version
 // These nights are short and busy, and run past midnight, so that the rules meet each other often.
 

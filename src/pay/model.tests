@@ -2,6 +2,7 @@
 // at each minute in turn, and tries every combination of bonuses.
 import time { Date }
 import ./awards { Reason }
+import ./by_district { Share }
 import ./offers { Guarantee, Offer, Streak }
 import ./records { OnlinePeriod, Order }
 import ./times { Minute }
@@ -87,6 +88,29 @@ pub fn day(date: Date, published: [Offer], orders: [Order], periods: [OnlinePeri
     bonuses: listed_here.filter(bonus => paid.has(bonus)),
     set_aside: listed_here.filter(bonus => not paid.has(bonus)),
   }
+}
+
+// It asks of each minute which of the orders that the rider then had came first.
+pub fn shares(date: Date, orders: [Order]) -> List<Share> {
+  from = Minute(date.day_number() * 1440)
+  sorted = in_turn(orders)
+  var worked_in = List<records.District>()
+  for minute in from..from + 1440 {
+    first = sorted.first_where(order => order.accepted_at <= minute < order.ended_at) else continue
+    worked_in.push(first.district)
+  }
+
+  accepted = orders.filter(order => order.accepted_at.date() == date)
+  carried_in = orders.filter(order => order.accepted_at < from < order.ended_at)
+  Set.of((accepted + carried_in).map(order => order.district)).keys().sorted().map(district => {
+    own = accepted.filter(order => order.district == district)
+    Share {
+      district,
+      deliveries: own.count(order => order.outcome == :delivered),
+      fares: own.sum(order => Int(order.fare)),
+      working_minutes: worked_in.count(name => name == district),
+    }
+  })
 }
 
 fn settled(earned: [Earned]) -> List<Earned> {

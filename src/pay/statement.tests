@@ -778,6 +778,26 @@ test "hours that several groups would top up agree with the plain version" (seed
   expect_plain_days(some_contested_night(edit rng))
 }
 
+// Orders often tie, meet at midnight, or last no time or a whole day.
+fn some_roaming_order(edit rng: Rng, id: Int) -> Order {
+  accepted_at = at(12 * rng.below(6), rng.below(3) - 1)
+  minutes = [0, 1, 720, 1440, rng.below(1441)][rng.below(5)]
+  ended_at = accepted_at + times.Minute(minutes)
+  Order { ..some_order(edit rng, id), district: "d{8 + rng.below(4)}", accepted_at, ended_at }
+}
+
+test "a day's districts agree with the plain version, and add up to the day" (seed: u32) {
+  var rng = random.new(seed)
+  var orders = List.filled_by(rng.below(13), id => some_roaming_order(edit rng, id))
+  rng.shuffle(edit orders)
+  for day in draw_up(weeks.dates()[..5], [], Work(orders, [])).days {
+    expect day.districts == model.shares(day.date, orders)
+    expect day.districts.sum(share => share.deliveries) == day.deliveries
+    expect day.districts.sum(share => share.fares) == day.fares
+    expect day.districts.sum(share => share.working_minutes) == day.working_minutes
+  }
+}
+
 test "recording one more offer never lowers a rider's total" (seed: u32) {
   var rng = random.new(seed)
   night = some_contested_night(edit rng)

@@ -9,6 +9,9 @@ spec fn Day.has_figures_of(self, work: Work) -> Bool {
     and @online_minutes == work.count_online(span, [])
     and @deliveries == orders.count(order => order.outcome is :delivered)
     and @fares == orders.sum(order => order.fare)
+    and by_district.lists_the_districts(@districts, work.orders, span)
+    and by_district.add_up_to_the_day(@districts, work, span)
+    and every share in @districts { share.has_figures_of(work.orders, span) }
 }
 
 spec fn Day.adds_up(self) -> Bool {

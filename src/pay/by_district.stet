@@ -34,6 +34,8 @@ fn share_by_order(work: Work, day: Span) -> List<Share> {
     invariant day.start <= counted_until <= day.end
     invariant every k in 0..i { min(work.orders[k].ended_at, day.end) <= counted_until }
     invariant has_orders(shares, work.orders[..i], day)
+
+    // Each working minute before `counted_until` has gone to its district, and no later one has.
     invariant has_minutes(shares, work, Span { ..day, end: counted_until })
 
     order = work.orders[i]

@@ -91,9 +91,7 @@ proof fn a_wait_adds_nothing(shares: [Share], work: Work, counted: Span, end: Mi
 
   more = Span { start: counted.end, end }
   prove every minute in Int(counted.end)..Int(end) { not work.is_working(minute, []) }
-  prove work.count_working(more, []) == 0
   prove every district: District { count_minutes(district, work.orders, more) == 0 }
-  minutes_add_up(work, counted, more)
 }
 
 proof fn an_order_adds_its_own(
@@ -119,10 +117,6 @@ proof fn an_order_adds_its_own(
   prove every district: District {
     count_minutes(district, work.orders, more)
       == if district == share.district { share.working_minutes } else { 0 }
-  } by {
-    prove every minute in Int(counted.end)..Int(end) {
-      goes_to(minute, district, work.orders) == (district == share.district)
-    }
   }
 
   minutes_add_up(work, counted, more)
@@ -138,8 +132,6 @@ proof fn minutes_add_up(work: Work, first: Span, second: Span) {
     count_minutes(district, work.orders, both)
       == count_minutes(district, work.orders, first) + count_minutes(district, work.orders, second)
   }
-
-  range_list_join(Int(first.start), Int(first.end), Int(second.end))
 }
 
 proof fn other_days_add_nothing(shares: [Share], orders: [Order], day: Span, from: Int, to: Int) {

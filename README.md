@@ -111,6 +111,17 @@ day also has its minutes and fares, and four lists whose items each have an `exp
 `bonuses`, `set_aside` (earned, but beaten by an exclusive offer), `missing_payments` and
 `near_misses`. [NOTES.md](NOTES.md) has the finer rules.
 
+A day's `districts` has an item for each district in which the rider accepted an order that day, or
+from which she was still carrying one after it began. They're in order of name, by character code:
+
+    "districts": [{"district": "menteng", "deliveries": 1, "fares": 15000, "working_minutes": 30},
+      {"district": "tebet", "deliveries": 2, "fares": 21000, "working_minutes": 45}]
+
+The items add up to the day's own three figures, and treat cancelled orders and midnight as those
+do. **A minute with orders of several districts counts once, for the order that was accepted first.**
+So a district whose orders are often picked up during another's shows fewer minutes than they took.
+Bonuses, payouts and minutes online aren't split, and nor is a pay period or a whole statement.
+
 A payout whose `last_day` is after its `day` makes those days a *pay period*, of at most 16. It may
 name an offer, but no order. Several payouts may share a period, but one that shares a day with a
 different period of the rider's gets 409 `pay_periods_overlap`, with the saved one's dates. One-day
@@ -132,6 +143,9 @@ Proved of every statement, given the offers and the records that were loaded for
 at `draw_up`, in src/pay/statement.stet:
 - A day's working minutes are those in which the rider had an order, each counted once. Its minutes
   online also take in her periods. Its fares and deliveries are those of the orders accepted that day.
+- A day lists just the districts with an order accepted on it or carried into it, once each and by
+  name. Each has the fares and deliveries of its own orders accepted that day, and the minutes in
+  which its order was the first of those being carried. Together they have exactly the day's.
 - Each bonus that an offer owes for a day is listed once, as paid or as set aside, and no other is:
   - A delivery is owed what the terms paid when it was accepted. Neither a later change nor a slow
     delivery alters that.
@@ -196,6 +210,7 @@ rider's order or covers over 16 days, and a second token for the first admin.
 
 The largest statement, of 31 days with 500 orders each and hourly offers in 44 districts, took 0.2 s
 (slow/largest.sh). With equally busy pay periods that reach 15 days past each end, it took 0.3 s.
+A month with 1,000 districts in each day and no offers took 0.1 s (test/roaming.py).
 
 Within the limit of four groups, enough offers for the same orders still get a statement refused,
 with 507 for lack of memory. These were measured with test/crowded.py. Four city-wide groups run all

@@ -102,6 +102,12 @@ with server():
         assert shown["expected"] == count * 10000 + count // 5 * 9000
         assert [due["missing"] for due in shown["missing_payments"]] == [9000] * (count // 5)
         assert len(shown["set_aside"]) == count
+        assert shown["districts"] == [{
+            "district": f"d{day % DISTRICTS}",
+            "deliveries": count,
+            "fares": count * 10000,
+            "working_minutes": shown["working_minutes"],
+        }]
         # Each hour pays the same as the next.
         assert shown["near_misses"] == []
 

@@ -142,43 +142,51 @@ bonuses aren't chosen afresh, so the amount can differ from the full gain.
 Proved of every statement, given the offers and the records that were loaded for it. The claims start
 at `draw_up`, in src/pay/statement.stet:
 - A day's working minutes are those in which the rider had an order, each counted once. Its minutes
-  online also take in her periods. Its fares and deliveries are those of the orders accepted that day.
+  online are those in which she had an order or an online period. Its fares and deliveries are those
+  of the orders accepted that day.
 - A day lists just the districts with an order accepted on it or carried into it, once each and by
-  name. Each has the fares and deliveries of its own orders accepted that day, and the minutes in
-  which its order was the first of those being carried. Together they have exactly the day's.
+  name. Each has the fares and deliveries of its own orders accepted that day. A working minute goes
+  to the district of the earliest accepted order that she then had. The districts' figures add up to
+  exactly the day's.
 - Each bonus that an offer owes for a day is listed once, as paid or as set aside, and no other is:
-  - A delivery is owed what the terms paid when it was accepted. Neither a later change nor a slow
-    delivery alters that.
+  - A delivery is owed what the terms paid when it was accepted. Neither terms that begin later nor
+    a slow delivery alters that, though a volunteer's correction to the offer can.
   - An hour is owed a top-up just when it meets each condition and is below the guarantee, and then
     to exactly that amount.
   - A streak is owed for each unbroken run that's long enough by its last order's terms, and pays
     what those do. No order counts toward two streaks of one offer.
 - A group never pays two bonuses for the same work, and no hour is topped up twice. A bonus in no
   group is paid, unless it's a top-up and its hour gets another that's at least as high.
-- No other choice of those bonuses that keeps to that pays more in all.
+- No other allowed choice of those bonuses pays more in all.
 - A day's expected total is its fares plus its bonuses. `missing` and `overpaid` are exactly what its
   `paid` leaves short or over, and its missing payments add up to `missing`. The statement's four
   totals are the sums of its days'.
-- A day in no pay period is paid just its one-day payouts. A period's days are each paid at least
-  theirs, and together exactly those plus the period's. The period's payouts overpay no day but its
-  last, and that only if none of its days is short.
-- The periods shown are just those with a day that was asked for, and a period's four totals are the
-  sums of all its days'.
-- A delivery's near miss is true: at some minute within 10 on that side, its rate was higher by
-  exactly that amount. If a side had a higher rate, it has a near miss for the highest.
+- A day is paid its one-day payouts, and its share of its pay period's if it's in one. The shares add
+  up to exactly the period's payouts. A share can overpay only the period's last day, and only if
+  none of its days is short.
+- The pay periods shown are just those with a day that was asked for, and a period's four totals are
+  the sums of all its days'.
+- If the per-order offers would have paid a delivery more in the 10 minutes before it was accepted,
+  it has a near miss for exactly the largest difference. So too for the 10 minutes after. Any that's
+  shown is a real difference in what those offers pay. Guarantees and streaks are left out of this,
+  so her total might not have risen.
 - If an hour is said to have narrowly missed a guarantee, then with that top-up earned too, and the
   same fares, some allowed choice of bonuses would pay more in all by at least the amount shown.
 
 Proved of one part alone:
-- Which of a guarantee's hours are narrowly missed, and by how much. Also that a guarantee's or a
-  streak's near miss loses exactly the paid bonuses that would exclude it, and is dropped just if
-  nothing is left. That the rest all reach the statement is only tested.
+- Which of a guarantee's hours are narrowly missed, and by how much.
+- A guarantee's or a streak's near miss has exactly the paid bonuses that would exclude it taken off,
+  and is dropped just if nothing is left. That the rest all reach the statement is only tested. A
+  streak is judged only by the orders that its near miss lists, and not by those after a break, so it
+  can show more than she'd have gained.
 - The check of an offer's schedule passes just those that are in order and within the limits, and
   adding versions keeps the earlier ones. That the routes save what was checked is only tested.
 - Every route but `/healthz` needs an account. Only a volunteer or an admin can write the offers or
   the districts, and only an admin the accounts. Apart from sign-in and the admin's two routes,
   no code asks for rows that belong to someone other than its caller. This trusts the server library
-  to limit each query to those rows. That a token finds the right account and role is only tested.
+  to limit each query to the caller's rows. That a token finds the right account and role is only
+  tested. **An admin can still act as any rider, by replacing her token.** And when a volunteer
+  removes an offer, riders' payouts stop naming it.
 
 Only tested:
 - That all the records that a day or a pay period depends on are loaded, so that it's the same
@@ -186,10 +194,14 @@ Only tested:
   statement made from every record.
 - That a rider's different pay periods share no day, even if they're entered at once. Without that,
   some of a payout might not count in the statement's days.
-- Against a slow, plain version, on random nights: which bonus wins a tie, the offers that one is
-  said to give way to, the order of orders accepted in one minute, and the streaks that are narrowly
-  missed and what they'd have added. So are the offers that a near miss names, the minute that a
-  delivery's names, and that a side has only one.
+- Against a slow, plain version, on random nights:
+  - Which bonus wins a tie, and the offers that one is said to give way to.
+  - Which order comes first when several were accepted in one minute.
+  - Which order a streak starts at, which decides the bonuses that it excludes.
+  - Which streaks are narrowly missed, and what they'd have added. This can be wrong when an offer's
+    `max_gap_minutes` changes ([REVIEWS.md](REVIEWS.md), bugs 2 and 3).
+  - The offers and the minute that a near miss names, and that a delivery has at most one near miss
+    for being early and one for being late.
 - That a time in a request is read as the right minute and day in Jakarta.
 - Against a plain version, on random weeks: which days and payments are said to be short, which is a
   guess, and a pay period's lines.
@@ -227,3 +239,7 @@ If the next week has as many offers and orders, a 7-day statement is refused soo
 each group with 30 orders a day, and at 5 with 500.
 
 A statement works out the whole of each pay period that it touches, so count those days too.
+
+The table's groups all renew on the same day. If they renew on different days and have long streaks,
+a rider's whole history can count, and even one day can be refused. With 30 orders a day and 7 offers
+in each group, that happened after 11 weeks ([REVIEWS.md](REVIEWS.md), bug 1).

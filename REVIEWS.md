@@ -78,3 +78,69 @@ These follow README.md and NOTES.md, but could hurt a rider. Each was seen.
 6. **A district can show a fare and no minutes,** which is NOTES.md's open question. An order in
    menteng from 12:10 to 12:50, during one in tebet, gave menteng Rp 15,000 for 0 minutes. That
    misleads a rider who uses the list to choose where to ride.
+
+## 2027-01-08, a second review, at 7e17f06
+
+The code is the same, so bugs 1 to 3 stand, and the numbers go on from those above. Tried on the
+built server, with Postgres:
+- 2,000 random days of streaks whose terms change, against a separate model. Each acceptance was
+  also moved by up to 10 minutes, to see whether a streak that this would gain has a near miss.
+- Broken, tiered and tied streaks, and daily payouts together with a week's.
+- An upgrade from the build at 55d18d9 with records saved, and a retry that crosses it.
+- Six `kill -9`s while 8 riders entered 3,200 payouts with retries. Each counted once.
+- Statements while an offer was being corrected, and 8 changes of one offer's terms at once.
+- 24 riders at once, roaming 44 districts under 65,472 hourly offers. Their months took 1.5 s in all.
+  Under README.md's most crowded month at 30 orders a day, 24 at once took 16 s, and another rider
+  was still answered in 0.3 s. Also 210 offers of 500 versions each, at about the largest amount.
+- Times in other zones, a database in another zone and date style, and fares written as `12.000`.
+
+No total was wrong, and nothing was lost. There are two more bugs, both near misses that aren't told.
+In each input, an order takes 10 minutes, and the offer has no group and no `max_gap_minutes`.
+
+### Bug 4: one cancellation costs a rider her streak, and she gets no near miss
+**Input.** A streak offer in tebet runs from 10:00 to 16:00, and pays 20,000 for 5 deliveries. The
+rider accepts five orders there, at 11:00, 11:20, 11:40, 12:00 and 12:20. The third is
+`cancelled_by_rider`, and the rest are delivered.
+
+**Right answer.** A near miss of Rp 20,000. SPEC.md asks for "every bonus narrowly missed", and
+NOTES.md counts a streak that "would have been completed but for one cancellation, one order
+elsewhere". With the third order delivered, the program pays the Rp 20,000. It does list the near
+miss if she cancels the fifth instead, or if she never takes the third.
+
+**What it did.** No bonus, and `near_misses` is empty. The same happens if the third order is
+delivered in menteng. The case `"ddrdd"` in src/pay/statement.tests expects this empty answer, so
+"but for" may have been meant as leaving the order out. No document says so.
+
+### Bug 5: a second streak that was missed by two minutes has no near miss
+**Input.** A city-wide streak offer runs from 10:00 to 16:00, and pays 20,000. It needs 3 deliveries,
+and 5 in a second version from 12:00. The rider delivers orders accepted at 11:20, 11:40, 12:01,
+12:20, 12:40, 13:00, 13:20 and 13:40.
+
+**Right answer.** One bonus of Rp 20,000, and a `too_late` near miss of Rp 20,000. Under "the terms of
+the 10 minutes before" her third order, the offer "would have had at least one more streak", as
+NOTES.md puts it. With that order accepted at 11:59, the program pays Rp 40,000 for two streaks.
+
+**What it did.** One bonus of Rp 20,000, and `near_misses` is empty. With only the first three orders,
+it does list the near miss. Unlike bug 2, this needs no limit on waits.
+
+### For the owner to decide
+These follow README.md and NOTES.md, but could hurt a rider. Each was seen.
+
+7. **A payslip's line can show an offer half paid, and nothing missing from it.** On each of two days
+   a rider has two fares of Rp 10,000, and Extra owes Rp 5,000 an order. She enters Rp 20,000 for each
+   day, naming nothing, and Rp 10,000 for the week, naming Extra. Extra's line has `expected` 20000,
+   `named` 10000 and `missing` 0, and she's told that a fare is missing. Should a day's guess wait for
+   the period's named payouts?
+8. **A rider can be online in two districts at once, by an order.** She's online in tebet from 11:00
+   to 14:00, and carries a Rp 50,000 order in menteng from 11:55 to 13:05. She's told to claim all
+   Rp 40,000 of tebet's guarantee for the hour from 12:00, which needs 50 minutes online there. Should
+   minutes with only another district's order count?
+9. **A streak whose pay was cut a minute earlier has no near miss.** It pays Rp 50,000 for 3, and
+   Rp 10,000 from 12:00. Her third order is accepted at 12:00, and nothing mentions the Rp 40,000.
+   Should she be told, as she is of a per-order rate?
+10. **One more delivery can take a near miss away.** Under bug 5's offer, orders at 11:20 and 11:40
+    are one short of Rp 20,000. With another at 12:30 there's no near miss, though she was still one
+    short when the easier terms ended. Should that count?
+11. **A rider can be one short of a streak that would never be paid.** A group has Rp 4,000 an order,
+    and Rp 10,000 for a streak of 3. After two orders she's told that she missed Rp 2,000. With a
+    third, the streak is set aside. This is like item 3, but has no break.

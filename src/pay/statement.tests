@@ -1,4 +1,5 @@
 import random { Rng }
+import tasks
 import ./model
 import ./offers { Guarantee, PerOrder, Streak }
 import ./payout_model
@@ -953,6 +954,46 @@ test "a delivery's near misses agree with the plain version" (seed: u32) {
       expect published.all(each => explanation.contains(each.name) == miss.names.has(each.name))
     }
   }
+}
+
+// ## A long history
+
+// Four groups renew on different weekdays, so that each week's best choice depends on the next's.
+fn some_history(edit rng: Rng, week_count: Int) -> (List<Offer>, Work) {
+  var published = List<Offer>()
+  for group in 0..4 {
+    first_day = 2 * group - rng.below(2)
+    lengths = List.filled_by(4 + rng.below(2), _ => 3 + rng.below(48))
+    for week in 0..week_count {
+      from = at(24 * (7 * week + first_day))
+      var kinds: List<offers.Terms> = [
+        :guarantee([Guarantee { from, amount: 35_000 + rng.below(9000), min_online_minutes: 30 }]),
+        :per_order([PerOrder { from, amount: 2000 + rng.below(900) }]),
+      ]
+      for deliveries in lengths {
+        kinds.push(:streak([
+          Streak { from, amount: deliveries * (2800 + rng.below(900)), deliveries },
+        ]))
+      }
+
+      for terms in kinds {
+        published.push(offer(published.size, terms, from + 7 * times.day, "{group} of week {week}"))
+      }
+    }
+  }
+
+  orders = List.filled_by(210 * week_count, i => order(at(24 * (i / 30) + 8, 20 * (i % 30)), 15))
+  (published, Work(orders, []))
+}
+
+// A statement has to hold each bonus that its days are linked to. But if it also held every way of
+// combining them, a few months would fill a request's memory.
+test "a statement needs at most 2 KB for each bonus of its history" (seed: u32) {
+  set_time_limit(2m)
+  var rng = random.new(seed)
+  (published, done) = some_history(edit rng, 2 + rng.below(2))
+  limits = tasks.Limits { memory: 2048 * earnings.find(published, done).size }
+  expect tasks.isolated(limits, () => draw_up([monday], published, done).days[0].deliveries) == 30
 }
 
 // ## Times in explanations

@@ -1,4 +1,6 @@
 // Chooses the best-paying set of options of which no two clash.
+part choice_rules, choice_search
+
 import ./offers { Amount }
 import ./times { Minute }
 
@@ -51,43 +53,40 @@ pub fn best(options: [Option]) -> List<Bool> {
     }
   }
 
-  search = Search { options, first_rivals: find_first_rivals(options) }
-  var stage = Stage { left: options.size, taken: [] }
-  worths = search.weigh_from(stage)
+  first_rivals = find_first_rivals(options)
+  verdicts = find_verdicts(options, first_rivals)
 
   // Walk back from the last option, taking each one that pays more than leaving it would.
-  var chosen = List.filled(options.size, false)
+  var chosen = List.filled(options.size, false), blocked = List.filled(options.size, false)
+  spec nothing = chosen
   proof unchosen_pay_nothing(options, chosen, options.size)
-  while stage.left > 0 {
-    invariant chosen.size == options.size
-      and stage.is_ready(options)
-      and has_no_clash(options, chosen)
-    invariant every i in 0..stage.left { not chosen[i] }
-    invariant every j in 0..options.size {
-      every i in 0..stage.left {
-        if chosen[j] and options[i].clashes(options[j]) { is_blocked(options, i, stage.taken) }
+  for j in reverse 0..options.size {
+    invariant is_choice_from(options, j, chosen) and blocked.size == options.size
+    invariant every i in 0..j { blocked[i] == is_blocked(options, i, chosen) }
+    invariant pay(options, chosen, options.size) + most(options, j, chosen)
+      == most(options, options.size, nothing)
+
+    if blocked[j] or not verdicts[j].given(chosen) { continue }
+    proof choosing_adds(options, chosen, j, options.size)
+    spec before = chosen
+    chosen[j] = true
+    for rival in first_rivals[j]..j {
+      invariant blocked.size == options.size
+      invariant every i in 0..j {
+        blocked[i]
+          == (is_blocked(options, i, before) or (i < rival and options[i].clashes(options[j])))
       }
-    }
 
-    invariant pay(options, chosen, options.size) + stage.worth(options)
-      == most(options, options.size, [])
-
-    (without, with_it) = search.stages_after(stage)
-    if worths[without] == worths[stage] {
-      stage = without
-    } else {
-      proof choosing_adds(options, chosen, stage.left - 1, options.size)
-      chosen[stage.left - 1] = true
-      stage = with_it
+      if options[rival].clashes(options[j]) { blocked[rival] = true }
     }
   }
 
   prove every other: List<Bool> {
     if has_no_clash(options, other) {
-      pay(options, other, options.size) <= most(options, options.size, [])
+      pay(options, other, options.size) <= most(options, options.size, nothing)
     }
   } by {
-    if has_no_clash(options, other) { nothing_beats(options, other, options.size, []) }
+    if has_no_clash(options, other) { nothing_beats(options, other, options.size, nothing) }
   }
 
   chosen
@@ -224,104 +223,6 @@ fn first_to_end_after(place: Int, members: [Int], lane: ProofOnly<Lane>, options
   members[members.partition_point(i => options[i].end <= place)]
 }
 
-// The options are decided from the last to the first, and the first `left` are still to come.
-// `taken` has the positions of those that were chosen, and may clash with one of these.
-data Stage { left: Int, taken: List<Int> }
-
-spec fn is_blocked(options: [Option], i: Int, taken: [Int]) -> Bool {
-  0 <= i < options.size
-    and any j in taken { 0 <= j < options.size and options[i].clashes(options[j]) }
-}
-
-// The most that the first `left` options can add to those that are taken.
-spec fn most(options: [Option], left: Int, taken: [Int]) -> Int {
-  if not (0 < left <= options.size) { return 0 }
-  without = most(options, left - 1, taken)
-  if is_blocked(options, left - 1, taken) { return without }
-  max(without, options[left - 1].amount + most(options, left - 1, taken + [left - 1]))
-}
-
-spec fn Stage.worth(self, options: [Option]) -> Int { most(options, @left, @taken) }
-
-// Its next option, if it has one, may be chosen.
-spec fn Stage.is_ready(self, options: [Option]) -> Bool {
-  0 <= @left <= options.size and not is_blocked(options, @left - 1, @taken)
-}
-
-type Search { options: [Option], first_rivals: List<Int> }
-  claim are_first_rivals(@first_rivals, @options)
-
-// Works out the worth of each stage that can follow `start`.
-fn Search.weigh_from(self, start: Stage) -> Map<Stage, Int> {
-  proved require start.is_ready(@options)
-  claim every stage, worth in result { worth == stage.worth(@options) }
-
-  var worths = Map<Stage, Int>(), pending: List<Stage> = [start]
-  while pending.last() is some(stage) {
-    invariant every known, worth in worths { worth == known.worth(@options) }
-    invariant every waiting in pending { waiting.is_ready(@options) }
-
-    if stage.left == 0 {
-      worths[stage] = 0
-    } else {
-      (without, with_it) = @stages_after(stage)
-      if_left = worths.get(without) else {
-        pending.push(without)
-        continue
-      }
-
-      if_taken = worths.get(with_it) else {
-        pending.push(with_it)
-        continue
-      }
-
-      worths[stage] = max(if_left, @options[stage.left - 1].amount + if_taken)
-    }
-
-    _ = pending.pop()
-  }
-
-  worths
-}
-
-// Where leaving its next option leads, and where taking it does.
-fn Search.stages_after(self, stage: Stage) -> (Stage, Stage) {
-  next = stage.left - 1
-  (@stage_at(next, stage.taken), @stage_at(next, stage.taken + [next]))
-}
-
-// Skips the options that are blocked, and forgets those taken that can block no more. So choices
-// that differed long ago reach the same stage, which is what keeps the search small.
-fn Search.stage_at(self, left: Int, taken: [Int]) -> Stage {
-  require 0 <= left <= @options.size
-
-  claim result.left <= left and result.is_ready(@options)
-  claim result.worth(@options) == most(@options, left, taken)
-  claim block_the_same(@options, result.left, result.taken, taken)
-
-  var count = left
-  while count > 0 and taken.any(j => @options[count - 1].clashes(@options[j])) { count -= 1 }
-
-  kept = taken.filter(j => @first_rivals[j] < count)
-  proof only_blocks_matter(@options, count, kept, taken)
-  Stage { left: count, taken: kept }
-}
-
-spec fn block_the_same(options: [Option], left: Int, a: [Int], b: [Int]) -> Bool {
-  every i in 0..left { is_blocked(options, i, a) == is_blocked(options, i, b) }
-}
-
-proof fn only_blocks_matter(options: [Option], left: Int, a: [Int], b: [Int]) {
-  require 0 <= left <= options.size, block_the_same(options, left, a, b)
-  claim most(options, left, a) == most(options, left, b)
-  decreases left
-
-  if left > 0 {
-    only_blocks_matter(options, left - 1, a, b)
-    only_blocks_matter(options, left - 1, a + [left - 1], b + [left - 1])
-  }
-}
-
 proof fn choosing_adds(options: [Option], chosen: [Bool], i: Int, count: Int) {
   require 0 <= i < options.size == chosen.size, 0 <= count <= options.size, not chosen[i]
   claim pay(options, chosen.with_item_at(i, true), count)
@@ -337,14 +238,17 @@ proof fn unchosen_pay_nothing(options: [Option], chosen: [Bool], count: Int) {
   if count > 0 { unchosen_pay_nothing(options, chosen, count - 1) }
 }
 
-proof fn nothing_beats(options: [Option], chosen: [Bool], left: Int, taken: [Int]) {
-  require has_no_clash(options, chosen), 0 <= left <= options.size
-  require every j in taken { left <= j < options.size and chosen[j] }
-  claim pay(options, chosen, left) <= most(options, left, taken)
+proof fn nothing_beats(options: [Option], chosen: [Bool], left: Int, later: [Bool]) {
+  require has_no_clash(options, chosen), 0 <= left <= options.size == later.size
+  require every j in 0..options.size { later[j] == (j >= left and chosen[j]) }
+  claim pay(options, chosen, left) <= most(options, left, later)
   decreases left
 
   if left > 0 {
-    nothing_beats(options, chosen, left - 1, taken)
-    if chosen[left - 1] { nothing_beats(options, chosen, left - 1, taken + [left - 1]) }
+    if chosen[left - 1] {
+      nothing_beats(options, chosen, left - 1, later.with_item_at(left - 1, true))
+    } else {
+      nothing_beats(options, chosen, left - 1, later)
+    }
   }
 }

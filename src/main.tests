@@ -838,6 +838,27 @@ test "a near miss is the same even if groups link its earlier orders to the week
   expect_same_for_any_dates(week, edit rng)
 }
 
+// ## Query names
+
+fn expect_refused_name(reply: Reply, name: Str) {
+  expect reply.status() == 400 and reply.text_at("error").contains("\"{name}\"")
+}
+
+test "a mistyped query name is refused, and named" {
+  with_rider(ani => {
+    for path in ["/statement", "/orders", "/online-periods", "/payouts"] {
+      expect_refused_name(ani.get("{path}?from=2027-01-04&too=2027-01-10"), "too")
+    }
+
+    expect_refused_name(ani.get("/offers?from=2027-01-04&distrct=tebet"), "distrct")
+    expect_refused_name(ani.get("/statement?form=2027-01-04"), "form")
+
+    for name in ["Lunch", "Rain"] { _ = add_offer(lunch.replace("Lunch", name)) }
+    list = "/offers?from=2027-01-04&to=2027-01-10&district=tebet&limit=1"
+    expect ani.get("{list}&after={ani.get(list).text_at("next")}").text_at("items.0.name") == "Rain"
+  })
+}
+
 // ## A day's districts
 
 // Each item's name, deliveries, fares and working minutes, for one of a statement's days.

@@ -859,6 +859,49 @@ test "a mistyped query name is refused, and named" {
   })
 }
 
+// A name that another route takes, or one of those with a slip of the keyboard.
+fn some_query_name(edit rng: Rng) -> Text {
+  name = ["from", "to", "district", "limit", "after"][rng.below(5)]
+  cut = rng.below(name.size)
+  match rng.below(4) {
+    0 => name
+    1 => name[..cut] + name[cut + 1..]
+    2 => name[..cut] + name[cut..].upper_ascii()
+    else => name[..cut] + ["o", "_", " ", "[]", "é"][rng.below(5)] + name[cut..]
+  }
+}
+
+test "a query is answered just if its route takes each of its names" (seed: u32) {
+  var rng = random.new(seed)
+  with_rider(ani => {
+    for (path, others) in [
+      ("/statement", ""),
+      ("/orders", "limit after"),
+      ("/online-periods", "limit after"),
+      ("/payouts", "limit after"),
+      ("/offers", "limit after district"),
+    ] {
+      for _ in 0..5 {
+        name = some_query_name(edit rng)
+        value = match name {
+          "from" | "to" => "2027-01-10"
+          "limit" => "5"
+          else => ""
+        }
+
+        var pairs: List<Text> = ["{name.percent_encode()}={value}"]
+        if name != "from" { pairs.insert(rng.below(2), "from=2027-01-04") }
+        reply = ani.get("{path}?{pairs.join("&")}")
+        if "from to {others}".words().has(name) {
+          expect reply.status() == 200
+        } else {
+          expect_refused_name(reply, name)
+        }
+      }
+    }
+  })
+}
+
 // ## A day's districts
 
 // Each item's name, deliveries, fares and working minutes, for one of a statement's days.

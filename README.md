@@ -88,7 +88,9 @@ To retry a write safely, send it with an `Idempotency-Key` header.
 | `GET /healthz` | Anyone | |
 
 A statement, and every list but the districts, takes `?from=DATE`, or `?from=DATE&to=DATE` for
-several days. `/offers` also takes `district`. If a list has a `next`, pass it as `after` for more.
+several days. `/offers` also takes `district`. A list takes `limit`, and if it has a `next`, pass
+that as `after` for more. Where dates are taken, any other name in the query gets 400
+`unknown_query_name`, with that name.
 
 An offer's `terms` name one kind, and list its versions. Each is in force from its `from` until the
 next one's, or until `ends_at`. `PUT` is for correcting a mistake, or for ending an offer early.

@@ -3,6 +3,7 @@ import error
 import json { Json }
 import sql { Row }
 import time { Date }
+import url
 import server/http
 import server/owned
 import ./pay/times { Span }
@@ -21,6 +22,33 @@ pub fn Dates.span(self) -> Span {
   error.check(not @last().is_before(@from), "`to` can't be before `from`.")
   Span { start: times.midnight(@from), end: Span.of_day(@last()).end }
 }
+
+// The library ignores a query's unknown names, so a mistyped `to` would hide days. A handler takes
+// this before its other inputs, to refuse any name that isn't one of `T`'s.
+pub type Only<T: QueryNames> {}
+
+pub trait QueryNames { const names: [Str] }
+
+pub Only<T: QueryNames> is http.Input {
+  source = :query
+
+  fn read(request: http.Request, _name: Str) -> Only<T> {
+    query = request.target().cut('?').1 else ""
+    unknown = url.parse_query(query).map(pair => pair.name).filter(name => not T.names.has(name))
+    if unknown.is_empty() { return Only<T> {} }
+
+    fail naming(
+      error.bad_request("The query has a name that it doesn't take.", code: "unknown_query_name"),
+      `This route's query doesn't take {names}.`,
+      unknown,
+    )
+  }
+}
+
+pub Dates is QueryNames { names = ["from", "to"] }
+
+pub type DatesAndPaging {}
+pub DatesAndPaging is QueryNames { names = ["from", "to", "after", "limit"] }
 
 // Fails unless a rider who has so many records of one kind for a day may add another.
 pub fn check_daily_quota(count: Int) {

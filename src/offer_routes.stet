@@ -7,7 +7,7 @@ import server/http { Created }
 import server/row
 import server/verbs { Verbs }
 import ./access { Rider, Volunteer }
-import ./api { Added, Dates, Paging }
+import ./api { Added, Dates, Only, Paging }
 import ./districts
 import ./pay/crowding { Slot }
 import ./pay/offers { Offer, Terms }
@@ -87,7 +87,16 @@ fn overlapping(span: Span) -> sql.Rows<Stored> {
 
 data Filter is http.Query { district: District? = none }
 
-fn list_offers(_: Rider, dates: Dates, filter: Filter, paging: Paging) -> Page<Stored> {
+type Search {}
+Search is api.QueryNames { names = ["from", "to", "district", "after", "limit"] }
+
+fn list_offers(
+  _: Rider,
+  _: Only<Search>,
+  dates: Dates,
+  filter: Filter,
+  paging: Paging,
+) -> Page<Stored> {
   var rows = overlapping(dates.span())
   if filter.district is some(district) { rows = in_districts(rows, [district]) }
 

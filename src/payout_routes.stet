@@ -8,7 +8,7 @@ import server/http { Created }
 import server/row
 import server/verbs { Verbs }
 import ./access { Rider }
-import ./api { Added, Dates, Paging }
+import ./api { Added, Dates, DatesAndPaging, Only, Paging }
 import ./pay/offers { Amount }
 import ./pay/records { Order, PayPeriod, Payout }
 import ./pay/times { Span }
@@ -53,7 +53,12 @@ pub fn load(edit tx: Tx, rider: Rider, span: Span) -> List<Payout> {
   tx.all<Payout>("select * from {during(rider, span)} order by id")
 }
 
-fn list_payouts(rider: Rider, dates: Dates, paging: Paging) -> Page<Payout> {
+fn list_payouts(
+  rider: Rider,
+  _: Only<DatesAndPaging>,
+  dates: Dates,
+  paging: Paging,
+) -> Page<Payout> {
   db.page<Payout>(during(rider, dates.span()), "day, id", paging.page())
 }
 

@@ -4,7 +4,7 @@ import server/db { Tx }
 import server/http
 import server/verbs { Verbs }
 import ./access { Rider }
-import ./api { Dates }
+import ./api { Dates, Only }
 import ./offer_routes
 import ./payout_routes
 import ./work_routes
@@ -17,7 +17,7 @@ import ./pay/work { Work }
 
 pub fn add_routes(edit router: http.Router<Text>) { router.read("GET /statement", show_statement) }
 
-fn show_statement(rider: Rider, request: http.Request, dates: Dates) -> Statement {
+fn show_statement(rider: Rider, request: http.Request, _: Only<Dates>, dates: Dates) -> Statement {
   span = dates.span()
   error.check(span.size() <= 31 * times.day, "A statement covers at most 31 days.")
 

@@ -8,7 +8,7 @@ import server/http { Created }
 import server/row
 import server/verbs { Verbs }
 import ./access { Rider }
-import ./api { Added, Dates, Paging }
+import ./api { Added, Dates, DatesAndPaging, Only, Paging }
 import ./districts
 import ./pay/records { District, NewLabel, OnlinePeriod, Order, Outcome, Rupiah }
 import ./pay/times { Minute, Span }
@@ -29,7 +29,7 @@ pub fn load(edit tx: Tx, rider: Rider, span: Span) -> Work {
   Work(orders, tx.all<OnlinePeriod>("select * from {periods_during(rider, span)}"))
 }
 
-fn list_orders(rider: Rider, dates: Dates, paging: Paging) -> Page<Order> {
+fn list_orders(rider: Rider, _: Only<DatesAndPaging>, dates: Dates, paging: Paging) -> Page<Order> {
   db.page<Order>(accepted_in(rider, dates.span()), "accepted_at, id", paging.page())
 }
 
@@ -82,7 +82,12 @@ fn remove_order(rider: Rider, edit tx: Tx, id: Int) {
   tx.must_change("delete from {access.orders(rider)} where id = {id}")
 }
 
-fn list_periods(rider: Rider, dates: Dates, paging: Paging) -> Page<OnlinePeriod> {
+fn list_periods(
+  rider: Rider,
+  _: Only<DatesAndPaging>,
+  dates: Dates,
+  paging: Paging,
+) -> Page<OnlinePeriod> {
   db.page<OnlinePeriod>(periods_during(rider, dates.span()), "starts_at, id", paging.page())
 }
 

@@ -525,6 +525,53 @@ test "one more streak is no near miss if the streaks would have come to less" {
   }
 }
 
+// ## What a rider is told of a streak
+
+// Orders A, B, C and so on, of 20 minutes each. The times are written like 1120, for 11:20.
+fn lettered(clocks: [Int]) -> List<Order> {
+  List.filled_by(clocks.size, i => {
+    Order { ..order(at(clocks[i] / 100, clocks[i] % 100), 20), reference: "ABCDEFGH"[i..i + 1] }
+  })
+}
+
+fn with_third(
+  take orders: List<Order>,
+  outcome: records.Outcome,
+  district: records.District = "tebet",
+) -> List<Order> {
+  orders[2] = Order { ..orders[2], outcome, district }
+  orders
+}
+
+fn needs(
+  deliveries: offers.StreakLength,
+  from: times.Minute = at(10),
+  max_gap_minutes: u16? = none,
+  amount: offers.Amount = 20_000,
+) -> Streak {
+  Streak { from, amount, deliveries, max_gap_minutes }
+}
+
+fn until_four(versions: List<Streak>, orders: [Order]) -> Day {
+  on_monday(orders, published: [offer(1, :streak(versions), at(16))])
+}
+
+fn Day.told(self) -> List<Text> {
+  @near_misses.map(miss => "{miss.reason.name} {miss.amount} {miss.orders.join("")}")
+}
+
+test "a streak lists only its deliveries" {
+  orders = with_third(lettered([1100, 1120, 1140, 1200, 1220, 1240]), :cancelled_by_customer)
+  day = until_four([needs(5)], orders)
+  expect day.bonuses.map(bonus => bonus.orders.join("")) == ["ABDEF"]
+  expect day.missing_payments.filter(due => due.offer_id == 1).map(due => due.orders.join(""))
+    == ["ABDEF"]
+  expect until_four([needs(5)], orders[..5]).told() == ["one_delivery_short 20000 ABDE"]
+
+  beaten = [offer(1, :streak([needs(5)]), at(16)), each_order(2, 5000)].map(made => made.grouped())
+  expect on_monday(orders, [], beaten).set_aside.map(aside => aside.orders.join("")) == ["ABDEF"]
+}
+
 // ## Near misses that a paid bonus would exclude
 
 // A guarantee from 12:00 to 13:00, in the whole city.

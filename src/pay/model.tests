@@ -241,7 +241,7 @@ fn streaks(offer: Offer, orders: [Order]) -> List<Earned> {
           offer_id: offer.id,
           group: group_of(offer),
           amount: terms.amount,
-          orders: orders[run[0]..i + 1].map(each => each.id),
+          orders: run.map(position => orders[position].id),
           from: orders[run[0]].accepted_at,
           to: at,
           is_hour: false,
@@ -465,9 +465,9 @@ fn missed_streaks(offer: Offer, entered: [Order]) -> List<Narrow> {
     (reason, imagined) =
       changes.first_where(change => play(change.1).0.size > paid.size) else continue
     amount = play(imagined).0.sum() - paid.sum()
-    spanned = orders[run[0].0..last + 1].map(order => order.id)
+    counted = run.map(delivery => orders[delivery.0].id)
     (from, to) = (orders[run[0].0].accepted_at, orders[last].accepted_at)
-    found.push(Narrow { reason, amount, orders: spanned, at: to, from, to })
+    found.push(Narrow { reason, amount, orders: counted, at: to, from, to })
   }
 
   found

@@ -38,21 +38,28 @@ spec fn NearMiss.gist(self) -> Gist {
   Gist { offer_id: @offer_id, amount: @amount, orders: @orders }
 }
 
-spec fn references_in(stretch: Stretch, work: Work) -> [Text] {
+// A streak lists just its deliveries. An hour lists all its orders, since each one's fare counts.
+spec fn references_in(offer: Offer, stretch: Stretch, work: Work) -> [Text] {
   if not (0 <= stretch.first <= stretch.end <= work.orders.size) { return [] }
-  work.orders[stretch.first..stretch.end].map(order => Text(order.reference))
+  work.orders[stretch.first..stretch.end]
+    .filter(order => offer.terms is not :streak(_) or order.outcome is :delivered)
+    .map(order => Text(order.reference))
 }
 
 spec fn gist_of(award: Award, work: Work) -> Gist {
   Gist {
     offer_id: award.offer.id,
     amount: award.amount,
-    orders: references_in(award.stretch, work),
+    orders: references_in(award.offer, award.stretch, work),
   }
 }
 
 spec fn gist_of_miss(miss: Miss, work: Work) -> Gist {
-  Gist { offer_id: miss.offer.id, amount: miss.amount, orders: references_in(miss.stretch, work) }
+  Gist {
+    offer_id: miss.offer.id,
+    amount: miss.amount,
+    orders: references_in(miss.offer, miss.stretch, work),
+  }
 }
 
 spec fn gists_of(rulings: [Ruling], work: Work, applies: Bool) -> [Gist] {

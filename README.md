@@ -111,7 +111,7 @@ their names. Groups with no guarantee, and offers in no group, don't count.
 A statement has `expected`, `paid`, `missing` and `overpaid`, in all and for each of its `days`. A
 day also has its minutes and fares, and four lists whose items each have an `explanation`:
 `bonuses`, `set_aside` (earned, but beaten by an exclusive offer), `missing_payments` and
-`near_misses`. [NOTES.md](NOTES.md) has the finer rules.
+`near_misses`. A streak's `orders` are just its deliveries. [NOTES.md](NOTES.md) has the finer rules.
 
 A day's `districts` has an item for each district in which the rider accepted an order that day, or
 from which she was still carrying one after it began. They're in order of name, by character code:

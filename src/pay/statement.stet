@@ -314,7 +314,7 @@ fn describe(ruling: Ruling, work: Work) -> Bonus {
     offer_id: award.offer.id,
     offer: award.offer.name,
     amount: award.amount,
-    orders: references(award.stretch, work),
+    orders: references(award.offer, award.stretch, work),
     explanation,
   }
 }
@@ -326,12 +326,16 @@ fn describe_miss(miss: Miss, work: Work) -> NearMiss {
     offer_id: miss.offer.id,
     offer: miss.offer.name,
     amount: miss.amount,
-    orders: references(miss.stretch, work),
+    orders: references(miss.offer, miss.stretch, work),
     reason: miss.reason,
     explanation: miss.explanation,
   }
 }
 
-fn references(stretch: Stretch, work: Work) -> List<Text> {
-  work.orders[stretch.first..stretch.end].map(order => Text(order.reference))
+// A streak can span a customer's cancellation, which didn't count toward it.
+fn references(offer: Offer, stretch: Stretch, work: Work) -> List<Text> {
+  work.orders[stretch.first..stretch.end].filter_map(order => {
+    is_listed = order.outcome is :delivered or offer.terms is not :streak(_)
+    if is_listed { Text(order.reference) } else { none }
+  })
 }

@@ -397,7 +397,9 @@ test streak_reasons {
   "dd..ddd"     => [:streak_broken]
   "ddrdddddddd" => [:streak_broken]
   "ddrddddd"    => []
-  "ddrdd"       => []
+  "ddrdd"       => [:streak_broken]
+  "ddedd"       => [:streak_broken]
+  "ddrd"        => []
   "ddrrddd"     => []
   "dd...ddd"    => []
   "dd..rddd"    => []
@@ -570,6 +572,35 @@ test "a streak lists only its deliveries" {
 
   beaten = [offer(1, :streak([needs(5)]), at(16)), each_order(2, 5000)].map(made => made.grouped())
   expect on_monday(orders, [], beaten).set_aside.map(aside => aside.orders.join("")) == ["ABDEF"]
+}
+
+test "a rider is told of the one order that had to count" {
+  five = lettered([1100, 1120, 1140, 1200, 1220])
+  for (orders, ending) in [
+    (with_third(five, :cancelled_by_rider), "you cancelled order C"),
+    (with_third(five, :delivered, "menteng"), "order C was outside the offer's districts"),
+  ] {
+    day = until_four([needs(5)], orders)
+    expect day.amounts() == [] and day.told() == ["streak_broken 20000 AB"]
+    expect day.near_misses[0].explanation
+      == "You had 2 of the 5 deliveries in a row, and then {ending}. "
+        + "That order had to count as a delivery for you to complete another streak."
+  }
+}
+
+test "an order isn't counted if it would take two changes, or if the next run is one short" {
+  five = lettered([1100, 1120, 1140, 1200, 1220])
+  elsewhere = with_third(five, each(:cancelled_by_rider, :cancelled_by_customer), "menteng")
+  expect until_four([needs(5)], elsewhere).told() == []
+
+  seven = with_third(lettered([1100, 1120, 1140, 1200, 1220, 1240, 1300]), :cancelled_by_rider)
+  expect until_four([needs(5)], seven).told() == ["one_delivery_short 20000 DEFG"]
+}
+
+test "an order that had to count is judged by its own terms, even if it's the last" {
+  orders = with_third(lettered([1100, 1120, 1140]), :cancelled_by_rider)
+  day = until_four([needs(5), needs(3, at(11, 35), amount: 8000)], orders)
+  expect day.told() == ["streak_broken 8000 AB"]
 }
 
 // ## Near misses that a paid bonus would exclude

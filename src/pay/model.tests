@@ -324,7 +324,11 @@ pub data Narrow {
   from: Minute,
   to: Minute,
   rivals: List<Earned> = [],
+  blame: Blame = :other,
 }
+
+// The order that a streak's near miss has to name, by its id.
+pub type Blame = had_to_count(Int) | other
 
 // The near misses of a guarantee or a streak, given every bonus that the rider is paid.
 pub fn missed(
@@ -373,8 +377,12 @@ fn missed_hours(offer: Offer, orders: [Order], periods: [OnlinePeriod]) -> List<
     })
 }
 
-// What happens to a streak, in turn. A `slip` is a break that's slight enough for a near miss.
-type Event = delivery(position: Int, terms: Streak) | slip | long_wait
+// What happens to a streak, in turn. A `slip` is an order that breaks it, and a `wait` comes before
+// an order that was accepted `excess` minutes too late.
+type Event =
+  | delivery(position: Int, terms: Streak)
+  | slip(position: Int, terms: Streak)
+  | wait(position: Int, excess: Int)
 
 // The events of the orders that were accepted from `from` up to `to`. One before the offer has its
 // first terms, and one after it has its last.
@@ -387,13 +395,11 @@ fn events(offer: Offer, orders: [Order], from: Minute, to: Minute) -> List<Event
     terms = versions.last_where(version => version.from <= at) else versions[0]
     if terms.max_gap_minutes is some(most) {
       excess = idle_minutes(orders[..i], at) - Int(most)
-      if excess > 0 {
-        found.push(if excess <= 10 { :slip } else { :long_wait })
-      }
+      if excess > 0 { found.push(:wait(position: i, excess: excess)) }
     }
 
     if order.outcome == :cancelled_by_rider or not is_in(offer.districts, order.district) {
-      found.push(:slip)
+      found.push(:slip(position: i, terms: terms))
     } else if order.outcome == :delivered {
       found.push(:delivery(position: i, terms: terms))
     }
@@ -418,6 +424,9 @@ fn play(history: [Event]) -> (List<Int>, List<(Int, Streak)>) {
   (paid, run)
 }
 
+// A night that differs from the real one in one thing.
+data Change { reason: Reason, history: List<Event>, blame: Blame = :other }
+
 // Wherever a run ends unfinished, this plays the whole night again with one thing changed. If that
 // has more streaks, the amount is what they come to, less what the real night's did.
 fn missed_streaks(offer: Offer, entered: [Order]) -> List<Narrow> {
@@ -434,14 +443,10 @@ fn missed_streaks(offer: Offer, entered: [Order]) -> List<Narrow> {
     run = play(so_far).1
     (last, terms) = run.last() else continue
 
-    var changes = List<(Reason, List<Event>)>()
-    changes.push(
-      (:one_delivery_short, so_far + [Event.delivery(position: last, terms: terms)] + during[end..])
-    )
-    if during.get(end) is some(:slip) {
-      left = play(so_far + [Event.slip] + unbroken(during[end + 1..])).1
-      is_told_later = left.last() is some(latest) and left.size + 1 == latest.1.deliveries
-      if not is_told_later { changes.push((:streak_broken, so_far + during[end + 1..])) }
+    one_more = so_far + [Event.delivery(position: last, terms: terms)] + during[end..]
+    var changes: List<Change> = [Change { reason: :one_delivery_short, history: one_more }]
+    if end < during.size and not ends_one_short(unbroken(during[end + 1..])) {
+      changes += without_break(offer, orders, during, end)
     }
 
     for i in end - run.size..end {
@@ -449,28 +454,51 @@ fn missed_streaks(offer: Offer, entered: [Order]) -> List<Narrow> {
       accepted_at = orders[position].accepted_at
       for at in accepted_at - 10..min(accepted_at + 11, offer.ends_at) {
         other = versions.last_where(version => version.from <= at) else continue
-        var changed = copy during
-        changed[i] = :delivery(position: position, terms: other)
-        changes.push((if at > accepted_at { :too_early } else { :too_late }, changed))
+        var history = copy during
+        history[i] = :delivery(position: position, terms: other)
+        changes.push(Change { reason: if at > accepted_at { :too_early } else { :too_late }, history })
       }
     }
 
     if unbroken(so_far).size == end {
-      changes.push((:too_early, unbroken(before.reversed()) + during))
+      changes.push(Change { reason: :too_early, history: unbroken(before.reversed()) + during })
     }
 
-    if end == during.size { changes.push((:too_late, during + unbroken(after))) }
+    if end == during.size {
+      changes.push(Change { reason: :too_late, history: during + unbroken(after) })
+    }
 
     paid = play(during).0
-    (reason, imagined) =
-      changes.first_where(change => play(change.1).0.size > paid.size) else continue
-    amount = play(imagined).0.sum() - paid.sum()
+    change = changes.first_where(each => play(each.history).0.size > paid.size) else continue
+    amount = play(change.history).0.sum() - paid.sum()
     counted = run.map(delivery => orders[delivery.0].id)
     (from, to) = (orders[run[0].0].accepted_at, orders[last].accepted_at)
-    found.push(Narrow { reason, amount, orders: counted, at: to, from, to })
+    found.push(Narrow { reason: change.reason, amount, orders: counted, at: to, from, to, blame: change.blame })
   }
 
   found
+}
+
+fn ends_one_short(deliveries: [Event]) -> Bool {
+  left = play(deliveries).1
+  left.last() is some(latest) and left.size + 1 == latest.1.deliveries
+}
+
+// The break at `end` is left out, or else its order is counted.
+fn without_break(offer: Offer, orders: [Order], during: [Event], end: Int) -> List<Change> {
+  if during[end] is :wait(_, excess) and excess > 10 { return [] }
+  var changes: List<Change> = [Change { reason: :streak_broken, history: during[..end] + during[end + 1..] }]
+  :slip(position, terms) = during[end] else return changes
+
+  order = orders[position]
+  wanted: records.Outcome = if is_in(offer.districts, order.district) { :cancelled_by_rider } else { :delivered }
+  if order.outcome == wanted {
+    var history = copy during
+    history[end] = :delivery(position: position, terms: terms)
+    changes.push(Change { reason: :streak_broken, history, blame: :had_to_count(order.id) })
+  }
+
+  changes
 }
 
 // The deliveries before the first break.

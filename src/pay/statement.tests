@@ -887,6 +887,12 @@ test "recording one more offer never lowers a rider's total" (seed: u32) {
   }
 }
 
+// The drawn orders' references that it has, each once.
+fn orders_named(explanation: Str) -> List<Text> {
+  words = explanation.words().map(word => Text(word.trim_suffix(".")))
+  Set.of(words.filter(word => word.starts_with("R") and word[1..].to_int() is not none)).keys()
+}
+
 // This is for the guarantees and the streaks.
 fn expect_plain_misses(night: Night) {
   days = night.days()
@@ -905,6 +911,9 @@ fn expect_plain_misses(night: Night) {
 
     for i, miss in wanted {
       explanation = shown[i].1.explanation
+      expect explanation.contains("had to count") == (miss.blame is :had_to_count(_))
+      if miss.blame is :had_to_count(id) { expect orders_named(explanation) == ["R{id}"] }
+
       taken = miss.rivals.sum(bonus => bonus.amount)
       expect explanation.contains("{rupiah(miss.amount + taken)}, less the {rupiah(taken)} ")
         == (taken > 0)
@@ -983,6 +992,62 @@ test "a streak's near miss is for what the offer's streaks would have gained in 
       orders,
       periods: [],
     })
+  }
+}
+
+// No two orders are accepted in one minute. Waits are often near the limits, which often change.
+fn some_streak_night(edit rng: Rng) -> Night {
+  var versions = List<Streak>(), from = at(12)
+  for _ in 0..=rng.below(7) {
+    limit = if rng.below(2) == 0 { none } else { some(u16([0, 3, 6, 20][rng.below(4)])) }
+    versions.push(needs(2 + rng.below(6), from, limit, 1 + rng.below(25)))
+    from += times.Minute(1 + rng.below(40))
+  }
+
+  var orders = List<Order>(), accepted_at = at(12)
+  while accepted_at < from {
+    id = orders.size
+    drawn = if rng.below(2) == 0 { some_order(edit rng, id) } else { order(accepted_at) }
+    ended_at = accepted_at + times.Minute(rng.below(6))
+    orders.push(Order { ..drawn, id, reference: "R{id}", accepted_at, ended_at })
+    accepted_at += times.Minute(1 + rng.below(if rng.below(8) == 0 { 25 } else { 5 }))
+  }
+
+  Night { published: [offer(1, :streak(versions), from)], orders, periods: [] }
+}
+
+test "near misses among changing waits and lengths agree with the plain version" (seed: u32) {
+  var rng = random.new(seed)
+  for _ in 0..5 { expect_plain_misses(some_streak_night(edit rng)) }
+}
+
+// The night with the one change that a near miss blames on an order, read from its explanation.
+fn Night.as_told(self, miss: NearMiss) -> Night? {
+  if miss.reason is not :streak_broken { return none }
+  named = try orders_named(miss.explanation).first()
+  var night = copy self
+  edit blamed =
+    night.orders.first_where(each => each.reference == named) else panic("no such order")
+  blamed.district = "tebet"
+  blamed.outcome = if miss.explanation.contains("had to count") {
+    :delivered
+  } else {
+    :cancelled_by_customer
+  }
+
+  night
+}
+
+test "the one change that's said to have cost a streak would have earned it" (seed: u32) {
+  var rng = random.new(seed)
+  for _ in 0..10 {
+    night = some_streak_night(edit rng)
+    real = night.days()[0]
+    for miss in real.near_misses {
+      changed = (night.as_told(miss) else continue).days()[0]
+      expect changed.bonuses.size > real.bonuses.size
+      expect changed.expected - real.expected == miss.amount
+    }
   }
 }
 

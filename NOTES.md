@@ -23,6 +23,7 @@
 10. Every rupiah of my payouts counts exactly once, on a day that its payout covers.
 11. A pay period's payouts leave nothing over while any of its days is short.
 12. Each order's fare is shown under its own district, on the day that I accepted it.
+13. If I'm told that one order cost me a streak, then that one change would have given me another.
 
 ## Other rules
 Accounts
@@ -106,6 +107,9 @@ Near misses
 - A streak is one if it was one delivery short. Or it would have been completed but for one
   cancellation, one order elsewhere, or one wait of up to 10 minutes too long. Or it would have been
   with the orders, or under the terms, of the 10 minutes before or after.
+- A cancellation or an order elsewhere is first left out, though its minutes still aren't a wait. If
+  that adds no streak, it's counted as a delivery, under its own terms. That's only tried if the
+  rider cancelled it in the offer's districts, or delivered it outside them.
 - "Would have been" means that the offer would have had at least one more streak, with each order
   under its own terms. An order before the offer has its first terms, and one after it has its last.
   If the last streak's length isn't the run's, the explanation gives both.

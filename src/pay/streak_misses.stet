@@ -130,8 +130,10 @@ fn Attempt.added_by(self, before: [Int] = [], after: [Int] = [], own: [Streak] =
 
 fn Attempt.ending(self) -> Text {
   match @run.ending {
-    :cancelled(reference) => "then you cancelled order {reference}"
-    :left_districts(reference) => "then order {reference} was outside the offer's districts"
+    :cancelled(position) => "then you cancelled order {@work.orders[position].reference}"
+    :left_districts(position) => {
+      "then order {@work.orders[position].reference} was outside the offer's districts"
+    }
     :waited(minutes, allowed) => {
       wait = minutes.with_noun("minute", "minutes")
       "then you went {wait} without an order, where {allowed} were allowed"
@@ -163,15 +165,30 @@ fn Attempt.one_break(self, following: Stint?) -> Cause? {
     :no_more_orders | :completed => false
   }
 
-  if not is_slight or next.deliveries.is_empty() { return none }
+  if not is_slight { return none }
   left_over = next.run.deliveries.size
   if left_over > 0 and left_over == next.run.terms(@offer, @versions, @work).deliveries - 1 {
     return none
   }
 
-  missed = try @added_by(after: next.deliveries, own: @completed_by(next.deliveries))
-  sequel = "{@ending()}. Without that one break, you'd have completed another streak"
-  @cause(:streak_broken, missed, sequel)
+  own = @completed_by(next.deliveries)
+  if @added_by(after: next.deliveries, own: own) is some(missed) {
+    sequel = "{@ending()}. Without that one break, you'd have completed another streak"
+    return @cause(:streak_broken, missed, sequel)
+  }
+
+  counted = try @added_by(after: [try @could_have_counted()] + next.deliveries, own: own)
+  sequel = "{@ending()}. That order had to count as a delivery for you to complete another streak"
+  @cause(:streak_broken, counted, sequel)
+}
+
+// The order that broke the run, if just one thing kept it from being a delivery that counts.
+fn Attempt.could_have_counted(self) -> Int? {
+  match @run.ending {
+    :cancelled(position) if @offer.covers(@work.orders[position].district) => position
+    :left_districts(position) if @work.orders[position].outcome is :delivered => position
+    else => none
+  }
 }
 
 // A delivery would have completed the run under terms that had just ended, or were about to begin.

@@ -2,17 +2,17 @@
 // when it was accepted, so the last of a run decides how long that has to be, and what it pays.
 import ./awards { Award, Stretch, rupiah }
 import ./offers { Offer, Streak }
-import ./records { Label, Order }
+import ./records { Order }
 import ./work { Work }
 
 // A try at a streak. Its deliveries are positions in the rider's orders, and there may be none.
 pub data Run { deliveries: List<Int>, ending: Ending }
 
-// A Label is the reference of the order that broke the run.
+// A `position` is that of the order that broke the run.
 pub type Ending =
   | completed
-  | cancelled(Label)
-  | left_districts(Label)
+  | cancelled(position: Int)
+  | left_districts(position: Int)
   | waited(minutes: Int, allowed: Int)
   | no_more_orders
 
@@ -134,9 +134,9 @@ pub fn find_runs(offer: Offer, versions: [Streak], work: Work) -> List<Run> {
     }
 
     match order.outcome {
-      :cancelled_by_rider => end_run(edit runs, edit deliveries, :cancelled(order.reference))
+      :cancelled_by_rider => end_run(edit runs, edit deliveries, :cancelled(position: i))
       _ if not offer.covers(order.district) => {
-        end_run(edit runs, edit deliveries, :left_districts(order.reference))
+        end_run(edit runs, edit deliveries, :left_districts(position: i))
       }
       :cancelled_by_customer => {}
       :delivered => {

@@ -603,6 +603,68 @@ test "an order that had to count is judged by its own terms, even if it's the la
   expect day.told() == ["streak_broken 8000 AB"]
 }
 
+test "easier terms are no near miss if the rider's wait would have broken them" {
+  orders = lettered([1030, 1055, 1158])
+  for limit in [u16(10), 42] {
+    expect until_four([needs(5), needs(3, at(12), limit)], orders).told() == []
+  }
+
+  expect until_four([needs(5), needs(3, at(12), 43)], orders).told() == ["too_early 20000 ABC"]
+}
+
+test "of several other terms, the near miss is for those that add the most, and then the earliest" {
+  for (amount, told, began) in [
+    (12_000, "too_early 12000 ABC", "12:05"),
+    (8000, "too_early 8000 ABC", "12:00"),
+  ] {
+    versions = [needs(5), needs(3, at(12), amount: 8000), needs(3, at(12, 5), amount: amount)]
+    day = until_four(versions, lettered([1030, 1055, 1158]))
+    expect day.told() == [told] and day.misses()[0].ends_with("began at {began}.")
+  }
+}
+
+test "a rider is told of terms that would have allowed her wait" {
+  versions = [needs(4, max_gap_minutes: 15), needs(4, at(12), 60)]
+  for (third, wait) in [(1158, 43), (1150, 35)] {
+    day = until_four(versions, lettered([1030, 1055, third, 1225]))
+    expect day.amounts() == [] and day.told() == ["too_early 20000 AB"]
+    expect day.near_misses[0].explanation
+      == "You had 2 of the 4 deliveries in a row, and then you went {wait} minutes without an order, "
+        + "where 15 were allowed. Order C ended that wait, but the terms that allowed it began at 12:00."
+  }
+
+  expect until_four(versions, lettered([1030, 1055, 1149, 1225])).told() == []
+  expect until_four(versions, lettered([1030, 1055, 1158, 1225, 1245])).told()
+    == ["one_delivery_short 20000 CDE"]
+}
+
+test "a wait that ended in a customer's cancellation can be blamed, but not one in the rider's own" {
+  versions = [needs(4, max_gap_minutes: 15), needs(4, at(12), 60)]
+  orders = lettered([1030, 1055, 1158, 1225, 1245])
+  expect until_four(versions, with_third(orders, :cancelled_by_customer)).told()
+    == ["too_early 20000 AB"]
+  expect until_four(versions, with_third(orders, :cancelled_by_rider)).told() == []
+}
+
+test "a rider is told of terms that would have given her a second streak" {
+  for (third, amount, told) in [
+    (1201, 20_000, "too_late 20000 FGH"),
+    (1209, 20_000, "too_late 20000 FGH"),
+    (1210, 20_000, ""),
+    (1201, 8000, "too_late 8000 FGH"),
+  ] {
+    orders = lettered([1120, 1140, third, 1220, 1240, 1300, 1320, 1340])
+    day = until_four([needs(3, amount: amount), needs(5, at(12))], orders)
+    expect day.amounts() == [20_000] and day.bonuses[0].orders.join("") == "ABCDE"
+    expect day.told().join("") == told
+    for miss in day.near_misses {
+      expect miss.explanation
+        == "Order C made 3 deliveries in a row, but the terms that asked for only 3 ended at 12:00. "
+          + "With a streak that ended there, your later deliveries would have completed one more."
+    }
+  }
+}
+
 // ## Near misses that a paid bonus would exclude
 
 // A guarantee from 12:00 to 13:00, in the whole city.

@@ -327,8 +327,8 @@ pub data Narrow {
   blame: Blame = :other,
 }
 
-// The order that a streak's near miss has to name, by its id.
-pub type Blame = had_to_count(Int) | other
+// The order that a streak's near miss has to name, by its id, and any time.
+pub type Blame = had_to_count(Int) | other_terms(order: Int, began_or_ended: Minute) | other
 
 // The near misses of a guarantee or a streak, given every bonus that the rider is paid.
 pub fn missed(
@@ -445,20 +445,16 @@ fn missed_streaks(offer: Offer, entered: [Order]) -> List<Narrow> {
 
     one_more = so_far + [Event.delivery(position: last, terms: terms)] + during[end..]
     var changes: List<Change> = [Change { reason: :one_delivery_short, history: one_more }]
+    var suspects = List.filled_by(end, i => i).filter(i => unbroken(so_far[i..]).size == end - i)
     if end < during.size and not ends_one_short(unbroken(during[end + 1..])) {
       changes += without_break(offer, orders, during, end)
+      if during[end] is :wait(_, _) { suspects.push(end) }
     }
 
-    for i in end - run.size..end {
-      position = run[i - end + run.size].0
-      accepted_at = orders[position].accepted_at
-      for at in accepted_at - 10..min(accepted_at + 11, offer.ends_at) {
-        other = versions.last_where(version => version.from <= at) else continue
-        var history = copy during
-        history[i] = :delivery(position: position, terms: other)
-        changes.push(Change { reason: if at > accepted_at { :too_early } else { :too_late }, history })
-      }
-    }
+    // The sort is stable, so a tie goes to the earliest order, and then to the earliest version.
+    changes += suspects
+      .flat_map(i => under_other_terms(offer, orders, during, i))
+      .sorted_by(change => -play(change.history).0.sum())
 
     if unbroken(so_far).size == end {
       changes.push(Change { reason: :too_early, history: unbroken(before.reversed()) + during })
@@ -496,6 +492,42 @@ fn without_break(offer: Offer, orders: [Order], during: [Event], end: Int) -> Li
     var history = copy during
     history[end] = :delivery(position: position, terms: terms)
     changes.push(Change { reason: :streak_broken, history, blame: :had_to_count(order.id) })
+  }
+
+  changes
+}
+
+// The order of event `i` is judged by the terms of each minute within 10 of its acceptance.
+fn under_other_terms(offer: Offer, orders: [Order], during: [Event], i: Int) -> List<Change> {
+  :streak(versions) = offer.terms else return []
+  (:delivery(position, _) | :wait(position, _)) = during[i] else return []
+  order = orders[position]
+
+  var changes = List<Change>()
+  for at in order.accepted_at - 10..min(order.accepted_at + 11, offer.ends_at) {
+    version = versions.find_last_where(each => each.from <= at) else continue
+    terms = versions[version]
+    var history = copy during[..i]
+    if terms.max_gap_minutes is some(most) {
+      excess = idle_minutes(orders[..position], order.accepted_at) - Int(most)
+      if excess > 0 { history.push(:wait(position: position, excess: excess)) }
+    }
+
+    for event in during[i..] {
+      match event {
+        :wait(own, _) if own == position => {}
+        :delivery(own, _) if own == position => history.push(:delivery(position: position, terms: terms))
+        else => history.push(event)
+      }
+    }
+
+    (reason, began_or_ended) = if terms.from > order.accepted_at {
+      (Reason.too_early, terms.from)
+    } else {
+      (Reason.too_late, versions.get(version + 1)?.from else offer.ends_at)
+    }
+
+    changes.push(Change { reason, history, blame: :other_terms(order: order.id, began_or_ended: began_or_ended) })
   }
 
   changes

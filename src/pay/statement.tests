@@ -974,7 +974,13 @@ fn expect_plain_misses(night: Night) {
     for i, miss in wanted {
       explanation = shown[i].1.explanation
       expect explanation.contains("had to count") == (miss.blame is :had_to_count(_))
-      if miss.blame is :had_to_count(id) { expect orders_named(explanation) == ["R{id}"] }
+      if miss.blame is :had_to_count(id) | :other_terms(id, _) {
+        expect orders_named(explanation) == ["R{id}"]
+      }
+
+      if miss.blame is :other_terms(_, time) {
+        expect read_times(explanation, shown[i].0) == [time]
+      }
 
       taken = miss.rivals.sum(bonus => bonus.amount)
       expect explanation.contains("{rupiah(miss.amount + taken)}, less the {rupiah(taken)} ")
@@ -1085,19 +1091,39 @@ test "near misses among changing waits and lengths agree with the plain version"
 
 // The night with the one change that a near miss blames on an order, read from its explanation.
 fn Night.as_told(self, miss: NearMiss) -> Night? {
-  if miss.reason is not :streak_broken { return none }
   named = try orders_named(miss.explanation).first()
   var night = copy self
   edit blamed =
     night.orders.first_where(each => each.reference == named) else panic("no such order")
-  blamed.district = "tebet"
-  blamed.outcome = if miss.explanation.contains("had to count") {
-    :delivered
-  } else {
-    :cancelled_by_customer
+  match miss.reason {
+    :streak_broken => {
+      blamed.district = "tebet"
+      blamed.outcome = if miss.explanation.contains("had to count") {
+        :delivered
+      } else {
+        :cancelled_by_customer
+      }
+    }
+    :too_early | :too_late => {
+      edge = read_times(miss.explanation, monday)[0]
+      other = if miss.reason is :too_early { edge } else { edge - 1 }
+      expect Int(other - blamed.accepted_at).abs() <= 10
+      night.published[0].borrow_terms(of: other, during: blamed.accepted_at)
+    }
+    else => return none
   }
 
   night
+}
+
+// For the one minute `during`, a streak's offer has the terms of another.
+fn Offer.borrow_terms(edit self, of: times.Minute, during: times.Minute) {
+  :streak(versions) = edit @terms else panic("it isn't a streak")
+  borrowed = versions.last_where(version => version.from <= of) else panic("it hadn't begun")
+  own = versions.last_where(version => version.from <= during) else panic("it hadn't begun")
+  versions = versions.filter(version => version.from < during)
+    + [Streak { ..borrowed, from: during }, Streak { ..own, from: during + 1 }]
+    + versions.filter(version => version.from > during)
 }
 
 test "the one change that's said to have cost a streak would have earned it" (seed: u32) {

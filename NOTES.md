@@ -23,7 +23,7 @@
 10. Every rupiah of my payouts counts exactly once, on a day that its payout covers.
 11. A pay period's payouts leave nothing over while any of its days is short.
 12. Each order's fare is shown under its own district, on the day that I accepted it.
-13. If I'm told that one order cost me a streak, then that one change would have given me another.
+13. If I'm told that other terms, or one order, cost me a streak, then that one change would have given me another.
 
 ## Other rules
 Accounts
@@ -110,6 +110,12 @@ Near misses
 - A cancellation or an order elsewhere is first left out, though its minutes still aren't a wait. If
   that adds no streak, it's counted as a delivery, under its own terms. That's only tried if the
   rider cancelled it in the offer's districts, or delivered it outside them.
+- Other terms judge just one order, by the length, pay and limit on waits of a version that was in
+  force within 10 minutes of its acceptance. It may be any delivery since the run's last break, even
+  one in a completed streak, or the order whose wait ended the run. Earlier breaks stay.
+- Of several that fit, the one that adds the most is told, then the earliest order's, and then the
+  earliest version. It's `too_early` if that version began after the acceptance, and otherwise
+  `too_late`. The explanation names the order, and when the version began or ended.
 - "Would have been" means that the offer would have had at least one more streak, with each order
   under its own terms. An order before the offer has its first terms, and one after it has its last.
   If the last streak's length isn't the run's, the explanation gives both.

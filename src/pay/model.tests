@@ -469,7 +469,15 @@ fn missed_streaks(offer: Offer, entered: [Order]) -> List<Narrow> {
     amount = play(change.history).0.sum() - paid.sum()
     counted = run.map(delivery => orders[delivery.0].id)
     (from, to) = (orders[run[0].0].accepted_at, orders[last].accepted_at)
-    found.push(Narrow { reason: change.reason, amount, orders: counted, at: to, from, to, blame: change.blame })
+    found.push(Narrow {
+      reason: change.reason,
+      amount,
+      orders: counted,
+      at: to,
+      from,
+      to,
+      blame: change.blame,
+    })
   }
 
   found
@@ -483,11 +491,18 @@ fn ends_one_short(deliveries: [Event]) -> Bool {
 // The break at `end` is left out, or else its order is counted.
 fn without_break(offer: Offer, orders: [Order], during: [Event], end: Int) -> List<Change> {
   if during[end] is :wait(_, excess) and excess > 10 { return [] }
-  var changes: List<Change> = [Change { reason: :streak_broken, history: during[..end] + during[end + 1..] }]
+  var changes: List<Change> = [
+    Change { reason: :streak_broken, history: during[..end] + during[end + 1..] },
+  ]
   :slip(position, terms) = during[end] else return changes
 
   order = orders[position]
-  wanted: records.Outcome = if is_in(offer.districts, order.district) { :cancelled_by_rider } else { :delivered }
+  wanted: records.Outcome = if is_in(offer.districts, order.district) {
+    :cancelled_by_rider
+  } else {
+    :delivered
+  }
+
   if order.outcome == wanted {
     var history = copy during
     history[end] = :delivery(position: position, terms: terms)
@@ -516,7 +531,8 @@ fn under_other_terms(offer: Offer, orders: [Order], during: [Event], i: Int) -> 
     for event in during[i..] {
       match event {
         :wait(own, _) if own == position => {}
-        :delivery(own, _) if own == position => history.push(:delivery(position: position, terms: terms))
+        :delivery(own, _) if own == position =>
+          history.push(:delivery(position: position, terms: terms))
         else => history.push(event)
       }
     }
@@ -527,7 +543,11 @@ fn under_other_terms(offer: Offer, orders: [Order], during: [Event], i: Int) -> 
       (Reason.too_late, versions.get(version + 1)?.from else offer.ends_at)
     }
 
-    changes.push(Change { reason, history, blame: :other_terms(order: order.id, began_or_ended: began_or_ended) })
+    changes.push(Change {
+      reason,
+      history,
+      blame: :other_terms(order: order.id, began_or_ended: began_or_ended),
+    })
   }
 
   changes

@@ -1,4 +1,6 @@
 // Explains the streaks that a rider nearly completed.
+part streak_other_terms
+
 import time { Date }
 import ./awards { Miss, Reason, narrow_minutes }
 import ./offers { Offer, Streak }
@@ -28,8 +30,9 @@ data Attempt {
   versions: [Streak],
   work: read Work,
   run: read Run,
-  since_break: [Int],  // The deliveries of its stint.
-  terms: Streak,       // Those of its last delivery.
+  since_break: [Int],   // The deliveries of its stint.
+  after_break: [Int]?,  // Those of the next, if the break between them may be blamed.
+  terms: Streak,        // Those of its last delivery.
   listed_on: Date,
 }
 
@@ -48,6 +51,15 @@ pub fn find(offer: Offer, versions: [Streak], work: Work) -> List<Miss> {
     run = stint.run
     if run.deliveries.is_empty() { continue }
 
+    // If the next stint ends one short by itself, it gets the explanation, so that one streak isn't
+    // reported twice.
+    after_break = if stints.get(i + 1) is some(next)
+        and not is_one_short(next.run, offer, versions, work) {
+      some(next.deliveries[..])
+    } else {
+      none
+    }
+
     stretch = run.stretch(work)
     attempt = Attempt {
       offer,
@@ -55,12 +67,13 @@ pub fn find(offer: Offer, versions: [Streak], work: Work) -> List<Miss> {
       work,
       run,
       since_break: stint.deliveries,
+      after_break,
       terms: run.terms(offer, versions, work),
       listed_on: stretch.to.date(),
     }
 
     cause = attempt.one_short()
-      else attempt.one_break(stints.get(i + 1))
+      else attempt.one_break()
       else attempt.other_terms()
       else (if i == 0 { attempt.began_early() } else { none })
       else attempt.ended_late()
@@ -78,6 +91,11 @@ pub fn find(offer: Offer, versions: [Streak], work: Work) -> List<Miss> {
   }
 
   found
+}
+
+fn is_one_short(run: Run, offer: Offer, versions: [Streak], work: Work) -> Bool {
+  not run.deliveries.is_empty()
+    and run.deliveries.size == run.terms(offer, versions, work).deliveries - 1
 }
 
 // What one change would have added to the offer's streaks, and the length of the last of them.
@@ -99,11 +117,15 @@ fn Attempt.terms_for(self, position: Int) -> Streak {
   offers.in_force(@versions, @offer.ends_at, at) else @versions[0]
 }
 
-// The terms of each streak that these deliveries would complete, if nothing came between them.
-fn Attempt.completed_by(self, deliveries: [Int]) -> List<Streak> {
+fn Attempt.terms_of(self, deliveries: [Int]) -> List<Streak> {
+  deliveries.map(position => @terms_for(position))
+}
+
+// Takes the terms of each delivery, and returns those of each streak that they'd complete if
+// nothing came between them.
+fn completed_by(deliveries: [Streak]) -> List<Streak> {
   var completed = List<Streak>(), count = 0
-  for position in deliveries {
-    terms = @terms_for(position)
+  for terms in deliveries {
     count += 1
     if count >= terms.deliveries {
       completed.push(terms)
@@ -114,12 +136,18 @@ fn Attempt.completed_by(self, deliveries: [Int]) -> List<Streak> {
   completed
 }
 
-// It's none unless these deliveries around the stint would have added a streak to it. `own` has the
-// streaks that they completed by themselves.
-fn Attempt.added_by(self, before: [Int] = [], after: [Int] = [], own: [Streak] = []) -> Added? {
+// It's none unless deliveries with these terms, around the stint, would have added a streak to it.
+// `own` has the streaks that they completed by themselves.
+fn Attempt.added_by(
+  self,
+  before: [Streak] = [],
+  after: [Streak] = [],
+  own: [Streak] = [],
+) -> Added? {
   if before.is_empty() and after.is_empty() { return none }
-  joined = @completed_by(before + @since_break + after)
-  earned = @completed_by(@since_break) + own
+  stint = @terms_of(@since_break)
+  joined = completed_by(before + stint + after)
+  earned = completed_by(stint) + own
   if joined.size <= earned.size { return none }
 
   Added {
@@ -134,8 +162,8 @@ fn Attempt.ending(self) -> Text {
     :left_districts(position) => {
       "then order {@work.orders[position].reference} was outside the offer's districts"
     }
-    :waited(minutes, allowed) => {
-      wait = minutes.with_noun("minute", "minutes")
+    :waited(position, allowed) => {
+      wait = @work.waits[position].with_noun("minute", "minutes")
       "then you went {wait} without an order, where {allowed} were allowed"
     }
     :no_more_orders => {
@@ -147,7 +175,7 @@ fn Attempt.ending(self) -> Text {
 }
 
 fn Attempt.one_short(self) -> Cause? {
-  if @run.deliveries.size != @terms.deliveries - 1 { return none }
+  if not is_one_short(@run, @offer, @versions, @work) { return none }
   @cause(
     :one_delivery_short,
     Added { amount: @terms.amount, deliveries: @terms.deliveries },
@@ -155,29 +183,22 @@ fn Attempt.one_short(self) -> Cause? {
   )
 }
 
-// If the following stint ends one short by itself, it gets the explanation, so that one streak
-// isn't reported twice.
-fn Attempt.one_break(self, following: Stint?) -> Cause? {
-  next = try following
+fn Attempt.one_break(self) -> Cause? {
   is_slight = match @run.ending {
     :cancelled(_) | :left_districts(_) => true
-    :waited(minutes, allowed) => minutes - allowed <= narrow_minutes
+    :waited(position, allowed) => @work.waits[position] - allowed <= narrow_minutes
     :no_more_orders | :completed => false
   }
 
   if not is_slight { return none }
-  left_over = next.run.deliveries.size
-  if left_over > 0 and left_over == next.run.terms(@offer, @versions, @work).deliveries - 1 {
-    return none
-  }
-
-  own = @completed_by(next.deliveries)
-  if @added_by(after: next.deliveries, own: own) is some(missed) {
+  next = @terms_of(try @after_break)
+  own = completed_by(next)
+  if @added_by(after: next, own: own) is some(missed) {
     sequel = "{@ending()}. Without that one break, you'd have completed another streak"
     return @cause(:streak_broken, missed, sequel)
   }
 
-  counted = try @added_by(after: [try @could_have_counted()] + next.deliveries, own: own)
+  counted = try @added_by(after: [@terms_for(try @could_have_counted())] + next, own: own)
   sequel = "{@ending()}. That order had to count as a delivery for you to complete another streak"
   @cause(:streak_broken, counted, sequel)
 }
@@ -191,31 +212,6 @@ fn Attempt.could_have_counted(self) -> Int? {
   }
 }
 
-// A delivery would have completed the run under terms that had just ended, or were about to begin.
-// The rest of the run couldn't then have made a second streak, since it made none with a head
-// start.
-fn Attempt.other_terms(self) -> Cause? {
-  for before, position in @run.deliveries {
-    order = @work.orders[position]
-    for i in offers.nearby(@versions, @offer.ends_at, order.accepted_at, narrow_minutes) {
-      if @versions[i].deliveries > before + 1 { continue }
-
-      period = offers.period_of(@versions, i, @offer.ends_at)
-      (reason, timing) = if order.accepted_at < period.start {
-        (Reason.too_early, "began at {period.start.clock(@listed_on)}")
-      } else {
-        (Reason.too_late, "ended at {period.end.clock(@listed_on)}")
-      }
-
-      explanation = "Order {order.reference} made {before + 1} deliveries in a row, "
-        + "but the terms that asked for only {@versions[i].deliveries} {timing}."
-      return Cause { amount: @versions[i].amount, reason, explanation }
-    }
-  }
-
-  none
-}
-
 // This is for the run that has what was left over before the offer's first break.
 fn Attempt.began_early(self) -> Cause? {
   first = @work.count_accepted_before(@offer.starts_at - narrow_minutes)
@@ -225,7 +221,7 @@ fn Attempt.began_early(self) -> Cause? {
     if @work.orders[i].outcome is :delivered { early.push(i) }
   }
 
-  missed = try @added_by(before: early.reversed())
+  missed = try @added_by(before: @terms_of(early.reversed()))
   timing = "{narrow_minutes} minutes before the offer began at {@offer.starts_at.clock(@listed_on)}"
   @cause(:too_early, missed, "accepted {early.size} more in the {timing}")
 }
@@ -240,7 +236,7 @@ fn Attempt.ended_late(self) -> Cause? {
     if @work.orders[i].outcome is :delivered { late.push(i) }
   }
 
-  missed = try @added_by(after: late)
+  missed = try @added_by(after: @terms_of(late))
   timing = "{narrow_minutes} minutes after the offer ended at {@offer.ends_at.clock(@listed_on)}"
   @cause(:too_late, missed, "accepted {late.size} more in the {timing}")
 }

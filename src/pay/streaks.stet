@@ -8,12 +8,12 @@ import ./work { Work }
 // A try at a streak. Its deliveries are positions in the rider's orders, and there may be none.
 pub data Run { deliveries: List<Int>, ending: Ending }
 
-// A `position` is that of the order that broke the run.
+// A `position` is that of the order that broke the run, or that came too late for it.
 pub type Ending =
   | completed
   | cancelled(position: Int)
   | left_districts(position: Int)
-  | waited(minutes: Int, allowed: Int)
+  | waited(position: Int, allowed: Int)
   | no_more_orders
 
 fn terms_for(order: Order, offer: Offer, versions: [Streak]) -> Streak {
@@ -130,7 +130,7 @@ pub fn find_runs(offer: Offer, versions: [Streak], work: Work) -> List<Run> {
     order = work.orders[i]
     terms = terms_for(order, offer, versions)
     if terms.max_gap_minutes is some(allowed) and work.waits[i] > allowed {
-      end_run(edit runs, edit deliveries, :waited(minutes: work.waits[i], allowed: allowed))
+      end_run(edit runs, edit deliveries, :waited(position: i, allowed: allowed))
     }
 
     match order.outcome {

@@ -59,7 +59,6 @@ pub fn best(options: [Option]) -> List<Bool> {
   // Walk back from the last option, taking each one that pays more than leaving it would.
   var chosen = List.filled(options.size, false), blocked = List.filled(options.size, false)
   spec nothing = chosen
-  proof unchosen_pay_nothing(options, chosen, options.size)
   for j in reverse 0..options.size {
     invariant is_choice_from(options, j, chosen) and blocked.size == options.size
     invariant every i in 0..j { blocked[i] == is_blocked(options, i, chosen) }
@@ -71,7 +70,6 @@ pub fn best(options: [Option]) -> List<Bool> {
     spec before = chosen
     chosen[j] = true
     for rival in first_rivals[j]..j {
-      invariant blocked.size == options.size
       invariant every i in 0..j {
         blocked[i]
           == (is_blocked(options, i, before) or (i < rival and options[i].clashes(options[j])))
@@ -229,13 +227,6 @@ proof fn choosing_adds(options: [Option], chosen: [Bool], i: Int, count: Int) {
     == pay(options, chosen, count) + if i < count { options[i].amount } else { 0 }
 
   if count > 0 { choosing_adds(options, chosen, i, count - 1) }
-}
-
-proof fn unchosen_pay_nothing(options: [Option], chosen: [Bool], count: Int) {
-  require 0 <= count <= options.size == chosen.size, every i in 0..count { not chosen[i] }
-  claim pay(options, chosen, count) == 0
-
-  if count > 0 { unchosen_pay_nothing(options, chosen, count - 1) }
 }
 
 proof fn nothing_beats(options: [Option], chosen: [Bool], left: Int, later: [Bool]) {

@@ -31,7 +31,6 @@ fn find_verdicts(options: [Option], first_rivals: [Int]) -> List<Verdict> {
   // Each option is open from its first rival on.
   var opening = List.filled(options.size, List<Int>())
   for k, first in first_rivals {
-    invariant opening.size == options.size
     invariant every m in 0..k {
       0 <= first_rivals[m] < options.size and opening[first_rivals[m]].has(m)
     }
@@ -42,11 +41,12 @@ fn find_verdicts(options: [Option], first_rivals: [Int]) -> List<Verdict> {
   var worth = Worth.known(0), verdicts = List<Verdict>()
   for j in 0..options.size {
     invariant verdicts.size == j and every i in 0..j { is_verdict_on(verdicts[i], options, i) }
+
+    // `worth` is right for the first `j` options, and asks about each later rival of theirs.
     invariant is_worth_of(worth, options, j)
     invariant every k, first in first_rivals { first >= j or is_open(worth, options, j, k) }
 
     for done, opened in opening[j] {
-      invariant is_worth_of(worth, options, j)
       invariant every k, first in first_rivals {
         if first < j or opening[j][..done].has(k) { is_open(worth, options, j, k) }
       }

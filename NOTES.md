@@ -1,9 +1,7 @@
 # Notes
 
 ## Open questions
-- Which district gets a minute in which the rider carried orders of several? By rule 2 only one
-  can, so it goes to the order that was accepted first. An order that's carried wholly during
-  another district's then adds its fare to its own district, but no minutes.
+None.
 
 ## Rules that must always hold
 1. My order is paid by the terms in force when I accepted it, whatever changes before I deliver it.
@@ -135,5 +133,5 @@ Limits
   for at most 7 days. So does a whole group, so give each week's groups new names.
 - A group has a guarantee if any of its offers is one, at whatever time or place. A city-wide offer
   is also in the districts that are yet to be listed.
-- Where more than four such groups were already saved, a statement can still get 507. Their offers
+- Where more than four such groups were already saved, a statement can still be refused. Their offers
   can be added to or corrected, so long as that brings no group to where there are then over four.

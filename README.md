@@ -156,7 +156,8 @@ at `draw_up`, in src/pay/statement.stet:
   - An hour is owed a top-up just when it meets each condition and is below the guarantee, and then
     to exactly that amount.
   - A streak is owed for each unbroken run that's long enough by its last order's terms, and pays
-    what those do. No order counts toward two streaks of one offer.
+    what those do. No order counts toward two streaks of one offer. It lists just the delivered
+    orders from its first to its last.
 - A group never pays two bonuses for the same work, and no hour is topped up twice. A bonus in no
   group is paid, unless it's a top-up and its hour gets another that's at least as high.
 - No other allowed choice of those bonuses pays more in all.
@@ -200,10 +201,14 @@ Only tested:
   - Which bonus wins a tie, and the offers that one is said to give way to.
   - Which order comes first when several were accepted in one minute.
   - Which order a streak starts at, which decides the bonuses that it excludes.
-  - Which streaks are narrowly missed, and what they'd have added. This can be wrong when an offer's
-    `max_gap_minutes` changes ([REVIEWS.md](REVIEWS.md), bugs 2 and 3).
+  - Which streaks are narrowly missed, what they'd have added, and the order and the terms that are
+    blamed.
   - The offers and the minute that a near miss names, and that a delivery has at most one near miss
     for being early and one for being late.
+- That if an order or other terms are said to have cost a streak, that one change earns another. On
+  random days, the change is made to the records, and the statement is drawn up again.
+- That a statement's memory grows only with the number of bonuses in its history, on random weeks.
+- That a query's unknown names are refused.
 - That a time in a request is read as the right minute and day in Jakarta.
 - Against a plain version, on random weeks: which days and payments are said to be short, which is a
   guess, and a pay period's lines.
@@ -216,32 +221,44 @@ Only tested:
 - That valid requests are accepted, the quotas, and writes that race or are retried.
 
 Checked as it runs: the ranges of all inputs, that no sum overflows, that a bonus is only set aside
-for one that's paid, that a run of deliveries doesn't end before it starts, and that no order or
-online period lasts over a day, which the proofs of the minutes rely on. The proofs don't cover a
-statement that fails such a check, or runs out of time or memory (see below). The database also
-refuses work of over a day, the very same reference twice for one rider, a payout that names another
-rider's order or covers over 16 days, and a second token for the first admin.
+for one that's paid, that the search for the best choice keeps its table in shape, that a run of
+deliveries doesn't end before it starts, and that no order or online period lasts over a day, which
+the proofs of the minutes rely on. The proofs don't cover a statement that fails such a check, or
+runs out of time or memory (see below). The database also refuses work of over a day, the very same
+reference twice for one rider, a payout that names another rider's order or covers over 16 days, and
+a second token for the first admin.
 
 The largest statement, of 31 days with 500 orders each and hourly offers in 44 districts, took 0.2 s
 (slow/largest.sh). With equally busy pay periods that reach 15 days past each end, it took 0.3 s.
 A month with 1,000 districts in each day and no offers took 0.1 s (test/roaming.py).
 
-Within the limit of four groups, enough offers for the same orders still get a statement refused,
-with 507 for lack of memory. These were measured with test/crowded.py. Four city-wide groups run all
-week, and each has a guarantee, a per-order offer, and streaks of different lengths for the rest.
+### Limits on offers and history
 
-| Statement | Orders a day | Answered, with this many offers in each group | Refused |
+Within the limit of four groups, enough offers for the same orders still get a statement refused:
+with 507 for lack of memory, or with 500 or 504 after 10 to 30 seconds. These were measured with
+test/crowded.py. Four city-wide groups run all week, and each has a guarantee, a per-order offer, and
+streaks of different lengths for the rest.
+
+| Statement | Orders a day | Answered within 10 s, with this many offers in each group | Refused |
 |-|-|-|-|
-| 7 days | 30 | 12, in 1.8 s | 13, or 52 in all |
-| 31 days | 30 | 8, in 1.3 s | 9, or 36 at once |
-| 7 days | 500 | 5, in 1.0 s | 6, or 24 in all |
-| 31 days | 500 | 3, in 0.8 s | 4, or 16 at once |
-
-If the next week has as many offers and orders, a 7-day statement is refused sooner: at 11 offers in
-each group with 30 orders a day, and at 5 with 500.
+| 7 days | 30 | 16, in 5.9 s | 24 |
+| 31 days | 30 | 14, in 8.7 s | 20 |
+| 7 days | 500 | 12, in 7.0 s | 18 |
+| 31 days | 500 | 8, in 6.6 s | 12 |
 
 A statement works out the whole of each pay period that it touches, so count those days too.
+If the next week is as busy, a 7-day statement is refused sooner.
 
 The table's groups all renew on the same day. If they renew on different days and have long streaks,
-a rider's whole history can count, and even one day can be refused. With 30 orders a day and 7 offers
-in each group, that happened after 11 weeks ([REVIEWS.md](REVIEWS.md), bug 1).
+each week's best choice depends on the next's. **A rider's whole history can then count, even for one
+day,** and the time and the memory grow in proportion to it. These were measured for the last 31 days
+of such a history, with groups like test/history.py's and orders on every day:
+
+| Each group's streaks | Orders a day | A year's history takes | Answered within 10 s | Refused |
+|-|-|-|-|-|
+| 10, 20 and 40 | 30 | 0.8 s | 7 years | 8 years |
+| 5, 10, 20, 30 and 50 | 30 | 2.7 s | 3 years | 4 years |
+| 3, 5, 7, 10, 20, 30, 40 and 50 | 30 | 12 s | 39 weeks | 2 years |
+| 150, 300 and 600 | 500 | Refused | 39 weeks | 1 year |
+
+Only an unbroken chain of weeks counts, so a week with no orders ends one.

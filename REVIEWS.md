@@ -1,5 +1,7 @@
 # Reviews
 
+Bugs 1 to 5 below have been fixed, and the owner settled the eleven questions with no change.
+
 ## 2027-01-08, at 38e518e
 
 Tried on the built server, with Postgres:

@@ -102,7 +102,8 @@ next one's, or until `ends_at`. `PUT` is for correcting a mistake, or for ending
 | `streak` | `deliveries`, `max_gap_minutes?` | `amount` for each unbroken run of that many |
 
 Offers with the same `exclusive_group` are mutually exclusive. Others add up. A group has one
-spelling, so one that differs only in case gets 409 `group_in_another_case`, with the saved name.
+spelling, so one that differs only in case from any other offer's, of whatever date, gets
+409 `group_in_another_case`, with the saved name.
 
 At most four groups that have a guarantee may have an offer, of any kind, running in one district at
 one minute. Adding or correcting an offer so that it makes a fifth gets 409 `too_many_groups`, with
@@ -126,7 +127,7 @@ Bonuses, payouts and minutes online aren't split, and nor is a pay period or a w
 
 A payout whose `last_day` is after its `day` makes those days a *pay period*, of at most 16. It may
 name an offer, but no order. Several payouts may share a period, but one that shares a day with a
-different period of the rider's gets 409 `pay_periods_overlap`, with the saved one's dates. One-day
+different period of the rider's gets 409 `pay_periods_overlap`, with the earliest one's dates. One-day
 payouts may fall anywhere. `GET /payouts` lists each payout that covers any date asked for.
 
 A day is paid its one-day payouts first. A period's go toward what's still missing, and what they
@@ -135,9 +136,11 @@ asked for, and its four totals over all of its days. Its `lines` are for the far
 offer that paid a bonus, by id. A line has `expected`, `missing` and `named`, which is the whole of
 the payouts for those days that say they're for it. One that names an order is for the fares.
 
-A guarantee's or a streak's near miss is for what it would have paid, less the paid bonuses that it
-can't be combined with. Its explanation then gives both amounts, and names those offers. The other
-bonuses aren't chosen afresh, so the amount can differ from the full gain.
+A near miss is a bonus that was missed by at most 10 minutes, or by one order. A guarantee's or a
+streak's is for what it would have paid, less the paid bonuses that it can't be combined with. Each of
+those is taken off whole and once, even if it's paid on another day. The explanation then gives both
+amounts, and names those offers. The other bonuses aren't chosen afresh, so the amount can differ
+from the full gain.
 
 ## What's proved, and what's only tested
 

@@ -4,11 +4,19 @@ import ./model
 import ./offers { Guarantee, PerOrder, Streak }
 import ./payout_model
 import ./records { OnlinePeriod }
-import ./samples { at, monday, offer, online, order }
+import ./samples {
+  at, citywide, each_hour, each_order, grouped, january, monday, needs, offer, online, order,
+}
 import ./weeks { Week }
 
 fn on_monday(orders: [Order], periods: [OnlinePeriod] = [], published: [Offer] = []) -> Day {
   draw_up([monday], published, Work(orders, periods)).days[0]
+}
+
+fn amounts(day: Day) -> List<Int> { day.bonuses.map(bonus => bonus.amount) }
+
+fn misses(day: Day) -> List<Text> {
+  day.near_misses.map(miss => "{miss.amount}: {miss.explanation}")
 }
 
 test "overlapping orders count each minute once, and every fare" {
@@ -26,8 +34,6 @@ test "at midnight an order's minutes are split, and its fare stays with its firs
   expect days.map(day => (day.working_minutes, day.fares)) == [(10, 10_000), (20, 0)]
 }
 
-fn Day.amounts(self) -> List<Int> { @bonuses.map(bonus => bonus.amount) }
-
 // ## A bonus for each order
 
 // It pays 5,000 from 11:00, and 2,000 from 12:00 to 13:00.
@@ -39,7 +45,7 @@ fn lunch() -> Offer {
 test "an order keeps the terms that it was accepted under" {
   orders = [at(10, 59), at(11), at(11, 59), at(12), at(12, 59), at(13)].map(time => order(time, 30))
   day = on_monday(orders, published: [lunch()])
-  expect day.amounts() == [5000, 5000, 2000, 2000] and day.expected == 74_000
+  expect amounts(day) == [5000, 5000, 2000, 2000] and day.expected == 74_000
   expect day.bonuses[1].orders == ["11:59"]
   expect day.bonuses[1].explanation == "Accepted at 11:59, when it paid Rp 5,000 an order."
 }
@@ -50,8 +56,8 @@ test "only a delivery in the offer's districts earns its bonus" {
     order(at(11, 20), outcome: :cancelled_by_rider),
     order(at(11, 40), outcome: :cancelled_by_customer),
   ]
-  expect on_monday(orders, published: [lunch()]).amounts() == []
-  expect on_monday(orders, published: [Offer { ..lunch(), districts: [] }]).amounts() == [5000]
+  expect amounts(on_monday(orders, published: [lunch()])) == []
+  expect amounts(on_monday(orders, published: [Offer { ..lunch(), districts: [] }])) == [5000]
 }
 
 // ## Hourly guarantees
@@ -66,42 +72,40 @@ fn guaranteed(orders: [Order], periods: [OnlinePeriod] = [online(at(11), at(12))
 
 test "a guarantee tops up an hour that just meets each condition" {
   day = guaranteed([order(at(11), 15), order(at(11, 30), 15)], [online(at(11), at(11, 50))])
-  expect day.amounts() == [20_000] and day.expected == 40_000
+  expect amounts(day) == [20_000] and day.expected == 40_000
   expect day.bonuses[0].explanation
     == "The hour from 11:00 was guaranteed Rp 40,000, and its fares came to Rp 20,000."
 }
 
 test "a guarantee needs each of its conditions, in its own districts" {
   (first, second) = (order(at(11), 15), order(at(11, 30), 15))
-  expect guaranteed([first, second], [online(at(11), at(11, 49))]).amounts() == []
-  expect guaranteed([first, second], [online(at(11), at(12), "menteng")]).amounts() == []
-  expect guaranteed([first, order(at(11, 30), 14)]).amounts() == []
-  expect guaranteed([first, Order { ..second, outcome: :cancelled_by_customer }]).amounts() == []
-  expect guaranteed([first, Order { ..second, district: "menteng" }]).amounts() == []
+  expect amounts(guaranteed([first, second], [online(at(11), at(11, 49))])) == []
+  expect amounts(guaranteed([first, second], [online(at(11), at(12), "menteng")])) == []
+  expect amounts(guaranteed([first, order(at(11, 30), 14)])) == []
+  expect amounts(guaranteed([first, Order { ..second, outcome: :cancelled_by_customer }])) == []
+  expect amounts(guaranteed([first, Order { ..second, district: "menteng" }])) == []
 }
 
 test "two orders carried together don't make up the working minutes" {
-  expect guaranteed([order(at(11), 20), order(at(11, 5), 20)]).amounts() == []
+  expect amounts(guaranteed([order(at(11), 20), order(at(11, 5), 20)])) == []
 }
 
 test "every fare of the hour counts against its guarantee" {
-  for (fare, amounts) in [(19_999, List.filled(1, 1)), (20_000, []), (90_000, [])] {
+  for (fare, wanted) in [(19_999, List.filled(1, 1)), (20_000, []), (90_000, [])] {
     elsewhere = order(at(11, 50), district: "menteng", fare: fare)
-    expect guaranteed([order(at(11), 15), order(at(11, 30), 15), elsewhere]).amounts() == amounts
+    expect amounts(guaranteed([order(at(11), 15), order(at(11, 30), 15), elsewhere])) == wanted
   }
 }
 
 test "each hour stands alone, under its own terms" {
   orders = [order(at(11), 20), order(at(11, 50), 25), order(at(12, 20)), order(at(12, 40), 5)]
   changing = offer(1, :guarantee([hourly(at(11)), hourly(at(12), 25_000)]), at(14))
-  expect on_monday(orders, [online(at(11), at(14))], [changing]).amounts() == [20_000, 5000]
+  expect amounts(on_monday(orders, [online(at(11), at(14))], [changing])) == [20_000, 5000]
 }
 
 // ## Streaks
 
-fn three_in_a_row() -> Streak {
-  Streak { from: at(11), amount: 9000, deliveries: 3, max_gap_minutes: 15 }
-}
+fn three_in_a_row() -> Streak { needs(3, at(11), max_gap_minutes: 15, amount: 9000) }
 
 // An order for each letter, ten minutes apart from 11:00. It's delivered (d), delivered elsewhere
 // (e), or cancelled by the rider (r) or by the customer (c). A dot is ten minutes without one.
@@ -121,11 +125,17 @@ fn orders_from(letters: Str) -> List<Order> {
   orders
 }
 
-fn with_streak(orders: [Order], versions: List<Streak> = [three_in_a_row()]) -> Day {
-  on_monday(orders, published: [offer(1, :streak(versions), at(13))])
+fn with_streak(
+  orders: [Order],
+  versions: List<Streak> = [three_in_a_row()],
+  ends_at: times.Minute = at(16),
+) -> Day {
+  on_monday(orders, published: [offer(1, :streak(versions), ends_at)])
 }
 
-fn count_streaks(letters: Str) -> Int { with_streak(orders_from(letters)).bonuses.size }
+fn count_streaks(letters: Str) -> Int {
+  with_streak(orders_from(letters), ends_at: at(13)).bonuses.size
+}
 
 test count_streaks {
   "dd"            => 0
@@ -144,40 +154,28 @@ test count_streaks {
 
 test "a wait is counted from when the rider last had any order" {
   (first, second) = (order(at(11), 40), order(at(11, 5), 5))
-  expect with_streak([first, second, order(at(11, 55))]).amounts() == [9000]
-  expect with_streak([first, second, order(at(11, 56))]).amounts() == []
+  expect amounts(with_streak([first, second, order(at(11, 55))])) == [9000]
+  expect amounts(with_streak([first, second, order(at(11, 56))])) == []
 }
 
 test "a streak goes on through a change of terms, and is paid by its last order's" {
-  later = Streak { from: at(11, 21), amount: 20_000, deliveries: 4 }
-  expect with_streak(orders_from("ddd"), [three_in_a_row(), later]).amounts() == [9000]
-  expect with_streak(orders_from(".ddd"), [three_in_a_row(), later]).amounts() == []
-  expect with_streak(orders_from(".dd...dd"), [three_in_a_row(), later]).amounts() == [20_000]
+  later = needs(4, at(11, 21))
+  expect amounts(with_streak(orders_from("ddd"), [three_in_a_row(), later])) == [9000]
+  expect amounts(with_streak(orders_from(".ddd"), [three_in_a_row(), later])) == []
+  expect amounts(with_streak(orders_from(".dd...dd"), [three_in_a_row(), later])) == [20_000]
 }
 
 // ## Mutually exclusive offers
 
-fn each_order(id: Int, amount: offers.Amount, from: times.Minute = at(11)) -> Offer {
-  offer(id, :per_order([PerOrder { from, amount }]), at(13))
-}
-
-fn any_hour(id: Int, amount: offers.Amount) -> Offer {
-  offer(id, :guarantee([Guarantee { from: at(11), amount, min_online_minutes: 10 }]), at(12))
-}
-
-fn Offer.grouped(self, group: records.Label = "peak") -> Offer {
-  Offer { ..self, exclusive_group: group }
-}
-
 test "each order gets the best of a group, and offers outside it are added" {
   orders = [order(at(11)), order(at(12)), order(at(12))]
   day = on_monday(orders, published: [
-    each_order(1, 3000).grouped(),
-    each_order(2, 5000, at(12)).grouped(),
+    grouped(each_order(1, 3000)),
+    grouped(each_order(2, 5000, at(12))),
     each_order(3, 100),
-    each_order(4, 10).grouped("rain"),
+    grouped(each_order(4, 10), "rain"),
   ])
-  expect day.amounts() == [3000, 100, 10, 5000, 5000, 100, 100, 10, 10]
+  expect amounts(day) == [3000, 100, 10, 5000, 5000, 100, 100, 10, 10]
   expect day.set_aside.map(bonus => bonus.offer_id) == [1, 1]
   expect day.set_aside[0].explanation.ends_with(
     "It can't be combined with Offer 2, and choosing it wouldn't pay more."
@@ -185,43 +183,43 @@ test "each order gets the best of a group, and offers outside it are added" {
 }
 
 test "a streak is weighed against all that its orders would earn otherwise" {
-  streak = offer(1, :streak([three_in_a_row()]), at(13)).grouped()
+  streak = grouped(offer(1, :streak([three_in_a_row()]), at(13)))
   orders = orders_from("dddd")
-  expect on_monday(orders, [], [streak, each_order(2, 2999).grouped()]).amounts() == [9000, 2999]
-  expect on_monday(orders, [], [streak, each_order(2, 3001).grouped()]).amounts() == [3001; 4]
+  expect amounts(on_monday(orders, [], [streak, grouped(each_order(2, 2999))])) == [9000, 2999]
+  expect amounts(on_monday(orders, [], [streak, grouped(each_order(2, 3001))])) == [3001; 4]
 }
 
 test "a guarantee only excludes the bonuses of its own hour" {
   orders = [order(at(11)), order(at(11, 59)), order(at(12))]
-  published = [any_hour(1, 40_000).grouped(), each_order(2, 3000).grouped()]
-  expect on_monday(orders, [], published).amounts() == [20_000, 3000]
+  published = [grouped(each_hour(1, 40_000)), grouped(each_order(2, 3000))]
+  expect amounts(on_monday(orders, [], published)) == [20_000, 3000]
 }
 
 test "an hour is topped up once, whatever the groups" {
-  (low, high) = (any_hour(1, 40_000), any_hour(2, 50_000))
-  low_offer = each(low, low.grouped(), low.grouped("other"))
-  day = on_monday([], [online(at(11), at(12))], [low_offer, each(high, high.grouped())])
-  expect day.amounts() == [50_000] and day.set_aside.size == 1
+  (low, high) = (each_hour(1, 40_000), each_hour(2, 50_000))
+  low_offer = each(low, grouped(low), grouped(low, "other"))
+  day = on_monday([], [online(at(11), at(12))], [low_offer, each(high, grouped(high))])
+  expect amounts(day) == [50_000] and day.set_aside.size == 1
 }
 
 test "a group's guarantee is only worth what it adds to one outside the group" {
-  published = [any_hour(1, 40_000), any_hour(2, 45_000).grouped(), each_order(3, 3000).grouped()]
-  expect on_monday(orders_from("d"), [], published).amounts() == [35_000]
-  expect on_monday(orders_from("dd"), [], published).amounts() == [20_000, 3000, 3000]
+  published = [each_hour(1, 40_000), grouped(each_hour(2, 45_000)), grouped(each_order(3, 3000))]
+  expect amounts(on_monday(orders_from("d"), [], published)) == [35_000]
+  expect amounts(on_monday(orders_from("dd"), [], published)) == [20_000, 3000, 3000]
 }
 
 test "a bonus doesn't give way to a top-up that another group's then displaces" {
-  (hour, bonus) = (any_hour(1, 40_000).grouped(), each_order(2, 24_000).grouped())
-  day = on_monday(orders_from("d"), [], [hour, bonus, any_hour(3, 41_000).grouped("rain")])
-  expect day.amounts() == [24_000, 31_000] and day.expected == 65_000
+  (hour, bonus) = (grouped(each_hour(1, 40_000)), grouped(each_order(2, 24_000)))
+  day = on_monday(orders_from("d"), [], [hour, bonus, grouped(each_hour(3, 41_000), "rain")])
+  expect amounts(day) == [24_000, 31_000] and day.expected == 65_000
   expect day.set_aside.map(aside => aside.offer_id) == [1]
   expect day.set_aside[0].explanation.contains("It can't be combined with Offer 2 or Offer 3,")
 }
 
 test "an hour gets the lower top-up, if that frees the other group to pay more" {
-  (hour, bonus) = (any_hour(1, 41_000).grouped(), each_order(2, 24_000).grouped())
-  day = on_monday(orders_from("d"), [], [hour, bonus, any_hour(3, 40_000).grouped("rain")])
-  expect day.amounts() == [24_000, 30_000]
+  (hour, bonus) = (grouped(each_hour(1, 41_000)), grouped(each_order(2, 24_000)))
+  day = on_monday(orders_from("d"), [], [hour, bonus, grouped(each_hour(3, 40_000), "rain")])
+  expect amounts(day) == [24_000, 30_000]
 }
 
 test "a tie between two groups' streaks goes to the first recorded, whatever their names" {
@@ -229,7 +227,7 @@ test "a tie between two groups' streaks goes to the first recorded, whatever the
   groups: List<records.Label> = ["peak", "rain"]
   for i, group in each(groups, groups.reversed()) {
     streak = offer(2 * i, :streak([three_in_a_row()]), at(13))
-    published += [streak, any_hour(2 * i + 1, 40_000)].map(made => made.grouped(group))
+    published += [streak, each_hour(2 * i + 1, 40_000)].map(made => grouped(made, group))
   }
 
   day = on_monday(orders_from("....ddd"), [], published)
@@ -240,20 +238,16 @@ test "many groups with no top-up are settled at once, though their streaks overl
   var published = List<Offer>()
   for i in 0..40 {
     streak = offer(2 * i, :streak([three_in_a_row()]), at(13))
-    published += [streak, each_order(2 * i + 1, 1000)].map(made => made.grouped("group {i}"))
+    published += [streak, each_order(2 * i + 1, 1000)].map(made => grouped(made, "group {i}"))
   }
 
-  expect on_monday(orders_from("ddd"), [], published).amounts() == [9000; 40]
+  expect amounts(on_monday(orders_from("ddd"), [], published)) == [9000; 40]
 }
 
 // ## Near misses
 
-fn Day.misses(self) -> List<Text> {
-  @near_misses.map(miss => "{miss.amount}: {miss.explanation}")
-}
-
 fn lunch_misses(accepted_at: times.Minute) -> List<Text> {
-  on_monday([order(accepted_at)], published: [lunch()]).misses()
+  misses(on_monday([order(accepted_at)], published: [lunch()]))
 }
 
 test "an order narrowly misses a bonus, or a higher one, by up to ten minutes" {
@@ -275,18 +269,7 @@ test "an order narrowly misses a bonus, or a higher one, by up to ten minutes" {
   ]
 
   ineligible = [order(at(10, 55), district: "menteng"), order(at(13), outcome: :cancelled_by_rider)]
-  expect on_monday(ineligible, published: [lunch()]).misses() == []
-}
-
-// It pays per order, in the whole city.
-fn flat(
-  id: Int,
-  name: records.Label,
-  amount: offers.Amount,
-  from: times.Minute,
-  to: times.Minute,
-) -> Offer {
-  Offer { ..offer(id, :per_order([PerOrder { from, amount }]), to), name, districts: [] }
+  expect misses(on_monday(ineligible, published: [lunch()])) == []
 }
 
 // The offer, the reason and the amount of each near miss of one delivery.
@@ -296,13 +279,13 @@ fn missed(published: [Offer], accepted_at: times.Minute) -> List<(Int, Reason, I
 }
 
 fn back_to_back(second: offers.Amount) -> List<Offer> {
-  [flat(1, "Hourly", 3000, at(11), at(12)), flat(2, "Hourly", second, at(12), at(13))]
+  [each_order(1, 3000, at(11), at(12), "Hourly"), each_order(2, second, at(12), at(13), "Hourly")]
 }
 
 test "an order doesn't miss a neighboring offer that pays the same" {
   day = on_monday([order(at(11, 55)), order(at(12, 5))], [], back_to_back(3000))
-  expect day.amounts() == [3000, 3000]
-  expect day.misses() == []
+  expect amounts(day) == [3000, 3000]
+  expect misses(day) == []
 }
 
 test "an order only misses what a neighboring offer would have added" {
@@ -311,32 +294,35 @@ test "an order only misses what a neighboring offer would have added" {
 }
 
 test "an order misses an offer that would be added to its own, but not one that its own beats" {
-  published = [flat(1, "Lunch", 3000, at(11), at(13)), flat(2, "Rain", 2000, at(12), at(13))]
+  published = [
+    each_order(1, 3000, at(11), at(13), "Lunch"),
+    each_order(2, 2000, at(12), at(13), "Rain"),
+  ]
   expect missed(published, at(11, 50)) == [(2, :too_early, 2000)]
   expect missed(published, at(11, 49)) == []
-  expect missed(published.map(made => made.grouped()), at(11, each(49, 50))) == []
+  expect missed(published.map(made => grouped(made)), at(11, each(49, 50))) == []
 }
 
-fn morning() -> Offer { flat(1, "Morning", 3000, at(11), at(12)) }
+fn morning() -> Offer { citywide(each_order(1, 3000, at(11), at(12), "Morning")) }
 
 test "offers that only pay more together make one near miss" {
   published = [
     morning(),
-    flat(2, "Lunch", 2500, at(12), at(13)),
-    flat(3, "Rain", 1500, at(12), at(13)),
+    each_order(2, 2500, at(12), at(13), "Lunch"),
+    each_order(3, 1500, at(12), at(13), "Rain"),
   ]
   expect missed(published, at(11, 55)) == [(2, :too_early, 1000)]
-  expect on_monday([order(at(11, 55))], [], published).misses() == [
+  expect misses(on_monday([order(at(11, 55))], [], published)) == [
     "1000: Accepted at 11:55, 5 minutes too early. At 12:00 the rate was Rp 4,000 an order "
       + "instead of Rp 3,000, with more from Lunch and Rain.",
   ]
 }
 
 test "an order misses the few minutes in which two offers overlap" {
-  published = [morning(), flat(2, "Rain", 2000, at(11, 57), at(13))]
+  published = [morning(), each_order(2, 2000, at(11, 57), at(13), "Rain")]
   expect missed(published, at(11, 55)) == [(2, :too_early, 2000)]
   expect missed(published, at(12, 9)) == [(1, :too_late, 3000)]
-  expect on_monday([order(at(11, 55)), order(at(12, 9)), order(at(12, 10))], [], published).misses()
+  expect misses(on_monday([order(at(11, 55)), order(at(12, 9)), order(at(12, 10))], [], published))
     == [
       "2000: Accepted at 11:55, 2 minutes too early. At 11:57 the rate was Rp 5,000 an order "
         + "instead of Rp 3,000, with more from Rain.",
@@ -346,39 +332,39 @@ test "an order misses the few minutes in which two offers overlap" {
 }
 
 test "an order can miss an offer on each side, but none of another district" {
-  elsewhere = Offer { ..flat(3, "Menteng", 9000, at(11), at(13)), districts: ["menteng"] }
-  published = [morning(), flat(2, "Lunch", 4000, at(12, 10), at(13)), elsewhere]
+  elsewhere = Offer { ..each_order(3, 9000, at(11), at(13), "Menteng"), districts: ["menteng"] }
+  published = [morning(), each_order(2, 4000, at(12, 10), at(13), "Lunch"), elsewhere]
   expect missed(published, at(12, 4)) == [(1, :too_late, 3000), (2, :too_early, 4000)]
 
   day = on_monday([order(at(12, 4))], [], published)
-  expect day.amounts() == []
-  expect day.misses()[0].contains("5 minutes too late")
-  expect day.misses()[1].contains("6 minutes too early")
+  expect amounts(day) == []
+  expect misses(day)[0].contains("5 minutes too late")
+  expect misses(day)[1].contains("6 minutes too early")
 }
 
 test "a near miss can be for more than any one offer may pay" {
-  published = [1, 2].map(id => flat(id, "Jackpot {id}", 1_000_000_000, at(12), at(13)))
+  published = [1, 2].map(id => each_order(id, 1_000_000_000, at(12), at(13), "Jackpot {id}"))
   expect missed(published, at(11, 55)) == [(1, :too_early, 2_000_000_000)]
 }
 
 test "an hour narrowly misses a guarantee if each condition is close" {
   orders = [order(at(11), 15), order(at(11, 20), 15)]
-  expect guaranteed(orders).misses() == []
-  expect guaranteed(orders, [online(at(11), at(11, 40))]).misses() == [
+  expect misses(guaranteed(orders)) == []
+  expect misses(guaranteed(orders, [online(at(11), at(11, 40))])) == [
     "20000: The hour from 11:00 had 40 of the 50 minutes online needed for a guarantee of Rp 40,000.",
   ]
-  expect guaranteed(orders, [online(at(11), at(11, 39))]).misses() == []
-  expect guaranteed([order(at(11), 20)]).misses() == [
+  expect misses(guaranteed(orders, [online(at(11), at(11, 39))])) == []
+  expect misses(guaranteed([order(at(11), 20)])) == [
     "30000: The hour from 11:00 had 20 of the 30 working minutes and 1 of the 2 deliveries needed "
       + "for a guarantee of Rp 40,000.",
   ]
-  expect guaranteed([order(at(11), 19)]).misses() == []
-  expect guaranteed([order(at(11), 30, :cancelled_by_customer)]).misses() == []
+  expect misses(guaranteed([order(at(11), 19)])) == []
+  expect misses(guaranteed([order(at(11), 30, :cancelled_by_customer)])) == []
 }
 
 test "an hour that paid enough, or that the rider sat out, is no near miss" {
-  expect guaranteed([order(at(11), 30, fare: 40_000)]).misses() == []
-  expect on_monday([], [], [any_hour(1, 40_000)]).misses() == []
+  expect misses(guaranteed([order(at(11), 30, fare: 40_000)])) == []
+  expect misses(on_monday([], [], [each_hour(1, 40_000)])) == []
 }
 
 fn streak_reasons(letters: Str) -> List<Reason> {
@@ -412,12 +398,12 @@ test "a missed streak says what ended it" {
     ("dd...d", "you went 30 minutes without an order, where 15 were allowed"),
     ("dd", "you delivered no other order that was accepted before the offer ended at 13:00"),
   ] {
-    expect with_streak(orders_from(letters)).misses()
+    expect misses(with_streak(orders_from(letters), ends_at: at(13)))
       == ["9000: You had 2 of the 3 deliveries in a row, and then {ending}."]
   }
 
   four = Streak { ..three_in_a_row(), deliveries: 4 }
-  expect with_streak(orders_from("ddrdd"), [four]).misses() == [
+  expect misses(with_streak(orders_from("ddrdd"), [four], ends_at: at(13))) == [
     "9000: You had 2 of the 4 deliveries in a row, and then you cancelled order 11:20. "
       + "Without that one break, you'd have completed another streak.",
   ]
@@ -425,71 +411,81 @@ test "a missed streak says what ended it" {
 
 test "a streak is narrowly missed if its orders fall just outside the offer" {
   early = [order(at(10, 50)), order(at(10, 59)), order(at(11))]
-  expect with_streak(early).misses() == [
+  expect misses(with_streak(early, ends_at: at(13))) == [
     "9000: You had 1 of the 3 deliveries in a row, and accepted 2 more in the 10 minutes before the "
       + "offer began at 11:00.",
   ]
-  expect with_streak([order(at(10, 49)), early[1], early[2]]).misses() == []
+  expect misses(with_streak([order(at(10, 49)), early[1], early[2]], ends_at: at(13))) == []
 
   late = [order(at(12, 55)), order(at(13)), order(at(13, 9))]
-  expect with_streak(late).near_misses.map(miss => miss.reason) == [:too_late]
-  expect with_streak([late[0], late[1], order(at(13, 10))]).misses() == []
-  expect with_streak([order(at(12, 30)), late[1], late[2]]).misses() == []
+  expect with_streak(late, ends_at: at(13)).near_misses.map(miss => miss.reason) == [:too_late]
+  expect misses(with_streak([late[0], late[1], order(at(13, 10))], ends_at: at(13))) == []
+  expect misses(with_streak([order(at(12, 30)), late[1], late[2]], ends_at: at(13))) == []
 }
 
 test "a streak is narrowly missed if its terms had only just got harder" {
-  harder = Streak { from: at(11, 11), amount: 20_000, deliveries: 6 }
-  expect with_streak(orders_from("ddd"), [three_in_a_row(), harder]).misses() == [
+  harder = needs(6, at(11, 11))
+  expect misses(with_streak(orders_from("ddd"), [three_in_a_row(), harder])) == [
     "9000: Order 11:20 made 3 deliveries in a row, but the terms that asked for only 3 ended at 11:11.",
   ]
-  expect with_streak(orders_from(".ddd"), [three_in_a_row(), harder]).misses() == []
-}
-
-// It asks for `first` deliveries from 11:00, and for `second` from `change`.
-fn changing(
-  first: offers.StreakLength,
-  change: times.Minute,
-  second: offers.StreakLength,
-) -> List<Streak> {
-  [
-    Streak { from: at(11), amount: 9000, deliveries: first },
-    Streak { from: change, amount: 20_000, deliveries: second },
-  ]
+  expect misses(with_streak(orders_from(".ddd"), [three_in_a_row(), harder])) == []
 }
 
 test "a break only costs a streak that the later orders' own terms would have paid" {
-  expect with_streak(orders_from("ddcdd"), changing(4, at(11, 25), 6)).amounts() == []
-  expect with_streak(orders_from("ddrdd"), changing(4, at(11, 25), 6)).misses() == []
+  expect amounts(with_streak(orders_from("ddcdd"), [
+    needs(4, at(11), amount: 9000),
+    needs(6, at(11, 25)),
+  ])) == []
+  expect misses(with_streak(orders_from("ddrdd"), [
+    needs(4, at(11), amount: 9000),
+    needs(6, at(11, 25)),
+  ])) == []
 
-  expect with_streak(orders_from("ddcdd"), changing(6, at(11, 25), 4)).amounts() == [20_000]
-  expect with_streak(orders_from("ddrdd"), changing(6, at(11, 25), 4)).misses() == [
-    "20000: You had 2 of the 6 deliveries in a row, and then you cancelled order 11:20. "
-      + "Without that one break, you'd have completed another streak. "
-      + "The terms had changed, so it would have needed 4.",
-  ]
+  expect amounts(with_streak(orders_from("ddcdd"), [
+    needs(6, at(11), amount: 9000),
+    needs(4, at(11, 25)),
+  ])) == [20_000]
+  expect misses(with_streak(orders_from("ddrdd"), [
+    needs(6, at(11), amount: 9000),
+    needs(4, at(11, 25)),
+  ]))
+    == [
+      "20000: You had 2 of the 6 deliveries in a row, and then you cancelled order 11:20. "
+        + "Without that one break, you'd have completed another streak. "
+        + "The terms had changed, so it would have needed 4.",
+    ]
 }
 
 test "orders just after a streak's offer are judged by its last terms" {
   late = [order(at(12)), order(at(13)), order(at(13, 9))]
-  expect with_streak(late, changing(3, at(12, 30), 6)).misses() == []
-  expect with_streak(late, changing(6, at(12, 30), 3)).near_misses.map(miss => miss.amount)
-    == [20_000]
+  expect misses(
+    with_streak(late, [needs(3, at(11), amount: 9000), needs(6, at(12, 30))], ends_at: at(13))
+  ) == []
+  expect with_streak(
+    late,
+    [needs(6, at(11), amount: 9000), needs(3, at(12, 30))],
+    ends_at: at(13),
+  ).near_misses.map(miss => miss.amount) == [20_000]
 }
 
 test "orders just before a streak's offer are only a near miss if they'd add a streak" {
   // With the two early orders the first streak would end at 11:00, and the next never would.
   orders = [order(at(10, 52)), order(at(10, 56))] + orders_from("dd....dd")
-  versions = changing(3, at(11, 5), 2) + [Streak { from: at(11, 11), amount: 5000, deliveries: 4 }]
+  versions = [
+    needs(3, at(11), amount: 9000),
+    needs(2, at(11, 5)),
+    needs(4, at(11, 11), amount: 5000),
+  ]
   day = with_streak(orders, versions)
-  expect day.amounts() == [20_000] and day.misses() == []
+  expect amounts(day) == [20_000] and misses(day) == []
 }
 
 // It pays `first` for 2 from 11:00, 18,000 for 2 from 11:30, and 19,000 for 4 from 11:40.
 fn rising_streak(first: offers.Amount = 4000) -> Offer {
   versions = [
-    Streak { from: at(11), amount: first, deliveries: 2 },
-    Streak { from: at(11, 30), amount: 18_000, deliveries: 2 },
-    Streak { from: at(11, 40), amount: 19_000, deliveries: 4 },
+    needs(2, at(11), amount: first),
+    needs(2, at(11, 30), amount: 18_000),
+    needs(4, at(11, 40), amount: 19_000),
   ]
   offer(1, :streak(versions), at(13))
 }
@@ -497,16 +493,16 @@ fn rising_streak(first: offers.Amount = 4000) -> Offer {
 test "a streak's near miss leaves out a streak that the rider earned anyway" {
   orders = [at(10, 54), at(10, 55), at(11), at(11, 30), at(11, 45)].map(time => order(time))
   day = on_monday(orders, [], [rising_streak()])
-  expect day.amounts() == [18_000]
+  expect amounts(day) == [18_000]
   expect day.near_misses.map(miss => (miss.reason, miss.amount)) == [(:too_early, 4000)]
 
   // The streak that she earned counts though it's set aside, and then 11:45's bonus comes off.
   published = [
     rising_streak(),
-    flat(2, "High", 20_000, at(11), at(11, 1)),
-    flat(3, "Low", 500, at(11, 45), at(12)),
+    each_order(2, 20_000, at(11), at(11, 1), "High"),
+    each_order(3, 500, at(11, 45), at(12), "Low"),
   ]
-  beaten = on_monday(orders, [], published.map(made => made.grouped()))
+  beaten = on_monday(orders, [], published.map(made => grouped(made)))
   expect beaten.set_aside.map(aside => Int(aside.amount)) == [18_000]
   expect beaten.near_misses.filter(miss => miss.offer_id == 1).map(miss => miss.amount) == [3500]
 }
@@ -514,16 +510,17 @@ test "a streak's near miss leaves out a streak that the rider earned anyway" {
 test "a streak's near miss has every streak that it would have added" {
   late = [at(12, 55), at(13), at(13, 1), at(13, 2), at(13, 3), at(13, 4)].map(time => order(time))
   jackpot = Streak { ..three_in_a_row(), amount: 1_000_000_000 }
-  expect with_streak(late, [jackpot]).near_misses.map(miss => miss.amount) == [2_000_000_000]
+  expect with_streak(late, [jackpot], ends_at: at(13)).near_misses.map(miss => miss.amount)
+    == [2_000_000_000]
 }
 
 test "one more streak is no near miss if the streaks would have come to less" {
   // With the early orders, streaks would end at 10:54 and 11:00, and 11:30 would begin another.
   orders =
     [at(10, 53), at(10, 54), at(10, 55), at(11), at(11, 30), at(11, 45)].map(time => order(time))
-  for (first, amounts) in [(4000, List<Int>()), (9000, []), (9001, [2])] {
+  for (first, wanted) in [(4000, List<Int>()), (9000, []), (9001, [2])] {
     expect on_monday(orders, [], [rising_streak(first)]).near_misses.map(miss => miss.amount)
-      == amounts
+      == wanted
   }
 }
 
@@ -545,32 +542,19 @@ fn with_third(
   orders
 }
 
-fn needs(
-  deliveries: offers.StreakLength,
-  from: times.Minute = at(10),
-  max_gap_minutes: u16? = none,
-  amount: offers.Amount = 20_000,
-) -> Streak {
-  Streak { from, amount, deliveries, max_gap_minutes }
-}
-
-fn until_four(versions: List<Streak>, orders: [Order]) -> Day {
-  on_monday(orders, published: [offer(1, :streak(versions), at(16))])
-}
-
 fn Day.told(self) -> List<Text> {
   @near_misses.map(miss => "{miss.reason.name} {miss.amount} {miss.orders.join("")}")
 }
 
 test "a streak lists only its deliveries" {
   orders = with_third(lettered([1100, 1120, 1140, 1200, 1220, 1240]), :cancelled_by_customer)
-  day = until_four([needs(5)], orders)
+  day = with_streak(orders, [needs(5)])
   expect day.bonuses.map(bonus => bonus.orders.join("")) == ["ABDEF"]
   expect day.missing_payments.filter(due => due.offer_id == 1).map(due => due.orders.join(""))
     == ["ABDEF"]
-  expect until_four([needs(5)], orders[..5]).told() == ["one_delivery_short 20000 ABDE"]
+  expect with_streak(orders[..5], [needs(5)]).told() == ["one_delivery_short 20000 ABDE"]
 
-  beaten = [offer(1, :streak([needs(5)]), at(16)), each_order(2, 5000)].map(made => made.grouped())
+  beaten = [offer(1, :streak([needs(5)]), at(16)), each_order(2, 5000)].map(made => grouped(made))
   expect on_monday(orders, [], beaten).set_aside.map(aside => aside.orders.join("")) == ["ABDEF"]
 }
 
@@ -580,8 +564,8 @@ test "a rider is told of the one order that had to count" {
     (with_third(five, :cancelled_by_rider), "you cancelled order C"),
     (with_third(five, :delivered, "menteng"), "order C was outside the offer's districts"),
   ] {
-    day = until_four([needs(5)], orders)
-    expect day.amounts() == [] and day.told() == ["streak_broken 20000 AB"]
+    day = with_streak(orders, [needs(5)])
+    expect amounts(day) == [] and day.told() == ["streak_broken 20000 AB"]
     expect day.near_misses[0].explanation
       == "You had 2 of the 5 deliveries in a row, and then {ending}. "
         + "That order had to count as a delivery for you to complete another streak."
@@ -591,25 +575,25 @@ test "a rider is told of the one order that had to count" {
 test "an order isn't counted if it would take two changes, or if the next run is one short" {
   five = lettered([1100, 1120, 1140, 1200, 1220])
   elsewhere = with_third(five, each(:cancelled_by_rider, :cancelled_by_customer), "menteng")
-  expect until_four([needs(5)], elsewhere).told() == []
+  expect with_streak(elsewhere, [needs(5)]).told() == []
 
   seven = with_third(lettered([1100, 1120, 1140, 1200, 1220, 1240, 1300]), :cancelled_by_rider)
-  expect until_four([needs(5)], seven).told() == ["one_delivery_short 20000 DEFG"]
+  expect with_streak(seven, [needs(5)]).told() == ["one_delivery_short 20000 DEFG"]
 }
 
 test "an order that had to count is judged by its own terms, even if it's the last" {
   orders = with_third(lettered([1100, 1120, 1140]), :cancelled_by_rider)
-  day = until_four([needs(5), needs(3, at(11, 35), amount: 8000)], orders)
+  day = with_streak(orders, [needs(5), needs(3, at(11, 35), amount: 8000)])
   expect day.told() == ["streak_broken 8000 AB"]
 }
 
 test "easier terms are no near miss if the rider's wait would have broken them" {
   orders = lettered([1030, 1055, 1158])
   for limit in [u16(10), 42] {
-    expect until_four([needs(5), needs(3, at(12), limit)], orders).told() == []
+    expect with_streak(orders, [needs(5), needs(3, at(12), limit)]).told() == []
   }
 
-  expect until_four([needs(5), needs(3, at(12), 43)], orders).told() == ["too_early 20000 ABC"]
+  expect with_streak(orders, [needs(5), needs(3, at(12), 43)]).told() == ["too_early 20000 ABC"]
 }
 
 test "of several other terms, the near miss is for those that add the most, and then the earliest" {
@@ -618,32 +602,32 @@ test "of several other terms, the near miss is for those that add the most, and 
     (8000, "too_early 8000 ABC", "12:00"),
   ] {
     versions = [needs(5), needs(3, at(12), amount: 8000), needs(3, at(12, 5), amount: amount)]
-    day = until_four(versions, lettered([1030, 1055, 1158]))
-    expect day.told() == [told] and day.misses()[0].ends_with("began at {began}.")
+    day = with_streak(lettered([1030, 1055, 1158]), versions)
+    expect day.told() == [told] and misses(day)[0].ends_with("began at {began}.")
   }
 }
 
 test "a rider is told of terms that would have allowed her wait" {
   versions = [needs(4, max_gap_minutes: 15), needs(4, at(12), 60)]
   for (third, wait) in [(1158, 43), (1150, 35)] {
-    day = until_four(versions, lettered([1030, 1055, third, 1225]))
-    expect day.amounts() == [] and day.told() == ["too_early 20000 AB"]
+    day = with_streak(lettered([1030, 1055, third, 1225]), versions)
+    expect amounts(day) == [] and day.told() == ["too_early 20000 AB"]
     expect day.near_misses[0].explanation
       == "You had 2 of the 4 deliveries in a row, and then you went {wait} minutes without an order, "
         + "where 15 were allowed. Order C ended that wait, but the terms that allowed it began at 12:00."
   }
 
-  expect until_four(versions, lettered([1030, 1055, 1149, 1225])).told() == []
-  expect until_four(versions, lettered([1030, 1055, 1158, 1225, 1245])).told()
+  expect with_streak(lettered([1030, 1055, 1149, 1225]), versions).told() == []
+  expect with_streak(lettered([1030, 1055, 1158, 1225, 1245]), versions).told()
     == ["one_delivery_short 20000 CDE"]
 }
 
 test "a wait that ended in a customer's cancellation can be blamed, but not one in the rider's own" {
   versions = [needs(4, max_gap_minutes: 15), needs(4, at(12), 60)]
   orders = lettered([1030, 1055, 1158, 1225, 1245])
-  expect until_four(versions, with_third(orders, :cancelled_by_customer)).told()
+  expect with_streak(with_third(orders, :cancelled_by_customer), versions).told()
     == ["too_early 20000 AB"]
-  expect until_four(versions, with_third(orders, :cancelled_by_rider)).told() == []
+  expect with_streak(with_third(orders, :cancelled_by_rider), versions).told() == []
 }
 
 test "a rider is told of terms that would have given her a second streak" {
@@ -654,8 +638,8 @@ test "a rider is told of terms that would have given her a second streak" {
     (1201, 8000, "too_late 8000 FGH"),
   ] {
     orders = lettered([1120, 1140, third, 1220, 1240, 1300, 1320, 1340])
-    day = until_four([needs(3, amount: amount), needs(5, at(12))], orders)
-    expect day.amounts() == [20_000] and day.bonuses[0].orders.join("") == "ABCDE"
+    day = with_streak(orders, [needs(3, amount: amount), needs(5, at(12))])
+    expect amounts(day) == [20_000] and day.bonuses[0].orders.join("") == "ABCDE"
     expect day.told().join("") == told
     for miss in day.near_misses {
       expect miss.explanation
@@ -667,61 +651,57 @@ test "a rider is told of terms that would have given her a second streak" {
 
 // ## Near misses that a paid bonus would exclude
 
-// A guarantee from 12:00 to 13:00, in the whole city.
-fn at_noon(
-  id: Int,
-  name: records.Label,
-  amount: offers.Amount,
-  min_online_minutes: offers.SomeMinutesOfHour,
-) -> Offer {
-  terms = Guarantee { from: at(12), amount, min_online_minutes }
-  Offer { ..offer(id, :guarantee([terms]), at(13)), name, districts: [] }
-}
-
 fn with_noon_order(published: [Offer]) -> Day { on_monday([order(at(12, 5), 40)], [], published) }
 
 test "an hour only misses what a guarantee would have added to its top-up" {
-  rain = at_noon(1, "Rain", 50_000, 30)
-  day = with_noon_order([rain, at_noon(2, "Peak", each(40_000, 50_000), 45)])
-  expect day.expected == 50_000 and day.misses() == []
+  rain = citywide(each_hour(1, 50_000, at(12), at(13), "Rain", min_online_minutes: 30))
+  day = with_noon_order([
+    rain,
+    each_hour(2, each(40_000, 50_000), at(12), at(13), "Peak", min_online_minutes: 45),
+  ])
+  expect day.expected == 50_000 and misses(day) == []
 
-  expect with_noon_order([rain, at_noon(2, "Peak", 56_000, 45)]).misses() == [
-    "6000: The hour from 12:00 had 40 of the 45 minutes online needed for a guarantee of Rp 56,000. "
-      + "It would have added Rp 46,000, less the Rp 40,000 from Rain that it can't be combined with.",
-  ]
+  expect misses(with_noon_order([
+    rain,
+    each_hour(2, 56_000, at(12), at(13), "Peak", min_online_minutes: 45),
+  ]))
+    == [
+      "6000: The hour from 12:00 had 40 of the 45 minutes online needed for a guarantee of Rp 56,000. "
+        + "It would have added Rp 46,000, less the Rp 40,000 from Rain that it can't be combined with.",
+    ]
 }
 
 test "an hour's near miss allows for its own group's bonuses, and no others" {
-  peak = at_noon(1, "Peak", 40_000, 45).grouped()
-  each_lunch = flat(2, "Lunch", 4000, at(12), at(13))
+  peak = grouped(citywide(each_hour(1, 40_000, at(12), at(13), "Peak", min_online_minutes: 45)))
+  each_lunch = each_order(2, 4000, at(12), at(13), "Lunch")
   told = "The hour from 12:00 had 40 of the 45 minutes online needed for a guarantee of Rp 40,000."
-  day = with_noon_order([peak, each_lunch.grouped()])
+  day = with_noon_order([peak, grouped(each_lunch)])
   expect day.expected == 14_000
-  expect day.misses() == [
+  expect misses(day) == [
     "26000: {told} It would have added Rp 30,000, less the Rp 4,000 from Lunch that it can't be "
       + "combined with.",
   ]
 
-  apart = each(each_lunch, each_lunch.grouped("other"))
-  expect with_noon_order([peak, apart]).misses() == ["30000: {told}"]
+  apart = each(each_lunch, grouped(each_lunch, "other"))
+  expect misses(with_noon_order([peak, apart])) == ["30000: {told}"]
 }
 
 test "a top-up of the same group is taken off once, and one that's set aside isn't" {
   published = [
-    at_noon(1, "Peak", 56_000, 45),
-    at_noon(2, "Rain", 50_000, 30),
-    at_noon(3, "Drizzle", 20_000, 30),
+    each_hour(1, 56_000, at(12), at(13), "Peak", min_online_minutes: 45),
+    each_hour(2, 50_000, at(12), at(13), "Rain", min_online_minutes: 30),
+    each_hour(3, 20_000, at(12), at(13), "Drizzle", min_online_minutes: 30),
   ]
-  day = with_noon_order(published.map(made => made.grouped()))
+  day = with_noon_order(published.map(made => grouped(made)))
   expect day.near_misses.map(miss => miss.amount) == [6000]
-  expect day.misses()[0].contains("Rp 40,000 from Rain that")
+  expect misses(day)[0].contains("Rp 40,000 from Rain that")
 }
 
 test "a streak's near miss allows for what its orders were paid on another day" {
-  three = offer(1, :streak([Streak { from: at(0), amount: 10_000, deliveries: 3 }]), at(48))
+  three = offer(1, :streak([needs(3, at(0), amount: 10_000)]), at(48))
   done = Work([order(at(12)), order(at(36))], [])
   for (amount, left) in [(3000, List.filled(1, 4000)), (5000, [])] {
-    published = [three.grouped(), flat(2, "Extra", amount, at(0), at(48)).grouped()]
+    published = [grouped(three), grouped(each_order(2, amount, at(0), at(48), "Extra"))]
     expect draw_up([at(24).date()], published, done).days[0].near_misses.map(miss => miss.amount)
       == left
   }
@@ -758,7 +738,7 @@ test "districts are sorted by character code" {
 test "a guarantee counts the minutes that are listed under another district" {
   elsewhere = order(at(10, 50), 70, district: "menteng")
   day = guaranteed([elsewhere, order(at(11), 15), order(at(11, 30), 15)])
-  expect day.minutes_by_district() == ["menteng 70", "tebet 0"] and day.amounts() == [20_000]
+  expect day.minutes_by_district() == ["menteng 70", "tebet 0"] and amounts(day) == [20_000]
 }
 
 // ## Against the plain version
@@ -803,7 +783,7 @@ fn some_offer(edit rng: Rng, id: Int) -> Offer {
   ends_at = if terms is :guarantee(_) { at(25) } else { at(24, 10 + rng.below(50)) }
   var made = offer(id, terms, ends_at)
   if rng.below(3) == 0 { made.districts = [] }
-  if rng.below(4) > 0 { made.grouped() } else { made }
+  if rng.below(4) > 0 { grouped(made) } else { made }
 }
 
 test "a statement agrees with the plain version, and adds up" (seed: u32) {
@@ -837,8 +817,8 @@ fn some_night(edit rng: Rng) -> Night {
     made = Offer { ..like, id, name: "Offer {id}", exclusive_group: none }
     published.push(match rng.below(4) {
       0 => made
-      1 => made.grouped("rain")
-      else => made.grouped()
+      1 => grouped(made, "rain")
+      else => grouped(made)
     })
   }
 
@@ -876,7 +856,7 @@ fn some_contested_night(edit rng: Rng) -> Night {
     }
 
     night.published.push(offer(id, :guarantee([terms]), at(25), group))
-    night.published.push(some_offer(edit rng, id + 1).grouped(group))
+    night.published.push(grouped(some_offer(edit rng, id + 1), group))
   }
 
   night
@@ -1152,8 +1132,8 @@ fn some_per_order_offer(edit rng: Rng, id: Int) -> Offer {
   made.districts = if rng.below(3) == 0 { [] } else { [some_district(edit rng)] }
   match rng.below(4) {
     0 => made
-    1 => made.grouped("rain")
-    else => made.grouped()
+    1 => grouped(made, "rain")
+    else => grouped(made)
   }
 }
 
@@ -1237,7 +1217,7 @@ test "a streak's terms that change on the other side of midnight have their date
   ] {
     done = Work([order(at(23, 35)), order(at(23, 45)), order(last_order)], [])
     drawn = draw_up([last_order.date()], [offer(1, :streak([first, second]), at(26))], done)
-    expect drawn.days[0].misses()[0].ends_with(ending)
+    expect misses(drawn.days[0])[0].ends_with(ending)
   }
 }
 
@@ -1300,18 +1280,13 @@ test "explanations tell the same times wherever midnight falls" (seed: u32) {
 
 // ## Pay periods
 
-fn january(day: Int) -> Date { Date { year: 2027, month: 1, day } }
-
 const extra_id = 1
 const rain_id = 2
 
 // Extra pays 3,000 an order from the 4th to the 6th, and Rain 2,000 on the 5th. The orders A, B and
 // C bring those days to 13,000, 17,000 and 14,000.
 fn three_orders(payouts: [Payout], from: Int = 4, to: Int = 6) -> Statement {
-  published = [
-    offer(extra_id, :per_order([PerOrder { from: at(0), amount: 3000 }]), at(72)),
-    offer(rain_id, :per_order([PerOrder { from: at(24), amount: 2000 }]), at(48)),
-  ]
+  published = [each_order(extra_id, 3000, at(0), at(72)), each_order(rain_id, 2000, at(24), at(48))]
   orders = [
     Order { ..order(at(12), 20, fare: 10_000), id: 1, reference: "A" },
     Order { ..order(at(36), 20, fare: 12_000), id: 2, reference: "B" },

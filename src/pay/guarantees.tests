@@ -1,6 +1,8 @@
+import random
+import ./nights { expect_plain_misses, some_night }
 import ./records { OnlinePeriod, Order }
-import ./samples { at, offer, online, order }
-import ./statement { Day, amounts, on_monday }
+import ./samples { at, each_hour, offer, online, order }
+import ./statement { Day, amounts, misses, on_monday }
 
 fn hourly(from: times.Minute, amount: offers.Amount = 40_000) -> Guarantee {
   Guarantee { from, amount, min_online_minutes: 50, min_working_minutes: 30, min_deliveries: 2 }
@@ -41,4 +43,31 @@ test "each hour stands alone, under its own terms" {
   orders = [order(at(11), 20), order(at(11, 50), 25), order(at(12, 20)), order(at(12, 40), 5)]
   changing = offer(1, :guarantee([hourly(at(11)), hourly(at(12), 25_000)]), at(14))
   expect amounts(on_monday(orders, [online(at(11), at(14))], [changing])) == [20_000, 5000]
+}
+
+// ## Near misses
+
+test "an hour narrowly misses a guarantee if each condition is close" {
+  orders = [order(at(11), 15), order(at(11, 20), 15)]
+  expect misses(guaranteed(orders)) == []
+  expect misses(guaranteed(orders, [online(at(11), at(11, 40))])) == [
+    "20000: The hour from 11:00 had 40 of the 50 minutes online needed for a guarantee of Rp 40,000.",
+  ]
+  expect misses(guaranteed(orders, [online(at(11), at(11, 39))])) == []
+  expect misses(guaranteed([order(at(11), 20)])) == [
+    "30000: The hour from 11:00 had 20 of the 30 working minutes and 1 of the 2 deliveries needed "
+      + "for a guarantee of Rp 40,000.",
+  ]
+  expect misses(guaranteed([order(at(11), 19)])) == []
+  expect misses(guaranteed([order(at(11), 30, :cancelled_by_customer)])) == []
+}
+
+test "an hour that paid enough, or that the rider sat out, is no near miss" {
+  expect misses(guaranteed([order(at(11), 30, fare: 40_000)])) == []
+  expect misses(on_monday([], [], [each_hour(1, 40_000)])) == []
+}
+
+test "an hour is narrowly missed just if slightly easier terms would add to its pay" (seed: u32) {
+  var rng = random.new(seed)
+  for _ in 0..5 { expect_plain_misses(some_night(edit rng)) }
 }

@@ -11,8 +11,10 @@ import server/test_db
 import server/two_worlds
 import ./pay/model
 import ./pay/offers { Guarantee, Offer, PerOrder, Streak }
-import ./pay/samples { at }
+import ./pay/records { District }
+import ./pay/samples { at, citywide, each_hour, each_order, grouped, needs, offer }
 import ./pay/statement
+import ./pay/times { Minute }
 import ./pay/weeks
 import ./pay/work { Work }
 
@@ -49,25 +51,30 @@ fn with_rider(scene: fn(TestClient)) {
   })
 }
 
-// Writes out each time such as @11:30 on Monday 2027-01-04, or @5T01:00 on another day of January.
-fn dated(body: Str) -> Text {
-  parts = body.split('@').list()
-  var text = Text(parts[0])
-  for piece in parts[1..] {
-    (time, rest) = piece.cut('"')
-    on_day = if time.has('T') { time.pad_start(8, '0') } else { "04T{time}" }
-    text.add("2027-01-{on_day}:00+07:00\"{rest else ""}")
-  }
-
-  text
+// The server gives an offer its own id, so a sample's id only makes its name.
+fn draft_of(offer: Offer) -> Text {
+  var body = json.object()
+    .put("name", offer.name)
+    .put("districts", offer.districts)
+    .put("ends_at", offer.ends_at)
+    .put("terms", offer.terms)
+  if offer.exclusive_group is some(group) { body = body.put("exclusive_group", group) }
+  body.finish()
 }
 
-fn add_offer(body: Str) -> Int { admin().post("/offers", dated(body)).int_at("id") }
+fn post_offer(made: Offer) -> Reply { admin().post("/offers", draft_of(made)) }
 
-const lunch: Str = """
-  \{"name":"Lunch","districts":["tebet"],"ends_at":"@13:00",
-   "terms":\{"per_order":[\{"from":"@11:00","amount":3000}]}}
-  """
+fn put_offer(id: Int, made: Offer) -> Reply { admin().put("/offers/{id}", draft_of(made)) }
+
+// The offer has to be accepted. Returns its id.
+fn enter_offer(made: Offer) -> Int { post_offer(made).int_at("id") }
+
+fn post_terms(caller: TestClient, id: Int, terms: offers.Terms) -> Reply {
+  caller.post("/offers/{id}/terms", json.object().put("terms", terms).finish())
+}
+
+// It pays 3,000 an order in Tebet, from 11:00 to 13:00.
+fn lunch() -> Offer { each_order(1, 3000, name: "Lunch") }
 
 // ## Accounts
 
@@ -112,8 +119,8 @@ test "volunteers list the districts, each in one spelling" {
 test "volunteers record, correct and remove offers, and riders only read them" {
   with_rider(ani => {
     vera = add_account("vera", "volunteer")
-    path = "/offers/{vera.post("/offers", dated(lunch)).int_at("id")}"
-    corrected = dated(lunch.replace("3000", "3500"))
+    path = "/offers/{vera.post("/offers", draft_of(lunch())).int_at("id")}"
+    corrected = draft_of(each_order(1, 3500, name: "Lunch"))
     expect ani.post("/offers", corrected).status() == 403
     expect ani.put(path, corrected).status() == 403 and ani.delete(path).status() == 403
 
@@ -130,23 +137,42 @@ test "volunteers record, correct and remove offers, and riders only read them" {
 
 test "a change of terms comes after the earlier ones, and keeps them" {
   with_rider(ani => {
-    path = "/offers/{add_offer(lunch)}"
-    change = dated(`{"terms":{"per_order":[{"from":"@12:00","amount":5000}]}}`)
-    expect ani.post("{path}/terms", change).status() == 403
-    expect admin().post("{path}/terms", change).status() == 204
-    expect admin().post("{path}/terms", change).status() == 400
-    streak = dated(`{"terms":{"streak":[{"from":"@12:30","amount":5000,"deliveries":3}]}}`)
-    expect admin().post("{path}/terms", streak).status() == 400
+    id = enter_offer(lunch())
+    change = offers.Terms.per_order([PerOrder { from: at(12), amount: 5000 }])
+    expect post_terms(ani, id, change).status() == 403
+    expect post_terms(admin(), id, change).status() == 204
+    expect post_terms(admin(), id, change).status() == 400
+    expect post_terms(admin(), id, :streak([needs(3, at(12, 30))])).status() == 400
 
-    expect ani.get(path).int_at("terms.per_order.0.amount") == 3000
-    expect ani.get(path).int_at("terms.per_order.1.amount") == 5000
+    expect ani.get("/offers/{id}").int_at("terms.per_order.0.amount") == 3000
+    expect ani.get("/offers/{id}").int_at("terms.per_order.1.amount") == 5000
+  })
+}
+
+// The other tests send what the program's own types write, so they wouldn't notice a renamed field.
+test "each kind of terms is read as README.md writes it, with or without its optional fields" {
+  with_rider(ani => {
+    for (kind, sent, defaults) in [
+      ("per_order", "", ""),
+      ("guarantee", `,"min_online_minutes":30`, `,"min_working_minutes":0,"min_deliveries":0`),
+      ("guarantee", `,"min_online_minutes":30,"min_working_minutes":20,"min_deliveries":2`, ""),
+      ("streak", `,"deliveries":3`, ""),
+      ("streak", `,"deliveries":3,"max_gap_minutes":15`, ""),
+    ] {
+      start = "\{\"{kind}\":" + `[{"from":"2027-01-04T11:00:00+07:00","amount":3000` + sent
+      body =
+        `{"name":"A","districts":[],"ends_at":"2027-01-04T13:00:00+07:00","terms":` + start + "}]}}"
+      path = "/offers/{admin().post("/offers", body).int_at("id")}"
+      expect ani.get(path).json_at("terms") == start + defaults + "}]}"
+      expect admin().delete(path).status() == 204
+    }
   })
 }
 
 test "an offer with a fraction of a rupiah, an unknown district or no time is refused" {
   with_rider(_ => {
     for (good, bad) in [("3000", "3000.5"), ("3000", "0"), ("tebet", "tebbet"), ("13:", "11:")] {
-      expect admin().post("/offers", dated(lunch.replace(good, bad))).status() == 400
+      expect admin().post("/offers", draft_of(lunch()).replace(good, bad)).status() == 400
     }
   })
 }
@@ -154,63 +180,45 @@ test "an offer with a fraction of a rupiah, an unknown district or no time is re
 test "when two volunteers record one offer at once, it's kept once" {
   with_rider(_ => {
     volunteers = [add_account("vera", "volunteer"), add_account("wati", "volunteer")]
-    statuses = tasks.map_index(2, i => volunteers[i].post("/offers", dated(lunch)).status())
+    statuses = tasks.map_index(2, i => volunteers[i].post("/offers", draft_of(lunch())).status())
     expect statuses.sorted() == [201, 409]
 
-    citywide = lunch.replace(`["tebet"]`, "[]").replace("Lunch", "LUNCH")
-    expect admin().post("/offers", dated(citywide)).text_at("code") == "already_entered"
-    expect admin().post("/offers", dated(lunch.replace("tebet", "menteng"))).status() == 201
+    expect post_offer(citywide(Offer { ..lunch(), name: "LUNCH" })).text_at("code")
+      == "already_entered"
+    expect post_offer(Offer { ..lunch(), districts: ["menteng"] }).status() == 201
   })
-}
-
-fn in_group(offer: Str, group: Str = "peak") -> Text {
-  offer.replace(`"ends_at"`, `"exclusive_group":` + json.quote(group) + `,"ends_at"`)
 }
 
 test "a group's offers fall within a week" {
   with_rider(_ => {
-    _ = add_offer(in_group(lunch))
-    on_sunday = dated(in_group(lunch).replace("@", "@10T"))
-    expect admin().post("/offers", on_sunday).status() == 201
-    next_monday = dated(in_group(lunch).replace("@", "@11T"))
-    expect admin().post("/offers", next_monday).text_at("code") == "group_too_long"
+    _ = enter_offer(grouped(lunch()))
+    on_sunday = each_order(2, 3000, at(11, day: 10), at(13, day: 10), "Lunch")
+    expect post_offer(grouped(on_sunday)).status() == 201
+    next_monday = each_order(3, 3000, at(11, day: 11), at(13, day: 11), "Lunch")
+    expect post_offer(grouped(next_monday)).text_at("code") == "group_too_long"
   })
 }
 
 test "a group isn't given a second spelling in another case" {
   with_rider(ani => {
-    first = add_offer(in_group(lunch, "Peak"))
-    rain = lunch.replace("Lunch", "Rain")
-    refused = admin().post("/offers", dated(in_group(rain, "peak")))
+    first = enter_offer(grouped(lunch(), "Peak"))
+    rain = Offer { ..lunch(), name: "Rain" }
+    refused = post_offer(grouped(rain, "peak"))
     expect refused.status() == 409 and refused.text_at("code") == "group_in_another_case"
     expect refused.text_at("error").contains("Peak")
 
-    second = add_offer(in_group(rain, "Peak"))
-    expect admin().put("/offers/{second}", dated(in_group(rain, "PEAK"))).status() == 409
+    second = enter_offer(grouped(rain, "Peak"))
+    expect put_offer(second, grouped(rain, "PEAK")).status() == 409
     expect admin().delete("/offers/{second}").status() == 204
-    expect admin().put("/offers/{first}", dated(in_group(lunch, "PEAK"))).status() == 204
+    expect put_offer(first, grouped(lunch(), "PEAK")).status() == 204
     expect ani.get("/offers/{first}").text_at("exclusive_group") == "PEAK"
   })
 }
 
-// The times are written as for `dated`, without the @. `districts` is JSON.
-fn guarantee(name: Str, from: Str = "12:00", to: Str = "13:00", districts: Str = "[]") -> Text {
-  dated("""
-    \{"name":"{name}","districts":{districts},"ends_at":"@{to}",
-     "terms":\{"guarantee":[\{"from":"@{from}","amount":40000,"min_online_minutes":30}]}}
-    """)
-}
-
-fn per_order(name: Str, from: Str, to: Str) -> Text {
-  dated("""
-    \{"name":"{name}","districts":[],"ends_at":"@{to}",
-     "terms":\{"per_order":[\{"from":"@{from}","amount":3000}]}}
-    """)
-}
-
-fn add_four_groups(districts: Str = "[]") {
-  for group in ["G1", "G2", "G3", "G4"] {
-    _ = add_offer(in_group(guarantee(group, districts: districts), group))
+// G1 to G4 each have a guarantee from 11:00 to 12:00.
+fn add_four_groups(districts: List<District> = []) {
+  for id in 1..=4 {
+    _ = enter_offer(grouped(Offer { ..each_hour(id, 40_000), districts }, "G{id}"))
   }
 }
 
@@ -222,53 +230,51 @@ fn expect_too_many(reply: Reply, groups: [Str]) {
 test "a fifth group with a guarantee can't have an offer at the same time and place" {
   with_rider(_ => {
     add_four_groups()
-    refused = admin().post("/offers", in_group(guarantee("A", districts: `["tebet"]`), "G5"))
-    expect_too_many(refused, ["G1", "G2", "G3", "G4", "G5"])
-    _ = add_offer(guarantee("B"))
-    _ = add_offer(in_group(guarantee("C", "13:00", "14:00"), "G5"))
-    expect_too_many(admin().post("/offers", in_group(per_order("D", "12:59", "13:30"), "G5")), [
-      "G5",
-    ])
+    expect_too_many(post_offer(grouped(each_hour(5, 40_000), "G5")), ["G1", "G2", "G3", "G4", "G5"])
+    _ = enter_offer(citywide(each_hour(6, 40_000)))
+    _ = enter_offer(grouped(citywide(each_hour(7, 40_000, at(12), at(13))), "G5"))
+    by_a_minute = citywide(each_order(8, 3000, at(11, 59), at(12, 30)))
+    expect_too_many(post_offer(grouped(by_a_minute, "G5")), ["G5"])
 
-    _ = add_offer(in_group(per_order("E", "12:00", "13:00"), "G6"))
-    expect_too_many(admin().post("/offers", in_group(guarantee("F", "18:00", "19:00"), "G6")), [
-      "G6",
-    ])
+    _ = enter_offer(grouped(citywide(each_order(9, 3000, at(11), at(12))), "G6"))
+    evening = citywide(each_hour(10, 40_000, at(18), at(19)))
+    expect_too_many(post_offer(grouped(evening, "G6")), ["G6"])
   })
 }
 
 test "a correction can't bring a fifth group into a district" {
   with_rider(ani => {
-    add_four_groups(`["tebet"]`)
-    path = "/offers/{add_offer(in_group(guarantee("A", districts: `["menteng"]`), "G5"))}"
-    expect_too_many(admin().put(path, in_group(guarantee("A"), "G5")), ["G1", "G5"])
-    expect ani.get(path).json_at("districts") == `["menteng"]`
+    add_four_groups(["tebet"])
+    fifth = grouped(each_hour(5, 40_000), "G5")
+    id = enter_offer(Offer { ..fifth, districts: ["menteng"] })
+    expect_too_many(put_offer(id, citywide(fifth)), ["G1", "G5"])
+    expect ani.get("/offers/{id}").json_at("districts") == `["menteng"]`
   })
 }
 
 test "a group stops counting when a correction takes away its only guarantee" {
   with_rider(_ => {
     add_four_groups()
-    evening = "/offers/{add_offer(in_group(guarantee("A", "18:00", "19:00"), "G5"))}"
-    expect admin().put(evening, in_group(per_order("A", "12:00", "13:00"), "G5")).status() == 204
+    evening = enter_offer(grouped(citywide(each_hour(5, 40_000, at(18), at(19))), "G5"))
+    corrected = grouped(citywide(each_order(5, 3000, at(11), at(12))), "G5")
+    expect put_offer(evening, corrected).status() == 204
 
     // G4 keeps an offer at that hour, but its guarantee moves to G6.
-    _ = add_offer(in_group(per_order("B", "12:00", "13:00"), "G4"))
-    expect admin().put("/offers/4", in_group(guarantee("G4"), "G6")).status() == 204
+    _ = enter_offer(grouped(citywide(each_order(6, 3000, at(11), at(12))), "G4"))
+    expect put_offer(4, grouped(citywide(each_hour(4, 40_000)), "G6")).status() == 204
   })
 }
 
 test "groups that were saved over the limit can be corrected and removed, but not joined" {
   with_rider(ani => {
     add_four_groups()
-    id = add_offer(guarantee("A"))
+    id = enter_offer(citywide(each_hour(5, 40_000)))
     expect is_saved("update offer set exclusive_group = 'G5' where id = {id}")
-    _ = enter_order(ani, "A", "12:00", "12:40")
+    _ = enter_order(ani, "A", at(11), at(11, 40))
     expect ani.get(monday).int_at("expected") == 40_000
 
-    raised = in_group(guarantee("A"), "G5").replace("40000", "45000")
-    expect admin().put("/offers/{id}", raised).status() == 204
-    expect_too_many(admin().post("/offers", in_group(guarantee("B"), "G6")), ["G5", "G6"])
+    expect put_offer(id, grouped(citywide(each_hour(5, 45_000)), "G5")).status() == 204
+    expect_too_many(post_offer(grouped(citywide(each_hour(6, 40_000)), "G6")), ["G5", "G6"])
     expect admin().delete("/offers/{id}").status() == 204
   })
 }
@@ -277,21 +283,13 @@ test "two volunteers at once can't both add the fourth group" {
   with_rider(_ => {
     add_four_groups()
     expect admin().delete("/offers/4").status() == 204
-    _ = add_offer(in_group(per_order("A", "12:00", "13:00"), "G6"))
-    drafts = [in_group(guarantee("B"), "G5"), in_group(guarantee("C", "18:00", "19:00"), "G6")]
-    expect tasks.map(drafts, draft => admin().post("/offers", draft).status()).sorted()
-      == [201, 409]
+    _ = enter_offer(grouped(citywide(each_order(5, 3000, at(11), at(12))), "G6"))
+    drafts = [
+      grouped(citywide(each_hour(6, 40_000)), "G5"),
+      grouped(citywide(each_hour(7, 40_000, at(18), at(19))), "G6"),
+    ]
+    expect tasks.map(drafts, draft => post_offer(draft).status()).sorted() == [201, 409]
   })
-}
-
-fn draft_of(offer: Offer) -> Text {
-  var body = json.object()
-    .put("name", offer.name)
-    .put("districts", offer.districts)
-    .put("ends_at", offer.ends_at)
-    .put("terms", offer.terms)
-  if offer.exclusive_group is some(group) { body = body.put("exclusive_group", group) }
-  body.finish()
 }
 
 const crowd_names: List<Text> = ["G1", "G2", "G3", "G4", "G5", "G6", "G7"]
@@ -302,13 +300,10 @@ fn some_crowding_offer(edit rng: Rng, id: Int) -> Offer {
   (start, end) = (at(hour), at(hour + 1 + rng.below(15 - hour)))
   (from, to) = (at(hour, rng.below(3) - 1), at(hour + 1, rng.below(3) - 1))
   made = match rng.below(4) {
-    0 => samples.offer(id, :per_order([PerOrder { from, amount: 1 }]), to)
-    1 => samples.offer(id, :streak([Streak { from, amount: 1, deliveries: 2 }]), to)
-    else => samples.offer(
-      id,
-      :guarantee([Guarantee { from: start, amount: 1, min_online_minutes: 1 }]),
-      end,
-    )
+    0 => offer(id, :per_order([PerOrder { from, amount: 1 }]), to)
+    1 => offer(id, :streak([Streak { from, amount: 1, deliveries: 2 }]), to)
+    else =>
+      offer(id, :guarantee([Guarantee { from: start, amount: 1, min_online_minutes: 1 }]), end)
   }
 
   Offer {
@@ -326,7 +321,7 @@ test "an offer is refused just if it brings a group to where there are then over
   var saved = List.filled_by(6 + rng.below(10), i => some_crowding_offer(edit rng, i + 1))
   with_rider(_ => {
     for offer in saved {
-      _ = add_offer(draft_of(Offer { ..offer, exclusive_group: none }))
+      _ = enter_offer(Offer { ..offer, exclusive_group: none })
       expect is_saved(
         "update offer set exclusive_group = {offer.exclusive_group} where id = {offer.id}"
       )
@@ -347,9 +342,9 @@ test "an offer is refused just if it brings a group to where there are then over
       }
 
       reply = if picked is some(old_offer) {
-        admin().put("/offers/{old_offer.id}", draft_of(drafted))
+        put_offer(old_offer.id, drafted)
       } else {
-        admin().post("/offers", draft_of(drafted))
+        post_offer(drafted)
       }
 
       crowds = model.crowds(
@@ -372,12 +367,11 @@ test "an offer is refused just if it brings a group to where there are then over
 
 // ## Orders and online periods
 
-// The times are written as for `dated`, without the @.
 fn enter_order(
   rider: TestClient,
   reference: Str,
-  from: Str,
-  to: Str,
+  from: Minute,
+  to: Minute,
   district: Str = "tebet",
   fare: Int = 10_000,
   outcome: Str? = none,
@@ -385,21 +379,21 @@ fn enter_order(
   var body = json.object()
     .put("reference", reference)
     .put("district", district)
-    .put("accepted_at", "@{from}")
-    .put("ended_at", "@{to}")
+    .put("accepted_at", from)
+    .put("ended_at", to)
     .put("fare", fare)
   if outcome is some(name) { body = body.put("outcome", name) }
-  rider.post("/orders", dated(body.finish()))
+  rider.post("/orders", body.finish())
 }
 
-fn go_online(rider: TestClient, from: Str, to: Str, district: Str = "tebet") -> Reply {
-  body = json.object().put("district", district).put("starts_at", "@{from}").put("ends_at", "@{to}")
-  rider.post("/online-periods", dated(body.finish()))
+fn go_online(rider: TestClient, from: Minute, to: Minute, district: Str = "tebet") -> Reply {
+  body = json.object().put("district", district).put("starts_at", from).put("ends_at", to)
+  rider.post("/online-periods", body.finish())
 }
 
 test "an order is listed under the day it was accepted, for its rider alone" {
   with_rider(ani => {
-    id = enter_order(ani, "A", "23:50", "5T00:20").int_at("id")
+    id = enter_order(ani, "A", at(23, 50), at(0, 20, day: 5)).int_at("id")
     expect ani.get("/orders?from=2027-01-04").text_at("items.0.outcome") == "delivered"
     expect ani.get("/orders?from=2027-01-05").int_at("items.size") == 0
     expect admin().get("/orders?from=2027-01-04").int_at("items.size") == 0
@@ -411,37 +405,37 @@ test "an order is listed under the day it was accepted, for its rider alone" {
 
 test "an order that's entered twice at once is kept once" {
   with_rider(ani => {
-    statuses = tasks.map_index(2, _ => enter_order(ani, "A", "11:00", "11:20").status())
+    statuses = tasks.map_index(2, _ => enter_order(ani, "A", at(11), at(11, 20)).status())
     expect statuses.sorted() == [201, 409]
-    expect enter_order(add_account("budi"), "A", "11:00", "11:20").status() == 201
+    expect enter_order(add_account("budi"), "A", at(11), at(11, 20)).status() == 201
   })
 }
 
 test "an order isn't entered again in another case" {
   with_rider(ani => {
-    _ = enter_order(ani, "A1", "11:00", "11:20")
-    refused = enter_order(ani, "a1", "11:00", "11:20")
+    _ = enter_order(ani, "A1", at(11), at(11, 20))
+    refused = enter_order(ani, "a1", at(11), at(11, 20))
     expect refused.status() == 409 and refused.text_at("code") == "already_entered"
 
     listed = ani.get("/orders?from=2027-01-04")
     expect listed.int_at("items.size") == 1 and listed.text_at("items.0.reference") == "A1"
-    expect enter_order(add_account("budi"), "a1", "11:00", "11:20").status() == 201
+    expect enter_order(add_account("budi"), "a1", at(11), at(11, 20)).status() == 201
   })
 }
 
 test "no kind of space at either end makes a second order, offer or group" {
   with_rider(ani => {
-    _ = enter_order(ani, "A", "11:00", "11:20")
-    _ = add_offer(in_group(lunch))
-    rival = in_group(lunch).replace("Lunch", "Rain")
+    _ = enter_order(ani, "A", at(11), at(11, 20))
+    _ = enter_offer(grouped(lunch()))
+    rival = draft_of(grouped(Offer { ..lunch(), name: "Rain" }))
     for space in [" ", "\u{a0}", "\u{202f}", "\u{3000}"] {
       for (before, after) in [(space, ""), ("", space)] {
-        expect enter_order(ani, "{before}A{after}", "11:00", "11:20").status() == 400
+        expect enter_order(ani, "{before}A{after}", at(11), at(11, 20)).status() == 400
         for body in [
-          lunch.replace("Lunch", "{before}Lunch{after}"),
+          draft_of(lunch()).replace("Lunch", "{before}Lunch{after}"),
           rival.replace("peak", "{before}peak{after}"),
         ] {
-          expect admin().post("/offers", dated(body)).status() == 400
+          expect admin().post("/offers", body).status() == 400
         }
       }
     }
@@ -453,15 +447,15 @@ test "no kind of space at either end makes a second order, offer or group" {
 test "impossible times and unknown districts are refused" {
   with_rider(ani => {
     for (from, to, district) in [
-      ("11:00", "10:59", "tebet"),
-      ("11:00", "5T11:01", "tebet"),
-      ("11:00", "11:20", "tebbet"),
+      (at(11), at(10, 59), "tebet"),
+      (at(11), at(11, 1, day: 5), "tebet"),
+      (at(11), at(11, 20), "tebbet"),
     ] {
       expect enter_order(ani, "A", from, to, district).status() == 400
       expect go_online(ani, from, to, district).status() == 400
     }
 
-    expect go_online(ani, "11:00", "11:00").status() == 400
+    expect go_online(ani, at(11), at(11)).status() == 400
     expect ani.get("/orders?from=2027-01-05&to=2027-01-04").status() == 400
     expect ani.get("/orders?from=0000-01-01&to=9999-12-31").status() == 400
   })
@@ -470,14 +464,14 @@ test "impossible times and unknown districts are refused" {
 test "a rider isn't online in two districts at once" {
   with_rider(ani => {
     names = ["tebet", "menteng"]
-    statuses = tasks.map_index(2, i => go_online(ani, "11:00", "12:00", names[i]).status())
+    statuses = tasks.map_index(2, i => go_online(ani, at(11), at(12), names[i]).status())
     expect statuses.sorted() == [201, 409]
 
     kept = ani.get("/online-periods?from=2027-01-04")
-    expect go_online(ani, "11:30", "12:00", kept.text_at("items.0.district")).status() == 201
+    expect go_online(ani, at(11, 30), at(12), kept.text_at("items.0.district")).status() == 201
     expect ani.delete("/online-periods/{kept.int_at("items.0.id")}").status() == 204
-    expect go_online(ani, "11:00", "11:30", "tebet").status() == 201
-    expect go_online(ani, "12:00", "13:00", "menteng").status() == 201
+    expect go_online(ani, at(11), at(11, 30), "tebet").status() == 201
+    expect go_online(ani, at(12), at(13), "menteng").status() == 201
   })
 }
 
@@ -497,9 +491,9 @@ fn enter_payout(
 
 test "a payout may name one of that day's own orders, or an offer" {
   with_rider(ani => {
-    (own, offer) = (enter_order(ani, "A", "11:00", "11:20").int_at("id"), add_offer(lunch))
-    tuesdays = enter_order(ani, "B", "5T00:00", "5T00:20").int_at("id")
-    anothers = enter_order(add_account("budi"), "C", "11:00", "11:20").int_at("id")
+    (own, offer) = (enter_order(ani, "A", at(11), at(11, 20)).int_at("id"), enter_offer(lunch()))
+    tuesdays = enter_order(ani, "B", at(0, day: 5), at(0, 20, day: 5)).int_at("id")
+    anothers = enter_order(add_account("budi"), "C", at(11), at(11, 20)).int_at("id")
     expect enter_payout(ani, 0).status() == 400
     expect enter_payout(ani, 500, own, offer).status() == 400
     expect enter_payout(ani, 500, tuesdays).status() == 400
@@ -515,8 +509,8 @@ test "a payout may name one of that day's own orders, or an offer" {
 
 test "a payout for fares goes to the fares, and names no order or offer" {
   with_rider(ani => {
-    _ = add_offer(lunch)
-    _ = enter_order(ani, "A", "11:00", "11:20")
+    _ = enter_offer(lunch())
+    _ = enter_order(ani, "A", at(11), at(11, 20))
     body = json.object().put("day", "2027-01-04").put("amount", 3000).put("fares", true)
     for name in ["order_id", "offer_id"] {
       expect ani.post("/payouts", body.put(name, 1).finish()).status() == 400
@@ -531,7 +525,7 @@ test "a payout for fares goes to the fares, and names no order or offer" {
 
 test "a payout outlasts the order or the offer that it names" {
   with_rider(ani => {
-    (order, offer) = (enter_order(ani, "A", "11:00", "11:20").int_at("id"), add_offer(lunch))
+    (order, offer) = (enter_order(ani, "A", at(11), at(11, 20)).int_at("id"), enter_offer(lunch()))
     _ = enter_payout(ani, 10_000, order)
     _ = enter_payout(ani, 3000, offer_id: offer)
     expect ani.delete("/orders/{order}").status() == 204
@@ -555,10 +549,10 @@ const monday: Str = "/statement?from=2027-01-04"
 
 test "a statement has the rider's own fares and time, including what began the day before" {
   with_rider(ani => {
-    _ = enter_order(ani, "A", "3T23:50", "00:20")
-    _ = enter_order(ani, "B", "00:10", "00:30")
-    _ = go_online(ani, "3T20:00", "01:00")
-    _ = enter_order(add_account("budi"), "C", "11:00", "11:20")
+    _ = enter_order(ani, "A", at(23, 50, day: 3), at(0, 20))
+    _ = enter_order(ani, "B", at(0, 10), at(0, 30))
+    _ = go_online(ani, at(20, day: 3), at(1))
+    _ = enter_order(add_account("budi"), "C", at(11), at(11, 20))
 
     reply = ani.get(monday)
     expect reply.int_at("days.0.working_minutes") == 30
@@ -579,19 +573,17 @@ test "however names are capitalized, the same work is paid once" (seed: u32) {
   var rng = random.new(seed)
   references = List.filled_by(3, _ => some_casing(edit rng, "ab-1"))
   drafts = List.filled_by(4, i => {
-    (name, amount) = [("lunch", "3000"), ("rain", "4000")][i % 2]
-    offer = lunch.replace("Lunch", some_casing(edit rng, name)).replace("3000", amount)
-    (offer, some_casing(edit rng, "peak"))
+    (name, amount) = [("lunch", 3000), ("rain", 4000)][i % 2]
+    made = each_order(i, amount, name: some_casing(edit rng, name))
+    grouped(made, some_casing(edit rng, "peak"))
   })
 
   with_rider(ani => {
-    _ = tasks.map(references, reference => enter_order(ani, reference, "11:00", "11:20").status())
-    _ = tasks.map(drafts, ((offer, group)) => {
-      admin().post("/offers", dated(in_group(offer, group))).status()
-    })
+    _ = tasks.map(references, reference => enter_order(ani, reference, at(11), at(11, 20)).status())
+    _ = tasks.map(drafts, draft => post_offer(draft).status())
 
     saved = ani.get("/offers?from=2027-01-04").text_at("items.0.exclusive_group")
-    for (offer, _) in drafts { _ = admin().post("/offers", dated(in_group(offer, saved))) }
+    for draft in drafts { _ = post_offer(grouped(draft, saved)) }
 
     expect ani.get(monday).int_at("expected") == 14_000
   })
@@ -599,13 +591,13 @@ test "however names are capitalized, the same work is paid once" (seed: u32) {
 
 test "a cut that's recorded during a delivery doesn't reach that order" {
   with_rider(ani => {
-    id = add_offer(lunch)
-    _ = enter_order(ani, "A", "11:50", "12:20")
-    _ = enter_order(ani, "B", "12:00", "12:20")
+    id = enter_offer(lunch())
+    _ = enter_order(ani, "A", at(11, 50), at(12, 20))
+    _ = enter_order(ani, "B", at(12), at(12, 20))
     expect ani.get(monday).int_at("expected") == 26_000
 
-    cut = dated(`{"terms":{"per_order":[{"from":"@12:00","amount":1000}]}}`)
-    expect admin().post("/offers/{id}/terms", cut).status() == 204
+    cut = PerOrder { from: at(12), amount: 1000 }
+    expect post_terms(admin(), id, :per_order([cut])).status() == 204
     reply = ani.get(monday)
     expect reply.int_at("days.0.bonuses.0.amount") == 3000 and reply.int_at("expected") == 24_000
   })
@@ -613,13 +605,10 @@ test "a cut that's recorded during a delivery doesn't reach that order" {
 
 test "a streak that runs over days is paid on the day that it's completed" {
   with_rider(ani => {
-    _ = add_offer("""
-      \{"name":"Weekend","districts":[],"ends_at":"@02:00",
-       "terms":\{"streak":[\{"from":"@1T18:00","amount":9000,"deliveries":3}]}}
-      """)
-    _ = enter_order(ani, "A", "1T19:00", "1T19:20")
-    _ = enter_order(ani, "B", "3T23:50", "00:10")
-    _ = enter_order(ani, "C", "00:15", "00:30")
+    _ = enter_offer(citywide(offer(1, :streak([needs(3, at(18, day: 1), amount: 9000)]), at(2))))
+    _ = enter_order(ani, "A", at(19, day: 1), at(19, 20, day: 1))
+    _ = enter_order(ani, "B", at(23, 50, day: 3), at(0, 10))
+    _ = enter_order(ani, "C", at(0, 15), at(0, 30))
     expect ani.get(monday).json_at("days.0.bonuses.0.orders") == `["A","B","C"]`
     expect ani.get("/statement?from=2027-01-03").int_at("days.0.bonuses.size") == 0
   })
@@ -629,27 +618,17 @@ test "a day's choice between exclusive offers takes in the days around it" {
   with_rider(ani => {
     // The first streak is A and B, and the second is B and C. Saturday's bonus for A tips the
     // choice.
-    for (name, ends_at, terms) in [
-      ("Saturday", "2T20:00", `{"per_order":[{"from":"@2T18:00","amount":4000}]}`),
-      ("First", "02:00", `{"streak":[{"from":"@2T18:00","amount":9000,"deliveries":2}]}`),
-      ("Second", "5T02:00", `{"streak":[{"from":"@3T18:00","amount":7000,"deliveries":2}]}`),
+    for made in [
+      each_order(1, 4000, at(18, day: 2), at(20, day: 2)),
+      offer(2, :streak([needs(2, at(18, day: 2), amount: 9000)]), at(2)),
+      offer(3, :streak([needs(2, at(18, day: 3), amount: 7000)]), at(2, day: 5)),
     ] {
-      _ = add_offer(
-        in_group(
-          `{"name":"`
-            + name
-            + `","districts":[],"ends_at":"@`
-            + ends_at
-            + `","terms":`
-            + terms
-            + `}`
-        )
-      )
+      _ = enter_offer(grouped(citywide(made)))
     }
 
-    _ = enter_order(ani, "A", "2T19:00", "2T19:20")
-    _ = enter_order(ani, "B", "3T23:50", "00:10")
-    _ = enter_order(ani, "C", "5T00:15", "5T00:30")
+    _ = enter_order(ani, "A", at(19, day: 2), at(19, 20, day: 2))
+    _ = enter_order(ani, "B", at(23, 50, day: 3), at(0, 10))
+    _ = enter_order(ani, "C", at(0, 15, day: 5), at(0, 30, day: 5))
 
     expect ani.get("/statement?from=2027-01-02&to=2027-01-05").int_at("expected") == 41_000
     expect_same_alone(ani, 2, 5)
@@ -658,9 +637,9 @@ test "a day's choice between exclusive offers takes in the days around it" {
 
 test "a statement says what's likely missing, until it's paid" {
   with_rider(ani => {
-    offer = add_offer(lunch)
-    _ = enter_order(ani, "A", "11:00", "11:20")
-    second = enter_order(ani, "B", "11:30", "11:50").int_at("id")
+    offer = enter_offer(lunch())
+    _ = enter_order(ani, "A", at(11), at(11, 20))
+    second = enter_order(ani, "B", at(11, 30), at(11, 50)).int_at("id")
     _ = enter_payout(ani, 8000, second)
     _ = enter_payout(ani, 10_000)
     _ = enter_payout(ani, 3000, offer_id: offer)
@@ -682,8 +661,8 @@ test "a statement says what's likely missing, until it's paid" {
 
 test "an order can narrowly miss an offer of the next day" {
   with_rider(ani => {
-    _ = add_offer(lunch.replace("@11:00", "@5T00:05").replace("@13:00", "@5T02:00"))
-    _ = enter_order(ani, "A", "23:55", "5T00:20")
+    _ = enter_offer(each_order(1, 3000, at(0, 5, day: 5), at(2, day: 5)))
+    _ = enter_order(ani, "A", at(23, 55), at(0, 20, day: 5))
     expect ani.get(monday).text_at("days.0.near_misses.0.reason") == "too_early"
   })
 }
@@ -699,13 +678,10 @@ fn expect_same_alone(rider: TestClient, first: Int, last: Int) {
 
 test "a better rate at midnight is explained with the next day's date" {
   with_rider(ani => {
-    night = lunch.replace("Lunch", "Night").replace(`["tebet"]`, "[]")
-    _ = add_offer(night.replace("@11:00", "@23:00").replace("@13:00", "@5T00:00"))
-    second = add_offer(
-      night.replace("@11:00", "@5T00:00").replace("@13:00", "@5T01:00").replace("3000", "4000")
-    )
-    _ = enter_order(ani, "A", "23:55", "5T00:20")
-    _ = enter_order(ani, "B", "5T00:05", "5T00:30")
+    _ = enter_offer(citywide(each_order(1, 3000, at(23), at(24), "Night")))
+    second = enter_offer(citywide(each_order(2, 4000, at(24), at(25), "Night")))
+    _ = enter_order(ani, "A", at(23, 55), at(0, 20, day: 5))
+    _ = enter_order(ani, "B", at(0, 5, day: 5), at(0, 30, day: 5))
 
     reply = ani.get("{monday}&to=2027-01-05")
     expect [0, 1].map(i => reply.int_at("days.{i}.near_misses.size")) == [1, 0]
@@ -721,12 +697,16 @@ test "a better rate at midnight is explained with the next day's date" {
 
 test "a streak that runs for a week is explained with the dates of other days" {
   with_rider(ani => {
-    _ = add_offer("""
-      \{"name":"Week","districts":[],"ends_at":"@11T00:00",
-       "terms":\{"streak":[\{"from":"@00:00","amount":50000,"deliveries":3}]}}
-      """)
-    for time in ["4T15:00", "5T13:20", "6T11:40", "7T10:00", "8T08:20"] {
-      _ = enter_order(ani, time, time, time)
+    week = offer(1, :streak([needs(3, at(0), amount: 50_000)]), at(0, day: 11))
+    _ = enter_offer(citywide(Offer { ..week, name: "Week" }))
+    for time in [
+      at(15),
+      at(13, 20, day: 5),
+      at(11, 40, day: 6),
+      at(10, day: 7),
+      at(8, 20, day: 8),
+    ] {
+      _ = enter_order(ani, "{time}", time, time)
     }
 
     reply = ani.get("/statement?from=2027-01-06&to=2027-01-08")
@@ -743,11 +723,10 @@ test "a streak that runs for a week is explained with the dates of other days" {
 
 test "a streak's near miss takes in the orders just after an offer that ends on a later day" {
   with_rider(ani => {
-    _ = add_offer("""
-      \{"name":"Three days","districts":[],"ends_at":"@6T12:00",
-       "terms":\{"streak":[\{"from":"@00:00","amount":9000,"deliveries":3}]}}
-      """)
-    for time in ["4T15:00", "6T12:00", "6T12:09"] { _ = enter_order(ani, time, time, time) }
+    _ = enter_offer(citywide(offer(1, :streak([needs(3, at(0), amount: 9000)]), at(12, day: 6))))
+    for time in [at(15), at(12, day: 6), at(12, 9, day: 6)] {
+      _ = enter_order(ani, "{time}", time, time)
+    }
 
     expect ani.get(monday).text_at("days.0.near_misses.0.reason") == "too_late"
   })
@@ -755,14 +734,10 @@ test "a streak's near miss takes in the orders just after an offer that ends on 
 
 test "a streak's near miss allows for another day's bonus, whichever dates are asked for" {
   with_rider(ani => {
-    _ = add_offer(in_group("""
-      \{"name":"Three","districts":[],"ends_at":"@6T00:00",
-       "terms":\{"streak":[\{"from":"@00:00","amount":10000,"deliveries":3}]}}
-      """))
-    extra =
-      lunch.replace("Lunch", "Extra").replace("@11:00", "@00:00").replace("@13:00", "@6T00:00")
-    _ = add_offer(in_group(extra))
-    for time in ["4T12:00", "5T12:00"] { _ = enter_order(ani, time, time, time) }
+    three = offer(1, :streak([needs(3, at(0), amount: 10_000)]), at(0, day: 6))
+    _ = enter_offer(grouped(citywide(three)))
+    _ = enter_offer(grouped(each_order(2, 3000, at(0), at(0, day: 6))))
+    for time in [at(12), at(12, day: 5)] { _ = enter_order(ani, "{time}", time, time) }
 
     expect ani.get("/statement?from=2027-01-05").int_at("days.0.near_misses.0.amount") == 4000
     expect_same_alone(ani, 4, 5)
@@ -775,9 +750,7 @@ fn enter_week(rider: TestClient, week: weeks.Week) {
     expect admin().post("/districts", json.object().put("name", name).finish()).status() == 204
   }
 
-  for offer in week.published {
-    expect admin().post("/offers", draft_of(offer)).int_at("id") == offer.id
-  }
+  for offer in week.published { expect enter_offer(offer) == offer.id }
 
   for order in week.orders { enter_record(rider, "/orders", order.id, json.encode(order)) }
   for period in week.periods {
@@ -853,7 +826,7 @@ test "a mistyped query name is refused, and named" {
     expect_refused_name(ani.get("/offers?from=2027-01-04&distrct=tebet"), "distrct")
     expect_refused_name(ani.get("/statement?form=2027-01-04"), "form")
 
-    for name in ["Lunch", "Rain"] { _ = add_offer(lunch.replace("Lunch", name)) }
+    for name in ["Lunch", "Rain"] { _ = enter_offer(Offer { ..lunch(), name }) }
     list = "/offers?from=2027-01-04&to=2027-01-10&district=tebet&limit=1"
     expect ani.get("{list}&after={ani.get(list).text_at("next")}").text_at("items.0.name") == "Rain"
   })
@@ -915,9 +888,9 @@ fn districts_in(reply: Reply, day_index: Int = 0) -> List<Text> {
 }
 
 fn enter_three_orders(rider: TestClient) {
-  _ = enter_order(rider, "A", "12:00", "12:20", "tebet", 10_000)
-  _ = enter_order(rider, "B", "12:30", "13:00", "menteng", 15_000)
-  _ = enter_order(rider, "C", "13:00", "13:25", "tebet", 11_000)
+  _ = enter_order(rider, "A", at(12), at(12, 20), "tebet", 10_000)
+  _ = enter_order(rider, "B", at(12, 30), at(13), "menteng", 15_000)
+  _ = enter_order(rider, "C", at(13), at(13, 25), "tebet", 11_000)
 }
 
 test "a day's districts are in order of name, and follow a correction to the orders" {
@@ -935,21 +908,21 @@ test "a day's districts are in order of name, and follow a correction to the ord
 
 test "a cancelled order gives its district a fare and minutes, but no delivery" {
   with_rider(ani => {
-    _ = enter_order(ani, "A", "09:00", "09:05", "tebet", 0, "cancelled_by_rider")
-    _ = enter_order(ani, "B", "10:00", "10:12", "menteng", 4000, "cancelled_by_customer")
+    _ = enter_order(ani, "A", at(9), at(9, 5), "tebet", 0, "cancelled_by_rider")
+    _ = enter_order(ani, "B", at(10), at(10, 12), "menteng", 4000, "cancelled_by_customer")
     expect districts_in(ani.get(monday)) == ["menteng 0 4000 12", "tebet 0 0 5"]
   })
 }
 
 test "a district is listed on the next day just if its order runs past midnight" {
   with_rider(ani => {
-    _ = enter_order(ani, "A", "23:50", "5T00:15", fare: 12_000)
+    _ = enter_order(ani, "A", at(23, 50), at(0, 15, day: 5), fare: 12_000)
     past = ani.get("{monday}&to=2027-01-05")
     expect districts_in(past) == ["tebet 1 12000 10"] and districts_in(past, 1) == ["tebet 0 0 15"]
     expect_same_alone(ani, 4, 5)
 
     expect ani.delete("/orders/1").status() == 204
-    _ = enter_order(ani, "A", "23:50", "5T00:00", fare: 12_000)
+    _ = enter_order(ani, "A", at(23, 50), at(0, day: 5), fare: 12_000)
     until = ani.get("{monday}&to=2027-01-05")
     expect districts_in(until) == ["tebet 1 12000 10"] and districts_in(until, 1) == []
   })
@@ -958,11 +931,11 @@ test "a district is listed on the next day just if its order runs past midnight"
 test "a district is listed for an order of no length, but not for time online" {
   with_rider(ani => {
     expect admin().post("/districts", `{"name":"cilandak"}`).status() == 204
-    _ = go_online(ani, "08:00", "10:00", "cilandak")
+    _ = go_online(ani, at(8), at(10), "cilandak")
     reply = ani.get(monday)
     expect reply.int_at("days.0.online_minutes") == 120 and districts_in(reply) == []
 
-    _ = enter_order(ani, "A", "11:00", "11:00", fare: 8000)
+    _ = enter_order(ani, "A", at(11), at(11), fare: 8000)
     expect districts_in(ani.get(monday)) == ["tebet 1 8000 0"]
   })
 }
@@ -970,7 +943,7 @@ test "a district is listed for an order of no length, but not for time online" {
 test "bonuses, payouts and pay periods aren't split by district" {
   with_rider(ani => {
     enter_three_orders(ani)
-    _ = add_offer(lunch.replace("@11:00", "@00:00").replace("@13:00", "@5T00:00"))
+    _ = enter_offer(each_order(1, 3000, at(0), at(24)))
     _ = enter_for_days(ani, 4, 10, 36_000)
 
     reply = ani.get(monday)
@@ -984,8 +957,8 @@ test "bonuses, payouts and pay periods aren't split by district" {
 
 test "a minute with orders of two districts goes to the one that was accepted first" {
   with_rider(ani => {
-    _ = enter_order(ani, "B", "12:10", "12:40", "menteng", 15_000)
-    _ = enter_order(ani, "A", "12:00", "12:20", "tebet")
+    _ = enter_order(ani, "B", at(12, 10), at(12, 40), "menteng", 15_000)
+    _ = enter_order(ani, "A", at(12), at(12, 20), "tebet")
     expect districts_in(ani.get(monday)) == ["menteng 1 15000 20", "tebet 1 10000 20"]
     expect ani.get(monday).int_at("days.0.working_minutes") == 40
   })
@@ -1025,10 +998,10 @@ fn enter_for_days(
 
 test "a payslip's lines are checked, and follow a correction to the offers" {
   with_rider(ani => {
-    extra = add_offer(per_order("Extra", "00:00", "7T00:00"))
-    _ = add_offer(per_order("Rain", "5T00:00", "6T00:00").replace("3000", "2000"))
+    extra = enter_offer(citywide(each_order(1, 3000, at(0), at(0, day: 7), "Extra")))
+    _ = enter_offer(citywide(each_order(2, 2000, at(0, day: 5), at(0, day: 6), "Rain")))
     for (reference, day, fare) in [("A", 4, 10_000), ("B", 5, 12_000), ("C", 6, 11_000)] {
-      _ = enter_order(ani, reference, "{day}T12:00", "{day}T12:20", fare: fare)
+      _ = enter_order(ani, reference, at(12, day: day), at(12, 20, day: day), fare: fare)
     }
 
     _ = enter_for_days(ani, 4, 10, 33_000, `,"fares":true`)
@@ -1051,8 +1024,8 @@ test "a payslip's lines are checked, and follow a correction to the offers" {
 
 test "a period has at most 16 days, and its payouts name no order" {
   with_rider(ani => {
-    _ = enter_order(ani, "A", "12:00", "12:20")
-    _ = add_offer(lunch)
+    _ = enter_order(ani, "A", at(12), at(12, 20))
+    _ = enter_offer(lunch())
     for more in [`,"order_id":1`, `,"fares":true,"order_id":1`, `,"fares":true,"offer_id":1`] {
       expect enter_for_days(ani, 4, 10, more: more).status() == 400
     }
@@ -1150,9 +1123,9 @@ test "two orders at once can't take a day past its quota" {
         """))
     }
 
-    statuses = tasks.map_index(2, i => enter_order(ani, "A{i}", "23:59", "23:59").status())
+    statuses = tasks.map_index(2, i => enter_order(ani, "A{i}", at(23, 59), at(23, 59)).status())
     expect statuses.sorted() == [201, 409]
-    expect enter_order(ani, "B", "5T00:00", "5T00:10").status() == 201
+    expect enter_order(ani, "B", at(0, day: 5), at(0, 10, day: 5)).status() == 201
   })
 }
 
@@ -1172,7 +1145,7 @@ test "periods and payouts have a quota too, for each rider" {
     }
 
     for (rider, status) in [(ani, 201), (ani, 409), (add_account("budi"), 201)] {
-      expect go_online(rider, "23:59", "5T00:10").status() == status
+      expect go_online(rider, at(23, 59), at(0, 10, day: 5)).status() == status
       expect enter_payout(rider, 500).status() == status
     }
   })
@@ -1189,7 +1162,7 @@ fn is_saved(write: sql.Statement) -> Bool {
 // The proofs of a rider's minutes rely on the limit of a day. Each pair differs only in its fault.
 test "the database refuses work of over a day, and a payout for another rider's order" {
   with_rider(ani => {
-    id = enter_order(ani, "A", "11:00", "11:20").int_at("id")
+    id = enter_order(ani, "A", at(11), at(11, 20)).int_at("id")
     for (length, rider_id, is_valid) in [(24h + 1m, 1, false), (24h, 2, true)] {
       expect is_valid == is_saved("""
         insert into delivery_order (rider_id, reference, district, accepted_at, ended_at, outcome, fare)
@@ -1217,7 +1190,7 @@ test "the database lets no account have a second token" {
 
 test "an order that was saved with a no-break space can still be read" {
   with_rider(ani => {
-    _ = enter_order(ani, "A", "11:00", "11:20")
+    _ = enter_order(ani, "A", at(11), at(11, 20))
     expect is_saved("update delivery_order set reference = reference || chr(160) where id = 1")
     expect ani.get(monday).int_at("expected") == 10_000
   })
@@ -1248,7 +1221,7 @@ test "names that were saved in two cases give the same total, and can be removed
 
 fn with_lunch_offer(scene: fn()) {
   with_rider(_ => {
-    _ = add_offer(lunch)
+    _ = enter_offer(lunch())
     scene()
   })
 }
@@ -1256,9 +1229,9 @@ fn with_lunch_offer(scene: fn()) {
 fn set_up_rider(name: Str) -> Customer {
   rider = add_account(name)
   offer = rider.get("/offers?from=2027-01-04").int_at("items.0.id")
-  order = enter_order(rider, "{name} first", "11:00", "11:20").int_at("id")
-  _ = enter_order(rider, "{name} second", "11:30", "11:50")
-  for (from, to) in [("10:00", "11:00"), ("11:00", "12:00")] { _ = go_online(rider, from, to) }
+  order = enter_order(rider, "{name} first", at(11), at(11, 20)).int_at("id")
+  _ = enter_order(rider, "{name} second", at(11, 30), at(11, 50))
+  for (from, to) in [(at(10), at(11)), (at(11), at(12))] { _ = go_online(rider, from, to) }
   _ = enter_payout(rider, 9000, order)
   _ = enter_payout(rider, 3000, offer_id: offer)
   _ = enter_for_days(rider, 4, 10, more: `,"fares":true`)
@@ -1290,7 +1263,7 @@ fn enter_shift(
   reference: Str,
   district: Str,
 ) -> Reply {
-  (from, to) = ("{day}T11:00", "{day}T11:20")
+  (from, to) = (at(11, day: day), at(11, 20, day: day))
   expect go_online(rider, from, to, district).status() == 201
   payout = json.object().put("day", "2027-01-{day.zero_pad(2)}").put("amount", 1000 * day)
   expect rider.post("/payouts", payout.put("offer_id", 1).finish()).status() == 201
@@ -1313,9 +1286,8 @@ test "neither another rider nor an admin can tell what a rider has entered" {
 
     _ = enter_shift(budi, 4, 6, "A", "tebet")
     _ = enter_payout(budi, 500, order_id: 1)
-    change = dated(`{"terms":{"per_order":[{"from":"@11:10","amount":5000}]}}`)
-    expect [budi, admin()].map(caller => caller.post("/offers/1/terms", change).status())
-      == [403, 204]
+    change = offers.Terms.per_order([PerOrder { from: at(11, 10), amount: 5000 }])
+    expect [budi, admin()].map(caller => post_terms(caller, 1, change).status()) == [403, 204]
 
     lists = ["/orders", "/online-periods", "/payouts", "/offers", "/statement"]
     worlds.also_get(lists.map(path => "{path}?from=2027-01-04"))

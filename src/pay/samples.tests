@@ -8,9 +8,9 @@ pub fn january(day: Int) -> Date { Date { year: 2027, month: 1, day } }
 
 pub const monday = january(4)
 
-// A time on Monday. Hours from 24 on are Tuesday's.
-pub fn at(hours: Int, minutes: Int = 0) -> Minute {
-  times.midnight(monday) + Minute(hours * 60 + minutes)
+// A time on Monday, or on another `day` of January. Hours from 24 on are the next day's.
+pub fn at(hours: Int, minutes: Int = 0, day: Int = 4) -> Minute {
+  times.midnight(january(day)) + Minute(hours * 60 + minutes)
 }
 
 // Its reference is the time that it was accepted, such as "11:30".

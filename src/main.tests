@@ -4,6 +4,7 @@ import keys { FakeKeys }
 import random { Rng }
 import sql
 import tasks
+import time { Date }
 import server/access_test { Customer }
 import server/db { Schema }
 import server/scenarios { Reply, TestClient, anonymous, as_user }
@@ -12,7 +13,7 @@ import server/two_worlds
 import ./pay/model
 import ./pay/offers { Guarantee, Offer, PerOrder, Streak }
 import ./pay/records { District }
-import ./pay/samples { at, citywide, each_hour, each_order, grouped, needs, offer }
+import ./pay/samples { at, citywide, each_hour, each_order, grouped, january, monday, needs, offer }
 import ./pay/statement
 import ./pay/times { Minute }
 import ./pay/weeks
@@ -271,7 +272,7 @@ test "groups that were saved over the limit can be corrected and removed, but no
     id = enter_offer(citywide(each_hour(5, 40_000)))
     expect is_saved("update offer set exclusive_group = 'G5' where id = {id}")
     _ = enter_order(ani, "A", at(11), at(11, 40))
-    expect ani.get(monday).int_at("expected") == 40_000
+    expect ani.get(monday_statement).int_at("expected") == 40_000
 
     expect put_offer(id, grouped(citywide(each_hour(5, 45_000)), "G5")).status() == 204
     expect_too_many(post_offer(grouped(citywide(each_hour(6, 40_000)), "G6")), ["G5", "G6"])
@@ -440,7 +441,7 @@ test "no kind of space at either end makes a second order, offer or group" {
       }
     }
 
-    expect ani.get(monday).int_at("expected") == 13_000
+    expect ani.get(monday_statement).int_at("expected") == 13_000
   })
 }
 
@@ -480,12 +481,17 @@ test "a rider isn't online in two districts at once" {
 fn enter_payout(
   rider: TestClient,
   amount: Int,
+  day: Date = monday,
+  last_day: Date? = none,
   order_id: Int? = none,
   offer_id: Int? = none,
+  fares: Bool? = none,
 ) -> Reply {
-  var body = json.object().put("day", "2027-01-04").put("amount", amount)
+  var body = json.object().put("day", day).put("amount", amount)
+  if last_day is some(date) { body = body.put("last_day", date) }
   if order_id is some(id) { body = body.put("order_id", id) }
   if offer_id is some(id) { body = body.put("offer_id", id) }
+  if fares is some(is_for_fares) { body = body.put("fares", is_for_fares) }
   rider.post("/payouts", body.finish())
 }
 
@@ -495,12 +501,12 @@ test "a payout may name one of that day's own orders, or an offer" {
     tuesdays = enter_order(ani, "B", at(0, day: 5), at(0, 20, day: 5)).int_at("id")
     anothers = enter_order(add_account("budi"), "C", at(11), at(11, 20)).int_at("id")
     expect enter_payout(ani, 0).status() == 400
-    expect enter_payout(ani, 500, own, offer).status() == 400
-    expect enter_payout(ani, 500, tuesdays).status() == 400
-    expect enter_payout(ani, 500, anothers).status() == 404
+    expect enter_payout(ani, 500, order_id: own, offer_id: offer).status() == 400
+    expect enter_payout(ani, 500, order_id: tuesdays).status() == 400
+    expect enter_payout(ani, 500, order_id: anothers).status() == 404
     expect enter_payout(ani, 500, offer_id: offer + 1).status() == 404
 
-    id = enter_payout(ani, 500, own).int_at("id")
+    id = enter_payout(ani, 500, order_id: own).int_at("id")
     expect ani.get("/payouts?from=2027-01-04").int_at("items.0.order_id") == own
     expect ani.delete("/payouts/{id}").status() == 204
     expect ani.get("/payouts?from=2027-01-04").int_at("items.size") == 0
@@ -511,14 +517,12 @@ test "a payout for fares goes to the fares, and names no order or offer" {
   with_rider(ani => {
     _ = enter_offer(lunch())
     _ = enter_order(ani, "A", at(11), at(11, 20))
-    body = json.object().put("day", "2027-01-04").put("amount", 3000).put("fares", true)
-    for name in ["order_id", "offer_id"] {
-      expect ani.post("/payouts", body.put(name, 1).finish()).status() == 400
-    }
+    expect enter_payout(ani, 3000, order_id: 1, fares: true).status() == 400
+    expect enter_payout(ani, 3000, offer_id: 1, fares: true).status() == 400
 
-    expect ani.post("/payouts", body.finish()).status() == 201
+    expect enter_payout(ani, 3000, fares: true).status() == 201
     expect ani.get("/payouts?from=2027-01-04").json_at("items.0.fares") == "true"
-    reply = ani.get(monday)
+    reply = ani.get(monday_statement)
     expect [0, 1].map(i => reply.int_at("days.0.missing_payments.{i}.missing")) == [7000, 3000]
   })
 }
@@ -526,7 +530,7 @@ test "a payout for fares goes to the fares, and names no order or offer" {
 test "a payout outlasts the order or the offer that it names" {
   with_rider(ani => {
     (order, offer) = (enter_order(ani, "A", at(11), at(11, 20)).int_at("id"), enter_offer(lunch()))
-    _ = enter_payout(ani, 10_000, order)
+    _ = enter_payout(ani, 10_000, order_id: order)
     _ = enter_payout(ani, 3000, offer_id: offer)
     expect ani.delete("/orders/{order}").status() == 204
     expect admin().delete("/offers/{offer}").status() == 204
@@ -545,7 +549,7 @@ test "a retry doesn't enter a payout twice, even if a reply is lost" {
 
 // ## Statements
 
-const monday: Str = "/statement?from=2027-01-04"
+const monday_statement: Str = "/statement?from=2027-01-04"
 
 test "a statement has the rider's own fares and time, including what began the day before" {
   with_rider(ani => {
@@ -554,7 +558,7 @@ test "a statement has the rider's own fares and time, including what began the d
     _ = go_online(ani, at(20, day: 3), at(1))
     _ = enter_order(add_account("budi"), "C", at(11), at(11, 20))
 
-    reply = ani.get(monday)
+    reply = ani.get(monday_statement)
     expect reply.int_at("days.0.working_minutes") == 30
     expect reply.int_at("days.0.online_minutes") == 60
     expect reply.int_at("expected") == 10_000
@@ -585,7 +589,7 @@ test "however names are capitalized, the same work is paid once" (seed: u32) {
     saved = ani.get("/offers?from=2027-01-04").text_at("items.0.exclusive_group")
     for draft in drafts { _ = post_offer(grouped(draft, saved)) }
 
-    expect ani.get(monday).int_at("expected") == 14_000
+    expect ani.get(monday_statement).int_at("expected") == 14_000
   })
 }
 
@@ -594,11 +598,11 @@ test "a cut that's recorded during a delivery doesn't reach that order" {
     id = enter_offer(lunch())
     _ = enter_order(ani, "A", at(11, 50), at(12, 20))
     _ = enter_order(ani, "B", at(12), at(12, 20))
-    expect ani.get(monday).int_at("expected") == 26_000
+    expect ani.get(monday_statement).int_at("expected") == 26_000
 
     cut = PerOrder { from: at(12), amount: 1000 }
     expect post_terms(admin(), id, :per_order([cut])).status() == 204
-    reply = ani.get(monday)
+    reply = ani.get(monday_statement)
     expect reply.int_at("days.0.bonuses.0.amount") == 3000 and reply.int_at("expected") == 24_000
   })
 }
@@ -609,7 +613,7 @@ test "a streak that runs over days is paid on the day that it's completed" {
     _ = enter_order(ani, "A", at(19, day: 1), at(19, 20, day: 1))
     _ = enter_order(ani, "B", at(23, 50, day: 3), at(0, 10))
     _ = enter_order(ani, "C", at(0, 15), at(0, 30))
-    expect ani.get(monday).json_at("days.0.bonuses.0.orders") == `["A","B","C"]`
+    expect ani.get(monday_statement).json_at("days.0.bonuses.0.orders") == `["A","B","C"]`
     expect ani.get("/statement?from=2027-01-03").int_at("days.0.bonuses.size") == 0
   })
 }
@@ -640,12 +644,12 @@ test "a statement says what's likely missing, until it's paid" {
     offer = enter_offer(lunch())
     _ = enter_order(ani, "A", at(11), at(11, 20))
     second = enter_order(ani, "B", at(11, 30), at(11, 50)).int_at("id")
-    _ = enter_payout(ani, 8000, second)
+    _ = enter_payout(ani, 8000, order_id: second)
     _ = enter_payout(ani, 10_000)
     _ = enter_payout(ani, 3000, offer_id: offer)
-    _ = ani.post("/payouts", `{"day":"2027-01-05","amount":700}`)
+    _ = enter_payout(ani, 700, january(5))
 
-    reply = ani.get("{monday}&to=2027-01-05")
+    reply = ani.get("{monday_statement}&to=2027-01-05")
     totals = ["expected", "paid", "missing", "overpaid"].map(name => reply.int_at(name))
     expect totals == [26_000, 21_700, 5000, 700]
     expect reply.json_at("days.0.missing_payments")
@@ -655,7 +659,7 @@ test "a statement says what's likely missing, until it's paid" {
         + `"explanation":"Lunch: Accepted at 11:30, when it paid Rp 3,000 an order."}]`
 
     _ = enter_payout(ani, 5000)
-    expect ani.get(monday).int_at("days.0.missing_payments.size") == 0
+    expect ani.get(monday_statement).int_at("days.0.missing_payments.size") == 0
   })
 }
 
@@ -663,7 +667,7 @@ test "an order can narrowly miss an offer of the next day" {
   with_rider(ani => {
     _ = enter_offer(each_order(1, 3000, at(0, 5, day: 5), at(2, day: 5)))
     _ = enter_order(ani, "A", at(23, 55), at(0, 20, day: 5))
-    expect ani.get(monday).text_at("days.0.near_misses.0.reason") == "too_early"
+    expect ani.get(monday_statement).text_at("days.0.near_misses.0.reason") == "too_early"
   })
 }
 
@@ -683,7 +687,7 @@ test "a better rate at midnight is explained with the next day's date" {
     _ = enter_order(ani, "A", at(23, 55), at(0, 20, day: 5))
     _ = enter_order(ani, "B", at(0, 5, day: 5), at(0, 30, day: 5))
 
-    reply = ani.get("{monday}&to=2027-01-05")
+    reply = ani.get("{monday_statement}&to=2027-01-05")
     expect [0, 1].map(i => reply.int_at("days.{i}.near_misses.size")) == [1, 0]
     expect reply.int_at("days.0.near_misses.0.offer_id") == second
     expect reply.text_at("days.0.near_misses.0.reason") == "too_early"
@@ -728,7 +732,7 @@ test "a streak's near miss takes in the orders just after an offer that ends on 
       _ = enter_order(ani, "{time}", time, time)
     }
 
-    expect ani.get(monday).text_at("days.0.near_misses.0.reason") == "too_late"
+    expect ani.get(monday_statement).text_at("days.0.near_misses.0.reason") == "too_late"
   })
 }
 
@@ -752,18 +756,25 @@ fn enter_week(rider: TestClient, week: weeks.Week) {
 
   for offer in week.published { expect enter_offer(offer) == offer.id }
 
-  for order in week.orders { enter_record(rider, "/orders", order.id, json.encode(order)) }
+  for order in week.orders {
+    reply = enter_order(
+      rider, order.reference, order.accepted_at, order.ended_at, order.district, order.fare,
+      order.outcome.name,
+    )
+    expect reply.int_at("id") == order.id
+  }
+
   for period in week.periods {
-    enter_record(rider, "/online-periods", period.id, json.encode(period))
+    reply = go_online(rider, period.starts_at, period.ends_at, period.district)
+    expect reply.int_at("id") == period.id
   }
 
-  for payout in week.payouts {
-    enter_record(rider, "/payouts", payout.id, json.encode(payout))
+  for paid in week.payouts {
+    reply = enter_payout(
+      rider, paid.amount, paid.day, paid.last_day, paid.order_id, paid.offer_id, paid.fares,
+    )
+    expect reply.int_at("id") == paid.id
   }
-}
-
-fn enter_record(rider: TestClient, path: Str, id: Int, record: Str) {
-  expect rider.post(path, record.replace("\"id\":{id},", "")).int_at("id") == id
 }
 
 // The route loads only the records that can affect the dates asked for. This compares it with a
@@ -896,12 +907,12 @@ fn enter_three_orders(rider: TestClient) {
 test "a day's districts are in order of name, and follow a correction to the orders" {
   with_rider(ani => {
     enter_three_orders(ani)
-    reply = ani.get("{monday}&to=2027-01-05")
+    reply = ani.get("{monday_statement}&to=2027-01-05")
     expect districts_in(reply) == ["menteng 1 15000 30", "tebet 2 21000 45"]
     expect reply.json_at("days.1.districts") == "[]"
 
     expect ani.delete("/orders/2").status() == 204
-    expect ani.get(monday).json_at("days.0.districts")
+    expect ani.get(monday_statement).json_at("days.0.districts")
       == `[{"district":"tebet","deliveries":2,"fares":21000,"working_minutes":45}]`
   })
 }
@@ -910,20 +921,20 @@ test "a cancelled order gives its district a fare and minutes, but no delivery" 
   with_rider(ani => {
     _ = enter_order(ani, "A", at(9), at(9, 5), "tebet", 0, "cancelled_by_rider")
     _ = enter_order(ani, "B", at(10), at(10, 12), "menteng", 4000, "cancelled_by_customer")
-    expect districts_in(ani.get(monday)) == ["menteng 0 4000 12", "tebet 0 0 5"]
+    expect districts_in(ani.get(monday_statement)) == ["menteng 0 4000 12", "tebet 0 0 5"]
   })
 }
 
 test "a district is listed on the next day just if its order runs past midnight" {
   with_rider(ani => {
     _ = enter_order(ani, "A", at(23, 50), at(0, 15, day: 5), fare: 12_000)
-    past = ani.get("{monday}&to=2027-01-05")
+    past = ani.get("{monday_statement}&to=2027-01-05")
     expect districts_in(past) == ["tebet 1 12000 10"] and districts_in(past, 1) == ["tebet 0 0 15"]
     expect_same_alone(ani, 4, 5)
 
     expect ani.delete("/orders/1").status() == 204
     _ = enter_order(ani, "A", at(23, 50), at(0, day: 5), fare: 12_000)
-    until = ani.get("{monday}&to=2027-01-05")
+    until = ani.get("{monday_statement}&to=2027-01-05")
     expect districts_in(until) == ["tebet 1 12000 10"] and districts_in(until, 1) == []
   })
 }
@@ -932,11 +943,11 @@ test "a district is listed for an order of no length, but not for time online" {
   with_rider(ani => {
     expect admin().post("/districts", `{"name":"cilandak"}`).status() == 204
     _ = go_online(ani, at(8), at(10), "cilandak")
-    reply = ani.get(monday)
+    reply = ani.get(monday_statement)
     expect reply.int_at("days.0.online_minutes") == 120 and districts_in(reply) == []
 
     _ = enter_order(ani, "A", at(11), at(11), fare: 8000)
-    expect districts_in(ani.get(monday)) == ["tebet 1 8000 0"]
+    expect districts_in(ani.get(monday_statement)) == ["tebet 1 8000 0"]
   })
 }
 
@@ -944,9 +955,9 @@ test "bonuses, payouts and pay periods aren't split by district" {
   with_rider(ani => {
     enter_three_orders(ani)
     _ = enter_offer(each_order(1, 3000, at(0), at(24)))
-    _ = enter_for_days(ani, 4, 10, 36_000)
+    _ = enter_payout(ani, 36_000, monday, january(10))
 
-    reply = ani.get(monday)
+    reply = ani.get(monday_statement)
     expect ["fares", "working_minutes", "expected", "missing"].map(
       name => reply.int_at("days.0.{name}")
     ) == [36_000, 75, 42_000, 6000]
@@ -959,8 +970,8 @@ test "a minute with orders of two districts goes to the one that was accepted fi
   with_rider(ani => {
     _ = enter_order(ani, "B", at(12, 10), at(12, 40), "menteng", 15_000)
     _ = enter_order(ani, "A", at(12), at(12, 20), "tebet")
-    expect districts_in(ani.get(monday)) == ["menteng 1 15000 20", "tebet 1 10000 20"]
-    expect ani.get(monday).int_at("days.0.working_minutes") == 40
+    expect districts_in(ani.get(monday_statement)) == ["menteng 1 15000 20", "tebet 1 10000 20"]
+    expect ani.get(monday_statement).int_at("days.0.working_minutes") == 40
   })
 }
 
@@ -979,23 +990,6 @@ test "a period and its days are the same whichever dates are asked for" (seed: u
   expect_same_for_any_dates(week, edit rng)
 }
 
-// The days are of January. `more` has any other fields, each after a comma.
-fn enter_for_days(
-  rider: TestClient,
-  day: Int,
-  last_day: Int,
-  amount: Int = 500,
-  more: Str = "",
-) -> Reply {
-  rider.post(
-    "/payouts",
-    """
-      \{"day":"2027-01-{day.zero_pad(2)}","last_day":"2027-01-{last_day.zero_pad(2)}",
-       "amount":{amount}{more}}
-      """,
-  )
-}
-
 test "a payslip's lines are checked, and follow a correction to the offers" {
   with_rider(ani => {
     extra = enter_offer(citywide(each_order(1, 3000, at(0), at(0, day: 7), "Extra")))
@@ -1004,9 +998,9 @@ test "a payslip's lines are checked, and follow a correction to the offers" {
       _ = enter_order(ani, reference, at(12, day: day), at(12, 20, day: day), fare: fare)
     }
 
-    _ = enter_for_days(ani, 4, 10, 33_000, `,"fares":true`)
-    _ = enter_for_days(ani, 4, 10, 6000, ",\"offer_id\":{extra}")
-    expect ani.get(monday).json_at("pay_periods")
+    _ = enter_payout(ani, 33_000, monday, january(10), fares: true)
+    _ = enter_payout(ani, 6000, monday, january(10), offer_id: extra)
+    expect ani.get(monday_statement).json_at("pay_periods")
       == `[{"day":"2027-01-04","last_day":"2027-01-10",`
         + `"expected":44000,"paid":39000,"missing":5000,"overpaid":0,`
         + `"lines":[{"expected":33000,"named":33000,"missing":0},`
@@ -1014,7 +1008,7 @@ test "a payslip's lines are checked, and follow a correction to the offers" {
         + `{"offer_id":2,"offer":"Rain","expected":2000,"named":0,"missing":2000}]}]`
 
     expect admin().delete("/offers/{extra}").status() == 204
-    expect ani.get(monday).json_at("pay_periods")
+    expect ani.get(monday_statement).json_at("pay_periods")
       == `[{"day":"2027-01-04","last_day":"2027-01-10",`
         + `"expected":35000,"paid":39000,"missing":0,"overpaid":4000,`
         + `"lines":[{"expected":33000,"named":33000,"missing":0},`
@@ -1026,19 +1020,22 @@ test "a period has at most 16 days, and its payouts name no order" {
   with_rider(ani => {
     _ = enter_order(ani, "A", at(12), at(12, 20))
     _ = enter_offer(lunch())
-    for more in [`,"order_id":1`, `,"fares":true,"order_id":1`, `,"fares":true,"offer_id":1`] {
-      expect enter_for_days(ani, 4, 10, more: more).status() == 400
-    }
+    expect enter_payout(ani, 500, monday, january(10), order_id: 1).status() == 400
+    expect enter_payout(ani, 500, monday, january(10), order_id: 1, fares: true).status() == 400
+    expect enter_payout(ani, 500, monday, january(10), offer_id: 1, fares: true).status() == 400
 
-    expect [3, 20, 19].map(last_day => enter_for_days(ani, 4, last_day).status()) == [400, 400, 201]
-    expect enter_for_days(ani, 4, 4, more: `,"order_id":1`).status() == 201
-    too_late = `{"day":"2099-12-31","last_day":"2100-01-01","amount":500}`
-    expect ani.post("/payouts", too_late).status() == 400
+    expect [3, 20, 19].map(last_day => enter_payout(ani, 500, monday, january(last_day)).status())
+      == [400, 400, 201]
+    expect enter_payout(ani, 500, monday, monday, order_id: 1).status() == 201
+    (last, too_late) =
+      (Date { year: 2099, month: 12, day: 31 }, Date { year: 2100, month: 1, day: 1 })
+    expect enter_payout(ani, 500, last, too_late).status() == 400
 
     // The longest period is still found from its last day.
     expect ani.get("/statement?from=2027-01-19").int_at("pay_periods.0.expected") == 13_000
     expect ani.get("/payouts?from=2027-01-19").text_at("items.0.last_day") == "2027-01-19"
-    expect [19, 20].map(day => enter_for_days(ani, day, 21).status()) == [409, 201]
+    expect [19, 20].map(day => enter_payout(ani, 500, january(day), january(21)).status())
+      == [409, 201]
   })
 }
 
@@ -1049,30 +1046,34 @@ fn listed_payouts(rider: TestClient, dates: Str) -> List<Int> {
 
 test "a rider's different periods share no day, and each payout is listed once" {
   with_rider(ani => {
-    week = List.filled_by(2, _ => enter_for_days(ani, 4, 10).int_at("id"))
+    week = List.filled_by(2, _ => enter_payout(ani, 500, monday, january(10)).int_at("id"))
     for (day, last_day) in [(10, 16), (5, 6), (4, 9), (1, 4), (3, 11)] {
-      refused = enter_for_days(ani, day, last_day)
+      refused = enter_payout(ani, 500, january(day), january(last_day))
       expect refused.status() == 409 and refused.text_at("code") == "pay_periods_overlap"
       expect refused.text_at("error").contains("2027-01-04 to 2027-01-10")
-      expect enter_for_days(add_account("budi{day}"), day, last_day).status() == 201
+      expect enter_payout(add_account("budi{day}"), 500, january(day), january(last_day)).status()
+        == 201
     }
 
-    next = enter_for_days(ani, 11, 17).int_at("id")
+    next = enter_payout(ani, 500, january(11), january(17)).int_at("id")
     expect listed_payouts(ani, "from=2027-01-07") == week
     expect listed_payouts(ani, "from=2027-01-09&to=2027-01-12") == week + [next]
 
     for id in week {
-      expect enter_for_days(ani, 5, 6).status() == 409
+      expect enter_payout(ani, 500, january(5), january(6)).status() == 409
       expect ani.delete("/payouts/{id}").status() == 204
     }
 
-    expect enter_for_days(ani, 5, 6).status() == 201
+    expect enter_payout(ani, 500, january(5), january(6)).status() == 201
   })
 }
 
 test "of two overlapping periods that are entered at once, just one is kept" {
   with_rider(ani => {
-    statuses = tasks.map([4, 10, 4, 10], day => enter_for_days(ani, day, day + 6).status())
+    statuses = tasks.map(
+      [4, 10, 4, 10],
+      day => enter_payout(ani, 500, january(day), january(day + 6)).status(),
+    )
     expect statuses == [201, 409, 201, 409] or statuses == [409, 201, 409, 201]
   })
 }
@@ -1083,20 +1084,20 @@ test "a period's payout counts toward the quota of its first day alone" {
       insert into payout (rider_id, day, last_day, amount)
       select 2, '2027-01-04', '2027-01-10', 1 from generate_series(1, 499)
       """)
-    expect enter_for_days(ani, 5, 5).status() == 201
-    expect enter_for_days(ani, 4, 10).status() == 201
+    expect enter_payout(ani, 500, january(5), january(5)).status() == 201
+    expect enter_payout(ani, 500, monday, january(10)).status() == 201
     for last_day in [4, 9, 10] {
-      expect enter_for_days(ani, 4, last_day).text_at("code") == "day_full"
+      expect enter_payout(ani, 500, monday, january(last_day)).text_at("code") == "day_full"
     }
 
-    expect enter_for_days(ani, 5, 5).status() == 201
+    expect enter_payout(ani, 500, january(5), january(5)).status() == 201
   })
 }
 
 test "a payout that was saved before there were periods is for its one day" {
   rows: List<Sql> = ["insert into payout (rider_id, day, amount) values (1, '2027-01-04', 700)"]
   test_db.run(main, database.Migrations.steps[..11], inserts: rows, () => {
-    reply = admin().get(monday)
+    reply = admin().get(monday_statement)
     expect reply.int_at("overpaid") == 700 and reply.json_at("pay_periods") == "[]"
     expect admin().get("/payouts?from=2027-01-04").json_at("items")
       == `[{"id":1,"day":"2027-01-04","amount":700,"fares":false}]`
@@ -1192,7 +1193,7 @@ test "an order that was saved with a no-break space can still be read" {
   with_rider(ani => {
     _ = enter_order(ani, "A", at(11), at(11, 20))
     expect is_saved("update delivery_order set reference = reference || chr(160) where id = 1")
-    expect ani.get(monday).int_at("expected") == 10_000
+    expect ani.get(monday_statement).int_at("expected") == 10_000
   })
 }
 
@@ -1212,10 +1213,10 @@ test "names that were saved in two cases give the same total, and can be removed
   ]
 
   test_db.run(main, database.Migrations.steps[..8], inserts: rows, () => {
-    expect admin().get(monday).int_at("expected") == 32_000
+    expect admin().get(monday_statement).int_at("expected") == 32_000
     expect admin().delete("/orders/2").status() == 204
       and admin().delete("/offers/2").status() == 204
-    expect admin().get(monday).int_at("expected") == 13_000
+    expect admin().get(monday_statement).int_at("expected") == 13_000
   })
 }
 
@@ -1232,15 +1233,15 @@ fn set_up_rider(name: Str) -> Customer {
   order = enter_order(rider, "{name} first", at(11), at(11, 20)).int_at("id")
   _ = enter_order(rider, "{name} second", at(11, 30), at(11, 50))
   for (from, to) in [(at(10), at(11)), (at(11), at(12))] { _ = go_online(rider, from, to) }
-  _ = enter_payout(rider, 9000, order)
+  _ = enter_payout(rider, 9000, order_id: order)
   _ = enter_payout(rider, 3000, offer_id: offer)
-  _ = enter_for_days(rider, 4, 10, more: `,"fares":true`)
+  _ = enter_payout(rider, 500, monday, january(10), fares: true)
   for path in ["/orders", "/online-periods", "/payouts"] {
     list = "{path}?from=2027-01-04"
     _ = rider.get("{list}&after={rider.get("{list}&limit=1").text_at("next")}")
   }
 
-  _ = rider.get("{monday}&to=2027-01-05")
+  _ = rider.get("{monday_statement}&to=2027-01-05")
   Customer { people: [rider] }
 }
 
@@ -1265,9 +1266,8 @@ fn enter_shift(
 ) -> Reply {
   (from, to) = (at(11, day: day), at(11, 20, day: day))
   expect go_online(rider, from, to, district).status() == 201
-  payout = json.object().put("day", "2027-01-{day.zero_pad(2)}").put("amount", 1000 * day)
-  expect rider.post("/payouts", payout.put("offer_id", 1).finish()).status() == 201
-  expect enter_for_days(rider, day, paid_until).status() == 201
+  expect enter_payout(rider, 1000 * day, january(day), offer_id: 1).status() == 201
+  expect enter_payout(rider, 500, january(day), january(paid_until)).status() == 201
   enter_order(rider, reference, from, to, district)
 }
 

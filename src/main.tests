@@ -1094,9 +1094,18 @@ test "a period's payout counts toward the quota of its first day alone" {
   })
 }
 
+// The migrations of an older database, up to the first one whose SQL has `words`. The server runs
+// that one and the rest when it starts.
+fn steps_before(words: Str) -> List<db.Step> {
+  steps = database.Migrations.steps
+  first = steps.find_where(step => step.statement().with_placeholders().contains(words))
+    else panic("no migration has those words")
+  copy steps[..first]
+}
+
 test "a payout that was saved before there were periods is for its one day" {
   rows: List<Sql> = ["insert into payout (rider_id, day, amount) values (1, '2027-01-04', 700)"]
-  test_db.run(main, database.Migrations.steps[..11], inserts: rows, () => {
+  test_db.run(main, steps_before("add column fares"), inserts: rows, () => {
     reply = admin().get(monday_statement)
     expect reply.int_at("overpaid") == 700 and reply.json_at("pay_periods") == "[]"
     expect admin().get("/payouts?from=2027-01-04").json_at("items")
@@ -1116,13 +1125,11 @@ test "the first and the last day that are allowed have statements" {
 
 test "two orders at once can't take a day past its quota" {
   with_rider(ani => {
-    with db.Pool = db.new_pool(), db.Db = test_db.of_scene() {
-      db.transaction(tx => tx.execute("""
-        insert into delivery_order (rider_id, reference, district, accepted_at, ended_at, outcome, fare)
-        select 2, n::text, 'tebet', '2027-01-04T08:00+07', '2027-01-04T08:10+07', 'delivered', 1
-        from generate_series(1, 499) n
-        """))
-    }
+    expect is_saved("""
+      insert into delivery_order (rider_id, reference, district, accepted_at, ended_at, outcome, fare)
+      select 2, n::text, 'tebet', '2027-01-04T08:00+07', '2027-01-04T08:10+07', 'delivered', 1
+      from generate_series(1, 499) n
+      """)
 
     statuses = tasks.map_index(2, i => enter_order(ani, "A{i}", at(23, 59), at(23, 59)).status())
     expect statuses.sorted() == [201, 409]
@@ -1132,18 +1139,14 @@ test "two orders at once can't take a day past its quota" {
 
 test "periods and payouts have a quota too, for each rider" {
   with_rider(ani => {
-    with db.Pool = db.new_pool(), db.Db = test_db.of_scene() {
-      db.transaction(tx => {
-        tx.execute("""
-          insert into online_period (rider_id, district, starts_at, ends_at)
-          select 2, 'tebet', '2027-01-04T00:00+07', '2027-01-04T00:10+07' from generate_series(1, 499)
-          """)
-        tx.execute("""
-          insert into payout (rider_id, day, amount)
-          select 2, '2027-01-04', 1 from generate_series(1, 499)
-          """)
-      })
-    }
+    expect is_saved("""
+      insert into online_period (rider_id, district, starts_at, ends_at)
+      select 2, 'tebet', '2027-01-04T00:00+07', '2027-01-04T00:10+07' from generate_series(1, 499)
+      """)
+    expect is_saved("""
+      insert into payout (rider_id, day, amount)
+      select 2, '2027-01-04', 1 from generate_series(1, 499)
+      """)
 
     for (rider, status) in [(ani, 201), (ani, 409), (add_account("budi"), 201)] {
       expect go_online(rider, at(23, 59), at(0, 10, day: 5)).status() == status
@@ -1197,7 +1200,6 @@ test "an order that was saved with a no-break space can still be read" {
   })
 }
 
-// The server runs the later migrations on these rows when it starts.
 test "names that were saved in two cases give the same total, and can be removed" {
   rows: List<Sql> = [
     """
@@ -1212,7 +1214,7 @@ test "names that were saved in two cases give the same total, and can be removed
       """,
   ]
 
-  test_db.run(main, database.Migrations.steps[..8], inserts: rows, () => {
+  test_db.run(main, steps_before("offer_by_lower_group"), inserts: rows, () => {
     expect admin().get(monday_statement).int_at("expected") == 32_000
     expect admin().delete("/orders/2").status() == 204
       and admin().delete("/offers/2").status() == 204

@@ -1,505 +1,26 @@
-// These tests run the real server beside an empty database, on a simulated network and clock.
 import json
-import keys { FakeKeys }
 import random { Rng }
-import sql
 import tasks
 import time { Date }
 import server/access_test { Customer }
-import server/db { Schema }
-import server/scenarios { Reply, TestClient, anonymous, as_user }
-import server/test_db
+import server/scenarios { Reply, TestClient }
 import server/two_worlds
-import ./pay/model
-import ./pay/offers { Guarantee, Offer, PerOrder, Streak }
-import ./pay/records { District }
-import ./pay/samples { at, citywide, each_hour, each_order, grouped, january, monday, needs, offer }
+import ./requests {
+  enter_offer, enter_order, enter_payout, go_online, lunch, monday_statement, post_terms,
+}
+import ./pay/offers { Offer, PerOrder }
+import ./pay/samples { at, citywide, each_order, grouped, january, monday, needs, offer }
 import ./pay/statement
-import ./pay/times { Minute }
 import ./pay/weeks
 import ./pay/work { Work }
 
-with scenarios
-
-const admin_token: Str = "the admin's token for tests"
-
-// The test database accepts any client, so its password is empty.
-with Keys, KeyChecks =
-  FakeKeys.with_keys([("DATABASE_URL", "".bytes), ("ADMIN_TOKEN", admin_token.bytes)])
-
-fn with_server(scene: fn()) { test_db.run(main, database.Migrations.steps, scene) }
-
-fn with_token(name: Str, token: Str) -> TestClient {
-  as_user(name).with_header("authorization", "Bearer {token}")
-}
-
-fn admin() -> TestClient { with_token("admin", admin_token) }
-
-fn add_account(name: Str, role: Str = "rider") -> TestClient {
-  body = json.object().put("name", name).put("role", role).finish()
-  id = admin().post("/accounts", body).int_at("id")
-  with_token(name, admin().post("/accounts/{id}/token", "").text_at("token"))
-}
-
-// The scene starts with two districts and a rider.
-fn with_rider(scene: fn(TestClient)) {
-  with_server(() => {
-    for name in ["tebet", "menteng"] {
-      expect admin().post("/districts", json.object().put("name", name).finish()).status() == 204
-    }
-
-    scene(add_account("ani"))
-  })
-}
-
-// The server gives an offer its own id, so a sample's id only makes its name.
-fn draft_of(offer: Offer) -> Text {
-  var body = json.object()
-    .put("name", offer.name)
-    .put("districts", offer.districts)
-    .put("ends_at", offer.ends_at)
-    .put("terms", offer.terms)
-  if offer.exclusive_group is some(group) { body = body.put("exclusive_group", group) }
-  body.finish()
-}
-
-fn post_offer(made: Offer) -> Reply { admin().post("/offers", draft_of(made)) }
-
-fn put_offer(id: Int, made: Offer) -> Reply { admin().put("/offers/{id}", draft_of(made)) }
-
-// The offer has to be accepted. Returns its id.
-fn enter_offer(made: Offer) -> Int { post_offer(made).int_at("id") }
-
-fn post_terms(caller: TestClient, id: Int, terms: offers.Terms) -> Reply {
-  caller.post("/offers/{id}/terms", json.object().put("terms", terms).finish())
-}
-
-// It pays 3,000 an order in Tebet, from 11:00 to 13:00.
-fn lunch() -> Offer { each_order(1, 3000, name: "Lunch") }
-
-// ## Accounts
-
-test "only an admin hands out tokens, and a new token ends the last one" {
-  with_server(() => {
-    (ani, vera) = (add_account("ani"), add_account("vera", "volunteer"))
-    expect anonymous().post("/accounts/2/token", "").status() == 401
-    for caller in [ani, vera] {
-      expect caller.post("/accounts/2/token", "").status() == 403
-      expect caller.post("/accounts", `{"name":"eve","role":"admin"}`).status() == 403
-    }
-
-    expect admin().post("/accounts/2/token", "").status() == 201
-    expect ani.post("/accounts/2/token", "").status() == 401
-  })
-}
-
-test "the first admin gets no token beside ADMIN_TOKEN" {
-  with_server(() => {
-    reply = admin().post("/accounts/1/token", "")
-    expect reply.status() == 409 and reply.text_at("code") == "token_is_a_setting"
-  })
-}
-
-// ## Districts
-
-test "volunteers list the districts, each in one spelling" {
-  with_server(() => {
-    (ani, vera) = (add_account("ani"), add_account("vera", "volunteer"))
-    expect ani.post("/districts", `{"name":"tebet"}`).status() == 403
-    for _ in 0..2 {
-      expect vera.post("/districts", `{"name":"tebet"}`).status() == 204
-    }
-
-    expect vera.post("/districts", `{"name":"Tebet"}`).status() == 400
-    expect ani.get("/districts").json_at("items") == `[{"name":"tebet"}]`
-  })
-}
-
-// ## Offers
-
-test "volunteers record, correct and remove offers, and riders only read them" {
-  with_rider(ani => {
-    vera = add_account("vera", "volunteer")
-    path = "/offers/{vera.post("/offers", draft_of(lunch())).int_at("id")}"
-    corrected = draft_of(each_order(1, 3500, name: "Lunch"))
-    expect ani.post("/offers", corrected).status() == 403
-    expect ani.put(path, corrected).status() == 403 and ani.delete(path).status() == 403
-
-    expect vera.put(path, corrected).status() == 204
-    expect ani.get(path).int_at("terms.per_order.0.amount") == 3500
-    expect ani.get(path).text_at("starts_at") == "2027-01-04T11:00:00+07:00"
-    expect ani.get("/offers?from=2027-01-04&district=tebet").int_at("items.size") == 1
-    expect ani.get("/offers?from=2027-01-04&district=menteng").int_at("items.size") == 0
-    expect ani.get("/offers?from=2027-01-05").int_at("items.size") == 0
-
-    expect vera.delete(path).status() == 204 and ani.get(path).status() == 404
-  })
-}
-
-test "a change of terms comes after the earlier ones, and keeps them" {
-  with_rider(ani => {
-    id = enter_offer(lunch())
-    change = offers.Terms.per_order([PerOrder { from: at(12), amount: 5000 }])
-    expect post_terms(ani, id, change).status() == 403
-    expect post_terms(admin(), id, change).status() == 204
-    expect post_terms(admin(), id, change).status() == 400
-    expect post_terms(admin(), id, :streak([needs(3, at(12, 30))])).status() == 400
-
-    expect ani.get("/offers/{id}").int_at("terms.per_order.0.amount") == 3000
-    expect ani.get("/offers/{id}").int_at("terms.per_order.1.amount") == 5000
-  })
-}
-
-// The other tests send what the program's own types write, so they wouldn't notice a renamed field.
-test "each kind of terms is read as README.md writes it, with or without its optional fields" {
-  with_rider(ani => {
-    for (kind, sent, defaults) in [
-      ("per_order", "", ""),
-      ("guarantee", `,"min_online_minutes":30`, `,"min_working_minutes":0,"min_deliveries":0`),
-      ("guarantee", `,"min_online_minutes":30,"min_working_minutes":20,"min_deliveries":2`, ""),
-      ("streak", `,"deliveries":3`, ""),
-      ("streak", `,"deliveries":3,"max_gap_minutes":15`, ""),
-    ] {
-      start = "\{\"{kind}\":" + `[{"from":"2027-01-04T11:00:00+07:00","amount":3000` + sent
-      body =
-        `{"name":"A","districts":[],"ends_at":"2027-01-04T13:00:00+07:00","terms":` + start + "}]}}"
-      path = "/offers/{admin().post("/offers", body).int_at("id")}"
-      expect ani.get(path).json_at("terms") == start + defaults + "}]}"
-      expect admin().delete(path).status() == 204
-    }
-  })
-}
-
-test "an offer with a fraction of a rupiah, an unknown district or no time is refused" {
-  with_rider(_ => {
-    for (good, bad) in [("3000", "3000.5"), ("3000", "0"), ("tebet", "tebbet"), ("13:", "11:")] {
-      expect admin().post("/offers", draft_of(lunch()).replace(good, bad)).status() == 400
-    }
-  })
-}
-
-test "when two volunteers record one offer at once, it's kept once" {
-  with_rider(_ => {
-    volunteers = [add_account("vera", "volunteer"), add_account("wati", "volunteer")]
-    statuses = tasks.map_index(2, i => volunteers[i].post("/offers", draft_of(lunch())).status())
-    expect statuses.sorted() == [201, 409]
-
-    expect post_offer(citywide(Offer { ..lunch(), name: "LUNCH" })).text_at("code")
-      == "already_entered"
-    expect post_offer(Offer { ..lunch(), districts: ["menteng"] }).status() == 201
-  })
-}
-
-test "a group's offers fall within a week" {
-  with_rider(_ => {
-    _ = enter_offer(grouped(lunch()))
-    on_sunday = each_order(2, 3000, at(11, day: 10), at(13, day: 10), "Lunch")
-    expect post_offer(grouped(on_sunday)).status() == 201
-    next_monday = each_order(3, 3000, at(11, day: 11), at(13, day: 11), "Lunch")
-    expect post_offer(grouped(next_monday)).text_at("code") == "group_too_long"
-  })
-}
-
-test "a group isn't given a second spelling in another case" {
-  with_rider(ani => {
-    first = enter_offer(grouped(lunch(), "Peak"))
-    rain = Offer { ..lunch(), name: "Rain" }
-    refused = post_offer(grouped(rain, "peak"))
-    expect refused.status() == 409 and refused.text_at("code") == "group_in_another_case"
-    expect refused.text_at("error").contains("Peak")
-
-    second = enter_offer(grouped(rain, "Peak"))
-    expect put_offer(second, grouped(rain, "PEAK")).status() == 409
-    expect admin().delete("/offers/{second}").status() == 204
-    expect put_offer(first, grouped(lunch(), "PEAK")).status() == 204
-    expect ani.get("/offers/{first}").text_at("exclusive_group") == "PEAK"
-  })
-}
-
-// G1 to G4 each have a guarantee from 11:00 to 12:00.
-fn add_four_groups(districts: List<District> = []) {
-  for id in 1..=4 {
-    _ = enter_offer(grouped(Offer { ..each_hour(id, 40_000), districts }, "G{id}"))
-  }
-}
-
-fn expect_too_many(reply: Reply, groups: [Str]) {
-  expect reply.status() == 409 and reply.text_at("code") == "too_many_groups"
-  expect groups.all(group => reply.text_at("error").contains(group))
-}
-
-test "a fifth group with a guarantee can't have an offer at the same time and place" {
-  with_rider(_ => {
-    add_four_groups()
-    expect_too_many(post_offer(grouped(each_hour(5, 40_000), "G5")), ["G1", "G2", "G3", "G4", "G5"])
-    _ = enter_offer(citywide(each_hour(6, 40_000)))
-    _ = enter_offer(grouped(citywide(each_hour(7, 40_000, at(12), at(13))), "G5"))
-    by_a_minute = citywide(each_order(8, 3000, at(11, 59), at(12, 30)))
-    expect_too_many(post_offer(grouped(by_a_minute, "G5")), ["G5"])
-
-    _ = enter_offer(grouped(citywide(each_order(9, 3000, at(11), at(12))), "G6"))
-    evening = citywide(each_hour(10, 40_000, at(18), at(19)))
-    expect_too_many(post_offer(grouped(evening, "G6")), ["G6"])
-  })
-}
-
-test "a correction can't bring a fifth group into a district" {
-  with_rider(ani => {
-    add_four_groups(["tebet"])
-    fifth = grouped(each_hour(5, 40_000), "G5")
-    id = enter_offer(Offer { ..fifth, districts: ["menteng"] })
-    expect_too_many(put_offer(id, citywide(fifth)), ["G1", "G5"])
-    expect ani.get("/offers/{id}").json_at("districts") == `["menteng"]`
-  })
-}
-
-test "a group stops counting when a correction takes away its only guarantee" {
-  with_rider(_ => {
-    add_four_groups()
-    evening = enter_offer(grouped(citywide(each_hour(5, 40_000, at(18), at(19))), "G5"))
-    corrected = grouped(citywide(each_order(5, 3000, at(11), at(12))), "G5")
-    expect put_offer(evening, corrected).status() == 204
-
-    // G4 keeps an offer at that hour, but its guarantee moves to G6.
-    _ = enter_offer(grouped(citywide(each_order(6, 3000, at(11), at(12))), "G4"))
-    expect put_offer(4, grouped(citywide(each_hour(4, 40_000)), "G6")).status() == 204
-  })
-}
-
-test "groups that were saved over the limit can be corrected and removed, but not joined" {
-  with_rider(ani => {
-    add_four_groups()
-    id = enter_offer(citywide(each_hour(5, 40_000)))
-    expect is_saved("update offer set exclusive_group = 'G5' where id = {id}")
-    _ = enter_order(ani, "A", at(11), at(11, 40))
-    expect ani.get(monday_statement).int_at("expected") == 40_000
-
-    expect put_offer(id, grouped(citywide(each_hour(5, 45_000)), "G5")).status() == 204
-    expect_too_many(post_offer(grouped(citywide(each_hour(6, 40_000)), "G6")), ["G5", "G6"])
-    expect admin().delete("/offers/{id}").status() == 204
-  })
-}
-
-test "two volunteers at once can't both add the fourth group" {
-  with_rider(_ => {
-    add_four_groups()
-    expect admin().delete("/offers/4").status() == 204
-    _ = enter_offer(grouped(citywide(each_order(5, 3000, at(11), at(12))), "G6"))
-    drafts = [
-      grouped(citywide(each_hour(6, 40_000)), "G5"),
-      grouped(citywide(each_hour(7, 40_000, at(18), at(19))), "G6"),
-    ]
-    expect tasks.map(drafts, draft => post_offer(draft).status()).sorted() == [201, 409]
-  })
-}
-
-const crowd_names: List<Text> = ["G1", "G2", "G3", "G4", "G5", "G6", "G7"]
-
-// It runs between 11:59 and 15:01. Some overlap others by just a minute.
-fn some_crowding_offer(edit rng: Rng, id: Int) -> Offer {
-  hour = 12 + rng.below(3)
-  (start, end) = (at(hour), at(hour + 1 + rng.below(15 - hour)))
-  (from, to) = (at(hour, rng.below(3) - 1), at(hour + 1, rng.below(3) - 1))
-  made = match rng.below(4) {
-    0 => offer(id, :per_order([PerOrder { from, amount: 1 }]), to)
-    1 => offer(id, :streak([Streak { from, amount: 1, deliveries: 2 }]), to)
-    else =>
-      offer(id, :guarantee([Guarantee { from: start, amount: 1, min_online_minutes: 1 }]), end)
-  }
-
-  Offer {
-    ..made,
-    districts: weeks.districts[..2].filter(_ => rng.below(2) == 0),
-    exclusive_group: if rng.below(10) == 0 { none } else { crowd_names[rng.below(7)] },
-  }
-}
-
-// The first offers are saved as they might have been before there was a limit. Senen isn't listed,
-// but may be one day.
-test "an offer is refused just if it brings a group to where there are then over four" (seed: u32) {
-  set_time_limit(5m)
-  var rng = random.new(seed)
-  var saved = List.filled_by(6 + rng.below(10), i => some_crowding_offer(edit rng, i + 1))
-  with_rider(_ => {
-    for offer in saved {
-      _ = enter_offer(Offer { ..offer, exclusive_group: none })
-      expect is_saved(
-        "update offer set exclusive_group = {offer.exclusive_group} where id = {offer.id}"
-      )
-    }
-
-    for step in 0..25 {
-      var drafted = some_crowding_offer(edit rng, 100 + step)
-      picked = copy saved.get(rng.below(2 * saved.size + 1))
-      others = saved.filter(offer => offer.id != picked?.id)
-      if picked is some(old_offer) and rng.below(4) == 0 {
-        expect admin().delete("/offers/{old_offer.id}").status() == 204
-        saved = others
-        continue
-      }
-
-      if picked is some(old_offer) and rng.below(2) == 0 {
-        drafted.exclusive_group = old_offer.exclusive_group
-      }
-
-      reply = if picked is some(old_offer) {
-        put_offer(old_offer.id, drafted)
-      } else {
-        post_offer(drafted)
-      }
-
-      crowds = model.crowds(
-        saved,
-        others + [drafted],
-        ["tebet", "menteng", "senen"],
-        at(11, 59),
-        at(15, 1),
-      )
-      if crowds.is_empty() {
-        expect reply.status() == if picked is none { 201 } else { 204 }
-        saved = others + [Offer { ..drafted, id: picked?.id else reply.int_at("id") }]
-      } else {
-        expect_too_many(reply, [])
-        expect crowds.has(Set.of(crowd_names.filter(name => reply.text_at("error").contains(name))))
-      }
-    }
-  })
-}
-
-// ## Orders and online periods
-
-fn enter_order(
-  rider: TestClient,
-  reference: Str,
-  from: Minute,
-  to: Minute,
-  district: Str = "tebet",
-  fare: Int = 10_000,
-  outcome: Str? = none,
-) -> Reply {
-  var body = json.object()
-    .put("reference", reference)
-    .put("district", district)
-    .put("accepted_at", from)
-    .put("ended_at", to)
-    .put("fare", fare)
-  if outcome is some(name) { body = body.put("outcome", name) }
-  rider.post("/orders", body.finish())
-}
-
-fn go_online(rider: TestClient, from: Minute, to: Minute, district: Str = "tebet") -> Reply {
-  body = json.object().put("district", district).put("starts_at", from).put("ends_at", to)
-  rider.post("/online-periods", body.finish())
-}
-
-test "an order is listed under the day it was accepted, for its rider alone" {
-  with_rider(ani => {
-    id = enter_order(ani, "A", at(23, 50), at(0, 20, day: 5)).int_at("id")
-    expect ani.get("/orders?from=2027-01-04").text_at("items.0.outcome") == "delivered"
-    expect ani.get("/orders?from=2027-01-05").int_at("items.size") == 0
-    expect admin().get("/orders?from=2027-01-04").int_at("items.size") == 0
-    expect admin().delete("/orders/{id}").status() == 404
-    expect ani.delete("/orders/{id}").status() == 204
-    expect ani.get("/orders?from=2027-01-04").int_at("items.size") == 0
-  })
-}
-
-test "an order that's entered twice at once is kept once" {
-  with_rider(ani => {
-    statuses = tasks.map_index(2, _ => enter_order(ani, "A", at(11), at(11, 20)).status())
-    expect statuses.sorted() == [201, 409]
-    expect enter_order(add_account("budi"), "A", at(11), at(11, 20)).status() == 201
-  })
-}
-
-test "an order isn't entered again in another case" {
-  with_rider(ani => {
-    _ = enter_order(ani, "A1", at(11), at(11, 20))
-    refused = enter_order(ani, "a1", at(11), at(11, 20))
-    expect refused.status() == 409 and refused.text_at("code") == "already_entered"
-
-    listed = ani.get("/orders?from=2027-01-04")
-    expect listed.int_at("items.size") == 1 and listed.text_at("items.0.reference") == "A1"
-    expect enter_order(add_account("budi"), "a1", at(11), at(11, 20)).status() == 201
-  })
-}
-
-test "no kind of space at either end makes a second order, offer or group" {
-  with_rider(ani => {
-    _ = enter_order(ani, "A", at(11), at(11, 20))
-    _ = enter_offer(grouped(lunch()))
-    rival = draft_of(grouped(Offer { ..lunch(), name: "Rain" }))
-    for space in [" ", "\u{a0}", "\u{202f}", "\u{3000}"] {
-      for (before, after) in [(space, ""), ("", space)] {
-        expect enter_order(ani, "{before}A{after}", at(11), at(11, 20)).status() == 400
-        for body in [
-          draft_of(lunch()).replace("Lunch", "{before}Lunch{after}"),
-          rival.replace("peak", "{before}peak{after}"),
-        ] {
-          expect admin().post("/offers", body).status() == 400
-        }
-      }
-    }
-
-    expect ani.get(monday_statement).int_at("expected") == 13_000
-  })
-}
-
-test "impossible times and unknown districts are refused" {
-  with_rider(ani => {
-    for (from, to, district) in [
-      (at(11), at(10, 59), "tebet"),
-      (at(11), at(11, 1, day: 5), "tebet"),
-      (at(11), at(11, 20), "tebbet"),
-    ] {
-      expect enter_order(ani, "A", from, to, district).status() == 400
-      expect go_online(ani, from, to, district).status() == 400
-    }
-
-    expect go_online(ani, at(11), at(11)).status() == 400
-    expect ani.get("/orders?from=2027-01-05&to=2027-01-04").status() == 400
-    expect ani.get("/orders?from=0000-01-01&to=9999-12-31").status() == 400
-  })
-}
-
-test "a rider isn't online in two districts at once" {
-  with_rider(ani => {
-    names = ["tebet", "menteng"]
-    statuses = tasks.map_index(2, i => go_online(ani, at(11), at(12), names[i]).status())
-    expect statuses.sorted() == [201, 409]
-
-    kept = ani.get("/online-periods?from=2027-01-04")
-    expect go_online(ani, at(11, 30), at(12), kept.text_at("items.0.district")).status() == 201
-    expect ani.delete("/online-periods/{kept.int_at("items.0.id")}").status() == 204
-    expect go_online(ani, at(11), at(11, 30), "tebet").status() == 201
-    expect go_online(ani, at(12), at(13), "menteng").status() == 201
-  })
-}
-
-// ## Payouts
-
-fn enter_payout(
-  rider: TestClient,
-  amount: Int,
-  day: Date = monday,
-  last_day: Date? = none,
-  order_id: Int? = none,
-  offer_id: Int? = none,
-  fares: Bool? = none,
-) -> Reply {
-  var body = json.object().put("day", day).put("amount", amount)
-  if last_day is some(date) { body = body.put("last_day", date) }
-  if order_id is some(id) { body = body.put("order_id", id) }
-  if offer_id is some(id) { body = body.put("offer_id", id) }
-  if fares is some(is_for_fares) { body = body.put("fares", is_for_fares) }
-  rider.post("/payouts", body.finish())
-}
+with main
 
 test "a payout may name one of that day's own orders, or an offer" {
   with_rider(ani => {
     (own, offer) = (enter_order(ani, "A", at(11), at(11, 20)).int_at("id"), enter_offer(lunch()))
     tuesdays = enter_order(ani, "B", at(0, day: 5), at(0, 20, day: 5)).int_at("id")
-    anothers = enter_order(add_account("budi"), "C", at(11), at(11, 20)).int_at("id")
+    anothers = enter_order(sign_up("budi"), "C", at(11), at(11, 20)).int_at("id")
     expect enter_payout(ani, 0).status() == 400
     expect enter_payout(ani, 500, order_id: own, offer_id: offer).status() == 400
     expect enter_payout(ani, 500, order_id: tuesdays).status() == 400
@@ -547,16 +68,12 @@ test "a retry doesn't enter a payout twice, even if a reply is lost" {
   })
 }
 
-// ## Statements
-
-const monday_statement: Str = "/statement?from=2027-01-04"
-
 test "a statement has the rider's own fares and time, including what began the day before" {
   with_rider(ani => {
     _ = enter_order(ani, "A", at(23, 50, day: 3), at(0, 20))
     _ = enter_order(ani, "B", at(0, 10), at(0, 30))
     _ = go_online(ani, at(20, day: 3), at(1))
-    _ = enter_order(add_account("budi"), "C", at(11), at(11, 20))
+    _ = enter_order(sign_up("budi"), "C", at(11), at(11, 20))
 
     reply = ani.get(monday_statement)
     expect reply.int_at("days.0.working_minutes") == 30
@@ -564,32 +81,6 @@ test "a statement has the rider's own fares and time, including what began the d
     expect reply.int_at("expected") == 10_000
     expect ani.get("/statement?from=2027-01-01&to=2027-01-31").int_at("expected") == 20_000
     expect ani.get("/statement?from=2027-01-01&to=2027-02-01").status() == 400
-  })
-}
-
-fn some_casing(edit rng: Rng, name: Str) -> Text {
-  name.chars.map(c => if rng.below(2) == 0 { "{c}" } else { "{c}".upper_ascii() }).join("")
-}
-
-// Several people enter the same records at once. A volunteer whose group is refused tries again
-// with the spelling that's saved.
-test "however names are capitalized, the same work is paid once" (seed: u32) {
-  var rng = random.new(seed)
-  references = List.filled_by(3, _ => some_casing(edit rng, "ab-1"))
-  drafts = List.filled_by(4, i => {
-    (name, amount) = [("lunch", 3000), ("rain", 4000)][i % 2]
-    made = each_order(i, amount, name: some_casing(edit rng, name))
-    grouped(made, some_casing(edit rng, "peak"))
-  })
-
-  with_rider(ani => {
-    _ = tasks.map(references, reference => enter_order(ani, reference, at(11), at(11, 20)).status())
-    _ = tasks.map(drafts, draft => post_offer(draft).status())
-
-    saved = ani.get("/offers?from=2027-01-04").text_at("items.0.exclusive_group")
-    for draft in drafts { _ = post_offer(grouped(draft, saved)) }
-
-    expect ani.get(monday_statement).int_at("expected") == 14_000
   })
 }
 
@@ -822,8 +313,6 @@ test "a near miss is the same even if groups link its earlier orders to the week
   expect_same_for_any_dates(week, edit rng)
 }
 
-// ## Query names
-
 fn expect_refused_name(reply: Reply, name: Str) {
   expect reply.status() == 400 and reply.text_at("error").contains("\"{name}\"")
 }
@@ -885,8 +374,6 @@ test "a query is answered just if its route takes each of its names" (seed: u32)
     }
   })
 }
-
-// ## A day's districts
 
 // Each item's name, deliveries, fares and working minutes, for one of a statement's days.
 fn districts_in(reply: Reply, day_index: Int = 0) -> List<Text> {
@@ -975,8 +462,6 @@ test "a minute with orders of two districts goes to the one that was accepted fi
   })
 }
 
-// ## Pay periods
-
 test "a period and its days are the same whichever dates are asked for" (seed: u32) {
   set_time_limit(5m)
   var rng = random.new(seed)
@@ -1051,7 +536,7 @@ test "a rider's different periods share no day, and each payout is listed once" 
       refused = enter_payout(ani, 500, january(day), january(last_day))
       expect refused.status() == 409 and refused.text_at("code") == "pay_periods_overlap"
       expect refused.text_at("error").contains("2027-01-04 to 2027-01-10")
-      expect enter_payout(add_account("budi{day}"), 500, january(day), january(last_day)).status()
+      expect enter_payout(sign_up("budi{day}"), 500, january(day), january(last_day)).status()
         == 201
     }
 
@@ -1094,26 +579,15 @@ test "a period's payout counts toward the quota of its first day alone" {
   })
 }
 
-// The migrations of an older database, up to the first one whose SQL has `words`. The server runs
-// that one and the rest when it starts.
-fn steps_before(words: Str) -> List<db.Step> {
-  steps = database.Migrations.steps
-  first = steps.find_where(step => step.statement().with_placeholders().contains(words))
-    else panic("no migration has those words")
-  copy steps[..first]
-}
-
 test "a payout that was saved before there were periods is for its one day" {
   rows: List<Sql> = ["insert into payout (rider_id, day, amount) values (1, '2027-01-04', 700)"]
-  test_db.run(main, steps_before("add column fares"), inserts: rows, () => {
+  with_saved_rows(rows, before: "add column fares", () => {
     reply = admin().get(monday_statement)
     expect reply.int_at("overpaid") == 700 and reply.json_at("pay_periods") == "[]"
     expect admin().get("/payouts?from=2027-01-04").json_at("items")
       == `[{"id":1,"day":"2027-01-04","amount":700,"fares":false}]`
   })
 }
-
-// ## Limits and access
 
 test "the first and the last day that are allowed have statements" {
   with_rider(ani => {
@@ -1148,19 +622,11 @@ test "periods and payouts have a quota too, for each rider" {
       select 2, '2027-01-04', 1 from generate_series(1, 499)
       """)
 
-    for (rider, status) in [(ani, 201), (ani, 409), (add_account("budi"), 201)] {
+    for (rider, status) in [(ani, 201), (ani, 409), (sign_up("budi"), 201)] {
       expect go_online(rider, at(23, 59), at(0, 10, day: 5)).status() == status
       expect enter_payout(rider, 500).status() == status
     }
   })
-}
-
-fn is_saved(write: sql.Statement) -> Bool {
-  with db.Pool = db.new_pool(), db.Db = test_db.of_scene() {
-    db.transaction(tx => tx.execute(write)) catch _ { return false }
-  }
-
-  true
 }
 
 // The proofs of a rider's minutes rely on the limit of a day. Each pair differs only in its fault.
@@ -1183,45 +649,6 @@ test "the database refuses work of over a day, and a payout for another rider's 
   })
 }
 
-// An account has one column for a token, and the first admin's is a setting.
-test "the database lets no account have a second token" {
-  with_rider(_ => {
-    for id in [1, 2] {
-      expect is_saved("update account set token_hash = 'hash' where id = {id}") == (id == 2)
-    }
-  })
-}
-
-test "an order that was saved with a no-break space can still be read" {
-  with_rider(ani => {
-    _ = enter_order(ani, "A", at(11), at(11, 20))
-    expect is_saved("update delivery_order set reference = reference || chr(160) where id = 1")
-    expect ani.get(monday_statement).int_at("expected") == 10_000
-  })
-}
-
-test "names that were saved in two cases give the same total, and can be removed" {
-  rows: List<Sql> = [
-    """
-      insert into district values ('tebet');
-      insert into offer (name, districts, exclusive_group, starts_at, ends_at, terms)
-      select name, '\{}', name, '2027-01-04T11:00+07', '2027-01-04T13:00+07',
-        '\{"per_order":[\{"from":"2027-01-04T11:00:00+07:00","amount":3000}]}'
-      from unnest(array['Peak', 'peak']) name;
-      insert into delivery_order (rider_id, reference, district, accepted_at, ended_at, outcome, fare)
-      select 1, reference, 'tebet', '2027-01-04T11:00+07', '2027-01-04T11:20+07', 'delivered', 10000
-      from unnest(array['A1', 'a1']) reference
-      """,
-  ]
-
-  test_db.run(main, steps_before("offer_by_lower_group"), inserts: rows, () => {
-    expect admin().get(monday_statement).int_at("expected") == 32_000
-    expect admin().delete("/orders/2").status() == 204
-      and admin().delete("/offers/2").status() == 204
-    expect admin().get(monday_statement).int_at("expected") == 13_000
-  })
-}
-
 fn with_lunch_offer(scene: fn()) {
   with_rider(_ => {
     _ = enter_offer(lunch())
@@ -1230,7 +657,7 @@ fn with_lunch_offer(scene: fn()) {
 }
 
 fn set_up_rider(name: Str) -> Customer {
-  rider = add_account(name)
+  rider = sign_up(name)
   offer = rider.get("/offers?from=2027-01-04").int_at("items.0.id")
   order = enter_order(rider, "{name} first", at(11), at(11, 20)).int_at("id")
   _ = enter_order(rider, "{name} second", at(11, 30), at(11, 50))
@@ -1254,7 +681,7 @@ test "each route keeps riders apart" {
     :shared("/districts"),
     :shared("/offers/*"),
     :shared_input("POST /payouts", "offer_id"),
-    :untested("/accounts/*"),  // Only an admin can call these, as the first test checks.
+    :untested("/accounts/*"),  // Only an admin can call these, as accounts.tests checks.
   ])
 }
 
@@ -1278,7 +705,7 @@ fn enter_shift(
 test "neither another rider nor an admin can tell what a rider has entered" {
   set_time_limit(10m)
   two_worlds.run(with_lunch_offer, worlds => {
-    (dewi, budi) = (add_account("dewi"), add_account("budi"))
+    (dewi, budi) = (sign_up("dewi"), sign_up("budi"))
     _ = worlds.secretly_either(
       owner: dewi,
       outsiders: [budi, admin()],

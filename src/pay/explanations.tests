@@ -4,11 +4,14 @@ import time { Date }
 import ./nights { some_offer, some_order }
 import ./offers { Offer, Streak }
 import ./records { Order }
-import ./samples { at, monday, offer, order }
+import ./samples { at, citywide, each_order, monday, needs, offer, order }
 import ./statement { draw_up, misses }
 import ./streaks { three_in_a_row }
 import ./times
 import ./work { Work }
+import ../main { with_rider }
+import ../requests { enter_offer, enter_order, monday_statement }
+import ../statement_routes { expect_same_alone }
 
 // The drawn orders' references that it has, each once.
 pub fn orders_named(explanation: Str) -> List<Text> {
@@ -83,4 +86,51 @@ test "explanations tell the same times wherever midnight falls" (seed: u32) {
       orders.map(made => made.moved(delay)),
     ) == times_told(published, orders).map(time => time + delay)
   }
+}
+
+// ## Through the server
+
+test "a better rate at midnight is explained with the next day's date" with main {
+  with_rider(ani => {
+    _ = enter_offer(citywide(each_order(1, 3000, at(23), at(24), "Night")))
+    second = enter_offer(citywide(each_order(2, 4000, at(24), at(25), "Night")))
+    _ = enter_order(ani, "A", at(23, 55), at(0, 20, day: 5))
+    _ = enter_order(ani, "B", at(0, 5, day: 5), at(0, 30, day: 5))
+
+    reply = ani.get("{monday_statement}&to=2027-01-05")
+    expect [0, 1].map(i => reply.int_at("days.{i}.near_misses.size")) == [1, 0]
+    expect reply.int_at("days.0.near_misses.0.offer_id") == second
+    expect reply.text_at("days.0.near_misses.0.reason") == "too_early"
+    expect reply.int_at("days.0.near_misses.0.amount") == 1000
+    expect reply.text_at("days.0.near_misses.0.explanation")
+      == "Accepted at 23:55, 5 minutes too early. At 00:00 on 2027-01-05 the rate was Rp 4,000 an "
+        + "order instead of Rp 3,000, with more from Night."
+    expect_same_alone(ani, 4, 5)
+  })
+}
+
+test "a streak that runs for a week is explained with the dates of other days" with main {
+  with_rider(ani => {
+    week = offer(1, :streak([needs(3, at(0), amount: 50_000)]), at(0, day: 11))
+    _ = enter_offer(citywide(Offer { ..week, name: "Week" }))
+    for time in [
+      at(15),
+      at(13, 20, day: 5),
+      at(11, 40, day: 6),
+      at(10, day: 7),
+      at(8, 20, day: 8),
+    ] {
+      _ = enter_order(ani, "{time}", time, time)
+    }
+
+    reply = ani.get("/statement?from=2027-01-06&to=2027-01-08")
+    earned = "3 deliveries in a row, accepted from 15:00 on 2027-01-04 to 11:40, earned Rp 50,000."
+    expect reply.text_at("days.0.bonuses.0.explanation") == earned
+    expect reply.text_at("days.0.missing_payments.1.explanation") == "Week: {earned}"
+    expect reply.text_at("days.2.near_misses.0.reason") == "one_delivery_short"
+    expect reply.int_at("days.2.near_misses.0.amount") == 50_000
+    expect reply.text_at("days.2.near_misses.0.explanation")
+      .ends_with("the offer ended at 00:00 on 2027-01-11.")
+    expect_same_alone(ani, 4, 11)
+  })
 }

@@ -9,7 +9,7 @@ import os
 import time
 from concurrent.futures import ThreadPoolExecutor
 
-from service import ADMIN, at, call, date, server
+from service import ADMIN, add_rider, at, call, date, server
 
 FULL_DAYS = int(os.environ.get("FULL_DAYS", 1))
 DISTRICTS = int(os.environ.get("DISTRICTS", 2))
@@ -89,8 +89,7 @@ def read_month(rider, title):
 with server():
     for district in range(DISTRICTS):
         call(ADMIN, "POST", "/districts", {"name": f"d{district}"})
-    account = call(ADMIN, "POST", "/accounts", {"name": "Ani", "role": "rider"})
-    rider = call(ADMIN, "POST", f"/accounts/{account['id']}/token")["token"]
+    rider = add_rider()
     enter_days(rider, range(31))
 
 with server():

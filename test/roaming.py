@@ -8,7 +8,7 @@ slow/largest.sh says.
 import os
 import time
 
-from service import ADMIN, at, call, date, server
+from service import ADMIN, add_rider, at, call, date, server
 
 DAYS = int(os.environ.get("DAYS", 1))
 
@@ -29,8 +29,7 @@ with server():
     for day in range(2):
         for i in range(500):
             call(ADMIN, "POST", "/districts", {"name": district(day, i)})
-    account = call(ADMIN, "POST", "/accounts", {"name": "Ani", "role": "rider"})
-    rider = call(ADMIN, "POST", f"/accounts/{account['id']}/token")["token"]
+    rider = add_rider()
     for day in range(-1, DAYS):
         for i in range(500):
             call(rider, "POST", "/orders", {

@@ -27,6 +27,12 @@ def call(token, method, path, body=None):
     return reply
 
 
+def add_rider():
+    """Returns her token."""
+    account = call(ADMIN, "POST", "/accounts", {"name": "Ani", "role": "rider"})
+    return call(ADMIN, "POST", f"/accounts/{account['id']}/token")["token"]
+
+
 @contextmanager
 def server():
     process = subprocess.Popen([os.environ["PROGRAM"]], env={**os.environ, "ADMIN_TOKEN": ADMIN})

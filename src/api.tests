@@ -1,5 +1,6 @@
 import random { Rng }
 import tasks
+import time { Date }
 import server/scenarios { Reply }
 import ./main { is_saved, sign_up, with_rider }
 import ./requests { enter_offer, enter_order, enter_payout, go_online, lunch }
@@ -14,6 +15,22 @@ test "the first and the last day that are allowed have statements" {
   with_rider(ani => {
     for date in ["2000-01-01", "2099-12-31"] {
       expect ani.get("/statement?from={date}").int_at("expected") == 0
+    }
+  })
+}
+
+test "a payout's days have the same limits as a query's" {
+  (first, last) = (Date { year: 2000, month: 1, day: 1 }, Date { year: 2099, month: 12, day: 31 })
+  with_rider(ani => {
+    for day in [first, last] { expect enter_payout(ani, 500, day).status() == 201 }
+
+    for refused in [
+      enter_payout(ani, 500, Date { ..last, year: 1999 }),
+      enter_payout(ani, 500, Date { ..first, year: 2100 }),
+      enter_payout(ani, 500, last, Date { ..first, year: 2100 }),
+    ] {
+      expect refused.status() == 400
+      expect refused.text_at("error") == "Dates must be from 2000 to 2099."
     }
   })
 }
@@ -36,6 +53,15 @@ test "a mistyped query name is refused, and named" {
     for name in ["Lunch", "Rain"] { _ = enter_offer(Offer { ..lunch(), name }) }
     list = "/offers?from=2027-01-04&to=2027-01-10&district=tebet&limit=1"
     expect ani.get("{list}&after={ani.get(list).text_at("next")}").text_at("items.0.name") == "Rain"
+  })
+}
+
+test "each unknown name is listed, but only where dates are taken" {
+  with_rider(ani => {
+    refused = ani.get("/statement?from=2027-01-04&too=2027-01-10&limit=5")
+    expect refused.status() == 400 and refused.text_at("code") == "unknown_query_name"
+    expect refused.text_at("error") == `This route's query doesn't take "too", "limit".`
+    expect ani.get("/districts?too=1").status() == 200
   })
 }
 

@@ -43,6 +43,26 @@ test "a group's offers fall within a week" {
   })
 }
 
+test "an offer with several faults is refused for the one that's checked first" {
+  with_rider(_ => {
+    _ = enter_offer(grouped(lunch(), "Peak"))
+    in_march = each_order(1, 3000, at(24 * 56 + 11), at(24 * 56 + 13), "Lunch")
+    for (draft, status, code) in [
+      (
+        grouped(Offer { ..lunch(), districts: ["tebet", "nowhere"] }, "peak"),
+        400,
+        "unknown_district",
+      ),
+      (grouped(lunch(), "peak"), 409, "already_entered"),
+      (grouped(in_march, "peak"), 409, "group_in_another_case"),
+      (grouped(in_march, "Peak"), 409, "group_too_long"),
+    ] {
+      refused = post_offer(draft)
+      expect refused.status() == status and refused.text_at("code") == code
+    }
+  })
+}
+
 // ## The limit of four groups
 
 // G1 to G4 each have a guarantee from 11:00 to 12:00.

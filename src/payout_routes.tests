@@ -111,6 +111,26 @@ test "a payslip's lines are checked, and follow a correction to the offers" {
   })
 }
 
+fn only_line(rider: TestClient) -> List<Int> {
+  reply = rider.get(monday_statement)
+  expect reply.int_at("pay_periods.0.lines.size") == 1
+  ["expected", "named", "missing"].map(name => reply.int_at("pay_periods.0.lines.0.{name}"))
+}
+
+test "a payout for an order counts in the line for fares, until that order is removed" {
+  with_rider(ani => {
+    first = enter_order(ani, "A", at(11), at(11, 20)).int_at("id")
+    _ = enter_order(ani, "B", at(12), at(12, 20))
+    _ = enter_payout(ani, 10_000, order_id: first)
+    _ = enter_payout(ani, 4000, monday, january(10), fares: true)
+    expect only_line(ani) == [20_000, 14_000, 6000]
+
+    expect ani.delete("/orders/{first}").status() == 204
+    expect only_line(ani) == [10_000, 4000, 0]
+    expect ani.get("/statement?from=2027-01-10").int_at("days.0.overpaid") == 4000
+  })
+}
+
 test "a period has at most 16 days, and its payouts name no order" {
   with_rider(ani => {
     _ = enter_order(ani, "A", at(12), at(12, 20))
@@ -160,6 +180,17 @@ test "a rider's different periods share no day, and each payout is listed once" 
     }
 
     expect enter_payout(ani, 500, january(5), january(6)).status() == 201
+  })
+}
+
+test "a period that overlaps several is told of the earliest, whichever was entered first" {
+  with_rider(ani => {
+    for day in [11, 4] { _ = enter_payout(ani, 500, january(day), january(day + 6)) }
+
+    refused = enter_payout(ani, 500, january(9), january(12))
+    expect refused.status() == 409 and refused.text_at("code") == "pay_periods_overlap"
+    expect refused.text_at("error")
+      == `That shares a day with your pay period "2027-01-04 to 2027-01-10".`
   })
 }
 

@@ -17,6 +17,16 @@ test "an order is listed under the day it was accepted, for its rider alone" {
   })
 }
 
+test "an online period is listed under each day in which it has a minute" {
+  with_rider(ani => {
+    ids = [at(24), at(24, 1)].map(end => go_online(ani, at(23), end).int_at("id"))
+    expect ani.get("/online-periods?from=2027-01-04").int_at("items.size") == 2
+
+    tuesdays = ani.get("/online-periods?from=2027-01-05")
+    expect tuesdays.int_at("items.size") == 1 and tuesdays.int_at("items.0.id") == ids[1]
+  })
+}
+
 test "an order that's entered twice at once is kept once" {
   with_rider(ani => {
     statuses = tasks.map_index(2, _ => enter_order(ani, "A", at(11), at(11, 20)).status())

@@ -1,7 +1,8 @@
 import random
 import ./nights { Night, expect_plain_misses, some_contested_night }
 import ./samples { at, citywide, each_hour, each_order, grouped, needs, offer, online, order }
-import ./statement { Day, draw_up, misses, on_monday }
+import ./statement { Day, draw_up, misses, on_monday, told }
+import ./streaks { lettered }
 
 fn with_noon_order(published: [Offer]) -> Day { on_monday([order(at(12, 5), 40)], [], published) }
 
@@ -58,6 +59,24 @@ test "a streak's near miss allows for what its orders were paid on another day" 
     expect draw_up([at(24).date()], published, done).days[0].near_misses.map(miss => miss.amount)
       == left
   }
+}
+
+test "two offers of one name are named once, in a near miss or a bonus that's set aside" {
+  published = [
+    offer(1, :streak([needs(3, amount: 8000)]), at(16)),
+    each_order(2, 3000, at(11), at(12), "Hourly"),
+    each_order(3, 3000, at(12), at(13), "Hourly"),
+  ].map(made => grouped(made))
+
+  short = on_monday(lettered([1140, 1220]), [], published)
+  expect told(short) == ["one_delivery_short 2000 AB"]
+  expect misses(short)[0].ends_with("less the Rp 6,000 from Hourly that it can't be combined with.")
+
+  beaten = on_monday(lettered([1140, 1220, 1240]), [], published)
+  expect beaten.expected == 39_000 and beaten.set_aside.map(aside => aside.offer_id) == [1]
+  expect beaten.set_aside[0].explanation.ends_with(
+    "It can't be combined with Hourly, and choosing it wouldn't pay more."
+  )
 }
 
 test "near misses among groups that would top up one hour agree with the plain version" (

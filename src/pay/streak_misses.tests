@@ -76,6 +76,13 @@ test "a break only costs a streak that the later orders' own terms would have pa
     ]
 }
 
+test "the minutes of an order that's left out aren't a wait" {
+  orders = with_third(lettered([1100, 1120, 1140, 1200, 1220]), :cancelled_by_rider)
+  day = with_streak(orders, [needs(4, max_gap_minutes: 5)])
+  expect told(day) == ["streak_broken 20000 AB"]
+  expect misses(day)[0].ends_with("Without that one break, you'd have completed another streak.")
+}
+
 test "a rider is told of the one order that had to count" {
   five = lettered([1100, 1120, 1140, 1200, 1220])
   for (orders, ending) in [
@@ -148,6 +155,18 @@ test "a rider is told of terms that would have allowed her wait" {
   expect told(with_streak(lettered([1030, 1055, 1149, 1225]), versions)) == []
   expect told(with_streak(lettered([1030, 1055, 1158, 1225, 1245]), versions))
     == ["one_delivery_short 20000 CDE"]
+}
+
+test "a rider is told of terms that had allowed her wait until just before" {
+  versions = [needs(4, max_gap_minutes: 60), needs(4, at(12), 15)]
+  for third in [1205, 1209] {
+    day = with_streak(lettered([1050, 1115, third, 1230]), versions)
+    expect told(day) == ["too_late 20000 AB"]
+    expect misses(day)[0]
+      .ends_with("Order C ended that wait, but the terms that allowed it ended at 12:00.")
+  }
+
+  expect told(with_streak(lettered([1050, 1115, 1210, 1230]), versions)) == []
 }
 
 test "a wait that ended in a customer's cancellation can be blamed, but not one in the rider's own" {

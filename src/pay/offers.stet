@@ -33,6 +33,12 @@ pub data Streak is Json {
   max_gap_minutes: u16? = none,
 }
 
+// Returns the limit on waits, if a wait of so many minutes is over it.
+pub fn Streak.limit_broken_by(self, wait: Int) -> Int? {
+  allowed = try @max_gap_minutes
+  if wait > allowed { Int(allowed) } else { none }
+}
+
 pub trait Dated { start(self) -> Minute }
 
 pub PerOrder is Dated {

@@ -242,7 +242,7 @@ fn Attempt.ended_late(self) -> Cause? {
 }
 
 fn Attempt.waited_too_long(self, position: Int) -> Bool {
-  @terms_for(position).max_gap_minutes is some(allowed) and @work.waits[position] > allowed
+  @terms_for(position).limit_broken_by(@work.waits[position]) is not none
 }
 
 fn Attempt.is_break(self, order: Order) -> Bool {

@@ -15,7 +15,7 @@ fn Attempt.versions_near(self, position: Int) -> List<Nearby> {
   accepted_at = @work.orders[position].accepted_at
   offers.nearby(@versions, @offer.ends_at, accepted_at, narrow_minutes).filter_map(i => {
     terms = @versions[i]
-    if terms.max_gap_minutes is some(allowed) and @work.waits[position] > allowed { return none }
+    if terms.limit_broken_by(@work.waits[position]) is not none { return none }
 
     period = offers.period_of(@versions, i, @offer.ends_at)
     if accepted_at < period.start {

@@ -129,7 +129,7 @@ pub fn find_runs(offer: Offer, versions: [Streak], work: Work) -> List<Run> {
 
     order = work.orders[i]
     terms = terms_for(order, offer, versions)
-    if terms.max_gap_minutes is some(allowed) and work.waits[i] > allowed {
+    if terms.limit_broken_by(work.waits[i]) is some(allowed) {
       end_run(edit runs, edit deliveries, :waited(position: i, allowed: allowed))
     }
 

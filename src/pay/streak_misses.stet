@@ -1,5 +1,5 @@
 // Explains the streaks that a rider nearly completed.
-part streak_other_terms
+part streak_other_terms, streak_totals
 
 import time { Date }
 import ./awards { Miss, Reason, narrow_minutes }
@@ -8,14 +8,28 @@ import ./records { Order }
 import ./streaks { Run }
 import ./work { Work }
 
-// The deliveries between one break and the next, as positions in the rider's orders. `run` has
-// those that were left over after any completed streaks.
-data Stint { deliveries: List<Int>, run: Run }
+// An order that counts toward a streak, by its position in the rider's orders, and the terms that
+// judge it.
+data Delivery { position: Int, terms: Streak }
+
+// An order from before the offer is judged by its first terms, and one from after it by its last.
+fn terms_for(order: Order, versions: [Streak]) -> Streak {
+  begun = versions.partition_point(version => version.from <= order.accepted_at)
+  versions[max(begun - 1, 0)]
+}
+
+fn as_delivery(position: Int, versions: [Streak], work: Work) -> Delivery {
+  Delivery { position, terms: terms_for(work.orders[position], versions) }
+}
+
+// The deliveries between one break and the next. `run` has those that were left over after any
+// completed streaks.
+data Stint { deliveries: List<Delivery>, run: Run }
 
 fn find_stints(offer: Offer, versions: [Streak], work: Work) -> List<Stint> {
-  var stints = List<Stint>(), deliveries = List<Int>()
+  var stints = List<Stint>(), deliveries = List<Delivery>()
   for run in streaks.find_runs(offer, versions, work) {
-    deliveries.extend(run.deliveries)
+    for position in run.deliveries { deliveries.push(as_delivery(position, versions, work)) }
     if run.ending is not :completed {
       stints.push(Stint { deliveries: replace(edit deliveries, []), run })
     }
@@ -30,9 +44,9 @@ data Attempt {
   versions: [Streak],
   work: read Work,
   run: read Run,
-  since_break: [Int],   // The deliveries of its stint.
-  after_break: [Int]?,  // Those of the next, if the break between them may be blamed.
-  terms: Streak,        // Those of its last delivery.
+  since_break: [Delivery],   // The deliveries of its stint.
+  after_break: [Delivery]?,  // Those of the next, if the break between them may be blamed.
+  terms: Streak,             // Those of its last delivery.
   listed_on: Date,
 }
 
@@ -98,62 +112,14 @@ fn is_one_short(run: Run, offer: Offer, versions: [Streak], work: Work) -> Bool 
     and run.deliveries.size == run.terms(offer, versions, work).deliveries - 1
 }
 
-// What one change would have added to the offer's streaks, and the length of the last of them.
-data Added { amount: Int, deliveries: Int }
-
-fn Attempt.cause(self, reason: Reason, missed: Added, sequel: Str) -> Cause {
+fn Attempt.cause(self, reason: Reason, missed: Total, sequel: Str) -> Cause {
   progress = "You had {@run.deliveries.size} of the {@terms.deliveries} deliveries in a row"
   var explanation = "{progress}, and {sequel}."
-  if missed.deliveries != @terms.deliveries {
-    explanation.add(" The terms had changed, so it would have needed {missed.deliveries}.")
+  if missed.last_length != @terms.deliveries {
+    explanation.add(" The terms had changed, so it would have needed {missed.last_length}.")
   }
 
   Cause { amount: missed.amount, reason, explanation }
-}
-
-// An order from before the offer is judged by its first terms, and one from after it by its last.
-fn Attempt.terms_for(self, position: Int) -> Streak {
-  at = min(@work.orders[position].accepted_at, @offer.ends_at - 1)
-  offers.in_force(@versions, @offer.ends_at, at) else @versions[0]
-}
-
-fn Attempt.terms_of(self, deliveries: [Int]) -> List<Streak> {
-  deliveries.map(position => @terms_for(position))
-}
-
-// Takes the terms of each delivery, and returns those of each streak that they'd complete if
-// nothing came between them.
-fn completed_by(deliveries: [Streak]) -> List<Streak> {
-  var completed = List<Streak>(), count = 0
-  for terms in deliveries {
-    count += 1
-    if count >= terms.deliveries {
-      completed.push(terms)
-      count = 0
-    }
-  }
-
-  completed
-}
-
-// It's none unless deliveries with these terms, around the stint, would have added a streak to it.
-// `own` has the streaks that they completed by themselves.
-fn Attempt.added_by(
-  self,
-  before: [Streak] = [],
-  after: [Streak] = [],
-  own: [Streak] = [],
-) -> Added? {
-  if before.is_empty() and after.is_empty() { return none }
-  stint = @terms_of(@since_break)
-  joined = completed_by(before + stint + after)
-  earned = completed_by(stint) + own
-  if joined.size <= earned.size { return none }
-
-  Added {
-    amount: joined.sum(terms => Int(terms.amount)) - earned.sum(terms => Int(terms.amount)),
-    deliveries: joined[joined.size - 1].deliveries,
-  }
 }
 
 fn Attempt.ending(self) -> Text {
@@ -176,11 +142,7 @@ fn Attempt.ending(self) -> Text {
 
 fn Attempt.one_short(self) -> Cause? {
   if not is_one_short(@run, @offer, @versions, @work) { return none }
-  @cause(
-    :one_delivery_short,
-    Added { amount: @terms.amount, deliveries: @terms.deliveries },
-    @ending(),
-  )
+  @cause(:one_delivery_short, Total.of_one(@terms), @ending())
 }
 
 fn Attempt.one_break(self) -> Cause? {
@@ -191,16 +153,25 @@ fn Attempt.one_break(self) -> Cause? {
   }
 
   if not is_slight { return none }
-  next = @terms_of(try @after_break)
-  own = completed_by(next)
-  if @added_by(after: next, own: own) is some(missed) {
+  if @gain_without_break(counted: none) is some(missed) {
     sequel = "{@ending()}. Without that one break, you'd have completed another streak"
     return @cause(:streak_broken, missed, sequel)
   }
 
-  counted = try @added_by(after: [@terms_for(try @could_have_counted())] + next, own: own)
+  missed = try @gain_without_break(as_delivery(try @could_have_counted(), @versions, @work))
   sequel = "{@ending()}. That order had to count as a delivery for you to complete another streak"
-  @cause(:streak_broken, counted, sequel)
+  @cause(:streak_broken, missed, sequel)
+}
+
+// What she'd have gained if the stint had run on into the next. `counted` is the order at the
+// break, if it's to count in some way that it didn't: as a delivery, or under other terms.
+fn Attempt.gain_without_break(self, counted: Delivery?) -> Total? {
+  next = try @after_break
+  var joined = copy @since_break
+  if counted is some(delivery) { joined.push(delivery) }
+  joined.append(next.filter(delivery => delivery.position != counted?.position))
+
+  total_of(joined).gain_over(total_of(@since_break).followed_by(total_of(next)))
 }
 
 // The order that broke the run, if just one thing kept it from being a delivery that counts.
@@ -215,13 +186,13 @@ fn Attempt.could_have_counted(self) -> Int? {
 // This is for the run that has what was left over before the offer's first break.
 fn Attempt.began_early(self) -> Cause? {
   first = @work.count_accepted_before(@offer.starts_at - narrow_minutes)
-  var early = List<Int>()
+  var early = List<Delivery>()
   for i in reverse first..@work.count_accepted_before(@offer.starts_at) {
     if @waited_too_long(i + 1) or @is_break(@work.orders[i]) { break }
-    if @work.orders[i].outcome is :delivered { early.push(i) }
+    if @work.orders[i].outcome is :delivered { early.push(as_delivery(i, @versions, @work)) }
   }
 
-  missed = try @added_by(before: @terms_of(early.reversed()))
+  missed = try total_of(early.reversed() + @since_break).gain_over(total_of(@since_break))
   timing = "{narrow_minutes} minutes before the offer began at {@offer.starts_at.clock(@listed_on)}"
   @cause(:too_early, missed, "accepted {early.size} more in the {timing}")
 }
@@ -230,19 +201,19 @@ fn Attempt.ended_late(self) -> Cause? {
   if @run.ending is not :no_more_orders { return none }
 
   end = @work.count_accepted_before(@offer.ends_at + narrow_minutes)
-  var late = List<Int>()
+  var late = List<Delivery>()
   for i in @work.count_accepted_before(@offer.ends_at)..end {
     if @waited_too_long(i) or @is_break(@work.orders[i]) { break }
-    if @work.orders[i].outcome is :delivered { late.push(i) }
+    if @work.orders[i].outcome is :delivered { late.push(as_delivery(i, @versions, @work)) }
   }
 
-  missed = try @added_by(after: @terms_of(late))
+  missed = try total_of(@since_break + late).gain_over(total_of(@since_break))
   timing = "{narrow_minutes} minutes after the offer ended at {@offer.ends_at.clock(@listed_on)}"
   @cause(:too_late, missed, "accepted {late.size} more in the {timing}")
 }
 
 fn Attempt.waited_too_long(self, position: Int) -> Bool {
-  @terms_for(position).limit_broken_by(@work.waits[position]) is not none
+  terms_for(@work.orders[position], @versions).limit_broken_by(@work.waits[position]) is not none
 }
 
 fn Attempt.is_break(self, order: Order) -> Bool {

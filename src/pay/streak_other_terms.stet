@@ -28,20 +28,22 @@ fn Attempt.versions_near(self, position: Int) -> List<Nearby> {
 
 // A delivery of the stint would have completed a streak, and the rest would have begun afresh.
 fn Attempt.shorter_streaks(self) -> List<Cause> {
-  stint = @terms_of(@since_break)
-  totals = totals_from(stint)
+  totals = totals_from(@since_break)
   var causes = List<Cause>(), first = 0
-  for i, position in @since_break {
+  for i, delivery in @since_break {
     count = i - first + 1
     (real, rest) = (totals[first], totals[i + 1])
-    if count >= stint[i].deliveries { first = i + 1 }
-    if 1 + rest.streaks <= real.streaks { continue }
+    if count >= delivery.terms.deliveries { first = i + 1 }
 
-    for version in @versions_near(position) {
+    // No terms could add a streak here, so it isn't worth searching the versions.
+    if rest.streaks < real.streaks { continue }
+
+    for version in @versions_near(delivery.position) {
       if version.terms.deliveries > count { continue }
+      missed = Total.of_one(version.terms).followed_by(rest).gain_over(real) else continue
 
       var explanation =
-        "Order {@work.orders[position].reference} made {count} deliveries in a row, "
+        "Order {@work.orders[delivery.position].reference} made {count} deliveries in a row, "
           + "but the terms that asked for only {version.terms.deliveries} {version.timing}."
       if real.streaks > 0 {
         explanation.add(
@@ -49,8 +51,7 @@ fn Attempt.shorter_streaks(self) -> List<Cause> {
         )
       }
 
-      amount = version.terms.amount + rest.amount - real.amount
-      causes.push(Cause { amount, reason: version.reason, explanation })
+      causes.push(Cause { amount: missed.amount, reason: version.reason, explanation })
     }
   }
 
@@ -60,41 +61,19 @@ fn Attempt.shorter_streaks(self) -> List<Cause> {
 // The wait that ended the run would have been allowed.
 fn Attempt.longer_waits(self) -> List<Cause> {
   :waited(position, _) = @run.ending else return []
-  deliveries = @after_break else return []
-  var next = @terms_of(deliveries)
-  own = completed_by(next)
+  next = @after_break else return []
+
+  // The order that ended the wait may not be a delivery.
+  is_delivery = next.first()?.position == position
 
   var causes = List<Cause>()
   for version in @versions_near(position) {
-    // The order that ended the wait may not be a delivery.
-    if deliveries.first() == position { next[0] = version.terms }
-    missed = @added_by(after: next, own: own) else continue
+    counted = if is_delivery { some(Delivery { position, terms: version.terms }) } else { none }
+    missed = @gain_without_break(counted) else continue
     sequel = "{@ending()}. Order {@work.orders[position].reference} ended that wait, "
       + "but the terms that allowed it {version.timing}"
     causes.push(@cause(version.reason, missed, sequel))
   }
 
   causes
-}
-
-data Total { streaks: Int = 0, amount: Int = 0 }
-
-// What `completed_by(deliveries[first..])` comes to, for each `first`. A stint may have thousands
-// of deliveries, so they aren't gone through again for each.
-fn totals_from(deliveries: [Streak]) -> List<Total> {
-  // A run that begins later is never completed sooner.
-  var completed_at = List<Int>(), last = 0
-  for first in 0..deliveries.size {
-    while last < deliveries.size and last - first + 1 < deliveries[last].deliveries { last += 1 }
-    completed_at.push(last)
-  }
-
-  var totals = List.filled(deliveries.size + 1, Total {})
-  for first, position in reverse completed_at {
-    terms = deliveries.get(position) else continue
-    rest = totals[position + 1]
-    totals[first] = Total { streaks: 1 + rest.streaks, amount: terms.amount + rest.amount }
-  }
-
-  totals
 }

@@ -6,6 +6,7 @@ import ./awards { Miss, Reason, narrow_minutes }
 import ./offers { Offer, Streak }
 import ./records { Order }
 import ./streaks { Run }
+import ./times { Minute }
 import ./work { Work }
 
 // An order that counts toward a streak, by its position in the rider's orders, and the terms that
@@ -44,6 +45,7 @@ data Attempt {
   versions: [Streak],
   work: read Work,
   run: read Run,
+  is_first_stint: Bool,
   since_break: [Delivery],   // The deliveries of its stint.
   after_break: [Delivery]?,  // Those of the next, if the break between them may be blamed.
   terms: Streak,             // Those of its last delivery.
@@ -80,6 +82,7 @@ pub fn find(offer: Offer, versions: [Streak], work: Work) -> List<Miss> {
       versions,
       work,
       run,
+      is_first_stint: i == 0,
       since_break: stint.deliveries,
       after_break,
       terms: run.terms(offer, versions, work),
@@ -89,7 +92,7 @@ pub fn find(offer: Offer, versions: [Streak], work: Work) -> List<Miss> {
     cause = attempt.one_short()
       else attempt.one_break()
       else attempt.other_terms()
-      else (if i == 0 { attempt.began_early() } else { none })
+      else attempt.began_early()
       else attempt.ended_late()
       else continue
     if cause.amount <= 0 { continue }
@@ -183,33 +186,42 @@ fn Attempt.could_have_counted(self) -> Int? {
   }
 }
 
-// This is for the run that has what was left over before the offer's first break.
 fn Attempt.began_early(self) -> Cause? {
-  first = @work.count_accepted_before(@offer.starts_at - narrow_minutes)
-  var early = List<Delivery>()
-  for i in reverse first..@work.count_accepted_before(@offer.starts_at) {
-    if @waited_too_long(i + 1) or @is_break(@work.orders[i]) { break }
-    if @work.orders[i].outcome is :delivered { early.push(as_delivery(i, @versions, @work)) }
-  }
-
-  missed = try total_of(early.reversed() + @since_break).gain_over(total_of(@since_break))
-  timing = "{narrow_minutes} minutes before the offer began at {@offer.starts_at.clock(@listed_on)}"
-  @cause(:too_early, missed, "accepted {early.size} more in the {timing}")
+  if not @is_first_stint { return none }
+  start = @offer.starts_at
+  early = @accepted_between(start - narrow_minutes, start)
+  @just_outside(early.reversed(), :too_early, "before the offer began at {start.clock(@listed_on)}")
 }
 
 fn Attempt.ended_late(self) -> Cause? {
   if @run.ending is not :no_more_orders { return none }
+  end = @offer.ends_at
+  late = @accepted_between(end, end + narrow_minutes)
+  @just_outside(late, :too_late, "after the offer ended at {end.clock(@listed_on)}")
+}
 
-  end = @work.count_accepted_before(@offer.ends_at + narrow_minutes)
-  var late = List<Delivery>()
-  for i in @work.count_accepted_before(@offer.ends_at)..end {
-    if @waited_too_long(i) or @is_break(@work.orders[i]) { break }
-    if @work.orders[i].outcome is :delivered { late.push(as_delivery(i, @versions, @work)) }
+fn Attempt.accepted_between(self, start: Minute, end: Minute) -> List<Int> {
+  first = @work.count_accepted_before(start)
+  List.filled_by(@work.count_accepted_before(end) - first, i => first + i)
+}
+
+// The stint would have gone on through some orders outside the offer, as far as the first break.
+// `positions` has those orders, with the nearest to the offer first.
+fn Attempt.just_outside(self, positions: [Int], reason: Reason, timing: Str) -> Cause? {
+  var extra = List<Delivery>()
+  for i in positions {
+    order = @work.orders[i]
+
+    // An early order is parted from the stint by the wait after it, and a late one by its own.
+    waiting = if order.accepted_at < @offer.starts_at { i + 1 } else { i }
+    if @waited_too_long(waiting) or @is_break(order) { break }
+    if order.outcome is :delivered { extra.push(as_delivery(i, @versions, @work)) }
   }
 
-  missed = try total_of(@since_break + late).gain_over(total_of(@since_break))
-  timing = "{narrow_minutes} minutes after the offer ended at {@offer.ends_at.clock(@listed_on)}"
-  @cause(:too_late, missed, "accepted {late.size} more in the {timing}")
+  if extra.is_empty() { return none }
+  joined = (@since_break + extra).sorted_by(delivery => delivery.position)
+  missed = try total_of(joined).gain_over(total_of(@since_break))
+  @cause(reason, missed, "accepted {extra.size} more in the {narrow_minutes} minutes {timing}")
 }
 
 fn Attempt.waited_too_long(self, position: Int) -> Bool {

@@ -60,10 +60,8 @@ pub fn reach(edit tx: Tx, span: Span) -> Span {
     ) related
     """))
 
-  Span {
-    start: min(span.start, extent.earliest else span.start),
-    end: max(span.end, extent.latest else span.end),
-  }
+  (some(start), some(end)) = (extent.earliest, extent.latest) else return span
+  span.widened_to(Span { start, end })
 }
 
 data Extent is Row { earliest: Minute?, latest: Minute? }
@@ -246,10 +244,8 @@ fn check_room(edit tx: Tx, drafted: Slot, is_guarantee: Bool, replacing: Int?) {
       """)
   }
 
-  var span = Span { start: drafted.starts_at, end: drafted.ends_at }
-  for slot in added {
-    span = Span { start: min(span.start, slot.starts_at), end: max(span.end, slot.ends_at) }
-  }
+  var span = drafted.span()
+  for slot in added { span = span.widened_to(slot.span()) }
 
   // This is the draft's group as it was, and the other groups as they will be.
   stands: sql.Fragment<Slot> = "(exclusive_group = {group} or id is distinct from {replacing})"

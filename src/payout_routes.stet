@@ -35,10 +35,7 @@ fn during(rider: Rider, span: Span) -> sql.Rows<access.Payouts> {
 // whole of each period that it touches. That reaches no further period, since they share no day.
 pub fn reach(edit tx: Tx, rider: Rider, span: Span) -> Span {
   var whole = span
-  for period in periods_during(edit tx, rider, span) {
-    whole.start = min(whole.start, times.midnight(period.day))
-    whole.end = max(whole.end, Span.of_day(period.last_day).end)
-  }
+  for period in periods_during(edit tx, rider, span) { whole = whole.widened_to(period.span()) }
 
   whole
 }
@@ -119,8 +116,7 @@ fn check_period(new: NewPayout) -> PayPeriod? {
 }
 
 fn check_no_overlap(edit tx: Tx, rider: Rider, period: PayPeriod) {
-  span = Dates { from: period.day, to: period.last_day }.span()
-  for saved in periods_during(edit tx, rider, span) {
+  for saved in periods_during(edit tx, rider, period.span()) {
     if saved == period { continue }
     fail api.naming(
       error.conflict("It shares a day with another pay period.", code: "pay_periods_overlap"),

@@ -2,7 +2,7 @@
 // work, so only a few of those may have an offer in one district at one minute.
 import sql { Row }
 import ./records { District, Label }
-import ./times { Minute }
+import ./times { Minute, Span }
 
 const max_groups = 4
 
@@ -13,6 +13,8 @@ pub data Slot is Row {
   starts_at: Minute,
   ends_at: Minute,
 }
+
+pub fn Slot.span(self) -> Span { Span { start: @starts_at, end: @ends_at } }
 
 // Where a slot starts, with a step of 1, or ends, with -1.
 data Edge { at: Minute, step: Int, group: Str, is_added: Bool }

@@ -81,3 +81,5 @@ pub fn PayPeriod.has(self, date: Date) -> Bool {
 }
 
 pub fn PayPeriod.dates(self) -> List<Date> { @day.through(@last_day) }
+
+pub fn PayPeriod.span(self) -> Span { Span.of_day(@day).widened_to(Span.of_day(@last_day)) }

@@ -55,6 +55,11 @@ pub fn Span.size(self) -> Int { Int(@end) - Int(@start) }
 
 pub fn Span.has(self, minute: Minute) -> Bool { @start <= minute < @end }
 
+// The shortest span that holds both.
+pub fn Span.widened_to(self, other: Span) -> Span {
+  Span { start: min(@start, other.start), end: max(@end, other.end) }
+}
+
 pub spec fn covers(spans: [Span], minute: Int) -> Bool {
   any span in spans { Int(span.start) <= minute < Int(span.end) }
 }

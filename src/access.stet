@@ -10,6 +10,7 @@ import server/http { SignedIn, Staff }
 import server/tables
 import ./districts { Listed }
 import ./offer_routes
+import ./saved_offers
 
 // In order of rank, since the library knows a role by its number.
 pub type Role = rider | volunteer | admin
@@ -76,10 +77,10 @@ pub type Offers {}
 
 Offers is tables.Unowned {
   name = "offer"
-  Public = offer_routes.Stored
+  Public = saved_offers.Stored
 }
 
-pub fn offers() -> sql.Rows<offer_routes.Stored> { Offers.readable() }
+pub fn offers() -> sql.Rows<saved_offers.Stored> { Offers.readable() }
 
 pub fn offers_for_volunteer(caller: Volunteer) -> sql.Writable<Offers, sql.Everyone> {
   Offers.whole().for_staff(caller)

@@ -14,6 +14,7 @@ import ./pay/offers { Offer }
 import ./pay/statement { Statement }
 import ./pay/times { Minute, Span }
 import ./pay/work { Work }
+import ./saved_offers
 
 pub fn add_routes(edit router: http.Router<Text>) { router.read("GET /statement", show_statement) }
 
@@ -35,13 +36,13 @@ fn show_statement(rider: Rider, request: http.Request, _: Only<Dates>, dates: Da
 // Loads all the offers and the work that the days of `span` depend on. How far those go only shows
 // once some are loaded, so it may try again. `spare` doubles, so that a long chain takes few tries.
 fn load_for(edit tx: Tx, rider: Rider, span: Span) -> (List<Offer>, Work) {
-  var reach = offer_routes.reach(edit tx, awards.with_narrow_margin(span))
+  var reach = saved_offers.reach(edit tx, awards.with_narrow_margin(span))
   var spare = Minute(times.day)
   loop {
     done = work_routes.load(edit tx, rider, awards.with_narrow_margin(reach))
-    published = offer_routes.load(edit tx, reach, done.districts())
+    published = saved_offers.load(edit tx, reach, done.districts())
     linked = links.widen(span, published, done)
-    needed = if linked == span { reach } else { offer_routes.reach(edit tx, linked) }
+    needed = if linked == span { reach } else { saved_offers.reach(edit tx, linked) }
     if reach.start <= needed.start and needed.end <= reach.end { return (published, done) }
 
     if needed.start < reach.start { reach.start = needed.start - spare }

@@ -20,20 +20,32 @@ pub data Draft is Json {
   terms: Terms,
 }
 
-// Returns when the offer starts.
-pub fn check_schedule(terms: Terms, ends_at: Minute) -> Minute {
-  if offers.schedule_fault(terms, ends_at) is some(fault) { fail error.bad_request(fault) }
-  terms.starts()[0]
+// Its schedule must have been checked, or it may have no versions.
+pub fn Draft.starts_at(self) -> Minute { @terms.starts()[0] }
+
+fn Draft.window(self) -> Span { Span { start: @starts_at(), end: @ends_at } }
+
+// Refuses the draft for the first rule that it breaks. In a correction, `replacing` is the id of
+// the offer that it's to replace.
+pub fn check_draft(edit tx: Tx, draft: Draft, replacing: Int?) {
+  check_schedule(draft.terms, draft.ends_at)
+  districts.check_listed(edit tx, draft.districts)
+  check_not_entered(edit tx, draft, replacing)
+
+  group = draft.exclusive_group else return
+  check_group_length(edit tx, group, draft.window(), replacing)
+  check_spelling(edit tx, group, replacing)
+  check_room(edit tx, group, draft, replacing)
 }
 
-// Returns when the offer starts.
-pub fn check_draft(edit tx: Tx, draft: Draft, replacing: Int?) -> Minute {
-  window = Span { start: check_schedule(draft.terms, draft.ends_at), end: draft.ends_at }
-  districts.check_listed(edit tx, draft.districts)
+pub fn check_schedule(terms: Terms, ends_at: Minute) {
+  if offers.schedule_fault(terms, ends_at) is some(fault) { fail error.bad_request(fault) }
+}
 
-  // If two volunteers record one offer, or a change is entered as a new offer, it would pay twice.
+// If two volunteers record one offer, or a change is entered as a new offer, it would pay twice.
+fn check_not_entered(edit tx: Tx, draft: Draft, replacing: Int?) {
   twin = tx.one<Int>("""
-    select id from {saved_offers.overlapping(window)}
+    select id from {saved_offers.overlapping(draft.window())}
     where id is distinct from {replacing} and lower(name) = lower({draft.name})
       and (districts && {draft.districts}::text[]
         or cardinality(districts) = 0 or {draft.districts.is_empty()})
@@ -46,12 +58,14 @@ pub fn check_draft(edit tx: Tx, draft: Draft, replacing: Int?) -> Minute {
       code: "already_entered",
     )
   }
+}
 
-  // A statement loads the whole of each group that it touches, so a group can't go on for ever.
+// A statement loads the whole of each group that it touches, so a group can't go on for ever.
+fn check_group_length(edit tx: Tx, group: Label, window: Span, replacing: Int?) {
   longest = Minute(offers.max_days * times.day)
   distant = tx.one<Int>("""
     select id from {access.offers()}
-    where id is distinct from {replacing} and exclusive_group = {draft.exclusive_group}
+    where id is distinct from {replacing} and exclusive_group = {group}
       and (starts_at < {window.end - longest} or ends_at > {window.start + longest})
     limit 1
     """)
@@ -62,20 +76,6 @@ pub fn check_draft(edit tx: Tx, draft: Draft, replacing: Int?) -> Minute {
       code: "group_too_long",
     )
   }
-
-  if draft.exclusive_group is some(group) {
-    check_spelling(edit tx, group, replacing)
-    slot = Slot {
-      exclusive_group: group,
-      districts: draft.districts,
-      starts_at: window.start,
-      ends_at: window.end,
-    }
-
-    check_room(edit tx, slot, is_guarantee: draft.terms is :guarantee(_), replacing: replacing)
-  }
-
-  window.start
 }
 
 // Groups are matched by their exact names, so the offers of "Peak" and "peak" would add up.
@@ -95,36 +95,60 @@ fn check_spelling(edit tx: Tx, group: Label, replacing: Int?) {
   )
 }
 
-// Only the draft's own group can come to count where it didn't before.
-fn check_room(edit tx: Tx, drafted: Slot, is_guarantee: Bool, replacing: Int?) {
-  group = drafted.exclusive_group
-  guarantees = access.offers().where("terms ? 'guarantee'")
-  own_guarantees = tx.all<Int>("select id from {guarantees} where exclusive_group = {group}")
-  if not is_guarantee and own_guarantees.all(id => id == replacing) { return }
+// Only the groups with a guarantee count toward the limit in pay/crowding.stet.
+fn check_room(edit tx: Tx, group: Label, draft: Draft, replacing: Int?) {
+  arriving = find_arriving(edit tx, group, draft, replacing)
+  if arriving.is_empty() { return }
 
-  // A group's first guarantee makes all of its offers count.
-  var added: List<Slot> = [drafted]
-  if own_guarantees.is_empty() {
-    added += tx.all<Slot>("""
-      select exclusive_group, districts, starts_at, ends_at from {access.offers()}
-      where exclusive_group = {group} and id is distinct from {replacing}
-      """)
-  }
+  var span = draft.window()
+  for slot in arriving { span = span.widened_to(slot.span()) }
 
-  var span = drafted.span()
-  for slot in added { span = span.widened_to(slot.span()) }
-
-  // This is the draft's group as it was, and the other groups as they will be.
-  stands: sql.Fragment<Slot> = "(exclusive_group = {group} or id is distinct from {replacing})"
-  standing = tx.all<Slot>("""
-    select exclusive_group, districts, starts_at, ends_at from {saved_offers.overlapping(span)}
-    where {stands} and exclusive_group in (select exclusive_group from {guarantees} where {stands})
-    """)
-
-  crowd = crowding.find_crowd(group, added, standing) else return
+  present = find_present(edit tx, group, span, replacing)
+  crowd = crowding.find_crowd(group, arriving, present) else return
   fail api.naming(
     error.conflict(code: "too_many_groups"),
     `At most four groups with a guarantee may run at one time and place. This would make it {names}.`,
     crowd,
   )
+}
+
+fn guarantees() -> sql.Rows<saved_offers.Stored> { access.offers().where("terms ? 'guarantee'") }
+
+// The slots that would begin to count if the draft were saved. They're all of its own group.
+fn find_arriving(edit tx: Tx, group: Label, draft: Draft, replacing: Int?) -> List<Slot> {
+  saved_guarantees = tx.all<Int>("select id from {guarantees()} where exclusive_group = {group}")
+  will_count = draft.terms is :guarantee(_) or saved_guarantees.any(id => id != replacing)
+  if not will_count { return [] }
+
+  var arriving: List<Slot> = [
+    Slot {
+      exclusive_group: group,
+      districts: draft.districts,
+      starts_at: draft.starts_at(),
+      ends_at: draft.ends_at,
+    },
+  ]
+
+  // A group's first guarantee makes all of its other offers count too.
+  if saved_guarantees.is_empty() {
+    arriving += tx.all<Slot>("""
+      select exclusive_group, districts, starts_at, ends_at from {access.offers()}
+      where exclusive_group = {group} and id is distinct from {replacing}
+      """)
+  }
+
+  arriving
+}
+
+// The slots in `span` that already count. An offer that's corrected within `group` is among them as
+// it was, so the group keeps the room that it had. One that's moving from another group is left
+// out, and so is the rest of that group if this was its only guarantee.
+fn find_present(edit tx: Tx, group: Label, span: Span, replacing: Int?) -> List<Slot> {
+  stays_in_its_group: sql.Fragment<Slot> =
+    "(exclusive_group = {group} or id is distinct from {replacing})"
+  tx.all<Slot>("""
+    select exclusive_group, districts, starts_at, ends_at from {saved_offers.overlapping(span)}
+    where {stays_in_its_group}
+      and exclusive_group in (select exclusive_group from {guarantees()} where {stays_in_its_group})
+    """)
 }

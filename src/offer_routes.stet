@@ -46,11 +46,11 @@ fn show_offer(_: Rider, edit tx: Tx, id: Int) -> Stored {
 }
 
 fn add_offer(caller: Volunteer, edit tx: Tx, draft: Draft) -> Created<Added> {
-  starts_at = offer_admission.check_draft(edit tx, draft, replacing: none)
+  offer_admission.check_draft(edit tx, draft, replacing: none)
   Created(row.required(tx.execute_one<Added>("""
     insert into {access.offers_for_volunteer(caller)}
       (name, districts, exclusive_group, starts_at, ends_at, terms)
-    values ({draft.name}, {draft.districts}::text[], {draft.exclusive_group}, {starts_at},
+    values ({draft.name}, {draft.districts}::text[], {draft.exclusive_group}, {draft.starts_at()},
       {draft.ends_at}, {json.AsText(draft.terms)})
     returning id
     """)))
@@ -61,7 +61,7 @@ fn change_terms(caller: Volunteer, edit tx: Tx, id: Int, change: TermsChange) {
   stored = error.found(tx.find<Stored>(access.offers(), id))
   terms = stored.terms.value.followed_by(change.terms)
     else fail error.bad_request("An offer's kind can't change.")
-  _ = offer_admission.check_schedule(terms, stored.ends_at)
+  offer_admission.check_schedule(terms, stored.ends_at)
   tx.must_change(
     "update {access.offers_for_volunteer(caller)} set terms = {json.AsText(terms)} where id = {id}"
   )
@@ -71,12 +71,12 @@ data TermsChange is Json { terms: Terms }
 
 fn correct_offer(caller: Volunteer, edit tx: Tx, id: Int, draft: Draft) {
   _ = error.found(tx.find<Stored>(access.offers(), id))
-  starts_at = offer_admission.check_draft(edit tx, draft, replacing: id)
+  offer_admission.check_draft(edit tx, draft, replacing: id)
   tx.must_change("""
     update {access.offers_for_volunteer(caller)}
     set name = {draft.name}, districts = {draft.districts}::text[],
-      exclusive_group = {draft.exclusive_group}, starts_at = {starts_at}, ends_at = {draft.ends_at},
-      terms = {json.AsText(draft.terms)}
+      exclusive_group = {draft.exclusive_group}, starts_at = {draft.starts_at()},
+      ends_at = {draft.ends_at}, terms = {json.AsText(draft.terms)}
     where id = {id}
     """)
 }

@@ -17,20 +17,20 @@ pub data Slot is Row {
 pub fn Slot.span(self) -> Span { Span { start: @starts_at, end: @ends_at } }
 
 // Where a slot starts, with a step of 1, or ends, with -1.
-data Edge { at: Minute, step: Int, group: Str, is_added: Bool }
+data Edge { at: Minute, step: Int, group: Str, is_arriving: Bool }
 
-fn Slot.edges(self, is_added: Bool) -> [Edge; 2] {
-  start = Edge { at: @starts_at, step: 1, group: @exclusive_group, is_added }
+fn Slot.edges(self, is_arriving: Bool) -> [Edge; 2] {
+  start = Edge { at: @starts_at, step: 1, group: @exclusive_group, is_arriving }
   [start, Edge { ..start, at: @ends_at, step: -1 }]
 }
 
-// If the slots that are `added` to `group` bring it to a district and minute with no room for it,
-// returns the groups that would then be there. There's room wherever it's already `standing`.
-pub fn find_crowd(group: Str, added: [Slot], standing: [Slot]) -> List<Text>? {
+// If the slots that are `arriving` for `group` bring it to a district and minute with no room for
+// it, returns the groups that would then be there. There's room wherever it's already `present`.
+pub fn find_crowd(group: Str, arriving: [Slot], present: [Slot]) -> List<Text>? {
   var citywide = List<Edge>(), local = Map<District, List<Edge>>()
-  for (slots, is_added) in [(added, true), (standing, false)] {
+  for (slots, is_arriving) in [(arriving, true), (present, false)] {
     for slot in slots {
-      edges = slot.edges(is_added)
+      edges = slot.edges(is_arriving)
       if slot.districts.is_empty() { citywide.extend(edges) }
       for district in slot.districts { local.get_or_insert(district, []).extend(edges) }
     }
@@ -49,19 +49,19 @@ fn find_crowd_in_district(group: Str, citywide: [Edge], local: [Edge]) -> List<T
   edges.sort_by_int(edge => Int(edge.at))
 
   // These count the slots that are running.
-  var added = 0, standing = Map<Text, Int>()
+  var arriving = 0, present = Map<Text, Int>()
   for together in edges.chunks_by(edge => edge.at) {
     for edge in together {
-      if edge.is_added {
-        added += edge.step
+      if edge.is_arriving {
+        arriving += edge.step
       } else {
-        standing.get_or_insert(edge.group, 0) += edge.step
+        present.get_or_insert(edge.group, 0) += edge.step
       }
     }
 
-    standing.retain((_, count) => count > 0)
-    if added > 0 and not standing.has(group) and standing.size >= max_groups {
-      return (standing.keys() + [Text(group)]).sorted()
+    present.retain((_, count) => count > 0)
+    if arriving > 0 and not present.has(group) and present.size >= max_groups {
+      return (present.keys() + [Text(group)]).sorted()
     }
   }
 

@@ -19,12 +19,12 @@ pub fn add_routes(edit router: http.Router<Text>) {
   router.change("DELETE /payouts/:id", remove_payout)
 }
 
-const max_period_days = 16
+const max_pay_period_days = 16
 
 // The payouts that cover any day of `span`.
 fn during(rider: Rider, span: Span) -> sql.Rows<access.Payouts> {
   // The first test follows from the second, and lets the index skip old payouts.
-  earliest = (span.start - max_period_days * times.day).date()
+  earliest = (span.start - max_pay_period_days * times.day).date()
   (start, end) = (span.start.date(), span.end.date())
   access.payouts(rider)
     .where("day > {earliest} and coalesce(last_day, day) >= {start} and day < {end}")
@@ -35,12 +35,12 @@ fn during(rider: Rider, span: Span) -> sql.Rows<access.Payouts> {
 // whole of each period that it touches. That reaches no further period, since they share no day.
 pub fn reach(edit tx: Tx, rider: Rider, span: Span) -> Span {
   var whole = span
-  for period in periods_during(edit tx, rider, span) { whole = whole.widened_to(period.span()) }
+  for period in pay_periods_during(edit tx, rider, span) { whole = whole.widened_to(period.span()) }
 
   whole
 }
 
-fn periods_during(edit tx: Tx, rider: Rider, span: Span) -> List<PayPeriod> {
+fn pay_periods_during(edit tx: Tx, rider: Rider, span: Span) -> List<PayPeriod> {
   tx.all<PayPeriod>(
     "select distinct day, last_day from {during(rider, span)} where last_day > day order by day"
   )
@@ -70,7 +70,7 @@ data NewPayout is Json {
 
 fn add_payout(rider: Rider, edit tx: Tx, new: NewPayout) -> Created<Added> {
   day = Dates { from: new.day }.span()
-  period = check_period(new)
+  period = check_pay_period(new)
   error.check(
     new.order_id is none or new.offer_id is none,
     "A payout is for an order's fare or for an offer's bonus, and not both.",
@@ -102,21 +102,21 @@ fn add_payout(rider: Rider, edit tx: Tx, new: NewPayout) -> Created<Added> {
     """)))
 }
 
-// Returns the payout's period, or none if it's for one day.
-fn check_period(new: NewPayout) -> PayPeriod? {
+// Returns the payout's pay period, or none if it's for one day.
+fn check_pay_period(new: NewPayout) -> PayPeriod? {
   last_day = try new.last_day
   if last_day == new.day { return none }
 
   days = Int(last_day.day_number()) - new.day.day_number() + 1
   error.check(days > 0, "`last_day` can't be before `day`.")
-  error.check(days <= max_period_days, "A payout covers at most {max_period_days} days.")
+  error.check(days <= max_pay_period_days, "A payout covers at most {max_pay_period_days} days.")
   error.check(last_day.year < 2100, "Dates must be from 2000 to 2099.")
   error.check(new.order_id is none, "A pay period's payout names no order.")
   PayPeriod { day: new.day, last_day }
 }
 
 fn check_no_overlap(edit tx: Tx, rider: Rider, period: PayPeriod) {
-  for saved in periods_during(edit tx, rider, period.span()) {
+  for saved in pay_periods_during(edit tx, rider, period.span()) {
     if saved == period { continue }
     fail api.naming(
       error.conflict("It shares a day with another pay period.", code: "pay_periods_overlap"),

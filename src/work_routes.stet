@@ -18,15 +18,15 @@ pub fn add_routes(edit router: http.Router<Text>) {
   router.read("GET /orders", list_orders)
   router.change("POST /orders", add_order)
   router.change("DELETE /orders/:id", remove_order)
-  router.read("GET /online-periods", list_periods)
-  router.change("POST /online-periods", add_period)
-  router.change("DELETE /online-periods/:id", remove_period)
+  router.read("GET /online-periods", list_online_periods)
+  router.change("POST /online-periods", add_online_period)
+  router.change("DELETE /online-periods/:id", remove_online_period)
 }
 
-// Loads at least every order and period that has a minute in `span`.
+// Loads at least every order and online period that has a minute in `span`.
 pub fn load(edit tx: Tx, rider: Rider, span: Span) -> Work {
   orders = tx.all<Order>("select * from {accepted_in(rider, work.with_day_before(span))}")
-  Work(orders, tx.all<OnlinePeriod>("select * from {periods_during(rider, span)}"))
+  Work(orders, tx.all<OnlinePeriod>("select * from {online_during(rider, span)}"))
 }
 
 fn list_orders(rider: Rider, _: Only<DatesAndPaging>, dates: Dates, paging: Paging) -> Page<Order> {
@@ -82,16 +82,16 @@ fn remove_order(rider: Rider, edit tx: Tx, id: Int) {
   tx.must_change("delete from {access.orders(rider)} where id = {id}")
 }
 
-fn list_periods(
+fn list_online_periods(
   rider: Rider,
   _: Only<DatesAndPaging>,
   dates: Dates,
   paging: Paging,
 ) -> Page<OnlinePeriod> {
-  db.page<OnlinePeriod>(periods_during(rider, dates.span()), "starts_at, id", paging.page())
+  db.page<OnlinePeriod>(online_during(rider, dates.span()), "starts_at, id", paging.page())
 }
 
-fn periods_during(rider: Rider, span: Span) -> sql.Rows<access.OnlinePeriods> {
+fn online_during(rider: Rider, span: Span) -> sql.Rows<access.OnlinePeriods> {
   // The first test follows from the second, and lets the index skip old periods.
   earliest = span.start - times.day
   access.online_periods(rider)
@@ -99,15 +99,15 @@ fn periods_during(rider: Rider, span: Span) -> sql.Rows<access.OnlinePeriods> {
     .read_only()
 }
 
-data NewPeriod is Json { district: District, starts_at: Minute, ends_at: Minute }
+data NewOnlinePeriod is Json { district: District, starts_at: Minute, ends_at: Minute }
 
-fn add_period(rider: Rider, edit tx: Tx, new: NewPeriod) -> Created<Added> {
+fn add_online_period(rider: Rider, edit tx: Tx, new: NewOnlinePeriod) -> Created<Added> {
   span = Span { start: new.starts_at, end: new.ends_at }
   error.check(1 <= span.size() <= times.day, "An online period must last 1 minute to 24 hours.")
   districts.check_listed(edit tx, [new.district])
 
   elsewhere = tx.one<Int>(
-    "select id from {periods_during(rider, span)} where district <> {new.district} limit 1"
+    "select id from {online_during(rider, span)} where district <> {new.district} limit 1"
   )
   if elsewhere is some(id) {
     fail error.conflict("Period {id} has you in another district then.", code: "two_districts")
@@ -129,6 +129,6 @@ fn add_period(rider: Rider, edit tx: Tx, new: NewPeriod) -> Created<Added> {
     """)))
 }
 
-fn remove_period(rider: Rider, edit tx: Tx, id: Int) {
+fn remove_online_period(rider: Rider, edit tx: Tx, id: Int) {
   tx.must_change("delete from {access.online_periods(rider)} where id = {id}")
 }

@@ -59,21 +59,18 @@ fn add_order(rider: Rider, edit tx: Tx, new: NewOrder) -> Created<Added> {
 
   twin =
     tx.one<Int>("select id from {orders} where lower(reference) = lower({new.reference}) limit 1")
-  if twin is not none { fail already_entered() }
+  if twin is not none {
+    fail error.conflict("You've already entered that order.", code: "already_entered")
+  }
 
-  Created(
-    tx.execute_one<Added>("""
-      insert into {orders} (reference, district, accepted_at, ended_at, outcome, fare)
-      values ({new.reference}, {new.district}, {new.accepted_at}, {new.ended_at}, {new.outcome},
-        {new.fare})
-      on conflict (rider_id, reference) do nothing returning id
-      """)
-      else fail already_entered()
-  )
-}
-
-fn already_entered() -> error.Error {
-  error.conflict("You've already entered that order.", code: "already_entered")
+  // Another request may be entering the same order. Without `on conflict`, that would be a database
+  // error. With it, this serializable transaction is run again, and then finds its twin above.
+  Created(row.required(tx.execute_one<Added>("""
+    insert into {orders} (reference, district, accepted_at, ended_at, outcome, fare)
+    values ({new.reference}, {new.district}, {new.accepted_at}, {new.ended_at}, {new.outcome},
+      {new.fare})
+    on conflict (rider_id, reference) do nothing returning id
+    """)))
 }
 
 // What was paid for it still counts toward its day.

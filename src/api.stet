@@ -18,9 +18,14 @@ pub data Dates is http.Query { from: Date, to: Date? = none }
 pub fn Dates.last(self) -> Date { @to else @from }
 
 pub fn Dates.span(self) -> Span {
-  error.check(@from.year >= 2000 and @last().year < 2100, "Dates must be from 2000 to 2099.")
+  check_years(@from, @last())
   error.check(not @last().is_before(@from), "`to` can't be before `from`.")
   Span { start: times.midnight(@from), end: Span.of_day(@last()).end }
+}
+
+// Fails if the days from `first` to `last` begin too early or end too late.
+pub fn check_years(first: Date, last: Date) {
+  error.check(first.year >= 2000 and last.year < 2100, "Dates must be from 2000 to 2099.")
 }
 
 // The library ignores a query's unknown names, so a mistyped `to` would hide days. A handler takes
@@ -37,9 +42,9 @@ pub Only<T: QueryNames> is http.Input {
     unknown = url.parse_query(query).map(pair => pair.name).filter(name => not T.names.has(name))
     if unknown.is_empty() { return Only<T> {} }
 
-    fail naming(
+    fail quoting(
       error.bad_request("The query has a name that it doesn't take.", code: "unknown_query_name"),
-      `This route's query doesn't take {names}.`,
+      `This route's query doesn't take {quoted}.`,
       unknown,
     )
   }
@@ -57,15 +62,16 @@ pub fn check_daily_quota(count: Int) {
   }
 }
 
-// An error's own message is logged, so it can't hold a name that someone entered. This adds `names`
-// for the reply alone, which `show_error` fills in.
-pub fn naming(take refusal: error.Error, sentence: Literal, names: [Text]) -> error.Error {
-  error.with_sentence(refusal, sentence, [("names", names.map(name => "\"{name}\"").join(", "))])
+// An error's own message is logged, so it can't hold what someone entered. This adds a sentence for
+// the reply alone, in which `show_error` puts the `values`, each in quotes, in place of {quoted}.
+pub fn quoting(take refusal: error.Error, sentence: Literal, values: [Text]) -> error.Error {
+  quoted = values.map(value => "\"{value}\"").join(", ")
+  error.with_sentence(refusal, sentence, [("quoted", quoted)])
 }
 
 pub fn show_error(request: http.Request, refusal: error.Error) -> http.Response {
-  if refusal.sentence() is some((sentence, [("names", names)])) {
-    message = sentence.replace(`{names}`, names)
+  if refusal.sentence() is some((sentence, [("quoted", quoted)])) {
+    message = sentence.replace(`{quoted}`, quoted)
     return http.json(
       refusal.status,
       json.object().put("error", message).put("code", refusal.client_code()).finish(),

@@ -88,9 +88,9 @@ fn check_spelling(edit tx: Tx, group: Label, replacing: Int?) {
     """)
     else return
 
-  fail api.naming(
+  fail api.quoting(
     error.conflict(code: "group_in_another_case"),
-    `That group is saved as {names}. Spell it that way, or give this one another name.`,
+    `That group is saved as {quoted}. Spell it that way, or give this one another name.`,
     [saved],
   )
 }
@@ -105,9 +105,9 @@ fn check_room(edit tx: Tx, group: Label, draft: Draft, replacing: Int?) {
 
   present = find_present(edit tx, group, span, replacing)
   crowd = crowding.find_crowd(group, arriving, present) else return
-  fail api.naming(
+  fail api.quoting(
     error.conflict(code: "too_many_groups"),
-    `At most four groups with a guarantee may run at one time and place. This would make it {names}.`,
+    `At most four groups with a guarantee may run at one time and place. This would make it {quoted}.`,
     crowd,
   )
 }

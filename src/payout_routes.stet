@@ -69,7 +69,7 @@ data NewPayout is Json {
 }
 
 fn add_payout(rider: Rider, edit tx: Tx, new: NewPayout) -> Created<Added> {
-  day = Dates { from: new.day }.span()
+  api.check_years(new.day, new.day)
   period = check_pay_period(new)
   error.check(
     new.order_id is none or new.offer_id is none,
@@ -82,7 +82,10 @@ fn add_payout(rider: Rider, edit tx: Tx, new: NewPayout) -> Created<Added> {
 
   if new.order_id is some(id) {
     order = error.found(tx.find<Order>(access.orders(rider), id))
-    error.check(day.has(order.accepted_at), "That order was accepted on another day.")
+    error.check(
+      Span.of_day(new.day).has(order.accepted_at),
+      "That order was accepted on another day.",
+    )
   }
 
   if new.offer_id is some(id) {
@@ -110,7 +113,7 @@ fn check_pay_period(new: NewPayout) -> PayPeriod? {
   days = Int(last_day.day_number()) - new.day.day_number() + 1
   error.check(days > 0, "`last_day` can't be before `day`.")
   error.check(days <= max_pay_period_days, "A payout covers at most {max_pay_period_days} days.")
-  error.check(last_day.year < 2100, "Dates must be from 2000 to 2099.")
+  api.check_years(new.day, last_day)
   error.check(new.order_id is none, "A pay period's payout names no order.")
   PayPeriod { day: new.day, last_day }
 }
@@ -118,9 +121,9 @@ fn check_pay_period(new: NewPayout) -> PayPeriod? {
 fn check_no_overlap(edit tx: Tx, rider: Rider, period: PayPeriod) {
   for saved in pay_periods_during(edit tx, rider, period.span()) {
     if saved == period { continue }
-    fail api.naming(
+    fail api.quoting(
       error.conflict("It shares a day with another pay period.", code: "pay_periods_overlap"),
-      `That shares a day with your pay period {names}.`,
+      `That shares a day with your pay period {quoted}.`,
       ["{saved.day} to {saved.last_day}"],
     )
   }

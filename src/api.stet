@@ -1,10 +1,11 @@
 // What several routes read or reply with.
 import error
+import format
 import json { Json }
 import sql { Row }
 import time { Date }
 import url
-import server/http
+import server/http { Query }
 import server/owned
 import ./pay/times { Span }
 
@@ -13,7 +14,7 @@ pub data Added is Json, Row { id: Int }
 pub type Paging = owned.Wanted<200>
 
 // Reads ?from=2027-01-04&to=2027-01-10, which has both of those days. Without `to`, it's one day.
-pub data Dates is http.Query { from: Date, to: Date? = none }
+pub data Dates is Query { from: Date, to: Date? = none }
 
 pub fn Dates.last(self) -> Date { @to else @from }
 
@@ -29,18 +30,23 @@ pub fn check_years(first: Date, last: Date) {
 }
 
 // The library ignores a query's unknown names, so a mistyped `to` would hide days. A handler takes
-// this before its other inputs, to refuse any name that isn't one of `T`'s.
-pub type Only<T: QueryNames> {}
+// this before its other inputs, as in `Only<Dates, Paging>`, to refuse any name that isn't a field
+// of those records.
+pub type Only<A: Query, B: Query = NoFields, C: Query = NoFields> {}
 
-pub trait QueryNames { const names: [Str] }
+pub data NoFields is Query {}
 
-pub Only<T: QueryNames> is http.Input {
+const names_of<T: Query>: List<Str> = format.names_of<T, http.InQuery>()
+
+pub Only<A: Query, B: Query, C: Query> is http.Input {
   source = :query
 
-  fn read(request: http.Request, _name: Str) -> Only<T> {
+  fn read(request: http.Request, _name: Str) -> Only<A, B, C> {
     query = request.target().cut('?').1 else ""
-    unknown = url.parse_query(query).map(pair => pair.name).filter(name => not T.names.has(name))
-    if unknown.is_empty() { return Only<T> {} }
+    unknown = url.parse_query(query)
+      .map(pair => pair.name)
+      .filter(name => not (names_of<A>.has(name) or names_of<B>.has(name) or names_of<C>.has(name)))
+    if unknown.is_empty() { return Only<A, B, C> {} }
 
     fail quoting(
       error.bad_request("The query has a name that it doesn't take.", code: "unknown_query_name"),
@@ -49,11 +55,6 @@ pub Only<T: QueryNames> is http.Input {
     )
   }
 }
-
-pub Dates is QueryNames { names = ["from", "to"] }
-
-pub type DatesAndPaging {}
-pub DatesAndPaging is QueryNames { names = ["from", "to", "after", "limit"] }
 
 // Fails unless a rider who has so many records of one kind for a day may add another.
 pub fn check_daily_quota(count: Int) {

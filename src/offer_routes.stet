@@ -25,12 +25,9 @@ pub fn add_routes(edit router: http.Router<Text>) {
 
 data Filter is http.Query { district: District? = none }
 
-type Search {}
-Search is api.QueryNames { names = ["from", "to", "district", "after", "limit"] }
-
 fn list_offers(
   _: Rider,
-  _: Only<Search>,
+  _: Only<Dates, Filter, Paging>,
   dates: Dates,
   filter: Filter,
   paging: Paging,

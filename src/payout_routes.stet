@@ -8,7 +8,7 @@ import server/http { Created }
 import server/row
 import server/verbs { Verbs }
 import ./access { Rider }
-import ./api { Added, Dates, DatesAndPaging, Only, Paging }
+import ./api { Added, Dates, Only, Paging }
 import ./pay/offers { Amount }
 import ./pay/records { Order, PayPeriod, Payout }
 import ./pay/times { Span }
@@ -52,7 +52,7 @@ pub fn load(edit tx: Tx, rider: Rider, span: Span) -> List<Payout> {
 
 fn list_payouts(
   rider: Rider,
-  _: Only<DatesAndPaging>,
+  _: Only<Dates, Paging>,
   dates: Dates,
   paging: Paging,
 ) -> Page<Payout> {

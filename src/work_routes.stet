@@ -8,7 +8,7 @@ import server/http { Created }
 import server/row
 import server/verbs { Verbs }
 import ./access { Rider }
-import ./api { Added, Dates, DatesAndPaging, Only, Paging }
+import ./api { Added, Dates, Only, Paging }
 import ./districts
 import ./pay/records { District, NewLabel, OnlinePeriod, Order, Outcome, Rupiah }
 import ./pay/times { Minute, Span }
@@ -29,7 +29,7 @@ pub fn load(edit tx: Tx, rider: Rider, span: Span) -> Work {
   Work(orders, tx.all<OnlinePeriod>("select * from {online_during(rider, span)}"))
 }
 
-fn list_orders(rider: Rider, _: Only<DatesAndPaging>, dates: Dates, paging: Paging) -> Page<Order> {
+fn list_orders(rider: Rider, _: Only<Dates, Paging>, dates: Dates, paging: Paging) -> Page<Order> {
   db.page<Order>(accepted_in(rider, dates.span()), "accepted_at, id", paging.page())
 }
 
@@ -81,7 +81,7 @@ fn remove_order(rider: Rider, edit tx: Tx, id: Int) {
 
 fn list_online_periods(
   rider: Rider,
-  _: Only<DatesAndPaging>,
+  _: Only<Dates, Paging>,
   dates: Dates,
   paging: Paging,
 ) -> Page<OnlinePeriod> {

@@ -17,7 +17,7 @@ pub fn Ruling.applies(self) -> Bool { @beaten_by.is_empty() }
 
 // Returns a ruling for each award, in the same order. A tie goes to the one that ends first, then
 // to one in no group, and then to the earlier in the list.
-pub fn settle(earned: [Award]) -> List<Ruling> {
+pub fn choose(earned: [Award]) -> List<Ruling> {
   proved require are_lined_up(earned)
 
   claim are_rulings_on(result, earned)

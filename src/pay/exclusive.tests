@@ -76,7 +76,7 @@ test "a tie between two groups' streaks goes to the first recorded, whatever the
   expect day.bonuses.map(bonus => bonus.offer_id) == [3, 0]
 }
 
-test "many groups with no top-up are settled at once, though their streaks overlap" {
+test "many groups with no top-up are decided at once, though their streaks overlap" {
   var published = List<Offer>()
   for i in 0..40 {
     streak = offer(2 * i, :streak([three_in_a_row()]), at(13))

@@ -93,7 +93,7 @@ pub data Line is Json {
 
 pub fn draw_up(dates: [Date], published: [Offer], work: Work, payouts: [Payout] = []) -> Statement {
   spec owed = earnings.find(published, work)
-  spec outcome = exclusive.settle(owed)
+  spec outcome = exclusive.choose(owed)
   spec missed = find_misses(published, work, outcome)
   spec periods = settle_periods(dates, outcome, missed, work, payouts)
 
@@ -137,7 +137,7 @@ pub fn draw_up(dates: [Date], published: [Offer], work: Work, payouts: [Payout] 
   claim every day in result.days { day.expected - day.paid <= result.missing }
 
   earned = earnings.find(published, work)
-  rulings = exclusive.settle(earned)
+  rulings = exclusive.choose(earned)
   misses = find_misses(published, work, rulings)
   settled = settle_periods(dates, rulings, misses, work, payouts)
   days = dates.map(

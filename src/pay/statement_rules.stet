@@ -130,7 +130,7 @@ pub proof fn a_promised_bonus_is_on_the_statement(
     or (offer.exclusive_group is not none and day.set_aside.any(bonus => bonus.gist() == gist))
 
   owed = earnings.find(published, work)
-  rulings = exclusive.settle(owed)
+  rulings = exclusive.choose(owed)
   prove earnings.has_all_from(offer, owed, work) and per_order.is_due(order, offer, versions)
   found = owed.find_where(award => identical(award.offer, offer) and award.stretch.first == i)
   if found is some(at) {

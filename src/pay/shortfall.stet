@@ -2,10 +2,14 @@
 // made of is a guess wherever the payouts don't say what they were for.
 import ./records { Rupiah }
 
-// `fares` doesn't say of which orders.
-pub type Purpose = fare(order_id: Int) | fares | bonus(offer_id: Int)
+// One thing that's owed. A fare needs its order only if a payment may name one.
+pub type Item = fare(order_id: Int?) | bonus(offer_id: Int)
 
-pub data Due { purpose: Purpose, amount: Rupiah }
+pub data Due { item: Item, amount: Rupiah }
+
+// What a payment says that it's for. `fares` doesn't say of which orders.
+pub type Purpose = named(Item) | fares
+
 pub data Payment { purpose: Purpose?, amount: Rupiah }
 
 // Returns how much of each due is likely unpaid. Money that matches nothing goes to the dues in
@@ -23,14 +27,14 @@ pub fn unpaid(dues: [Due], payments: [Payment]) -> List<Int> {
 
     match payment.purpose {
       some(:fares) => for_fares.push(payment.amount)
-      some(purpose) => {
-        loose.push(pay_off(edit left, payment.amount, dues.map(due => due.purpose == purpose)))
+      some(:named(item)) => {
+        loose.push(pay_off(edit left, payment.amount, dues.map(due => due.item == item)))
       }
       none => loose.push(payment.amount)
     }
   }
 
-  loose.push(spread_among(edit left, for_fares, dues.map(due => due.purpose is not :bonus(_))))
+  loose.push(spread_among(edit left, for_fares, dues.map(due => due.item is :fare(_))))
   spread(left, loose)
 }
 

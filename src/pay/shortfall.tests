@@ -1,11 +1,11 @@
 // Three fares, two bonuses from offer 1, and one from offer 2.
 const dues: List<Due> = [
-  Due { purpose: :fare(1), amount: 12 },
-  Due { purpose: :fare(2), amount: 15 },
-  Due { purpose: :fare(3), amount: 9 },
-  Due { purpose: :bonus(1), amount: 5 },
-  Due { purpose: :bonus(1), amount: 2 },
-  Due { purpose: :bonus(2), amount: 30 },
+  Due { item: :fare(1), amount: 12 },
+  Due { item: :fare(2), amount: 15 },
+  Due { item: :fare(3), amount: 9 },
+  Due { item: :bonus(1), amount: 5 },
+  Due { item: :bonus(1), amount: 2 },
+  Due { item: :bonus(2), amount: 30 },
 ]
 
 fn after_unnamed(amounts: [Rupiah]) -> List<Int> {
@@ -23,8 +23,8 @@ test after_unnamed {
   [7, 23]    => [12, 15, 9, 5, 2, 0]
 }
 
-fn after_named(purpose: Purpose, amount: Rupiah) -> List<Int> {
-  unpaid(dues, [Payment { purpose, amount }])
+fn after_named(item: Item, amount: Rupiah) -> List<Int> {
+  unpaid(dues, [Payment { purpose: :named(item), amount }])
 }
 
 test after_named {
@@ -52,7 +52,7 @@ test "payments for fares come after the named ones and before the rest, however 
   payments = [
     Payment { purpose: none, amount: 9 },
     Payment { purpose: :fares, amount: 9 },
-    Payment { purpose: :fare(1), amount: 3 },
+    Payment { purpose: :named(:fare(1)), amount: 3 },
   ]
   expect unpaid(dues, payments[..2]) == [3, 15, 0, 5, 2, 30]
   expect unpaid(dues, payments[1..]) == [0, 15, 9, 5, 2, 30]

@@ -251,8 +251,8 @@ fn find_missing(orders: [Order], bonuses: [Bonus], payouts: [Payout]) -> List<Mi
   claim every payment in result { 0 < payment.missing <= payment.expected }
 
   // Fares come first, since a platform is likelier to have paid those.
-  dues = orders.map(order => Due { purpose: :fare(order.id), amount: order.fare })
-    + bonuses.map(bonus => Due { purpose: :bonus(bonus.offer_id), amount: bonus.amount })
+  dues = orders.map(order => Due { item: :fare(order.id), amount: order.fare })
+    + bonuses.map(bonus => Due { item: :bonus(bonus.offer_id), amount: bonus.amount })
   unpaid = shortfall.unpaid(dues, payments_of(payouts))
 
   var found = List<MissingPayment>()
@@ -276,8 +276,8 @@ fn payments_of(payouts: [Payout]) -> List<Payment> {
 
 fn purpose_of(payout: Payout) -> Purpose? {
   if payout.fares { return Purpose.fares }
-  if payout.order_id is some(id) { return Purpose.fare(id) }
-  Purpose.bonus(try payout.offer_id)
+  if payout.order_id is some(id) { return Purpose.named(:fare(id)) }
+  Purpose.named(:bonus(try payout.offer_id))
 }
 
 fn missing_fare(order: Order, missing: Int) -> MissingPayment {

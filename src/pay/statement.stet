@@ -253,25 +253,36 @@ fn find_missing(orders: [Order], bonuses: [Bonus], payouts: [Payout]) -> List<Mi
   // Fares come first, since a platform is likelier to have paid those.
   dues = orders.map(order => Due { item: :fare(order.id), amount: order.fare })
     + bonuses.map(bonus => Due { item: :bonus(bonus.offer_id), amount: bonus.amount })
-  unpaid = shortfall.unpaid(dues, payments_of(payouts))
 
-  var found = List<MissingPayment>()
-  for i, missing in unpaid {
-    invariant found.sum(payment => payment.missing) == unpaid[..i].sum()
-
-    if missing == 0 { continue }
-    if i < orders.size {
-      found.push(missing_fare(orders[i], missing))
+  list_unpaid(dues, payouts).map(unpaid => {
+    if unpaid.position < orders.size {
+      missing_fare(orders[unpaid.position], unpaid.missing)
     } else {
-      found.push(missing_bonus(bonuses[i - orders.size], missing))
+      missing_bonus(bonuses[unpaid.position - orders.size], unpaid.missing)
     }
+  })
+}
+
+// One of a list of dues, and how much of it is likely missing.
+data Unpaid { position: Int, missing: Int }
+
+// The dues that these payouts leave short, whether they're a day's or a pay period's.
+fn list_unpaid(dues: [Due], payouts: [Payout]) -> List<Unpaid> {
+  claim result.sum(unpaid => unpaid.missing)
+    == max(dues.sum(due => due.amount) - payouts.sum(payout => payout.amount), 0)
+  claim are_parts_of(result, dues)
+
+  payments = payouts.map(payout => Payment { purpose: purpose_of(payout), amount: payout.amount })
+  amounts = shortfall.unpaid(dues, payments)
+  var found = List<Unpaid>()
+  for position, missing in amounts {
+    invariant found.sum(unpaid => unpaid.missing) == amounts[..position].sum()
+    invariant are_parts_of(found, dues[..position])
+
+    if missing > 0 { found.push(Unpaid { position, missing }) }
   }
 
   found
-}
-
-fn payments_of(payouts: [Payout]) -> List<Payment> {
-  payouts.map(payout => Payment { purpose: purpose_of(payout), amount: payout.amount })
 }
 
 fn purpose_of(payout: Payout) -> Purpose? {

@@ -100,3 +100,25 @@ spec fn are_open(debts: [Debt], day_count: Int) -> Bool {
     0 <= debt.day_index < day_count and 0 < debt.payment.missing <= debt.payment.expected
   }
 }
+
+// `found` has what `left` says is left of `debts`.
+proof fn no_day_owes_more(found: [Debt], left: [Unpaid], debts: [Debt], day_index: Int) {
+  require every debt in debts { debt.payment.missing >= 0 }
+  require found.size == left.size and every j, unpaid in left {
+    0 <= unpaid.position < debts.size
+      and found[j].day_index == debts[unpaid.position].day_index
+      and found[j].payment.missing <= debts[unpaid.position].payment.missing
+      and every i in 0..j { left[i].position < unpaid.position }
+  }
+
+  claim owed_on(found, day_index) <= owed_on(debts, day_index)
+  decreases debts.size
+
+  if not debts.is_empty() {
+    last = debts.size - 1
+    count = if left.last()?.position == last { left.size - 1 } else { left.size }
+    no_day_owes_more(found[..count], left[..count], debts[..last], day_index)
+    prove identical(debts, debts[..last] + [debts[last]])
+    if count < left.size { prove identical(found, found[..count] + [found[count]]) }
+  }
+}

@@ -133,17 +133,17 @@ fn still_owed(debts: [Debt], payouts: [Payout]) -> List<Debt> {
   claim total_of(result) == max(total_of(debts) - payouts.sum(payout => payout.amount), 0)
   claim every day_index: Int { owed_on(result, day_index) <= owed_on(debts, day_index) }
 
-  unpaid = shortfall.unpaid(debts.map(debt => debt.payment.due()), payments_of(payouts))
-  var found = List<Debt>()
-  for i, missing in unpaid {
-    invariant total_of(found) == unpaid[..i].sum()
-    invariant every day_index: Int { owed_on(found, day_index) <= owed_on(debts[..i], day_index) }
-
-    if missing == 0 { continue }
-    found.push(Debt { ..debts[i], payment: MissingPayment { ..debts[i].payment, missing } })
+  left = list_unpaid(debts.map(debt => debt.payment.due()), payouts)
+  found = left.map(unpaid => debts[unpaid.position].reduced_to(unpaid.missing))
+  prove every day_index: Int { owed_on(found, day_index) <= owed_on(debts, day_index) } by {
+    no_day_owes_more(found, left, debts, day_index)
   }
 
   found
+}
+
+fn Debt.reduced_to(self, missing: Int) -> Debt {
+  Debt { ..self, payment: MissingPayment { ..@payment, missing } }
 }
 
 // A period's payout names no order, so it doesn't matter which order a fare is for.

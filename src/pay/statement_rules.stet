@@ -22,6 +22,15 @@ spec fn Day.adds_up(self) -> Bool {
     and every payment in @missing_payments { 0 < payment.missing <= payment.expected }
 }
 
+// Each is some or all of a different due, and they're in the dues' order.
+spec fn are_parts_of(left: [Unpaid], dues: [Due]) -> Bool {
+  every j, unpaid in left {
+    0 <= unpaid.position < dues.size
+      and 0 < unpaid.missing <= dues[unpaid.position].amount
+      and every i in 0..j { left[i].position < unpaid.position }
+  }
+}
+
 proof fn no_shortfall_is_hidden(days: [Day]) {
   require every day in days { day.adds_up() }
   claim every day in days { day.expected - day.paid <= days.sum(each => each.missing) }

@@ -90,74 +90,14 @@ pub fn best(options: [Option]) -> List<Bool> {
   chosen
 }
 
-// For each option that `best` left out, the positions of the chosen ones that clash with it.
-pub fn rivals(options: [Option], chosen: [Bool]) -> List<List<Int>> {
-  var found = List.filled(options.size, List<Int>())
-  for _, members in find_lanes(options) {
-    winners = members.filter(i => chosen[i])
-    for i in members.filter(member => not chosen[member]) {
-      first = winners.partition_point(winner => options[winner].end <= options[i].start)
-      end = winners.partition_point(winner => options[winner].start < options[i].end)
-      found[i].extend(winners[first..end])
-    }
-  }
-
-  found
-}
-
-// In each lane, one option ends before the next starts.
-spec fn are_in_turn(options: [Option]) -> Bool {
-  every j in 0..options.size {
-    every i in 0..j {
-      if options[i].shares_a_lane(options[j]) { options[i].end <= options[j].start }
-    }
-  }
-}
-
-// Options that were chosen together, arranged so that they can be found by their places.
-pub type Chosen { pub readonly options: List<Option>, lanes: Map<Lane, List<Int>> }
-  claim are_in_turn(@options)
-  claim every lane: Lane { are_members(@lanes.get(lane) else [], lane, @options) }
-
-pub fn Chosen.new(take options: List<Option>) -> Chosen {
-  proved require are_in_turn(options)
-  claim identical(result.options, options)
-
-  Chosen { lanes: find_lanes(options), options }
-}
-
-// The positions of the lane's options that have a place from `start` up to `end`.
-pub fn Chosen.overlapping(self, lane: Lane, start: Int, end: Int) -> List<Int> {
-  require start < end
-
-  claim every i in result { 0 <= i < @options.size }
-  claim every i, option in @options {
-    result.has(i) == (option.lanes.has(lane) and start < option.end and option.start < end)
-  }
-
-  members = @lanes.get(lane) else return []
-  prove every b in 0..members.size {
-    every a in 0..b {
-      (earlier, later) = (@options[members[a]], @options[members[b]])
-      earlier.start <= later.start and earlier.end <= later.end
-    }
-  }
-
-  first = members.partition_point(i => @options[i].end <= start)
-  past = members.partition_point(i => @options[i].start < end)
-  prove every k in 0..members.size { (k < first) == (@options[members[k]].end <= start) }
-  prove every k in 0..members.size { (k < past) == (@options[members[k]].start < end) }
-  copy members[first..past]
-}
-
 // They're the positions of the lane's options, in order.
-spec fn are_members(members: [Int], lane: Lane, options: [Option]) -> Bool {
+pub spec fn are_members(members: [Int], lane: Lane, options: [Option]) -> Bool {
   members.is_sorted()
     and (every i in members { 0 <= i < options.size and options[i].lanes.has(lane) })
     and every i in 0..options.size { members.has(i) or not options[i].lanes.has(lane) }
 }
 
-fn find_lanes(options: [Option]) -> Map<Lane, List<Int>> {
+pub fn find_lanes(options: [Option]) -> Map<Lane, List<Int>> {
   claim every lane: Lane { are_members(result.get(lane) else [], lane, options) }
 
   var lanes = Map<Lane, List<Int>>()

@@ -3,8 +3,9 @@
 part exclusive_misses, exclusive_rules, exclusive_lemmas
 
 import ./awards { Award, Miss, Stretch, rupiah }
-import ./choice { Chosen, Lane, Option }
+import ./choice { Lane, Option }
 import ./offers { Amount, Offer }
+import ./overlaps { Chosen }
 import ./work { Work }
 
 pub data Ruling {
@@ -27,7 +28,7 @@ pub fn choose(earned: [Award]) -> List<Ruling> {
   options = order.map(position => as_option(earned[position]))
   is_chosen = choice.best(options)
 
-  rulings = rule_on(earned, order, is_chosen, choice.rivals(options, is_chosen))
+  rulings = rule_on(earned, order, is_chosen, overlaps.rivals(options, is_chosen))
   proof the_best_options_are_fair(earned, order, options, is_chosen, applied(rulings))
   rulings
 }

@@ -46,22 +46,24 @@ fn rule_on(earned: [Award], order: [Int], is_chosen: [Bool], rivals: [List<Int>]
     invariant every k in 0..order.size { rulings[order[k]].applies() == (k >= i or is_chosen[k]) }
 
     if is_chosen[i] { continue }
-    rulings[position].beaten_by = name_offers(earned, rivals[i].map(rival => order[rival]))
+    names = name_offers(rulings, rivals[i].map(rival => order[rival]))
+    rulings[position].beaten_by = names
   }
 
   rulings
 }
 
-fn name_offers(earned: [Award], positions: [Int]) -> List<Text> {
+// The names of the offers of the rulings at the positions `rivals`, each once.
+fn name_offers(rulings: [Ruling], rivals: [Int]) -> List<Text> {
   claim not result.is_empty()
 
-  var names = List<Text>()
-  for position in positions { names.push_unique(earned[position].offer.name) }
+  var names = Set<Text>()
+  for position in rivals { names.add(rulings[position].award.offer.name) }
   if names.is_empty() {
     panic("the best choice only leaves out what clashes with it")
   }
 
-  names
+  names.keys()
 }
 
 // The positions of the awards, in an order that suits `choice.best`. Its work multiplies with each

@@ -36,7 +36,7 @@ pub fn deduct_paid(
 
     var explanation = copy miss.explanation
     if not rivals.is_empty() {
-      names = Set.of(rivals.map(i => rulings[i].award.offer.name)).keys().join(" and ")
+      names = name_offers(rulings, rivals).join(" and ")
       explanation.add(
         " It would have added {rupiah(miss.amount)}, less the {rupiah(taken)} from {names} that it "
           + "can't be combined with."

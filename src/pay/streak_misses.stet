@@ -170,9 +170,11 @@ fn Attempt.one_break(self) -> Cause? {
 // break, if it's to count in some way that it didn't: as a delivery, or under other terms.
 fn Attempt.gain_without_break(self, counted: Delivery?) -> Total? {
   next = try @after_break
-  var joined = copy @since_break
-  if counted is some(delivery) { joined.push(delivery) }
-  joined.append(next.filter(delivery => delivery.position != counted?.position))
+  joined = match counted {
+    none => @since_break + next
+    some(delivery) =>
+      @since_break + [delivery] + next.filter(other => other.position != delivery.position)
+  }
 
   total_of(joined).gain_over(total_of(@since_break).followed_by(total_of(next)))
 }

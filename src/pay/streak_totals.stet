@@ -21,9 +21,20 @@ fn Total.gain_over(self, real: Total) -> Total? {
 }
 
 // The streaks that these deliveries would complete if nothing came between them.
-fn total_of(deliveries: [Delivery]) -> Total { totals_from(deliveries)[0] }
+fn total_of(deliveries: [Delivery]) -> Total {
+  var total = Total {}, count = 0
+  for delivery in deliveries {
+    count += 1
+    if count >= delivery.terms.deliveries {
+      total = total.followed_by(Total.of_one(delivery.terms))
+      count = 0
+    }
+  }
 
-// The total of `deliveries[first..]`, for each `first`. A stint may have thousands of deliveries,
+  total
+}
+
+// `total_of(deliveries[first..])`, for each `first`. A stint may have thousands of deliveries,
 // so they aren't gone through again for each.
 fn totals_from(deliveries: [Delivery]) -> List<Total> {
   // A run that begins later is never completed sooner.

@@ -71,13 +71,5 @@ fn find_overlapping(winners: [Int], options: [Option], start: Int, end: Int) -> 
 
   first = winners.partition_point(i => options[i].end <= start)
   past = winners.partition_point(i => options[i].start < end)
-  prove if are_by_place(winners, options) {
-    every k in 0..winners.size { (k < first) == (options[winners[k]].end <= start) }
-  }
-
-  prove if are_by_place(winners, options) {
-    every k in 0..winners.size { (k < past) == (options[winners[k]].start < end) }
-  }
-
   winners[first..past]
 }

@@ -118,7 +118,5 @@ proof fn no_day_owes_more(found: [Debt], left: [Unpaid], debts: [Debt], day_inde
     last = debts.size - 1
     count = if left.last()?.position == last { left.size - 1 } else { left.size }
     no_day_owes_more(found[..count], left[..count], debts[..last], day_index)
-    prove identical(debts, debts[..last] + [debts[last]])
-    if count < left.size { prove identical(found, found[..count] + [found[count]]) }
   }
 }

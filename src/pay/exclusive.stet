@@ -57,6 +57,9 @@ fn rule_on(earned: [Award], order: [Int], is_chosen: [Bool], rivals: [List<Int>]
 fn name_offers(rulings: [Ruling], rivals: [Int]) -> List<Text> {
   claim not result.is_empty()
 
+  // Most have just one, and a month may have thousands, so those aren't worth a Set each.
+  if rivals is [only] { return [rulings[only].award.offer.name] }
+
   var names = Set<Text>()
   for position in rivals { names.add(rulings[position].award.offer.name) }
   if names.is_empty() {

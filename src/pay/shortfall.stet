@@ -2,8 +2,9 @@
 // made of is a guess wherever the payouts don't say what they were for.
 import ./records { Rupiah }
 
-// One thing that's owed. A fare needs its order only if a payment may name one.
-pub type Item = fare(order_id: Int?) | bonus(offer_id: Int)
+// One thing that's owed. A fare needs its order's id only if a payment may name that. It's a case
+// of its own, since an optional id makes matching a busy day's payouts much slower.
+pub type Item = fare(order_id: Int) | fare_without_id | bonus(offer_id: Int)
 
 pub data Due { item: Item, amount: Rupiah }
 
@@ -34,7 +35,7 @@ pub fn unpaid(dues: [Due], payments: [Payment]) -> List<Int> {
     }
   }
 
-  loose.push(spread_among(edit left, for_fares, dues.map(due => due.item is :fare(_))))
+  loose.push(spread_among(edit left, for_fares, dues.map(due => due.item is not :bonus(_))))
   spread(left, loose)
 }
 

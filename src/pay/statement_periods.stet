@@ -148,7 +148,7 @@ fn Debt.reduced_to(self, missing: Int) -> Debt {
 
 // A period's payout names no order, so it doesn't matter which order a fare is for.
 fn MissingPayment.due(self) -> Due {
-  Due { item: if @offer_id is some(id) { :bonus(id) } else { :fare(none) }, amount: @missing }
+  Due { item: if @offer_id is some(id) { :bonus(id) } else { :fare_without_id }, amount: @missing }
 }
 
 // Pays all that the day was missing apart from `still_missing`, and `surplus` on top.

@@ -52,28 +52,17 @@ test "a missed streak says what ended it" {
 }
 
 test "a break only costs a streak that the later orders' own terms would have paid" {
-  expect amounts(with_streak(orders_from("ddcdd"), [
-    needs(4, at(11), amount: 9000),
-    needs(6, at(11, 25)),
-  ])) == []
-  expect misses(with_streak(orders_from("ddrdd"), [
-    needs(4, at(11), amount: 9000),
-    needs(6, at(11, 25)),
-  ])) == []
+  harder: List<Streak> = [needs(4, at(11), amount: 9000), needs(6, at(11, 25))]
+  expect amounts(with_streak(orders_from("ddcdd"), harder)) == []
+  expect misses(with_streak(orders_from("ddrdd"), harder)) == []
 
-  expect amounts(with_streak(orders_from("ddcdd"), [
-    needs(6, at(11), amount: 9000),
-    needs(4, at(11, 25)),
-  ])) == [20_000]
-  expect misses(with_streak(orders_from("ddrdd"), [
-    needs(6, at(11), amount: 9000),
-    needs(4, at(11, 25)),
-  ]))
-    == [
-      "20000: You had 2 of the 6 deliveries in a row, and then you cancelled order 11:20. "
-        + "Without that one break, you'd have completed another streak. "
-        + "The terms had changed, so it would have needed 4.",
-    ]
+  easier: List<Streak> = [needs(6, at(11), amount: 9000), needs(4, at(11, 25))]
+  expect amounts(with_streak(orders_from("ddcdd"), easier)) == [20_000]
+  expect misses(with_streak(orders_from("ddrdd"), easier)) == [
+    "20000: You had 2 of the 6 deliveries in a row, and then you cancelled order 11:20. "
+      + "Without that one break, you'd have completed another streak. "
+      + "The terms had changed, so it would have needed 4.",
+  ]
 }
 
 test "the minutes of an order that's left out aren't a wait" {
@@ -214,14 +203,11 @@ test "a streak is narrowly missed if its orders fall just outside the offer" {
 
 test "orders just after a streak's offer are judged by its last terms" {
   late = [order(at(12)), order(at(13)), order(at(13, 9))]
-  expect misses(
-    with_streak(late, [needs(3, at(11), amount: 9000), needs(6, at(12, 30))], ends_at: at(13))
-  ) == []
-  expect with_streak(
-    late,
-    [needs(6, at(11), amount: 9000), needs(3, at(12, 30))],
-    ends_at: at(13),
-  ).near_misses.map(miss => miss.amount) == [20_000]
+  harder: List<Streak> = [needs(3, at(11), amount: 9000), needs(6, at(12, 30))]
+  expect misses(with_streak(late, harder, ends_at: at(13))) == []
+
+  easier: List<Streak> = [needs(6, at(11), amount: 9000), needs(3, at(12, 30))]
+  expect with_streak(late, easier, ends_at: at(13)).near_misses.map(miss => miss.amount) == [20_000]
 }
 
 test "orders just before a streak's offer are only a near miss if they'd add a streak" {
